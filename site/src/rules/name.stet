@@ -1,0 +1,171 @@
+// Reads what the agent typed as a name made of the letters A to Z.
+import unicode
+import ./latin
+
+// This is twice what a passport's machine-readable line holds for both fields together.
+pub const max_letters = 78
+
+pub const titles: List<Text> = [
+  "MRS", "MR", "MS", "MISS", "MSTR", "MASTER", "MX", "DR", "PROF", "REV", "SIR",
+]
+
+// Systems that insist on two names fill the spare field with one of these.
+pub const placeholders: List<Text> = ["FNU", "LNU", "NFN", "NLN", "XXX", "UNKNOWN"]
+
+// A single name counts as a first name, however many words it has.
+pub type Part = surname | first | middle
+
+// What comes before a letter. A field begins as if after a space.
+pub type Gap = nothing | apostrophe | hyphen | space
+
+pub data Letter {
+  code: Char,
+  // The character that it stands for, such as Ü.
+  typed: Char,
+  // It's the E that may or may not be written for an umlaut, or the like.
+  is_optional: Bool = false,
+  gap: Gap = :nothing,
+  part: Part = :surname,
+  // No other letter of the name has this number.
+  id: Int = 0,
+}
+
+pub data Name { surname: List<Letter>, given: List<Letter> }
+
+pub type Problem = blank | too_long | not_latin(Char) | not_a_letter(Char)
+
+pub fn Name.is_single(self) -> Bool { @surname.is_empty() or @given.is_empty() }
+
+pub fn Name.letters(self) -> List<Letter> { @surname + @given }
+
+// Writes the name as a booking shows it, as in GARCIA LOPEZ/MARIA.
+pub fn Name.line(self) -> Text { "{spaced(@surname)}/{spaced(@given)}" }
+
+// Returns the letters with a space for each space or hyphen.
+pub fn spaced(letters: [Letter]) -> Text {
+  var text = ""
+  for letter in letters {
+    if letter.gap is :space | :hyphen and not text.is_empty() { text.add(" ") }
+    if not letter.is_optional { text.push_char(letter.code) }
+  }
+
+  text
+}
+
+pub fn joined(letters: [Letter]) -> Text { letters.map(letter => "{letter.code}").join("") }
+
+// Returns the start and the end of each word. A hyphen doesn't end a word.
+pub fn word_spans(letters: [Letter]) -> List<(Size, Size)> {
+  var spans = List<(Size, Size)>(), start: Size = 0
+  for at, _ in letters {
+    end = at + 1
+    if end == letters.size or letters[end].gap == :space {
+      spans.push((start, end))
+      start = end
+    }
+  }
+
+  spans
+}
+
+// Titles and placeholders stay in a booked name, since only the passport can tell that the MS of
+// ADAMS isn't a title.
+pub fn read_booking(surname: Str, given: Str) -> Name {
+  (first_field, second_field) = fields(surname, given)
+  from_fields(read_letters(first_field), read_letters(second_field))
+}
+
+// A single name ends up as the surname, whichever field it was typed in.
+pub fn read_passport(surname: Str, given: Str) -> Name {
+  name = read_booking(surname, given)
+  (family, own) = (without_titles(name.surname), without_titles(name.given))
+  if own.is_empty() or (is_filler(own) and not family.is_empty()) { return single(family) }
+  if family.is_empty() or is_filler(family) { return single(own) }
+  from_fields(family, own)
+}
+
+fn single(letters: [Letter]) -> Name {
+  Name { surname: letters.map(letter => Letter { ..letter, part: :first }), given: [] }
+}
+
+fn is_filler(letters: [Letter]) -> Bool { placeholders.has(joined(letters)) }
+
+// A passport may print a title such as Dr., which isn't part of the name.
+fn without_titles(letters: [Letter]) -> List<Letter> {
+  for (start, end) in word_spans(letters) {
+    if not titles.has(joined(letters[start..end])) { return letters[start..] }
+  }
+
+  letters
+}
+
+// Either field may be empty, so that a person with a single name is never turned away.
+fn from_fields(take surname: List<Letter>, take given: List<Letter>) -> Name {
+  claim succeeds == (0 < old surname.size + old given.size <= max_letters)
+
+  if surname.is_empty() and given.is_empty() { fail Problem.blank }
+  if surname.size + given.size > max_letters { fail Problem.too_long }
+
+  for at, edit letter in surname { letter.id = at }
+  var part = Part.first
+  for at, edit letter in given {
+    if at > 0 and letter.gap == :space { part = :middle }
+    letter.part = part
+    letter.id = surname.size + at
+  }
+
+  Name { surname, given }
+}
+
+// A whole name may be pasted into one field, as SMITH/JOHN or as P<GBRSMITH<<JOHN<<<.
+fn fields(surname: Str, given: Str) -> (Str, Str) {
+  if not surname.is_blank() and not given.is_blank() { return (surname, given) }
+
+  line = if given.is_blank() { surname.trim() } else { given.trim() }
+  if line.cut('/') is (before, some(after)) { return (before, after) }
+  if without_country(line).cut_text("<<") is (before, some(after)) { return (before, after) }
+  (surname, given)
+}
+
+// A passport's line begins with two characters for the kind of document, and three for its country.
+fn without_country(line: Str) -> Str {
+  is_whole_line = line.starts_with("P<") or (line.starts_with("P") and line.size == 44)
+  if not is_whole_line { return line }
+  line.strip_prefix(line.first_bytes(5)) else line
+}
+
+fn read_letters(text: Str) -> List<Letter> {
+  var letters = List<Letter>(), gap = Gap.space
+  for typed in unicode.nfc(text).chars {
+    if gap_for(typed) is some(next_gap) {
+      if Int(next_gap) > Int(gap) { gap = next_gap }
+      continue
+    }
+
+    spelling = latin.spell(typed) else fail problem_with(typed)
+    shown = unicode.upper_char(typed)
+    for code in spelling.letters.chars {
+      letters.push(Letter { code, typed: shown, gap })
+      gap = :nothing
+    }
+
+    if spelling.extra is some(code) {
+      letters.push(Letter { code, typed: shown, is_optional: true })
+    }
+  }
+
+  letters
+}
+
+// Returns none for a character that has to be a letter.
+fn gap_for(typed: Char) -> Gap? {
+  if typed.is_space() or typed is '.' | ',' | '<' { return :space }
+  if typed is '-' | '‐' | '‑' | '–' | '—' | '·' { return :hyphen }
+  if typed is '\'' | '’' | '‘' | '`' | '´' | 'ʻ' | 'ʼ' { return :apostrophe }
+  is_unseen = unicode.is_default_ignorable(typed) or unicode.mark_category(typed) is not none
+  if is_unseen { :nothing } else { none }
+}
+
+fn problem_with(typed: Char) -> Problem {
+  if unicode.is_letter(typed) { :not_latin(typed) } else { :not_a_letter(typed) }
+}
