@@ -1,4 +1,5 @@
 // Lines up one field of a booking with one of a passport, using the fewest changed letters.
+import ./lineup_spec { is_legal, is_lineup, leads_to }
 import ./name { Letter }
 
 // The ways in which formatting accounts for letters that only one side has.
@@ -34,15 +35,34 @@ pub fn count_changes(steps: [Step]) -> Int { steps.sum(step => step.move.changes
 data Cell { changes: Int, last: Step? }
 
 pub fn line_up(booked: Field, passport: Field) -> List<Step> {
+  // Every letter of both fields is accounted for, and no other way to do that has fewer changes.
+  claim is_lineup(booked, passport, result)
+  claim every other: List<Step> {
+    if is_lineup(booked, passport, other) { count_changes(result) <= count_changes(other) }
+  }
+
   var cells = Map<Point, Cell>()
   for row in 0..=booked.letters.size {
+    invariant is_filled_before(cells, row, 0, passport.letters.size)
+    invariant are_best(booked, passport, cells)
+
     for column in 0..=passport.letters.size {
+      invariant is_filled_before(cells, row, column, passport.letters.size)
+      invariant are_best(booked, passport, cells)
+
       point = Point { booked: row, passport: column }
       cells[point] = cheapest(cells, steps_to(booked, passport, point))
     }
   }
 
-  trace_back(cells, Point { booked: booked.letters.size, passport: passport.letters.size })
+  end = Point { booked: booked.letters.size, passport: passport.letters.size }
+  prove every other: List<Step> {
+    if is_lineup(booked, passport, other) { cells[end].changes <= count_changes(other) }
+  } by {
+    none_is_cheaper(booked, passport, cells, other, end)
+  }
+
+  trace_back(booked, passport, cells, end)
 }
 
 // Of steps that cost the same, the first wins.
@@ -55,15 +75,25 @@ fn cost_through(cells: Map<Point, Cell>, step: Step) -> Int {
   cells[step.from].changes + step.move.changes()
 }
 
-fn trace_back(cells: Map<Point, Cell>, end: Point) -> List<Step> {
+fn trace_back(booked: Field, passport: Field, cells: Map<Point, Cell>, end: Point) -> List<Step> {
+  proved require are_best(booked, passport, cells) and cells.has(end)
+  claim leads_to(booked, passport, result, end) and count_changes(result) == cells[end].changes
+
   last = cells[end].last else return []
-  var steps = trace_back(cells, last.from)
+  var steps = trace_back(booked, passport, cells, last.from)
   steps.push(last)
   steps
 }
 
 // A title comes first, so that JOHNMR against Johnny shows a title and two missing letters.
 fn steps_to(booked: Field, passport: Field, to: Point) -> List<Step> {
+  proved require to.booked <= booked.letters.size and to.passport <= passport.letters.size
+  claim every step: Step {
+    result.has(step) == (step.to == to and is_legal(booked, passport, step))
+  }
+
+  claim result.is_empty() == (to.booked == 0 and to.passport == 0)
+
   titles = booked.excuses.filter(excuse => excuse.to == to.booked).map(excuse => {
     Step { move: :booked_only(excuse.quirk), from: Point { ..to, booked: excuse.from }, to }
   })
@@ -104,4 +134,46 @@ fn letter_steps_to(booked: [Letter], passport: [Letter], to: Point) -> List<Step
 
 fn are_crossed(booked: [Letter], passport: [Letter]) -> Bool {
   booked[0].code == passport[1].code and booked[1].code == passport[0].code
+}
+
+spec fn is_filled_before(cells: Map<Point, Cell>, row: Int, column: Int, last_column: Int) -> Bool {
+  every point: Point {
+    is_in_earlier_row = point.booked < row and point.passport <= last_column
+    cells.has(point) == (is_in_earlier_row or (point.booked == row and point.passport < column))
+  }
+}
+
+// Each cell is reached by a legal step, and no legal step reaches it more cheaply.
+spec fn are_best(booked: Field, passport: Field, cells: Map<Point, Cell>) -> Bool {
+  (every point, cell in cells {
+    match cell.last {
+      some(last) => last.to == point
+        and is_legal(booked, passport, last)
+        and cells.has(last.from)
+        and cell.changes == cost_through(cells, last)
+      none => point == Point { booked: 0, passport: 0 } and cell.changes == 0
+    }
+  })
+    and (every step: Step {
+      if is_legal(booked, passport, step) and cells.has(step.to) {
+        cells.has(step.from) and cells[step.to].changes <= cost_through(cells, step)
+      }
+    })
+}
+
+proof fn none_is_cheaper(
+  booked: Field,
+  passport: Field,
+  cells: Map<Point, Cell>,
+  steps: [Step],
+  end: Point,
+) {
+  require are_best(booked, passport, cells)
+    and cells.has(end)
+    and leads_to(booked, passport, steps, end)
+  claim cells[end].changes <= count_changes(steps)
+
+  if steps.last() is some(last) {
+    none_is_cheaper(booked, passport, cells, steps[..steps.size - 1], last.from)
+  }
 }
