@@ -109,7 +109,7 @@ fn letter_steps_to(booked: [Letter], passport: [Letter], to: Point) -> List<Step
   (row, column) = (to.booked, to.passport)
   var steps = List<Step>()
   if row > 0 and column > 0 {
-    move: Move = if booked[row - 1].code == passport[column - 1].code { :same } else { :replaced }
+    move: Move = if booked[row - 1].matches(passport[column - 1]) { :same } else { :replaced }
     steps.push(Step { move, from: Point { booked: row - 1, passport: column - 1 }, to })
   }
 
@@ -133,7 +133,7 @@ fn letter_steps_to(booked: [Letter], passport: [Letter], to: Point) -> List<Step
 }
 
 fn are_crossed(booked: [Letter], passport: [Letter]) -> Bool {
-  booked[0].code == passport[1].code and booked[1].code == passport[0].code
+  booked[0].matches(passport[1]) and booked[1].matches(passport[0])
 }
 
 spec fn is_filled_before(cells: Map<Point, Cell>, row: Int, column: Int, last_column: Int) -> Bool {

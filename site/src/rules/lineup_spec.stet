@@ -9,11 +9,11 @@ pub spec fn is_legal(booked: Field, passport: Field, step: Step) -> Bool {
   (a, b) = (booked.letters, passport.letters)
   taken = (to.booked - from.booked, to.passport - from.passport)
   match step.move {
-    :same => taken == (1, 1) and a[from.booked].code == b[from.passport].code
-    :replaced => taken == (1, 1) and a[from.booked].code != b[from.passport].code
+    :same => taken == (1, 1) and a[from.booked].matches(b[from.passport])
+    :replaced => taken == (1, 1) and not a[from.booked].matches(b[from.passport])
     :transposed => taken == (2, 2)
-      and a[from.booked].code == b[from.passport + 1].code
-      and a[from.booked + 1].code == b[from.passport].code
+      and a[from.booked].matches(b[from.passport + 1])
+      and a[from.booked + 1].matches(b[from.passport])
     :removed => taken == (1, 0)
     :added => taken == (0, 1)
     :booked_only(quirk) => taken.0 > 0

@@ -13,7 +13,7 @@ pub const titles: List<Text> = [
 pub const placeholders: List<Text> = ["FNU", "LNU", "NFN", "NLN", "XXX", "UNKNOWN"]
 
 // A single name counts as a first name, however many words it has.
-pub type Part = surname | first | middle
+pub type Part = surname | first | middle | title
 
 // What comes before a letter. A field begins as if after a space.
 pub type Gap = nothing | apostrophe | hyphen | space
@@ -33,6 +33,9 @@ pub data Letter {
 pub data Name { surname: List<Letter>, given: List<Letter> }
 
 pub type Problem = blank | too_long | not_latin(Char) | not_a_letter(Char)
+
+// The letters of a title match nothing, or JO MS would be two letters away from James.
+pub fn Letter.matches(self, other: Letter) -> Bool { @code == other.code and @part != :title }
 
 pub fn Name.is_single(self) -> Bool { @surname.is_empty() or @given.is_empty() }
 

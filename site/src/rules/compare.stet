@@ -1,0 +1,96 @@
+// Compares a booked name with a passport's, trying each way that its words could fill the fields.
+import ./excuses { Slot }
+import ./lineup { Field, Quirk, Step, count_changes, line_up }
+import ./name { Letter, Name, word_spans }
+import ./policy { letter_limit }
+
+// `regrouped` means that a word has crossed from one field to the other. A single name has no
+// wrong field to be in, so it's always `straight`.
+pub type Layout = straight | swapped | regrouped
+
+// One field of the booking, lined up with the letters of the passport that belong there.
+pub data Pairing { slot: Slot, booked: List<Letter>, passport: List<Letter>, steps: List<Step> }
+
+pub data Comparison { layout: Layout, surname: Pairing, given: Pairing }
+
+// The passport's letters, as they might have been entered in the booking's two fields.
+data Arrangement { layout: Layout, surname: List<Letter>, given: List<Letter> }
+
+pub fn Pairing.changes(self) -> Int { count_changes(@steps) }
+
+fn Pairing.kept(self) -> Int {
+  @steps.count(step => step.move == :same) + 2 * @steps.count(step => step.move == :transposed)
+}
+
+// Three letters would turn TOM into ANN, so a field also has to keep as many letters as it changes.
+pub fn Pairing.is_recognizable(self) -> Bool { @changes() <= @kept() }
+
+pub fn Comparison.pairings(self) -> List<Pairing> { [@surname, @given] }
+
+pub fn Comparison.changes(self) -> Int { @surname.changes() + @given.changes() }
+
+// Whether the difference is small enough to be a matter of spelling.
+pub fn Comparison.is_small(self) -> Bool {
+  @changes() <= letter_limit and @surname.is_recognizable() and @given.is_recognizable()
+}
+
+// Whether the field that has the first name is at most misspelled, as it is after a marriage.
+pub fn Comparison.keeps_first_name(self) -> Bool {
+  @pairings().all(pairing => {
+    has_first_name = pairing.passport.any(letter => letter.part == :first)
+    not has_first_name or (pairing.changes() <= letter_limit and pairing.is_recognizable())
+  })
+}
+
+pub fn compare(booked: Name, passport: Name) -> Comparison {
+  as_printed = Arrangement { layout: :straight, surname: passport.surname, given: passport.given }
+  var best = pair_up(booked, as_printed)
+  for arrangement in rearrangements(passport) {
+    if best.changes() == 0 { break }
+    other = pair_up(booked, arrangement)
+    if is_believable(other) and rank(other) < rank(best) { best = other }
+  }
+
+  best
+}
+
+// Two unrelated names may happen to share more letters crosswise, which doesn't make them swapped.
+fn is_believable(comparison: Comparison) -> Bool {
+  comparison.is_small() or comparison.surname.changes() == 0 or comparison.given.changes() == 0
+}
+
+fn rank(comparison: Comparison) -> (Bool, Bool, Int) {
+  (not comparison.is_small(), not comparison.keeps_first_name(), comparison.changes())
+}
+
+fn rearrangements(passport: Name) -> List<Arrangement> {
+  swapped = Arrangement { layout: :swapped, surname: passport.given, given: passport.surname }
+  all = [swapped] + splits(passport.given + passport.surname) + splits(passport.letters())
+  if passport.is_single() { all.map(it => Arrangement { ..it, layout: :straight }) } else { all }
+}
+
+// Cuts the whole name in two before each of its words, and puts either piece in either field.
+fn splits(letters: [Letter]) -> List<Arrangement> {
+  word_spans(letters).flat_map(((at, _)) => [
+    Arrangement { layout: :regrouped, surname: letters[at..], given: letters[..at] },
+    Arrangement { layout: :regrouped, surname: letters[..at], given: letters[at..] },
+  ])
+}
+
+fn pair_up(booked: Name, arrangement: Arrangement) -> Comparison {
+  Comparison {
+    layout: arrangement.layout,
+    surname: pair_field(booked, :surname, arrangement.surname),
+    given: pair_field(booked, :given, arrangement.given),
+  }
+}
+
+fn pair_field(booked: Name, slot: Slot, passport: [Letter]) -> Pairing {
+  letters = excuses.with_titles_marked(excuses.letters_in(booked, slot), passport)
+  steps = line_up(
+    Field { letters, excuses: excuses.for_booking(booked, slot, passport) },
+    Field { letters: passport, excuses: excuses.for_passport(passport, booked, slot) },
+  )
+
+  Pairing { slot, booked: letters, passport, steps }
+}

@@ -1,0 +1,85 @@
+import ./helpers { booking, passport }
+
+fn compared(booked: Str, printed: Str) -> Comparison { compare(booking(booked), passport(printed)) }
+
+fn changes(booked: Str, printed: Str) -> Int { compared(booked, printed).changes() }
+
+// Joined names and accents.
+expect changes("GARCIALOPEZ/MARIAJOSE", "García-López/María José") == 0
+expect changes("O BRIEN/SEAN", "O'Brien/Seán") == 0
+expect changes("MUELLERSCHON/BJORNAAKE", "Müller-Schön/Bjørn-Åke") == 0
+expect changes("Müller/Jo", "MULLER/JO") == 0
+expect changes("MUELLER/JO", "Muller/Jo") == 1
+
+// Titles.
+expect changes("SMITH/JOHNMR", "Smith/John") == 0
+expect changes("DR SMITH/PROF JANE MRS", "Smith/Jane") == 0
+expect changes("SMITH/MRSDRJANE", "Smith/Jane") == 0
+expect changes("SMITH/ALEXANDR", "Smith/Alexandr") == 0
+expect changes("SMITH/JONMR", "Smith/John") == 1
+expect changes("ADAMS/JO", "Ada/Jo") == 2
+expect changes("SMITH/DRAKE", "Smith/Jake") == 2
+expect changes("SMITH JR/JOHN", "Smith/John") == 2
+expect changes("SMITH/ANN MRS", "Smith/Annmarie") == 5
+expect changes("DE SIR/JO", "Desir/Jo") == 0
+
+// Only a full field can have been cut off.
+expect changes("FEATHERSTONEHAUGH/ALEXAND", "Featherstonehaugh/Alexandra") == 0
+expect changes("FEATHERSTONEHAUGH/ALEXAN", "Featherstonehaugh/Alexandra") == 3
+expect changes("FEATHERSTONEHAUGH/ALEXEND", "Featherstonehaugh/Alexandra") == 1
+expect changes("WOLFESCHLEGELSTEINHA/HUBE", "Wolfeschlegelsteinhausen/Hubert") == 0
+expect changes("WOLFESCHLEGELSTEINH/HUGO", "Wolfeschlegelsteinhausen/Hugo") == 5
+expect changes("FEATHERSTONEHAUGH/ANNAMIS", "Featherstonehaugh/Anna") == 0
+expect changes("GARCIAFERNANDEZ/DANIELMRS", "Garcia Fernandez/Daniela") == 1
+expect changes("SMITH/ALEX", "Smith/Alexandra") == 5
+
+test "a cut never hides a whole first name" {
+  expect changes("WOLFESCHLEGELSTEINHAUSEN/MR", "Wolfeschlegelsteinhausen/Mary") == 2
+  expect changes("WOLFESCHLEGELSTEINHAUSEN/MR", "Wolfeschlegelsteinhausen/John") == 4
+  expect not compared("WOLFESCHLEGELSTEINHA/BOB", "Wolfeschlegelsteinhausen/Mary Bob").is_small()
+}
+
+// Middle names.
+expect changes("SMITH/JOHN", "Smith/John Michael David") == 0
+expect changes("SMITH/JOHN DAVID", "Smith/John Michael David") == 0
+expect changes("SMITH/JOHN M D MR", "Smith/John Michael David") == 0
+expect changes("SMITH/PAULA", "Smith/Paul Anthony") == 1
+expect changes("SMITH/MICHAEL", "Smith/John Michael") == 4
+expect changes("SMITH/JOHN MICHAEL", "Smith/John") == 7
+
+fn layout(booked: Str, printed: Str) -> (Layout, Int) {
+  comparison = compared(booked, printed)
+  (comparison.layout, comparison.changes())
+}
+
+// Words in the wrong field.
+expect layout("WEI/CHEN", "Chen/Wei") == (:swapped, 0)
+expect layout("WEI/CHENMR", "Cheng/Wei") == (:swapped, 1)
+expect layout("JANE/SMITH", "Okafor/Jane") == (:swapped, 6)
+expect layout("LOPEZ/MARIAGARCIA", "García López/María") == (:regrouped, 0)
+expect layout("AN/NGUYEN VAN", "Nguyễn/Văn An") == (:regrouped, 0)
+expect layout("JOHNSMITH/", "Smith/John") == (:regrouped, 0)
+expect layout("LEE/LEE", "Lee/Lee") == (:straight, 0)
+expect layout("SMITH/JOHN", "Jones/Mary") == (:straight, 9)
+
+test "a single name matches however the spare field was filled" {
+  booked = each("SARI/", "/SARI", "SARI/FNU", "LNU/SARI MS", "SARI/SARIMS", "SARI/MS", "SARIMS/")
+  expect layout(booked, "Sari") == (:straight, 0)
+}
+
+expect changes("RAHMAN/ARIF", "Arif Rahman") == 0
+expect changes("SARRI/SARRI", "Sari") == 1
+expect changes("SARI/FNU", "Sari/Dewi") == 4
+expect changes("SARI/DEWI", "Sari") == 4
+
+// What counts as small.
+expect compared("SMYTHE/JON", "Smith/John").is_small()
+expect not compared("SMYTHE/JONN", "Smith/Johan").is_small()
+expect not compared("SMITH/TOM", "Smith/Ann").is_small()
+expect not compared("NG/MEI", "Wu/Mei").is_small()
+expect compared("GN/MEI", "Ng/Mei").is_small()
+expect compared("LI/MEI", "Lu/Mei").is_small()
+
+expect compared("SMITH/JANE", "Okafor/Jayne").keeps_first_name()
+expect compared("DEWI/FNU", "Okafor/Dewi").keeps_first_name()
+expect not compared("SMITH/JANE", "Smith/Robert").keeps_first_name()

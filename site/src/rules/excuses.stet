@@ -1,0 +1,189 @@
+// Finds the letters whose absence from the other side would be explained by formatting.
+// An excuse is only an offer. The line-up takes it where that saves a change.
+import ./lineup { Excuse, Quirk }
+import ./name { Letter, Name, joined, placeholders, titles, word_spans }
+import ./policy { least_room, line_room, surname_room }
+
+pub table Slot | label: Str {
+  surname      | "Surname"
+  given        | "Given names"
+}
+
+pub fn letters_in(name: Name, slot: Slot) -> List<Letter> {
+  if slot == :surname { name.surname } else { name.given }
+}
+
+// Returns how many letters the system had room for, if this field is full.
+fn room_if_full(booked: Name, slot: Slot) -> Int? {
+  if slot == :surname {
+    return if booked.surname.size >= surname_room { surname_room } else { none }
+  }
+
+  is_full = booked.surname.size + booked.given.size >= line_room
+  if is_full { line_room - booked.surname.size } else { none }
+}
+
+// Marks each word that can only be a title: it stands beside a name, and the passport lacks it.
+pub fn with_titles_marked(take letters: List<Letter>, facing: [Letter]) -> List<Letter> {
+  spans = word_spans(letters)
+  for (from, to) in spans {
+    word = joined(letters[from..to])
+    if spans.size > 1 and titles.has(word) and not joined(facing).contains(word) {
+      for at in from..to { letters[at].part = :title }
+    }
+  }
+
+  letters
+}
+
+// `facing` is the part of the passport's name that this field is compared with.
+pub fn for_booking(booked: Name, slot: Slot, facing: [Letter]) -> List<Excuse> {
+  letters = letters_in(booked, slot)
+  if facing.is_empty() { return fillers(booked, slot) + cut_titles(booked, slot) }
+
+  // Systems join a title to the end of the whole name, so the MS of the surname ADAMS isn't one.
+  ends_name = slot == :given or booked.given.is_empty()
+  accents(letters)
+    + leading_titles(letters, 0, facing[0].code)
+    + trailing_titles(letters, letters.size, may_be_joined: ends_name)
+    + cut_titles(booked, slot)
+}
+
+// `letters` is the part of the passport's name that the booking's field is compared with.
+pub fn for_passport(letters: [Letter], booked: Name, slot: Slot) -> List<Excuse> {
+  // A letter of the first name or the surname can only go missing from the end of a full field.
+  claim every excuse in result {
+    every at in excuse.from..excuse.to {
+      letters[at].is_optional
+        or letters[at].part == :middle
+        or (excuse.to == letters.size and room_if_full(booked, slot) is some(room) and at >= room)
+    }
+  }
+
+  accents(letters) + middle_names(letters, letters_in(booked, slot)) + cuts(letters, booked, slot)
+}
+
+fn accents(letters: [Letter]) -> List<Excuse> {
+  claim every excuse in result {
+    excuse.to <= letters.size and excuse.to == excuse.from + 1 and letters[excuse.from].is_optional
+  }
+
+  var found = List<Excuse>()
+  for at, letter in letters {
+    if letter.is_optional { found.push(Excuse { from: at, to: at + 1, quirk: :accent }) }
+  }
+
+  found
+}
+
+// An initial has to stand apart on the booking, or PAULA would pass for Paul Anthony.
+fn middle_names(letters: [Letter], booked: [Letter]) -> List<Excuse> {
+  claim every excuse in result {
+    excuse.to <= letters.size and every at in excuse.from..excuse.to { letters[at].part == :middle }
+  }
+
+  words = word_spans(booked).map(((from, to)) => joined(booked[from..to]))
+  var found = List<Excuse>()
+  for (from, to) in word_spans(letters) {
+    if not letters[from..to].all(letter => letter.part == :middle) { continue }
+    found.push(Excuse { from, to, quirk: :middle_name })
+    if from + 1 < to and words.has("{letters[from].code}") {
+      found.push(Excuse { from: from + 1, to, quirk: :middle_name })
+    }
+  }
+
+  found
+}
+
+// A cut has to leave a few letters of the first name and of the surname, or anyone's would fit.
+fn cuts(letters: [Letter], booked: Name, slot: Slot) -> List<Excuse> {
+  claim every excuse in result {
+    excuse.to == letters.size and room_if_full(booked, slot) is some(room) and excuse.from >= room
+  }
+
+  room = room_if_full(booked, slot) else return []
+  var found = List<Excuse>()
+  for from in reverse max(room, last_part_start(letters) + least_room)..letters.size {
+    found.push(Excuse { from, to: letters.size, quirk: :cut_off })
+  }
+
+  found
+}
+
+// Returns where the first name or the surname begins, whichever of them comes later.
+fn last_part_start(letters: [Letter]) -> Size {
+  last = letters.last_where(letter => letter.part != :middle) else return 0
+  letters.find_where(letter => letter.part == last.part) else 0
+}
+
+// A joined title has to be followed by the name's first letter, so the DR of DRAKE isn't one.
+fn leading_titles(letters: [Letter], from: Size, first_of_name: Char) -> List<Excuse> {
+  var found = List<Excuse>()
+  for title in titles {
+    to = from + title.size
+    if not has_at(letters, title, from) or to == letters.size { continue }
+    later = leading_titles(letters, to, first_of_name)
+    if letters[to].gap == :space or letters[to].code == first_of_name or not later.is_empty() {
+      found.push(Excuse { from, to, quirk: :title })
+      found.append(later)
+    }
+  }
+
+  found
+}
+
+fn trailing_titles(letters: [Letter], to: Size, may_be_joined: Bool = false) -> List<Excuse> {
+  var found = List<Excuse>()
+  for title in titles {
+    from = to - title.size
+    if has_at(letters, title, from) and (may_be_joined or letters[from].gap == :space) {
+      found.push(Excuse { from, to, quirk: :title })
+      found.append(trailing_titles(letters, from, may_be_joined: may_be_joined))
+    }
+  }
+
+  found
+}
+
+// A full line may end partway through a title.
+fn cut_titles(booked: Name, slot: Slot) -> List<Excuse> {
+  if slot == :surname or room_if_full(booked, slot) is none { return [] }
+  to = booked.given.size
+  var found = List<Excuse>()
+  for from in 0..to {
+    ending = joined(booked.given[from..])
+    if titles.any(title => title.starts_with(ending)) {
+      found.push(Excuse { from, to, quirk: :title })
+    }
+  }
+
+  found
+}
+
+// Finds what a system may have put in a field for which the passport has no name.
+fn fillers(booked: Name, slot: Slot) -> List<Excuse> {
+  letters = letters_in(booked, slot)
+  var found = titles.flat_map(title => everywhere(letters, title, :title))
+  found.append(placeholders.flat_map(word => everywhere(letters, word, :placeholder)))
+  if slot == :surname { return found }
+
+  found.append(everywhere(letters, joined(booked.surname), :repeat))
+  is_cut_repeat =
+    room_if_full(booked, slot) is not none and has_at(booked.surname, joined(letters), 0)
+  if is_cut_repeat { found.append(everywhere(letters, joined(letters), :repeat)) }
+  found
+}
+
+fn everywhere(letters: [Letter], word: Str, quirk: Quirk) -> List<Excuse> {
+  var found = List<Excuse>()
+  for from in 0..letters.size {
+    if has_at(letters, word, from) { found.push(Excuse { from, to: from + word.size, quirk }) }
+  }
+
+  found
+}
+
+fn has_at(letters: [Letter], word: Str, from: Int) -> Bool {
+  to = from + word.size
+  0 <= from < to <= letters.size and joined(letters[from..to]) == word
+}
