@@ -43,8 +43,16 @@ pub fn Comparison.keeps_first_name(self) -> Bool {
 }
 
 pub fn compare(booked: Name, passport: Name) -> Comparison {
-  as_printed = Arrangement { layout: :straight, surname: passport.surname, given: passport.given }
-  var best = pair_up(booked, as_printed)
+  // No letter of the passport is left out of the comparison.
+  claim is_permutation(result.surname.passport + result.given.passport, passport.letters())
+
+  // If any arrangement of the passport's words needs no change, then none is counted.
+  claim if pair_up(booked, as_printed(passport)).changes() == 0 { result.changes() == 0 }
+  claim every arrangement in rearrangements(passport) {
+    if pair_up(booked, arrangement).changes() == 0 { result.changes() == 0 }
+  }
+
+  var best = pair_up(booked, as_printed(passport))
   for arrangement in rearrangements(passport) {
     if best.changes() == 0 { break }
     other = pair_up(booked, arrangement)
@@ -63,7 +71,13 @@ fn rank(comparison: Comparison) -> (Bool, Bool, Int) {
   (not comparison.is_small(), not comparison.keeps_first_name(), comparison.changes())
 }
 
+fn as_printed(passport: Name) -> Arrangement {
+  Arrangement { layout: :straight, surname: passport.surname, given: passport.given }
+}
+
 fn rearrangements(passport: Name) -> List<Arrangement> {
+  claim every it in result { is_permutation(it.surname + it.given, passport.letters()) }
+
   swapped = Arrangement { layout: :swapped, surname: passport.given, given: passport.surname }
   all = [swapped] + splits(passport.given + passport.surname) + splits(passport.letters())
   if passport.is_single() { all.map(it => Arrangement { ..it, layout: :straight }) } else { all }

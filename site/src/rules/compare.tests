@@ -1,8 +1,17 @@
+import ./booking_system { Habits, Traveler }
 import ./helpers { booking, passport }
 
 fn compared(booked: Str, printed: Str) -> Comparison { compare(booking(booked), passport(printed)) }
 
 fn changes(booked: Str, printed: Str) -> Int { compared(booked, printed).changes() }
+
+test "nothing that the booking system does counts as a change" (
+  traveler: Traveler,
+  habits: Habits,
+) {
+  if traveler.is_too_long() { return }
+  expect changes(traveler.as_booked(habits), traveler.on_passport()) == 0
+}
 
 // Joined names and accents.
 expect changes("GARCIALOPEZ/MARIAJOSE", "García-López/María José") == 0
@@ -31,6 +40,7 @@ expect changes("WOLFESCHLEGELSTEINHA/HUBE", "Wolfeschlegelsteinhausen/Hubert") =
 expect changes("WOLFESCHLEGELSTEINH/HUGO", "Wolfeschlegelsteinhausen/Hugo") == 5
 expect changes("FEATHERSTONEHAUGH/ANNAMIS", "Featherstonehaugh/Anna") == 0
 expect changes("GARCIAFERNANDEZ/DANIELMRS", "Garcia Fernandez/Daniela") == 1
+expect changes("FEATHERSTONEHAUGH/MSALEXA", "Featherstonehaugh/Alexandra") == 0
 expect changes("SMITH/ALEX", "Smith/Alexandra") == 5
 
 test "a cut never hides a whole first name" {

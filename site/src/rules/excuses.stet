@@ -13,14 +13,14 @@ pub fn letters_in(name: Name, slot: Slot) -> List<Letter> {
   if slot == :surname { name.surname } else { name.given }
 }
 
-// Returns how many letters the system had room for, if this field is full.
+// Returns how many letters of the name the system had room for, if this field is full.
 fn room_if_full(booked: Name, slot: Slot) -> Int? {
-  if slot == :surname {
-    return if booked.surname.size >= surname_room { surname_room } else { none }
-  }
+  room = if slot == :surname { surname_room } else { line_room - booked.surname.size }
+  letters = letters_in(booked, slot)
+  if letters.size < room { return none }
 
-  is_full = booked.surname.size + booked.given.size >= line_room
-  if is_full { line_room - booked.surname.size } else { none }
+  title = titles.first_where(title => has_at(letters, title, 0)) else return room
+  room - title.size
 }
 
 // Marks each word that can only be a title: it stands beside a name, and the passport lacks it.
