@@ -1,6 +1,6 @@
 // Compares a booked name with a passport's, trying each way that its words could fill the fields.
 import ./excuses { Slot }
-import ./lineup { Field, Quirk, Step, count_changes, line_up }
+import ./lineup { Field, Move, Step, count_changes, line_up }
 import ./name { Letter, Name, word_spans }
 import ./policy { letter_limit }
 
@@ -17,6 +17,14 @@ pub data Comparison { layout: Layout, surname: Pairing, given: Pairing }
 data Arrangement { layout: Layout, surname: List<Letter>, given: List<Letter> }
 
 pub fn Pairing.changes(self) -> Int { count_changes(@steps) }
+
+pub fn Pairing.booked_letters(self, step: Step) -> [Letter] {
+  @booked[step.from.booked..step.to.booked]
+}
+
+pub fn Pairing.passport_letters(self, step: Step) -> [Letter] {
+  @passport[step.from.passport..step.to.passport]
+}
 
 fn Pairing.kept(self) -> Int {
   @steps.count(step => step.move == :same) + 2 * @steps.count(step => step.move == :transposed)
@@ -40,6 +48,17 @@ pub fn Comparison.keeps_first_name(self) -> Bool {
     has_first_name = pairing.passport.any(letter => letter.part == :first)
     not has_first_name or (pairing.changes() <= letter_limit and pairing.is_recognizable())
   })
+}
+
+// Returns what the line-up did with one of the passport's letters.
+pub fn Comparison.move_for(self, letter: Letter) -> Move? {
+  for pairing in [@surname, @given] {
+    for step in pairing.steps {
+      if pairing.passport_letters(step).any(it => it.id == letter.id) { return step.move }
+    }
+  }
+
+  none
 }
 
 pub fn compare(booked: Name, passport: Name) -> Comparison {

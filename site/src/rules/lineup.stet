@@ -105,9 +105,18 @@ fn steps_to(booked: Field, passport: Field, to: Point) -> List<Step> {
   titles + letter_steps_to(booked.letters, passport.letters, to) + omissions
 }
 
+// Gaps come first, which moves them as far to the right as they can go.
 fn letter_steps_to(booked: [Letter], passport: [Letter], to: Point) -> List<Step> {
   (row, column) = (to.booked, to.passport)
   var steps = List<Step>()
+  if row > 0 {
+    steps.push(Step { move: :removed, from: Point { ..to, booked: row - 1 }, to })
+  }
+
+  if column > 0 {
+    steps.push(Step { move: :added, from: Point { ..to, passport: column - 1 }, to })
+  }
+
   if row > 0 and column > 0 {
     move: Move = if booked[row - 1].matches(passport[column - 1]) { :same } else { :replaced }
     steps.push(Step { move, from: Point { booked: row - 1, passport: column - 1 }, to })
@@ -119,14 +128,6 @@ fn letter_steps_to(booked: [Letter], passport: [Letter], to: Point) -> List<Step
       from: Point { booked: row - 2, passport: column - 2 },
       to,
     })
-  }
-
-  if row > 0 {
-    steps.push(Step { move: :removed, from: Point { ..to, booked: row - 1 }, to })
-  }
-
-  if column > 0 {
-    steps.push(Step { move: :added, from: Point { ..to, passport: column - 1 }, to })
   }
 
   steps

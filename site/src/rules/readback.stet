@@ -1,0 +1,34 @@
+// Spells a name out for the telephone.
+import ./compare { Comparison }
+import ./name { Letter }
+
+const alphabet: List<Text> = [
+  "Alfa", "Bravo", "Charlie", "Delta", "Echo", "Foxtrot", "Golf", "Hotel", "India", "Juliett",
+  "Kilo", "Lima", "Mike", "November", "Oscar", "Papa", "Quebec", "Romeo", "Sierra", "Tango",
+  "Uniform", "Victor", "Whiskey", "X-ray", "Yankee", "Zulu",
+]
+
+// `stands_for` is the passport's own character, where the booking can't hold that.
+pub data Spoken { code: Char, word: Text, stands_for: Char?, is_corrected: Bool }
+
+// Returns a list of letters for each word. `correction` is the comparison that led to this
+// spelling, if the letters that it changes should be stressed.
+pub fn spell_out(letters: [Letter], correction: Comparison?) -> List<List<Spoken>> {
+  var words = List<List<Spoken>>()
+  for letter in letters {
+    if letter.is_optional { continue }
+    if words.is_empty() or letter.gap is :space | :hyphen { words.push([]) }
+    words[words.size - 1].push(speak(letter, correction?.move_for(letter)?.changes() == 1))
+  }
+
+  words
+}
+
+fn speak(letter: Letter, is_corrected: Bool) -> Spoken {
+  Spoken {
+    code: letter.code,
+    word: alphabet[Int(letter.code) - Int('A')],
+    stands_for: if letter.typed == letter.code { none } else { letter.typed },
+    is_corrected,
+  }
+}

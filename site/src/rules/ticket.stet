@@ -1,0 +1,38 @@
+// Works out the name to enter on the booking.
+import ./compare { Comparison }
+import ./name { Letter, Name }
+import ./policy { line_room, surname_room }
+
+// The whole of the passport's name, as far as it fits.
+pub fn afresh(passport: Name) -> Name { enter(passport, letter => not letter.is_optional) }
+
+// Changes no more than it has to. A middle name that was left out stays out, and MUELLER keeps its
+// E.
+pub fn corrected(passport: Name, comparison: Comparison) -> Name {
+  enter(passport, letter => match comparison.move_for(letter) {
+    some(:same | :replaced | :transposed) => true
+    some(:passport_only(:middle_name)) => false
+    else => not letter.is_optional
+  })
+}
+
+// Whether the ticket can be spelled with just the letters that the booking already has.
+pub fn adds_no_letters(ticket: Name, booked: Name) -> Bool {
+  (wanted, held) = (ticket.letters().map(it => it.code), booked.letters().map(it => it.code))
+  wanted.all(code => wanted.count(it => it == code) <= held.count(it => it == code))
+}
+
+fn enter(passport: Name, is_wanted: fn(Letter) -> Bool) -> Name {
+  surname = fit(passport.surname.filter(is_wanted), surname_room)
+  given = fit(passport.given.filter(is_wanted), line_room - surname.size)
+  Name { surname, given: if passport.is_single() { placeholder() } else { given } }
+}
+
+fn fit(letters: [Letter], room: Int) -> List<Letter> {
+  letters[..min(room, letters.size)].map(letter => Letter { ..letter, is_optional: false })
+}
+
+// FNU stands for "first name unknown". Its letters come from nowhere in the passport.
+fn placeholder() -> List<Letter> {
+  ['F', 'N', 'U'].map(code => Letter { code, typed: code, id: -1 })
+}

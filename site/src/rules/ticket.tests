@@ -1,0 +1,30 @@
+import ./booking_system { Habits, Traveler }
+import ./compare { compare }
+import ./helpers { booking, passport }
+
+fn fixed(booked: Str, printed: Str) -> Text {
+  corrected(passport(printed), compare(booking(booked), passport(printed))).line()
+}
+
+expect afresh(passport("Müller-O'Neil/Zoë Ann")).line() == "MULLER ONEIL/ZOE ANN"
+expect afresh(passport("Wolfeschlegelsteinhausen/Hubert")).line() == "WOLFESCHLEGELSTEINHA/HUBE"
+expect afresh(passport("/Sari")).line() == "SARI/FNU"
+
+expect fixed("MUELER/JURGENMR", "Müller/Jürgen") == "MUELLER/JURGEN"
+expect fixed("SMYTH/JOHN", "Smith/John Michael") == "SMITH/JOHN"
+expect fixed("SMYTH/JOHN M", "Smith/John Michael") == "SMITH/JOHN M"
+
+expect fixed("ALEXANDRA/FEATHERSTONEHAU", "Featherstonehaugh/Alexandra")
+  == "FEATHERSTONEHAUGH/ALEXAND"
+
+expect adds_no_letters(booking("CHEN/WEI"), booking("WEI/CHENMR"))
+expect not adds_no_letters(booking("CHENN/WEI"), booking("WEI/CHENMR"))
+
+test "the name that's entered needs no further fix" (traveler: Traveler, habits: Habits) {
+  if traveler.is_too_long() { return }
+  printed = traveler.on_passport()
+  for line in [afresh(passport(printed)).line(), fixed(traveler.as_booked(habits), printed)] {
+    again = compare(booking(line), passport(printed))
+    expect (again.layout, again.changes()) == (:straight, 0)
+  }
+}
