@@ -1,7 +1,7 @@
 // Compares a booked name with a passport's, trying each way that its words could fill the fields.
 import ./excuses { Slot }
 import ./lineup { Field, Move, Step, count_changes, line_up }
-import ./name { Letter, Name, word_spans }
+import ./name { Letter, Name, joined, word_spans }
 import ./policy { letter_limit }
 
 // `regrouped` means that a word has crossed from one field to the other. A single name has no
@@ -12,6 +12,10 @@ pub type Layout = straight | swapped | regrouped
 pub data Pairing { slot: Slot, booked: List<Letter>, passport: List<Letter>, steps: List<Step> }
 
 pub data Comparison { layout: Layout, surname: Pairing, given: Pairing }
+
+// One counted change. A side is empty if the letter is only on the other.
+pub data Edit { booked: Text, passport: Text }
+pub Edit is Ordered
 
 // The passport's letters, as they might have been entered in the booking's two fields.
 data Arrangement { layout: Layout, surname: List<Letter>, given: List<Letter> }
@@ -47,6 +51,15 @@ pub fn Comparison.keeps_first_name(self) -> Bool {
   @pairings().all(pairing => {
     has_first_name = pairing.passport.any(letter => letter.part == :first)
     not has_first_name or (pairing.changes() <= letter_limit and pairing.is_recognizable())
+  })
+}
+
+pub fn Comparison.edits(self) -> List<Edit> {
+  @pairings().flat_map(pairing => {
+    pairing.steps.filter(step => step.move.changes() > 0).map(step => Edit {
+      booked: joined(pairing.booked_letters(step)),
+      passport: joined(pairing.passport_letters(step)),
+    })
   })
 }
 

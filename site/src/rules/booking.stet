@@ -1,0 +1,22 @@
+// The name on a booking, and what's known about the name that it began with.
+import ./name { Name }
+
+// `changed` has no name until the agent has looked it up.
+pub type History = unknown | unchanged | changed(original: Name?)
+
+pub data Booking { name: Name, history: History = :unknown }
+
+pub fn Booking.original(self) -> Name? {
+  match @history {
+    :unknown => none
+    :unchanged => @name
+    :changed(original) => original
+  }
+}
+
+pub fn Booking.renamed(self, name: Name) -> Booking {
+  claim result.name == name and result.original() == @original()
+
+  if @history == :unknown { return Booking { name } }
+  Booking { name, history: :changed(@original()) }
+}

@@ -1,0 +1,120 @@
+import ./booking_system { Habits, Traveler }
+import ./booking { History }
+import ./helpers
+
+const routine = Answers { has_same_birth_date: true, has_partner_flight: false }
+
+fn call(
+  booked: Str,
+  printed: Str,
+  history: History = :unchanged,
+  answers: Answers = routine,
+) -> Call {
+  Call {
+    booking: Booking { name: helpers.booking(booked), history },
+    passport: helpers.passport(printed),
+    answers,
+  }
+}
+
+fn began_as(line: Str) -> History { :changed(helpers.booking(line)) }
+
+fn outcome(call: Call) -> (Remedy, Int)? { conduct(call).ruling.map(it => (it.remedy, it.fee())) }
+
+fn explained_by(reason: Reason) -> Answers {
+  Answers { ..routine, explanation: :documented(reason) }
+}
+
+test "formatting is settled without a question" {
+  for (booked, remedy) in [("CHEN/WEIMR", Remedy.leave), ("WEI/CHENMR", :rearrange)] {
+    interview = conduct(call(booked, "Chen/Wei Ming", history: :unknown, answers: Answers {}))
+    expect interview.asked == [] and interview.ruling?.remedy == remedy
+  }
+}
+
+test "whatever the system did and whatever is answered, formatting is free" (
+  traveler: Traveler,
+  habits: Habits,
+  answers: Answers,
+) {
+  if traveler.is_too_long() { return }
+  found = outcome(call(traveler.as_booked(habits), traveler.on_passport(), answers: answers))
+  expect found is some((:leave | :rearrange, 0))
+}
+
+test "a swap that brings back cut letters is checked against the original, and is still free" {
+  (booked, printed) = ("ALEXANDRA/FEATHERSTONEHAU", "Featherstonehaugh/Alexandra")
+  expect conduct(call(booked, printed, history: :unknown)).asked == [:earlier_changes]
+  expect outcome(call(booked, printed)) == (:rearrange, 0)
+  answers = Answers { ..explained_by(:marriage), has_partner_flight: true }
+  expect outcome(call(booked, printed, history: began_as("NG/ALEXANDRA"), answers: answers))
+    == (:rename(:marriage), 0)
+}
+
+test "questions come one at a time, and stop when the answer is known" {
+  var typo = call("SMYTH/JOHN", "Smith/John", history: :unknown, answers: Answers {})
+  expect conduct(typo).asked == [:earlier_changes]
+  typo.booking.history = :changed(none)
+  expect conduct(typo).asked == [:earlier_changes, :original_name] and outcome(typo) is none
+  typo.booking.history = :unchanged
+  expect conduct(typo).asked == [:earlier_changes, :birth_date]
+  typo.answers.has_same_birth_date = true
+  expect conduct(typo).asked == [:earlier_changes, :birth_date, :partner_flight]
+  typo.answers.has_same_birth_date = false
+  expect conduct(typo).asked == [:earlier_changes, :birth_date]
+  expect outcome(typo) == (:refuse(:birth_date), 0)
+}
+
+test "the fees add up" {
+  partner = Answers { ..routine, has_partner_flight: true }
+  earlier = began_as("SMYTHE/JOHN")
+  expect outcome(call("SMYTH/JOHN", "Smith/John")) == (:respell, 0)
+  expect outcome(call("SMYTH/JOHN", "Smith/John", answers: partner)) == (:respell, 50)
+  expect outcome(call("SMYTH/JOHN", "Smith/John", history: earlier)) == (:respell, 25)
+  expect outcome(call("SMYTH/JOHN", "Smith/John", history: earlier, answers: partner))
+    == (:respell, 75)
+  expect outcome(call("SMITH/JO", "Okafor/Jo", answers: explained_by(:divorce)))
+    == (:rename(:divorce), 30)
+}
+
+test "an earlier fix to the formatting doesn't use up the free correction" {
+  expect outcome(call("SMYTH/JON", "Smith/John", history: began_as("JON/SMYTHMR"))) == (:respell, 0)
+}
+
+test "an earlier change that spoiled a good name is undone for nothing" {
+  partner = Answers { has_partner_flight: true }
+  spoiled = call("SMYTH/JOHN", "Smith/John", history: began_as("SMITH/JOHNMR"), answers: partner)
+  expect outcome(spoiled) == (:restore, 0)
+}
+
+test "a marriage doesn't explain a new first name" {
+  expect outcome(call("SMITH/JANE", "Smith/Robert", answers: explained_by(:marriage))) is none
+  changed = call("SMITH/JANE", "Smith/Robert", answers: explained_by(:legal_change))
+  expect outcome(changed) == (:rename(:legal_change), 30)
+}
+
+test "one letter at a time doesn't get a booking to someone else" {
+  answers = Answers { ..routine, explanation: :undocumented }
+  var booking = Booking { name: helpers.booking("HALL/DANIEL"), history: :unchanged }
+  var remedies = List<Remedy>()
+  for printed in ["Hall/Daniela", "Hill/Daniela", "Hill/Danila", "Will/Danila"] {
+    ruling = conduct(Call { booking, passport: helpers.passport(printed), answers }).ruling
+      else panic("unfinished")
+    remedies.push(ruling.remedy)
+    booking = ruling.applied_to(booking)
+  }
+
+  expect remedies == [:respell, :respell, :respell, :refuse(:name)]
+  expect booking.name.line() == "HILL/DANILA"
+}
+
+test "a person with a single name can reach every remedy" {
+  expect outcome(call("SARI/FNU", "Sari")) == (:leave, 0)
+  expect outcome(call("LNU/SARRI", "/Sari")) == (:respell, 0)
+  expect outcome(call("SARI/FNU", "Okafor/Sari", answers: explained_by(:marriage)))
+    == (:rename(:marriage), 30)
+  expect outcome(call("OKAFOR/SARI", "Sari", answers: explained_by(:divorce)))
+    == (:rename(:divorce), 30)
+  expect outcome(call("BUDI/FNU", "Sari", answers: Answers { explanation: :undocumented }))
+    == (:refuse(:name), 0)
+}
