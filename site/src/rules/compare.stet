@@ -1,6 +1,7 @@
 // Compares a booked name with a passport's, trying each way that its words could fill the fields.
 import ./excuses { Slot }
 import ./lineup { Field, Move, Step, count_changes, line_up }
+import ./lineup_spec { is_lineup }
 import ./name { Letter, Name, joined, word_spans }
 import ./policy { letter_limit }
 
@@ -43,6 +44,9 @@ pub fn Comparison.changes(self) -> Int { @surname.changes() + @given.changes() }
 
 // Whether the difference is small enough to be a matter of spelling.
 pub fn Comparison.is_small(self) -> Bool {
+  claim if result { @changes() <= 3 }
+  claim if @changes() == 0 { result }
+
   @changes() <= letter_limit and @surname.is_recognizable() and @given.is_recognizable()
 }
 
@@ -85,7 +89,12 @@ pub fn compare(booked: Name, passport: Name) -> Comparison {
   }
 
   var best = pair_up(booked, as_printed(passport))
-  for arrangement in rearrangements(passport) {
+  others = rearrangements(passport)
+  for at, arrangement in others {
+    invariant every tried in others[..at] {
+      if pair_up(booked, tried).changes() == 0 { best.changes() == 0 }
+    }
+
     if best.changes() == 0 { break }
     other = pair_up(booked, arrangement)
     if is_believable(other) and rank(other) < rank(best) { best = other }
@@ -131,12 +140,28 @@ fn pair_up(booked: Name, arrangement: Arrangement) -> Comparison {
   }
 }
 
+// The count can't be too low, since every letter is accounted for. Nor can it miss a way for
+// formatting to explain the whole field.
 fn pair_field(booked: Name, slot: Slot, passport: [Letter]) -> Pairing {
+  spec sides = fields(booked, slot, passport)
+  claim is_lineup(sides.0, sides.1, result.steps)
+  claim every steps: List<Step> {
+    if is_lineup(sides.0, sides.1, steps) and count_changes(steps) == 0 { result.changes() == 0 }
+  }
+
+  (booked_field, passport_field) = fields(booked, slot, passport)
+  Pairing {
+    slot,
+    booked: booked_field.letters,
+    passport,
+    steps: line_up(booked_field, passport_field),
+  }
+}
+
+fn fields(booked: Name, slot: Slot, passport: [Letter]) -> (Field, Field) {
   letters = excuses.with_titles_marked(excuses.letters_in(booked, slot), passport)
-  steps = line_up(
+  (
     Field { letters, excuses: excuses.for_booking(booked, slot, passport) },
     Field { letters: passport, excuses: excuses.for_passport(passport, booked, slot) },
   )
-
-  Pairing { slot, booked: letters, passport, steps }
 }

@@ -38,6 +38,31 @@ pub data Interview {
 pub fn Ruling.fee(self) -> Int { @charges.sum(charge => charge.dollars) }
 
 pub fn conduct(call: Call) -> Interview {
+  spec is_formatting = compare(call.booking.name, call.passport).changes() == 0
+  claim result.now == compare(call.booking.name, call.passport)
+  claim result.from_original == call.booking.original().map(it => compare(it, call.passport))
+
+  // Formatting never costs anything, and if the fields are in order it's settled on the spot.
+  claim if is_formatting and result.ruling is some(ruling) { ruling.fee() == 0 }
+  claim if is_formatting and result.now.layout == :straight {
+    result.asked.is_empty() and result.ruling?.remedy == some(Remedy.leave)
+  }
+
+  claim if result.ruling is some(ruling) { guards_against_transfer(call, ruling) }
+
+  // A first slip of the spelling is put right, and costs nothing unless a partner is involved.
+  claim if call.booking.history == :unchanged
+      and not is_formatting
+      and result.now.is_small()
+      and call.answers.has_same_birth_date == true
+      and call.answers.has_partner_flight == false {
+    result.ruling is some(ruling) and ruling.remedy == :respell and ruling.charges.is_empty()
+  }
+
+  // Whatever the names are, the interview only ever waits for a question that it has asked.
+  claim result.asked.size <= 5
+  claim if result.ruling is none { result.asked.last() is some(last) and is_open(call, last) }
+
   now = compare(call.booking.name, call.passport)
   from_original = call.booking.original().map(original => compare(original, call.passport))
   var asked = List<Question>()
@@ -49,6 +74,36 @@ pub fn conduct(call: Call) -> Interview {
   })
 
   Interview { now, from_original, asked, ruling }
+}
+
+// A booking takes new letters only if they're close to the original's, or a document explains them.
+pub spec fn guards_against_transfer(call: Call, ruling: Ruling) -> Bool {
+  is_near_original =
+    call.booking.original() is some(original) and compare(original, call.passport).is_small()
+  is_same_person = call.answers.has_same_birth_date == true
+  match ruling.remedy {
+    :leave => compare(call.booking.name, call.passport).changes() == 0
+    :rearrange => is_near_original or ticket.adds_no_letters(ruling.ticket, call.booking.name)
+    :restore => is_near_original
+    :respell => is_near_original and is_same_person
+    :rename(reason) =>
+      is_same_person and call.answers.explanation == some(Explanation.documented(reason))
+    :refuse(_) => true
+  }
+}
+
+spec fn is_open(call: Call, question: Question) -> Bool {
+  match question {
+    :earlier_changes => call.booking.history == :unknown
+    :original_name => call.booking.history == :changed(none)
+    :reason => match call.answers.explanation {
+      some(:documented(reason)) => reason.is_surname_only
+      some(:undocumented) => false
+      none => true
+    }
+    :birth_date => call.answers.has_same_birth_date is none
+    :partner_flight => call.answers.has_partner_flight is none
+  }
 }
 
 // Moving words between fields is safe whatever the booking's history. But if that also brings back
@@ -116,6 +171,12 @@ fn charges_for(
   now: Comparison,
   from_original: Comparison?,
 ) -> List<Charge> {
+  claim if remedy == :respell
+      and from_original == some(now)
+      and call.answers.has_partner_flight == false {
+    result.is_empty()
+  }
+
   if now.changes() == 0 or remedy is not (:respell | :rename(_)) { return [] }
 
   // If the original needs the same edits as the booking does, only its formatting was changed.

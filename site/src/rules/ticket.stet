@@ -18,6 +18,10 @@ pub fn corrected(passport: Name, comparison: Comparison) -> Name {
 
 // Whether the ticket can be spelled with just the letters that the booking already has.
 pub fn adds_no_letters(ticket: Name, booked: Name) -> Bool {
+  claim if result {
+    every letter in ticket.letters() { booked.letters().any(it => it.code == letter.code) }
+  }
+
   (wanted, held) = (ticket.letters().map(it => it.code), booked.letters().map(it => it.code))
   wanted.all(code => wanted.count(it => it == code) <= held.count(it => it == code))
 }
