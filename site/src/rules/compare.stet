@@ -10,7 +10,13 @@ import ./policy { letter_limit }
 pub type Layout = straight | swapped | regrouped
 
 // One field of the booking, lined up with the letters of the passport that belong there.
-pub data Pairing { slot: Slot, booked: List<Letter>, passport: List<Letter>, steps: List<Step> }
+pub type Pairing {
+  pub readonly slot: Slot,
+  pub readonly booked: List<Letter>,
+  pub readonly passport: List<Letter>,
+  pub readonly steps: List<Step>,
+}
+  claim every step in @steps { step.is_within(@booked.size, @passport.size) }
 
 pub data Comparison { layout: Layout, surname: Pairing, given: Pairing }
 

@@ -60,6 +60,8 @@ pub fn conduct(call: Call) -> Interview {
   }
 
   // Whatever the names are, the interview only ever waits for a question that it has asked.
+  claim terminates
+  claim never panics except ["deep recursion"]
   claim result.asked.size <= 5
   claim if result.ruling is none { result.asked.last() is some(last) and is_open(call, last) }
 

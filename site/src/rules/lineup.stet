@@ -24,6 +24,10 @@ pub data Point { booked: Size, passport: Size }
 
 pub data Step { move: Move, from: Point, to: Point }
 
+pub fn Step.is_within(self, booked_size: Int, passport_size: Int) -> Bool {
+  @from.booked <= @to.booked <= booked_size and @from.passport <= @to.passport <= passport_size
+}
+
 // Two neighbors in the wrong order are one slip of the fingers, so they count as one change.
 pub fn Move.changes(self) -> Int {
   if self is :replaced | :transposed | :removed | :added { 1 } else { 0 }
@@ -37,6 +41,7 @@ data Cell { changes: Int, last: Step? }
 pub fn line_up(booked: Field, passport: Field) -> List<Step> {
   // Every letter of both fields is accounted for, and no other way to do that has fewer changes.
   claim is_lineup(booked, passport, result)
+  claim every step in result { step.is_within(booked.letters.size, passport.letters.size) }
   claim every other: List<Step> {
     if is_lineup(booked, passport, other) { count_changes(result) <= count_changes(other) }
   }
@@ -67,6 +72,12 @@ pub fn line_up(booked: Field, passport: Field) -> List<Step> {
 
 // Of steps that cost the same, the first wins.
 fn cheapest(cells: Map<Point, Cell>, steps: [Step]) -> Cell {
+  proved require every step in steps {
+    cells.has(step.from) and 0 <= cells[step.from].changes <= step.from.booked + step.from.passport
+  }
+
+  claim never panics
+
   best = steps.min_by(step => cost_through(cells, step)) else return Cell { changes: 0, last: none }
   Cell { changes: cost_through(cells, best), last: best }
 }
@@ -78,6 +89,9 @@ fn cost_through(cells: Map<Point, Cell>, step: Step) -> Int {
 fn trace_back(booked: Field, passport: Field, cells: Map<Point, Cell>, end: Point) -> List<Step> {
   proved require are_best(booked, passport, cells) and cells.has(end)
   claim leads_to(booked, passport, result, end) and count_changes(result) == cells[end].changes
+  claim every step in result { is_legal(booked, passport, step) }
+  claim terminates
+  decreases end.booked + end.passport
 
   last = cells[end].last else return []
   var steps = trace_back(booked, passport, cells, last.from)
@@ -152,6 +166,7 @@ spec fn are_best(booked: Field, passport: Field, cells: Map<Point, Cell>) -> Boo
         and is_legal(booked, passport, last)
         and cells.has(last.from)
         and cell.changes == cost_through(cells, last)
+        and 0 <= cell.changes <= point.booked + point.passport
       none => point == Point { booked: 0, passport: 0 } and cell.changes == 0
     }
   })

@@ -59,6 +59,8 @@ pub fn joined(letters: [Letter]) -> Text { letters.map(letter => "{letter.code}"
 
 // Returns the start and the end of each word. A hyphen doesn't end a word.
 pub fn word_spans(letters: [Letter]) -> List<(Size, Size)> {
+  claim every span in result { span.0 < span.1 <= letters.size }
+
   var spans = List<(Size, Size)>(), start: Size = 0
   for at, _ in letters {
     end = at + 1
