@@ -23,7 +23,7 @@ pub type Mismatch = name | birth_date
 // `restore` undoes an earlier change to a booking that was right to begin with.
 pub type Remedy = leave | rearrange | restore | respell | rename(Reason) | refuse(Mismatch)
 
-// `ticket` is the name to travel under. After a refusal, that's on a new booking.
+// `ticket` is the name to travel under, without its title. After a refusal, it's for a new booking.
 pub data Ruling { remedy: Remedy, ticket: Name, charges: List<Charge> }
 
 pub data Interview {
@@ -161,8 +161,7 @@ fn accepted(explanation: Explanation?, counted: Comparison) -> Explanation? {
 
 fn ticket_for(remedy: Remedy, call: Call, now: Comparison) -> Name {
   match remedy {
-    :leave => call.booking.name
-    :rearrange | :restore | :respell => ticket.corrected(call.passport, now)
+    :leave | :rearrange | :restore | :respell => ticket.corrected(call.passport, now)
     :rename(_) | :refuse(_) => ticket.afresh(call.passport)
   }
 }

@@ -3,7 +3,7 @@ import ./compare { Comparison }
 import ./name { Letter, Name }
 import ./policy { line_room, surname_room }
 
-// The whole of the passport's name, as far as it fits.
+// The whole of the passport's name.
 pub fn afresh(passport: Name) -> Name { enter(passport, letter => not letter.is_optional) }
 
 // Changes no more than it has to. A middle name that was left out stays out, and MUELLER keeps its
@@ -26,14 +26,23 @@ pub fn adds_no_letters(ticket: Name, booked: Name) -> Bool {
   wanted.all(code => wanted.count(it => it == code) <= held.count(it => it == code))
 }
 
-fn enter(passport: Name, is_wanted: fn(Letter) -> Bool) -> Name {
-  surname = fit(passport.surname.filter(is_wanted), surname_room)
-  given = fit(passport.given.filter(is_wanted), line_room - surname.size)
-  Name { surname, given: if passport.is_single() { placeholder() } else { given } }
+// Whether the booking system will cut this name short.
+pub fn overflows(ticket: Name) -> Bool {
+  ticket.surname.size > surname_room or ticket.surname.size + ticket.given.size > line_room
 }
 
-fn fit(letters: [Letter], room: Int) -> List<Letter> {
-  letters[..min(room, letters.size)].map(letter => Letter { ..letter, is_optional: false })
+fn enter(passport: Name, is_wanted: fn(Letter) -> Bool) -> Name {
+  given = if passport.is_single() {
+    placeholder()
+  } else {
+    definite(passport.given.filter(is_wanted))
+  }
+
+  Name { surname: definite(passport.surname.filter(is_wanted)), given }
+}
+
+fn definite(letters: [Letter]) -> List<Letter> {
+  letters.map(letter => Letter { ..letter, is_optional: false })
 }
 
 // FNU stands for "first name unknown". Its letters come from nowhere in the passport.

@@ -7,7 +7,6 @@ fn fixed(booked: Str, printed: Str) -> Text {
 }
 
 expect afresh(passport("Müller-O'Neil/Zoë Ann")).line() == "MULLER ONEIL/ZOE ANN"
-expect afresh(passport("Wolfeschlegelsteinhausen/Hubert")).line() == "WOLFESCHLEGELSTEINHA/HUBE"
 expect afresh(passport("/Sari")).line() == "SARI/FNU"
 
 expect fixed("MUELER/JURGENMR", "Müller/Jürgen") == "MUELLER/JURGEN"
@@ -15,7 +14,12 @@ expect fixed("SMYTH/JOHN", "Smith/John Michael") == "SMITH/JOHN"
 expect fixed("SMYTH/JOHN M", "Smith/John Michael") == "SMITH/JOHN M"
 
 expect fixed("ALEXANDRA/FEATHERSTONEHAU", "Featherstonehaugh/Alexandra")
-  == "FEATHERSTONEHAUGH/ALEXAND"
+  == "FEATHERSTONEHAUGH/ALEXANDRA"
+
+expect overflows(booking("FEATHERSTONEHAUGH/ALEXANDR"))
+  and overflows(booking("WOLFESCHLEGELSTEINHAU/AL"))
+
+expect not overflows(booking("WOLFESCHLEGELSTEINHA/HUGO"))
 
 expect adds_no_letters(booking("CHEN/WEI"), booking("WEI/CHENMR"))
 expect not adds_no_letters(booking("CHENN/WEI"), booking("WEI/CHENMR"))
