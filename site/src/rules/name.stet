@@ -22,6 +22,8 @@ pub data Letter {
   code: Char,
   // The character that it stands for, such as Ü.
   typed: Char,
+  // It follows another letter for the same character, as the second S for ß does.
+  is_tail: Bool = false,
   // It's the E that may or may not be written for an umlaut, or the like.
   is_optional: Bool = false,
   gap: Gap = :nothing,
@@ -149,13 +151,14 @@ fn read_letters(text: Str) -> List<Letter> {
 
     spelling = latin.spell(typed) else fail problem_with(typed)
     shown = unicode.upper_char(typed)
+    start = letters.size
     for code in spelling.letters.chars {
-      letters.push(Letter { code, typed: shown, gap })
+      letters.push(Letter { code, typed: shown, is_tail: letters.size > start, gap })
       gap = :nothing
     }
 
     if spelling.extra is some(code) {
-      letters.push(Letter { code, typed: shown, is_optional: true })
+      letters.push(Letter { code, typed: shown, is_tail: true, is_optional: true })
     }
   }
 

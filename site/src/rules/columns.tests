@@ -1,0 +1,52 @@
+import ./compare { compare }
+import ./helpers { booking, passport }
+
+// Writes each column as its letter if both sides agree, and otherwise as (booked|passport).
+fn drawn(booked: Str, printed: Str) -> Text {
+  compare(booking(booked), passport(printed))
+    .pairings()
+    .map(pairing => {
+      columns_of(pairing)
+        .map(column => match column.mark {
+          :same => copy column.booked
+          :gap => " "
+          else => "({column.booked}|{column.passport})"
+        })
+        .join("")
+    })
+    .join("/")
+}
+
+fn found(booked: Str, printed: Str) -> List<Text> {
+  findings(compare(booking(booked), passport(printed))).map(it => "{it.heading}: {it.detail}")
+}
+
+expect drawn("MUELLER/JURGEN", "Müller/Jürgen") == "M(UE|Ü)LLER/J(U|Ü)RGEN"
+expect drawn("STRAUSS/JHON MR", "Strauß/John") == "STRAU(SS|ß)/J(HO|OH)N (MR|)"
+expect drawn("STRAUS/JO", "Strauß/Jo") == "STRAU(S|ß)(|S)/JO"
+expect drawn("ONEILROY/AL J", "O'Neil Roy/Al Jim") == "O(|’)NEIL(|␣)ROY/AL J(|IM)"
+expect drawn("SARI/FNU", "Sari") == "SARI/(FNU|)"
+
+expect found("SMITH/JON", "Smith/John") == []
+expect found("Müller/Jo", "Müller/Jo") == []
+
+expect found("MARIA/GARCIALOPEZMRS", "García López/María") == [
+  "Swapped fields: Surname and given names changed places",
+  "Joined names: Only a space, hyphen or apostrophe",
+  "Accents: Written Í as I, Ó as O",
+  "Title: MRS isn’t part of the name",
+]
+
+expect found("FEATHERSTONEHAUGH/ALEXAND", "Featherstonehaugh/Alexandra Jo")
+  == ["Cut off: No room for RA JO"]
+
+expect found("SARI/SARI", "Sari") == ["Repeated name: SARI fills a field that has no name"]
+
+test "any two names can be drawn" (booked: Text, printed: Text) {
+  comparison = (compare(name.read_booking(booked, ""), name.read_passport(printed, ""))) catch _ {
+    return
+  }
+
+  changed = comparison.pairings().flat_map(columns_of).count(column => column.mark == :changed)
+  expect changed == comparison.changes()
+}
