@@ -1,0 +1,83 @@
+// The two documents, whose names the agent types.
+import icons { Icon }
+import ../desk
+import ../rules/form { Reading, Typed }
+import ../rules/name { Problem, max_letters }
+
+pub view Names() {
+  <div class="documents">
+    <section class="document ticket" aria-labelledby="booking-heading">
+      <h2 id="booking-heading"><Icon name={icons.plane}/>"On the booking"</h2>
+      <NameFields
+        id="booked"
+        owner="Booking"
+        typed={desk.form.booked}
+        reading={desk.form.booked.as_booking()}
+        hint="Copy it exactly, title and all. You can paste SURNAME/GIVEN."
+        on.edit={desk.set_booked(value)}
+      />
+    </section>
+    <section class="document passport" aria-labelledby="passport-heading">
+      <h2 id="passport-heading"><Icon name={icons.globe}/>"In the passport"</h2>
+      <NameFields
+        id="passport"
+        owner="Passport"
+        typed={desk.form.passport}
+        reading={desk.form.passport.as_passport()}
+        hint="Only one name? Put it in either field, and leave the other empty."
+        on.edit={desk.set_passport(value)}
+      />
+    </section>
+  </div>
+}
+
+// `id` goes on the first field, so that it can be given the focus.
+pub view NameFields(
+  id: HtmlName,
+  owner: Str,
+  typed: Typed,
+  reading: Reading,
+  hint: Str,
+  on.edit: Typed,
+) {
+  live complaint = if reading is :unread(problem) { explain(problem) } else { none }
+
+  <div class="name-fields">
+    <label>
+      "Surname"
+      <input
+        id={id}
+        aria-label="{owner} surname"
+        autocomplete="off"
+        spellcheck="false"
+        value={typed.surname}
+        on.input={on.edit(Typed { ..typed, surname: value })}
+      />
+    </label>
+    <label>
+      "Given names"
+      <input
+        aria-label="{owner} given names"
+        autocomplete="off"
+        spellcheck="false"
+        value={typed.given}
+        on.input={on.edit(Typed { ..typed, given: value })}
+      />
+    </label>
+    if @complaint is some(complaint) {
+      <p class="hint danger" role="alert">{complaint}</p>
+    } else {
+      <p class="hint">{hint}</p>
+    }
+  </div>
+}
+
+// A name that hasn't been typed yet isn't a mistake.
+fn explain(problem: Problem) -> Text? {
+  match problem {
+    :blank => none
+    :too_long => "That’s over {max_letters} letters. Type only the name."
+    :not_latin(letter) => "A booking can’t hold “{letter}”. Use the Latin spelling at the foot of the passport’s photo page."
+    :not_a_letter(symbol) => "“{symbol}” can’t be part of a name."
+  }
+}
