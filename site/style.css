@@ -23,7 +23,7 @@
   --stranger-wash: light-dark(#fbe0dc, #4b201d);
 }
 
-body { background: var(--paper) }
+html, body { background: var(--paper) }
 
 .top {
   display: flex;
@@ -48,6 +48,11 @@ body { background: var(--paper) }
 
 .desk > main {
   display: grid;
+  grid-template:
+    "documents guide" auto
+    "lineups guide" auto
+    "readback guide" 1fr / minmax(0, 1fr) 26rem;
+  align-items: start;
   gap: 1rem;
   max-width: 82.5rem;
   margin: 0 auto;
@@ -73,4 +78,17 @@ body { background: var(--paper) }
 
 .panel h2 { margin: 0; font-size: 1.25rem }
 
-.lineups { display: grid; gap: 1rem; min-width: 0 }
+.lineups, .guide { display: grid; gap: 1rem; min-width: 0 }
+
+.lineups { grid-area: lineups }
+
+.guide { grid-area: guide }
+
+@media (max-width: 64rem) {
+  .desk > main {
+    grid-template: "documents" "lineups" "guide" "readback" / minmax(0, 1fr);
+    padding: 0.75rem;
+  }
+
+  .panel { padding: 0.9rem }
+}

@@ -1,8 +1,10 @@
 // A call center's guide to a booking whose name doesn't match the passport.
 import icons { Icon }
 import ./desk
+import ./rules/interview { Interview }
 import ./views/lineup { Lineup }
 import ./views/names { Names }
+import ./views/questions { Questions }
 
 view Page() {
   task focus_first_field { Window.focus("booked") }
@@ -14,16 +16,34 @@ view Page() {
     <main>
       <Names/>
       if desk.interview is some(interview) {
-        <div class="lineups">
-          <Lineup
-            id="now"
-            title="Line-up"
-            source="Booking"
-            comparison={interview.now}
-            is_counted={true}
-          />
+        <Lineups interview={interview}/>
+        <div class="guide">
+          if not interview.asked.is_empty() { <Questions interview={interview}/> }
         </div>
       }
     </main>
+  </div>
+}
+
+view Lineups(interview: Interview) {
+  live earlier = if interview.asked.has(:original_name) { interview.from_original } else { none }
+
+  <div class="lineups">
+    <Lineup
+      id="now"
+      title="Line-up"
+      source="Booking"
+      comparison={interview.now}
+      is_counted={@earlier is none}
+    />
+    if @earlier is some(comparison) {
+      <Lineup
+        id="from-original"
+        title="Counted from the original booking"
+        source="Original"
+        comparison={comparison}
+        is_counted={true}
+      />
+    }
   </div>
 }

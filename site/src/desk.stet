@@ -1,12 +1,22 @@
 // The call that the agent is on. It's never saved or sent, since it holds passport details.
 import ./rules/form { Form, Typed }
-import ./rules/interview { conduct }
+import ./rules/interview { Explanation, conduct }
 
 pub var form = Form {}
 
 pub live call = @form.call()
 pub live interview = @call.map(it => conduct(it))
 
-pub fn set_booked(typed: Typed) { @form.booked = typed }
+pub fn set_booked(typed: Typed) { @form.set_booked(typed) }
 
-pub fn set_passport(typed: Typed) { @form.passport = typed }
+pub fn set_passport(typed: Typed) { @form.set_passport(typed) }
+
+pub fn set_was_changed(was_changed: Bool) { @form.set_was_changed(was_changed) }
+
+pub fn set_original(typed: Typed) { @form.set_original(typed) }
+
+pub fn explain(explanation: Explanation) { @form.answers.explanation = explanation }
+
+pub fn set_same_birth_date(is_same: Bool) { @form.answers.has_same_birth_date = is_same }
+
+pub fn set_partner_flight(has_one: Bool) { @form.answers.has_partner_flight = has_one }

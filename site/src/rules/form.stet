@@ -19,10 +19,40 @@ pub fn Reading.name(self) -> Name? {
   if self is :read(name) { name } else { none }
 }
 
-pub data Form { booked: Typed = Typed {}, passport: Typed = Typed {} }
+pub data Form {
+  booked: Typed = Typed {},
+  passport: Typed = Typed {},
+  was_changed: Bool? = none,
+  original: Typed = Typed {},
+  answers: Answers = Answers {},
+}
 
 // Returns none until both names can be read.
 pub fn Form.call(self) -> Call? {
-  booking = Booking { name: try @booked.as_booking().name() }
-  Call { booking, passport: try @passport.as_passport().name() }
+  booking = Booking { name: try @booked.as_booking().name(), history: @history() }
+  Call { booking, passport: try @passport.as_passport().name(), answers: @answers }
+}
+
+fn Form.history(self) -> History {
+  was_changed = @was_changed else return :unknown
+  if was_changed { :changed(@original.as_booking().name()) } else { :unchanged }
+}
+
+// An answer is about the names that were on the screen when it was given. So each of these changes
+// forgets the answers that depended on it, and one caller can't inherit another's.
+pub fn Form.set_booked(edit self, booked: Typed) { self = Form { booked, passport: @passport } }
+
+pub fn Form.set_passport(edit self, passport: Typed) {
+  @passport = passport
+  @answers = Answers { has_partner_flight: @answers.has_partner_flight }
+}
+
+pub fn Form.set_was_changed(edit self, was_changed: Bool) {
+  if @was_changed != was_changed { @answers.explanation = none }
+  @was_changed = was_changed
+}
+
+pub fn Form.set_original(edit self, original: Typed) {
+  @original = original
+  @answers.explanation = none
 }

@@ -1,4 +1,5 @@
 .documents {
+  grid-area: documents;
   display: grid;
   grid-template-columns: repeat(auto-fit, minmax(min(20rem, 100%), 1fr));
   gap: 1rem;
@@ -35,14 +36,16 @@
 
 .document .name-fields { padding: 0.8rem 1rem }
 
-.name-fields { display: grid; grid-template-columns: 1fr 1fr; gap: 0.5rem 0.75rem }
+.name-fields { display: grid; gap: 0.45rem }
 
-.name-fields label { min-width: 0; font-size: 0.8rem }
+.name-fields label {
+  grid-template-columns: 5.3rem minmax(0, 1fr);
+  align-items: center;
+  font-size: 0.8rem;
+}
 
 .name-fields input { width: 100%; min-width: 0; font: 1rem var(--letters) }
 
-.ticket input { text-transform: uppercase }
-
-.hint { grid-column: 1 / -1; margin: 0; font-size: 0.8rem }
+.hint { margin: 0; font-size: 0.8rem }
 
 .hint:not(.danger) { color: var(--muted-foreground) }

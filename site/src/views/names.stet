@@ -13,7 +13,7 @@ pub view Names() {
         owner="Booking"
         typed={desk.form.booked}
         reading={desk.form.booked.as_booking()}
-        hint="Copy it exactly, title and all. You can paste SURNAME/GIVEN."
+        hint="Copy it exactly, title and all, or paste SURNAME/GIVEN."
         on.edit={desk.set_booked(value)}
       />
     </section>
@@ -24,7 +24,7 @@ pub view Names() {
         owner="Passport"
         typed={desk.form.passport}
         reading={desk.form.passport.as_passport()}
-        hint="Only one name? Put it in either field, and leave the other empty."
+        hint="Only one name? Leave either field empty."
         on.edit={desk.set_passport(value)}
       />
     </section>

@@ -1,0 +1,94 @@
+// The questions that the line-up leaves open. Earlier answers stay in view, and can be changed.
+import ../desk
+import ../rules/compare { Comparison }
+import ../rules/interview { Explanation, Interview, Question, reasons_to_offer }
+import ./names { NameFields }
+
+table prompt(question: Question) -> Str {
+  :earlier_changes => "Has the name on this booking been changed before?"
+  :original_name   => "What name was it first booked in?"
+  :reason          => "Is there a document that explains the different name?"
+  :birth_date      => "Is the date of birth the same on booking and passport?"
+  :partner_flight  => "Is any flight run by a partner airline?"
+}
+
+pub view Questions(interview: Interview) {
+  <section class="panel" aria-labelledby="questions-heading">
+    <header><h2 id="questions-heading">"Questions"</h2></header>
+    <ol class="questions">
+      for question in interview.asked {
+        is_open = interview.ruling is none and interview.asked.last() == question
+        <li aria-current={if is_open { "step" } else { none }}>
+          <fieldset>
+            <legend>{prompt(question)}</legend>
+            <Reply question={question} counted={interview.from_original}/>
+          </fieldset>
+        </li>
+      }
+    </ol>
+  </section>
+}
+
+view Reply(question: Question, counted: Comparison?) {
+  live answers = desk.form.answers
+
+  fn answer_earlier_changes(was_changed: Bool) {
+    desk.set_was_changed(was_changed)
+    if was_changed { Window.focus("original") }
+  }
+
+  match question {
+    :earlier_changes => <YesOrNo
+      yes="Changed before"
+      no="Never changed"
+      answer={desk.form.was_changed}
+      on.answer={answer_earlier_changes(value)}
+    />
+    :original_name => <NameFields
+      id="original"
+      owner="Original"
+      typed={desk.form.original}
+      reading={desk.form.original.as_booking()}
+      hint="Take it from the booking’s history, and not from the caller."
+      on.edit={desk.set_original(value)}
+    />
+    :reason => if counted is some(comparison) { <Reasons counted={comparison}/> }
+    :birth_date => <YesOrNo
+      yes="Same date"
+      no="Different date"
+      answer={@answers.has_same_birth_date}
+      on.answer={desk.set_same_birth_date(value)}
+    />
+    :partner_flight => <YesOrNo
+      yes="Has a partner flight"
+      no="Only our flights"
+      answer={@answers.has_partner_flight}
+      on.answer={desk.set_partner_flight(value)}
+    />
+  }
+}
+
+view YesOrNo(yes: Str, no: Str, answer: Bool?, on.answer: Bool) {
+  <div class="choices">
+    <button aria-pressed={answer == true} on.click={on.answer(true)}>{yes}</button>
+    <button aria-pressed={answer == false} on.click={on.answer(false)}>{no}</button>
+  </div>
+}
+
+view Reasons(counted: Comparison) {
+  <div class="choices">
+    for reason in reasons_to_offer(counted) {
+      <Choice label={reason.label} explanation={:documented(reason)}/>
+    }
+    <Choice label="No document" explanation={:undocumented}/>
+  </div>
+}
+
+view Choice(label: Str, explanation: Explanation) {
+  <button
+    aria-pressed={desk.form.answers.explanation == explanation}
+    on.click={desk.explain(explanation)}
+  >
+    {label}
+  </button>
+}

@@ -1,0 +1,72 @@
+import test_tabs { BrowserTab, css }
+import ../steps { open_call, type_name }
+
+with test_tabs
+
+fn open_choices(tab: BrowserTab) -> List<Text> { tab.texts(css("[aria-current=step] button")) }
+
+fn chosen(tab: BrowserTab) -> List<Text> { tab.texts(css("[aria-pressed=true]")) }
+
+test "formatting raises no questions, and a misspelling raises three in turn" {
+  tab = open_call("JOHN/SMITHMR", "Smith/John")
+  expect tab.count(css("legend")) == 0
+  type_name(tab, "Booking", "JON/SMITHMR")
+  expect open_choices(tab) == ["Changed before", "Never changed"]
+  tab.click("Never changed")
+  expect open_choices(tab) == ["Same date", "Different date"]
+  tab.click("Same date")
+  expect open_choices(tab) == ["Has a partner flight", "Only our flights"]
+  tab.click("Only our flights")
+  expect open_choices(tab) == [] and tab.count(css("legend")) == 3
+}
+
+test "marriage is offered for a new surname, and not for a new first name" {
+  tab = open_call("SMITH/JANE", "Okafor/Jane")
+  tab.click("Never changed")
+  others: List<Text> = ["Other legal change", "Uses both names", "No document"]
+  expect open_choices(tab) == ["Marriage or partnership", "Divorce"] + others
+  type_name(tab, "Passport", "Smith/Robert")
+  expect open_choices(tab) == others
+}
+
+test "after an earlier change, the count is from the original" {
+  tab = open_call("HILL/DANILA", "Will/Danila")
+  expect tab.texts(css("#now .meter strong")) == ["1 letter changed"]
+  tab.click("Changed before")
+  expect tab.is_focused("Original surname")
+  expect tab.texts(css("[aria-current=step] legend")) == ["What name was it first booked in?"]
+  type_name(tab, "Original", "HALL/DANIEL")
+  expect tab.texts(css(".meter strong")) == ["4 letters changed"]
+  expect tab.texts(css("#from-original .above")).join("") == "HALLDANIEL"
+  expect open_choices(tab).has("No document")
+
+  tab.click("Never changed")
+  expect tab.texts(css(".meter strong")) == ["1 letter changed"]
+}
+
+test "answers are forgotten when the name that they were about is changed" {
+  tab = open_call("SMITH/JANE", "Okafor/Jane")
+  for answer in ["Never changed", "Divorce", "Same date", "Has a partner flight"] {
+    tab.click(answer)
+  }
+
+  tab.click("Never changed")
+  expect chosen(tab).size == 4
+
+  tab.type("Passport surname", "Jones")
+  expect chosen(tab) == ["Never changed"]
+  tab.click("Divorce")
+  expect open_choices(tab) == ["Same date", "Different date"]
+
+  tab.type("Booking surname", "BROWN")
+  expect chosen(tab) == []
+}
+
+test "a document has to be confirmed again for a different original" {
+  tab = open_call("SMITH/JANE", "Okafor/Jane")
+  tab.click("Changed before")
+  type_name(tab, "Original", "SMYTH/JANE")
+  tab.click("Divorce")
+  tab.type("Original surname", "BROWN")
+  expect chosen(tab) == ["Changed before"]
+}
