@@ -4,6 +4,7 @@ import ./desk
 import ./rules/interview { Interview }
 import ./views/lineup { Lineup }
 import ./views/names { Names }
+import ./views/outcome { Outcome }
 import ./views/questions { Questions }
 
 view Page() {
@@ -19,9 +20,13 @@ view Page() {
         <Lineups interview={interview}/>
         <div class="guide">
           if not interview.asked.is_empty() { <Questions interview={interview}/> }
+          if desk.advice is some(advice) and desk.ruling is some(ruling) {
+            <Outcome advice={advice} charges={ruling.charges}/>
+          }
         </div>
       }
     </main>
+    <p class="sr-only" role="status">{desk.advice?.headline else ""}</p>
   </div>
 }
 

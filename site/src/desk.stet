@@ -1,4 +1,5 @@
 // The call that the agent is on. It's never saved or sent, since it holds passport details.
+import ./rules/advice { advise }
 import ./rules/form { Form, Typed }
 import ./rules/interview { Explanation, conduct }
 
@@ -6,6 +7,13 @@ pub var form = Form {}
 
 pub live call = @form.call()
 pub live interview = @call.map(it => conduct(it))
+pub live ruling = @interview?.ruling
+
+pub live advice = if @call is some(call) and @ruling is some(ruling) {
+  advise(call, ruling)
+} else {
+  none
+}
 
 pub fn set_booked(typed: Typed) { @form.set_booked(typed) }
 

@@ -14,3 +14,7 @@ pub fn open_call(booked: Str, passport: Str) -> BrowserTab {
   type_name(tab, "Passport", passport)
   tab
 }
+
+pub fn answer(tab: BrowserTab, choices: [Str]) {
+  for choice in choices { tab.click(choice) }
+}

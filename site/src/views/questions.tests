@@ -1,5 +1,5 @@
 import test_tabs { BrowserTab, css }
-import ../steps { open_call, type_name }
+import ../steps { answer, open_call, type_name }
 
 with test_tabs
 
@@ -46,10 +46,7 @@ test "after an earlier change, the count is from the original" {
 
 test "answers are forgotten when the name that they were about is changed" {
   tab = open_call("SMITH/JANE", "Okafor/Jane")
-  for answer in ["Never changed", "Divorce", "Same date", "Has a partner flight"] {
-    tab.click(answer)
-  }
-
+  answer(tab, ["Never changed", "Divorce", "Same date", "Has a partner flight"])
   tab.click("Never changed")
   expect chosen(tab).size == 4
 

@@ -1,0 +1,102 @@
+// Puts a ruling into words for the agent and the caller.
+import ./interview { Call, Remedy, Ruling }
+import ./policy { line_room, surname_room }
+import ./ticket
+
+pub table Verdict | label: Str {
+  formatting      | "Formatting"
+  correction      | "Correction"
+  stranger        | "Another traveler"
+}
+
+pub data Advice {
+  verdict: Verdict,
+  headline: Text,
+  // What to do with `line`, which is the name as the booking should have it.
+  instruction: Text,
+  line: Text,
+  notes: List<Text>,
+  proof: List<Text>,
+  fee: Text,
+  script: Text,
+}
+
+table summary(remedy: Remedy) -> (Verdict, Str, Str) {
+  :leave     => (:formatting, "No change is needed", "Leave the booking as")
+  :rearrange => (:formatting, "Put the names in the right fields", "Enter the name as")
+  :restore   => (:correction, "Undo the earlier change", "Enter the name as")
+  :respell   => (:correction, "Correct the spelling", "Enter the name as")
+  :rename(_) => (:correction, "Change the name, once you have proof", "Enter the name as")
+  :refuse(_) => (:stranger, "This booking can’t be transferred", "Offer a new booking for")
+}
+
+pub fn advise(call: Call, ruling: Ruling) -> Advice {
+  (verdict, headline, instruction) = summary(ruling.remedy)
+  Advice {
+    verdict,
+    headline,
+    instruction,
+    line: if ruling.remedy == :leave { call.booking.name.line() } else { ruling.ticket.line() },
+    notes: notes(call, ruling),
+    proof: proof_needed(call, ruling.remedy),
+    fee: fee_in_words(ruling),
+    script: script(ruling),
+  }
+}
+
+fn notes(call: Call, ruling: Ruling) -> List<Text> {
+  var found = List<Text>()
+  if ruling.remedy == :leave { return found }
+  if call.passport.is_single() {
+    found.push("FNU only fills the spare field. The traveler has one name.")
+  }
+
+  if ticket.overflows(ruling.ticket) {
+    found.push(
+      "The system will cut this to {line_room} letters, with up to {surname_room} for the surname. That’s fine."
+    )
+  }
+
+  if ruling.remedy is :rearrange | :restore {
+    found.push("If a partner airline runs a flight, reissue the ticket at no charge.")
+  } else if ruling.remedy is :respell | :rename(_) and call.answers.has_partner_flight == true {
+    found.push("Reissue the ticket, so that the partner airline gets the new name.")
+  }
+
+  found
+}
+
+fn proof_needed(call: Call, remedy: Remedy) -> List<Text> {
+  photo_page: Text = "Passport photo page"
+  match remedy {
+    :respell => [photo_page]
+    :rename(reason) => {
+      original = call.booking.original() else panic("a name is only changed from a known original")
+      [photo_page, "{reason.document} that shows the name first booked, {original.line()}"]
+    }
+    else => []
+  }
+}
+
+fn fee_in_words(ruling: Ruling) -> Text {
+  if ruling.remedy is :refuse(_) { return "A new fare" }
+  if ruling.fee() == 0 { "None" } else { "${ruling.fee()}" }
+}
+
+fn script(ruling: Ruling) -> Text {
+  price: Text = if ruling.fee() == 0 {
+    "There’s no charge."
+  } else {
+    "It will cost ${ruling.fee()}."
+  }
+
+  match ruling.remedy {
+    :leave => "Your booking matches your passport. Any difference is only how our system writes names, so you can travel as you are."
+    :rearrange => "Your names are in the wrong boxes, and I’ll move them now. {price}"
+    :restore => "Your name was right when you booked, so I’ll put it back. {price}"
+    :respell => "I can correct the spelling once I’ve seen your passport. {price}"
+    :rename(_) => "I can change the name once I’ve seen both documents. {price}"
+    :refuse(:name) => "That name is too different from the one first booked, and without a document I have to treat it as another traveler’s. I can help with a new booking."
+    :refuse(:birth_date) => "The name and the date of birth both differ, so I have to treat this as another traveler. I can help with a new booking."
+  }
+}

@@ -1,0 +1,87 @@
+import test_tabs { BrowserTab, css }
+import ../steps { answer, open_call, type_name }
+
+with test_tabs
+
+// Returns the verdict, the remedy, the name and the fee.
+fn outcome(tab: BrowserTab) -> List<Text> { tab.texts(css(".verdict, .banner h2, .line, .fee")) }
+
+fn proof(tab: BrowserTab) -> List<Text> { tab.texts(css(".proof p")) }
+
+test "formatting needs no change, no proof and no fee" {
+  tab = open_call("GARCIALOPEZ/MARIAMRS", "García López/María")
+  expect outcome(tab) == ["Formatting", "No change is needed", "GARCIALOPEZ/MARIAMRS", "None"]
+  expect proof(tab) == ["None"]
+}
+
+test "a swap is free, even right after a costly answer about the same booking" {
+  tab = open_call("WEI/CHEN", "Cheng/Wei")
+  answer(tab, ["Never changed", "Same date", "Has a partner flight"])
+  expect outcome(tab) == ["Correction", "Correct the spelling", "CHENG/WEI", "$50"]
+  tab.type("Passport surname", "Chen")
+  expect outcome(tab) == ["Formatting", "Put the names in the right fields", "CHEN/WEI", "None"]
+}
+
+test "a repeat correction on a partner's flight has two charges" {
+  tab = open_call("SMYTH/JOHN", "Smith/John")
+  tab.click("Changed before")
+  type_name(tab, "Original", "SMYTHE/JOHN")
+  tab.click("Same date")
+  expect outcome(tab) == []
+  tab.click("Has a partner flight")
+  expect outcome(tab) == ["Correction", "Correct the spelling", "SMITH/JOHN", "$75"]
+  expect tab.texts(css(".charge"))
+    == ["Repeat spelling correction, $25", "Reissue for a partner airline, $50"]
+  expect tab.texts(css(".note"))
+    == ["Reissue the ticket, so that the partner airline gets the new name."]
+  expect tab.has_text(css(".script"), "It will cost $75.")
+  expect proof(tab) == ["Passport photo page"]
+
+  tab.click("Only our flights")
+  expect tab.texts(css(".fee")) == ["$25"] and tab.count(css(".note")) == 0
+}
+
+test "a marriage certificate has to show the name first booked" {
+  tab = open_call("SMYTH/JANE", "Okafor/Jane")
+  tab.click("Changed before")
+  type_name(tab, "Original", "SMITH/JANE")
+  answer(tab, ["Marriage or partnership", "Same date", "Only our flights"])
+  expect outcome(tab)
+    == ["Correction", "Change the name, once you have proof", "OKAFOR/JANE", "$30"]
+  expect proof(tab) == [
+    "Passport photo page",
+    "Marriage or partnership certificate that shows the name first booked, SMITH/JANE",
+  ]
+}
+
+test "one letter and another date of birth is another traveler" {
+  tab = open_call("SMITH/MARK", "Smith/Mary")
+  answer(tab, ["Never changed", "Different date"])
+  expect outcome(tab)
+    == ["Another traveler", "This booking can’t be transferred", "SMITH/MARY", "A new fare"]
+  expect tab.has_text(css(".script"), "date of birth")
+}
+
+test "an earlier change that spoiled the name is undone for nothing" {
+  tab = open_call("SMYTH/JOHN", "Smith/John")
+  tab.click("Changed before")
+  type_name(tab, "Original", "SMITH/JOHNMR")
+  expect outcome(tab) == ["Correction", "Undo the earlier change", "SMITH/JOHN", "None"]
+}
+
+test "a person with a single name completes the interview, in whichever fields" {
+  tab = open_call(each("SUKARNA/FNU", "/SUKARNA"), each("Sukarno/", "/Sukarno"))
+  tab.click("Changed before")
+  type_name(tab, "Original", "/SUKANA")
+  answer(tab, ["Same date", "Only our flights"])
+  expect outcome(tab) == ["Correction", "Correct the spelling", "SUKARNO/FNU", "$25"]
+  expect tab.texts(css(".note")) == ["FNU only fills the spare field. The traveler has one name."]
+}
+
+test "the agent is warned that a long name will be cut again" {
+  tab = open_call("FEATHERSTONEHOUGH/ALEXAND", "Featherstonehaugh/Alexandra")
+  answer(tab, ["Never changed", "Same date", "Only our flights"])
+  expect outcome(tab)
+    == ["Correction", "Correct the spelling", "FEATHERSTONEHAUGH/ALEXANDRA", "None"]
+  expect tab.has_text(css(".note"), "cut this to 24 letters")
+}
