@@ -6,6 +6,7 @@ import ./views/lineup { Lineup }
 import ./views/names { Names }
 import ./views/outcome { Outcome }
 import ./views/questions { Questions }
+import ./views/readback { Readback }
 
 view Page() {
   task focus_first_field { Window.focus("booked") }
@@ -20,10 +21,9 @@ view Page() {
         <Lineups interview={interview}/>
         <div class="guide">
           if not interview.asked.is_empty() { <Questions interview={interview}/> }
-          if desk.advice is some(advice) and desk.ruling is some(ruling) {
-            <Outcome advice={advice} charges={ruling.charges}/>
-          }
+          if desk.advice is some(advice) { <Outcome advice={advice}/> }
         </div>
+        if desk.advice is some(advice) { <Readback passages={advice.readback}/> }
       }
     </main>
     <p class="sr-only" role="status">{desk.advice?.headline else ""}</p>

@@ -7,10 +7,9 @@ pub var form = Form {}
 
 pub live call = @form.call()
 pub live interview = @call.map(it => conduct(it))
-pub live ruling = @interview?.ruling
 
-pub live advice = if @call is some(call) and @ruling is some(ruling) {
-  advise(call, ruling)
+pub live advice = if @call is some(call) and @interview is some(interview) {
+  interview.ruling.map(ruling => advise(call, ruling, interview.now))
 } else {
   none
 }

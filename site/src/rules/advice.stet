@@ -1,6 +1,8 @@
 // Puts a ruling into words for the agent and the caller.
+import ./compare { Comparison }
 import ./interview { Call, Remedy, Ruling }
-import ./policy { line_room, surname_room }
+import ./policy { Charge, line_room, surname_room }
+import ./readback { Passage, read_back }
 import ./ticket
 
 pub table Verdict | label: Str {
@@ -18,7 +20,9 @@ pub data Advice {
   notes: List<Text>,
   proof: List<Text>,
   fee: Text,
+  charges: List<Charge>,
   script: Text,
+  readback: List<Passage>,
 }
 
 table summary(remedy: Remedy) -> (Verdict, Str, Str) {
@@ -30,7 +34,7 @@ table summary(remedy: Remedy) -> (Verdict, Str, Str) {
   :refuse(_) => (:stranger, "This booking can’t be transferred", "Offer a new booking for")
 }
 
-pub fn advise(call: Call, ruling: Ruling) -> Advice {
+pub fn advise(call: Call, ruling: Ruling, now: Comparison) -> Advice {
   (verdict, headline, instruction) = summary(ruling.remedy)
   Advice {
     verdict,
@@ -40,7 +44,9 @@ pub fn advise(call: Call, ruling: Ruling) -> Advice {
     notes: notes(call, ruling),
     proof: proof_needed(call, ruling.remedy),
     fee: fee_in_words(ruling),
+    charges: ruling.charges,
     script: script(ruling),
+    readback: read_back(call.passport, ruling, now),
   }
 }
 

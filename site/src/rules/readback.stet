@@ -1,6 +1,7 @@
 // Spells a name out for the telephone.
 import ./compare { Comparison }
-import ./name { Letter }
+import ./interview { Ruling }
+import ./name { Letter, Name }
 
 const alphabet: List<Text> = [
   "Alfa", "Bravo", "Charlie", "Delta", "Echo", "Foxtrot", "Golf", "Hotel", "India", "Juliett",
@@ -11,9 +12,21 @@ const alphabet: List<Text> = [
 // `stands_for` is the passport's own character, where the booking can't hold that.
 pub data Spoken { code: Char, word: Text, stands_for: Char?, is_corrected: Bool }
 
+pub data Passage { key label: Text, words: List<List<Spoken>> }
+
+// `now` compares the passport with the booking as it stands.
+pub fn read_back(passport: Name, ruling: Ruling, now: Comparison) -> List<Passage> {
+  correction = if ruling.remedy is :respell | :restore { now } else { none }
+  surname = spell_out(ruling.ticket.surname, correction)
+  if passport.is_single() { return [Passage { label: "Single name", words: surname }] }
+
+  given = spell_out(ruling.ticket.given, correction)
+  [Passage { label: "Surname", words: surname }, Passage { label: "Given names", words: given }]
+}
+
 // Returns a list of letters for each word. `correction` is the comparison that led to this
 // spelling, if the letters that it changes should be stressed.
-pub fn spell_out(letters: [Letter], correction: Comparison?) -> List<List<Spoken>> {
+fn spell_out(letters: [Letter], correction: Comparison?) -> List<List<Spoken>> {
   var words = List<List<Spoken>>()
   for letter in letters {
     if letter.is_optional { continue }

@@ -1,9 +1,8 @@
 // The remedy, the proof to collect and the fee.
 import icons { Icon }
 import ../rules/advice { Advice }
-import ../rules/policy { Charge }
 
-pub view Outcome(advice: Advice, charges: List<Charge>) {
+pub view Outcome(advice: Advice) {
   <section class="panel outcome" data-verdict={advice.verdict} aria-label="Outcome">
     <div class="banner">
       <Icon
@@ -30,7 +29,7 @@ pub view Outcome(advice: Advice, charges: List<Charge>) {
       <dt>"Fee"</dt>
       <dd>
         <p class="fee">{advice.fee}</p>
-        for charge in charges { <p class="charge">"{charge.label}, ${charge.dollars}"</p> }
+        for charge in advice.charges { <p class="charge">"{charge.label}, ${charge.dollars}"</p> }
       </dd>
       <dt>"Say"</dt>
       <dd class="script">"“{advice.script}”"</dd>
