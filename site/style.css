@@ -46,6 +46,16 @@ html, body { background: var(--paper) }
 
 .top h1 svg { color: #ffc670 }
 
+.top button { border-color: #fff4; background: none; color: inherit }
+
+.top button:hover { background: #fff2 }
+
+.top button:focus-visible { outline-color: #fff }
+
+.top .new-call { border-color: transparent; background: #ffc670; color: var(--navy) }
+
+.top .new-call:hover { background: #ffd89a }
+
 .desk > main {
   display: grid;
   grid-template:

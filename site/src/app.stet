@@ -1,6 +1,8 @@
 // A call center's guide to a booking whose name doesn't match the passport.
 import icons { Icon }
+import widgets/toasts
 import ./desk
+import ./rules/form { Form }
 import ./rules/interview { Interview }
 import ./views/lineup { Lineup }
 import ./views/names { Names }
@@ -14,6 +16,9 @@ view Page() {
   <div class="desk">
     <header class="top">
       <h1><Icon name={icons.spell_check}/>"Fix the Name on a Booking"</h1>
+      <button class="new-call" on.click={desk.start(Form {}, "booked")}>
+        <Icon name={icons.phone}/>"New call"
+      </button>
     </header>
     <main>
       <Names/>
@@ -21,11 +26,17 @@ view Page() {
         <Lineups interview={interview}/>
         <div class="guide">
           if not interview.asked.is_empty() { <Questions interview={interview}/> }
-          if desk.advice is some(advice) { <Outcome advice={advice}/> }
+          if desk.advice is some(advice) {
+            <Outcome
+              advice={advice}
+              changes_booking={interview.ruling?.remedy.changes_booking() == true}
+            />
+          }
         </div>
         if desk.advice is some(advice) { <Readback passages={advice.readback}/> }
       }
     </main>
+    <toasts.ToastList/>
     <p class="sr-only" role="status">{desk.advice?.headline else ""}</p>
   </div>
 }

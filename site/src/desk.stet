@@ -1,5 +1,7 @@
 // The call that the agent is on. It's never saved or sent, since it holds passport details.
+import widgets/toasts
 import ./rules/advice { advise }
+import ./rules/call_note
 import ./rules/form { Form, Typed }
 import ./rules/interview { Explanation, conduct }
 
@@ -27,3 +29,28 @@ pub fn explain(explanation: Explanation) { @form.answers.explanation = explanati
 pub fn set_same_birth_date(is_same: Bool) { @form.answers.has_same_birth_date = is_same }
 
 pub fn set_partner_flight(has_one: Bool) { @form.answers.has_partner_flight = has_one }
+
+// Puts another call on the desk. One that was in progress can be brought back for a while.
+pub action start(next: Form, focus: Str) {
+  overlap if running
+
+  previous = replace(edit @form, next)
+  Window.focus(focus)
+  if previous == Form {} { return }
+  if await toasts.show_with_button("The last call was cleared.", "Undo") { @form = previous }
+}
+
+pub fn take_next_call_on_booking() {
+  start(@form.after(@interview?.ruling else return) else return, "passport")
+}
+
+pub action copy_note() {
+  skip if running
+
+  note = call_note.write(@call else return, @interview else return, @advice else return)
+  if await Clipboard.write(note) {
+    toasts.show("The note is copied.", kind: :success)
+  } else {
+    toasts.show("This browser wouldn’t copy the note.", kind: :error)
+  }
+}

@@ -1,7 +1,7 @@
 // What the agent has typed and answered so far in one call.
 import ./booking { Booking, History }
-import ./interview { Answers, Call }
-import ./name { Name, Problem }
+import ./interview { Answers, Call, Ruling }
+import ./name { Name, Problem, spaced }
 
 pub data Typed { surname: Text = "", given: Text = "" }
 
@@ -33,7 +33,7 @@ pub fn Form.call(self) -> Call? {
   Call { booking, passport: try @passport.as_passport().name(), answers: @answers }
 }
 
-fn Form.history(self) -> History {
+pub fn Form.history(self) -> History {
   was_changed = @was_changed else return :unknown
   if was_changed { :changed(@original.as_booking().name()) } else { :unchanged }
 }
@@ -55,4 +55,19 @@ pub fn Form.set_was_changed(edit self, was_changed: Bool) {
 pub fn Form.set_original(edit self, original: Typed) {
   @original = original
   @answers.explanation = none
+}
+
+// Returns the form for the next call about this booking, once the ruling has been carried out.
+pub fn Form.after(self, ruling: Ruling) -> Form? {
+  booking = ruling.applied_to((try @call()).booking)
+  Form {
+    booked: typed(booking.name),
+    was_changed: if booking.history == :unknown { none } else { booking.history != :unchanged },
+    original: booking.original().map(typed) else Typed {},
+    answers: Answers { has_partner_flight: @answers.has_partner_flight },
+  }
+}
+
+fn typed(name: Name) -> Typed {
+  Typed { surname: spaced(name.surname), given: spaced(name.given) }
 }

@@ -190,7 +190,9 @@ fn charges_for(
   charges
 }
 
+pub fn Remedy.changes_booking(self) -> Bool { self is not (:leave | :refuse(_)) }
+
 // Returns the booking as it stands once the ruling has been carried out.
 pub fn Ruling.applied_to(self, booking: Booking) -> Booking {
-  if @remedy is :leave | :refuse(_) { booking } else { booking.renamed(@ticket) }
+  if @remedy.changes_booking() { booking.renamed(@ticket) } else { booking }
 }

@@ -39,13 +39,14 @@
 .name-fields { display: grid; gap: 0.45rem }
 
 .name-fields label {
-  grid-template-columns: 5.3rem minmax(0, 1fr);
+  display: flex;
+  justify-content: space-between;
   align-items: center;
   font-size: 0.8rem;
 }
 
-.name-fields input { width: 100%; min-width: 0; font: 1rem var(--letters) }
+.name-fields input { flex: 0 0 calc(100% - 5.6rem); min-width: 0; font: 1rem var(--letters) }
 
-.hint { margin: 0; font-size: 0.8rem }
+.hint { margin: 0; overflow-wrap: anywhere; font-size: 0.8rem }
 
 .hint:not(.danger) { color: var(--muted-foreground) }

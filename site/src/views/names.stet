@@ -5,6 +5,11 @@ import ../rules/form { Reading, Typed }
 import ../rules/name { Problem, max_letters }
 
 pub view Names() {
+  live booking_hint: Text = match desk.form.history() {
+    :changed(some(original)) => "First booked as {original.line()}."
+    else => "Copy it exactly, title and all, or paste SURNAME/GIVEN."
+  }
+
   <div class="documents">
     <section class="document ticket" aria-labelledby="booking-heading">
       <h2 id="booking-heading"><Icon name={icons.plane}/>"On the booking"</h2>
@@ -13,7 +18,7 @@ pub view Names() {
         owner="Booking"
         typed={desk.form.booked}
         reading={desk.form.booked.as_booking()}
-        hint="Copy it exactly, title and all, or paste SURNAME/GIVEN."
+        hint={@booking_hint}
         on.edit={desk.set_booked(value)}
       />
     </section>

@@ -44,3 +44,7 @@ dt, dd { margin: 0; overflow-wrap: anywhere }
 .fee { font-weight: 700 }
 
 .script { font: italic 1.05rem / 1.35 var(--font-heading) }
+
+footer { display: flex; flex-wrap: wrap; gap: 0.4rem; margin-top: 0.9rem }
+
+footer button { padding-inline: 0.6rem; font-size: 0.85rem }

@@ -1,8 +1,9 @@
 // The remedy, the proof to collect and the fee.
 import icons { Icon }
+import ../desk
 import ../rules/advice { Advice }
 
-pub view Outcome(advice: Advice) {
+pub view Outcome(advice: Advice, changes_booking: Bool) {
   <section class="panel outcome" data-verdict={advice.verdict} aria-label="Outcome">
     <div class="banner">
       <Icon
@@ -34,5 +35,15 @@ pub view Outcome(advice: Advice) {
       <dt>"Say"</dt>
       <dd class="script">"“{advice.script}”"</dd>
     </dl>
+    <footer>
+      <button on.click={desk.copy_note()}>
+        <Icon name={icons.clipboard_copy}/>"Copy call note"
+      </button>
+      if changes_booking {
+        <button class="ghost" on.click={desk.take_next_call_on_booking()}>
+          <Icon name={icons.phone_incoming}/>"Next call on this booking"
+        </button>
+      }
+    </footer>
   </section>
 }

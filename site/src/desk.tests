@@ -1,0 +1,72 @@
+import test_tabs { css, open_tab }
+import ./steps { answer, open_call, type_name }
+
+with test_tabs
+
+test "a caller who changes one letter on each call is stopped at the fourth" {
+  tab = open_call("HALL/DANIEL", "Hall/Daniela")
+  answer(tab, ["Never changed", "Same date", "Only our flights"])
+  expect tab.texts(css(".meter strong, .fee")) == ["1 letter changed", "None"]
+
+  for (passport, count) in [("Hill/Daniela", 2), ("Hill/Danila", 3)] {
+    tab.click("Next call on this booking")
+    expect tab.is_focused("Passport surname") and tab.value("Passport surname") == ""
+    expect tab.is_visible("First booked as HALL/DANIEL.")
+    type_name(tab, "Passport", passport)
+    expect tab.count(css(".outcome")) == 0
+    tab.click("Same date")
+    expect tab.texts(css(".meter strong, .fee")) == ["{count} letters changed", "$25"]
+  }
+
+  tab.click("Next call on this booking")
+  expect (tab.value("Booking surname"), tab.value("Booking given names")) == ("HILL", "DANILA")
+  type_name(tab, "Passport", "Will/Danila")
+  tab.click("No document")
+  expect tab.texts(css(".meter strong, .verdict")) == ["4 letters changed", "Another traveler"]
+  expect not tab.is_visible("Next call on this booking")
+}
+
+test "a swap doesn't settle the booking's history for the next call" {
+  tab = open_call("WEI/CHEN", "Chen/Wei")
+  tab.click("Next call on this booking")
+  type_name(tab, "Passport", "Cheng/Wei")
+  expect tab.texts(css("[aria-current=step] button")) == ["Changed before", "Never changed"]
+}
+
+test "the note has what the next agent needs" {
+  tab = open_call("SMYTH/JOHNMR", "Smith/John")
+  tab.click("Changed before")
+  type_name(tab, "Original", "SMYTHE/JOHN")
+  answer(tab, ["Same date", "Only our flights", "Copy call note"])
+  expect tab.is_visible("The note is copied.")
+  expect tab.copied() == """
+    Correction: Correct the spelling
+    Booked as: SMYTH/JOHNMR
+    Not counted: Title
+    First booked as: SMYTHE/JOHN
+    Letters changed from that: 2
+    Enter the name as: SMITH/JOHN
+    Proof: Passport photo page
+    Fee: $25
+    """
+}
+
+test "a new call clears everything, and can be undone" {
+  tab = open_call("SMYTH/JOHN", "Smith/John")
+  answer(tab, ["Never changed", "Same date", "Has a partner flight", "New call"])
+  expect tab.is_focused("Booking surname") and tab.value("Passport given names") == ""
+  expect tab.count(css(".lineup, .outcome")) == 0
+
+  // There's nothing to lose by a second press, so it doesn't offer a second Undo.
+  answer(tab, ["New call", "Undo"])
+  expect tab.value("Booking surname") == "SMYTH" and tab.texts(css(".fee")) == ["$50"]
+}
+
+test "the next caller doesn't inherit any answers" {
+  tab = open_call("SMYTH/JOHN", "Smith/John")
+  answer(tab, ["Never changed", "Same date", "Has a partner flight", "New call"])
+  type_name(tab, "Booking", "SMYTH/JOHN")
+  type_name(tab, "Passport", "Smith/John")
+  answer(tab, ["Never changed", "Same date"])
+  expect tab.count(css(".outcome")) == 0
+}
