@@ -23,6 +23,12 @@
   --stranger-wash: light-dark(#fbe0dc, #4b201d);
 }
 
+[data-verdict=formatting] { --ink: var(--formatting); --wash: var(--formatting-wash) }
+
+[data-verdict=correction] { --ink: var(--correction); --wash: var(--correction-wash) }
+
+[data-verdict=stranger] { --ink: var(--stranger); --wash: var(--stranger-wash) }
+
 html, body { background: var(--paper) }
 
 .top {
@@ -57,6 +63,7 @@ html, body { background: var(--paper) }
 .top .new-call:hover { background: #ffd89a }
 
 .desk > main {
+  outline: none;
   display: grid;
   grid-template:
     "documents guide" auto

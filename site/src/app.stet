@@ -9,6 +9,7 @@ import ./views/names { Names }
 import ./views/outcome { Outcome }
 import ./views/questions { Questions }
 import ./views/readback { Readback }
+import ./views/welcome { Introduction, Samples }
 
 view Page() {
   task focus_first_field { Window.focus("booked") }
@@ -20,7 +21,7 @@ view Page() {
         <Icon name={icons.phone}/>"New call"
       </button>
     </header>
-    <main>
+    <main id="call" tabindex="-1">
       <Names/>
       if desk.interview is some(interview) {
         <Lineups interview={interview}/>
@@ -34,6 +35,9 @@ view Page() {
           }
         </div>
         if desk.advice is some(advice) { <Readback passages={advice.readback}/> }
+      } else {
+        <Samples/>
+        <Introduction/>
       }
     </main>
     <toasts.ToastList/>

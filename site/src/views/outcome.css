@@ -1,11 +1,5 @@
 .outcome { overflow: hidden; border-color: color-mix(in srgb, var(--ink) 45%, var(--sheet)) }
 
-[data-verdict=formatting] { --ink: var(--formatting); --wash: var(--formatting-wash) }
-
-[data-verdict=correction] { --ink: var(--correction); --wash: var(--correction-wash) }
-
-[data-verdict=stranger] { --ink: var(--stranger); --wash: var(--stranger-wash) }
-
 p { margin: 0 }
 
 .banner {
