@@ -7,16 +7,20 @@ import ./rules/interview { Interview }
 import ./views/lineup { Lineup }
 import ./views/names { Names }
 import ./views/outcome { Outcome }
+import ./views/policy { Policy }
 import ./views/questions { Questions }
 import ./views/readback { Readback }
 import ./views/welcome { Introduction, Samples }
 
 view Page() {
+  var is_policy_open = false
+
   task focus_first_field { Window.focus("booked") }
 
   <div class="desk">
     <header class="top">
       <h1><Icon name={icons.spell_check}/>"Fix the Name on a Booking"</h1>
+      <button on.click={@is_policy_open = true}><Icon name={icons.book_open}/>"Policy"</button>
       <button class="new-call" on.click={desk.start(Form {}, "booked")}>
         <Icon name={icons.phone}/>"New call"
       </button>
@@ -40,6 +44,7 @@ view Page() {
         <Introduction/>
       }
     </main>
+    if @is_policy_open { <Policy on.close={@is_policy_open = false}/> }
     <toasts.ToastList/>
     <p class="sr-only" role="status">{desk.advice?.headline else ""}</p>
   </div>

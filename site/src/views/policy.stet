@@ -1,0 +1,60 @@
+// The sample policy in full, drawn from the same numbers that the rules use.
+import icons { Icon }
+import widgets/dialog
+import ../rules/policy { Charge, Reason, letter_limit, line_room, surname_room }
+
+pub view Policy(on.close) {
+  <dialog.Sheet side={:right} aria-label="Sample policy" on.close={on.close()}>
+    <article class="policy">
+      <header>
+        <h2>"Sample policy"</h2>
+        <button class="icon ghost" aria-label="Close" on.click={on.close()}>
+          <Icon name={icons.x}/>
+        </button>
+      </header>
+      <p class="muted">"This is made up for the guide, and is no real airline’s."</p>
+      <Formatting/>
+      <Corrections/>
+      <h3 data-verdict="stranger">"Another traveler"</h3>
+      <p>
+        "A larger change with no document, or any change of letters along with a different date of birth, needs a new booking."
+      </p>
+      <h3>"Fees"</h3>
+      <ul class="list fees">
+        <li><span>"Formatting, or undoing our own change"</span>" "<b>"Free"</b></li>
+        <li><span>"First spelling correction"</span>" "<b>"Free"</b></li>
+        for charge in Charge.all {
+          <li><span>{charge.label}</span>" "<b>"${charge.dollars}"</b></li>
+        }
+      </ul>
+    </article>
+  </dialog.Sheet>
+}
+
+view Formatting() {
+  <h3 data-verdict="formatting">"Formatting is never counted"</h3>
+  <ul>
+    <li>"Names that are swapped, or split between the fields in another place."</li>
+    <li>"Spaces, hyphens, apostrophes, titles and accents. Ü may be U or UE."</li>
+    <li>
+      "The end of a name that didn’t fit. The system keeps {line_room} letters in all, and up to {surname_room} of the surname."
+    </li>
+    <li>"A middle name that’s left out, or written as a separate initial."</li>
+    <li>"A filler such as FNU beside a single name, or that name written twice."</li>
+  </ul>
+}
+
+view Corrections() {
+  <h3 data-verdict="correction">"Corrections are counted from the original"</h3>
+  <p>
+    "Up to {letter_limit} letters may differ from the name first booked, if each field keeps at least as many letters as it changes. Two neighbors in the wrong order count as one."
+  </p>
+  <p>"A larger change needs a document that shows the name first booked."</p>
+  <ul>
+    for reason in Reason.all {
+      <li>
+        {reason.document} if reason.is_surname_only { ", for the surname only" } "."
+      </li>
+    }
+  </ul>
+}

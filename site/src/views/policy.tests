@@ -1,0 +1,15 @@
+import test_tabs { css }
+import ../steps { open_call }
+
+with test_tabs
+
+test "the policy lists its fees, and closes without disturbing the call" {
+  tab = open_call("SMYTH/JOHN", "Smith/John")
+  tab.click("Never changed")
+  tab.click("Policy")
+  expect tab.texts(css(".fees b")) == ["Free", "Free", "$25", "$30", "$50"]
+  expect tab.has_text(css(".policy"), "keeps 24 letters in all, and up to 20 of the surname")
+  if each(true, false) { tab.click("Close") } else { tab.press("escape") }
+  expect tab.count(css(".policy")) == 0
+  expect tab.texts(css("[aria-pressed=true]")) == ["Never changed"]
+}
