@@ -7,10 +7,10 @@
   --font-heading: "Iowan Old Style", "Palatino Linotype", Palatino, Georgia, "Liberation Serif", serif;
   --letters: ui-monospace, "SF Mono", Menlo, Consolas, "DejaVu Sans Mono", monospace;
 
-  --paper: light-dark(#f3efe7, #14171c);
-  --sheet: light-dark(#fffdf9, #1e2229);
-  --tile: light-dark(#f0ece3, #2b3039);
-  --line: light-dark(#ddd6c8, #39404b);
+  --paper: light-dark(#f3efe7, #161412);
+  --sheet: light-dark(#fffdf9, #211e1b);
+  --tile: light-dark(#f0ece3, #322e29);
+  --line: light-dark(#ddd6c8, #453f38);
   --navy: #16304f;
   --burgundy: #6d1f31;
 
@@ -64,6 +64,7 @@ html, body { background: var(--paper) }
 
 .desk > main {
   outline: none;
+  scroll-margin-top: 10rem;
   display: grid;
   grid-template:
     "documents guide" auto
@@ -108,4 +109,10 @@ html, body { background: var(--paper) }
   }
 
   .panel { padding: 0.9rem }
+}
+
+@media (max-width: 36rem) {
+  .top { flex-wrap: nowrap; gap: 0.25rem; padding-inline: 0.75rem }
+  .top h1 { font-size: 1.05rem; line-height: 1.1 }
+  .top button { flex: none; padding-inline: 0.6rem }
 }

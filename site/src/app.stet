@@ -54,13 +54,6 @@ view Lineups(interview: Interview) {
   live earlier = if interview.asked.has(:original_name) { interview.from_original } else { none }
 
   <div class="lineups">
-    <Lineup
-      id="now"
-      title="Line-up"
-      source="Booking"
-      comparison={interview.now}
-      is_counted={@earlier is none}
-    />
     if @earlier is some(comparison) {
       <Lineup
         id="from-original"
@@ -70,5 +63,12 @@ view Lineups(interview: Interview) {
         is_counted={true}
       />
     }
+    <Lineup
+      id="now"
+      title={if @earlier is none { "Line-up" } else { "The booking as it stands" }}
+      source="Booking"
+      comparison={interview.now}
+      is_counted={@earlier is none}
+    />
   </div>
 }

@@ -13,7 +13,7 @@ test "the names are lined up, and only the spelling is counted" {
   expect tab.texts(css(".findings li")) == [
     "Accents Written Ü as UE",
     "Title MR isn’t part of the name",
-    "Spelling Add L, Change HO to OH",
+    "Spelling Add L · Change HO to OH",
   ]
 }
 
@@ -45,3 +45,18 @@ test "a name that can't be read gets a reason, and no line-up until it's mended"
 }
 
 test "the agent can start typing at once" { expect open_tab("/").is_focused("Booking surname") }
+
+test "nothing runs off a phone's screen, even with the longest name" {
+  tab = open_call("A".repeat(20) + "/ANNA MRS", "A".repeat(60) + "/Annabel Mary Jo")
+  tab.resize(360, 740)
+  expect not tab.overflows_horizontally(css("html"))
+  tab.click("New call")
+  expect not tab.overflows_horizontally(css("html"))
+}
+
+test "no run of clicks and keys breaks the page" {
+  set_time_limit(120s)
+  tab = open_tab("/")
+  tab.click(each("It’s just one more letter.", "I only have one name.", "The end is missing."))
+  tab.run_random_steps(60)
+}

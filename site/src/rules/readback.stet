@@ -16,22 +16,22 @@ pub data Passage { key label: Text, words: List<List<Spoken>> }
 
 // `now` compares the passport with the booking as it stands.
 pub fn read_back(passport: Name, ruling: Ruling, now: Comparison) -> List<Passage> {
-  correction = if ruling.remedy is :respell | :restore { now } else { none }
-  surname = spell_out(ruling.ticket.surname, correction)
+  stresses_changes = ruling.remedy is :respell | :restore
+  surname = spell_out(ruling.ticket.surname, now, stresses_changes)
   if passport.is_single() { return [Passage { label: "Single name", words: surname }] }
 
-  given = spell_out(ruling.ticket.given, correction)
+  given = spell_out(ruling.ticket.given, now, stresses_changes)
   [Passage { label: "Surname", words: surname }, Passage { label: "Given names", words: given }]
 }
 
-// Returns a list of letters for each word. `correction` is the comparison that led to this
-// spelling, if the letters that it changes should be stressed.
-fn spell_out(letters: [Letter], correction: Comparison?) -> List<List<Spoken>> {
+// Returns a list of letters for each word.
+fn spell_out(letters: [Letter], now: Comparison, stresses_changes: Bool) -> List<List<Spoken>> {
   var words = List<List<Spoken>>()
   for letter in letters {
     if letter.is_optional { continue }
     if words.is_empty() or letter.gap is :space | :hyphen { words.push([]) }
-    words[words.size - 1].push(speak(letter, correction?.move_for(letter)?.changes() == 1))
+    is_corrected = stresses_changes and now.move_for(letter)?.changes() == 1
+    words[words.size - 1].push(speak(letter, is_corrected))
   }
 
   words

@@ -10,9 +10,9 @@
 
 .over strong { color: var(--stranger) }
 
-.fields { display: grid; gap: 0.25rem }
+.fields { display: flex; flex-wrap: wrap; gap: 0.25rem 2rem; margin-bottom: 0.25rem }
 
-.field { margin: 0 }
+.field { min-width: 0; margin: 0 }
 
 figcaption {
   display: flex;
@@ -84,7 +84,7 @@ figcaption {
   list-style: none;
 }
 
-.findings li { position: relative; margin: 0; padding-left: 1.4rem }
+.findings li { position: relative; margin: 0; padding-left: 1.4rem; overflow-wrap: anywhere }
 
 .findings :global(svg) { position: absolute; top: 0.2em; left: 0 }
 

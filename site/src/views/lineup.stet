@@ -87,7 +87,7 @@ view Findings(comparison: Comparison) {
 fn spelling(comparison: Comparison) -> Text {
   if comparison.changes() > letter_limit { return "Too many letters differ for a misspelling" }
   if not comparison.is_small() { return "Too little of the name is left for a misspelling" }
-  comparison.edits().map(describe).join(", ")
+  comparison.edits().map(describe).join(" · ")
 }
 
 fn describe(change: Edit) -> Text {

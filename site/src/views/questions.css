@@ -13,7 +13,16 @@ legend { margin: 0 0 0.4rem; padding: 0; font-size: 0.875rem; font-weight: 600 }
 
 .choices { display: grid; grid-template-columns: 1fr 1fr; gap: 0.35rem }
 
-.choices button { height: auto; padding-inline: 0.4rem; font-size: 0.85rem; white-space: normal }
+.choices button {
+  height: auto;
+  padding-inline: 0.4rem;
+  border: 1px solid var(--input);
+  background: var(--sheet);
+  font-size: 0.85rem;
+  white-space: normal;
+}
+
+.choices button:hover { background: var(--tile) }
 
 .choices button:last-child:nth-child(odd) { grid-column: 1 / -1 }
 

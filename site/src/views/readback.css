@@ -2,7 +2,9 @@
 
 header p { margin: 0; font-size: 0.85rem }
 
-h3 { margin: 0.6rem 0 0.3rem; font: 600 0.8rem var(--font-sans) }
+.passages { display: flex; flex-wrap: wrap; gap: 0.6rem 2rem }
+
+h3 { margin: 0 0 0.3rem; font: 600 0.8rem var(--font-sans) }
 
 .words { display: flex; flex-wrap: wrap; gap: 0.5rem 1.5rem }
 
@@ -13,12 +15,12 @@ li {
   display: flex;
   flex-direction: column;
   align-items: center;
-  min-width: 3.5rem;
+  width: 3.9rem;
   margin: 0;
-  padding: 0.3rem 0.35rem 0.35rem;
+  padding: 0.3rem 0 0.35rem;
   border-radius: 7px;
   background: var(--tile);
-  font-size: 0.8rem;
+  font-size: 0.75rem;
   line-height: 1.25;
 }
 
@@ -30,5 +32,4 @@ li small { color: var(--formatting); font-size: 0.7rem }
   background: var(--correction-wash);
   box-shadow: inset 0 -3px var(--correction);
   color: var(--correction);
-  font-weight: 600;
 }

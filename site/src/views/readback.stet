@@ -16,17 +16,23 @@ pub view Readback(passages: List<Passage>) {
         }
       </p>
     </header>
-    for passage in passages {
-      <h3>{passage.label}</h3>
-      <div class="words">
-        for at, word in passage.words key at {
-          <ol class="word">
-            for place, spoken in word key place { <Card spoken={spoken}/> }
-          </ol>
-        }
-      </div>
-    }
+    <div class="passages">
+      for passage in passages { <Words passage={passage}/> }
+    </div>
   </section>
+}
+
+view Words(passage: Passage) {
+  <div>
+    <h3>{passage.label}</h3>
+    <div class="words">
+      for at, word in passage.words key at {
+        <ol class="word">
+          for place, spoken in word key place { <Card spoken={spoken}/> }
+        </ol>
+      }
+    </div>
+  </div>
 }
 
 view Card(spoken: Spoken) {
