@@ -2,7 +2,7 @@
 import widgets/toasts
 import ./rules/advice { advise }
 import ./rules/call_note
-import ./rules/form { Form, Typed }
+import ./rules/form { Entry, Form }
 import ./rules/interview { Explanation, conduct }
 
 pub var form = Form {}
@@ -16,13 +16,13 @@ pub live advice = if @call is some(call) and @interview is some(interview) {
   none
 }
 
-pub fn set_booked(typed: Typed) { @form.set_booked(typed) }
+pub fn set_booked(entry: Entry) { @form.set_booked(entry) }
 
-pub fn set_passport(typed: Typed) { @form.set_passport(typed) }
+pub fn set_passport(entry: Entry) { @form.set_passport(entry) }
 
 pub fn set_was_changed(was_changed: Bool) { @form.set_was_changed(was_changed) }
 
-pub fn set_original(typed: Typed) { @form.set_original(typed) }
+pub fn set_original(entry: Entry) { @form.set_original(entry) }
 
 pub fn explain(explanation: Explanation) { @form.answers.explanation = explanation }
 

@@ -5,6 +5,16 @@ import ./name { Name, Problem, spaced }
 
 pub data Typed { surname: Text = "", given: Text = "" }
 
+// The new text of one field. Two may arrive between draws, as when a browser fills both in.
+pub type Entry = surname(Text) | given(Text)
+
+fn Typed.enter(edit self, entry: Entry) {
+  match entry {
+    :surname(text) => @surname = text
+    :given(text) => @given = text
+  }
+}
+
 pub type Reading = read(Name) | unread(Problem)
 
 pub fn Typed.as_booking(self) -> Reading {
@@ -40,10 +50,13 @@ pub fn Form.history(self) -> History {
 
 // An answer is about the names that were on the screen when it was given. So each of these changes
 // forgets the answers that depended on it, and one caller can't inherit another's.
-pub fn Form.set_booked(edit self, booked: Typed) { self = Form { booked, passport: @passport } }
+pub fn Form.set_booked(edit self, entry: Entry) {
+  self = Form { booked: @booked, passport: @passport }
+  @booked.enter(entry)
+}
 
-pub fn Form.set_passport(edit self, passport: Typed) {
-  @passport = passport
+pub fn Form.set_passport(edit self, entry: Entry) {
+  @passport.enter(entry)
   @answers = Answers { has_partner_flight: @answers.has_partner_flight }
 }
 
@@ -52,8 +65,8 @@ pub fn Form.set_was_changed(edit self, was_changed: Bool) {
   @was_changed = was_changed
 }
 
-pub fn Form.set_original(edit self, original: Typed) {
-  @original = original
+pub fn Form.set_original(edit self, entry: Entry) {
+  @original.enter(entry)
   @answers.explanation = none
 }
 

@@ -1,7 +1,7 @@
 // The two documents, whose names the agent types.
 import icons { Icon }
 import ../desk
-import ../rules/form { Reading, Typed }
+import ../rules/form { Entry, Reading, Typed }
 import ../rules/name { Problem, max_letters }
 
 pub view Names() {
@@ -43,7 +43,7 @@ pub view NameFields(
   typed: Typed,
   reading: Reading,
   hint: Str,
-  on.edit: Typed,
+  on.edit: Entry,
 ) {
   live complaint = if reading is :unread(problem) { explain(problem) } else { none }
 
@@ -56,7 +56,7 @@ pub view NameFields(
         autocomplete="off"
         spellcheck="false"
         value={typed.surname}
-        on.input={on.edit(Typed { ..typed, surname: value })}
+        on.input={on.edit(:surname(value))}
       />
     </label>
     <label>
@@ -66,7 +66,7 @@ pub view NameFields(
         autocomplete="off"
         spellcheck="false"
         value={typed.given}
-        on.input={on.edit(Typed { ..typed, given: value })}
+        on.input={on.edit(:given(value))}
       />
     </label>
     if @complaint is some(complaint) {
