@@ -165,7 +165,7 @@ fn pair_field(booked: Name, slot: Slot, passport: [Letter]) -> Pairing {
 }
 
 fn fields(booked: Name, slot: Slot, passport: [Letter]) -> (Field, Field) {
-  letters = excuses.with_titles_marked(excuses.letters_in(booked, slot), passport)
+  letters = excuses.with_titles_marked(booked, slot, passport)
   (
     Field { letters, excuses: excuses.for_booking(booked, slot, passport) },
     Field { letters: passport, excuses: excuses.for_passport(passport, booked, slot) },

@@ -30,6 +30,9 @@ expect changes("ADAMS/JO", "Ada/Jo") == 2
 expect changes("SMITH/DRAKE", "Smith/Jake") == 2
 expect changes("SMITH JR/JOHN", "Smith/John") == 2
 expect changes("SMITH/ANN MRS", "Smith/Annmarie") == 5
+expect changes("SMITH/MR", "Smith/Mark") == 4
+expect changes("MASTER/JO", "Mastor/Jo") == 1
+expect changes("JOHNMR/SMITH", "Smith/John") == 0
 expect changes("DE SIR/JO", "Desir/Jo") == 0
 
 // Only a full field can have been cut off.
@@ -44,7 +47,7 @@ expect changes("FEATHERSTONEHAUGH/MSALEXA", "Featherstonehaugh/Alexandra") == 0
 expect changes("SMITH/ALEX", "Smith/Alexandra") == 5
 
 test "a cut never hides a whole first name" {
-  expect changes("WOLFESCHLEGELSTEINHAUSEN/MR", "Wolfeschlegelsteinhausen/Mary") == 2
+  expect changes("WOLFESCHLEGELSTEINHAUSEN/MR", "Wolfeschlegelsteinhausen/Mary") == 4
   expect changes("WOLFESCHLEGELSTEINHAUSEN/MR", "Wolfeschlegelsteinhausen/John") == 4
   expect not compared("WOLFESCHLEGELSTEINHA/BOB", "Wolfeschlegelsteinhausen/Mary Bob").is_small()
 }

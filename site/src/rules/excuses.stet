@@ -23,12 +23,14 @@ fn room_if_full(booked: Name, slot: Slot) -> Int? {
   room - title.size
 }
 
-// Marks each word that can only be a title: it stands beside a name, and the passport lacks it.
-pub fn with_titles_marked(take letters: List<Letter>, facing: [Letter]) -> List<Letter> {
+// Marks each word that can only be a title: the passport lacks it, and it isn't the whole surname.
+pub fn with_titles_marked(booked: Name, slot: Slot, facing: [Letter]) -> List<Letter> {
+  var letters = letters_in(booked, slot)
   spans = word_spans(letters)
+  is_lone_surname = slot == :surname and spans.size == 1
   for (from, to) in spans {
     word = joined(letters[from..to])
-    if spans.size > 1 and titles.has(word) and not joined(facing).contains(word) {
+    if not is_lone_surname and titles.has(word) and not joined(facing).contains(word) {
       for at in from..to { letters[at].part = :title }
     }
   }
@@ -41,11 +43,13 @@ pub fn for_booking(booked: Name, slot: Slot, facing: [Letter]) -> List<Excuse> {
   letters = letters_in(booked, slot)
   if facing.is_empty() { return fillers(booked, slot) + cut_titles(booked, slot) }
 
-  // Systems join a title to the end of the whole name, so the MS of the surname ADAMS isn't one.
-  ends_name = slot == :given or booked.given.is_empty()
+  // A title is joined to the given names or to the end of the line. So the MS of ADAMS/JO isn't
+  // one.
+  may_be_joined =
+    slot == :given or booked.given.is_empty() or facing[facing.size - 1].part != :surname
   accents(letters)
     + leading_titles(letters, 0, facing[0].code)
-    + trailing_titles(letters, letters.size, may_be_joined: ends_name)
+    + trailing_titles(letters, letters.size, may_be_joined: may_be_joined)
     + cut_titles(booked, slot)
 }
 

@@ -123,12 +123,12 @@ fn steps_to(booked: Field, passport: Field, to: Point) -> List<Step> {
 fn letter_steps_to(booked: [Letter], passport: [Letter], to: Point) -> List<Step> {
   (row, column) = (to.booked, to.passport)
   var steps = List<Step>()
-  if row > 0 {
-    steps.push(Step { move: :removed, from: Point { ..to, booked: row - 1 }, to })
-  }
-
   if column > 0 {
     steps.push(Step { move: :added, from: Point { ..to, passport: column - 1 }, to })
+  }
+
+  if row > 0 {
+    steps.push(Step { move: :removed, from: Point { ..to, booked: row - 1 }, to })
   }
 
   if row > 0 and column > 0 {
