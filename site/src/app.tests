@@ -31,6 +31,15 @@ test "a short name that's wholly replaced isn't called a misspelling" {
   expect tab.is_visible("Too little of the name is left for a misspelling")
 }
 
+test "a missing ending is only put down to the system if the booking is full" {
+  tab = open_call("FEATHERSTONEHAUGH/ALEXAND", "Featherstonehaugh/Alexandra")
+  expect tab.texts(css(".findings li")) == ["Cut off No room for RA"]
+  type_name(tab, "Booking", "STONE/ALEXAND")
+  type_name(tab, "Passport", "Stone/Alexandra")
+  expect tab.texts(css(".findings li"))
+    == ["Spelling Add R · Add A", "Not cut off The system had room for the ending"]
+}
+
 test "a name that can't be read gets a reason, and no line-up until it's mended" {
   tab = open_call("SM1TH/JO", "Иванов/Jo")
   expect tab.texts(role(:alert)) == [

@@ -99,6 +99,14 @@ fn shown(letters: [Letter]) -> Text {
   text
 }
 
+// Whether a field only lacks its last few letters, though it wasn't full and so can't have been
+// cut.
+pub fn ends_early(pairing: Pairing) -> Bool {
+  last_match = pairing.steps.find_last_where(step => step.move == :same) else return false
+  missing = pairing.steps[last_match..].count(step => step.move == :added)
+  missing >= 2 and missing == pairing.changes()
+}
+
 // Lists each kind of formatting that the comparison set aside.
 pub fn findings(comparison: Comparison) -> List<Finding> {
   columns = comparison.pairings().flat_map(columns_of)

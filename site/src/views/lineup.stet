@@ -1,6 +1,6 @@
 // Draws a booked name above a passport's, letter by letter.
 import icons { Icon }
-import ../rules/columns { Column, columns_of, findings }
+import ../rules/columns { Column, columns_of, ends_early, findings }
 import ../rules/compare { Comparison, Edit, Pairing }
 import ../rules/policy { letter_limit }
 
@@ -68,20 +68,24 @@ view Findings(comparison: Comparison) {
 
   <ul class="findings">
     for finding in @formatting {
-      <li class="formatting">
-        <Icon name={icons.check}/><b>{finding.heading}</b>" "<span>{finding.detail}</span>
-      </li>
+      <Remark heading={finding.heading} detail={finding.detail}/>
     }
     if comparison.changes() > 0 {
-      <li class="spelling">
-        <Icon name={icons.pencil}/><b>"Spelling"</b>" "<span>{spelling(comparison)}</span>
-      </li>
+      <Remark heading="Spelling" detail={spelling(comparison)} is_counted={true}/>
     } else if @formatting.is_empty() {
-      <li class="formatting">
-        <Icon name={icons.check}/><b>"Same name"</b>" "<span>"Letter for letter"</span>
-      </li>
+      <Remark heading="Same name" detail="Letter for letter"/>
+    }
+    if comparison.pairings().any(ends_early) {
+      <Remark heading="Not cut off" detail="The system had room for the ending" is_counted={true}/>
     }
   </ul>
+}
+
+view Remark(heading: Str, detail: Str, is_counted: Bool = false) {
+  <li class={if is_counted { "spelling" } else { "formatting" }}>
+    <Icon name={if is_counted { icons.pencil } else { icons.check }}/>
+    <b>{heading}</b>" "<span>{detail}</span>
+  </li>
 }
 
 fn spelling(comparison: Comparison) -> Text {
