@@ -88,6 +88,10 @@ pub fn compare(booked: Name, passport: Name) -> Comparison {
   // No letter of the passport is left out of the comparison.
   claim is_permutation(result.surname.passport + result.given.passport, passport.letters())
 
+  // Both of the booking's fields are lined up in full.
+  claim result.surname == pair_field(booked, :surname, result.surname.passport)
+  claim result.given == pair_field(booked, :given, result.given.passport)
+
   // If any arrangement of the passport's words needs no change, then none is counted.
   claim if pair_up(booked, as_printed(passport)).changes() == 0 { result.changes() == 0 }
   claim every arrangement in rearrangements(passport) {

@@ -25,6 +25,10 @@ fn room_if_full(booked: Name, slot: Slot) -> Int? {
 
 // Marks each word that can only be a title: the passport lacks it, and it isn't the whole surname.
 pub fn with_titles_marked(booked: Name, slot: Slot, facing: [Letter]) -> List<Letter> {
+  spec before = letters_in(booked, slot)
+  claim result.size == before.size
+    and every at in 0..result.size { result[at].code == before[at].code }
+
   var letters = letters_in(booked, slot)
   spans = word_spans(letters)
   is_lone_surname = slot == :surname and spans.size == 1

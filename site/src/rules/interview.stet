@@ -88,10 +88,16 @@ pub spec fn guards_against_transfer(call: Call, ruling: Ruling) -> Bool {
     :rearrange => is_near_original or ticket.adds_no_letters(ruling.ticket, call.booking.name)
     :restore => is_near_original
     :respell => is_near_original and is_same_person
-    :rename(reason) =>
-      is_same_person and call.answers.explanation == some(Explanation.documented(reason))
+    :rename(reason) => is_same_person
+      and call.answers.explanation == some(Explanation.documented(reason))
+      and could_explain(call, reason)
     :refuse(_) => true
   }
+}
+
+spec fn could_explain(call: Call, reason: Reason) -> Bool {
+  original = call.booking.original() else return false
+  reason is not (:marriage | :divorce) or compare(original, call.passport).keeps_first_name()
 }
 
 spec fn is_open(call: Call, question: Question) -> Bool {
@@ -99,7 +105,7 @@ spec fn is_open(call: Call, question: Question) -> Bool {
     :earlier_changes => call.booking.history == :unknown
     :original_name => call.booking.history == :changed(none)
     :reason => match call.answers.explanation {
-      some(:documented(reason)) => reason.is_surname_only
+      some(:documented(reason)) => not could_explain(call, reason)
       some(:undocumented) => false
       none => true
     }
