@@ -40,6 +40,7 @@ expect found("MARIA/GARCIALOPEZMRS", "García López/María") == [
 expect found("FEATHERSTONEHAUGH/ALEXAND", "Featherstonehaugh/Alexandra Jo")
   == ["Cut off: No room for RA JO"]
 
+expect found("SARI/FNU", "Sari") == ["Filler: FNU fills a field that has no name"]
 expect found("SARI/SARI", "Sari") == ["Repeated name: SARI fills a field that has no name"]
 
 test "any two names can be drawn" (booked: Text, printed: Text) {

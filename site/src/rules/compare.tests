@@ -95,4 +95,5 @@ expect compared("LI/MEI", "Lu/Mei").is_small()
 
 expect compared("SMITH/JANE", "Okafor/Jayne").keeps_first_name()
 expect compared("DEWI/FNU", "Okafor/Dewi").keeps_first_name()
+expect compared("DEWI/FNU", "Dewis/Dewi").keeps_first_name()
 expect not compared("SMITH/JANE", "Smith/Robert").keeps_first_name()

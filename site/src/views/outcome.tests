@@ -20,6 +20,8 @@ test "a swap is free, even right after a costly answer about the same booking" {
   expect outcome(tab) == ["Correction", "Correct the spelling", "CHENG/WEI", "$50"]
   tab.type("Passport surname", "Chen")
   expect outcome(tab) == ["Formatting", "Put the names in the right fields", "CHEN/WEI", "None"]
+  expect tab.texts(css(".note"))
+    == ["If a partner airline runs a flight, reissue the ticket at no charge."]
 }
 
 test "a repeat correction on a partner's flight has two charges" {
@@ -54,6 +56,12 @@ test "a marriage certificate has to show the name first booked" {
   ]
 }
 
+test "a new name is entered in full" {
+  tab = open_call("SMITH/JANE", "Okafor/Jane Marie")
+  answer(tab, ["Never changed", "Other legal change", "Same date", "Only our flights"])
+  expect tab.texts(css(".line")) == ["OKAFOR/JANE MARIE"]
+}
+
 test "one letter and another date of birth is another traveler" {
   tab = open_call("SMITH/MARK", "Smith/Mary")
   answer(tab, ["Never changed", "Different date"])
@@ -67,6 +75,7 @@ test "an earlier change that spoiled the name is undone for nothing" {
   tab.click("Changed before")
   type_name(tab, "Original", "SMITH/JOHNMR")
   expect outcome(tab) == ["Correction", "Undo the earlier change", "SMITH/JOHN", "None"]
+  expect tab.texts(css(".corrected b")) == ["I"]
 }
 
 test "a person with a single name completes the interview, in whichever fields" {

@@ -66,4 +66,6 @@ test "a document has to be confirmed again for a different original" {
   tab.click("Divorce")
   tab.type("Original surname", "BROWN")
   expect chosen(tab) == ["Changed before"]
+  answer(tab, ["Divorce", "Never changed"])
+  expect chosen(tab) == ["Never changed"]
 }
