@@ -53,6 +53,14 @@ test "a name that can't be read gets a reason, and no line-up until it's mended"
   expect tab.count(role(:alert)) == 0 and tab.is_visible("Letter for letter")
 }
 
+test "a half-filled passport is said to be a single name" {
+  tab = open_call("SMITH/JOHN", "Smith/")
+  expect tab.has_text(css(".passport .hint"), "Read as a single name.")
+  expect tab.count(css(".outcome")) == 0
+  tab.type("Passport given names", "John")
+  expect tab.texts(css(".passport .hint")) == ["Only one name? Leave either field empty."]
+}
+
 test "the agent can start typing at once" { expect open_tab("/").is_focused("Booking surname") }
 
 test "nothing runs off a phone's screen, even with the longest name" {

@@ -10,6 +10,12 @@ pub view Names() {
     else => "Copy it exactly, title and all, or paste SURNAME/GIVEN."
   }
 
+  live passport_hint: Str = if desk.form.passport.as_passport().name()?.is_single() == true {
+    "Read as a single name. If there are more, add them."
+  } else {
+    "Only one name? Leave either field empty."
+  }
+
   <div class="documents">
     <section class="document ticket" aria-labelledby="booking-heading">
       <h2 id="booking-heading"><Icon name={icons.plane}/>"On the booking"</h2>
@@ -29,7 +35,7 @@ pub view Names() {
         owner="Passport"
         typed={desk.form.passport}
         reading={desk.form.passport.as_passport()}
-        hint="Only one name? Leave either field empty."
+        hint={@passport_hint}
         on.edit={desk.set_passport(value)}
       />
     </section>
