@@ -102,6 +102,11 @@ html, body { background: var(--paper) }
 
 .guide { grid-area: guide }
 
+/* In their usual corner, toasts would cover the outcome. */
+@media (min-width: 64rem) {
+  .toasts { --toasts-inset: auto auto 1rem 1rem }
+}
+
 @media (max-width: 64rem) {
   .desk > main {
     grid-template: "documents" "lineups" "guide" "readback" / minmax(0, 1fr);
