@@ -40,13 +40,14 @@ These hold for every pair of names, once the typed text has been read as letters
 
 - **Formatting is free.** If no changed letter is counted between the booking and the passport, the fee is zero, whatever is answered. If the fields are also in order, nothing is asked and the booking is left alone.
 - **The count is exact.** Every letter of both names is accounted for, and each field is lined up with the fewest changes that its recognized formatting allows. If any of the arrangements of words that are tried needs no change, none is counted. A letter of the passport's first name or surname is only let off if it's an accent's extra letter, or at the end of a full field.
-- **Small corrections never add up.** After any number of earlier rulings, a spelling correction is within three letters of the name first booked. The only other ways to change a booking are to move letters that it already has, or to have a document and the same date of birth. A marriage or a divorce is only accepted if the field with the first name is at most misspelled.
+- **Small corrections never add up.** After any number of earlier rulings, a booking is only changed for a passport that's within three letters of the name first booked. There are two exceptions, which are a fix that only moves letters that it already has, and a change with a document and the same date of birth. A marriage or a divorce is only accepted if the field with the first name is at most misspelled.
 - **A first small misspelling is corrected for nothing,** if the date of birth matches and there's no partner flight.
 - **The interview can always be finished,** for a single name as for any other. It asks at most five questions, and only ever waits for one that has no usable answer. Its rules end, and can't panic short of running out of stack.
 
 ## What's only tested
 
 - **Recognizing formatting,** which is reading the typed text, finding titles, fillers, accents and cuts, and listing the arrangements of words. The proofs take these as given. They're tested by examples, and against a separate model of the booking system on generated names.
+- **What counts as a misspelling,** beyond the limit of three letters. Each field has to keep as many letters as it changes, so TOM can't become ANN.
 - **The rest of the outcome,** which is the other fees, the name to enter, the wording and the readback.
 - **The page itself,** including how it carries the original name to the next call and when it forgets answers. Page tests read back the tiles, counts, fees and readback, and play every sample call.
 
