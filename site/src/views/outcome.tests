@@ -94,3 +94,15 @@ test "the agent is warned that a long name will be cut again" {
     == ["Correction", "Correct the spelling", "FEATHERSTONEHAUGH/ALEXANDRA", "None"]
   expect tab.has_text(css(".note"), "cut this to 24 letters")
 }
+
+test "a last word in the other field is moved back for nothing" {
+  (booked, printed, line) = each(
+    ("SMITH/JOHN JR MR", "Smith Jr./John", "SMITH JR/JOHN"),
+    ("GARCIA/MARIA LOPEZ", "García López/María", "GARCIA LOPEZ/MARIA"),
+    ("SMITH ANDREW/JOHN", "Smith/John Andrew", "SMITH/JOHN ANDREW"),
+  )
+
+  tab = open_call(booked, printed)
+  expect outcome(tab) == ["Formatting", "Put the names in the right fields", line, "None"]
+  expect tab.texts(css(".meter strong, legend")) == ["0 letters changed"]
+}
