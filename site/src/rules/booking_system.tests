@@ -10,6 +10,7 @@ table Word  | printed: Str               | plain: Str                 | expanded
   bjorn     | "Bjørn-Åke"                | "BJORNAKE"                 | "BJOERNAAKE"
   obrien    | "O'Brien"                  | "OBRIEN"                   | "OBRIEN"
   strauss   | "Strauß"                   | "STRAUSS"                  | "STRAUSS"
+  junior    | "Jr."                      | "JR"                       | "JR"
   nguyen    | "Nguyễn"                   | "NGUYEN"                   | "NGUYEN"
   long      | "Wolfeschlegelsteinhausen" | "WOLFESCHLEGELSTEINHAUSEN" | "WOLFESCHLEGELSTEINHAUSEN"
 }
@@ -18,6 +19,7 @@ pub data Traveler { first: Word, middle: Word?, surname: Word?, second_surname: 
   where surname is not none or (middle is none and second_surname is none)
 
 type Title = mr | mrs | miss | mstr | dr
+type LastWord = second_surname | middle_name
 type SpareField = blank | fnu | lnu | repeat
 
 pub data Habits {
@@ -25,6 +27,8 @@ pub data Habits {
   drops_middle_name: Bool,
   swaps_fields: Bool,
   moves_first_surname: Bool,
+  moves_to_other_field: LastWord?,
+  keeps_spaces: Bool,
   title: Title?,
   cuts_title_too: Bool,
   spare_field: SpareField,
@@ -41,33 +45,53 @@ pub fn Traveler.is_too_long(self) -> Bool {
 }
 
 pub fn Traveler.as_booked(self, habits: Habits) -> Text {
-  (whole_surname, given) = @fields(habits)
-  surname = whole_surname.first_bytes(20)
-  room = 24 - surname.size
+  (surnames, given_names) = @fields(habits)
+  surname = cut(in_field(surnames, habits), 20)
+  given = in_field(given_names, habits)
+  room = 24 - letter_count(surname)
   title = if habits.title is some(chosen) { chosen.name.upper_ascii() } else { "" }
-  if habits.cuts_title_too { return "{surname}/{(given + title).first_bytes(room)}" }
-  "{surname}/{given.first_bytes(room)} {title}"
+  if habits.cuts_title_too { return "{surname}/{cut(given + title, room)}" }
+  "{surname}/{cut(given, room)} {title}"
 }
 
-fn Traveler.fields(self, habits: Habits) -> (Text, Text) {
+// Returns the words of each field, some of which may be empty.
+fn Traveler.fields(self, habits: Habits) -> (List<Text>, List<Text>) {
   first = written(@first, habits)
   if @surname is none {
     return match habits.spare_field {
-      :blank => (first, "")
-      :fnu => (first, "FNU")
-      :lnu => ("LNU", first)
-      :repeat => (first, first)
+      :blank => ([first], [])
+      :fnu => ([first], ["FNU"])
+      :lnu => (["LNU"], [first])
+      :repeat => ([first], [first])
     }
   }
 
-  given = first + (if habits.drops_middle_name { "" } else { written(@middle, habits) })
+  middle = if habits.drops_middle_name { "" } else { written(@middle, habits) }
   (surname, second) = (written(@surname, habits), written(@second_surname, habits))
-  if habits.swaps_fields { return (given, surname + second) }
 
-  // A cut would leave nothing of a surname that has been moved behind long given names.
-  fits = (given + surname + second).size <= 24
-  if habits.moves_first_surname and second != "" and fits { return (second, given + surname) }
-  (surname + second, given)
+  // A cut would leave nothing of a word that has been moved behind long names.
+  fits = (first + middle + surname + second).size <= 24
+  (family, given): (List<Text>, List<Text>) = match habits.moves_to_other_field {
+    some(:second_surname) if fits => ([surname], [first, middle, second])
+    some(:middle_name) if fits => ([surname, second, middle], [first])
+    _ if habits.moves_first_surname and second != "" and fits => ([second], [first, middle, surname])
+    else => ([surname, second], [first, middle])
+  }
+
+  if habits.swaps_fields { (given, family) } else { (family, given) }
+}
+
+fn in_field(words: [Text], habits: Habits) -> Text {
+  words.filter(word => word != "").join(if habits.keeps_spaces { " " } else { "" })
+}
+
+fn letter_count(field: Str) -> Int { field.replace(" ", "").size }
+
+// Spaces take up no room.
+fn cut(field: Str, room: Int) -> Text {
+  var end = field.size
+  while letter_count(field.first_bytes(end)) > room { end -= 1 }
+  field.first_bytes(end).trim()
 }
 
 fn written(word: Word?, habits: Habits) -> Text {
