@@ -32,6 +32,8 @@ The brief leaves the policy open, so it's made up. The **Policy** button shows a
 
 Formatting raises no questions, with one exception. If putting names in the right fields would also bring back letters that were cut off, the page checks those against the original. That's still free.
 
+**A word in the other field.** The last word of either field may have moved to the end of the other, as in SMITH/JOHN JR for Smith Jr./John. The names are put in the right fields, free. A hyphen doesn't end a word, and a suffix or surname that only one side has is counted.
+
 Editing the booked name forgets every answer. Editing the passport forgets those about the traveler, and keeps those about the booking. Names are in Latin letters, up to 78 of them, and anything else is refused with a reason.
 
 ## What's proved

@@ -71,10 +71,12 @@ fn Traveler.fields(self, habits: Habits) -> (List<Text>, List<Text>) {
 
   // A cut would leave nothing of a word that has been moved behind long names.
   fits = (first + middle + surname + second).size <= 24
+    and (not habits.swaps_fields or (first + middle).size + max(surname.size, second.size) <= 20)
   (family, given): (List<Text>, List<Text>) = match habits.moves_to_other_field {
     some(:second_surname) if fits => ([surname], [first, middle, second])
     some(:middle_name) if fits => ([surname, second, middle], [first])
-    _ if habits.moves_first_surname and second != "" and fits => ([second], [first, middle, surname])
+    _ if habits.moves_first_surname and second != "" and fits =>
+      ([second], [first, middle, surname])
     else => ([surname, second], [first, middle])
   }
 

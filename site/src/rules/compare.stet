@@ -25,7 +25,13 @@ pub data Edit { booked: Text, passport: Text }
 pub Edit is Ordered
 
 // The passport's letters, as they might have been entered in the booking's two fields.
-data Arrangement { layout: Layout, surname: List<Letter>, given: List<Letter> }
+// `moved` is a last word that has gone to the end of the other field.
+data Arrangement {
+  layout: Layout,
+  surname: List<Letter>,
+  given: List<Letter>,
+  moved: List<Letter> = [],
+}
 
 pub fn Pairing.changes(self) -> Int { count_changes(@steps) }
 
@@ -94,12 +100,12 @@ pub fn compare(booked: Name, passport: Name) -> Comparison {
 
   // If any arrangement of the passport's words needs no change, then none is counted.
   claim if pair_up(booked, as_printed(passport)).changes() == 0 { result.changes() == 0 }
-  claim every arrangement in rearrangements(passport) {
+  claim every arrangement in rearrangements(passport, booked) {
     if pair_up(booked, arrangement).changes() == 0 { result.changes() == 0 }
   }
 
   var best = pair_up(booked, as_printed(passport))
-  others = rearrangements(passport)
+  others = rearrangements(passport, booked)
   for at, arrangement in others {
     invariant every tried in others[..at] {
       if pair_up(booked, tried).changes() == 0 { best.changes() == 0 }
@@ -107,14 +113,22 @@ pub fn compare(booked: Name, passport: Name) -> Comparison {
 
     if best.changes() == 0 { break }
     other = pair_up(booked, arrangement)
-    if is_believable(other) and rank(other) < rank(best) { best = other }
+    if is_believable(other, arrangement.moved) and rank(other) < rank(best) { best = other }
   }
 
   best
 }
 
 // Two unrelated names may happen to share more letters crosswise, which doesn't make them swapped.
-fn is_believable(comparison: Comparison) -> Bool {
+// Nor has a word moved if most of it isn't there, or JANE ROSE would be three letters from Jane
+// Jones.
+fn is_believable(comparison: Comparison, moved: [Letter]) -> Bool {
+  moves = moved.filter_map(letter => comparison.move_for(letter))
+  lost = moves.count(move => move is :replaced | :added)
+  if comparison.changes() > 0 and lost > moves.count(move => move is :same | :transposed) {
+    return false
+  }
+
   comparison.is_small() or comparison.surname.changes() == 0 or comparison.given.changes() == 0
 }
 
@@ -126,11 +140,15 @@ fn as_printed(passport: Name) -> Arrangement {
   Arrangement { layout: :straight, surname: passport.surname, given: passport.given }
 }
 
-fn rearrangements(passport: Name) -> List<Arrangement> {
+fn rearrangements(passport: Name, booked: Name) -> List<Arrangement> {
   claim every it in result { is_permutation(it.surname + it.given, passport.letters()) }
 
   swapped = Arrangement { layout: :swapped, surname: passport.given, given: passport.surname }
-  all = [swapped] + splits(passport.given + passport.surname) + splits(passport.letters())
+  all = [swapped]
+    + splits(passport.given + passport.surname)
+    + splits(passport.letters())
+    + last_word_moves(passport.surname, passport.given, booked)
+    + last_word_moves(passport.given, passport.surname, booked)
   if passport.is_single() { all.map(it => Arrangement { ..it, layout: :straight }) } else { all }
 }
 
@@ -140,6 +158,27 @@ fn splits(letters: [Letter]) -> List<Arrangement> {
     Arrangement { layout: :regrouped, surname: letters[at..], given: letters[..at] },
     Arrangement { layout: :regrouped, surname: letters[..at], given: letters[at..] },
   ])
+}
+
+// Moves the last word of `from` to the end of `to`, and puts either result in either field. A word
+// is also the last if the booking leaves out the middle names that follow it.
+fn last_word_moves(from: [Letter], to: [Letter], booked: Name) -> List<Arrangement> {
+  claim every it in result { is_permutation(it.surname + it.given, from + to) }
+
+  var found = List<Arrangement>()
+  for (start, end) in reverse word_spans(from) {
+    if start == 0 { break }
+    is_left_out = from[start].part == :middle and not booked.spells(from[start..end])
+    if end == from.size or not is_left_out {
+      (rest, moved) = (from[..start], from[start..])
+      found.push(Arrangement { layout: :regrouped, surname: rest, given: to + moved, moved })
+      found.push(Arrangement { layout: :regrouped, surname: to + moved, given: rest, moved })
+    }
+
+    if not is_left_out { break }
+  }
+
+  found
 }
 
 fn pair_up(booked: Name, arrangement: Arrangement) -> Comparison {

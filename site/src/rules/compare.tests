@@ -75,6 +75,20 @@ expect layout("JOHNSMITH/", "Smith/John") == (:regrouped, 0)
 expect layout("LEE/LEE", "Lee/Lee") == (:straight, 0)
 expect layout("SMITH/JOHN", "Jones/Mary") == (:straight, 9)
 
+// A last word at the end of the other field.
+expect layout("JOHN JR/SMITH", "Smith Jr./John") == (:regrouped, 0)
+expect layout("SMITH JR/JOHN", "Smith/John Jr.") == (:regrouped, 0)
+expect layout("GARCIA/MARIA LOPEZ", "García López/María Isabel") == (:regrouped, 0)
+expect layout("SMITH JORG/JOHN", "Smith/John Jörg Paul") == (:regrouped, 0)
+expect layout("GARCIA/MARIALOPESMRS", "García López/María") == (:regrouped, 1)
+expect layout("SMITH/JOHN SR", "Smith Jr./John") == (:regrouped, 1)
+expect layout("SMITH/JOHN", "Smith Jr./John") == (:straight, 2)
+expect layout("SMITH/JOHN JR", "Smith/John") == (:straight, 2)
+expect layout("GARCIA/MARIA", "García López/María") == (:straight, 5)
+expect changes("BJOERNAAKEBJOERNAAKE/LI", "Li Jr./Bjørn-Åke Bjørn-Åke") == 2
+expect not compared("SMITH/JANE ROSE", "Smith Jones/Jane").is_small()
+expect not compared("SMITH PAUL/JOHN GEORGE", "Smith/John Paul George").is_small()
+
 test "a single name matches however the spare field was filled" {
   booked = each("SARI/", "/SARI", "SARI/FNU", "LNU/SARI MS", "SARI/SARIMS", "SARI/MS", "SARIMS/")
   expect layout(booked, "Sari") == (:straight, 0)

@@ -43,6 +43,12 @@ pub fn Name.is_single(self) -> Bool { @surname.is_empty() or @given.is_empty() }
 
 pub fn Name.letters(self) -> List<Letter> { @surname + @given }
 
+// Whether the word is anywhere in the name, with its accents either dropped or spelled out.
+pub fn Name.spells(self, word: [Letter]) -> Bool {
+  whole = joined(@letters())
+  whole.contains(joined(word)) or whole.contains(joined(word.filter(it => not it.is_optional)))
+}
+
 // Writes the name as a booking shows it, as in GARCIA LOPEZ/MARIA.
 pub fn Name.line(self) -> Text { "{spaced(@surname)}/{spaced(@given)}" }
 

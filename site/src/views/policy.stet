@@ -35,6 +35,9 @@ view Formatting() {
   <h3 data-verdict="formatting">"Formatting is never counted"</h3>
   <ul>
     <li>"Names that are swapped, or split between the fields in another place."</li>
+    <li>
+      "The last word of either field, moved to the end of the other. A suffix or surname that only one side has is counted."
+    </li>
     <li>"Spaces, hyphens, apostrophes, titles and accents. Ü may be U or UE."</li>
     <li>
       "The end of a name that didn’t fit. The system keeps {line_room} letters in all, and up to {surname_room} of the surname."
