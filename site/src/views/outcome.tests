@@ -106,3 +106,38 @@ test "a last word in the other field is moved back for nothing" {
   expect outcome(tab) == ["Formatting", "Put the names in the right fields", line, "None"]
   expect tab.texts(css(".meter strong, legend")) == ["0 letters changed"]
 }
+
+test "a joined initial needs only the same date of birth" {
+  tab = open_call("SMITH/JOHNAMR", "Smith/John Andrew")
+  only_birth_date: List<Text> = [
+    "0 letters changed",
+    "Is the date of birth the same on booking and passport?",
+  ]
+  expect tab.texts(css(".meter strong, legend")) == only_birth_date and outcome(tab) == []
+  tab.click("Same date")
+  expect tab.texts(css(".meter strong, legend")) == only_birth_date
+  expect outcome(tab) == ["Formatting", "No change is needed", "SMITH/JOHNAMR", "None"]
+
+  type_name(tab, "Booking", "SMITH/JOHN A MR")
+  expect tab.count(css("legend")) == 0
+  expect outcome(tab) == ["Formatting", "No change is needed", "SMITH/JOHN A MR", "None"]
+}
+
+test "PAULA with another date of birth isn't Paul Anthony" {
+  tab = open_call("SMITH/PAULA", "Smith/Paul Anthony")
+  tab.click("Different date")
+  expect outcome(tab)
+    == ["Another traveler", "This booking can’t be transferred", "SMITH/PAUL ANTHONY", "A new fare"]
+}
+
+test "a joined letter is only counted if it isn't the initial" {
+  (booked, spelling, line) = each(
+    ("SMYTH/JOHNAMR", "Spelling Change Y to I", "SMITH/JOHN A"),
+    ("SMITH/JOHNB", "Spelling Remove B", "SMITH/JOHN"),
+  )
+
+  tab = open_call(booked, "Smith/John Andrew")
+  expect tab.texts(css(".meter strong, .spelling")) == ["1 letter changed", spelling]
+  answer(tab, ["Never changed", "Same date", "Only our flights"])
+  expect outcome(tab) == ["Correction", "Correct the spelling", line, "None"]
+}
