@@ -44,8 +44,9 @@ pub fn Traveler.is_too_long(self) -> Bool {
   [some(@first), @middle, @surname, @second_surname].count(word => word == some(Word.long)) > 2
 }
 
-pub fn Traveler.as_booked(self, habits: Habits) -> Text {
-  (surnames, given_names) = @fields(habits)
+// `joins_initial` writes a middle name as one letter at the end of the first name.
+pub fn Traveler.as_booked(self, habits: Habits, joins_initial: Bool = false) -> Text {
+  (surnames, given_names) = @fields(habits, joins_initial)
   surname = cut(in_field(surnames, habits), 20)
   given = in_field(given_names, habits)
   room = 24 - letter_count(surname)
@@ -55,8 +56,9 @@ pub fn Traveler.as_booked(self, habits: Habits) -> Text {
 }
 
 // Returns the words of each field, some of which may be empty.
-fn Traveler.fields(self, habits: Habits) -> (List<Text>, List<Text>) {
-  first = written(@first, habits)
+fn Traveler.fields(self, habits: Habits, joins_initial: Bool) -> (List<Text>, List<Text>) {
+  initial = if joins_initial { written(@middle, habits).first_bytes(1) } else { "" }
+  first = written(@first, habits) + initial
   if @surname is none {
     return match habits.spare_field {
       :blank => ([first], [])
@@ -66,7 +68,7 @@ fn Traveler.fields(self, habits: Habits) -> (List<Text>, List<Text>) {
     }
   }
 
-  middle = if habits.drops_middle_name { "" } else { written(@middle, habits) }
+  middle = if habits.drops_middle_name or joins_initial { "" } else { written(@middle, habits) }
   (surname, second) = (written(@surname, habits), written(@second_surname, habits))
 
   // A cut would leave nothing of a word that has been moved behind long names.

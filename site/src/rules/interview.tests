@@ -42,6 +42,37 @@ test "whatever the system did and whatever is answered, formatting is free" (
   expect found is some((:leave | :rearrange, 0))
 }
 
+test "whatever else the system did, a joined initial is free for the same date of birth" (
+  traveler: Traveler,
+  habits: Habits,
+  answers: Answers,
+) {
+  if traveler.is_too_long() { return }
+  booked = traveler.as_booked(habits, joins_initial: true)
+  same_date = Answers { ..answers, has_same_birth_date: true }
+  found = outcome(call(booked, traveler.on_passport(), answers: same_date))
+  expect found is some((:leave | :rearrange, 0))
+}
+
+test "a booking that may be PAULA's never goes to Paul Anthony without her date of birth" (
+  traveler: Traveler,
+  habits: Habits,
+  answers: Answers,
+  earlier: Habits?,
+) {
+  booked = traveler.as_booked(habits, joins_initial: true)
+  original = traveler.as_booked(earlier else habits, joins_initial: true)
+
+  // A full booking may have lost the initial, or the rest of its name, to the cut.
+  is_short = [booked, original].all(line => line.size <= 20)
+  if traveler.middle is none or not is_short { return }
+
+  history = if earlier is none { History.unchanged } else { began_as(original) }
+  found = outcome(call(booked, traveler.on_passport(), history: history, answers: answers))
+  if answers.has_same_birth_date is none { expect found is none }
+  if answers.has_same_birth_date == false { expect found == (:refuse(:birth_date), 0) }
+}
+
 test "a swap that brings back cut letters is checked against the original, and is still free" {
   (booked, printed) = ("ALEXANDRA/FEATHERSTONEHAU", "Featherstonehaugh/Alexandra")
   expect conduct(call(booked, printed, history: :unknown)).asked == [:earlier_changes]
