@@ -22,7 +22,7 @@ The brief leaves the policy open, so it's made up. The **Policy** button shows a
 - **What about a nickname, or one of two surnames?** BILL for William, or GARCIA for García López, is over the limit of three letters. It takes a second ID in the booked name.
 - **Does a marriage start the count again?** No. Later changes still count from the name first booked, so they need the certificate again.
 - **What if the original name can't be found?** The interview waits for it, and changes no letters without it.
-- **What if letters could be a title?** The given name ADAMS is taken for Ada with MS joined on, if the passport says Ada. Doubt goes the other way for initials, so PAULA is one letter from Paul Anthony.
+- **What if letters could be a title?** The given name ADAMS is taken for Ada with MS joined on, if the passport says Ada.
 
 ## The rules that it keeps
 
@@ -30,9 +30,11 @@ The brief leaves the policy open, so it's made up. The **Policy** button shows a
 2. **Changed letters are counted from the original booking,** so repeated small corrections can't transfer it. The page relies on the agent for the booking's history.
 3. **A person with a single name can complete the interview.** Either field may be left empty.
 
-Formatting raises no questions, with one exception. If putting names in the right fields would also bring back letters that were cut off, the page checks those against the original. That's still free.
+Formatting raises no questions, with two exceptions. A joined initial needs the date of birth. And if putting names in the right fields would also bring back letters that were cut off, the page checks those against the original. That's still free.
 
 **A word in the other field.** The last word of either field may have moved to the end of the other, as in SMITH/JOHN JR for Smith Jr./John. The names are put in the right fields, free. A hyphen doesn't end a word, and a suffix or surname that only one side has is counted.
+
+**A joined initial.** One letter joined to the first name isn't counted if it's the initial of the passport's next given name, as in JOHNAMR for John Andrew. PAULA may be someone other than Paul Anthony, so any outcome that relies on this asks the date of birth, and a different date means another traveler. Nothing is asked if other formatting already explains the letter, as a cut does on a full booking.
 
 Editing the booked name forgets every answer. Editing the passport forgets those about the traveler, and keeps those about the booking. Names are in Latin letters, up to 78 of them, and anything else is refused with a reason.
 

@@ -122,6 +122,14 @@ pub fn findings(comparison: Comparison) -> List<Finding> {
     found.push(Finding { heading: "Split differently", detail: "A name is in the other field" })
   }
 
+  for pairing in comparison.pairings() {
+    initial = pairing.joined_initial() else continue
+    found.push(Finding {
+      heading: "Joined initial",
+      detail: "{shown(pairing.booked_letters(initial))} may be the next given name’s initial",
+    })
+  }
+
   for mark in Mark.all {
     marked = columns.filter(column => column.mark == mark and column.booked != column.passport)
     if not marked.is_empty() and finding_for(mark, marked) is some(finding) { found.push(finding) }

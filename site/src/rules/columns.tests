@@ -40,6 +40,9 @@ expect found("MARIA/GARCIALOPEZMRS", "García López/María") == [
 expect found("FEATHERSTONEHAUGH/ALEXAND", "Featherstonehaugh/Alexandra Jo")
   == ["Cut off: No room for RA JO"]
 
+expect found("SMITH/JOHNA", "Smith/John Andrew")[0]
+  == "Joined initial: A may be the next given name’s initial"
+
 expect found("SARI/FNU", "Sari") == ["Filler: FNU fills a field that has no name"]
 expect found("SARI/SARI", "Sari") == ["Repeated name: SARI fills a field that has no name"]
 

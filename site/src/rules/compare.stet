@@ -50,9 +50,28 @@ fn Pairing.kept(self) -> Int {
 // Three letters would turn TOM into ANN, so a field also has to keep as many letters as it changes.
 pub fn Pairing.is_recognizable(self) -> Bool { @changes() <= @kept() }
 
+// Returns the step in which a joined letter stands for the whole of the next given name.
+pub fn Pairing.joined_initial(self) -> Step? {
+  rest = try excuses.after_next_initial(@passport)
+  is_left_out = @steps.any(step => {
+    step.move == :passport_only(rest.quirk) and step.from.passport == rest.from
+  })
+
+  if not is_left_out { return none }
+  @steps.first_where(step => {
+    step.move == :same
+      and step.to.passport == rest.from
+      and @booked_letters(step).all(letter => letter.gap != :space)
+  })
+}
+
 pub fn Comparison.pairings(self) -> List<Pairing> { [@surname, @given] }
 
 pub fn Comparison.changes(self) -> Int { @surname.changes() + @given.changes() }
+
+pub fn Comparison.has_joined_initial(self) -> Bool {
+  @surname.joined_initial() is not none or @given.joined_initial() is not none
+}
 
 // Whether the difference is small enough to be a matter of spelling.
 pub fn Comparison.is_small(self) -> Bool {
@@ -199,18 +218,63 @@ fn pair_field(booked: Name, slot: Slot, passport: [Letter]) -> Pairing {
   }
 
   (booked_field, passport_field) = fields(booked, slot, passport)
-  Pairing {
-    slot,
-    booked: booked_field.letters,
-    passport,
-    steps: line_up(booked_field, passport_field),
-  }
+  pair(slot, booked_field, passport_field)
+}
+
+fn pair(slot: Slot, booked: Field, passport: Field) -> Pairing {
+  Pairing { slot, booked: booked.letters, passport: passport.letters, steps: line_up(booked, passport) }
 }
 
 fn fields(booked: Name, slot: Slot, passport: [Letter]) -> (Field, Field) {
-  letters = excuses.with_titles_marked(booked, slot, passport)
-  (
-    Field { letters, excuses: excuses.for_booking(booked, slot, passport) },
-    Field { letters: passport, excuses: excuses.for_passport(passport, booked, slot) },
-  )
+  booked_field = Field {
+    letters: excuses.with_titles_marked(booked, slot, passport),
+    excuses: excuses.for_booking(booked, slot, passport),
+  }
+
+  plain = Field { letters: passport, excuses: excuses.for_passport(passport, booked, slot) }
+  passport_field = with_joined_initial(slot, booked_field, plain) else plain
+  (booked_field, passport_field)
+}
+
+// Lets the next given name be just an initial, if the booking has that joined to the first name.
+// It's only offered where it saves a change, since it costs the caller a question.
+fn with_joined_initial(slot: Slot, booked: Field, passport: Field) -> Field? {
+  rest = try excuses.after_next_initial(passport.letters)
+  places = lone_letters(booked, try passport.letters.get(rest.from - 1), passport.letters[rest.to..])
+  if places.is_empty() { return none }
+
+  shortened = Field { ..passport, excuses: passport.excuses + [rest] }
+  pairing = pair(slot, booked, shortened)
+  initial = try pairing.joined_initial()
+
+  // The A of JOHN LISA is joined to another name.
+  end_of_first = try pairing.steps.last_where(step => {
+    step.move is :same | :replaced | :transposed and step.to.passport < rest.from
+  })
+
+  is_joined = places.has(initial.from.booked) and pairing.steps.all(step => {
+    is_between = end_of_first.to.booked <= step.from.booked < initial.from.booked
+    not is_between or pairing.booked_letters(step).all(letter => letter.gap != :space)
+  })
+
+  if is_joined and pairing.changes() < pair(slot, booked, passport).changes() { shortened } else { none }
+}
+
+// Finds the initial wherever it's joined to a word, and only a title or a later name follows it.
+// So the E of PAULETTE isn't the initial of Paul Edward.
+fn lone_letters(booked: Field, initial: Letter, later: [Letter]) -> List<Size> {
+  var places = List<Size>()
+  for at, letter in booked.letters {
+    if letter.gap == :space or not letter.matches(initial) { continue }
+    is_lone = match booked.letters.get(at + 1) {
+      some(next) => next.gap == :space
+        or booked.excuses.any(excuse => excuse.from == at + 1 and excuse.quirk == :title)
+        or later.any(it => it.gap == :space and next.matches(it))
+      none => true
+    }
+
+    if is_lone { places.push(at) }
+  }
+
+  places
 }

@@ -56,9 +56,32 @@ test "a cut never hides a whole first name" {
 expect changes("SMITH/JOHN", "Smith/John Michael David") == 0
 expect changes("SMITH/JOHN DAVID", "Smith/John Michael David") == 0
 expect changes("SMITH/JOHN M D MR", "Smith/John Michael David") == 0
-expect changes("SMITH/PAULA", "Smith/Paul Anthony") == 1
 expect changes("SMITH/MICHAEL", "Smith/John Michael") == 4
 expect changes("SMITH/JOHN MICHAEL", "Smith/John") == 7
+
+fn with_initial(booked: Str, printed: Str) -> (Int, Bool) {
+  comparison = compared(booked, printed)
+  (comparison.changes(), comparison.has_joined_initial())
+}
+
+// One letter joined to the first name, which is the initial of the next given name.
+test with_initial {
+  "SMITH/PAULA", "Smith/Paul Anthony" => (0, true)
+  "SMITH/PAULA A", "Smith/Paul Anthony Adam" => (0, true)
+  "SMITH/MR JOHNO D", "Smith/John Ömer David" => (0, true)
+  "SMITH/MARY ANNJ", "Smith/Mary-Ann Jane" => (0, true)
+  "SMITH/JHONAMR", "Smith/John Andrew" => (1, true)
+  "SMITH/JOHNAD", "Smith/John Andrew David" => (1, true)
+  "SMITH/JOHND", "Smith/John Andrew David" => (1, false)
+  "SMITHA/JOHN", "Smith/John Andrew" => (1, false)
+  "SMITH/JOHN LISA", "Smith/John Andrew" => (4, false)
+  "SMITH/PAULETTE", "Smith/Paul Edward" => (4, false)
+  "SMITH/PAULA", "Smith/Paula Anne" => (0, false)
+  "SMITH/JOHN A", "Smith/John Andrew" => (0, false)
+  "SMITH/JOHNANDREW", "Smith/John Andrew" => (0, false)
+  "SMITH/JOHNMR", "Smith/John Michael" => (0, false)
+  "FEATHERSTONEHAUGH/DANIELA", "Featherstonehaugh/Daniel Andrew Bob" => (0, false)
+}
 
 fn layout(booked: Str, printed: Str) -> (Layout, Int) {
   comparison = compared(booked, printed)

@@ -84,7 +84,7 @@ fn accents(letters: [Letter]) -> List<Excuse> {
   found
 }
 
-// An initial has to stand apart on the booking, or PAULA would pass for Paul Anthony.
+// These initials stand apart on the booking. For one that's joined on, see `after_next_initial`.
 fn middle_names(letters: [Letter], booked: [Letter]) -> List<Excuse> {
   claim every excuse in result {
     excuse.to <= letters.size and every at in excuse.from..excuse.to { letters[at].part == :middle }
@@ -101,6 +101,19 @@ fn middle_names(letters: [Letter], booked: [Letter]) -> List<Excuse> {
   }
 
   found
+}
+
+// Excuses all but the initial of the given name that follows the first name.
+pub fn after_next_initial(letters: [Letter]) -> Excuse? {
+  claim if result is some(excuse) {
+    excuse.to <= letters.size and every at in excuse.from..excuse.to { letters[at].part == :middle }
+  }
+
+  (from, to) = try word_spans(letters).first_where(((from, to)) => {
+    from > 0 and letters[from - 1].part == :first and letters[from..to].all(it => it.part == :middle)
+  })
+
+  if from + 1 < to { Excuse { from: from + 1, to, quirk: :middle_name } } else { none }
 }
 
 // A cut has to leave a few letters of the first name and of the surname, or anyone's would fit.

@@ -42,10 +42,27 @@ pub fn conduct(call: Call) -> Interview {
   claim result.now == compare(call.booking.name, call.passport)
   claim result.from_original == call.booking.original().map(it => compare(it, call.passport))
 
-  // Formatting never costs anything, and if the fields are in order it's settled on the spot.
+  // Formatting never costs anything. If the fields are in order, it's settled on the spot, or by
+  // the date of birth alone if an initial is joined on.
   claim if is_formatting and result.ruling is some(ruling) { ruling.fee() == 0 }
   claim if is_formatting and result.now.layout == :straight {
-    result.asked.is_empty() and result.ruling?.remedy == some(Remedy.leave)
+    if result.now.has_joined_initial() {
+      result.asked == [Question.birth_date] and match call.answers.has_same_birth_date {
+        some(true) => result.ruling?.remedy == some(Remedy.leave)
+        some(false) => result.ruling?.remedy == some(Remedy.refuse(:birth_date))
+        none => result.ruling is none
+      }
+    } else {
+      result.asked.is_empty() and result.ruling?.remedy == some(Remedy.leave)
+    }
+  }
+
+  // PAULA's booking never goes to Paul Anthony unless they share a date of birth.
+  claim if result.ruling is some(ruling) and ruling.remedy is not :refuse(_) {
+    is_original_counted = result.asked.has(:earlier_changes)
+    relies_on_initial = (is_formatting and result.now.has_joined_initial())
+      or (is_original_counted and result.from_original?.has_joined_initial() == true)
+    if relies_on_initial { call.answers.has_same_birth_date == true }
   }
 
   claim if result.ruling is some(ruling) { guards_against_transfer(call, ruling) }
@@ -68,7 +85,7 @@ pub fn conduct(call: Call) -> Interview {
   now = compare(call.booking.name, call.passport)
   from_original = call.booking.original().map(original => compare(original, call.passport))
   var asked = List<Question>()
-  remedy = formatting_remedy(call, now) else inquire(call, now, from_original, edit asked)
+  remedy = inquire(call, now, from_original, edit asked)
   ruling = remedy.map(chosen => Ruling {
     remedy: chosen,
     ticket: ticket_for(chosen, call, now),
@@ -130,12 +147,21 @@ fn inquire(
   from_original: Comparison?,
   edit asked: List<Question>,
 ) -> Remedy? {
+  if formatting_remedy(call, now) is some(remedy) {
+    return confirmed(remedy, [now], call.answers, edit asked)
+  }
+
   asked.push(:earlier_changes)
   if call.booking.history is :changed(_) { asked.push(:original_name) }
   counted = try from_original
   is_formatting = now.changes() == 0
-  if is_formatting and counted.is_small() { return :rearrange }
-  if counted.changes() == 0 { return :restore }
+  if is_formatting and counted.is_small() {
+    return confirmed(:rearrange, [now, counted], call.answers, edit asked)
+  }
+
+  if counted.changes() == 0 {
+    return confirmed(:restore, [counted], call.answers, edit asked)
+  }
 
   var remedy = Remedy.respell
   if not counted.is_small() {
@@ -150,6 +176,19 @@ fn inquire(
   asked.push(:partner_flight)
   _ = try call.answers.has_partner_flight
   remedy
+}
+
+// PAULA may be someone other than Paul Anthony, so a remedy that rests on a joined initial needs
+// the same date of birth.
+fn confirmed(
+  remedy: Remedy,
+  grounds: [Comparison],
+  answers: Answers,
+  edit asked: List<Question>,
+) -> Remedy? {
+  if not grounds.any(comparison => comparison.has_joined_initial()) { return remedy }
+  asked.push(:birth_date)
+  if try answers.has_same_birth_date { remedy } else { :refuse(:birth_date) }
 }
 
 // A marriage or a divorce can't explain a different first name.

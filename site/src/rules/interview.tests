@@ -73,6 +73,14 @@ test "a booking that may be PAULA's never goes to Paul Anthony without her date 
   if answers.has_same_birth_date == false { expect found == (:refuse(:birth_date), 0) }
 }
 
+test "an earlier change is only undone on a joined initial for the same date of birth" {
+  var undone = call("SMITH/PAULE", "Smith/Paul Anthony", history: began_as("SMITH/PAULA"))
+  expect conduct(undone).asked == [:earlier_changes, :original_name, :birth_date]
+  expect outcome(undone) == (:restore, 0)
+  undone.answers.has_same_birth_date = false
+  expect outcome(undone) == (:refuse(:birth_date), 0)
+}
+
 test "a swap that brings back cut letters is checked against the original, and is still free" {
   (booked, printed) = ("ALEXANDRA/FEATHERSTONEHAU", "Featherstonehaugh/Alexandra")
   expect conduct(call(booked, printed, history: :unknown)).asked == [:earlier_changes]

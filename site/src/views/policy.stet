@@ -17,7 +17,7 @@ pub view Policy(on.close) {
       <Corrections/>
       <h3 data-verdict="stranger">"Another traveler"</h3>
       <p>
-        "A larger change with no document, or any change of letters along with a different date of birth, needs a new booking."
+        "A larger change with no document, needs a new booking. So does any change of letters, or a joined initial, along with a different date of birth."
       </p>
       <h3>"Fees"</h3>
       <ul class="list fees">
@@ -43,6 +43,7 @@ view Formatting() {
       "The end of a name that didn’t fit. The system keeps {line_room} letters in all, and up to {surname_room} of the surname."
     </li>
     <li>"A middle name that’s left out, or written as a separate initial."</li>
+    <li>"One letter joined to the first name, if it’s the initial of the passport’s next given name. PAULA may not be Paul Anthony, so the date of birth has to match."</li>
     <li>"A filler such as FNU beside a single name, or that name written twice."</li>
   </ul>
 }
