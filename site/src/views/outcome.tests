@@ -141,3 +141,21 @@ test "a joined letter is only counted if it isn't the initial" {
   answer(tab, ["Never changed", "Same date", "Only our flights"])
   expect outcome(tab) == ["Correction", "Correct the spelling", line, "None"]
 }
+
+test "a title or a passenger mark needs no change" {
+  (booked, printed) = each(
+    ("SMITH/JOHN CAPT", "Smith/John"),
+    ("DUPONT/MARIE MME", "Dupont/Marie"),
+    ("SMITH/TOM CHD", "Smith/Tom"),
+  )
+
+  tab = open_call(booked, printed)
+  expect tab.texts(css(".meter strong, legend")) == ["0 letters changed"]
+  expect outcome(tab) == ["Formatting", "No change is needed", booked, "None"]
+}
+
+test "Lady in a passport is part of the name" {
+  tab = open_call("ROJAS/LADY", "Rojas/Lady Johana")
+  expect outcome(tab) == ["Formatting", "No change is needed", "ROJAS/LADY", "None"]
+  expect tab.texts(css(".readback b")).join("") == "ROJASLADY"
+}
