@@ -10,6 +10,7 @@ table Word  | printed: Str               | plain: Str                 | expanded
   bjorn     | "Bjørn-Åke"                | "BJORNAKE"                 | "BJOERNAAKE"
   obrien    | "O'Brien"                  | "OBRIEN"                   | "OBRIEN"
   strauss   | "Strauß"                   | "STRAUSS"                  | "STRAUSS"
+  gladys    | "Gladys" | "GLADYS" | "GLADYS"
   junior    | "Jr."                      | "JR"                       | "JR"
   nguyen    | "Nguyễn"                   | "NGUYEN"                   | "NGUYEN"
   long      | "Wolfeschlegelsteinhausen" | "WOLFESCHLEGELSTEINHAUSEN" | "WOLFESCHLEGELSTEINHAUSEN"
@@ -19,6 +20,8 @@ pub data Traveler { first: Word, middle: Word?, surname: Word?, second_surname: 
   where surname is not none or (middle is none and second_surname is none)
 
 type Title = mr | mrs | miss | mstr | dr
+// These are only ever written as words of their own.
+pub type Honorific = capt | lord | lady | mme | mlle | herr | frau | sra | srta | chd | inf
 type LastWord = second_surname | middle_name
 type SpareField = blank | fnu | lnu | repeat
 
@@ -30,6 +33,8 @@ pub data Habits {
   moves_to_other_field: LastWord?,
   keeps_spaces: Bool,
   title: Title?,
+  honorific: Honorific?,
+  puts_honorific_first: Bool,
   cuts_title_too: Bool,
   spare_field: SpareField,
 }
@@ -51,8 +56,13 @@ pub fn Traveler.as_booked(self, habits: Habits, joins_initial: Bool = false) -> 
   given = in_field(given_names, habits)
   room = 24 - letter_count(surname)
   title = if habits.title is some(chosen) { chosen.name.upper_ascii() } else { "" }
-  if habits.cuts_title_too { return "{surname}/{cut(given + title, room)}" }
-  "{surname}/{cut(given, room)} {title}"
+  honorific = if habits.honorific is some(chosen) { chosen.name.upper_ascii() } else { "" }
+
+  // In front, it has to leave room for four letters of the name.
+  is_first = habits.puts_honorific_first and room - honorific.size >= 4
+  (before, after) = if is_first { (honorific, "") } else { ("", honorific) }
+  if habits.cuts_title_too { return "{surname}/{cut("{before} {given}{title} {after}", room)}" }
+  "{surname}/{cut("{before} {given}", room)} {title} {after}"
 }
 
 // Returns the words of each field, some of which may be empty.

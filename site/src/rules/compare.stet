@@ -222,7 +222,12 @@ fn pair_field(booked: Name, slot: Slot, passport: [Letter]) -> Pairing {
 }
 
 fn pair(slot: Slot, booked: Field, passport: Field) -> Pairing {
-  Pairing { slot, booked: booked.letters, passport: passport.letters, steps: line_up(booked, passport) }
+  Pairing {
+    slot,
+    booked: booked.letters,
+    passport: passport.letters,
+    steps: line_up(booked, passport),
+  }
 }
 
 fn fields(booked: Name, slot: Slot, passport: [Letter]) -> (Field, Field) {
@@ -240,7 +245,8 @@ fn fields(booked: Name, slot: Slot, passport: [Letter]) -> (Field, Field) {
 // It's only offered where it saves a change, since it costs the caller a question.
 fn with_joined_initial(slot: Slot, booked: Field, passport: Field) -> Field? {
   rest = try excuses.after_next_initial(passport.letters)
-  places = lone_letters(booked, try passport.letters.get(rest.from - 1), passport.letters[rest.to..])
+  places =
+    lone_letters(booked, try passport.letters.get(rest.from - 1), passport.letters[rest.to..])
   if places.is_empty() { return none }
 
   shortened = Field { ..passport, excuses: passport.excuses + [rest] }
@@ -257,7 +263,11 @@ fn with_joined_initial(slot: Slot, booked: Field, passport: Field) -> Field? {
     not is_between or pairing.booked_letters(step).all(letter => letter.gap != :space)
   })
 
-  if is_joined and pairing.changes() < pair(slot, booked, passport).changes() { shortened } else { none }
+  if is_joined and pairing.changes() < pair(slot, booked, passport).changes() {
+    shortened
+  } else {
+    none
+  }
 }
 
 // Finds the initial wherever it's joined to a word, and only a title or a later name follows it.

@@ -1,4 +1,4 @@
-import ./booking_system { Habits, Traveler }
+import ./booking_system { Habits, Honorific, Traveler }
 import ./helpers { booking, passport }
 
 fn compared(booked: Str, printed: Str) -> Comparison { compare(booking(booked), passport(printed)) }
@@ -35,6 +35,19 @@ expect changes("MASTER/JO", "Mastor/Jo") == 1
 expect changes("JOHNMR/SMITH", "Smith/John") == 0
 expect changes("DE SIR/JO", "Desir/Jo") == 0
 
+test "a word such as LADY is part of the name if it's joined on, or if the passport has it" {
+  word = each(Honorific.all).name.upper_ascii()
+  expect changes("SMITH/JOHN{word}", "Smith/John") == word.size
+  expect changes("SMITH/{word}JOHN", "Smith/John") == word.size
+  expect changes("SMITH/KIMBERLY", "Smith/{word} Kimberly") == word.size
+  expect changes("SMITH/JOHN", "{word} Smith/John") == word.size
+  expect changes("{word}/JOHN {word}", "{word}/John") == word.size
+  expect layout("SMITH/{word}", "Smith/{word} John") == (:straight, 0)
+  expect layout("SMITH {word}/JOHN", "Smith/John {word}") == (:regrouped, 0)
+  expect layout("SMITH/JOHN {word}", "Smith/John{word}") == (:straight, 0)
+  expect not compared("{word}/JOHN", "Wu/John").is_small()
+}
+
 // Only a full field can have been cut off.
 expect changes("FEATHERSTONEHAUGH/ALEXAND", "Featherstonehaugh/Alexandra") == 0
 expect changes("FEATHERSTONEHAUGH/ALEXAN", "Featherstonehaugh/Alexandra") == 3
@@ -66,20 +79,20 @@ fn with_initial(booked: Str, printed: Str) -> (Int, Bool) {
 
 // One letter joined to the first name, which is the initial of the next given name.
 test with_initial {
-  "SMITH/PAULA", "Smith/Paul Anthony" => (0, true)
-  "SMITH/PAULA A", "Smith/Paul Anthony Adam" => (0, true)
-  "SMITH/MR JOHNO D", "Smith/John Ömer David" => (0, true)
-  "SMITH/MARY ANNJ", "Smith/Mary-Ann Jane" => (0, true)
-  "SMITH/JHONAMR", "Smith/John Andrew" => (1, true)
-  "SMITH/JOHNAD", "Smith/John Andrew David" => (1, true)
-  "SMITH/JOHND", "Smith/John Andrew David" => (1, false)
-  "SMITHA/JOHN", "Smith/John Andrew" => (1, false)
-  "SMITH/JOHN LISA", "Smith/John Andrew" => (4, false)
-  "SMITH/PAULETTE", "Smith/Paul Edward" => (4, false)
-  "SMITH/PAULA", "Smith/Paula Anne" => (0, false)
-  "SMITH/JOHN A", "Smith/John Andrew" => (0, false)
-  "SMITH/JOHNANDREW", "Smith/John Andrew" => (0, false)
-  "SMITH/JOHNMR", "Smith/John Michael" => (0, false)
+  "SMITH/PAULA", "Smith/Paul Anthony"                                => (0, true)
+  "SMITH/PAULA A", "Smith/Paul Anthony Adam"                         => (0, true)
+  "SMITH/MR JOHNO D", "Smith/John Ömer David"                        => (0, true)
+  "SMITH/MARY ANNJ", "Smith/Mary-Ann Jane"                           => (0, true)
+  "SMITH/JHONAMR", "Smith/John Andrew"                               => (1, true)
+  "SMITH/JOHNAD", "Smith/John Andrew David"                          => (1, true)
+  "SMITH/JOHND", "Smith/John Andrew David"                           => (1, false)
+  "SMITHA/JOHN", "Smith/John Andrew"                                 => (1, false)
+  "SMITH/JOHN LISA", "Smith/John Andrew"                             => (4, false)
+  "SMITH/PAULETTE", "Smith/Paul Edward"                              => (4, false)
+  "SMITH/PAULA", "Smith/Paula Anne"                                  => (0, false)
+  "SMITH/JOHN A", "Smith/John Andrew"                                => (0, false)
+  "SMITH/JOHNANDREW", "Smith/John Andrew"                            => (0, false)
+  "SMITH/JOHNMR", "Smith/John Michael"                               => (0, false)
   "FEATHERSTONEHAUGH/DANIELA", "Featherstonehaugh/Daniel Andrew Bob" => (0, false)
 }
 
