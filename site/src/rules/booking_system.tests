@@ -10,7 +10,7 @@ table Word  | printed: Str               | plain: Str                 | expanded
   bjorn     | "Bjørn-Åke"                | "BJORNAKE"                 | "BJOERNAAKE"
   obrien    | "O'Brien"                  | "OBRIEN"                   | "OBRIEN"
   strauss   | "Strauß"                   | "STRAUSS"                  | "STRAUSS"
-  gladys    | "Gladys" | "GLADYS" | "GLADYS"
+  gladys    | "Gladys"                   | "GLADYS"                   | "GLADYS"
   junior    | "Jr."                      | "JR"                       | "JR"
   nguyen    | "Nguyễn"                   | "NGUYEN"                   | "NGUYEN"
   long      | "Wolfeschlegelsteinhausen" | "WOLFESCHLEGELSTEINHAUSEN" | "WOLFESCHLEGELSTEINHAUSEN"
@@ -20,6 +20,7 @@ pub data Traveler { first: Word, middle: Word?, surname: Word?, second_surname: 
   where surname is not none or (middle is none and second_surname is none)
 
 type Title = mr | mrs | miss | mstr | dr
+
 // These are only ever written as words of their own.
 pub type Honorific = capt | lord | lady | mme | mlle | herr | frau | sra | srta | chd | inf
 type LastWord = second_surname | middle_name
@@ -58,10 +59,16 @@ pub fn Traveler.as_booked(self, habits: Habits, joins_initial: Bool = false) -> 
   title = if habits.title is some(chosen) { chosen.name.upper_ascii() } else { "" }
   honorific = if habits.honorific is some(chosen) { chosen.name.upper_ascii() } else { "" }
 
-  // In front, it has to leave room for four letters of the name.
-  is_first = habits.puts_honorific_first and room - honorific.size >= 4
+  // In front, it has to leave room for four letters of a first name, and for all of a moved name.
+  is_regrouped =
+    habits.swaps_fields or habits.moves_first_surname or habits.moves_to_other_field is not none
+  needed = if is_regrouped { max(4, letter_count(given)) } else { 4 }
+  is_first = habits.puts_honorific_first and room - honorific.size >= needed
   (before, after) = if is_first { (honorific, "") } else { ("", honorific) }
-  if habits.cuts_title_too { return "{surname}/{cut("{before} {given}{title} {after}", room)}" }
+  if habits.cuts_title_too {
+    return "{surname}/{cut("{before} {given}{title} {after}", room)}"
+  }
+
   "{surname}/{cut("{before} {given}", room)} {title} {after}"
 }
 

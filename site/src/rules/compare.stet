@@ -1,6 +1,6 @@
 // Compares a booked name with a passport's, trying each way that its words could fill the fields.
 import ./excuses { Slot }
-import ./lineup { Field, Move, Step, count_changes, line_up }
+import ./lineup { Field, Move, Step, count_changes, is_recognizable, line_up }
 import ./lineup_spec { is_lineup }
 import ./name { Letter, Name, joined, word_spans }
 import ./policy { letter_limit }
@@ -43,13 +43,6 @@ pub fn Pairing.passport_letters(self, step: Step) -> [Letter] {
   @passport[step.from.passport..step.to.passport]
 }
 
-fn Pairing.kept(self) -> Int {
-  @steps.count(step => step.move == :same) + 2 * @steps.count(step => step.move == :transposed)
-}
-
-// Three letters would turn TOM into ANN, so a field also has to keep as many letters as it changes.
-pub fn Pairing.is_recognizable(self) -> Bool { @changes() <= @kept() }
-
 // Returns the step in which a joined letter stands for the whole of the next given name.
 pub fn Pairing.joined_initial(self) -> Step? {
   rest = try excuses.after_next_initial(@passport)
@@ -78,14 +71,14 @@ pub fn Comparison.is_small(self) -> Bool {
   claim if result { @changes() <= 3 }
   claim if @changes() == 0 { result }
 
-  @changes() <= letter_limit and @surname.is_recognizable() and @given.is_recognizable()
+  @changes() <= letter_limit and is_recognizable(@surname.steps) and is_recognizable(@given.steps)
 }
 
 // Whether the field that has the first name is at most misspelled, as it is after a marriage.
 pub fn Comparison.keeps_first_name(self) -> Bool {
   @pairings().all(pairing => {
     has_first_name = pairing.passport.any(letter => letter.part == :first)
-    not has_first_name or (pairing.changes() <= letter_limit and pairing.is_recognizable())
+    not has_first_name or (pairing.changes() <= letter_limit and is_recognizable(pairing.steps))
   })
 }
 
@@ -110,28 +103,31 @@ pub fn Comparison.move_for(self, letter: Letter) -> Move? {
 }
 
 pub fn compare(booked: Name, passport: Name) -> Comparison {
+  spec as_read = excuses.with_word_titles_marked(booked, passport)
+
   // No letter of the passport is left out of the comparison.
   claim is_permutation(result.surname.passport + result.given.passport, passport.letters())
 
   // Both of the booking's fields are lined up in full.
-  claim result.surname == pair_field(booked, :surname, result.surname.passport)
-  claim result.given == pair_field(booked, :given, result.given.passport)
+  claim result.surname == pair_field(as_read, :surname, result.surname.passport)
+  claim result.given == pair_field(as_read, :given, result.given.passport)
 
   // If any arrangement of the passport's words needs no change, then none is counted.
-  claim if pair_up(booked, as_printed(passport)).changes() == 0 { result.changes() == 0 }
-  claim every arrangement in rearrangements(passport, booked) {
-    if pair_up(booked, arrangement).changes() == 0 { result.changes() == 0 }
+  claim if pair_up(as_read, as_printed(passport)).changes() == 0 { result.changes() == 0 }
+  claim every arrangement in rearrangements(passport, as_read) {
+    if pair_up(as_read, arrangement).changes() == 0 { result.changes() == 0 }
   }
 
-  var best = pair_up(booked, as_printed(passport))
-  others = rearrangements(passport, booked)
+  marked = excuses.with_word_titles_marked(booked, passport)
+  var best = pair_up(marked, as_printed(passport))
+  others = rearrangements(passport, marked)
   for at, arrangement in others {
     invariant every tried in others[..at] {
-      if pair_up(booked, tried).changes() == 0 { best.changes() == 0 }
+      if pair_up(marked, tried).changes() == 0 { best.changes() == 0 }
     }
 
     if best.changes() == 0 { break }
-    other = pair_up(booked, arrangement)
+    other = pair_up(marked, arrangement)
     if is_believable(other, arrangement.moved) and rank(other) < rank(best) { best = other }
   }
 

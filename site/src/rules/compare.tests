@@ -34,6 +34,17 @@ expect changes("SMITH/MR", "Smith/Mark") == 4
 expect changes("MASTER/JO", "Mastor/Jo") == 1
 expect changes("JOHNMR/SMITH", "Smith/John") == 0
 expect changes("DE SIR/JO", "Desir/Jo") == 0
+expect changes("SMITH/JOHN MR JR", "Smith Jr./John") == 0
+expect changes("HERR DR SCHMIDT/HANS", "Schmidt/Hans") == 0
+expect changes("SMITH/TOM INF ANDREW", "Smith/Tom Andrew") == 0
+expect changes("LORD SMITH/JO", "Lord-Smith/Jo") == 0
+expect changes("SMITH/SARAH SRA", "Smith/Sara") == 1
+expect changes("SMITH/AL FRAU", "Smith/Alfred") == 4
+expect changes("ROJAS/LADY JOHANA", "Rojas/Leidy Johana") == 2
+expect changes("LORD/JO", "Ford/Jo") == 1
+expect changes("MME/SARI", "Sari") == 0
+expect changes("FEATHERSTONEHAUGH/JOHN CAP", "Featherstonehaugh/John") == 0
+expect changes("STONE/JOHN CAP", "Stone/John") == 3
 
 test "a word such as LADY is part of the name if it's joined on, or if the passport has it" {
   word = each(Honorific.all).name.upper_ascii()
@@ -59,9 +70,10 @@ expect changes("GARCIAFERNANDEZ/DANIELMRS", "Garcia Fernandez/Daniela") == 1
 expect changes("FEATHERSTONEHAUGH/MSALEXA", "Featherstonehaugh/Alexandra") == 0
 expect changes("SMITH/ALEX", "Smith/Alexandra") == 5
 
-test "a cut never hides a whole first name" {
+test "a cut never hides a whole first name, or most of a surname" {
   expect changes("WOLFESCHLEGELSTEINHAUSEN/MR", "Wolfeschlegelsteinhausen/Mary") == 4
   expect changes("WOLFESCHLEGELSTEINHAUSEN/MR", "Wolfeschlegelsteinhausen/John") == 4
+  expect changes("GLADYS/LORD NGUYENGLADYSOB", "Gladys O'Brien/Nguyễn Gladys") == 2
   expect not compared("WOLFESCHLEGELSTEINHA/BOB", "Wolfeschlegelsteinhausen/Mary Bob").is_small()
 }
 
@@ -131,6 +143,7 @@ test "a single name matches however the spare field was filled" {
 }
 
 expect changes("RAHMAN/ARIF", "Arif Rahman") == 0
+expect changes("WOLFESCHLEGELSTEINHA/WOLF {each("CHD", "MR")}", "Wolfeschlegelsteinhausen") == 0
 expect changes("SARRI/SARRI", "Sari") == 1
 expect changes("SARI/FNU", "Sari/Dewi") == 4
 expect changes("SARI/DEWI", "Sari") == 4

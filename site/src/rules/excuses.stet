@@ -1,7 +1,7 @@
 // Finds the letters whose absence from the other side would be explained by formatting.
 // An excuse is only an offer. The line-up takes it where that saves a change.
-import ./lineup { Excuse, Quirk }
-import ./name { Letter, Name, joined, placeholders, titles, word_spans }
+import ./lineup { Excuse, Field, Quirk, is_recognizable, line_up }
+import ./name { Letter, Name, joined, placeholders, spaced, titles, word_spans, word_titles }
 import ./policy { least_room, line_room, surname_room }
 
 pub table Slot | label: Str {
@@ -19,8 +19,56 @@ fn room_if_full(booked: Name, slot: Slot) -> Int? {
   letters = letters_in(booked, slot)
   if letters.size < room { return none }
 
-  title = titles.first_where(title => has_at(letters, title, 0)) else return room
+  known = if letters.first()?.may_be_title == true { word_titles } else { titles }
+  title = known.first_where(title => has_at(letters, title, 0)) else return room
   room - title.size
+}
+
+pub fn with_word_titles_marked(booked: Name, passport: Name) -> Name {
+  Name {
+    ..booked,
+    surname: mark_word_titles(booked, :surname, passport),
+    given: mark_word_titles(booked, :given, passport),
+  }
+}
+
+fn mark_word_titles(booked: Name, slot: Slot, passport: Name) -> List<Letter> {
+  spec before = letters_in(booked, slot)
+  claim result.size == before.size
+    and every at in 0..result.size { result[at].code == before[at].code }
+
+  var letters = letters_in(booked, slot)
+  spans = word_spans(letters)
+
+  // LORD/JOHN is Mr. Lord, unless John has no surname.
+  if slot == :surname and spans.size == 1 and not passport.is_single() { return letters }
+
+  printed = spaced(passport.letters()).split(' ').list()
+  lacked = word_titles.filter(title => not printed.has(title))
+  is_full_line = slot == :given and room_if_full(booked, slot) is not none
+  for (from, to) in spans {
+    word = joined(letters[from..to])
+    may_be_cut = is_full_line and to == letters.size
+    if not lacked.any(title => title == word or (may_be_cut and title.starts_with(word))) {
+      continue
+    }
+
+    is_only_title = lacked.has(word) and not could_be_name(letters[from..to], passport)
+    for at in from..to {
+      letters[at].may_be_title = true
+      if is_only_title { letters[at].part = :title }
+    }
+  }
+
+  letters
+}
+
+// HERR MANN may be Herrmann, and LADY may be a misspelling of Leidy.
+fn could_be_name(word: [Letter], passport: Name) -> Bool {
+  printed = passport.letters()
+  passport.spells(word) or word_spans(printed).any(((from, to)) => {
+    is_recognizable(line_up(Field { letters: copy word }, Field { letters: copy printed[from..to] }))
+  })
 }
 
 // Marks each word that can only be a title: the passport lacks it, and it isn't the whole surname.
@@ -45,7 +93,10 @@ pub fn with_titles_marked(booked: Name, slot: Slot, facing: [Letter]) -> List<Le
 // `facing` is the part of the passport's name that this field is compared with.
 pub fn for_booking(booked: Name, slot: Slot, facing: [Letter]) -> List<Excuse> {
   letters = letters_in(booked, slot)
-  if facing.is_empty() { return fillers(booked, slot) + cut_titles(booked, slot) }
+  separate = separate_titles(letters)
+  if facing.is_empty() {
+    return fillers(booked, slot) + cut_titles(booked, slot) + separate
+  }
 
   // A title is joined to the given names or to the end of the line. So the MS of ADAMS/JO isn't
   // one.
@@ -55,6 +106,11 @@ pub fn for_booking(booked: Name, slot: Slot, facing: [Letter]) -> List<Excuse> {
     + leading_titles(letters, 0, facing[0].code)
     + trailing_titles(letters, letters.size, may_be_joined: may_be_joined)
     + cut_titles(booked, slot)
+    + separate.flat_map(title => {
+      [title]
+        + leading_titles(letters, title.to, facing[0].code)
+        + trailing_titles(letters, title.from, may_be_joined: may_be_joined)
+    })
 }
 
 // `letters` is the part of the passport's name that the booking's field is compared with.
@@ -110,7 +166,9 @@ pub fn after_next_initial(letters: [Letter]) -> Excuse? {
   }
 
   (from, to) = try word_spans(letters).first_where(((from, to)) => {
-    from > 0 and letters[from - 1].part == :first and letters[from..to].all(it => it.part == :middle)
+    from > 0
+      and letters[from - 1].part == :first
+      and letters[from..to].all(it => it.part == :middle)
   })
 
   if from + 1 < to { Excuse { from: from + 1, to, quirk: :middle_name } } else { none }
@@ -135,6 +193,13 @@ fn cuts(letters: [Letter], booked: Name, slot: Slot) -> List<Excuse> {
 fn last_part_start(letters: [Letter]) -> Size {
   last = letters.last_where(letter => letter.part != :middle) else return 0
   letters.find_where(letter => letter.part == last.part) else 0
+}
+
+// A title that stands apart may be anywhere in its field, as in JOHN MR JR.
+fn separate_titles(letters: [Letter]) -> List<Excuse> {
+  word_spans(letters)
+    .filter(((from, to)) => letters[from].may_be_title or titles.has(joined(letters[from..to])))
+    .map(((from, to)) => Excuse { from, to, quirk: :title })
 }
 
 // A joined title has to be followed by the name's first letter, so the DR of DRAKE isn't one.
@@ -189,9 +254,13 @@ fn fillers(booked: Name, slot: Slot) -> List<Excuse> {
   if slot == :surname { return found }
 
   found.append(everywhere(letters, joined(booked.surname), :repeat))
-  is_cut_repeat =
-    room_if_full(booked, slot) is not none and has_at(booked.surname, joined(letters), 0)
-  if is_cut_repeat { found.append(everywhere(letters, joined(letters), :repeat)) }
+
+  // On a full line the repeat is cut short, and a title may still follow it.
+  room = room_if_full(booked, slot) else return found
+  for size in max(room, 1)..=min(letters.size, booked.surname.size) {
+    found.append(everywhere(letters, joined(booked.surname[..size]), :repeat))
+  }
+
   found
 }
 

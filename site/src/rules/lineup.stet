@@ -35,6 +35,12 @@ pub fn Move.changes(self) -> Int {
 
 pub fn count_changes(steps: [Step]) -> Int { steps.sum(step => step.move.changes()) }
 
+// Three letters would turn TOM into ANN, so a name has to keep as many letters as it changes.
+pub fn is_recognizable(steps: [Step]) -> Bool {
+  kept = steps.count(step => step.move == :same) + 2 * steps.count(step => step.move == :transposed)
+  count_changes(steps) <= kept
+}
+
 // The cheapest way to a point: what it costs, and its last step. The start has no step.
 data Cell { changes: Int, last: Step? }
 

@@ -9,6 +9,12 @@ pub const titles: List<Text> = [
   "MRS", "MR", "MS", "MISS", "MSTR", "MASTER", "MX", "DR", "PROF", "REV", "SIR",
 ]
 
+// Some of these are names too. So they're only titles as separate words on a booking, and only if
+// the passport lacks them. CHD and INF mark a child and an infant.
+pub const word_titles: List<Text> = [
+  "CAPT", "LORD", "LADY", "MME", "MLLE", "HERR", "FRAU", "SRA", "SRTA", "CHD", "INF",
+]
+
 // Systems that insist on two names fill the spare field with one of these.
 pub const placeholders: List<Text> = ["FNU", "LNU", "NFN", "NLN", "XXX", "UNKNOWN"]
 
@@ -26,6 +32,8 @@ pub data Letter {
   is_tail: Bool = false,
   // It's the E that may or may not be written for an umlaut, or the like.
   is_optional: Bool = false,
+  // It's in a booked word that's one of `word_titles`, and that the passport lacks.
+  may_be_title: Bool = false,
   gap: Gap = :nothing,
   part: Part = :surname,
   // No other letter of the name has this number.

@@ -1,6 +1,7 @@
 // The sample policy in full, drawn from the same numbers that the rules use.
 import icons { Icon }
 import widgets/dialog
+import ../rules/name { titles, word_titles }
 import ../rules/policy { Charge, Reason, letter_limit, line_room, surname_room }
 
 pub view Policy(on.close) {
@@ -38,12 +39,22 @@ view Formatting() {
     <li>
       "The last word of either field, moved to the end of the other. A suffix or surname that only one side has is counted."
     </li>
-    <li>"Spaces, hyphens, apostrophes, titles and accents. Ü may be U or UE."</li>
+    <li>"Spaces, hyphens, apostrophes and accents. Ü may be U or UE."</li>
+    <li class="titles">
+      "These titles, even when joined to the given names: " <b>{titles.join(", ")}</b> "."
+    </li>
+    <li class="titles">
+      "These titles and passenger marks, as separate words on the booking that the passport lacks: "
+      <b>{word_titles.join(", ")}</b>
+      ". In a passport they’re part of the name. Any other title is counted."
+    </li>
     <li>
       "The end of a name that didn’t fit. The system keeps {line_room} letters in all, and up to {surname_room} of the surname."
     </li>
     <li>"A middle name that’s left out, or written as a separate initial."</li>
-    <li>"One letter joined to the first name, if it’s the initial of the passport’s next given name. PAULA may not be Paul Anthony, so the date of birth has to match."</li>
+    <li>
+      "One letter joined to the first name, if it’s the initial of the passport’s next given name. PAULA may not be Paul Anthony, so the date of birth has to match."
+    </li>
     <li>"A filler such as FNU beside a single name, or that name written twice."</li>
   </ul>
 }

@@ -13,3 +13,12 @@ test "the policy lists its fees, and closes without disturbing the call" {
   expect tab.count(css(".policy")) == 0
   expect tab.texts(css("[aria-pressed=true]")) == ["Never changed"]
 }
+
+test "the policy lists every title that's recognized" {
+  tab = open_call("", "")
+  tab.click("Policy")
+  expect tab.texts(css(".titles b")) == [
+    "MRS, MR, MS, MISS, MSTR, MASTER, MX, DR, PROF, REV, SIR",
+    "CAPT, LORD, LADY, MME, MLLE, HERR, FRAU, SRA, SRTA, CHD, INF",
+  ]
+}
