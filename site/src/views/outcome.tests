@@ -159,3 +159,17 @@ test "Lady in a passport is part of the name" {
   expect outcome(tab) == ["Formatting", "No change is needed", "ROJAS/LADY", "None"]
   expect tab.texts(css(".readback b")).join("") == "ROJASLADY"
 }
+
+test "a pasted line that may hide an accent has no outcome until the printed name is typed" {
+  tab = open_call("MULLER/HANS", "P<D<<MUELLER<<HANS<<<<<<<<<<<<<<<<<<<<<<<<<<")
+  expect tab.texts(css("legend")) == ["Type the name as the passport prints it."]
+  expect outcome(tab) == [] and tab.count(css(".guide button, .readback")) == 0
+  type_name(tab, "Passport", "Müller/Hans")
+  expect outcome(tab) == ["Formatting", "No change is needed", "MULLER/HANS", "None"]
+}
+
+test "a pasted line that matches the booking needs no change at once" {
+  tab = open_call("MUELLER/HANS", "P<D<<MUELLER<<HANS<<<<<<<<<<<<<<<<<<<<<<<<<<")
+  expect tab.count(css("legend")) == 0
+  expect outcome(tab) == ["Formatting", "No change is needed", "MUELLER/HANS", "None"]
+}
