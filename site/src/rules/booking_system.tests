@@ -1,19 +1,21 @@
 // A model of the booking system, which shares no code with the rules that undo its work.
 
-// Each word as the passport prints it, with its accents dropped, and with them spelled out.
-table Word  | printed: Str               | plain: Str                 | expanded: Str {
-  li        | "Li"                       | "LI"                       | "LI"
-  adams     | "Adams"                    | "ADAMS"                    | "ADAMS"
-  drew      | "Drew"                     | "DREW"                     | "DREW"
-  alexandra | "Alexandra"                | "ALEXANDRA"                | "ALEXANDRA"
-  muller    | "Müller"                   | "MULLER"                   | "MUELLER"
-  bjorn     | "Bjørn-Åke"                | "BJORNAKE"                 | "BJOERNAAKE"
-  obrien    | "O'Brien"                  | "OBRIEN"                   | "OBRIEN"
-  strauss   | "Strauß"                   | "STRAUSS"                  | "STRAUSS"
-  gladys    | "Gladys"                   | "GLADYS"                   | "GLADYS"
-  junior    | "Jr."                      | "JR"                       | "JR"
-  nguyen    | "Nguyễn"                   | "NGUYEN"                   | "NGUYEN"
-  long      | "Wolfeschlegelsteinhausen" | "WOLFESCHLEGELSTEINHAUSEN" | "WOLFESCHLEGELSTEINHAUSEN"
+// Each word as the passport prints it, with its accents dropped, with them spelled out, and as its
+// machine-readable line has it.
+table Word  | printed: Str               | plain: Str                 | expanded: Str | scanned: Str {
+  li        | "Li"                       | "LI"                       | "LI" | "LI"
+  adams     | "Adams"                    | "ADAMS"                    | "ADAMS" | "ADAMS"
+  drew      | "Drew"                     | "DREW"                     | "DREW" | "DREW"
+  alexandra | "Alexandra"                | "ALEXANDRA"                | "ALEXANDRA" | "ALEXANDRA"
+  muller    | "Müller"                   | "MULLER"                   | "MUELLER" | "MUELLER"
+  bjorn     | "Bjørn-Åke"                | "BJORNAKE"                 | "BJOERNAAKE" | "BJOERN<AAKE"
+  obrien    | "O'Brien"                  | "OBRIEN"                   | "OBRIEN" | "OBRIEN"
+  strauss   | "Strauß"                   | "STRAUSS"                  | "STRAUSS" | "STRAUSS"
+  gladys    | "Gladys"                   | "GLADYS"                   | "GLADYS" | "GLADYS"
+  junior    | "Jr."                      | "JR"                       | "JR" | "JR"
+  pena | "Peña" | "PENA" | "PENA" | "PENXXA"
+  nguyen    | "Nguyễn"                   | "NGUYEN"                   | "NGUYEN" | "NGUYEN"
+  long      | "Wolfeschlegelsteinhausen" | "WOLFESCHLEGELSTEINHAUSEN" | "WOLFESCHLEGELSTEINHAUSEN" | "WOLFESCHLEGELSTEINHAUSEN"
 }
 
 pub data Traveler { first: Word, middle: Word?, surname: Word?, second_surname: Word? }
@@ -44,6 +46,13 @@ pub fn Traveler.on_passport(self) -> Text {
   surnames = [@surname, @second_surname].filter_map(word => word?.printed).join(" ")
   given = [some(@first), @middle].filter_map(word => word?.printed).join(" ")
   "{surnames}/{given}"
+}
+
+pub fn Traveler.on_machine_line(self) -> Text {
+  surnames = [@surname, @second_surname].filter_map(word => word?.scanned).join("<")
+  given = [some(@first), @middle].filter_map(word => word?.scanned).join("<")
+  whole = if surnames == "" { "{given}<<" } else { "{surnames}<<{given}" }
+  "P<UTO{whole}".pad_end(44, fill: '<')
 }
 
 pub fn Traveler.is_too_long(self) -> Bool {

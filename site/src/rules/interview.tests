@@ -81,6 +81,23 @@ test "an earlier change is only undone on a joined initial for the same date of 
   expect outcome(undone) == (:refuse(:birth_date), 0)
 }
 
+test "pasting the passport's line never turns formatting into a fee or a refusal" (
+  traveler: Traveler,
+  habits: Habits,
+  answers: Answers,
+) {
+  if traveler.is_too_long() { return }
+  found = outcome(call(traveler.as_booked(habits), traveler.on_machine_line(), answers: answers))
+  expect found is none | some((:leave | :rearrange, 0))
+
+  // A line that spells the name as the booking does is as good as the printed name.
+  spelled_out = traveler.as_booked(Habits { ..habits, spells_out_accents: true })
+  if not traveler.on_machine_line().contains("XX") {
+    pasted = call(spelled_out, traveler.on_machine_line(), answers: answers)
+    expect outcome(pasted) is some((:leave | :rearrange, 0))
+  }
+}
+
 test "a swap that brings back cut letters is checked against the original, and is still free" {
   (booked, printed) = ("ALEXANDRA/FEATHERSTONEHAU", "Featherstonehaugh/Alexandra")
   expect conduct(call(booked, printed, history: :unknown)).asked == [:earlier_changes]
