@@ -38,6 +38,8 @@ Formatting raises no questions, with two exceptions. A joined initial needs the 
 
 **Titles.** No list of titles is complete. Only those on the Policy sheet are recognized, and any other is counted as letters. CAPT, LORD, LADY, MME, MLLE, HERR, FRAU, SRA, SRTA, CHD and INF are titles only as separate words on the booking that the passport lacks. In a passport they're part of the name.
 
+**A pasted passport line** can't show whether its UE was Ü. If its name has AA, AE, OE, UE or XX, and any letter is counted against it, there's no outcome and no fee until the agent types the name as the passport prints it. That goes for a name that really has those letters too, such as Michael. The page knows such a line by its `<` signs, so MUELLER that's copied out by hand is taken as printed.
+
 Editing the booked name forgets every answer. Editing the passport forgets those about the traveler, and keeps those about the booking. Names are in Latin letters, up to 78 of them, and anything else is refused with a reason.
 
 ## What's proved

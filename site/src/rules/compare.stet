@@ -162,8 +162,8 @@ fn rearrangements(passport: Name, booked: Name) -> List<Arrangement> {
   all = [swapped]
     + splits(passport.given + passport.surname)
     + splits(passport.letters())
-    + last_word_moves(passport.surname, passport.given, booked)
-    + last_word_moves(passport.given, passport.surname, booked)
+    + last_word_moves(passport.surname, passport.given, booked, passport.is_machine_read)
+    + last_word_moves(passport.given, passport.surname, booked, passport.is_machine_read)
   if passport.is_single() { all.map(it => Arrangement { ..it, layout: :straight }) } else { all }
 }
 
@@ -177,7 +177,7 @@ fn splits(letters: [Letter]) -> List<Arrangement> {
 
 // Moves the last word of `from` to the end of `to`, and puts either result in either field. A word
 // is also the last if the booking leaves out the middle names that follow it.
-fn last_word_moves(from: [Letter], to: [Letter], booked: Name) -> List<Arrangement> {
+fn last_word_moves(from: [Letter], to: [Letter], booked: Name, hides_hyphens: Bool) -> List<Arrangement> {
   claim every it in result { is_permutation(it.surname + it.given, from + to) }
 
   var found = List<Arrangement>()
@@ -190,7 +190,8 @@ fn last_word_moves(from: [Letter], to: [Letter], booked: Name) -> List<Arrangeme
       found.push(Arrangement { layout: :regrouped, surname: to + moved, given: rest, moved })
     }
 
-    if not is_left_out { break }
+    // A machine-readable line writes LLOYD-JONES as two words.
+    if not is_left_out and not hides_hyphens { break }
   }
 
   found

@@ -129,6 +129,7 @@ expect layout("SMITH JR/JOHN", "Smith/John Jr.") == (:regrouped, 0)
 expect layout("GARCIA/MARIA LOPEZ", "García López/María Isabel") == (:regrouped, 0)
 expect layout("SMITH JORG/JOHN", "Smith/John Jörg Paul") == (:regrouped, 0)
 expect layout("GARCIA/MARIALOPESMRS", "García López/María") == (:regrouped, 1)
+expect layout("SMITH/JO LLOYD JONES", "P<GBRSMITH<LLOYD<JONES<<JO") == (:regrouped, 0)
 expect layout("SMITH/JOHN SR", "Smith Jr./John") == (:regrouped, 1)
 expect layout("SMITH/JOHN", "Smith Jr./John") == (:straight, 2)
 expect layout("SMITH/JOHN JR", "Smith/John") == (:straight, 2)

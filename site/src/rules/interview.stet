@@ -5,11 +5,11 @@ import ./name { Name }
 import ./policy { Charge, Reason }
 import ./ticket
 
-pub type Question = earlier_changes | original_name | reason | birth_date | partner_flight
+pub type Question = printed_name | earlier_changes | original_name | reason | birth_date | partner_flight
 
 pub type Explanation = documented(Reason) | undocumented
 
-// The first two questions are answered by the booking's history.
+// The first question is answered by the passport's name, and the next two by the booking's history.
 pub data Answers {
   explanation: Explanation? = none,
   has_same_birth_date: Bool? = none,
@@ -65,12 +65,22 @@ pub fn conduct(call: Call) -> Interview {
     if relies_on_initial { call.answers.has_same_birth_date == true }
   }
 
+  // Nobody is charged or turned away over letters that may only be how a pasted line writes accents.
+  claim if call.passport.may_hide_accents() and result.ruling is some(ruling) {
+    ruling.fee() == 0 and ruling.remedy is :leave | :rearrange | :refuse(:birth_date)
+  }
+
+  claim if call.passport.may_hide_accents() and not is_formatting {
+    result.ruling is none and result.asked == [Question.printed_name]
+  }
+
   claim if result.ruling is some(ruling) { guards_against_transfer(call, ruling) }
 
   // A first slip of the spelling is put right, and costs nothing unless a partner is involved.
   claim if call.booking.history == :unchanged
       and not is_formatting
       and result.now.is_small()
+      and not call.passport.may_hide_accents()
       and call.answers.has_same_birth_date == true
       and call.answers.has_partner_flight == false {
     result.ruling is some(ruling) and ruling.remedy == :respell and ruling.charges.is_empty()
@@ -119,6 +129,7 @@ spec fn could_explain(call: Call, reason: Reason) -> Bool {
 
 spec fn is_open(call: Call, question: Question) -> Bool {
   match question {
+    :printed_name => call.passport.may_hide_accents()
     :earlier_changes => call.booking.history == :unknown
     :original_name => call.booking.history == :changed(none)
     :reason => match call.answers.explanation {
@@ -151,9 +162,11 @@ fn inquire(
     return confirmed(remedy, [now], call.answers, edit asked)
   }
 
+  if awaits_printed_name(call.passport, now, edit asked) { return none }
   asked.push(:earlier_changes)
   if call.booking.history is :changed(_) { asked.push(:original_name) }
   counted = try from_original
+  if awaits_printed_name(call.passport, counted, edit asked) { return none }
   is_formatting = now.changes() == 0
   if is_formatting and counted.is_small() {
     return confirmed(:rearrange, [now, counted], call.answers, edit asked)
@@ -176,6 +189,13 @@ fn inquire(
   asked.push(:partner_flight)
   _ = try call.answers.has_partner_flight
   remedy
+}
+
+// A letter that's counted against a pasted line may only be that line's spelling of an accent.
+fn awaits_printed_name(passport: Name, comparison: Comparison, edit asked: List<Question>) -> Bool {
+  is_in_doubt = comparison.changes() > 0 and passport.may_hide_accents()
+  if is_in_doubt { asked.push(:printed_name) }
+  is_in_doubt
 }
 
 // PAULA may be someone other than Paul Anthony, so a remedy that rests on a joined initial needs

@@ -73,6 +73,19 @@ test "a booking that may be PAULA's never goes to Paul Anthony without her date 
   if answers.has_same_birth_date == false { expect found == (:refuse(:birth_date), 0) }
 }
 
+test "other pasted lines are counted as typed names are" {
+  expect outcome(call("SMYTH/JOHN", "P<USASMITH<<JOHN<<<")) == (:respell, 0)
+}
+
+test "a pasted line isn't counted against the original either" {
+  swapped = call("ALEXANDRA/MUELLERSTONEHAU", "P<D<<MUELLERSTONEHAUGH<<ALEXANDRA<<<")
+  expect outcome(swapped) == (:rearrange, 0)
+  history = began_as("MULLERSTONEHAUGH/ALEXANDRA")
+  interview = conduct(Call { ..swapped, booking: Booking { ..swapped.booking, history } })
+  expect interview.asked == [:earlier_changes, :original_name, :printed_name]
+  expect interview.ruling is none
+}
+
 test "an earlier change is only undone on a joined initial for the same date of birth" {
   var undone = call("SMITH/PAULE", "Smith/Paul Anthony", history: began_as("SMITH/PAULA"))
   expect conduct(undone).asked == [:earlier_changes, :original_name, :birth_date]

@@ -18,6 +18,9 @@ pub const word_titles: List<Text> = [
 // Systems that insist on two names fill the spare field with one of these.
 pub const placeholders: List<Text> = ["FNU", "LNU", "NFN", "NLN", "XXX", "UNKNOWN"]
 
+// A passport's machine-readable line writes Å, Ä, Ö, Ü and Ñ with these, among others.
+pub const accent_spellings: List<Text> = ["AA", "AE", "OE", "UE", "XX"]
+
 // A single name counts as a first name, however many words it has.
 pub type Part = surname | first | middle | title
 
@@ -40,7 +43,8 @@ pub data Letter {
   id: Int = 0,
 }
 
-pub data Name { surname: List<Letter>, given: List<Letter> }
+// `is_machine_read` means that it's from a passport's machine-readable line.
+pub data Name { surname: List<Letter>, given: List<Letter>, is_machine_read: Bool = false }
 
 pub type Problem = blank | too_long | not_latin(Char) | not_a_letter(Char)
 
@@ -50,6 +54,11 @@ pub fn Letter.matches(self, other: Letter) -> Bool { @code == other.code and @pa
 pub fn Name.is_single(self) -> Bool { @surname.is_empty() or @given.is_empty() }
 
 pub fn Name.letters(self) -> List<Letter> { @surname + @given }
+
+// A machine-readable line can't show whether its UE is printed as Ü.
+pub fn Name.may_hide_accents(self) -> Bool {
+  @is_machine_read and accent_spellings.any(letters => @line().contains(letters))
+}
 
 // Whether the word is anywhere in the name, with its accents either dropped or spelled out.
 pub fn Name.spells(self, word: [Letter]) -> Bool {
@@ -96,9 +105,13 @@ pub fn read_booking(surname: Str, given: Str) -> Name {
   from_fields(read_letters(first_field), read_letters(second_field))
 }
 
-// A single name ends up as the surname, whichever field it was typed in.
 pub fn read_passport(surname: Str, given: Str) -> Name {
-  name = read_booking(surname, given)
+  name = without_extras(read_booking(surname, given))
+  Name { ..name, is_machine_read: surname.has('<') or given.has('<') }
+}
+
+// Drops titles and fillers. A single name ends up as the surname, whichever field it was typed in.
+fn without_extras(name: Name) -> Name {
   (family, own) = (without_titles(name.surname), without_titles(name.given))
   if own.is_empty() or (is_filler(own) and not family.is_empty()) { return single(family) }
   if family.is_empty() or is_filler(family) { return single(own) }

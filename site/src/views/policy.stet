@@ -1,7 +1,7 @@
 // The sample policy in full, drawn from the same numbers that the rules use.
 import icons { Icon }
 import widgets/dialog
-import ../rules/name { titles, word_titles }
+import ../rules/name { accent_spellings, titles, word_titles }
 import ../rules/policy { Charge, Reason, letter_limit, line_room, surname_room }
 
 pub view Policy(on.close) {
@@ -63,6 +63,9 @@ view Corrections() {
   <h3 data-verdict="correction">"Corrections are counted from the original"</h3>
   <p>
     "Up to {letter_limit} letters may differ from the name first booked, if each field keeps at least as many letters as it changes. Two neighbors in the wrong order count as one."
+  </p>
+  <p>
+    "A passport’s machine-readable line may write an accent as one of {accent_spellings.join(", ")}. If a pasted line has one, and any letter is counted against it, there’s no outcome until the name is typed as the passport prints it."
   </p>
   <p>"A larger change needs a document that shows the name first booked."</p>
   <ul>

@@ -11,6 +11,8 @@ fieldset { min-width: 0; margin: 0; padding: 0; border: 0 }
 
 legend { margin: 0 0 0.4rem; padding: 0; font-size: 0.875rem; font-weight: 600 }
 
+.why { margin: 0; font-size: 0.875rem }
+
 .choices { display: grid; grid-template-columns: 1fr 1fr; gap: 0.35rem }
 
 .choices button {
