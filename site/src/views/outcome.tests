@@ -173,3 +173,20 @@ test "a pasted line that matches the booking needs no change at once" {
   expect tab.count(css("legend")) == 0
   expect outcome(tab) == ["Formatting", "No change is needed", "MUELLER/HANS", "None"]
 }
+
+test "a marriage explains a new surname, whatever became of the middle name" {
+  (printed, line) = each(("Jones/Jane Smith", "JONES/JANE SMITH"), ("Jones/Jane", "JONES/JANE"))
+  tab = open_call("SMITH/JANE MARIE", printed)
+  tab.click("Never changed")
+  expect tab.is_visible("Divorce")
+  answer(tab, ["Marriage or partnership", "Same date", "Only our flights"])
+  expect outcome(tab) == ["Correction", "Change the name, once you have proof", line, "$30"]
+  expect proof(tab) == [
+    "Passport photo page",
+    "Marriage or partnership certificate that shows the name first booked, SMITH/JANE MARIE",
+  ]
+
+  type_name(tab, "Passport", "Jones/Robert Smith")
+  expect tab.texts(css("[aria-current=step] button"))
+    == ["Other legal change", "Uses both names", "No document"]
+}
