@@ -5,7 +5,13 @@ import ./name { Name }
 import ./policy { Charge, Reason }
 import ./ticket
 
-pub type Question = printed_name | earlier_changes | original_name | reason | birth_date | partner_flight
+pub type Question =
+  | printed_name
+  | earlier_changes
+  | original_name
+  | reason
+  | birth_date
+  | partner_flight
 
 pub type Explanation = documented(Reason) | undocumented
 
@@ -65,7 +71,8 @@ pub fn conduct(call: Call) -> Interview {
     if relies_on_initial { call.answers.has_same_birth_date == true }
   }
 
-  // Nobody is charged or turned away over letters that may only be how a pasted line writes accents.
+  // Nobody is charged or turned away over letters that may only be how a pasted line writes
+  // accents.
   claim if call.passport.may_hide_accents() and result.ruling is some(ruling) {
     ruling.fee() == 0 and ruling.remedy is :leave | :rearrange | :refuse(:birth_date)
   }

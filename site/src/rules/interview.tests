@@ -162,6 +162,38 @@ test "a marriage doesn't explain a new first name" {
   expect outcome(changed) == (:rename(:legal_change), 30)
 }
 
+// No two of these are a misspelling of each other.
+table GivenName | right: Str | wrong: Str {
+  eve           | "Eve"      | "Eva"
+  tom           | "Tom"      | "Thom"
+  marie         | "Marie"    | "Maria"
+  robert        | "Robert"   | "Robret"
+}
+
+type Middles = List<GivenName> where it.size <= 2
+data GivenNames { first: GivenName, middles: Middles }
+type Slip = correct | misspelled | swapped
+
+test "marriage and divorce are offered for the same first name, and for no other" (
+  before: GivenNames,
+  after: GivenNames,
+  slip: Slip,
+  has_title: Bool,
+  keeps_old_surname: Bool,
+) {
+  (old_middles, new_middles) =
+    (before.middles.map(it => it.right).join(" "), after.middles.map(it => it.right).join(" "))
+  first = if slip == :misspelled { before.first.wrong } else { before.first.right }
+  given = "{first} {old_middles} {if has_title { "MRS" } else { "" }}"
+  booked = if slip == :swapped { "{given}/SMITH" } else { "SMITH/{given}" }
+  printed =
+    "Okafor/{after.first.right} {new_middles} {if keeps_old_surname { "Smith" } else { "" }}"
+
+  reason = each(Reason.marriage, :divorce)
+  expected = if before.first == after.first { some((Remedy.rename(reason), 30)) } else { none }
+  expect outcome(call(booked, printed, answers: explained_by(reason))) == expected
+}
+
 test "one letter at a time doesn't get a booking to someone else" {
   answers = Answers { ..routine, explanation: :undocumented }
   var booking = Booking { name: helpers.booking("HALL/DANIEL"), history: :unchanged }
