@@ -40,6 +40,8 @@ Formatting raises no questions, with two exceptions. A joined initial needs the 
 
 **A pasted passport line** can't show whether its UE was Ü. If its name has AA, AE, OE, UE or XX, and any letter is counted against it, there's no outcome and no fee until the agent types the name as the passport prints it. That goes for a name that really has those letters too, such as Michael. The page knows such a line by its `<` signs, so MUELLER that's copied out by hand is taken as printed.
 
+**A marriage or a divorce** is offered whenever the first name itself is at most misspelled, whatever became of the middle names. A different first name rules both out.
+
 Editing the booked name forgets every answer. Editing the passport forgets those about the traveler, and keeps those about the booking. Names are in Latin letters, up to 78 of them, and anything else is refused with a reason.
 
 ## What's proved

@@ -2,19 +2,19 @@
 
 // Each word as the passport prints it, with its accents dropped, with them spelled out, and as its
 // machine-readable line has it.
-table Word  | printed: Str               | plain: Str                 | expanded: Str | scanned: Str {
-  li        | "Li"                       | "LI"                       | "LI" | "LI"
-  adams     | "Adams"                    | "ADAMS"                    | "ADAMS" | "ADAMS"
-  drew      | "Drew"                     | "DREW"                     | "DREW" | "DREW"
-  alexandra | "Alexandra"                | "ALEXANDRA"                | "ALEXANDRA" | "ALEXANDRA"
-  muller    | "Müller"                   | "MULLER"                   | "MUELLER" | "MUELLER"
-  bjorn     | "Bjørn-Åke"                | "BJORNAKE"                 | "BJOERNAAKE" | "BJOERN<AAKE"
-  obrien    | "O'Brien"                  | "OBRIEN"                   | "OBRIEN" | "OBRIEN"
-  strauss   | "Strauß"                   | "STRAUSS"                  | "STRAUSS" | "STRAUSS"
-  gladys    | "Gladys"                   | "GLADYS"                   | "GLADYS" | "GLADYS"
-  junior    | "Jr."                      | "JR"                       | "JR" | "JR"
-  pena | "Peña" | "PENA" | "PENA" | "PENXXA"
-  nguyen    | "Nguyễn"                   | "NGUYEN"                   | "NGUYEN" | "NGUYEN"
+table Word  | printed: Str               | plain: Str                 | expanded: Str              | scanned: Str {
+  li        | "Li"                       | "LI"                       | "LI"                       | "LI"
+  adams     | "Adams"                    | "ADAMS"                    | "ADAMS"                    | "ADAMS"
+  drew      | "Drew"                     | "DREW"                     | "DREW"                     | "DREW"
+  alexandra | "Alexandra"                | "ALEXANDRA"                | "ALEXANDRA"                | "ALEXANDRA"
+  muller    | "Müller"                   | "MULLER"                   | "MUELLER"                  | "MUELLER"
+  bjorn     | "Bjørn-Åke"                | "BJORNAKE"                 | "BJOERNAAKE"               | "BJOERN<AAKE"
+  obrien    | "O'Brien"                  | "OBRIEN"                   | "OBRIEN"                   | "OBRIEN"
+  strauss   | "Strauß"                   | "STRAUSS"                  | "STRAUSS"                  | "STRAUSS"
+  gladys    | "Gladys"                   | "GLADYS"                   | "GLADYS"                   | "GLADYS"
+  junior    | "Jr."                      | "JR"                       | "JR"                       | "JR"
+  pena      | "Peña"                     | "PENA"                     | "PENA"                     | "PENXXA"
+  nguyen    | "Nguyễn"                   | "NGUYEN"                   | "NGUYEN"                   | "NGUYEN"
   long      | "Wolfeschlegelsteinhausen" | "WOLFESCHLEGELSTEINHAUSEN" | "WOLFESCHLEGELSTEINHAUSEN" | "WOLFESCHLEGELSTEINHAUSEN"
 }
 

@@ -1,5 +1,6 @@
 // Compares a booked name with a passport's, trying each way that its words could fill the fields.
 import ./excuses { Slot }
+import ./first_name
 import ./lineup { Field, Move, Step, count_changes, is_recognizable, line_up }
 import ./lineup_spec { is_lineup }
 import ./name { Letter, Name, joined, word_spans }
@@ -18,7 +19,7 @@ pub type Pairing {
 }
   claim every step in @steps { step.is_within(@booked.size, @passport.size) }
 
-pub data Comparison { layout: Layout, surname: Pairing, given: Pairing }
+pub data Comparison { booked: Name, layout: Layout, surname: Pairing, given: Pairing }
 
 // One counted change. A side is empty if the letter is only on the other.
 pub data Edit { booked: Text, passport: Text }
@@ -74,11 +75,21 @@ pub fn Comparison.is_small(self) -> Bool {
   @changes() <= letter_limit and is_recognizable(@surname.steps) and is_recognizable(@given.steps)
 }
 
-// Whether the field that has the first name is at most misspelled, as it is after a marriage.
+// Whether the first name itself is at most misspelled, as it is after a marriage.
 pub fn Comparison.keeps_first_name(self) -> Bool {
   @pairings().all(pairing => {
-    has_first_name = pairing.passport.any(letter => letter.part == :first)
-    not has_first_name or (pairing.changes() <= letter_limit and is_recognizable(pairing.steps))
+    if pairing.changes() == 0 or pairing.passport.all(letter => letter.part != :first) {
+      return true
+    }
+
+    (booked, passport) = fields(@booked, pairing.slot, pairing.passport)
+    misspelled = first_name.misspelled_letters(booked, passport) else return false
+
+    // The surname JONES is no misspelling of Jane, if the other field has some other name.
+    misspelled == 0
+      or pairing.slot == :given
+      or @given.changes() == 0
+      or pair_field(@booked, :given, []).changes() == 0
   })
 }
 
@@ -144,11 +155,15 @@ fn is_believable(comparison: Comparison, moved: [Letter]) -> Bool {
     return false
   }
 
-  comparison.is_small() or comparison.surname.changes() == 0 or comparison.given.changes() == 0
+  comparison.is_small()
+    or comparison.surname.changes() == 0
+    or comparison.given.changes() == 0
+    or (comparison.layout != :regrouped and comparison.keeps_first_name())
 }
 
 fn rank(comparison: Comparison) -> (Bool, Bool, Int) {
-  (not comparison.is_small(), not comparison.keeps_first_name(), comparison.changes())
+  is_large = not comparison.is_small()
+  (is_large, is_large and not comparison.keeps_first_name(), comparison.changes())
 }
 
 fn as_printed(passport: Name) -> Arrangement {
@@ -177,7 +192,12 @@ fn splits(letters: [Letter]) -> List<Arrangement> {
 
 // Moves the last word of `from` to the end of `to`, and puts either result in either field. A word
 // is also the last if the booking leaves out the middle names that follow it.
-fn last_word_moves(from: [Letter], to: [Letter], booked: Name, hides_hyphens: Bool) -> List<Arrangement> {
+fn last_word_moves(
+  from: [Letter],
+  to: [Letter],
+  booked: Name,
+  hides_hyphens: Bool,
+) -> List<Arrangement> {
   claim every it in result { is_permutation(it.surname + it.given, from + to) }
 
   var found = List<Arrangement>()
@@ -199,6 +219,7 @@ fn last_word_moves(from: [Letter], to: [Letter], booked: Name, hides_hyphens: Bo
 
 fn pair_up(booked: Name, arrangement: Arrangement) -> Comparison {
   Comparison {
+    booked,
     layout: arrangement.layout,
     surname: pair_field(booked, :surname, arrangement.surname),
     given: pair_field(booked, :given, arrangement.given),

@@ -161,3 +161,25 @@ expect compared("SMITH/JANE", "Okafor/Jayne").keeps_first_name()
 expect compared("DEWI/FNU", "Okafor/Dewi").keeps_first_name()
 expect compared("DEWI/FNU", "Dewis/Dewi").keeps_first_name()
 expect not compared("SMITH/JANE", "Smith/Robert").keeps_first_name()
+
+fn keeps_first(booked: Str, printed: Str) -> Bool { compared(booked, printed).keeps_first_name() }
+
+test keeps_first {
+  "SMITH/MRS JAYNE MARIE", "Jones/Jane Smith"         => true
+  "SMITH/JO ANN MARIE", "Jones/Joann"                 => true
+  "SMITH/MARI ANNE LOUISE", "Jones/Mary-Anne"         => true
+  "SMITH/JANEMARIE", "Jones/Jane Marie Smith"         => true
+  "FEATHERSTONEHAUGH/ALEXAND", "Jones/Alexandrina Jo" => true
+  "GARCIA/LOPEZ MARIA", "Jones López/María"           => true
+  "DEWY/FNU", "Okafor/Dewi Sari"                      => true
+  "OKAFOR/SARRI DEWI", "Sari"                         => true
+  "SMITH/TOM MICHAEL", "Jones/Ann Michael"            => false
+  "SMITH/ANN MARIE", "Jones/Marie"                    => false
+  "SMITH/MAY MARIE", "Jones/Marie"                    => false
+  "SMITH/MARIE", "Jones/Eve Marie"                    => false
+  "SMITH/ALEXANDRA", "Jones/Alex Smith"               => false
+  "JONES/ROBERT", "Okafor/Jane"                       => false
+  "JONES SMITH/ROBERT", "Jane"                        => false
+}
+
+expect layout("SMITH/JANE MARIE", "Jones/Jane Smith").0 == :straight

@@ -67,7 +67,9 @@ fn mark_word_titles(booked: Name, slot: Slot, passport: Name) -> List<Letter> {
 fn could_be_name(word: [Letter], passport: Name) -> Bool {
   printed = passport.letters()
   passport.spells(word) or word_spans(printed).any(((from, to)) => {
-    is_recognizable(line_up(Field { letters: copy word }, Field { letters: copy printed[from..to] }))
+    is_recognizable(
+      line_up(Field { letters: copy word }, Field { letters: copy printed[from..to] })
+    )
   })
 }
 

@@ -220,7 +220,8 @@ fn confirmed(
 
 // A marriage or a divorce can't explain a different first name.
 pub fn reasons_to_offer(counted: Comparison) -> List<Reason> {
-  Reason.all.filter(reason => counted.keeps_first_name() or not reason.is_surname_only)
+  keeps_first_name = counted.keeps_first_name()
+  Reason.all.filter(reason => keeps_first_name or not reason.needs_first_name)
 }
 
 fn accepted(explanation: Explanation?, counted: Comparison) -> Explanation? {

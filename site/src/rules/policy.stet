@@ -18,7 +18,7 @@ pub table Charge    | label: Str                      | dollars: Int {
 
 // Why a name differs by more than its spelling. Each proof has to name the original booking, so
 // that a chain of small corrections can't stand in for it.
-pub table Reason | label: Str                | document: Str                         | is_surname_only: Bool {
+pub table Reason | label: Str                | document: Str                         | needs_first_name: Bool {
   marriage       | "Marriage or partnership" | "Marriage or partnership certificate" | true
   divorce        | "Divorce"                 | "Divorce decree"                      | true
   legal_change   | "Other legal change"      | "Court order or deed poll"            | false

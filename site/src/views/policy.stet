@@ -71,7 +71,9 @@ view Corrections() {
   <ul>
     for reason in Reason.all {
       <li>
-        {reason.document} if reason.is_surname_only { ", for the surname only" } "."
+        {reason.document} if reason.needs_first_name {
+          ", if the first name is at most misspelled, whatever became of the middle names"
+        } "."
       </li>
     }
   </ul>

@@ -5,7 +5,7 @@ import ../rules/interview { Explanation, Interview, Question, reasons_to_offer }
 import ./names { NameFields }
 
 table prompt(question: Question) -> Str {
-  :printed_name => "Type the name as the passport prints it."
+  :printed_name    => "Type the name as the passport prints it."
   :earlier_changes => "Has the name on this booking been changed before?"
   :original_name   => "What name was it first booked in?"
   :reason          => "Is there a document that explains the different name?"
@@ -39,7 +39,9 @@ view Reply(question: Question, counted: Comparison?) {
   }
 
   match question {
-    :printed_name => <p class="why" role="alert">"The pasted line can’t show whether letters such as UE stand for an accent, as in Ü. Replace it with the name printed beside the photo."</p>
+    :printed_name => <p class="why" role="alert">
+      "The pasted line can’t show whether letters such as UE stand for an accent, as in Ü. Replace it with the name printed beside the photo."
+    </p>
     :earlier_changes => <YesOrNo
       yes="Changed before"
       no="Never changed"
