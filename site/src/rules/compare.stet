@@ -146,19 +146,25 @@ pub fn compare(booked: Name, passport: Name) -> Comparison {
 }
 
 // Two unrelated names may happen to share more letters crosswise, which doesn't make them swapped.
-// Nor has a word moved if most of it isn't there, or JANE ROSE would be three letters from Jane
-// Jones.
 fn is_believable(comparison: Comparison, moved: [Letter]) -> Bool {
-  moves = moved.filter_map(letter => comparison.move_for(letter))
-  lost = moves.count(move => move is :replaced | :added)
-  if comparison.changes() > 0 and lost > moves.count(move => move is :same | :transposed) {
-    return false
-  }
-
+  if comparison.changes() > 0 and not shows_move(comparison, moved) { return false }
   comparison.is_small()
     or comparison.surname.changes() == 0
     or comparison.given.changes() == 0
     or (comparison.layout != :regrouped and comparison.keeps_first_name())
+}
+
+// A moved word and the name before it are each at most misspelled, or JANE ROSE would be three
+// letters from Jane Jones. Nor may it make its field fit worse, as Ruiz would for a middle name LUZ.
+fn shows_move(comparison: Comparison, moved: [Letter]) -> Bool {
+  first = moved.first() else return true
+  comparison.pairings().all(pairing => {
+    start = pairing.passport.find_where(letter => letter.id == first.id) else return true
+    unmoved = pair_field(comparison.booked, pairing.slot, pairing.passport[..start])
+    is_recognizable(pairing.steps.filter(step => step.to.passport <= start))
+      and is_recognizable(pairing.steps.filter(step => step.to.passport > start))
+      and pairing.changes() <= unmoved.changes()
+  })
 }
 
 fn rank(comparison: Comparison) -> (Bool, Bool, Int) {

@@ -135,6 +135,9 @@ expect layout("SMITH/JOHN", "Smith Jr./John") == (:straight, 2)
 expect layout("SMITH/JOHN JR", "Smith/John") == (:straight, 2)
 expect layout("GARCIA/MARIA", "García López/María") == (:straight, 5)
 expect changes("BJOERNAAKEBJOERNAAKE/LI", "Li Jr./Bjørn-Åke Bjørn-Åke") == 2
+expect layout("GARCIA/MARIA LUZ", "García Ruiz/María Luz") == (:straight, 4)
+expect layout("SMITH/JOHN J", "Smith Jr./John James") == (:straight, 2)
+expect not compared("GARCIA/TOM LOPEZ", "García López/Ann").is_small()
 expect not compared("SMITH/JANE ROSE", "Smith Jones/Jane").is_small()
 expect not compared("SMITH PAUL/JOHN GEORGE", "Smith/John Paul George").is_small()
 
