@@ -19,6 +19,7 @@ pub type Pairing {
 }
   claim every step in @steps { step.is_within(@booked.size, @passport.size) }
 
+// `booked` has its titles marked.
 pub data Comparison { booked: Name, layout: Layout, surname: Pairing, given: Pairing }
 
 // One counted change. A side is empty if the letter is only on the other.
@@ -147,15 +148,16 @@ pub fn compare(booked: Name, passport: Name) -> Comparison {
 
 // Two unrelated names may happen to share more letters crosswise, which doesn't make them swapped.
 fn is_believable(comparison: Comparison, moved: [Letter]) -> Bool {
-  if comparison.changes() > 0 and not shows_move(comparison, moved) { return false }
-  comparison.is_small()
+  has_evidence = comparison.is_small()
     or comparison.surname.changes() == 0
     or comparison.given.changes() == 0
     or (comparison.layout != :regrouped and comparison.keeps_first_name())
+  has_evidence and (comparison.changes() == 0 or shows_move(comparison, moved))
 }
 
 // A moved word and the name before it are each at most misspelled, or JANE ROSE would be three
-// letters from Jane Jones. Nor may it make its field fit worse, as Ruiz would for a middle name LUZ.
+// letters from Jane Jones. Nor may it make its field fit worse, as Ruiz would for a middle name
+// LUZ.
 fn shows_move(comparison: Comparison, moved: [Letter]) -> Bool {
   first = moved.first() else return true
   comparison.pairings().all(pairing => {
