@@ -16,13 +16,11 @@ Nothing is saved or sent, and the page changes no real booking. It's written in 
 
 ## Open questions
 
-The brief leaves the policy open, so it's made up. The **Policy** button shows all of it, and its numbers are in site/src/rules/policy.stet. An airline would want to look at these choices.
+The policy is made up. The **Policy** button shows all of it, and its numbers are in site/src/rules/policy.stet. An airline would want to look at these choices.
 
-- **When is a name cut off?** The sample system keeps 24 letters, and up to 20 of the surname. A missing ending on a shorter booking is counted, and the page says why.
-- **What about a nickname, or one of two surnames?** BILL for William, or GARCIA for García López, is over the limit of three letters. It takes a second ID in the booked name.
-- **Does a marriage start the count again?** No. Later changes still count from the name first booked, so they need the certificate again.
-- **What if the original name can't be found?** The interview waits for it, and changes no letters without it.
-- **What if letters could be a title?** The given name ADAMS is taken for Ada with MS joined on, if the passport says Ada.
+- **What if a title could be the traveler's name?** LORD/JOHN is Mr. Lord, unless the passport has a single name. And LADY is also tried as a misspelling, so it's two letters from Leidy.
+- **What if a dropped middle name was joined to the first name?** The page can't tell JANEMARIE for Jane from ALEXANDRA for Alex. Both are different first names, so a marriage isn't offered.
+- **What if the fields are swapped, the first name is misspelled and the surname is new?** The page can't tell JAYNE/SMITH for Okafor/Jane from a Mr. Jayne, so a marriage isn't offered.
 
 ## The rules that it keeps
 
@@ -42,22 +40,32 @@ Formatting raises no questions, with two exceptions. A joined initial needs the 
 
 **A marriage or a divorce** is offered whenever the first name itself is at most misspelled, whatever became of the middle names. A different first name rules both out.
 
+**Other choices.**
+
+- A name is only cut off when the booking is full, at 24 letters or 20 of the surname. A missing ending on a shorter booking is counted, and the page says why. A cut has to leave four letters of the first name and of the surname.
+- A nickname over the limit of three letters, or one of two surnames, takes a second ID in the booked name. Examples are BILL for William and GARCIA for García López.
+- A marriage doesn't start the count again. Later changes still count from the name first booked, so they need the certificate again.
+- If the original name can't be found, the interview waits for it, and changes no letters without it.
+- The given name ADAMS is taken for Ada with MS joined on, if the passport says Ada.
+
 Editing the booked name forgets every answer. Editing the passport forgets those about the traveler, and keeps those about the booking. Names are in Latin letters, up to 78 of them, and anything else is refused with a reason.
 
 ## What's proved
 
 These hold for every pair of names, once the typed text has been read as letters.
 
-- **Formatting is free.** If no changed letter is counted between the booking and the passport, the fee is zero, whatever is answered. If the fields are also in order, nothing is asked and the booking is left alone.
+- **Formatting is free.** If no changed letter is counted between the booking and the passport, the fee is zero, whatever is answered. If the fields are also in order, nothing is asked and the booking is left alone, unless a joined initial was found. Then only the date of birth is asked, and the same date leaves the booking alone.
+- **A joined initial needs the same date of birth.** If one was found in the comparison that an outcome rests on, the caller is only accepted with the same date.
+- **A pasted line that may hide an accent never costs a fee,** or a refusal over the name. If a letter of the booking is counted against it, there's no outcome, and only the printed name is asked for.
 - **The count is exact.** Every letter of both names is accounted for, and each field is lined up with the fewest changes that its recognized formatting allows. If any of the arrangements of words that are tried needs no change, none is counted. A letter of the passport's first name or surname is only let off if it's an accent's extra letter, or at the end of a full field.
-- **Small corrections never add up.** After any number of earlier rulings, a booking is only changed for a passport that's within three letters of the name first booked. There are two exceptions, which are a fix that only moves letters that it already has, and a change with a document and the same date of birth. A marriage or a divorce is only accepted if the field with the first name is at most misspelled.
-- **A first small misspelling is corrected for nothing,** if the date of birth matches and there's no partner flight.
-- **The interview can always be finished,** for a single name as for any other. It asks at most five questions, and only ever waits for one that has no usable answer. Its rules end, and can't panic short of running out of stack.
+- **Small corrections never add up.** After any number of earlier rulings, a booking is only changed for a passport that's within three letters of the name first booked. There are two exceptions, which are a fix that only moves letters that it already has, and a change with a document and the same date of birth. A marriage or a divorce is only accepted if the first name was found to be at most misspelled.
+- **A first small misspelling is corrected for nothing,** if the date of birth matches, there's no partner flight, and the passport isn't a pasted line that may hide an accent.
+- **The interview can always be finished,** for a single name as for any other. It asks at most five questions, and only ever waits for one that has no usable answer, or for the printed name in place of such a line. Its rules end, and can't panic short of running out of stack.
 
 ## What's only tested
 
-- **Recognizing formatting,** which is reading the typed text, finding titles, fillers, accents and cuts, and listing the arrangements of words. The proofs take these as given. They're tested by examples, and against a separate model of the booking system on generated names.
-- **What counts as a misspelling,** beyond the limit of three letters. Each field has to keep as many letters as it changes, so TOM can't become ANN.
+- **Recognizing formatting,** which is reading the typed text, finding titles, fillers, accents, cuts and joined initials, telling which pasted lines may hide an accent, and listing the arrangements of words. The proofs take these as given. They're tested by examples, and against a separate model of the booking system on generated names.
+- **What counts as a misspelling,** beyond the limit of three letters. Each field has to keep as many letters as it changes, so TOM can't become ANN. For a marriage or a divorce the first name is judged by itself, and all of that is only tested, on examples and generated names.
 - **The rest of the outcome,** which is the other fees, the name to enter, the wording and the readback.
 - **The page itself,** including how it carries the original name to the next call and when it forgets answers. Page tests read back the tiles, counts, fees and readback, and play every sample call.
 
@@ -67,6 +75,7 @@ These hold for every pair of names, once the typed text has been read as letters
 |-|-|
 | rules/name, latin | Typed text, read as letters from A to Z |
 | rules/excuses, lineup, compare | What formatting can explain, the line-up of one field, and the best arrangement of words |
+| rules/first_name | Whether the first name is the same one, whatever the middle names are |
 | rules/interview, booking, policy, ticket | The questions and the ruling |
 | rules/lineup_spec, repeat_calls | Definitions and proofs, which never run |
 | rules/columns, advice, readback, call_note | What the page shows and says |

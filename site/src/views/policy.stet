@@ -18,7 +18,7 @@ pub view Policy(on.close) {
       <Corrections/>
       <h3 data-verdict="stranger">"Another traveler"</h3>
       <p>
-        "A larger change with no document, needs a new booking. So does any change of letters, or a joined initial, along with a different date of birth."
+        "A larger change with no document needs a new booking. So does any change of letters, or a joined initial, along with a different date of birth."
       </p>
       <h3>"Fees"</h3>
       <ul class="list fees">
