@@ -3,7 +3,7 @@ import ./excuses { Slot }
 import ./first_name
 import ./lineup { Field, Move, Step, count_changes, is_recognizable, line_up }
 import ./lineup_spec { is_lineup }
-import ./name { Letter, Name, joined, word_spans }
+import ./name { Letter, Name, Part, joined, word_spans }
 import ./policy { letter_limit }
 
 // `regrouped` means that a word has crossed from one field to the other. A single name has no
@@ -45,6 +45,23 @@ pub fn Pairing.passport_letters(self, step: Step) -> [Letter] {
   @passport[step.from.passport..step.to.passport]
 }
 
+// The first name and the surname are each judged alone too, or the letters that they share a field
+// with would turn TOM MICHAEL into Ann Michael.
+fn Pairing.keeps_enough(self) -> Bool {
+  is_recognizable(@steps) and @has_half_of(:first) and @has_half_of(:surname)
+}
+
+fn Pairing.has_half_of(self, part: Part) -> Bool {
+  found = @steps.sum(step => if step.move is :same | :transposed { @share(step, part) } else { 0 })
+  lacked = @steps.sum(step => if step.move is :replaced | :added { @share(step, part) } else { 0 })
+  lacked <= found
+}
+
+// Returns how many of the step's letters are in this part of the passport's name.
+fn Pairing.share(self, step: Step, part: Part) -> Int {
+  @passport_letters(step).count(letter => letter.part == part)
+}
+
 // Returns the step in which a joined letter stands for the whole of the next given name.
 pub fn Pairing.joined_initial(self) -> Step? {
   rest = try excuses.after_next_initial(@passport)
@@ -73,7 +90,7 @@ pub fn Comparison.is_small(self) -> Bool {
   claim if result { @changes() <= 3 }
   claim if @changes() == 0 { result }
 
-  @changes() <= letter_limit and is_recognizable(@surname.steps) and is_recognizable(@given.steps)
+  @changes() <= letter_limit and @surname.keeps_enough() and @given.keeps_enough()
 }
 
 // Whether the first name itself is at most misspelled, as it is after a marriage.

@@ -194,6 +194,65 @@ test "marriage and divorce are offered for the same first name, and for no other
   expect outcome(call(booked, printed, answers: explained_by(reason))) == expected
 }
 
+test "a first name or a surname that isn't on the booking is never a misspelling" {
+  (booked, printed) = each(
+    ("SMITH/TOM MICHAEL", "Smith/Ann Michael"),
+    ("SMITH/TOMMICHAEL", "Smith/Ann Michael"),
+    ("TOM MICHAEL/SMITH", "Smith/Ann Michael"),
+    ("SMITH/MICHAEL", "Smith/Ann Michael"),
+    ("SMITH/MR", "Smith/Ann"),
+    ("SMITH/FNU", "Smith/Ann"),
+    ("SMITH/SMITH", "Smith/Ann"),
+    ("SMITH/", "Smith/Ann"),
+    ("TOM SMITH/", "Smith/Ann"),
+    ("JOHN/FNU", "Lee/John"),
+    ("NG JOHN/", "Wu/John"),
+  )
+
+  undocumented = Answers { ..routine, explanation: :undocumented }
+  expect outcome(call(booked, printed, answers: undocumented)) == (:refuse(:name), 0)
+  expect outcome(call(booked, printed, answers: explained_by(:other_id)))
+    == (:rename(:other_id), 30)
+}
+
+// No two of these share a letter, though each is within three letters of the others.
+table ShortName | right: Str | wrong: Str {
+  tom           | "Tom"      | "Tim"
+  ann           | "Ann"      | "An"
+  eve           | "Eve"      | "Eev"
+  lu            | "Lu"       | "Ly"
+}
+
+type Shape = in_order | joined | swapped | one_field | surname_first
+
+test "however a booking is laid out, a short name may be misspelled but not replaced" {
+  (before, after, is_surname) = (each(ShortName.all), each(ShortName.all), each(false, true))
+  (middle, title) = (each("", "Richard"), each("", "MR"))
+  (surname, first) = if is_surname { (before.wrong, "Chris") } else { ("Briggs", before.wrong) }
+  booked = match each(Shape.all) {
+    :in_order => "{surname}/{first} {middle} {title}"
+    :joined => "{surname}/{first}{middle}{title}"
+    :swapped => "{first} {middle}/{surname} {title}"
+    :one_field => "{first} {middle} {surname}/{title}"
+    :surname_first => "{surname}{first}{middle}/{title}"
+  }
+
+  printed = if is_surname {
+    "{after.right}/Chris {middle}"
+  } else {
+    "Briggs/{after.right} {middle}"
+  }
+
+  expected = if before == after { Remedy.respell } else { Remedy.refuse(:name) }
+  undocumented = Answers { ..routine, explanation: :undocumented }
+  expect outcome(call(booked, printed, answers: undocumented)) == (expected, 0)
+}
+
+test "a slip in each name, or a short word too many, is still a misspelling" {
+  booked = each("JHON/SMYTH", "JON SMYTHE/", "SMITH/SGT JOHN", "SMITH/JOHN LEE")
+  expect outcome(call(booked, "Smith/John")) == (:respell, 0)
+}
+
 test "one letter at a time doesn't get a booking to someone else" {
   answers = Answers { ..routine, explanation: :undocumented }
   var booking = Booking { name: helpers.booking("HALL/DANIEL"), history: :unchanged }

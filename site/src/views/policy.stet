@@ -62,7 +62,7 @@ view Formatting() {
 view Corrections() {
   <h3 data-verdict="correction">"Corrections are counted from the original"</h3>
   <p>
-    "Up to {letter_limit} letters may differ from the name first booked, if each field keeps at least as many letters as it changes. Two neighbors in the wrong order count as one."
+    "Up to {letter_limit} letters may differ from the name first booked, if each field keeps at least as many letters as it changes, and the booking has at least half of the passport’s first name and half of its surname. Two neighbors in the wrong order count as one."
   </p>
   <p>
     "A passport’s machine-readable line may write an accent as one of {accent_spellings.join(", ")}. If a pasted line has one, and any letter is counted against it, there’s no outcome until the name is typed as the passport prints it."
