@@ -2,31 +2,53 @@
 
 // Each word as the passport prints it, with its accents dropped, with them spelled out, and as its
 // machine-readable line has it.
-table Word  | printed: Str               | plain: Str                 | expanded: Str              | scanned: Str {
-  li        | "Li"                       | "LI"                       | "LI"                       | "LI"
-  adams     | "Adams"                    | "ADAMS"                    | "ADAMS"                    | "ADAMS"
-  drew      | "Drew"                     | "DREW"                     | "DREW"                     | "DREW"
-  alexandra | "Alexandra"                | "ALEXANDRA"                | "ALEXANDRA"                | "ALEXANDRA"
-  muller    | "Müller"                   | "MULLER"                   | "MUELLER"                  | "MUELLER"
-  bjorn     | "Bjørn-Åke"                | "BJORNAKE"                 | "BJOERNAAKE"               | "BJOERN<AAKE"
-  obrien    | "O'Brien"                  | "OBRIEN"                   | "OBRIEN"                   | "OBRIEN"
-  strauss   | "Strauß"                   | "STRAUSS"                  | "STRAUSS"                  | "STRAUSS"
-  gladys    | "Gladys"                   | "GLADYS"                   | "GLADYS"                   | "GLADYS"
-  junior    | "Jr."                      | "JR"                       | "JR"                       | "JR"
-  pena      | "Peña"                     | "PENA"                     | "PENA"                     | "PENXXA"
-  nguyen    | "Nguyễn"                   | "NGUYEN"                   | "NGUYEN"                   | "NGUYEN"
-  long      | "Wolfeschlegelsteinhausen" | "WOLFESCHLEGELSTEINHAUSEN" | "WOLFESCHLEGELSTEINHAUSEN" | "WOLFESCHLEGELSTEINHAUSEN"
+pub data Word { printed: Text, plain: Text, expanded: Text, scanned: Text }
+
+table Familiar | printed: Str               | plain: Str                 | expanded: Str              | scanned: Str {
+  li           | "Li"                       | "LI"                       | "LI"                       | "LI"
+  adams        | "Adams"                    | "ADAMS"                    | "ADAMS"                    | "ADAMS"
+  drew         | "Drew"                     | "DREW"                     | "DREW"                     | "DREW"
+  alexandra    | "Alexandra"                | "ALEXANDRA"                | "ALEXANDRA"                | "ALEXANDRA"
+  muller       | "Müller"                   | "MULLER"                   | "MUELLER"                  | "MUELLER"
+  bjorn        | "Bjørn-Åke"                | "BJORNAKE"                 | "BJOERNAAKE"               | "BJOERN<AAKE"
+  obrien       | "O'Brien"                  | "OBRIEN"                   | "OBRIEN"                   | "OBRIEN"
+  strauss      | "Strauß"                   | "STRAUSS"                  | "STRAUSS"                  | "STRAUSS"
+  gladys       | "Gladys"                   | "GLADYS"                   | "GLADYS"                   | "GLADYS"
+  junior       | "Jr."                      | "JR"                       | "JR"                       | "JR"
+  pena         | "Peña"                     | "PENA"                     | "PENA"                     | "PENXXA"
+  nguyen       | "Nguyễn"                   | "NGUYEN"                   | "NGUYEN"                   | "NGUYEN"
+  long         | "Wolfeschlegelsteinhausen" | "WOLFESCHLEGELSTEINHAUSEN" | "WOLFESCHLEGELSTEINHAUSEN" | "WOLFESCHLEGELSTEINHAUSEN"
 }
 
-pub data Traveler { first: Word, middle: Word?, surname: Word?, second_surname: Word? }
-  where surname is not none or (middle is none and second_surname is none)
+pub data Person { first: Word, middle: Word?, surname: Word?, second_surname: Word? }
 
-type Title = mr | mrs | miss | mstr | dr
+// A person with familiar words for names, for a test to take as a parameter.
+pub data Traveler {
+  first: Familiar,
+  middle: Familiar?,
+  surname: Familiar?,
+  second_surname: Familiar?,
+} where surname is not none or (middle is none and second_surname is none)
+
+fn Familiar.word(self) -> Word {
+  Word { printed: @printed, plain: @plain, expanded: @expanded, scanned: @scanned }
+}
+
+fn Traveler.person(self) -> Person {
+  Person {
+    first: @first.word(),
+    middle: @middle?.word(),
+    surname: @surname?.word(),
+    second_surname: @second_surname?.word(),
+  }
+}
+
+pub type Title = mr | mrs | ms | miss | mstr | master | mx | dr | prof | rev | sir
 
 // These are only ever written as words of their own.
 pub type Honorific = capt | lord | lady | mme | mlle | herr | frau | sra | srta | chd | inf
-type LastWord = second_surname | middle_name
-type SpareField = blank | fnu | lnu | repeat
+pub type LastWord = second_surname | middle_name
+pub type SpareField = blank | fnu | lnu | repeat
 
 pub data Habits {
   spells_out_accents: Bool,
@@ -42,13 +64,17 @@ pub data Habits {
   spare_field: SpareField,
 }
 
-pub fn Traveler.on_passport(self) -> Text {
+pub fn Traveler.on_passport(self) -> Text { @person().on_passport() }
+
+pub fn Person.on_passport(self) -> Text {
   surnames = [@surname, @second_surname].filter_map(word => word?.printed).join(" ")
   given = [some(@first), @middle].filter_map(word => word?.printed).join(" ")
   "{surnames}/{given}"
 }
 
-pub fn Traveler.on_machine_line(self) -> Text {
+pub fn Traveler.on_machine_line(self) -> Text { @person().on_machine_line() }
+
+pub fn Person.on_machine_line(self) -> Text {
   surnames = [@surname, @second_surname].filter_map(word => word?.scanned).join("<")
   given = [some(@first), @middle].filter_map(word => word?.scanned).join("<")
   whole = if surnames == "" { "{given}<<" } else { "{surnames}<<{given}" }
@@ -56,11 +82,15 @@ pub fn Traveler.on_machine_line(self) -> Text {
 }
 
 pub fn Traveler.is_too_long(self) -> Bool {
-  [some(@first), @middle, @surname, @second_surname].count(word => word == some(Word.long)) > 2
+  [some(@first), @middle, @surname, @second_surname].count(word => word == some(Familiar.long)) > 2
+}
+
+pub fn Traveler.as_booked(self, habits: Habits, joins_initial: Bool = false) -> Text {
+  @person().as_booked(habits, joins_initial: joins_initial)
 }
 
 // `joins_initial` writes a middle name as one letter at the end of the first name.
-pub fn Traveler.as_booked(self, habits: Habits, joins_initial: Bool = false) -> Text {
+pub fn Person.as_booked(self, habits: Habits, joins_initial: Bool = false) -> Text {
   (surnames, given_names) = @fields(habits, joins_initial)
   surname = cut(in_field(surnames, habits), 20)
   given = in_field(given_names, habits)
@@ -82,7 +112,7 @@ pub fn Traveler.as_booked(self, habits: Habits, joins_initial: Bool = false) -> 
 }
 
 // Returns the words of each field, some of which may be empty.
-fn Traveler.fields(self, habits: Habits, joins_initial: Bool) -> (List<Text>, List<Text>) {
+fn Person.fields(self, habits: Habits, joins_initial: Bool) -> (List<Text>, List<Text>) {
   initial = if joins_initial { written(@middle, habits).first_bytes(1) } else { "" }
   first = written(@first, habits) + initial
   if @surname is none {

@@ -1,0 +1,140 @@
+// Runs made-up names through the model of the booking system.
+import random { Rng }
+import ./booking { Booking }
+import ./booking_system { Habits, Honorific, Person, Title, Word }
+import ./helpers
+import ./interview { Answers, Call, Remedy, conduct }
+
+table Accented | printed: Str | plain: Str | expanded: Str | scanned: Str {
+  a_umlaut     | "Ä"          | "A"        | "AE"          | "AE"
+  o_umlaut     | "Ö"          | "O"        | "OE"          | "OE"
+  u_umlaut     | "Ü"          | "U"        | "UE"          | "UE"
+  o_slash      | "Ø"          | "O"        | "OE"          | "OE"
+  a_ring       | "Å"          | "A"        | "AA"          | "AA"
+  d_stroke     | "Đ"          | "D"        | "DJ"          | "D"
+  ash          | "Æ"          | "AE"       | "AE"          | "AE"
+  sharp_s      | "ß"          | "SS"       | "SS"          | "SS"
+  thorn        | "Þ"          | "TH"       | "TH"          | "TH"
+  e_acute      | "É"          | "E"        | "E"           | "E"
+  c_cedilla    | "Ç"          | "C"        | "C"           | "C"
+  l_stroke     | "Ł"          | "L"        | "L"           | "L"
+  n_tilde      | "Ñ"          | "N"        | "N"           | "NXX"
+}
+
+fn unaccented(text: Str) -> Word {
+  Word { printed: text, plain: text, expanded: text, scanned: text }
+}
+
+// A title inside a name, as in Adams or Drew, is what's likeliest to be misread.
+fn any_piece(edit rng: Rng) -> Word {
+  accented = Accented.all[rng.below(Accented.all.size)]
+  match rng.below(12) {
+    0 => unaccented(Title.all[rng.below(Title.all.size)].name.upper_ascii())
+    1 => unaccented(Honorific.all[rng.below(Honorific.all.size)].name.upper_ascii())
+    2..=3 => Word {
+      printed: accented.printed,
+      plain: accented.plain,
+      expanded: accented.expanded,
+      scanned: accented.scanned,
+    }
+    else => unaccented("{Char(u8(rng.between('A', 'Z')))}")
+  }
+}
+
+// In a passport, a word that's only a title such as MR, or a filler, isn't part of the name.
+fn any_word(edit rng: Rng) -> Word {
+  var word = unaccented("")
+  for _ in 0..rng.between(1, 8) {
+    piece = any_piece(edit rng)
+    word.printed += piece.printed
+    word.plain += piece.plain
+    word.expanded += piece.expanded
+    word.scanned += piece.scanned
+  }
+
+  is_no_name = Title.from_name(word.plain.lower_ascii()) is not none
+    or word.plain is "FNU" | "LNU" | "NFN" | "NLN" | "XXX"
+  if is_no_name { any_word(edit rng) } else { word }
+}
+
+fn maybe_word(edit rng: Rng) -> Word? {
+  if rng.chance(0.5) { any_word(edit rng) } else { none }
+}
+
+// LADY is only a title on a booking if the passport lacks it.
+fn is_named_as(person: Person, honorific: Honorific?) -> Bool {
+  word = honorific?.name.upper_ascii() else return false
+  [some(person.first), person.middle, person.surname, person.second_surname].any(
+    it => it?.plain == word
+  )
+}
+
+// The first of them has a single name.
+pub fn any_people(seed: u32, habits: Habits) -> List<Person> {
+  var rng = random.new(seed), people = List<Person>()
+  while people.size < 5 {
+    var person = Person {
+      first: any_word(edit rng),
+      middle: none,
+      surname: none,
+      second_surname: none,
+    }
+
+    if not people.is_empty() {
+      person.middle = maybe_word(edit rng)
+      person.surname = any_word(edit rng)
+      person.second_surname = maybe_word(edit rng)
+    }
+
+    // The page refuses a name of over 78 letters.
+    if person.on_machine_line().size <= 78 and not is_named_as(person, habits.honorific) {
+      people.push(person)
+    }
+  }
+
+  people
+}
+
+// These answers cost the most.
+fn outcome(booked: Str, printed: Str) -> (Remedy, Int)? {
+  conduct(Call {
+    booking: Booking { name: helpers.booking(booked), history: :unchanged },
+    passport: helpers.passport(printed),
+    answers: Answers {
+      explanation: :documented(:other_id),
+      has_same_birth_date: true,
+      has_partner_flight: true,
+    },
+  }).ruling.map(ruling => (ruling.remedy, ruling.fee()))
+}
+
+fn is_free(booked: Str, printed: Str) -> Bool {
+  outcome(booked, printed) is some((:leave | :rearrange, 0))
+}
+
+test "whatever the name and whatever the system did, formatting is free" (
+  seed: u32,
+  habits: Habits,
+  joins_initial: Bool,
+) {
+  for person in any_people(seed, habits) {
+    (booked, printed) =
+      (person.as_booked(habits, joins_initial: joins_initial), person.on_passport())
+    expect is_free(booked, printed)
+  }
+}
+
+test "whatever the name, its pasted line never turns formatting into a fee" (
+  seed: u32,
+  habits: Habits,
+) {
+  for person in any_people(seed, habits) {
+    // A pasted line writes Đ as D, which the policy doesn't wait for. See README.md's questions.
+    if habits.spells_out_accents and person.on_passport().contains("Đ") { continue }
+    (booked, pasted) = (person.as_booked(habits), person.on_machine_line())
+    expect outcome(booked, pasted) is none or is_free(booked, pasted)
+  }
+}
+
+expect outcome("DJOKOVIC/ANA", "P<SRBDOKOVIC<<ANA<<<") == (:respell, 50)
+expect is_free("DJOKOVIC/ANA", "Đoković/Ana")
