@@ -41,7 +41,7 @@ fn any_piece(edit rng: Rng) -> Word {
   }
 }
 
-// In a passport, a word that's only a title such as MR, or a filler, isn't part of the name.
+// A whole word such as MRS or FNU is never read as a name, even if it's MR joined to the name S.
 fn any_word(edit rng: Rng) -> Word {
   var word = unaccented("")
   for _ in 0..rng.between(1, 8) {
@@ -52,7 +52,8 @@ fn any_word(edit rng: Rng) -> Word {
     word.scanned += piece.scanned
   }
 
-  is_no_name = Title.from_name(word.plain.lower_ascii()) is not none
+  small = word.plain.lower_ascii()
+  is_no_name = Title.all.any(title => title.name.starts_with(small) or title.name.ends_with(small))
     or word.plain is "FNU" | "LNU" | "NFN" | "NLN" | "XXX"
   if is_no_name { any_word(edit rng) } else { word }
 }

@@ -44,6 +44,7 @@ fn Traveler.person(self) -> Person {
 }
 
 pub type Title = mr | mrs | ms | miss | mstr | master | mx | dr | prof | rev | sir
+pub type Titles = List<Title> where it.size <= 2
 
 // These are only ever written as words of their own.
 pub type Honorific = capt | lord | lady | mme | mlle | herr | frau | sra | srta | chd | inf
@@ -53,11 +54,14 @@ pub type SpareField = blank | fnu | lnu | repeat
 pub data Habits {
   spells_out_accents: Bool,
   drops_middle_name: Bool,
+  leaves_its_initial: Bool,
   swaps_fields: Bool,
   moves_first_surname: Bool,
   moves_to_other_field: LastWord?,
   keeps_spaces: Bool,
   title: Title?,
+  leading_titles: Titles,
+  joins_leading_titles: Bool,
   honorific: Honorific?,
   puts_honorific_first: Bool,
   cuts_title_too: Bool,
@@ -103,12 +107,18 @@ pub fn Person.as_booked(self, habits: Habits, joins_initial: Bool = false) -> Te
     habits.swaps_fields or habits.moves_first_surname or habits.moves_to_other_field is not none
   needed = if is_regrouped { max(4, letter_count(given)) } else { 4 }
   is_first = habits.puts_honorific_first and room - honorific.size >= needed
-  (before, after) = if is_first { (honorific, "") } else { ("", honorific) }
-  if habits.cuts_title_too {
-    return "{surname}/{cut("{before} {given}{title} {after}", room)}"
+  after = if is_first { "" } else { honorific }
+  var before = if is_first { "{honorific} " } else { "" }
+  for leading in habits.leading_titles {
+    if room - letter_count(before) - leading.name.size < needed { break }
+    before += "{leading.name.upper_ascii()}{if habits.joins_leading_titles { "" } else { " " }}"
   }
 
-  "{surname}/{cut("{before} {given}", room)} {title} {after}"
+  if habits.cuts_title_too {
+    return "{surname}/{cut("{before}{given}{title} {after}", room)}"
+  }
+
+  "{surname}/{cut("{before}{given}", room)} {title} {after}"
 }
 
 // Returns the words of each field, some of which may be empty.
@@ -135,6 +145,8 @@ fn Person.fields(self, habits: Habits, joins_initial: Bool) -> (List<Text>, List
     some(:middle_name) if fits => ([surname, second, middle], [first])
     _ if habits.moves_first_surname and second != "" and fits =>
       ([second], [first, middle, surname])
+    _ if habits.drops_middle_name and habits.leaves_its_initial and not joins_initial =>
+      ([surname, second], ["{first} {written(@middle, habits).first_bytes(1)} "])
     else => ([surname, second], [first, middle])
   }
 

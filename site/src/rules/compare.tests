@@ -32,6 +32,7 @@ expect changes("SMITH JR/JOHN", "Smith/John") == 2
 expect changes("SMITH/ANN MRS", "Smith/Annmarie") == 5
 expect changes("SMITH/MR", "Smith/Mark") == 4
 expect changes("MASTER/JO", "Mastor/Jo") == 1
+expect changes("JO/MASTER", "Mäster/Jo") == 0
 expect changes("JOHNMR/SMITH", "Smith/John") == 0
 expect changes("DE SIR/JO", "Desir/Jo") == 0
 expect changes("SMITH/JOHN MR JR", "Smith Jr./John") == 0
@@ -68,6 +69,10 @@ expect changes("WOLFESCHLEGELSTEINH/HUGO", "Wolfeschlegelsteinhausen/Hugo") == 5
 expect changes("FEATHERSTONEHAUGH/ANNAMIS", "Featherstonehaugh/Anna") == 0
 expect changes("GARCIAFERNANDEZ/DANIELMRS", "Garcia Fernandez/Daniela") == 1
 expect changes("FEATHERSTONEHAUGH/MSALEXA", "Featherstonehaugh/Alexandra") == 0
+expect changes("FEATHERSTONE/MSTR ALEXANDE", "Featherstone/Alexander") == 0
+expect changes("FEATHERSTONE/PROF DR ALEXAN", "Featherstone/Alexander") == 0
+expect changes("FEATHERSTONE/HERR DR ALEXAN", "Featherstone/Alexander") == 0
+expect changes("FEATHERSTONE/PROF DR ALEXA", "Featherstone/Alexander") == 4
 expect changes("SMITH/ALEX", "Smith/Alexandra") == 5
 
 test "a cut never hides a whole first name, or most of a surname" {

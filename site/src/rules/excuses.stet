@@ -19,9 +19,18 @@ fn room_if_full(booked: Name, slot: Slot) -> Int? {
   letters = letters_in(booked, slot)
   if letters.size < room { return none }
 
-  known = if letters.first()?.may_be_title == true { word_titles } else { titles }
-  title = known.first_where(title => has_at(letters, title, 0)) else return room
-  room - title.size
+  room - end_of_titles(letters, 0)
+}
+
+// Returns where the longest run of titles from here ends, since MSTR also begins with MS.
+fn end_of_titles(letters: [Letter], from: Size) -> Size {
+  var end = from
+  known = if letters.get(from)?.may_be_title == true { titles + word_titles } else { titles }
+  for title in known {
+    if has_at(letters, title, from) { end = max(end, end_of_titles(letters, from + title.size)) }
+  }
+
+  end
 }
 
 pub fn with_word_titles_marked(booked: Name, passport: Name) -> Name {
@@ -84,12 +93,16 @@ pub fn with_titles_marked(booked: Name, slot: Slot, facing: [Letter]) -> List<Le
   is_lone_surname = slot == :surname and spans.size == 1
   for (from, to) in spans {
     word = joined(letters[from..to])
-    if not is_lone_surname and titles.has(word) and not joined(facing).contains(word) {
+    if not is_lone_surname and titles.has(word) and not is_within(word, facing) {
       for at in from..to { letters[at].part = :title }
     }
   }
 
   letters
+}
+
+fn is_within(word: Str, letters: [Letter]) -> Bool {
+  joined(letters).contains(word) or joined(letters.filter(it => not it.is_optional)).contains(word)
 }
 
 // `facing` is the part of the passport's name that this field is compared with.
