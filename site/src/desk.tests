@@ -30,7 +30,9 @@ test "a swap doesn't settle the booking's history for the next call" {
   tab = open_call("WEI/CHEN", "Chen/Wei")
   tab.click("Next call on this booking")
   type_name(tab, "Passport", "Cheng/Wei")
-  expect tab.texts(css("[aria-current=step] button")) == ["Changed before", "Never changed"]
+  expect tab.texts(css("[aria-pressed=true]")) == ["Changed before"]
+  expect tab.texts(css("[aria-current=step] legend")) == ["What name was it first booked in?"]
+  expect tab.value("Original surname") == "" and tab.count(css(".outcome")) == 0
 }
 
 test "the note has what the next agent needs" {

@@ -16,7 +16,7 @@ pub fn Booking.original(self) -> Name? {
 
 pub fn Booking.renamed(self, name: Name) -> Booking {
   claim result.name == name and result.original() == @original()
+  claim result.history is :changed(_)
 
-  if @history == :unknown { return Booking { name } }
   Booking { name, history: :changed(@original()) }
 }

@@ -1,4 +1,5 @@
 // Compares a booked name with a passport's, trying each way that its words could fill the fields.
+import ./compare_spec { is_arrangement, is_regrouping }
 import ./excuses { Slot }
 import ./first_name
 import ./lineup { Field, Move, Step, count_changes, is_recognizable, line_up }
@@ -52,14 +53,9 @@ fn Pairing.keeps_enough(self) -> Bool {
 }
 
 fn Pairing.has_half_of(self, part: Part) -> Bool {
-  found = @steps.sum(step => if step.move is :same | :transposed { @share(step, part) } else { 0 })
-  lacked = @steps.sum(step => if step.move is :replaced | :added { @share(step, part) } else { 0 })
-  lacked <= found
-}
+  claim if @changes() == 0 { result }
 
-// Returns how many of the step's letters are in this part of the passport's name.
-fn Pairing.share(self, step: Step, part: Part) -> Int {
-  @passport_letters(step).count(letter => letter.part == part)
+  is_recognizable(@steps.filter(step => @passport_letters(step).any(it => it.part == part)))
 }
 
 // Returns the step in which a joined letter stands for the whole of the next given name.
@@ -137,6 +133,9 @@ pub fn compare(booked: Name, passport: Name) -> Comparison {
   // No letter of the passport is left out of the comparison.
   claim is_permutation(result.surname.passport + result.given.passport, passport.letters())
 
+  // Only whole words are moved, so an anagram of the name is never taken for formatting.
+  claim is_arrangement(result.surname.passport, result.given.passport, passport)
+
   // Both of the booking's fields are lined up in full.
   claim result.surname == pair_field(as_read, :surname, result.surname.passport)
   claim result.given == pair_field(as_read, :given, result.given.passport)
@@ -197,6 +196,7 @@ fn as_printed(passport: Name) -> Arrangement {
 
 fn rearrangements(passport: Name, booked: Name) -> List<Arrangement> {
   claim every it in result { is_permutation(it.surname + it.given, passport.letters()) }
+  claim every it in result { is_arrangement(it.surname, it.given, passport) }
 
   swapped = Arrangement { layout: :swapped, surname: passport.given, given: passport.surname }
   all = [swapped]
@@ -224,6 +224,9 @@ fn last_word_moves(
   hides_hyphens: Bool,
 ) -> List<Arrangement> {
   claim every it in result { is_permutation(it.surname + it.given, from + to) }
+  claim every it in result {
+    is_regrouping(it.surname, it.given, from, to) or is_regrouping(it.given, it.surname, from, to)
+  }
 
   var found = List<Arrangement>()
   for (start, end) in reverse word_spans(from) {

@@ -103,6 +103,14 @@ pub fn conduct(call: Call) -> Interview {
   from_original = call.booking.original().map(original => compare(original, call.passport))
   var asked = List<Question>()
   remedy = inquire(call, now, from_original, edit asked)
+  prove if remedy is some(:restore | :respell) {
+    from_original is some(counted) and counted.is_small()
+  }
+
+  prove if remedy is some(:rearrange) and call.booking.history != :unknown {
+    from_original is some(counted) and counted.is_small()
+  }
+
   ruling = remedy.map(chosen => Ruling {
     remedy: chosen,
     ticket: ticket_for(chosen, call, now),
@@ -112,14 +120,18 @@ pub fn conduct(call: Call) -> Interview {
   Interview { now, from_original, asked, ruling }
 }
 
-// A booking takes new letters only if they're close to the original's, or a document explains them.
+// A booking takes a new name only if that's close to the original, or a document explains it.
+// Until anything is known of its history, its words may also be put in the right fields.
 pub spec fn guards_against_transfer(call: Call, ruling: Ruling) -> Bool {
   is_near_original =
     call.booking.original() is some(original) and compare(original, call.passport).is_small()
+  is_formatting = compare(call.booking.name, call.passport).changes() == 0
+  only_moves_words =
+    call.booking.history == :unknown and ticket.adds_no_letters(ruling.ticket, call.booking.name)
   is_same_person = call.answers.has_same_birth_date == true
   match ruling.remedy {
-    :leave => compare(call.booking.name, call.passport).changes() == 0
-    :rearrange => is_near_original or ticket.adds_no_letters(ruling.ticket, call.booking.name)
+    :leave => is_formatting
+    :rearrange => is_formatting and (is_near_original or only_moves_words)
     :restore => is_near_original
     :respell => is_near_original and is_same_person
     :rename(reason) => is_same_person
@@ -149,11 +161,13 @@ spec fn is_open(call: Call, question: Question) -> Bool {
   }
 }
 
-// Moving words between fields is safe whatever the booking's history. But if that also brings back
-// letters that were cut off, they have to be checked against the original like any others.
+// Words are moved between fields with no questions. But that's checked against the original if it
+// brings back letters that were cut off, or if the booking is known to have been changed, since
+// enough moves would turn RONALD into ARNOLD.
 fn formatting_remedy(call: Call, now: Comparison) -> Remedy? {
   if now.changes() > 0 { return none }
   if now.layout == :straight { return :leave }
+  if call.booking.history is :changed(_) { return none }
   only_moves = ticket.adds_no_letters(ticket.corrected(call.passport, now), call.booking.name)
   if only_moves { :rearrange } else { none }
 }

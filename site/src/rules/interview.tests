@@ -268,6 +268,27 @@ test "one letter at a time doesn't get a booking to someone else" {
   expect booking.name.line() == "HILL/DANILA"
 }
 
+test "an anagram of the booking is counted like any other name" {
+  printed = each("Smith/Arnold", "Arnold/Smith", "Smith/Roland", "Ronald/Misth")
+  interview = conduct(call("SMITH/RONALD", printed, history: :unknown))
+  expect interview.now.changes() > 0 and interview.ruling is none
+}
+
+test "one move of a word at a time doesn't get a booking to someone else" {
+  answers = Answers { explanation: :undocumented }
+  (history, ending) = each<(History, Remedy?)>((:unchanged, :refuse(:name)), (:unknown, none))
+  var booking = Booking { name: helpers.booking("LEE/MARIANNE"), history }
+  var remedies = List<Remedy?>()
+  for printed in ["Lee Anne/Mari", "Lee/Anne Mari"] {
+    ruling = conduct(Call { booking, passport: helpers.passport(printed), answers }).ruling
+    remedies.push(ruling?.remedy)
+    if ruling is some(found) { booking = found.applied_to(booking) }
+  }
+
+  expect remedies == [some(Remedy.rearrange), ending]
+  expect booking.name.line() == "LEE ANNE/MARI"
+}
+
 test "a person with a single name can reach every remedy" {
   expect outcome(call("SARI/FNU", "Sari")) == (:leave, 0)
   expect outcome(call("LNU/SARRI", "/Sari")) == (:respell, 0)

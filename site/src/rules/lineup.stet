@@ -33,7 +33,11 @@ pub fn Move.changes(self) -> Int {
   if self is :replaced | :transposed | :removed | :added { 1 } else { 0 }
 }
 
-pub fn count_changes(steps: [Step]) -> Int { steps.sum(step => step.move.changes()) }
+pub fn count_changes(steps: [Step]) -> Int {
+  claim result >= 0 and (result == 0) == every step in steps { step.move.changes() == 0 }
+
+  steps.sum(step => step.move.changes())
+}
 
 // Three letters would turn TOM into ANN, so a name has to keep as many letters as it changes.
 pub fn is_recognizable(steps: [Step]) -> Bool {

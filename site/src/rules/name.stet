@@ -85,6 +85,7 @@ pub fn joined(letters: [Letter]) -> Text { letters.map(letter => "{letter.code}"
 // Returns the start and the end of each word. A hyphen doesn't end a word.
 pub fn word_spans(letters: [Letter]) -> List<(Size, Size)> {
   claim every span in result { span.0 < span.1 <= letters.size }
+  claim every span in result { is_word(letters, span.0, span.1) }
 
   var spans = List<(Size, Size)>(), start: Size = 0
   for at, _ in letters {
@@ -96,6 +97,17 @@ pub fn word_spans(letters: [Letter]) -> List<(Size, Size)> {
   }
 
   spans
+}
+
+pub spec fn is_word(letters: [Letter], from: Int, to: Int) -> Bool {
+  0 <= from < to <= letters.size
+    and is_between_words(letters, from)
+    and is_between_words(letters, to)
+    and every at in from + 1..to { letters[at].gap != :space }
+}
+
+pub spec fn is_between_words(letters: [Letter], at: Int) -> Bool {
+  at == 0 or at == letters.size or (0 < at < letters.size and letters[at].gap == :space)
 }
 
 // Titles and placeholders stay in a booked name, since only the passport can tell that the MS of

@@ -22,6 +22,11 @@ pub fn adds_no_letters(ticket: Name, booked: Name) -> Bool {
     every letter in ticket.letters() { booked.letters().any(it => it.code == letter.code) }
   }
 
+  claim result == every letter in ticket.letters() {
+    ticket.letters().count(it => it.code == letter.code)
+      <= booked.letters().count(it => it.code == letter.code)
+  }
+
   (wanted, held) = (ticket.letters().map(it => it.code), booked.letters().map(it => it.code))
   wanted.all(code => wanted.count(it => it == code) <= held.count(it => it == code))
 }
