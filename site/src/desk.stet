@@ -2,8 +2,8 @@
 import widgets/toasts
 import ./rules/advice { advise }
 import ./rules/call_note
-import ./rules/form { Entry, Form }
-import ./rules/interview { Explanation, conduct }
+import ./rules/form { Form, Input }
+import ./rules/interview { conduct }
 
 pub var form = Form {}
 
@@ -16,19 +16,7 @@ pub live advice = if @call is some(call) and @interview is some(interview) {
   none
 }
 
-pub fn set_booked(entry: Entry) { @form.set_booked(entry) }
-
-pub fn set_passport(entry: Entry) { @form.set_passport(entry) }
-
-pub fn set_was_changed(was_changed: Bool) { @form.set_was_changed(was_changed) }
-
-pub fn set_original(entry: Entry) { @form.set_original(entry) }
-
-pub fn explain(explanation: Explanation) { @form.answers.explanation = explanation }
-
-pub fn set_same_birth_date(is_same: Bool) { @form.answers.has_same_birth_date = is_same }
-
-pub fn set_partner_flight(has_one: Bool) { @form.answers.has_partner_flight = has_one }
+pub fn enter(input: Input) { @form.enter(input) }
 
 // Puts another call on the desk. One that was in progress can be brought back for a while.
 pub action start(next: Form, focus: Str) {
@@ -40,9 +28,7 @@ pub action start(next: Form, focus: Str) {
   if await toasts.show_with_button("The last call was cleared.", "Undo") { @form = previous }
 }
 
-pub fn take_next_call_on_booking() {
-  start(@form.after(@interview?.ruling else return) else return, "passport")
-}
+pub fn take_next_call_on_booking() { start(@form.next_call() else return, "passport") }
 
 pub action copy_note() {
   skip if running

@@ -72,3 +72,17 @@ test "the next caller doesn't inherit any answers" {
   answer(tab, ["Never changed", "Same date"])
   expect tab.count(css(".outcome")) == 0
 }
+
+test "undoing the next call brings back the last one whole, and then carries the same original" {
+  tab = open_call("Smyth-Lee/Jo Mrs", "Smith-Lee/Jo")
+  answer(tab, ["Never changed", "Same date", "Has a partner flight", "Next call on this booking"])
+  type_name(tab, "Passport", "Smith-Lee/Joe")
+  answer(tab, ["Different date", "Undo"])
+  expect tab.texts(css(".line, .fee")) == ["SMITH LEE/JO", "$50"]
+
+  tab.click("Next call on this booking")
+  type_name(tab, "Passport", "Smith-Lee/Joe")
+  expect (tab.value("Original surname"), tab.value("Original given names"))
+    == ("Smyth-Lee", "Jo Mrs")
+  expect tab.texts(css("[aria-current=step] button")) == ["Same date", "Different date"]
+}

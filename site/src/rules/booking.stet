@@ -13,10 +13,3 @@ pub fn Booking.original(self) -> Name? {
     :changed(original) => original
   }
 }
-
-pub fn Booking.renamed(self, name: Name) -> Booking {
-  claim result.name == name and result.original() == @original()
-  claim result.history is :changed(_)
-
-  Booking { name, history: :changed(@original()) }
-}

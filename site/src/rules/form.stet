@@ -1,6 +1,6 @@
 // What the agent has typed and answered so far in one call.
 import ./booking { Booking, History }
-import ./interview { Answers, Call, Ruling }
+import ./interview { Answers, Call, Explanation, conduct }
 import ./name { Name, Problem, spaced }
 
 pub data Typed { surname: Text = "", given: Text = "" }
@@ -37,8 +37,22 @@ pub data Form {
   answers: Answers = Answers {},
 }
 
+// Everything that the agent can type or answer.
+pub type Input =
+  | booked(Entry)
+  | passport(Entry)
+  | was_changed(Bool)
+  | original(Entry)
+  | explanation(Explanation)
+  | same_birth_date(Bool)
+  | partner_flight(Bool)
+
 // Returns none until both names can be read.
 pub fn Form.call(self) -> Call? {
+  claim if result is some(call) {
+    call.booking.original() == @first_booked()?.as_booking().name() and call.answers == @answers
+  }
+
   booking = Booking { name: try @booked.as_booking().name(), history: @history() }
   Call { booking, passport: try @passport.as_passport().name(), answers: @answers }
 }
@@ -48,35 +62,55 @@ pub fn Form.history(self) -> History {
   if was_changed { :changed(@original.as_booking().name()) } else { :unchanged }
 }
 
-// An answer is about the names that were on the screen when it was given. So each of these changes
+// Returns none until the agent has said whether the booking was changed.
+pub fn Form.first_booked(self) -> Typed? {
+  if try @was_changed { @original } else { @booked }
+}
+
+// An answer is about the names that were on the screen when it was given. So a change to a name
 // forgets the answers that depended on it, and one caller can't inherit another's.
-pub fn Form.set_booked(edit self, entry: Entry) {
-  self = Form { booked: @booked, passport: @passport }
-  @booked.enter(entry)
+pub fn Form.enter(edit self, input: Input) {
+  claim if input is :booked(_) { @answers == Answers {} and @first_booked() is none }
+
+  match input {
+    :booked(entry) => {
+      self = Form { booked: @booked, passport: @passport }
+      @booked.enter(entry)
+    }
+    :passport(entry) => {
+      @passport.enter(entry)
+      @answers = Answers { has_partner_flight: @answers.has_partner_flight }
+    }
+    :was_changed(was_changed) => {
+      if @was_changed != was_changed { @answers.explanation = none }
+      @was_changed = was_changed
+    }
+    :original(entry) => {
+      @original.enter(entry)
+      @answers.explanation = none
+    }
+    :explanation(explanation) => @answers.explanation = explanation
+    :same_birth_date(is_same) => @answers.has_same_birth_date = is_same
+    :partner_flight(has_one) => @answers.has_partner_flight = has_one
+  }
 }
 
-pub fn Form.set_passport(edit self, entry: Entry) {
-  @passport.enter(entry)
-  @answers = Answers { has_partner_flight: @answers.has_partner_flight }
-}
+// Returns the form for the next call about this booking, if this one's ruling changes it. The
+// original is kept just as it was typed, since even a hyphen decides where a first name ends.
+pub fn Form.next_call(self) -> Form? {
+  claim if result is some(next) {
+    next.was_changed == true
+      and next.original == (@first_booked() else Typed {})
+      and next.passport == Typed {}
+      and next.answers == Answers { has_partner_flight: @answers.has_partner_flight }
+  }
 
-pub fn Form.set_was_changed(edit self, was_changed: Bool) {
-  if @was_changed != was_changed { @answers.explanation = none }
-  @was_changed = was_changed
-}
-
-pub fn Form.set_original(edit self, entry: Entry) {
-  @original.enter(entry)
-  @answers.explanation = none
-}
-
-// Returns the form for the next call about this booking, once the ruling has been carried out.
-pub fn Form.after(self, ruling: Ruling) -> Form? {
-  booking = ruling.applied_to((try @call()).booking)
+  ruling = try conduct(try @call()).ruling
+  if not ruling.remedy.changes_booking() { return none }
   Form {
-    booked: typed(booking.name),
-    was_changed: if booking.history == :unknown { none } else { booking.history != :unchanged },
-    original: booking.original().map(typed) else Typed {},
+    booked: typed(ruling.ticket),
+    was_changed: true,
+    original: @first_booked() else Typed {},
     answers: Answers { has_partner_flight: @answers.has_partner_flight },
   }
 }

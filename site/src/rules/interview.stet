@@ -278,8 +278,3 @@ fn charges_for(
 }
 
 pub fn Remedy.changes_booking(self) -> Bool { self is not (:leave | :refuse(_)) }
-
-// Returns the booking as it stands once the ruling has been carried out.
-pub fn Ruling.applied_to(self, booking: Booking) -> Booking {
-  if @remedy.changes_booking() { booking.renamed(@ticket) } else { booking }
-}

@@ -253,40 +253,10 @@ test "a slip in each name, or a short word too many, is still a misspelling" {
   expect outcome(call(booked, "Smith/John")) == (:respell, 0)
 }
 
-test "one letter at a time doesn't get a booking to someone else" {
-  answers = Answers { ..routine, explanation: :undocumented }
-  var booking = Booking { name: helpers.booking("HALL/DANIEL"), history: :unchanged }
-  var remedies = List<Remedy>()
-  for printed in ["Hall/Daniela", "Hill/Daniela", "Hill/Danila", "Will/Danila"] {
-    ruling = conduct(Call { booking, passport: helpers.passport(printed), answers }).ruling
-      else panic("unfinished")
-    remedies.push(ruling.remedy)
-    booking = ruling.applied_to(booking)
-  }
-
-  expect remedies == [:respell, :respell, :respell, :refuse(:name)]
-  expect booking.name.line() == "HILL/DANILA"
-}
-
 test "an anagram of the booking is counted like any other name" {
   printed = each("Smith/Arnold", "Arnold/Smith", "Smith/Roland", "Ronald/Misth")
   interview = conduct(call("SMITH/RONALD", printed, history: :unknown))
   expect interview.now.changes() > 0 and interview.ruling is none
-}
-
-test "one move of a word at a time doesn't get a booking to someone else" {
-  answers = Answers { explanation: :undocumented }
-  (history, ending) = each<(History, Remedy?)>((:unchanged, :refuse(:name)), (:unknown, none))
-  var booking = Booking { name: helpers.booking("LEE/MARIANNE"), history }
-  var remedies = List<Remedy?>()
-  for printed in ["Lee Anne/Mari", "Lee/Anne Mari"] {
-    ruling = conduct(Call { booking, passport: helpers.passport(printed), answers }).ruling
-    remedies.push(ruling?.remedy)
-    if ruling is some(found) { booking = found.applied_to(booking) }
-  }
-
-  expect remedies == [some(Remedy.rearrange), ending]
-  expect booking.name.line() == "LEE ANNE/MARI"
 }
 
 test "a person with a single name can reach every remedy" {

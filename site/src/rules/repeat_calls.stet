@@ -1,38 +1,83 @@
-// Proves that the limit on changed letters holds over any number of calls. None of this is run.
-import ./booking { Booking }
+// Proves what holds over any number of calls about one booking, through the same functions that the
+// page calls. Only tests run this.
 import ./compare { compare }
-import ./interview { Answers, Call, Ruling, conduct }
+import ./form { Form, Input }
+import ./interview { Call, Explanation, Remedy, conduct }
 import ./name { Name }
 
-spec fn after_all(booking: Booking, rulings: [Ruling]) -> Booking {
-  last = rulings.last() else return booking
-  last.applied_to(after_all(booking, rulings[..rulings.size - 1]))
-}
+pub type Event = entered(Input) | next_call
 
-proof fn remembers_original(booking: Booking, rulings: [Ruling]) {
-  claim after_all(booking, rulings).original() == booking.original()
+// Returns none if there's a `next_call` where the page doesn't offer one.
+pub fn replay(start: Form, events: [Event]) -> Form? {
+  // Only the agent can change what the page takes for the original name.
+  claim if result is some(end)
+      and start.first_booked() is some(first)
+      and not events.any(edits_history) {
+    end.first_booked() == first
+  }
 
-  if rulings.size > 0 { remembers_original(booking, rulings[..rulings.size - 1]) }
-}
+  // No date of birth or document outlasts the caller and the names that it was given for.
+  claim if result is some(end) { is_answered_afresh(end, events) }
 
-// Whatever the earlier callers got, a passport that's more than three letters from the name that
-// was first booked is never accepted as a spelling correction.
-pub proof fn small_corrections_never_add_up(
-  first: Name,
-  earlier: [Ruling],
-  passport: Name,
-  answers: Answers,
-) {
-  spec start = Booking { name: first, history: :unchanged }
-  claim if conduct(Call {
-    booking: after_all(start, earlier),
-    passport,
-    answers,
-  }) returns interview {
-    if interview.ruling is some(ruling) and ruling.remedy is :respell | :restore {
-      compare(first, passport).changes() <= 3
+  var form = copy start
+  for at, event in events {
+    invariant if start.first_booked() is some(first) and not events[..at].any(edits_history) {
+      form.first_booked() == first
+    }
+
+    invariant is_answered_afresh(form, events[..at])
+
+    match event {
+      :entered(input) => form.enter(input)
+      :next_call => form = try form.next_call()
     }
   }
 
-  remembers_original(start, earlier)
+  form
+}
+
+// Whatever the earlier callers typed, answered and got, the booking only takes a name that's within
+// three letters of the one first booked, or else one that's documented.
+pub proof fn small_corrections_never_add_up(start: Form, events: [Event]) {
+  require not events.any(edits_history)
+  claim if start.first_booked()?.as_booking().name() is some(first)
+      and replay(start, events) returns some(form)
+      and form.call() is some(call)
+      and conduct(call) returns interview
+      and interview.ruling is some(ruling) {
+    is_no_transfer(first, call, ruling.remedy)
+  }
+}
+
+spec fn is_no_transfer(first: Name, call: Call, remedy: Remedy) -> Bool {
+  counted = compare(first, call.passport)
+  match remedy {
+    :leave | :refuse(_) => true
+    :rearrange | :restore | :respell => counted.is_small() and counted.changes() <= 3
+    :rename(reason) => call.answers.explanation == some(Explanation.documented(reason))
+      and call.answers.has_same_birth_date == true
+      and (reason is not (:marriage | :divorce) or counted.keeps_first_name())
+  }
+}
+
+fn edits_history(event: Event) -> Bool {
+  event is :entered(:booked(_) | :was_changed(_) | :original(_))
+}
+
+// An answer about the traveler was given after every change of caller or of name.
+spec fn is_answered_afresh(form: Form, events: [Event]) -> Bool {
+  every at, event in events {
+    if event is :next_call | :entered(:booked(_) | :passport(_)) {
+      (if form.answers.has_same_birth_date is some(is_same) {
+        comes_after(events, at, :same_birth_date(is_same))
+      })
+        and (if form.answers.explanation is some(given) {
+          comes_after(events, at, :explanation(given))
+        })
+    }
+  }
+}
+
+spec fn comes_after(events: [Event], at: Int, input: Input) -> Bool {
+  any later, event in events { later > at and event == Event.entered(input) }
 }

@@ -25,7 +25,7 @@ pub view Names() {
         typed={desk.form.booked}
         reading={desk.form.booked.as_booking()}
         hint={@booking_hint}
-        on.edit={desk.set_booked(value)}
+        on.edit={desk.enter(:booked(value))}
       />
     </section>
     <section class="document passport" aria-labelledby="passport-heading">
@@ -36,7 +36,7 @@ pub view Names() {
         typed={desk.form.passport}
         reading={desk.form.passport.as_passport()}
         hint={@passport_hint}
-        on.edit={desk.set_passport(value)}
+        on.edit={desk.enter(:passport(value))}
       />
     </section>
   </div>

@@ -34,7 +34,7 @@ view Reply(question: Question, counted: Comparison?) {
   live answers = desk.form.answers
 
   fn answer_earlier_changes(was_changed: Bool) {
-    desk.set_was_changed(was_changed)
+    desk.enter(:was_changed(was_changed))
     if was_changed { Window.focus("original") }
   }
 
@@ -54,20 +54,20 @@ view Reply(question: Question, counted: Comparison?) {
       typed={desk.form.original}
       reading={desk.form.original.as_booking()}
       hint="Take it from the booking’s history, and not from the caller."
-      on.edit={desk.set_original(value)}
+      on.edit={desk.enter(:original(value))}
     />
     :reason => if counted is some(comparison) { <Reasons counted={comparison}/> }
     :birth_date => <YesOrNo
       yes="Same date"
       no="Different date"
       answer={@answers.has_same_birth_date}
-      on.answer={desk.set_same_birth_date(value)}
+      on.answer={desk.enter(:same_birth_date(value))}
     />
     :partner_flight => <YesOrNo
       yes="Has a partner flight"
       no="Only our flights"
       answer={@answers.has_partner_flight}
-      on.answer={desk.set_partner_flight(value)}
+      on.answer={desk.enter(:partner_flight(value))}
     />
   }
 }
@@ -91,7 +91,7 @@ view Reasons(counted: Comparison) {
 view Choice(label: Str, explanation: Explanation) {
   <button
     aria-pressed={desk.form.answers.explanation == explanation}
-    on.click={desk.explain(explanation)}
+    on.click={desk.enter(:explanation(explanation))}
   >
     {label}
   </button>

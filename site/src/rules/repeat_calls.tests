@@ -1,0 +1,62 @@
+import ./form { Typed }
+import ./interview { reasons_to_offer }
+
+fn booked_as(line: Str, was_changed: Bool? = false) -> Form {
+  Form { booked: Typed { surname: line }, was_changed }
+}
+
+// A caller who has the same date of birth, and no document but this passport.
+fn caller(printed: Str) -> List<Event> {
+  inputs: List<Input> = [
+    :passport(:surname(printed)),
+    :explanation(:undocumented),
+    :same_birth_date(true),
+    :partner_flight(false),
+  ]
+  inputs.map(input => Event.entered(input))
+}
+
+fn after(start: Form, events: [Event]) -> Form { replay(start, events) else panic("no next call") }
+
+// Returns what each caller got, and the name that the booking ends up in.
+fn take_calls(start: Form, passports: [Str]) -> (List<Remedy?>, Text) {
+  var form = copy start, remedies = List<Remedy?>()
+  for printed in passports {
+    form = after(form, caller(printed))
+    remedies.push(conduct(form.call() else panic("unreadable")).ruling?.remedy)
+    form = form.next_call() else form
+  }
+
+  (remedies, "{form.booked.surname}/{form.booked.given}")
+}
+
+test "one letter at a time doesn't get a booking to someone else" {
+  passports = ["Hall/Daniela", "Hill/Daniela", "Hill/Danila", "Will/Danila"]
+  (remedies, name) = take_calls(booked_as("HALL/DANIEL"), passports)
+  expect remedies == [:respell, :respell, :respell, :refuse(:name)] and name == "HILL/DANILA"
+}
+
+test "one move of a word at a time doesn't get a booking to someone else" {
+  (was_changed, ending) = each<(Bool?, Remedy?)>((false, :refuse(:name)), (none, none))
+  start = booked_as("LEE/MARIANNE", was_changed: was_changed)
+  (remedies, name) = take_calls(start, ["Lee Anne/Mari", "Lee/Anne Mari"])
+  expect remedies == [:rearrange, ending] and name == "LEE ANNE/MARI"
+}
+
+test "a single name is counted from its original too, and never from its filler" {
+  (remedies, name) = take_calls(booked_as("SARI/"), ["Sara", "Sara/Anu", "Dara", "Dora"])
+  expect remedies == [:respell, :refuse(:name), :respell, :refuse(:name)] and name == "DARA/FNU"
+}
+
+test "a swap on one call doesn't use up the free correction on the next" {
+  form = after(booked_as("JON/SMITH MR"), caller("Smith/Jon") + [:next_call] + caller("Smith/John"))
+  ruling = conduct(form.call() else panic("unreadable")).ruling
+  expect ruling?.remedy == some(Remedy.respell) and ruling?.fee() == 0
+}
+
+test "a correction doesn't turn the original's hyphen into the end of its first name" {
+  events = caller("Smith/Mary-Louise") + [:next_call] + caller("Jones/Mary")
+  call = after(booked_as("SMYTH/MARY-LOUISE"), events).call() else panic("unreadable")
+  counted = conduct(call).from_original else panic("no original")
+  expect reasons_to_offer(counted) == [:legal_change, :other_id]
+}
