@@ -35,6 +35,12 @@ table summary(remedy: Remedy) -> (Verdict, Str, Str) {
 }
 
 pub fn advise(call: Call, ruling: Ruling, now: Comparison) -> Advice {
+  // The agent is shown the fee that's due, and nothing else.
+  claim result.charges == ruling.charges
+  claim if ruling.remedy is not :refuse(_) {
+    if ruling.fee() == 0 { result.fee == "None" } else { result.fee == "${ruling.fee()}" }
+  }
+
   (verdict, headline, instruction) = summary(ruling.remedy)
   Advice {
     verdict,

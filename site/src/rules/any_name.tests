@@ -139,3 +139,27 @@ test "whatever the name, its pasted line never turns formatting into a fee" (
 
 expect outcome("DJOKOVIC/ANA", "P<SRBDOKOVIC<<ANA<<<") == (:respell, 50)
 expect is_free("DJOKOVIC/ANA", "Đoković/Ana")
+
+// Puts a letter at the start of the first name.
+fn beginning_with(letter: Str, take person: Person) -> Person {
+  edit first = person.first
+  (first.printed, first.plain) = (letter + first.printed, letter + first.plain)
+  first.expanded = letter + first.expanded
+  person
+}
+
+test "undoing what the system did to a name never adds to a later fee" (seed: u32, habits: Habits) {
+  answers = Answers { has_same_birth_date: true, has_partner_flight: false }
+  for person in any_people(seed, habits) {
+    mistaken = beginning_with("Q", person)
+    original = helpers.booking(mistaken.as_booked(habits))
+    booking = Booking { name: original, history: :unchanged }
+    var call = Call { booking, passport: helpers.passport(mistaken.on_passport()), answers }
+    tidied = conduct(call).ruling?.ticket else panic("unfinished")
+
+    call.passport = helpers.passport(beginning_with("Z", person).on_passport())
+    fee_if_untouched = conduct(call).ruling?.fee()
+    call.booking = Booking { name: helpers.booking(tidied.line()), history: :changed(original) }
+    expect conduct(call).ruling?.fee() == fee_if_untouched
+  }
+}

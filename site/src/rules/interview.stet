@@ -41,7 +41,9 @@ pub data Interview {
   ruling: Ruling?,
 }
 
-pub fn Ruling.fee(self) -> Int { @charges.sum(charge => charge.dollars) }
+pub fn Ruling.fee(self) -> Int { total(@charges) }
+
+fn total(charges: [Charge]) -> Int { charges.sum(charge => charge.dollars) }
 
 pub fn conduct(call: Call) -> Interview {
   spec is_formatting = compare(call.booking.name, call.passport).changes() == 0
@@ -83,6 +85,10 @@ pub fn conduct(call: Call) -> Interview {
 
   claim if result.ruling is some(ruling) { guards_against_transfer(call, ruling) }
 
+  claim if result.ruling is some(ruling) {
+    ruling.fee() == fee_due(ruling.remedy, call, result.now, result.from_original)
+  }
+
   // A first slip of the spelling is put right, and costs nothing unless a partner is involved.
   claim if call.booking.history == :unchanged
       and not is_formatting
@@ -91,6 +97,15 @@ pub fn conduct(call: Call) -> Interview {
       and call.answers.has_same_birth_date == true
       and call.answers.has_partner_flight == false {
     result.ruling is some(ruling) and ruling.remedy == :respell and ruling.charges.is_empty()
+  }
+
+  // Nobody pays for a repeat on a booking that was never changed, or on a guess about a partner.
+  claim if result.ruling is some(ruling) and ruling.charges.has(:repeat_correction) {
+    call.booking.history is :changed(_)
+  }
+
+  claim if result.ruling is some(ruling) and ruling.remedy is :respell | :rename(_) {
+    call.answers.has_partner_flight is not none
   }
 
   // Whatever the names are, the interview only ever waits for a question that it has asked.
@@ -138,6 +153,22 @@ pub spec fn guards_against_transfer(call: Call, ruling: Ruling) -> Bool {
       and call.answers.explanation == some(Explanation.documented(reason))
       and could_explain(call, reason)
     :refuse(_) => true
+  }
+}
+
+// The Policy sheet's fees, in dollars.
+spec fn fee_due(remedy: Remedy, call: Call, now: Comparison, from_original: Comparison?) -> Int {
+  if now.changes() == 0 { return 0 }
+  reissue = if call.answers.has_partner_flight == true { 50 } else { 0 }
+  is_repeat = from_original is some(counted)
+    and not is_permutation(counted.edits(), now.edits())
+    and call.booking.original() is some(original)
+    and call.booking.name.as_passport() is some(present)
+    and compare(original, present).changes() != 0
+  match remedy {
+    :respell => reissue + (if is_repeat { 25 } else { 0 })
+    :rename(_) => reissue + 30
+    :leave | :rearrange | :restore | :refuse(_) => 0
   }
 }
 
@@ -259,6 +290,8 @@ fn charges_for(
   now: Comparison,
   from_original: Comparison?,
 ) -> List<Charge> {
+  claim total(result) == fee_due(remedy, call, now, from_original)
+  claim if result.has(:repeat_correction) { from_original is some(counted) and counted != now }
   claim if remedy == :respell
       and from_original == some(now)
       and call.answers.has_partner_flight == false {
@@ -267,14 +300,22 @@ fn charges_for(
 
   if now.changes() == 0 or remedy is not (:respell | :rename(_)) { return [] }
 
-  // If the original needs the same edits as the booking does, only its formatting was changed.
-  was_respelled =
-    from_original is some(counted) and counted.edits().sorted() != now.edits().sorted()
   var charges = List<Charge>()
-  if remedy == :respell and was_respelled { charges.push(:repeat_correction) }
+  if remedy == :respell and was_respelled(call.booking, now, from_original) {
+    charges.push(:repeat_correction)
+  }
+
   if remedy is :rename(_) { charges.push(:documented_change) }
   if call.answers.has_partner_flight == true { charges.push(:partner_reissue) }
   charges
+}
+
+// Only a booking's formatting was changed if its original needs the same edits as it does, or if
+// the original would match a passport in its present name.
+fn was_respelled(booking: Booking, now: Comparison, from_original: Comparison?) -> Bool {
+  (some(original), some(counted)) = (booking.original(), from_original) else return false
+  if counted.edits().sorted() == now.edits().sorted() { return false }
+  booking.name.as_passport() is some(present) and compare(original, present).changes() > 0
 }
 
 pub fn Remedy.changes_booking(self) -> Bool { self is not (:leave | :refuse(_)) }

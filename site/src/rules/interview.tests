@@ -148,6 +148,8 @@ test "the fees add up" {
 
 test "an earlier fix to the formatting doesn't use up the free correction" {
   expect outcome(call("SMYTH/JON", "Smith/John", history: began_as("JON/SMYTHMR"))) == (:respell, 0)
+  expect outcome(call("SMITH/KARL", "Smith/Carl", history: began_as("SMITH/MRKARL")))
+    == (:respell, 0)
 }
 
 test "an earlier change that spoiled a good name is undone for nothing" {

@@ -122,6 +122,11 @@ pub fn read_passport(surname: Str, given: Str) -> Name {
   Name { ..name, is_machine_read: surname.has('<') or given.has('<') }
 }
 
+// Returns a booked name as a passport would have it.
+pub fn Name.as_passport(self) -> Name? {
+  without_extras(self) catch _ { return none }
+}
+
 // Drops titles and fillers. A single name ends up as the surname, whichever field it was typed in.
 fn without_extras(name: Name) -> Name {
   (family, own) = (without_titles(name.surname), without_titles(name.given))
