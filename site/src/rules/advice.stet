@@ -1,8 +1,9 @@
 // Puts a ruling into words for the agent and the caller.
 import ./compare { Comparison }
 import ./interview { Call, Remedy, Ruling }
+import ./name { spaced }
 import ./policy { Charge, line_room, surname_room }
-import ./readback { Passage, read_back }
+import ./readback { Passage, read_back, reads_out }
 import ./ticket
 
 pub table Verdict | label: Str {
@@ -40,6 +41,11 @@ pub fn advise(call: Call, ruling: Ruling, now: Comparison) -> Advice {
   claim if ruling.remedy is not :refuse(_) {
     if ruling.fee() == 0 { result.fee == "None" } else { result.fee == "${ruling.fee()}" }
   }
+
+  // The agent enters the ticket's name, and reads the same name back.
+  claim ruling.remedy == :leave
+    or result.line == "{spaced(ruling.ticket.surname)}/{spaced(ruling.ticket.given)}"
+  claim reads_out(result.readback, ruling.ticket, call.passport.is_single())
 
   (verdict, headline, instruction) = summary(ruling.remedy)
   Advice {

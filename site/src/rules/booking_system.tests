@@ -85,6 +85,19 @@ pub fn Person.on_machine_line(self) -> Text {
   "P<UTO{whole}".pad_end(44, fill: '<')
 }
 
+// Returns each line that an agent might rightly enter, with accents dropped.
+pub fn Traveler.fair_entries(self) -> List<Text> {
+  surnames = [@surname, @second_surname].filter_map(word => word?.entered()).join(" ")
+  if surnames == "" { return ["{@first.entered()}/FNU"] }
+  line = "{surnames}/{@first.entered()}"
+  middle = @middle?.entered() else return [line]
+  [line, "{line} {middle.first_bytes(1)}", "{line} {middle}"]
+}
+
+fn Familiar.entered(self) -> Text {
+  if self == :bjorn { "BJORN AKE" } else { @plain }
+}
+
 pub fn Traveler.is_too_long(self) -> Bool {
   [some(@first), @middle, @surname, @second_surname].count(word => word == some(Familiar.long)) > 2
 }

@@ -89,6 +89,11 @@ pub fn conduct(call: Call) -> Interview {
     ruling.fee() == fee_due(ruling.remedy, call, result.now, result.from_original)
   }
 
+  // The name to enter is the passport's, and a new name or a new booking has all of it.
+  claim if result.ruling is some(ruling) {
+    ticket.is_name_of(ruling.ticket, call.passport, ruling.remedy is :rename(_) | :refuse(_))
+  }
+
   // A first slip of the spelling is put right, and costs nothing unless a partner is involved.
   claim if call.booking.history == :unchanged
       and not is_formatting

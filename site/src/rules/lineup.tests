@@ -37,6 +37,9 @@ type Few = a | b | c
 type Short = List<Few> where it.size <= 6
 
 test "with no excuses, the count is the edit distance" (first: Short, second: Short) {
-  (a, b) = (first.map(it => "{it.name}").join(""), second.map(it => "{it.name}").join(""))
+  (a, b) = (
+    first.map(it => it.name.upper_ascii()).join(""),
+    second.map(it => it.name.upper_ascii()).join(""),
+  )
   expect count_changes(line_up(field(a), field(b))) == plain_distance(a, b)
 }

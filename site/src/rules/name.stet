@@ -27,8 +27,10 @@ pub type Part = surname | first | middle | title
 // What comes before a letter. A field begins as if after a space.
 pub type Gap = nothing | apostrophe | hyphen | space
 
+pub type Capital = Char where 'A' <= it <= 'Z'
+
 pub data Letter {
-  code: Char,
+  code: Capital,
   // The character that it stands for, such as Ü.
   typed: Char,
   // It follows another letter for the same character, as the second S for ß does.
@@ -71,6 +73,9 @@ pub fn Name.line(self) -> Text { "{spaced(@surname)}/{spaced(@given)}" }
 
 // Returns the letters with a space for each space or hyphen.
 pub fn spaced(letters: [Letter]) -> Text {
+  claim result.bytes.filter(byte => byte != ' ')
+    == bytes_of(letters.filter(it => not it.is_optional))
+
   var text = ""
   for letter in letters {
     if letter.gap is :space | :hyphen and not text.is_empty() { text.add(" ") }
@@ -80,7 +85,15 @@ pub fn spaced(letters: [Letter]) -> Text {
   text
 }
 
-pub fn joined(letters: [Letter]) -> Text { letters.map(letter => "{letter.code}").join("") }
+pub fn joined(letters: [Letter]) -> Text {
+  claim result.bytes == bytes_of(letters)
+
+  var text = ""
+  for letter in letters { text.push_char(letter.code) }
+  text
+}
+
+pub spec fn bytes_of(letters: [Letter]) -> [u8] { letters.map(letter => u8(Int(letter.code))) }
 
 // Returns the start and the end of each word. A hyphen doesn't end a word.
 pub fn word_spans(letters: [Letter]) -> List<(Size, Size)> {
@@ -118,8 +131,24 @@ pub fn read_booking(surname: Str, given: Str) -> Name {
 }
 
 pub fn read_passport(surname: Str, given: Str) -> Name {
+  // The rules let a middle name be left out, so no other word is marked as one.
+  claim if succeeds { has_true_parts(result) }
+
   name = without_extras(read_booking(surname, given))
   Name { ..name, is_machine_read: surname.has('<') or given.has('<') }
+}
+
+// A middle name is whatever follows a space in the given names. A single name is a first name.
+spec fn has_true_parts(name: Name) -> Bool {
+  own = if name.given.is_empty() { Part.first } else { Part.surname }
+  (every letter in name.surname { letter.part == own }) and has_given_parts(name.given)
+}
+
+spec fn has_given_parts(given: [Letter]) -> Bool {
+  every at, letter in given {
+    follows_space = any earlier in 1..at + 1 { given[earlier].gap == :space }
+    letter.part == (if follows_space { Part.middle } else { Part.first })
+  }
 }
 
 // Returns a booked name as a passport would have it.
@@ -153,11 +182,18 @@ fn without_titles(letters: [Letter]) -> List<Letter> {
 // Either field may be empty, so that a person with a single name is never turned away.
 fn from_fields(take surname: List<Letter>, take given: List<Letter>) -> Name {
   claim succeeds == (0 < old surname.size + old given.size <= max_letters)
+  claim if succeeds {
+    result.given.size == old given.size and has_given_parts(result.given)
+  }
+
+  claim if succeeds {
+    every letter in result.surname { letter.part == :surname }
+  }
 
   if surname.is_empty() and given.is_empty() { fail Problem.blank }
   if surname.size + given.size > max_letters { fail Problem.too_long }
 
-  for at, edit letter in surname { letter.id = at }
+  for at, edit letter in surname { (letter.part, letter.id) = (:surname, at) }
   var part = Part.first
   for at, edit letter in given {
     if at > 0 and letter.gap == :space { part = :middle }

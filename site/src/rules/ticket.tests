@@ -33,3 +33,14 @@ test "the name that's entered needs no further fix" (traveler: Traveler, habits:
     expect (again.layout, again.changes()) == (:straight, 0)
   }
 }
+
+test "the name that's entered has the passport's words, and a middle name whole or as an initial" (
+  traveler: Traveler,
+  habits: Habits,
+  joins_initial: Bool,
+) {
+  if traveler.is_too_long() { return }
+  booked =
+    traveler.as_booked(Habits { ..habits, spells_out_accents: false }, joins_initial: joins_initial)
+  expect traveler.fair_entries().has(fixed(booked, traveler.on_passport()))
+}
