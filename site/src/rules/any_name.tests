@@ -163,3 +163,33 @@ test "undoing what the system did to a name never adds to a later fee" (seed: u3
     expect conduct(call).ruling?.fee() == fee_if_untouched
   }
 }
+
+fn remedy(booked: Str, printed: Str, answers: Answers) -> Remedy? {
+  booking = Booking { name: helpers.booking(booked), history: :unchanged }
+  conduct(Call { booking, passport: helpers.passport(printed), answers }).ruling?.remedy
+}
+
+test "whatever the name, a joined initial with another date of birth is refused" (seed: u32) {
+  var rng = random.new(seed)
+  (first, middle) = (any_word(edit rng).plain.first_bytes(10), any_word(edit rng))
+
+  // With a middle name such as Amr, JOHNAMR has all of it, and no initial.
+  if middle.plain.bytes[1..] == "MR" or middle.plain.bytes[1..] == "MRS" { return }
+  booked = "QZ/{first}{middle.plain.first_bytes(1)}{each("", "MR", " MRS")}"
+  found = remedy(booked, "Qz/{first} {middle.printed}", Answers { has_same_birth_date: false })
+  expect found == some(Remedy.refuse(:birth_date))
+}
+
+test "whatever the first name, a marriage is accepted if she has kept it" (seed: u32) {
+  var rng = random.new(seed)
+  (first, before, after) = (any_word(edit rng), any_word(edit rng), any_word(edit rng))
+  booked = "WHITWORTH/{first.plain} {each("", before.plain.first_bytes(12))}"
+  printed = "Kazakova/{first.printed} {each("", after.plain.first_bytes(12))}"
+  answers = Answers {
+    explanation: :documented(:marriage),
+    has_same_birth_date: true,
+    has_partner_flight: false,
+  }
+
+  expect remedy(booked, printed, answers) == some(Remedy.rename(:marriage))
+}

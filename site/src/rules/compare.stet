@@ -1,8 +1,11 @@
 // Compares a booked name with a passport's, trying each way that its words could fill the fields.
-import ./compare_spec { is_arrangement, is_regrouping }
+import ./compare_spec {
+  has_first_name, is_arrangement, is_joined_initial, is_regrouping, keeps_half,
+  rests_on_joined_initial,
+}
 import ./excuses { Slot }
 import ./first_name
-import ./lineup { Field, Move, Step, count_changes, is_recognizable, line_up }
+import ./lineup { Field, Move, Step, count_changes, has_half_of, is_recognizable, line_up }
 import ./lineup_spec { is_lineup }
 import ./name { Letter, Name, Part, joined, word_spans }
 import ./policy { letter_limit }
@@ -49,27 +52,47 @@ pub fn Pairing.passport_letters(self, step: Step) -> [Letter] {
 // The first name and the surname are each judged alone too, or the letters that they share a field
 // with would turn TOM MICHAEL into Ann Michael.
 fn Pairing.keeps_enough(self) -> Bool {
-  is_recognizable(@steps) and @has_half_of(:first) and @has_half_of(:surname)
-}
-
-fn Pairing.has_half_of(self, part: Part) -> Bool {
-  claim if @changes() == 0 { result }
-
-  is_recognizable(@steps.filter(step => @passport_letters(step).any(it => it.part == part)))
+  is_recognizable(@steps)
+    and has_half_of(:first, @passport, @steps)
+    and has_half_of(:surname, @passport, @steps)
 }
 
 // Returns the step in which a joined letter stands for the whole of the next given name.
 pub fn Pairing.joined_initial(self) -> Step? {
-  rest = try excuses.after_next_initial(@passport)
-  is_left_out = @steps.any(step => {
-    step.move == :passport_only(rest.quirk) and step.from.passport == rest.from
-  })
+  claim (result is not none) == rests_on_joined_initial(self)
 
-  if not is_left_out { return none }
-  @steps.first_where(step => {
-    step.move == :same
-      and step.to.passport == rest.from
-      and @booked_letters(step).all(letter => letter.gap != :space)
+  words = word_spans(@passport)
+  for at, (from, to) in words {
+    invariant every word in words[..at] { not is_joined_initial(self, word.0, word.1) }
+
+    if @passport[from].part != :middle
+        or not @follows_first_name(from)
+        or not @leaves_out(from + 1, to) {
+      continue
+    }
+
+    initial = @steps.first_where(step => {
+      step.move == :same
+        and step.from.passport == from
+        and @booked_letters(step).all(letter => letter.gap != :space)
+    })
+
+    if initial is not none { return initial }
+  }
+
+  none
+}
+
+// A middle name that's left out doesn't come between them on the booking.
+fn Pairing.follows_first_name(self, at: Int) -> Bool {
+  @passport.get(at - 1)?.part == some(Part.first)
+    or @steps.any(step => step.move == :passport_only(:middle_name) and step.to.passport == at)
+}
+
+fn Pairing.leaves_out(self, from: Int, to: Int) -> Bool {
+  @steps.all(step => {
+    is_inside = from <= step.from.passport < to and step.from.passport < step.to.passport
+    not is_inside or step.move is :passport_only(:middle_name | :accent)
   })
 }
 
@@ -78,6 +101,8 @@ pub fn Comparison.pairings(self) -> List<Pairing> { [@surname, @given] }
 pub fn Comparison.changes(self) -> Int { @surname.changes() + @given.changes() }
 
 pub fn Comparison.has_joined_initial(self) -> Bool {
+  claim result == (rests_on_joined_initial(@surname) or rests_on_joined_initial(@given))
+
   @surname.joined_initial() is not none or @given.joined_initial() is not none
 }
 
@@ -86,25 +111,51 @@ pub fn Comparison.is_small(self) -> Bool {
   claim if result { @changes() <= 3 }
   claim if @changes() == 0 { result }
 
+  // So TOM can't become ANN, nor NG become WU, whatever else is in the field.
+  claim if result {
+    keeps_half(@surname.passport, @surname.steps, :first)
+      and keeps_half(@given.passport, @given.steps, :first)
+  }
+
+  claim if result {
+    keeps_half(@surname.passport, @surname.steps, :surname)
+      and keeps_half(@given.passport, @given.steps, :surname)
+  }
+
   @changes() <= letter_limit and @surname.keeps_enough() and @given.keeps_enough()
 }
 
 // Whether the first name itself is at most misspelled, as it is after a marriage.
 pub fn Comparison.keeps_first_name(self) -> Bool {
-  @pairings().all(pairing => {
-    if pairing.changes() == 0 or pairing.passport.all(letter => letter.part != :first) {
-      return true
-    }
+  claim if result {
+    shows_first_name(@booked, @surname) and shows_first_name(@booked, @given)
+  }
 
-    (booked, passport) = fields(@booked, pairing.slot, pairing.passport)
-    misspelled = first_name.misspelled_letters(booked, passport) else return false
+  @keeps_first_name_in(@surname) and @keeps_first_name_in(@given)
+}
 
-    // The surname JONES is no misspelling of Jane, if the other field has some other name.
-    misspelled == 0
-      or pairing.slot == :given
-      or @given.changes() == 0
-      or pair_field(@booked, :given, []).changes() == 0
-  })
+fn Comparison.keeps_first_name_in(self, pairing: Pairing) -> Bool {
+  claim if result { shows_first_name(@booked, pairing) }
+
+  if pairing.changes() == 0 or pairing.passport.all(letter => letter.part != :first) { return true }
+
+  (booked, passport) = fields(@booked, pairing.slot, pairing.passport)
+  misspelled = first_name.misspelled_letters(booked, passport) else return false
+
+  // The surname JONES is no misspelling of Jane, if the other field has some other name.
+  misspelled == 0
+    or pairing.slot == :given
+    or @given.changes() == 0
+    or pair_field(@booked, :given, []).changes() == 0
+}
+
+spec fn shows_first_name(booked: Name, pairing: Pairing) -> Bool {
+  if pairing.changes() > 0 and any letter in pairing.passport { letter.part == :first } {
+    sides = fields(booked, pairing.slot, pairing.passport)
+    has_first_name(sides.0, sides.1)
+  } else {
+    true
+  }
 }
 
 pub fn Comparison.edits(self) -> List<Edit> {

@@ -24,6 +24,7 @@ expect changes("MUELLER/JO", "Muller/Jo") == 1
 expect changes("SMITH/JOHNMR", "Smith/John") == 0
 expect changes("DR SMITH/PROF JANE MRS", "Smith/Jane") == 0
 expect changes("SMITH/MRSDRJANE", "Smith/Jane") == 0
+expect changes("SMITH/JANEDRMRS", "Smith/Jane") == 0
 expect changes("SMITH/ALEXANDR", "Smith/Alexandr") == 0
 expect changes("SMITH/JONMR", "Smith/John") == 1
 expect changes("ADAMS/JO", "Ada/Jo") == 2
@@ -100,6 +101,10 @@ test with_initial {
   "SMITH/PAULA A", "Smith/Paul Anthony Adam"                         => (0, true)
   "SMITH/MR JOHNO D", "Smith/John Ömer David"                        => (0, true)
   "SMITH/MARY ANNJ", "Smith/Mary-Ann Jane"                           => (0, true)
+  "SMITH/PAULA", "Smith/Paul A."                                     => (0, true)
+  "SMITH/PAULA A", "Smith/Paul Xavier Anthony Adam"                  => (0, true)
+  "SMITH/PAUL AB", "Smith/Paul A. B."                                => (0, false)
+  "SMITH/AMRSMR", "Smith/Amr Salah"                                  => (0, true)
   "SMITH/JHONAMR", "Smith/John Andrew"                               => (1, true)
   "SMITH/JOHNAD", "Smith/John Andrew David"                          => (1, true)
   "SMITH/JOHND", "Smith/John Andrew David"                           => (1, false)

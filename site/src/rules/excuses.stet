@@ -1,5 +1,10 @@
 // Finds the letters whose absence from the other side would be explained by formatting.
 // An excuse is only an offer. The line-up takes it where that saves a change.
+import ./formatting_spec {
+  ends_in_title, field_of, has_initial, is_middle_name, is_one_of, is_title_word, leaves_enough,
+  looks_like_title, may_be_left_out, repeats_surname, room_in, spells_at,
+}
+import ./lineup_spec { is_excused }
 import ./lineup { Excuse, Field, Quirk, is_recognizable, line_up }
 import ./name { Letter, Name, joined, placeholders, spaced, titles, word_spans, word_titles }
 import ./policy { least_room, line_room, surname_room }
@@ -24,6 +29,11 @@ fn room_if_full(booked: Name, slot: Slot) -> Int? {
 
 // Returns where the longest run of titles from here ends, since MSTR also begins with MS.
 fn end_of_titles(letters: [Letter], from: Size) -> Size {
+  claim result >= from
+  claim every title in titles {
+    if spells_at(letters, title, from) { result >= from + title.size }
+  }
+
   var end = from
   known = if letters.get(from)?.may_be_title == true { titles + word_titles } else { titles }
   for title in known {
@@ -42,9 +52,7 @@ pub fn with_word_titles_marked(booked: Name, passport: Name) -> Name {
 }
 
 fn mark_word_titles(booked: Name, slot: Slot, passport: Name) -> List<Letter> {
-  spec before = letters_in(booked, slot)
-  claim result.size == before.size
-    and every at in 0..result.size { result[at].code == before[at].code }
+  claim is_marked(result, field_of(booked, slot))
 
   var letters = letters_in(booked, slot)
   spans = word_spans(letters)
@@ -56,20 +64,36 @@ fn mark_word_titles(booked: Name, slot: Slot, passport: Name) -> List<Letter> {
   lacked = word_titles.filter(title => not printed.has(title))
   is_full_line = slot == :given and room_if_full(booked, slot) is not none
   for (from, to) in spans {
+    invariant is_marked(letters, field_of(booked, slot))
+
     word = joined(letters[from..to])
-    may_be_cut = is_full_line and to == letters.size
-    if not lacked.any(title => title == word or (may_be_cut and title.starts_with(word))) {
+    is_at_cut = is_full_line and to == letters.size
+    if not lacked.any(title => title == word or (is_at_cut and title.starts_with(word))) {
       continue
     }
 
     is_only_title = lacked.has(word) and not could_be_name(letters[from..to], passport)
+    prove word.size == to - from and spells_at(field_of(booked, slot), word, from)
+    prove if is_only_title { word_titles.has(word) }
+    prove if is_only_title { is_title_word(field_of(booked, slot), from, to) }
     for at in from..to {
+      invariant is_marked(letters, field_of(booked, slot))
+
       letters[at].may_be_title = true
       if is_only_title { letters[at].part = :title }
     }
   }
 
   letters
+}
+
+// Marking changes no letter or space, and takes only a word that spells a title for one.
+pub spec fn is_marked(marked: [Letter], before: [Letter]) -> Bool {
+  marked.size == before.size and every at in 0..marked.size {
+    marked[at].code == before[at].code
+      and marked[at].gap == before[at].gap
+      and (marked[at].part != :title or looks_like_title(before, at))
+  }
 }
 
 // HERR MANN may be Herrmann, and LADY may be a misspelling of Leidy.
@@ -84,9 +108,7 @@ fn could_be_name(word: [Letter], passport: Name) -> Bool {
 
 // Marks each word that can only be a title: the passport lacks it, and it isn't the whole surname.
 pub fn with_titles_marked(booked: Name, slot: Slot, facing: [Letter]) -> List<Letter> {
-  spec before = letters_in(booked, slot)
-  claim result.size == before.size
-    and every at in 0..result.size { result[at].code == before[at].code }
+  claim is_marked(result, field_of(booked, slot))
 
   var letters = letters_in(booked, slot)
   spans = word_spans(letters)
@@ -107,6 +129,19 @@ fn is_within(word: Str, letters: [Letter]) -> Bool {
 
 // `facing` is the part of the passport's name that this field is compared with.
 pub fn for_booking(booked: Name, slot: Slot, facing: [Letter]) -> List<Excuse> {
+  spec field = field_of(booked, slot)
+  claim every from in 0..field.size {
+    if ends_in_title(booked, slot, from) { is_excused(result, from, field.size) }
+  }
+
+  claim every to in 0..field.size {
+    if is_one_of(titles, field, 0, to) and facing.first()?.code == field[to].code {
+      is_excused(result, 0, to)
+    }
+  }
+
+  claim if facing.is_empty() { excuses_fillers(result, booked, slot) }
+
   letters = letters_in(booked, slot)
   separate = separate_titles(letters)
   if facing.is_empty() {
@@ -139,12 +174,26 @@ pub fn for_passport(letters: [Letter], booked: Name, slot: Slot) -> List<Excuse>
     }
   }
 
+  claim every span: (Size, Size) {
+    if may_be_left_out(field_of(booked, slot), letters, span.0, span.1) {
+      is_excused(result, span.0, span.1)
+    }
+  }
+
+  claim every kept in 0..letters.size {
+    if may_be_cut(booked, slot, letters, kept) { is_excused(result, kept, letters.size) }
+  }
+
   accents(letters) + middle_names(letters, letters_in(booked, slot)) + cuts(letters, booked, slot)
 }
 
 fn accents(letters: [Letter]) -> List<Excuse> {
   claim every excuse in result {
     excuse.to <= letters.size and excuse.to == excuse.from + 1 and letters[excuse.from].is_optional
+  }
+
+  claim every at, letter in letters {
+    if letter.is_optional { is_excused(result, at, at + 1) }
   }
 
   var found = List<Excuse>()
@@ -161,6 +210,12 @@ fn middle_names(letters: [Letter], booked: [Letter]) -> List<Excuse> {
     excuse.to <= letters.size and every at in excuse.from..excuse.to { letters[at].part == :middle }
   }
 
+  claim every word: (Size, Size) {
+    if is_middle_name(letters, word.0, word.1) {
+      excuses_middle_name(result, letters, booked, word)
+    }
+  }
+
   words = word_spans(booked).map(((from, to)) => joined(booked[from..to]))
   var found = List<Excuse>()
   for (from, to) in word_spans(letters) {
@@ -172,6 +227,19 @@ fn middle_names(letters: [Letter], booked: [Letter]) -> List<Excuse> {
   }
 
   found
+}
+
+spec fn excuses_middle_name(
+  found: [Excuse],
+  letters: [Letter],
+  booked: [Letter],
+  word: (Size, Size),
+) -> Bool {
+  (from, to) = word
+  is_excused(found, from, to)
+    and if from + 1 < to <= letters.size and has_initial(booked, letters[from]) {
+      is_excused(found, from + 1, to)
+    }
 }
 
 // Excuses all but the initial of the given name that follows the first name.
@@ -195,6 +263,10 @@ fn cuts(letters: [Letter], booked: Name, slot: Slot) -> List<Excuse> {
     excuse.to == letters.size and room_if_full(booked, slot) is some(room) and excuse.from >= room
   }
 
+  claim every kept in 0..letters.size {
+    if may_be_cut(booked, slot, letters, kept) { is_excused(result, kept, letters.size) }
+  }
+
   room = room_if_full(booked, slot) else return []
   var found = List<Excuse>()
   for from in reverse max(room, last_part_start(letters) + least_room)..letters.size {
@@ -202,6 +274,15 @@ fn cuts(letters: [Letter], booked: Name, slot: Slot) -> List<Excuse> {
   }
 
   found
+}
+
+// The field is full, and this many letters would fill it, along with any title in front.
+pub spec fn may_be_cut(booked: Name, slot: Slot, letters: [Letter], kept: Int) -> Bool {
+  (field, room) = (field_of(booked, slot), room_in(booked, slot))
+  field.size >= room
+    and leaves_enough(letters, kept)
+    and (kept >= room
+      or any title in titles { spells_at(field, title, 0) and title.size + kept >= room })
 }
 
 // Returns where the first name or the surname begins, whichever of them comes later.
@@ -219,6 +300,12 @@ fn separate_titles(letters: [Letter]) -> List<Excuse> {
 
 // A joined title has to be followed by the name's first letter, so the DR of DRAKE isn't one.
 fn leading_titles(letters: [Letter], from: Size, first_of_name: Char) -> List<Excuse> {
+  claim every title in titles {
+    if spells_at(letters, title, from) and letters.get(from + title.size)?.code == first_of_name {
+      is_excused(result, from, from + title.size)
+    }
+  }
+
   var found = List<Excuse>()
   for title in titles {
     to = from + title.size
@@ -234,12 +321,23 @@ fn leading_titles(letters: [Letter], from: Size, first_of_name: Char) -> List<Ex
 }
 
 fn trailing_titles(letters: [Letter], to: Size, may_be_joined: Bool = false) -> List<Excuse> {
+  claim every excuse in result { excuse.to == to }
+  claim every title in titles {
+    start = to - title.size
+    if spells_at(letters, title, start) and (may_be_joined or letters[start].gap == :space) {
+      is_excused(result, start, to)
+    }
+  }
+
   var found = List<Excuse>()
   for title in titles {
     from = to - title.size
     if has_at(letters, title, from) and (may_be_joined or letters[from].gap == :space) {
       found.push(Excuse { from, to, quirk: :title })
-      found.append(trailing_titles(letters, from, may_be_joined: may_be_joined))
+
+      // An earlier title only goes along with this one, or AMRSMR would be Amr with MRS inside it.
+      earlier = trailing_titles(letters, from, may_be_joined: may_be_joined)
+      found.append(earlier.map(it => Excuse { ..it, to }))
     }
   }
 
@@ -263,23 +361,46 @@ fn cut_titles(booked: Name, slot: Slot) -> List<Excuse> {
 
 // Finds what a system may have put in a field for which the passport has no name.
 fn fillers(booked: Name, slot: Slot) -> List<Excuse> {
+  claim excuses_fillers(result, booked, slot)
+
   letters = letters_in(booked, slot)
   var found = titles.flat_map(title => everywhere(letters, title, :title))
   found.append(placeholders.flat_map(word => everywhere(letters, word, :placeholder)))
   if slot == :surname { return found }
 
-  found.append(everywhere(letters, joined(booked.surname), :repeat))
+  surname = joined(booked.surname)
+  prove if repeats_surname(booked, booked.surname.size) { spells_at(letters, surname, 0) }
+  found.append(everywhere(letters, surname, :repeat))
 
   // On a full line the repeat is cut short, and a title may still follow it.
   room = room_if_full(booked, slot) else return found
   for size in max(room, 1)..=min(letters.size, booked.surname.size) {
+    invariant excuses_fillers(found, booked, slot)
+
     found.append(everywhere(letters, joined(booked.surname[..size]), :repeat))
   }
 
   found
 }
 
+pub spec fn excuses_fillers(found: [Excuse], booked: Name, slot: Slot) -> Bool {
+  field = field_of(booked, slot)
+  (every word in titles { excuses_each(found, field, word) })
+    and (every word in placeholders { excuses_each(found, field, word) })
+    and if slot == :given and repeats_surname(booked, booked.surname.size) {
+      is_excused(found, 0, booked.surname.size)
+    }
+}
+
+spec fn excuses_each(found: [Excuse], letters: [Letter], word: [u8]) -> Bool {
+  every from in 0..letters.size {
+    if spells_at(letters, word, from) { is_excused(found, from, from + word.size) }
+  }
+}
+
 fn everywhere(letters: [Letter], word: Str, quirk: Quirk) -> List<Excuse> {
+  claim excuses_each(result, letters, word)
+
   var found = List<Excuse>()
   for from in 0..letters.size {
     if has_at(letters, word, from) { found.push(Excuse { from, to: from + word.size, quirk }) }
@@ -289,6 +410,8 @@ fn everywhere(letters: [Letter], word: Str, quirk: Quirk) -> List<Excuse> {
 }
 
 fn has_at(letters: [Letter], word: Str, from: Int) -> Bool {
+  claim result == spells_at(letters, word, from)
+
   to = from + word.size
   0 <= from < to <= letters.size and joined(letters[from..to]) == word
 }

@@ -1,11 +1,15 @@
 // Judges a first name by itself, whatever became of the middle names on either side.
+import ./compare_spec { has_first_name, is_close, may_end_early, takes_from }
 import ./lineup { Excuse, Field, count_changes, is_recognizable, line_up }
 import ./name { word_spans }
 import ./policy { letter_limit }
 
 // Returns how many letters are misspelled, or none if the booking has a different first name.
 pub fn misspelled_letters(booked: Field, passport: Field) -> Int? {
-  steps = line_up(without_middle_names(booked), passport)
+  claim if result is not none { has_first_name(booked, passport) }
+
+  shorter = without_middle_names(booked)
+  steps = line_up(shorter, passport)
   changes = count_changes(steps)
 
   // A shared middle name doesn't make TOM MICHAEL a misspelling of Ann Michael.
@@ -19,15 +23,20 @@ pub fn misspelled_letters(booked: Field, passport: Field) -> Int? {
     .flat_map(step => booked.letters[step.from.booked..step.to.booked])
   loses_first_word = word_spans(used) is [(_, size), _, ..] and changes >= size
 
-  if changes <= letter_limit and is_recognizable(own_steps) and not loses_first_word {
-    changes
-  } else {
-    none
-  }
+  if changes > letter_limit or not is_recognizable(own_steps) or loses_first_word { return none }
+  spec own = steps.filter(step => takes_from(passport.letters, step, :first))
+  prove own.count(step => step.move is :replaced | :added)
+    <= own_steps.count(step => step.move is :replaced | :removed | :added)
+  prove own.count(step => step.move is :same | :transposed)
+    >= own_steps.count(step => step.move is :same | :transposed)
+  prove may_end_early(shorter, booked) and is_close(shorter, passport, steps)
+  changes
 }
 
 // Lets the field end after any word of the name.
 fn without_middle_names(booked: Field) -> Field {
+  claim may_end_early(result, booked)
+
   start = booked.letters.find_where(letter => letter.part != :title) else return booked
   endings = word_spans(booked.letters)
     .filter(((from, _)) => from > start)

@@ -1,6 +1,7 @@
 // Lines up one field of a booking with one of a passport, using the fewest changed letters.
-import ./lineup_spec { is_legal, is_lineup, leads_to }
-import ./name { Letter }
+import ./compare_spec { keeps_half }
+import ./lineup_spec { is_explained, is_legal, is_lineup, leads_to }
+import ./name { Letter, Part }
 
 // The ways in which formatting accounts for letters that only one side has.
 pub type Quirk = title | placeholder | repeat | accent | cut_off | middle_name
@@ -34,15 +35,32 @@ pub fn Move.changes(self) -> Int {
 }
 
 pub fn count_changes(steps: [Step]) -> Int {
-  claim result >= 0 and (result == 0) == every step in steps { step.move.changes() == 0 }
+  claim result == steps.count(step => step.move is :replaced | :transposed | :removed | :added)
+  claim (result == 0) == every step in steps { step.move.changes() == 0 }
 
   steps.sum(step => step.move.changes())
 }
 
 // Three letters would turn TOM into ANN, so a name has to keep as many letters as it changes.
 pub fn is_recognizable(steps: [Step]) -> Bool {
+  spec lost = steps.count(step => step.move is :replaced | :removed | :added)
+  claim result == (lost <= steps.count(step => step.move is :same | :transposed))
+
   kept = steps.count(step => step.move == :same) + 2 * steps.count(step => step.move == :transposed)
+  spec crossed = steps.count(step => step.move == :transposed)
+  prove count_changes(steps) == lost + crossed
+  prove kept == steps.count(step => step.move is :same | :transposed) + crossed
   count_changes(steps) <= kept
+}
+
+// Judges one part of the passport's name by its own letters.
+pub fn has_half_of(part: Part, passport: [Letter], steps: [Step]) -> Bool {
+  claim if result { keeps_half(passport, steps, part) }
+  claim if count_changes(steps) == 0 { result }
+
+  is_recognizable(steps.filter(step => {
+    step.from.passport < step.to.passport and passport.get(step.from.passport)?.part == part
+  }))
 }
 
 // The cheapest way to a point: what it costs, and its last step. The start has no step.
@@ -51,9 +69,14 @@ data Cell { changes: Int, last: Step? }
 pub fn line_up(booked: Field, passport: Field) -> List<Step> {
   // Every letter of both fields is accounted for, and no other way to do that has fewer changes.
   claim is_lineup(booked, passport, result)
+  claim every step in result { is_legal(booked, passport, step) }
   claim every step in result { step.is_within(booked.letters.size, passport.letters.size) }
   claim every other: List<Step> {
     if is_lineup(booked, passport, other) { count_changes(result) <= count_changes(other) }
+  }
+
+  claim if is_explained(booked, passport, booked.letters.size, passport.letters.size) {
+    count_changes(result) == 0
   }
 
   var cells = Map<Point, Cell>()
@@ -77,6 +100,7 @@ pub fn line_up(booked: Field, passport: Field) -> List<Step> {
     none_is_cheaper(booked, passport, cells, other, end)
   }
 
+  proof explained_is_free(booked, passport, cells, end)
   trace_back(booked, passport, cells, end)
 }
 
@@ -201,5 +225,54 @@ proof fn none_is_cheaper(
 
   if steps.last() is some(last) {
     none_is_cheaper(booked, passport, cells, steps[..steps.size - 1], last.from)
+  }
+}
+
+proof fn explained_is_free(booked: Field, passport: Field, cells: Map<Point, Cell>, to: Point) {
+  require are_best(booked, passport, cells) and cells.has(to)
+  claim if is_explained(booked, passport, to.booked, to.passport) { cells[to].changes == 0 }
+  decreases to.booked + to.passport
+
+  prove every step: Step {
+    if step.to == to and is_free_step(booked, passport, step) { cells[to].changes == 0 }
+  } by {
+    explained_is_free(booked, passport, cells, step.from)
+  }
+
+  has_free_step(booked, passport, to)
+}
+
+spec fn is_free_step(booked: Field, passport: Field, step: Step) -> Bool {
+  is_legal(booked, passport, step)
+    and step.move.changes() == 0
+    and is_explained(booked, passport, step.from.booked, step.from.passport)
+}
+
+proof fn has_free_step(booked: Field, passport: Field, to: Point) {
+  claim if is_explained(booked, passport, to.booked, to.passport) and to.booked + to.passport > 0 {
+    any step: Step { step.to == to and is_free_step(booked, passport, step) }
+  }
+
+  if to.booked > booked.letters.size or to.passport > passport.letters.size { return }
+  if any step: Step { step.to == to and is_free_step(booked, passport, step) } { return }
+  if to.booked > 0 and to.passport > 0 {
+    from = Point { booked: to.booked - 1, passport: to.passport - 1 }
+    prove not is_free_step(booked, passport, Step { move: :same, from, to })
+  }
+
+  prove every it in booked.excuses {
+    not is_free_step(booked, passport, Step {
+      move: :booked_only(it.quirk),
+      from: Point { ..to, booked: it.from },
+      to,
+    })
+  }
+
+  prove every it in passport.excuses {
+    not is_free_step(booked, passport, Step {
+      move: :passport_only(it.quirk),
+      from: Point { ..to, passport: it.from },
+      to,
+    })
   }
 }

@@ -37,3 +37,24 @@ pub spec fn is_lineup(booked: Field, passport: Field, steps: [Step]) -> Bool {
   end = Point { booked: booked.letters.size, passport: passport.letters.size }
   leads_to(booked, passport, steps, end)
 }
+
+// Each of the first `row` and `column` letters of the two fields is matched in order, or excused.
+pub spec fn is_explained(booked: Field, passport: Field, row: Int, column: Int) -> Bool {
+  decreases max(row, 0) + max(column, 0)
+
+  if not (0 <= row <= booked.letters.size and 0 <= column <= passport.letters.size) { return false }
+  if row == 0 and column == 0 { return true }
+  is_match =
+    row > 0 and column > 0 and booked.letters[row - 1].matches(passport.letters[column - 1])
+  (is_match and is_explained(booked, passport, row - 1, column - 1))
+    or (any from in 0..row {
+      is_excused(booked.excuses, from, row) and is_explained(booked, passport, from, column)
+    })
+    or (any from in 0..column {
+      is_excused(passport.excuses, from, column) and is_explained(booked, passport, row, from)
+    })
+}
+
+pub spec fn is_excused(excuses: [Excuse], from: Int, to: Int) -> Bool {
+  any excuse in excuses { excuse.from == from and excuse.to == to }
+}

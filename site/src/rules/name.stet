@@ -59,7 +59,34 @@ pub fn Name.letters(self) -> List<Letter> { @surname + @given }
 
 // A machine-readable line can't show whether its UE is printed as Ü.
 pub fn Name.may_hide_accents(self) -> Bool {
-  @is_machine_read and accent_spellings.any(letters => @line().contains(letters))
+  claim result == (@is_machine_read and (has_doubtful_pair(@surname) or has_doubtful_pair(@given)))
+
+  @is_machine_read and (has_accent_spelling(@surname) or has_accent_spelling(@given))
+}
+
+// One word has AA, AE, OE, UE or XX, as it was typed.
+spec fn has_doubtful_pair(letters: [Letter]) -> Bool {
+  typed = letters.filter(it => not it.is_optional)
+  any at in 1..typed.size {
+    typed[at].gap is :nothing | :apostrophe
+      and (typed[at - 1].code, typed[at].code) is ('A', 'A') | ('A' | 'O' | 'U', 'E') | ('X', 'X')
+  }
+}
+
+fn has_accent_spelling(letters: [Letter]) -> Bool {
+  claim result == has_doubtful_pair(letters)
+
+  typed = letters.filter(it => not it.is_optional)
+  for at in 1..typed.size {
+    if typed[at].gap is :space | :hyphen { continue }
+    if is_accent_spelling(typed[at - 1].code, typed[at].code) { return true }
+  }
+
+  false
+}
+
+fn is_accent_spelling(first: Capital, second: Capital) -> Bool {
+  accent_spellings.any(pair => Char(pair[0]) == first and Char(pair[1]) == second)
 }
 
 // Whether the word is anywhere in the name, with its accents either dropped or spelled out.
@@ -99,9 +126,18 @@ pub spec fn bytes_of(letters: [Letter]) -> [u8] { letters.map(letter => u8(Int(l
 pub fn word_spans(letters: [Letter]) -> List<(Size, Size)> {
   claim every span in result { span.0 < span.1 <= letters.size }
   claim every span in result { is_word(letters, span.0, span.1) }
+  claim every span: (Size, Size) {
+    if is_word(letters, span.0, span.1) { result.has(span) }
+  }
 
   var spans = List<(Size, Size)>(), start: Size = 0
   for at, _ in letters {
+    invariant start <= at and is_between_words(letters, start)
+    invariant every inner in start + 1..at + 1 { not is_between_words(letters, inner) }
+    invariant every span: (Size, Size) {
+      if is_word(letters, span.0, span.1) and span.1 <= at { spans.has(span) }
+    }
+
     end = at + 1
     if end == letters.size or letters[end].gap == :space {
       spans.push((start, end))
@@ -133,6 +169,9 @@ pub fn read_booking(surname: Str, given: Str) -> Name {
 pub fn read_passport(surname: Str, given: Str) -> Name {
   // The rules let a middle name be left out, so no other word is marked as one.
   claim if succeeds { has_true_parts(result) }
+  claim if succeeds {
+    result.is_machine_read == (surname.has('<') or given.has('<'))
+  }
 
   name = without_extras(read_booking(surname, given))
   Name { ..name, is_machine_read: surname.has('<') or given.has('<') }
