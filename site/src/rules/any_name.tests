@@ -148,6 +148,18 @@ fn beginning_with(letter: Str, take person: Person) -> Person {
   person
 }
 
+test "whatever the system did, a letter that only one side has is still counted" (
+  seed: u32,
+  habits: Habits,
+) {
+  for person in any_people(seed, habits) {
+    if person.on_passport().has('Q') { continue }
+    other = beginning_with("Q", person)
+    expect not is_free(other.as_booked(habits), person.on_passport())
+    expect not is_free(person.as_booked(habits), other.on_passport())
+  }
+}
+
 test "undoing what the system did to a name never adds to a later fee" (seed: u32, habits: Habits) {
   answers = Answers { has_same_birth_date: true, has_partner_flight: false }
   for person in any_people(seed, habits) {

@@ -5,9 +5,11 @@ import ./compare_spec {
 }
 import ./excuses { Slot }
 import ./first_name
+import ./formatting_proof { formatting_is_explained, marking_keeps_formatting }
+import ./formatting_spec { is_booked_from, is_formatted, is_laid_out, is_moved }
 import ./lineup { Field, Move, Step, count_changes, has_half_of, is_recognizable, line_up }
-import ./lineup_spec { is_lineup }
-import ./name { Letter, Name, Part, joined, word_spans }
+import ./lineup_spec { is_explained, is_lineup }
+import ./name { Letter, Name, Part, is_word, joined, word_spans }
 import ./policy { letter_limit }
 
 // `regrouped` means that a word has crossed from one field to the other. A single name has no
@@ -184,7 +186,7 @@ pub fn compare(booked: Name, passport: Name) -> Comparison {
   // No letter of the passport is left out of the comparison.
   claim is_permutation(result.surname.passport + result.given.passport, passport.letters())
 
-  // Only whole words are moved, so an anagram of the name is never taken for formatting.
+  // Only the passport's whole words are moved, and its letters are never shuffled.
   claim is_arrangement(result.surname.passport, result.given.passport, passport)
 
   // Both of the booking's fields are lined up in full.
@@ -197,12 +199,29 @@ pub fn compare(booked: Name, passport: Name) -> Comparison {
     if pair_up(as_read, arrangement).changes() == 0 { result.changes() == 0 }
   }
 
+  // Whatever the name is, none of the formatting that formatting_spec.stet describes is counted.
+  claim every it: Arrangement {
+    if is_booked_from(booked, passport, it.surname, it.given) { result.changes() == 0 }
+  }
+
   marked = excuses.with_word_titles_marked(booked, passport)
+  prove every it: Arrangement {
+    if is_booked_from(booked, passport, it.surname, it.given) { is_formatted_as(marked, it) }
+  } by {
+    marking_keeps_formatting(marked, booked, :surname, it.surname)
+    marking_keeps_formatting(marked, booked, :given, it.given)
+  }
+
   var best = pair_up(marked, as_printed(passport))
   others = rearrangements(passport, marked)
   for at, arrangement in others {
     invariant every tried in others[..at] {
       if pair_up(marked, tried).changes() == 0 { best.changes() == 0 }
+    }
+
+    invariant if is_formatted_as(marked, as_printed(passport)) { best.changes() == 0 }
+    invariant every tried in others[..at] {
+      if is_formatted_as(marked, tried) { best.changes() == 0 }
     }
 
     if best.changes() == 0 { break }
@@ -211,6 +230,36 @@ pub fn compare(booked: Name, passport: Name) -> Comparison {
   }
 
   best
+}
+
+spec fn is_formatted_as(booked: Name, arrangement: Arrangement) -> Bool {
+  is_formatted(booked, :surname, arrangement.surname)
+    and is_formatted(booked, :given, arrangement.given)
+}
+
+spec fn tries_every_layout(tried: [Arrangement], passport: Name) -> Bool {
+  every it: Arrangement {
+    is_as_printed = it.surname == passport.surname and it.given == passport.given
+    if is_laid_out(it.surname, it.given, passport) {
+      is_as_printed or has_arrangement(tried, it.surname, it.given)
+    }
+  }
+}
+
+spec fn tries_every_move(tried: [Arrangement], one: [Letter], other: [Letter]) -> Bool {
+  every it: Arrangement {
+    if is_moved(it.surname, it.given, one, other) or is_moved(it.given, it.surname, one, other) {
+      has_arrangement(tried, it.surname, it.given)
+    }
+  }
+}
+
+spec fn has_either_way(tried: [Arrangement], one: [Letter], other: [Letter]) -> Bool {
+  has_arrangement(tried, one, other) and has_arrangement(tried, other, one)
+}
+
+spec fn has_arrangement(tried: [Arrangement], surname: [Letter], given: [Letter]) -> Bool {
+  any it in tried { it.surname == surname and it.given == given }
 }
 
 // Two unrelated names may happen to share more letters crosswise, which doesn't make them swapped.
@@ -248,6 +297,7 @@ fn as_printed(passport: Name) -> Arrangement {
 fn rearrangements(passport: Name, booked: Name) -> List<Arrangement> {
   claim every it in result { is_permutation(it.surname + it.given, passport.letters()) }
   claim every it in result { is_arrangement(it.surname, it.given, passport) }
+  claim tries_every_layout(result, passport)
 
   swapped = Arrangement { layout: :swapped, surname: passport.given, given: passport.surname }
   all = [swapped]
@@ -255,11 +305,29 @@ fn rearrangements(passport: Name, booked: Name) -> List<Arrangement> {
     + splits(passport.letters())
     + last_word_moves(passport.surname, passport.given, booked, passport.is_machine_read)
     + last_word_moves(passport.given, passport.surname, booked, passport.is_machine_read)
-  if passport.is_single() { all.map(it => Arrangement { ..it, layout: :straight }) } else { all }
+  prove every it in all { is_arrangement(it.surname, it.given, passport) }
+  prove tries_every_move(all, passport.surname, passport.given)
+  prove tries_every_move(all, passport.given, passport.surname)
+  prove has_arrangement(all, passport.given, passport.surname)
+  prove tries_every_layout(all, passport)
+  if passport.is_single() { all_straight(all) } else { all }
+}
+
+fn all_straight(all: [Arrangement]) -> List<Arrangement> {
+  claim every it in all { has_arrangement(result, it.surname, it.given) }
+  claim every it in result { has_arrangement(all, it.surname, it.given) }
+
+  all.map(it => Arrangement { ..it, layout: :straight })
 }
 
 // Cuts the whole name in two before each of its words, and puts either piece in either field.
 fn splits(letters: [Letter]) -> List<Arrangement> {
+  claim every word: (Size, Size) {
+    if is_word(letters, word.0, word.1) {
+      has_either_way(result, letters[..word.0], letters[word.0..])
+    }
+  }
+
   word_spans(letters).flat_map(((at, _)) => [
     Arrangement { layout: :regrouped, surname: letters[at..], given: letters[..at] },
     Arrangement { layout: :regrouped, surname: letters[..at], given: letters[at..] },
@@ -277,6 +345,10 @@ fn last_word_moves(
   claim every it in result { is_permutation(it.surname + it.given, from + to) }
   claim every it in result {
     is_regrouping(it.surname, it.given, from, to) or is_regrouping(it.given, it.surname, from, to)
+  }
+
+  claim every at in 1..from.size {
+    if is_word(from, at, from.size) { has_either_way(result, from[..at], to + from[at..]) }
   }
 
   var found = List<Arrangement>()
@@ -314,6 +386,8 @@ fn pair_field(booked: Name, slot: Slot, passport: [Letter]) -> Pairing {
     if is_lineup(sides.0, sides.1, steps) and count_changes(steps) == 0 { result.changes() == 0 }
   }
 
+  claim if is_formatted(booked, slot, passport) { result.changes() == 0 }
+
   (booked_field, passport_field) = fields(booked, slot, passport)
   pair(slot, booked_field, passport_field)
 }
@@ -328,6 +402,10 @@ fn pair(slot: Slot, booked: Field, passport: Field) -> Pairing {
 }
 
 fn fields(booked: Name, slot: Slot, passport: [Letter]) -> (Field, Field) {
+  claim if is_formatted(booked, slot, passport) {
+    is_explained(result.0, result.1, result.0.letters.size, result.1.letters.size)
+  }
+
   booked_field = Field {
     letters: excuses.with_titles_marked(booked, slot, passport),
     excuses: excuses.for_booking(booked, slot, passport),
@@ -335,12 +413,17 @@ fn fields(booked: Name, slot: Slot, passport: [Letter]) -> (Field, Field) {
 
   plain = Field { letters: passport, excuses: excuses.for_passport(passport, booked, slot) }
   passport_field = with_joined_initial(slot, booked_field, plain) else plain
+  proof formatting_is_explained(booked_field, passport_field, booked, slot)
   (booked_field, passport_field)
 }
 
 // Lets the next given name be just an initial, if the booking has that joined to the first name.
 // It's only offered where it saves a change, since it costs the caller a question.
 fn with_joined_initial(slot: Slot, booked: Field, passport: Field) -> Field? {
+  claim if result is some(field) {
+    field.letters == passport.letters and passport.excuses.is_prefix_of(field.excuses)
+  }
+
   rest = try excuses.after_next_initial(passport.letters)
   places =
     lone_letters(booked, try passport.letters.get(rest.from - 1), passport.letters[rest.to..])

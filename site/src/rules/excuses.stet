@@ -129,18 +129,7 @@ fn is_within(word: Str, letters: [Letter]) -> Bool {
 
 // `facing` is the part of the passport's name that this field is compared with.
 pub fn for_booking(booked: Name, slot: Slot, facing: [Letter]) -> List<Excuse> {
-  spec field = field_of(booked, slot)
-  claim every from in 0..field.size {
-    if ends_in_title(booked, slot, from) { is_excused(result, from, field.size) }
-  }
-
-  claim every to in 0..field.size {
-    if is_one_of(titles, field, 0, to) and facing.first()?.code == field[to].code {
-      is_excused(result, 0, to)
-    }
-  }
-
-  claim if facing.is_empty() { excuses_fillers(result, booked, slot) }
+  claim excuses_additions(result, booked, slot, facing)
 
   letters = letters_in(booked, slot)
   separate = separate_titles(letters)
@@ -174,15 +163,7 @@ pub fn for_passport(letters: [Letter], booked: Name, slot: Slot) -> List<Excuse>
     }
   }
 
-  claim every span: (Size, Size) {
-    if may_be_left_out(field_of(booked, slot), letters, span.0, span.1) {
-      is_excused(result, span.0, span.1)
-    }
-  }
-
-  claim every kept in 0..letters.size {
-    if may_be_cut(booked, slot, letters, kept) { is_excused(result, kept, letters.size) }
-  }
+  claim excuses_omissions(result, booked, slot, letters)
 
   accents(letters) + middle_names(letters, letters_in(booked, slot)) + cuts(letters, booked, slot)
 }
@@ -414,4 +395,39 @@ fn has_at(letters: [Letter], word: Str, from: Int) -> Bool {
 
   to = from + word.size
   0 <= from < to <= letters.size and joined(letters[from..to]) == word
+}
+
+pub spec fn excuses_additions(
+  found: [Excuse],
+  booked: Name,
+  slot: Slot,
+  printed: [Letter],
+) -> Bool {
+  field = field_of(booked, slot)
+  if printed.size == 0 { return excuses_fillers(found, booked, slot) }
+  every at in 0..field.size {
+    (if ends_in_title(booked, slot, at) { is_excused(found, at, field.size) })
+      and (if is_one_of(titles, field, 0, at) and field[at].code == printed[0].code {
+        is_excused(found, 0, at)
+      })
+  }
+}
+
+pub spec fn excuses_omissions(
+  found: [Excuse],
+  booked: Name,
+  slot: Slot,
+  printed: [Letter],
+) -> Bool {
+  excuses_gaps(found, field_of(booked, slot), printed) and every kept in 0..printed.size {
+    if may_be_cut(booked, slot, printed, kept) { is_excused(found, kept, printed.size) }
+  }
+}
+
+pub spec fn excuses_gaps(found: [Excuse], field: [Letter], printed: [Letter]) -> Bool {
+  every to in 0..printed.size + 1 {
+    every from in 0..to {
+      if may_be_left_out(field, printed, from, to) { is_excused(found, from, to) }
+    }
+  }
 }

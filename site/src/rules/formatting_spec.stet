@@ -1,7 +1,7 @@
 // Says what the booking system may do to any name, for the claim that none of it is counted. It
 // shares only the policy's lists and numbers with the code. None of this is run.
 import ./excuses { Slot }
-import ./name { Letter, Name, is_between_words, is_word, placeholders, titles, word_titles }
+import ./name { Letter, Name, is_word, placeholders, titles, word_titles }
 import ./policy { line_room, surname_room }
 
 // The letters `start..end` of a booked field stand for the first `kept` letters of a name.
@@ -20,21 +20,20 @@ pub spec fn is_booked_from(
 }
 
 pub spec fn is_laid_out(surname: [Letter], given: [Letter], passport: Name) -> Bool {
-  is_moved(surname, given, passport.surname, passport.given)
+  (surname == passport.surname and given == passport.given)
+    or (surname == passport.given and given == passport.surname)
+    or is_moved(surname, given, passport.surname, passport.given)
     or is_moved(given, surname, passport.surname, passport.given)
     or is_moved(surname, given, passport.given, passport.surname)
     or is_moved(given, surname, passport.given, passport.surname)
 }
 
-// `first` and `second` are `one` and `other`, as they were, or split before any word, or with the
-// last word of `one` moved to the end of `other`.
-spec fn is_moved(first: [Letter], second: [Letter], one: [Letter], other: [Letter]) -> Bool {
+// `first` and `second` are `one` and `other`, split again before any word, or with the last word of
+// `one` moved to the end of `other`.
+pub spec fn is_moved(first: [Letter], second: [Letter], one: [Letter], other: [Letter]) -> Bool {
   (at, whole) = (first.size, one + other)
-  (first == one and second == other)
-    or (at < whole.size
-      and is_between_words(whole, at)
-      and first == whole[..at]
-      and second == whole[at..])
+  begins_word = any word: (Size, Size) { word.0 == at and is_word(whole, word.0, word.1) }
+  (begins_word and first == whole[..at] and second == whole[at..])
     or (at > 0
       and is_word(one, at, one.size)
       and first == one[..at]
