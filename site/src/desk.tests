@@ -1,4 +1,4 @@
-import test_tabs { css, open_tab }
+import test_tabs { css }
 import ./steps { answer, open_call, type_name }
 
 with test_tabs

@@ -64,8 +64,6 @@ fn mark_word_titles(booked: Name, slot: Slot, passport: Name) -> List<Letter> {
   lacked = word_titles.filter(title => not printed.has(title))
   is_full_line = slot == :given and room_if_full(booked, slot) is not none
   for (from, to) in spans {
-    invariant is_marked(letters, field_of(booked, slot))
-
     word = joined(letters[from..to])
     is_at_cut = is_full_line and to == letters.size
     if not lacked.any(title => title == word or (is_at_cut and title.starts_with(word))) {
@@ -77,8 +75,6 @@ fn mark_word_titles(booked: Name, slot: Slot, passport: Name) -> List<Letter> {
     prove if is_only_title { word_titles.has(word) }
     prove if is_only_title { is_title_word(field_of(booked, slot), from, to) }
     for at in from..to {
-      invariant is_marked(letters, field_of(booked, slot))
-
       letters[at].may_be_title = true
       if is_only_title { letters[at].part = :title }
     }

@@ -29,6 +29,8 @@ pub fn misspelled_letters(booked: Field, passport: Field) -> Int? {
     <= own_steps.count(step => step.move is :replaced | :removed | :added)
   prove own.count(step => step.move is :same | :transposed)
     >= own_steps.count(step => step.move is :same | :transposed)
+
+  // This is the line-up that the claim asks for.
   prove may_end_early(shorter, booked) and is_close(shorter, passport, steps)
   changes
 }

@@ -1,12 +1,11 @@
 // The steps from what the booking system did to a field, to a line-up that changes nothing.
 import ./excuses { Slot, excuses_additions, excuses_gaps, excuses_omissions, is_marked, may_be_cut }
 import ./formatting_spec {
-  Placement, ends_in_title, field_of, has_initial, has_name, is_formatted, is_one_of, is_placed,
-  is_title_word, is_written, looks_like_title, may_be_left_out, repeats_surname, spells_at,
+  Placement, field_of, has_name, is_formatted, is_one_of, is_placed, is_written, looks_like_title,
 }
-import ./lineup { Excuse, Field }
+import ./lineup { Field }
 import ./lineup_spec { is_excused, is_explained }
-import ./name { Letter, Name, is_word, placeholders, titles, word_titles }
+import ./name { Letter, Name, is_word, titles }
 
 // These are the booked field and the printed letters, with every excuse that's due to them.
 pub spec fn are_ready(ours: Field, theirs: Field, booked: Name, slot: Slot) -> Bool {
@@ -46,9 +45,8 @@ proof fn spare_is_explained(
     and is_placed(booked, slot, theirs.letters, place)
   claim is_explained(ours, theirs, ours.letters.size, 0)
 
-  prove is_explained(ours, theirs, 0, 0)
+  // Any filler is excused, and so is any title after it.
   prove place.end == 0 or is_excused(ours.excuses, 0, place.end)
-  prove is_explained(ours, theirs, place.end, 0)
   prove place.end == ours.letters.size or is_excused(ours.excuses, place.end, ours.letters.size)
 }
 
@@ -65,14 +63,13 @@ proof fn placed_is_explained(
   claim is_explained(ours, theirs, ours.letters.size, theirs.letters.size)
 
   // First comes any title.
-  prove is_explained(ours, theirs, place.start, 0) by { prove is_explained(ours, theirs, 0, 0) }
+  prove is_explained(ours, theirs, place.start, 0)
 
   // Then comes the name, as far as it was kept.
   written_is_explained(ours, theirs, field_of(booked, slot), place.start, place.end, place.kept)
 
   // The rest of it was cut off, and all that can follow is another title.
   prove place.kept == theirs.letters.size or may_be_cut(booked, slot, theirs.letters, place.kept)
-  prove is_explained(ours, theirs, place.end, theirs.letters.size)
 }
 
 proof fn written_is_explained(
@@ -111,10 +108,7 @@ pub proof fn marking_keeps_formatting(marked: Name, booked: Name, slot: Slot, pr
     if is_placed(booked, slot, printed, place) { is_placed(marked, slot, printed, place) }
   } by {
     marking_keeps_name(after, before, printed, place)
-    marking_keeps_word(after, before, titles, 0, place.start)
     marking_keeps_word(after, before, titles, place.end, before.size)
-    marking_keeps_word(after, before, placeholders, 0, place.end)
-    prove if repeats_surname(booked, place.end) { repeats_surname(marked, place.end) }
   }
 }
 
@@ -128,12 +122,6 @@ proof fn marking_keeps_name(
   claim if has_name(before, printed, place) { has_name(after, printed, place) }
 
   marking_keeps_writing(after, before, place.start, place.end, printed, place.kept)
-  prove every word: (Size, Size) {
-    if is_title_word(after, word.0, word.1) { is_title_word(before, word.0, word.1) }
-  } by {
-    marking_keeps_word(after, before, titles, word.0, word.1)
-    marking_keeps_word(after, before, word_titles, word.0, word.1)
-  }
 }
 
 proof fn marking_keeps_word(after: [Letter], before: [Letter], words: [Text], from: Int, to: Int) {
@@ -158,9 +146,6 @@ proof fn marking_keeps_writing(
   decreases max(kept, 0)
 
   if kept <= 0 { return }
-  prove every letter in printed {
-    if has_initial(before, letter) { has_initial(after, letter) }
-  }
 
   marking_keeps_writing(after, before, start, end - 1, printed, kept - 1)
   prove every from in 0..kept {
@@ -183,8 +168,6 @@ pub proof fn a_joined_title_is_formatting(booked: Name, printed: [Letter]) {
   require booked.given[printed.size].code == 'M' and booked.given[printed.size + 1].code == 'R'
   claim is_formatted(booked, :given, printed)
 
-  prove every end in 0..printed.size + 1 { is_written(booked.given, 0, end, printed, end) }
-  prove titles.has("MR") and spells_at(booked.given, "MR", printed.size)
   prove is_placed(booked, :given, printed, Placement {
     start: 0,
     end: printed.size,

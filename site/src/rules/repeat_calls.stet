@@ -20,13 +20,7 @@ pub fn replay(start: Form, events: [Event]) -> Form? {
   claim if result is some(end) { is_answered_afresh(end, events) }
 
   var form = copy start
-  for at, event in events {
-    invariant if start.first_booked() is some(first) and not events[..at].any(edits_history) {
-      form.first_booked() == first
-    }
-
-    invariant is_answered_afresh(form, events[..at])
-
+  for event in events {
     match event {
       :entered(input) => form.enter(input)
       :next_call => form = try form.next_call()

@@ -69,9 +69,7 @@ fn written(printed: [Letter], comparison: read Comparison?) -> List<Letter> {
   claim is_spelling(result, printed, comparison is none)
 
   var letters = List<Letter>()
-  for at, letter in printed {
-    invariant is_spelling(letters, printed[..at], comparison is none)
-
+  for letter in printed {
     is_wanted = match comparison?.move_for(letter) {
       some(:same | :replaced | :transposed) => true
       some(:passport_only(:middle_name)) if letter.part == :middle => false
