@@ -215,10 +215,6 @@ pub fn compare(booked: Name, passport: Name) -> Comparison {
   var best = pair_up(marked, as_printed(passport))
   others = rearrangements(passport, marked)
   for at, arrangement in others {
-    // These two only make the proof quicker.
-    invariant is_permutation(best.surname.passport + best.given.passport, passport.letters())
-    invariant is_arrangement(best.surname.passport, best.given.passport, passport)
-
     invariant every tried in others[..at] {
       if pair_up(marked, tried).changes() == 0 { best.changes() == 0 }
     }
@@ -373,6 +369,9 @@ fn last_word_moves(
 }
 
 fn pair_up(booked: Name, arrangement: Arrangement) -> Comparison {
+  claim result.surname.passport == arrangement.surname
+    and result.given.passport == arrangement.given
+
   Comparison {
     booked,
     layout: arrangement.layout,
