@@ -18,6 +18,9 @@ Nothing is saved or sent, and the page changes no real booking. It's written in 
 
 The policy is made up. The **Policy** button shows all of it, and its numbers are in site/src/rules/policy.stet. An airline would want to look at these choices.
 
+- **Should every move of a word ask about earlier changes?** On a new call it asks nothing, so the page can't see a run of moves that's spread over several agents. With a made-up passport name on each call, those could turn RONALD into ARNOLD. A move is only checked against the original if the agent has given the booking's history, or pressed **Next call on this booking**.
+- **Is dropping a short first word a misspelling?** It is today, so SMITH/TOM ANN is corrected to Smith/Ann if the date of birth is the same. The page can't tell that from a title that it doesn't know, as in SGT JOHN.
+- **Should a pasted line wait for Đ too?** Such a line writes it as D, so DJOKOVIC counts one letter against it, though none against the printed Đoković.
 - **What if a title could be the traveler's name?** LORD/JOHN is Mr. Lord, unless the passport has a single name. And LADY is also tried as a misspelling, so it's two letters from Leidy.
 - **What if a dropped middle name was joined to the first name?** The page can't tell JANEMARIE for Jane from ALEXANDRA for Alex. Both are different first names, so a marriage isn't offered.
 - **What if the fields are swapped, the first name is misspelled and the surname is new?** The page can't tell JAYNE/SMITH for Okafor/Jane from a Mr. Jayne, so a marriage isn't offered.
@@ -28,7 +31,9 @@ The policy is made up. The **Policy** button shows all of it, and its numbers ar
 2. **Changed letters are counted from the original booking,** so repeated small corrections can't transfer it. The page relies on the agent for the booking's history.
 3. **A person with a single name can complete the interview.** Either field may be left empty.
 
-Formatting raises no questions, with two exceptions. A joined initial needs the date of birth. And if putting names in the right fields would also bring back letters that were cut off, the page checks those against the original. That's still free.
+Formatting raises no questions, with two exceptions. A joined initial needs the date of birth. And putting names in the right fields is checked against the original, if it would bring back letters that were cut off, or if the booking is known to have been changed. That's still free.
+
+**A misspelling** is up to three letters. Each field has to keep as many letters as it changes, and the booking has to have at least half of the passport's first name and half of its surname. So neither SMITH/TOM MICHAEL nor SMITH/MR can become Ann's without a document.
 
 **A word in the other field.** The last word of either field may have moved to the end of the other, as in SMITH/JOHN JR for Smith Jr./John. The names are put in the right fields, free. A hyphen doesn't end a word, and a suffix or surname that only one side has is counted.
 
@@ -52,22 +57,36 @@ Editing the booked name forgets every answer. Editing the passport forgets those
 
 ## What's proved
 
-These hold for every pair of names, once the typed text has been read as letters.
+These hold for every pair of names, once the typed text has been read as letters. Each says where its proof stops.
 
-- **Formatting is free.** If no changed letter is counted between the booking and the passport, the fee is zero, whatever is answered. If the fields are also in order, nothing is asked and the booking is left alone, unless a joined initial was found. Then only the date of birth is asked, and the same date leaves the booking alone.
-- **A joined initial needs the same date of birth.** If one was found in the comparison that an outcome rests on, the caller is only accepted with the same date.
-- **A pasted line that may hide an accent never costs a fee,** or a refusal over the name. If a letter of the booking is counted against it, there's no outcome, and only the printed name is asked for.
-- **The count is exact.** Every letter of both names is accounted for, and each field is lined up with the fewest changes that its recognized formatting allows. If any of the arrangements of words that are tried needs no change, none is counted. A letter of the passport's first name or surname is only let off if it's an accent's extra letter, or at the end of a full field.
-- **Small corrections never add up.** After any number of earlier rulings, a booking is only changed for a passport that's within three letters of the name first booked. There are two exceptions, which are a fix that only moves letters that it already has, and a change with a document and the same date of birth. A marriage or a divorce is only accepted if the first name was found to be at most misspelled.
-- **A first small misspelling is corrected for nothing,** if the date of birth matches, there's no partner flight, and the passport isn't a pasted line that may hide an accent.
+- **Formatting counts no letters.** That covers any mix of the following, as rules/formatting_spec.stet defines them. It leaves out a name that's also a title, such as Lady, and the kinds that are listed as only tested.
+  - Swapped fields, a name that's split before any word, or a last word at the end of the other field.
+  - Any spacing, each accent dropped or spelled out, and middle names left out or written as separate initials.
+  - Any of the eleven titles from MR to SIR in front of a field, and another after it. That one may be joined to the given names, or to the end of the line.
+  - A cut where the name, with any title in front, fills the field.
+  - A filler or a whole repeat in a field that has no name.
+- **Formatting is free.** If no letter is counted between the booking and the passport, the fee is zero, whatever is answered. If the fields are also in order, nothing is asked and the booking is left alone, unless there's a joined initial. Then only the date of birth is asked, and the same date leaves the booking alone.
+- **A joined initial needs the same date of birth.** If the line-up that an outcome rests on takes one joined letter for the whole of the next given name, the caller is only accepted with the same date. Which of two equally good line-ups is chosen is only tested.
+- **A pasted line that may hide an accent never costs a fee,** or a refusal over the name. That's exactly a passport typed with a `<`, in which one word has AA, AE, OE, UE or XX. If a letter of the booking is counted against it, there's no outcome, and only the printed name is asked for.
+- **The count is exact.** Every letter of both names is accounted for, and each field is lined up with the fewest changes that its recognized formatting allows. Only the passport's whole words are moved, and its letters are never shuffled. A letter of its first name or surname is only let off if it's an accent's extra letter, or at the end of a full field.
+- **Small corrections never add up.** This is proved on the page's own form, over any run of passports, answers and next calls, from the point where the original name is known. The booking is only changed for a passport that's at most a misspelling of that name, or else with a document and the same date of birth. It assumes that the agent doesn't retype the booked name or its history. A booking that already matches the passport is left alone, whatever its original was.
+- **No caller inherits an answer.** A date of birth or a document only counts if it was given after the last next call, and the last edit to the booked name or the passport.
+- **TOM can't be respelled as ANN.** A misspelling is at most three letters, and the booking has at least half of the passport's first name and half of its surname, leaving aside letters that formatting explains. For a marriage or a divorce, the field with the first name is within three letters once any words at its end are set aside, and has at least half of that name.
+- **The name to enter is the passport's,** field by field and in order, with FNU beside a single name. It may lack an accent's extra letter. A correction may also lack letters of a middle name, but a new name or a new booking doesn't. **The readback** says each of those letters once and in order, apart from the FNU, with a word that begins with it.
+- **The fees are the Policy sheet's.** A repeat correction is $25, a documented change is $30, and a partner flight adds $50 to a correction or a documented change. Nothing else is charged, and the advice gives that sum. A booking that was never changed pays no repeat fee. So **a first misspelling is corrected for nothing,** if the date of birth matches, there's no partner flight, and the passport isn't a pasted line that may hide an accent.
 - **The interview can always be finished,** for a single name as for any other. It asks at most five questions, and only ever waits for one that has no usable answer, or for the printed name in place of such a line. Its rules end, and can't panic short of running out of stack.
 
 ## What's only tested
 
-- **Recognizing formatting,** which is reading the typed text, finding titles, fillers, accents, cuts and joined initials, telling which pasted lines may hide an accent, and listing the arrangements of words. The proofs take these as given. They're tested by examples, and against a separate model of the booking system on generated names.
-- **What counts as a misspelling,** beyond the limit of three letters. Each field has to keep as many letters as it changes, so TOM can't become ANN. For a marriage or a divorce the first name is judged by itself, and all of that is only tested, on examples and generated names.
-- **The rest of the outcome,** which is the other fees, the name to enter, the wording and the readback.
-- **The page itself,** including how it carries the original name to the next call and when it forgets answers. Page tests read back the tiles, counts, fees and readback, and play every sample call.
+The rules are tested by examples, and against a separate model of the booking system, on both familiar and made-up names.
+
+- **Reading the typed text,** including how each accent is spelled, and which titles and fillers are dropped from a passport. That every letter comes out from A to Z is also checked at run time.
+- **The rest of formatting.** That's the titles from CAPT to INF, several titles in a row, a title or a repeat that's cut short, a word that's only last because a middle name was left out, and a joined initial counting as no change.
+- **That nothing else on a booking is let off.** The proofs take it as given that what's set aside there is a title, a filler or an accent.
+- **That a fair caller is recognized.** It's proved that a misspelling or a marriage is only accepted within the limits above, but only tested that an ordinary one is.
+- **That an earlier fix to the formatting doesn't use up the free correction.** The proof of the fees calls it a repeat if the original needs other edits than the booking does, and wouldn't match a passport in the booking's present name.
+- **The rest of the outcome.** That's the wording, the proof to collect, the spaces in the name to enter, whether it keeps a middle name, and which letters are stressed.
+- **The page itself,** which is what it draws, that each control sends the right input to the form, that the next call shows the new name, and Undo. Page tests read back the tiles, counts, fees and readback, and play every sample call.
 
 ## The code
 
@@ -77,7 +96,8 @@ These hold for every pair of names, once the typed text has been read as letters
 | rules/excuses, lineup, compare | What formatting can explain, the line-up of one field, and the best arrangement of words |
 | rules/first_name | Whether the first name is the same one, whatever the middle names are |
 | rules/interview, booking, policy, ticket | The questions and the ruling |
-| rules/lineup_spec, repeat_calls | Definitions and proofs, which never run |
+| rules/lineup_spec, compare_spec, formatting_spec | The definitions that the claims use |
+| rules/formatting_proof, repeat_calls | Proofs, which the page never runs |
 | rules/columns, advice, readback, call_note | What the page shows and says |
 | rules/form, desk | The call in progress |
 | app, views/ | The markup, each view with its own styles |
