@@ -63,10 +63,10 @@ These hold for every pair of names, once the typed text has been read as letters
   - Swapped fields, a name that's split before any word, or a last word at the end of the other field.
   - Any spacing, each accent dropped or spelled out, and middle names left out or written as separate initials.
   - Any of the eleven titles from MR to SIR in front of a field, and another after it. That one may be joined to the given names, or to the end of the line.
-  - A cut where the name, with any title in front, fills the field.
+  - A cut where the name, with any title in front, fills the field, if that leaves four letters of the first name and of the surname.
   - A filler or a whole repeat in a field that has no name.
 - **Formatting is free.** If no letter is counted between the booking and the passport, the fee is zero, whatever is answered. If the fields are also in order, nothing is asked and the booking is left alone, unless there's a joined initial. Then only the date of birth is asked, and the same date leaves the booking alone.
-- **A joined initial needs the same date of birth.** If the line-up that an outcome rests on takes one joined letter for the whole of the next given name, the caller is only accepted with the same date. Which of two equally good line-ups is chosen is only tested.
+- **A joined initial needs the same date of birth.** If the line-up that an outcome rests on takes one joined letter for the whole of the next given name, the caller is only accepted with the same date. A name that was cut off after its first letter isn't an initial. Which of two equally good line-ups is chosen is only tested.
 - **A pasted line that may hide an accent never costs a fee,** or a refusal over the name. That's exactly a passport typed with a `<`, in which one word has AA, AE, OE, UE or XX. If a letter of the booking is counted against it, there's no outcome, and only the printed name is asked for.
 - **The count is exact.** Every letter of both names is accounted for, and each field is lined up with the fewest changes that its recognized formatting allows. Only the passport's whole words are moved, and its letters are never shuffled. A letter of its first name or surname is only let off if it's an accent's extra letter, or at the end of a full field.
 - **Small corrections never add up.** This is proved on the page's own form, over any run of passports, answers and next calls, from the point where the original name is known. The booking is only changed for a passport that's at most a misspelling of that name, or else with a document and the same date of birth. It assumes that the agent doesn't retype the booked name or its history. A booking that already matches the passport is left alone, whatever its original was.
