@@ -158,6 +158,12 @@ test "an earlier change that spoiled a good name is undone for nothing" {
   expect outcome(spoiled) == (:restore, 0)
 }
 
+test "a booking that was corrected to Mary doesn't go back to a Mark with another date of birth" {
+  answers = Answers { has_same_birth_date: false }
+  brother = call("SMITH/MARY", "Smith/Mark", history: began_as("SMITH/MARK"), answers: answers)
+  expect outcome(brother) == (:refuse(:birth_date), 0)
+}
+
 test "a marriage doesn't explain a new first name" {
   expect outcome(call("SMITH/JANE", "Smith/Robert", answers: explained_by(:marriage))) is none
   changed = call("SMITH/JANE", "Smith/Robert", answers: explained_by(:legal_change))
