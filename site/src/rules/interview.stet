@@ -85,6 +85,11 @@ pub fn conduct(call: Call) -> Interview {
 
   claim if result.ruling is some(ruling) { guards_against_transfer(call, ruling) }
 
+  // Whatever the remedy, a different name is only accepted with the same date of birth.
+  claim if not is_formatting and result.ruling is some(ruling) and ruling.remedy is not :refuse(_) {
+    call.answers.has_same_birth_date == true
+  }
+
   claim if result.ruling is some(ruling) {
     ruling.fee() == fee_due(ruling.remedy, call, result.now, result.from_original)
   }
