@@ -157,8 +157,7 @@ pub spec fn guards_against_transfer(call: Call, ruling: Ruling) -> Bool {
   match ruling.remedy {
     :leave => is_formatting
     :rearrange => is_formatting and (is_near_original or only_moves_words)
-    :restore => is_near_original
-    :respell => is_near_original and is_same_person
+    :restore | :respell => is_near_original and is_same_person
     :rename(reason) => is_same_person
       and call.answers.explanation == some(Explanation.documented(reason))
       and could_explain(call, reason)
@@ -234,8 +233,9 @@ fn inquire(
     return confirmed(:rearrange, [now, counted], call.answers, edit asked)
   }
 
+  // The original may have been a slip that happens to be someone else's name.
   if counted.changes() == 0 {
-    return confirmed(:restore, [counted], call.answers, edit asked)
+    return for_same_birth_date(:restore, call.answers, edit asked)
   }
 
   var remedy = Remedy.respell
@@ -269,6 +269,10 @@ fn confirmed(
   edit asked: List<Question>,
 ) -> Remedy? {
   if not grounds.any(comparison => comparison.has_joined_initial()) { return remedy }
+  for_same_birth_date(remedy, answers, edit asked)
+}
+
+fn for_same_birth_date(remedy: Remedy, answers: Answers, edit asked: List<Question>) -> Remedy? {
   asked.push(:birth_date)
   if try answers.has_same_birth_date { remedy } else { :refuse(:birth_date) }
 }

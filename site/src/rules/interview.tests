@@ -153,7 +153,7 @@ test "an earlier fix to the formatting doesn't use up the free correction" {
 }
 
 test "an earlier change that spoiled a good name is undone for nothing" {
-  partner = Answers { has_partner_flight: true }
+  partner = Answers { ..routine, has_partner_flight: true }
   spoiled = call("SMYTH/JOHN", "Smith/John", history: began_as("SMITH/JOHNMR"), answers: partner)
   expect outcome(spoiled) == (:restore, 0)
 }

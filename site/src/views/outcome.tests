@@ -74,6 +74,8 @@ test "an earlier change that spoiled the name is undone for nothing" {
   tab = open_call("SMYTH/JOHN", "Smith/John")
   tab.click("Changed before")
   type_name(tab, "Original", "SMITH/JOHNMR")
+  expect outcome(tab) == []
+  tab.click("Same date")
   expect outcome(tab) == ["Correction", "Undo the earlier change", "SMITH/JOHN", "None"]
   expect tab.texts(css(".corrected b")) == ["I"]
 }
