@@ -76,6 +76,14 @@ expect changes("FEATHERSTONE/HERR DR ALEXAN", "Featherstone/Alexander") == 0
 expect changes("FEATHERSTONE/PROF DR ALEXA", "Featherstone/Alexander") == 4
 expect changes("SMITH/ALEX", "Smith/Alexandra") == 5
 
+// The line is full, but it's the title that fills it, so the name wasn't cut.
+expect changes("RODRIGUEZ HERNANDEZ/ALEX{each("", "MR", " MR")}", "Rodriguez Hernandez/Alexandra")
+  == 5
+
+// Each stray letter pushes one more of the name's own off the line.
+expect changes("FEATHERSTONEHAUGH/ALLEXAN", "Featherstonehaugh/Alexandra") == 1
+expect changes("FEATHERSTONEHAUGH/ALLEXSA", "Featherstonehaugh/Alexandra") == 2
+
 test "a cut never hides a whole first name, or most of a surname" {
   expect changes("WOLFESCHLEGELSTEINHAUSEN/MR", "Wolfeschlegelsteinhausen/Mary") == 4
   expect changes("WOLFESCHLEGELSTEINHAUSEN/MR", "Wolfeschlegelsteinhausen/John") == 4
