@@ -2,6 +2,7 @@
 import random { Rng }
 import ./booking { Booking }
 import ./booking_system { Habits, Honorific, Person, Title, Word }
+import ./compare { compare }
 import ./helpers
 import ./interview { Answers, Call, Remedy, conduct }
 
@@ -204,4 +205,32 @@ test "whatever the first name, a marriage is accepted if she has kept it" (seed:
   }
 
   expect remedy(booked, printed, answers) == some(Remedy.rename(:marriage))
+}
+
+const long_surname = "HAWKINGTONBRZEZINSKY"
+
+// No title has any of these letters.
+const long_first_name = "BJWKZGHNYU"
+
+test "wherever the line is cut, only the stray letters are counted" (seed: u32) {
+  var rng = random.new(seed)
+  (surname, first) = (long_surname.first_bytes(rng.between(8, 17)), any_word(edit rng).plain)
+  var typed = List<u8>()
+  typed.extend("{first}{long_first_name}")
+  strays = rng.between(1, 3)
+  for _ in 0..strays { typed.insert(rng.between(0, typed.size), 'Q') }
+
+  kept = typed[..min(typed.size, 24 - surname.size)]
+  booked = helpers.booking("{surname}/{kept.utf8_lossy()}{each("", " MR")}")
+  found = compare(booked, helpers.passport("{surname}/{first}{long_first_name}"))
+  expect found.changes() <= strays
+}
+
+test "whatever title follows it, a name that stops short of the line's end wasn't cut" {
+  (surname, size) = (long_surname.first_bytes(each(15..=20)), each(2..=8))
+  if surname.size + size >= 24 { return }
+  title = "{each("", " ")}{each(Title.all).name}"
+  booked = helpers.booking("{surname}/{long_first_name.first_bytes(size)}{title}")
+  found = compare(booked, helpers.passport("{surname}/{long_first_name}"))
+  expect found.changes() == long_first_name.size - size
 }
