@@ -47,7 +47,7 @@ Formatting raises no questions, with two exceptions. A joined initial needs the 
 
 **Other choices.**
 
-- A name is only cut off when the booking is full, at 24 letters or 20 of the surname. A missing ending on a shorter booking is counted, and the page says why. A cut has to leave four letters of the first name and of the surname.
+- A name is only cut off when the booking is full, at 24 letters or 20 of the surname. A missing ending is counted, and the page says why, if the booking is shorter or it's a title after the name that fills it. A cut has to leave four letters of the first name and of the surname.
 - A nickname over the limit of three letters, or one of two surnames, takes a second ID in the booked name. Examples are BILL for William and GARCIA for García López.
 - A marriage doesn't start the count again. Later changes still count from the name first booked, so they need the certificate again.
 - If the original name can't be found, the interview waits for it, and changes no letters without it.
@@ -68,7 +68,7 @@ These hold for every pair of names, once the typed text has been read as letters
 - **Formatting is free.** If no letter is counted between the booking and the passport, the fee is zero, whatever is answered. If the fields are also in order, nothing is asked and the booking is left alone, unless there's a joined initial. Then only the date of birth is asked, and the same date leaves the booking alone.
 - **A joined initial needs the same date of birth.** If the line-up that an outcome rests on takes one joined letter for the whole of the next given name, the caller is only accepted with the same date. A name that was cut off after its first letter isn't an initial. Which of two equally good line-ups is chosen is only tested.
 - **A pasted line that may hide an accent never costs a fee,** or a refusal over the name. That's exactly a passport typed with a `<`, in which one word has AA, AE, OE, UE or XX. If a letter of the booking is counted against it, there's no outcome, and only the printed name is asked for.
-- **The count is exact.** Every letter of both names is accounted for, and each field is lined up with the fewest changes that its recognized formatting allows. Only the passport's whole words are moved, and its letters are never shuffled. A letter of its first name or surname is only let off if it's an accent's extra letter, or at the end of a full field.
+- **The count is exact.** Every letter of both names is accounted for, and each field is lined up with the fewest changes that its recognized formatting allows. Only the passport's whole words are moved, and its letters are never shuffled. A letter of its first name or surname is only let off if it's an accent's extra letter, or at the end of a full field whose last place isn't set aside as a title after the name. That a misspelled name's cut is found in the right place is only tested.
 - **Small corrections never add up.** This is proved on the page's own form, over any run of passports, answers and next calls, from the point where the original name is known. The booking is only changed for a passport that's at most a misspelling of that name, or else with a document and the same date of birth. It assumes that the agent doesn't retype the booked name or its history. A booking that already matches the passport is left alone, whatever its original was.
 - **A different name needs the same date of birth.** If any letter is counted between the booking and the passport, the caller is only accepted with the same date. That includes undoing an earlier change.
 - **No caller inherits an answer.** A date of birth or a document only counts if it was given after the last next call, and the last edit to the booked name or the passport.

@@ -3,10 +3,10 @@ import ./compare_spec {
   has_first_name, is_arrangement, is_joined_initial, is_regrouping, keeps_half,
   rests_on_joined_initial,
 }
-import ./excuses { Slot }
+import ./excuses { Ending, Slot }
 import ./first_name
-import ./formatting_proof { formatting_is_explained, marking_keeps_formatting }
-import ./formatting_spec { is_booked_from, is_formatted, is_laid_out, is_moved }
+import ./formatting_proof { formatting_is_explained, is_formatted_with, marking_keeps_formatting }
+import ./formatting_spec { field_of, is_booked_from, is_formatted, is_laid_out, is_moved, room_in }
 import ./lineup { Field, Move, Step, count_changes, has_half_of, is_recognizable, line_up }
 import ./lineup_spec { is_explained, is_lineup }
 import ./name { Letter, Name, Part, is_word, joined, word_spans }
@@ -19,6 +19,7 @@ pub type Layout = straight | swapped | regrouped
 // One field of the booking, lined up with the letters of the passport that belong there.
 pub type Pairing {
   pub readonly slot: Slot,
+  pub readonly ending: Ending,
   pub readonly booked: List<Letter>,
   pub readonly passport: List<Letter>,
   pub readonly steps: List<Step>,
@@ -141,8 +142,9 @@ fn Comparison.keeps_first_name_in(self, pairing: Pairing) -> Bool {
 
   if pairing.changes() == 0 or pairing.passport.all(letter => letter.part != :first) { return true }
 
-  (booked, passport) = fields(@booked, pairing.slot, pairing.passport)
-  misspelled = first_name.misspelled_letters(booked, passport) else return false
+  misspelled = misspelled_in_first_name(@booked, pairing, :whole)
+    else misspelled_in_first_name(@booked, pairing, pairing.ending)
+    else return false
 
   // The surname JONES is no misspelling of Jane, if the other field has some other name.
   misspelled == 0
@@ -151,10 +153,16 @@ fn Comparison.keeps_first_name_in(self, pairing: Pairing) -> Bool {
     or pair_field(@booked, :given, []).changes() == 0
 }
 
+fn misspelled_in_first_name(booked: Name, pairing: Pairing, ending: Ending) -> Int? {
+  (ours, theirs) = fields(booked, pairing.slot, pairing.passport, ending)
+  first_name.misspelled_letters(ours, theirs)
+}
+
 spec fn shows_first_name(booked: Name, pairing: Pairing) -> Bool {
   if pairing.changes() > 0 and any letter in pairing.passport { letter.part == :first } {
-    sides = fields(booked, pairing.slot, pairing.passport)
-    has_first_name(sides.0, sides.1)
+    whole = fields(booked, pairing.slot, pairing.passport, :whole)
+    chosen = fields(booked, pairing.slot, pairing.passport, pairing.ending)
+    has_first_name(whole.0, whole.1) or has_first_name(chosen.0, chosen.1)
   } else {
     true
   }
@@ -380,49 +388,73 @@ fn pair_up(booked: Name, arrangement: Arrangement) -> Comparison {
   }
 }
 
+fn pair_field(booked: Name, slot: Slot, passport: [Letter]) -> Pairing {
+  claim result == pair_ending(booked, slot, passport, result.ending)
+  claim result.changes() <= pair_ending(booked, slot, passport, :whole).changes()
+  claim if result.ending == :cut { field_of(booked, slot).size >= room_in(booked, slot) }
+  claim if is_formatted(booked, slot, passport) { result.changes() == 0 }
+
+  whole = pair_ending(booked, slot, passport, :whole)
+  if not excuses.is_full(booked, slot) { return whole }
+
+  cut = pair_ending(booked, slot, passport, :cut)
+  if cut.cost() < whole.cost() and not takes_title_for_name(booked, cut) { cut } else { whole }
+}
+
+// A joined initial costs the caller a question.
+fn Pairing.cost(self) -> (Int, Bool) { (@changes(), @joined_initial() is not none) }
+
+// ALEXANDR may be the start of Alexandra, but ALEXMR is no misspelling of it.
+fn takes_title_for_name(booked: Name, cut: Pairing) -> Bool {
+  cut.changes() > 0 and excuses.titles_at_cut(booked, cut.slot, cut.passport).any(title => {
+    not is_recognizable(cut.steps.filter(step => title.from <= step.from.booked < title.to))
+  })
+}
+
 // The count can't be too low, since every letter is accounted for. Nor can it miss a way for
 // formatting to explain the whole field.
-fn pair_field(booked: Name, slot: Slot, passport: [Letter]) -> Pairing {
-  spec sides = fields(booked, slot, passport)
+fn pair_ending(booked: Name, slot: Slot, passport: [Letter], ending: Ending) -> Pairing {
+  spec sides = fields(booked, slot, passport, ending)
   claim is_lineup(sides.0, sides.1, result.steps)
   claim every steps: List<Step> {
     if is_lineup(sides.0, sides.1, steps) and count_changes(steps) == 0 { result.changes() == 0 }
   }
 
-  claim if is_formatted(booked, slot, passport) { result.changes() == 0 }
+  claim if is_formatted_with(booked, slot, passport, ending) { result.changes() == 0 }
 
-  (booked_field, passport_field) = fields(booked, slot, passport)
-  pair(slot, booked_field, passport_field)
+  (booked_field, passport_field) = fields(booked, slot, passport, ending)
+  pair(slot, ending, booked_field, passport_field)
 }
 
-fn pair(slot: Slot, booked: Field, passport: Field) -> Pairing {
+fn pair(slot: Slot, ending: Ending, booked: Field, passport: Field) -> Pairing {
   Pairing {
     slot,
+    ending,
     booked: booked.letters,
     passport: passport.letters,
     steps: line_up(booked, passport),
   }
 }
 
-fn fields(booked: Name, slot: Slot, passport: [Letter]) -> (Field, Field) {
-  claim if is_formatted(booked, slot, passport) {
+fn fields(booked: Name, slot: Slot, passport: [Letter], ending: Ending) -> (Field, Field) {
+  claim if is_formatted_with(booked, slot, passport, ending) {
     is_explained(result.0, result.1, result.0.letters.size, result.1.letters.size)
   }
 
   booked_field = Field {
     letters: excuses.with_titles_marked(booked, slot, passport),
-    excuses: excuses.for_booking(booked, slot, passport),
+    excuses: excuses.for_booking(booked, slot, passport, ending),
   }
 
-  plain = Field { letters: passport, excuses: excuses.for_passport(passport, booked, slot) }
-  passport_field = with_joined_initial(slot, booked_field, plain) else plain
-  proof formatting_is_explained(booked_field, passport_field, booked, slot)
+  plain = Field { letters: passport, excuses: excuses.for_passport(passport, booked, slot, ending) }
+  passport_field = with_joined_initial(slot, ending, booked_field, plain) else plain
+  proof formatting_is_explained(booked_field, passport_field, booked, slot, ending)
   (booked_field, passport_field)
 }
 
 // Lets the next given name be just an initial, if the booking has that joined to the first name.
 // It's only offered where it saves a change, since it costs the caller a question.
-fn with_joined_initial(slot: Slot, booked: Field, passport: Field) -> Field? {
+fn with_joined_initial(slot: Slot, ending: Ending, booked: Field, passport: Field) -> Field? {
   claim if result is some(field) {
     field.letters == passport.letters and passport.excuses.is_prefix_of(field.excuses)
   }
@@ -433,7 +465,7 @@ fn with_joined_initial(slot: Slot, booked: Field, passport: Field) -> Field? {
   if places.is_empty() { return none }
 
   shortened = Field { ..passport, excuses: passport.excuses + [rest] }
-  pairing = pair(slot, booked, shortened)
+  pairing = pair(slot, ending, booked, shortened)
   initial = try pairing.joined_initial()
 
   // The A of JOHN LISA is joined to another name.
@@ -446,7 +478,7 @@ fn with_joined_initial(slot: Slot, booked: Field, passport: Field) -> Field? {
     not is_between or pairing.booked_letters(step).all(letter => letter.gap != :space)
   })
 
-  if is_joined and pairing.changes() < pair(slot, booked, passport).changes() {
+  if is_joined and pairing.changes() < pair(slot, ending, booked, passport).changes() {
     shortened
   } else {
     none

@@ -77,7 +77,7 @@ expect changes("FEATHERSTONE/PROF DR ALEXA", "Featherstone/Alexander") == 4
 expect changes("SMITH/ALEX", "Smith/Alexandra") == 5
 
 // The line is full, but it's the title that fills it, so the name wasn't cut.
-expect changes("RODRIGUEZ HERNANDEZ/ALEX{each("", "MR", " MR")}", "Rodriguez Hernandez/Alexandra")
+expect changes("RODRIGUEZ HERNANDEZ/ALEX{each("", "MS", " MR")}", "Rodriguez Hernandez/Alexandra")
   == 5
 
 // Each stray letter pushes one more of the name's own off the line.
@@ -199,6 +199,8 @@ test keeps_first {
   "SMITH/MAY MARIE", "Jones/Marie"                    => false
   "SMITH/MARIE", "Jones/Eve Marie"                    => false
   "SMITH/ALEXANDRA", "Jones/Alex Smith"               => false
+  "FEATHERSTONEHAU/ALEX MARIA", "Jones/Alexandrina"   => false
+  "RODRIGUEZ HERNANDEZ/ALEX MR", "Jones/Alexandra"    => false
   "JONES/ROBERT", "Okafor/Jane"                       => false
   "JONES SMITH/ROBERT", "Jane"                        => false
 }

@@ -69,11 +69,14 @@ pub spec fn is_joined_initial(pairing: Pairing, from: Int, to: Int) -> Bool {
 }
 
 // Once any words at its end are set aside, the booked field is within three letters of the
-// passport's, and has at least half of its first name.
+// passport's, and has at least half of its first name. No word is set aside after a cut.
 pub spec fn has_first_name(booked: Field, passport: Field) -> Bool {
+  is_cut = any excuse in passport.excuses { excuse.quirk == :cut_off }
   any shorter: Field {
     any steps: List<Step> {
-      may_end_early(shorter, booked) and is_close(shorter, passport, steps)
+      may_end_early(shorter, booked)
+        and (shorter == booked or not is_cut)
+        and is_close(shorter, passport, steps)
     }
   }
 }

@@ -14,26 +14,23 @@ pub table Slot | label: Str {
   given        | "Given names"
 }
 
+// A field either has the whole of its name, or the name ran on past the field's last place.
+pub type Ending = whole | cut
+
 pub fn letters_in(name: Name, slot: Slot) -> List<Letter> {
   if slot == :surname { name.surname } else { name.given }
 }
 
-// Returns how many letters of the name the system had room for, if this field is full.
-fn room_if_full(booked: Name, slot: Slot) -> Int? {
-  room = if slot == :surname { surname_room } else { line_room - booked.surname.size }
-  letters = letters_in(booked, slot)
-  if letters.size < room { return none }
+fn room_for(booked: Name, slot: Slot) -> Int {
+  if slot == :surname { surname_room } else { line_room - booked.surname.size }
+}
 
-  room - end_of_titles(letters, 0)
+pub fn is_full(booked: Name, slot: Slot) -> Bool {
+  letters_in(booked, slot).size >= room_for(booked, slot)
 }
 
 // Returns where the longest run of titles from here ends, since MSTR also begins with MS.
 fn end_of_titles(letters: [Letter], from: Size) -> Size {
-  claim result >= from
-  claim every title in titles {
-    if spells_at(letters, title, from) { result >= from + title.size }
-  }
-
   var end = from
   known = if letters.get(from)?.may_be_title == true { titles + word_titles } else { titles }
   for title in known {
@@ -62,7 +59,7 @@ fn mark_word_titles(booked: Name, slot: Slot, passport: Name) -> List<Letter> {
 
   printed = spaced(passport.letters()).split(' ').list()
   lacked = word_titles.filter(title => not printed.has(title))
-  is_full_line = slot == :given and room_if_full(booked, slot) is not none
+  is_full_line = slot == :given and is_full(booked, slot)
   for (from, to) in spans {
     word = joined(letters[from..to])
     is_at_cut = is_full_line and to == letters.size
@@ -124,8 +121,34 @@ fn is_within(word: Str, letters: [Letter]) -> Bool {
 }
 
 // `facing` is the part of the passport's name that this field is compared with.
-pub fn for_booking(booked: Name, slot: Slot, facing: [Letter]) -> List<Excuse> {
-  claim excuses_additions(result, booked, slot, facing)
+pub fn for_booking(booked: Name, slot: Slot, facing: [Letter], ending: Ending) -> List<Excuse> {
+  // A name that was cut runs up to the field's last place, so no title comes between them.
+  claim if ending == :cut {
+    every excuse in result { not (0 < excuse.from < room_in(booked, slot) <= excuse.to) }
+  }
+
+  claim excuses_additions(result, booked, slot, facing, ending)
+
+  additions(booked, slot, facing)
+    .filter(excuse => ending == :whole or not takes_last_place(excuse, booked, slot))
+}
+
+fn takes_last_place(excuse: Excuse, booked: Name, slot: Slot) -> Bool {
+  0 < excuse.from < room_for(booked, slot) <= excuse.to
+}
+
+// Finds any whole title that a cut would take for the last letters of the name.
+pub fn titles_at_cut(booked: Name, slot: Slot, facing: [Letter]) -> List<Excuse> {
+  (letters, known) = (letters_in(booked, slot), titles + word_titles)
+  additions(booked, slot, facing).filter(excuse => {
+    takes_last_place(excuse, booked, slot) and known.any(title => {
+      title.size == excuse.to - excuse.from and has_at(letters, title, excuse.from)
+    })
+  })
+}
+
+fn additions(booked: Name, slot: Slot, facing: [Letter]) -> List<Excuse> {
+  claim excuses_additions(result, booked, slot, facing, :whole)
 
   letters = letters_in(booked, slot)
   separate = separate_titles(letters)
@@ -149,19 +172,20 @@ pub fn for_booking(booked: Name, slot: Slot, facing: [Letter]) -> List<Excuse> {
 }
 
 // `letters` is the part of the passport's name that the booking's field is compared with.
-pub fn for_passport(letters: [Letter], booked: Name, slot: Slot) -> List<Excuse> {
-  // A letter of the first name or the surname can only go missing from the end of a full field.
+pub fn for_passport(letters: [Letter], booked: Name, slot: Slot, ending: Ending) -> List<Excuse> {
+  // A letter of the first name or the surname can only go missing from the end, and by a cut.
   claim every excuse in result {
     every at in excuse.from..excuse.to {
       letters[at].is_optional
         or letters[at].part == :middle
-        or (excuse.to == letters.size and room_if_full(booked, slot) is some(room) and at >= room)
+        or (ending == :cut and excuse.to == letters.size and at >= 4)
     }
   }
 
-  claim excuses_omissions(result, booked, slot, letters)
+  claim excuses_omissions(result, booked, slot, letters, ending)
 
-  accents(letters) + middle_names(letters, letters_in(booked, slot)) + cuts(letters, booked, slot)
+  gaps = accents(letters) + middle_names(letters, letters_in(booked, slot))
+  if ending == :cut { gaps + cuts(letters) } else { gaps }
 }
 
 fn accents(letters: [Letter]) -> List<Excuse> {
@@ -235,31 +259,18 @@ pub fn after_next_initial(letters: [Letter]) -> Excuse? {
 }
 
 // A cut has to leave a few letters of the first name and of the surname, or anyone's would fit.
-fn cuts(letters: [Letter], booked: Name, slot: Slot) -> List<Excuse> {
-  claim every excuse in result {
-    excuse.to == letters.size and room_if_full(booked, slot) is some(room) and excuse.from >= room
-  }
-
+fn cuts(letters: [Letter]) -> List<Excuse> {
+  claim every excuse in result { excuse.to == letters.size and excuse.from >= 4 }
   claim every kept in 0..letters.size {
-    if may_be_cut(booked, slot, letters, kept) { is_excused(result, kept, letters.size) }
+    if leaves_enough(letters, kept) { is_excused(result, kept, letters.size) }
   }
 
-  room = room_if_full(booked, slot) else return []
   var found = List<Excuse>()
-  for from in reverse max(room, last_part_start(letters) + least_room)..letters.size {
+  for from in reverse last_part_start(letters) + least_room..letters.size {
     found.push(Excuse { from, to: letters.size, quirk: :cut_off })
   }
 
   found
-}
-
-// The field is full, and this many letters would fill it, along with any title in front.
-pub spec fn may_be_cut(booked: Name, slot: Slot, letters: [Letter], kept: Int) -> Bool {
-  (field, room) = (field_of(booked, slot), room_in(booked, slot))
-  field.size >= room
-    and leaves_enough(letters, kept)
-    and (kept >= room
-      or any title in titles { spells_at(field, title, 0) and title.size + kept >= room })
 }
 
 // Returns where the first name or the surname begins, whichever of them comes later.
@@ -323,7 +334,7 @@ fn trailing_titles(letters: [Letter], to: Size, may_be_joined: Bool = false) -> 
 
 // A full line may end partway through a title.
 fn cut_titles(booked: Name, slot: Slot) -> List<Excuse> {
-  if slot == :surname or room_if_full(booked, slot) is none { return [] }
+  if slot == :surname or not is_full(booked, slot) { return [] }
   to = booked.given.size
   var found = List<Excuse>()
   for from in 0..to {
@@ -350,7 +361,8 @@ fn fillers(booked: Name, slot: Slot) -> List<Excuse> {
   found.append(everywhere(letters, surname, :repeat))
 
   // On a full line the repeat is cut short, and a title may still follow it.
-  room = room_if_full(booked, slot) else return found
+  if not is_full(booked, slot) { return found }
+  room = room_for(booked, slot) - end_of_titles(letters, 0)
   for size in max(room, 1)..=min(letters.size, booked.surname.size) {
     invariant excuses_fillers(found, booked, slot)
 
@@ -398,11 +410,17 @@ pub spec fn excuses_additions(
   booked: Name,
   slot: Slot,
   printed: [Letter],
+  ending: Ending,
 ) -> Bool {
   field = field_of(booked, slot)
-  if printed.size == 0 { return excuses_fillers(found, booked, slot) }
+  if printed.size == 0 {
+    return ending == :cut or excuses_fillers(found, booked, slot)
+  }
+
   every at in 0..field.size {
-    (if ends_in_title(booked, slot, at) { is_excused(found, at, field.size) })
+    (if ends_in_title(booked, slot, at) and (ending == :whole or at >= room_in(booked, slot)) {
+      is_excused(found, at, field.size)
+    })
       and (if is_one_of(titles, field, 0, at) and field[at].code == printed[0].code {
         is_excused(found, 0, at)
       })
@@ -414,9 +432,10 @@ pub spec fn excuses_omissions(
   booked: Name,
   slot: Slot,
   printed: [Letter],
+  ending: Ending,
 ) -> Bool {
   excuses_gaps(found, field_of(booked, slot), printed) and every kept in 0..printed.size {
-    if may_be_cut(booked, slot, printed, kept) { is_excused(found, kept, printed.size) }
+    if ending == :cut and leaves_enough(printed, kept) { is_excused(found, kept, printed.size) }
   }
 }
 

@@ -8,7 +8,9 @@ import ./policy { letter_limit }
 pub fn misspelled_letters(booked: Field, passport: Field) -> Int? {
   claim if result is not none { has_first_name(booked, passport) }
 
-  shorter = without_middle_names(booked)
+  // A name that was cut runs to the end of its field, so no middle name follows it.
+  is_cut = passport.excuses.any(excuse => excuse.quirk == :cut_off)
+  shorter = if is_cut { copy booked } else { without_middle_names(booked) }
   steps = line_up(shorter, passport)
   changes = count_changes(steps)
 

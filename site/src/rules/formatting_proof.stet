@@ -1,5 +1,5 @@
 // The steps from what the booking system did to a field, to a line-up that changes nothing.
-import ./excuses { Slot, excuses_additions, excuses_gaps, excuses_omissions, is_marked, may_be_cut }
+import ./excuses { Ending, Slot, excuses_additions, excuses_gaps, excuses_omissions, is_marked }
 import ./formatting_spec {
   Placement, field_of, has_name, is_formatted, is_one_of, is_placed, is_written, looks_like_title,
 }
@@ -8,20 +8,43 @@ import ./lineup_spec { is_excused, is_explained }
 import ./name { Letter, Name, is_word, titles }
 
 // These are the booked field and the printed letters, with every excuse that's due to them.
-pub spec fn are_ready(ours: Field, theirs: Field, booked: Name, slot: Slot) -> Bool {
+pub spec fn are_ready(
+  ours: Field,
+  theirs: Field,
+  booked: Name,
+  slot: Slot,
+  ending: Ending,
+) -> Bool {
   is_marked(ours.letters, field_of(booked, slot))
-    and excuses_additions(ours.excuses, booked, slot, theirs.letters)
-    and excuses_omissions(theirs.excuses, booked, slot, theirs.letters)
+    and excuses_additions(ours.excuses, booked, slot, theirs.letters, ending)
+    and excuses_omissions(theirs.excuses, booked, slot, theirs.letters, ending)
 }
 
-pub proof fn formatting_is_explained(ours: Field, theirs: Field, booked: Name, slot: Slot) {
-  require are_ready(ours, theirs, booked, slot)
-  claim if is_formatted(booked, slot, theirs.letters) {
+pub spec fn is_formatted_with(booked: Name, slot: Slot, printed: [Letter], ending: Ending) -> Bool {
+  any place: Placement {
+    is_placed(booked, slot, printed, place) and ending == ending_of(place, printed)
+  }
+}
+
+pub spec fn ending_of(place: Placement, printed: [Letter]) -> Ending {
+  if place.kept < printed.size { :cut } else { :whole }
+}
+
+pub proof fn formatting_is_explained(
+  ours: Field,
+  theirs: Field,
+  booked: Name,
+  slot: Slot,
+  ending: Ending,
+) {
+  require are_ready(ours, theirs, booked, slot, ending)
+  claim if is_formatted_with(booked, slot, theirs.letters, ending) {
     is_explained(ours, theirs, ours.letters.size, theirs.letters.size)
   }
 
   prove every place: Placement {
-    if is_placed(booked, slot, theirs.letters, place) {
+    if is_placed(booked, slot, theirs.letters, place)
+        and ending == ending_of(place, theirs.letters) {
       is_explained(ours, theirs, ours.letters.size, theirs.letters.size)
     }
   } by {
@@ -40,7 +63,7 @@ proof fn spare_is_explained(
   slot: Slot,
   place: Placement,
 ) {
-  require are_ready(ours, theirs, booked, slot)
+  require are_ready(ours, theirs, booked, slot, :whole)
     and theirs.letters.size == 0
     and is_placed(booked, slot, theirs.letters, place)
   claim is_explained(ours, theirs, ours.letters.size, 0)
@@ -57,7 +80,7 @@ proof fn placed_is_explained(
   slot: Slot,
   place: Placement,
 ) {
-  require are_ready(ours, theirs, booked, slot)
+  require are_ready(ours, theirs, booked, slot, ending_of(place, theirs.letters))
     and theirs.letters.size > 0
     and is_placed(booked, slot, theirs.letters, place)
   claim is_explained(ours, theirs, ours.letters.size, theirs.letters.size)
@@ -69,7 +92,8 @@ proof fn placed_is_explained(
   written_is_explained(ours, theirs, field_of(booked, slot), place.start, place.end, place.kept)
 
   // The rest of it was cut off, and all that can follow is another title.
-  prove place.kept == theirs.letters.size or may_be_cut(booked, slot, theirs.letters, place.kept)
+  prove place.kept == theirs.letters.size
+    or is_excused(theirs.excuses, place.kept, theirs.letters.size)
 }
 
 proof fn written_is_explained(
