@@ -95,6 +95,7 @@ test "a cut never hides a whole first name, or most of a surname" {
 expect changes("SMITH/JOHN", "Smith/John Michael David") == 0
 expect changes("SMITH/JOHN DAVID", "Smith/John Michael David") == 0
 expect changes("SMITH/JOHN M D MR", "Smith/John Michael David") == 0
+expect changes("SMITH/JOHN AMR", "Smith/John Andrew") == 0
 expect changes("SMITH/MICHAEL", "Smith/John Michael") == 4
 expect changes("SMITH/JOHN MICHAEL", "Smith/John") == 7
 
