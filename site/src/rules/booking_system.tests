@@ -159,7 +159,7 @@ fn Person.fields(self, habits: Habits, joins_initial: Bool) -> (List<Text>, List
     _ if habits.moves_first_surname and second != "" and fits =>
       ([second], [first, middle, surname])
     _ if habits.drops_middle_name and habits.leaves_its_initial and not joins_initial =>
-      ([surname, second], ["{first} {written(@middle, habits).first_bytes(1)} "])
+      ([surname, second], ["{first} {written(@middle, habits).first_bytes(1)}"])
     else => ([surname, second], [first, middle])
   }
 

@@ -102,8 +102,12 @@ pub spec fn is_middle_name(printed: [Letter], from: Int, to: Int) -> Bool {
   is_word(printed, from, to) and every at in from..to { printed[at].part == :middle }
 }
 
+// It's a word of its own, apart from any title that ends the field.
 pub spec fn has_initial(field: [Letter], initial: Letter) -> Bool {
-  any at, letter in field { is_word(field, at, at + 1) and letter.code == initial.code }
+  any at, letter in field {
+    has_title = is_word(field, at, field.size) and is_one_of(titles, field, at + 1, field.size)
+    letter.code == initial.code and (is_word(field, at, at + 1) or has_title)
+  }
 }
 
 // A title is only joined to the given names, or to the end of the line.
