@@ -1,8 +1,8 @@
 // Finds the letters whose absence from the other side would be explained by formatting.
 // An excuse is only an offer. The line-up takes it where that saves a change.
 import ./formatting_spec {
-  ends_in_title, field_of, has_initial, is_middle_name, is_one_of, is_title_word, leaves_enough,
-  looks_like_title, may_be_left_out, repeats_surname, room_in, spells_at,
+  ends_in_title, field_of, has_initial, is_initial, is_middle_name, is_one_of, is_title_word,
+  leaves_enough, looks_like_title, may_be_left_out, repeats_surname, room_in, spells_at,
 }
 import ./lineup_spec { is_excused }
 import ./lineup { Excuse, Field, Quirk, is_recognizable, line_up }
@@ -184,7 +184,7 @@ pub fn for_passport(letters: [Letter], booked: Name, slot: Slot, ending: Ending)
 
   claim excuses_omissions(result, booked, slot, letters, ending)
 
-  gaps = accents(letters) + middle_names(letters, letters_in(booked, slot))
+  gaps = accents(letters) + middle_names(letters, booked, slot)
   if ending == :cut { gaps + cuts(letters) } else { gaps }
 }
 
@@ -206,28 +206,44 @@ fn accents(letters: [Letter]) -> List<Excuse> {
 }
 
 // These initials stand apart on the booking. For one that's joined on, see `after_next_initial`.
-fn middle_names(letters: [Letter], booked: [Letter]) -> List<Excuse> {
+fn middle_names(letters: [Letter], booked: Name, slot: Slot) -> List<Excuse> {
   claim every excuse in result {
     excuse.to <= letters.size and every at in excuse.from..excuse.to { letters[at].part == :middle }
   }
 
   claim every word: (Size, Size) {
     if is_middle_name(letters, word.0, word.1) {
-      excuses_middle_name(result, letters, booked, word)
+      excuses_middle_name(result, letters, field_of(booked, slot), word)
     }
   }
 
-  words = word_spans(booked).map(((from, to)) => joined(booked[from..to]))
   var found = List<Excuse>()
   for (from, to) in word_spans(letters) {
     if not letters[from..to].all(letter => letter.part == :middle) { continue }
     found.push(Excuse { from, to, quirk: :middle_name })
-    if from + 1 < to and words.has("{letters[from].code}") {
+    if from + 1 < to and has_separate_initial(booked, slot, letters[from]) {
       found.push(Excuse { from: from + 1, to, quirk: :middle_name })
     }
   }
 
   found
+}
+
+// Whether the booking has this letter as a word. A title may be joined to it, as in JOHN AMR.
+fn has_separate_initial(booked: Name, slot: Slot, initial: Letter) -> Bool {
+  claim if has_initial(field_of(booked, slot), initial) { result }
+
+  letters = letters_in(booked, slot)
+  words = word_spans(letters)
+  for at, (from, to) in words {
+    invariant every word in words[..at] { not is_initial(letters, word.0, word.1, initial) }
+
+    if letters[from].code != initial.code { continue }
+    endings = trailing_titles(letters, to, may_be_joined: true) + cut_titles(booked, slot)
+    if to == from + 1 or endings.any(title => title.from == from + 1) { return true }
+  }
+
+  false
 }
 
 spec fn excuses_middle_name(

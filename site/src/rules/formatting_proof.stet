@@ -1,7 +1,8 @@
 // The steps from what the booking system did to a field, to a line-up that changes nothing.
 import ./excuses { Ending, Slot, excuses_additions, excuses_gaps, excuses_omissions, is_marked }
 import ./formatting_spec {
-  Placement, field_of, has_name, is_formatted, is_one_of, is_placed, is_written, looks_like_title,
+  Placement, field_of, has_initial, has_name, is_formatted, is_initial, is_one_of, is_placed,
+  is_written, looks_like_title,
 }
 import ./lineup { Field }
 import ./lineup_spec { is_excused, is_explained }
@@ -154,6 +155,17 @@ proof fn marking_keeps_word(after: [Letter], before: [Letter], words: [Text], fr
   claim is_word(after, from, to) == is_word(before, from, to)
 }
 
+proof fn marking_keeps_initial(after: [Letter], before: [Letter], initial: Letter) {
+  require is_marked(after, before)
+  claim has_initial(after, initial) == has_initial(before, initial)
+
+  prove every word: (Size, Size) {
+    is_initial(after, word.0, word.1, initial) == is_initial(before, word.0, word.1, initial)
+  } by {
+    marking_keeps_word(after, before, titles, word.0 + 1, word.1)
+  }
+}
+
 proof fn marking_keeps_writing(
   after: [Letter],
   before: [Letter],
@@ -170,6 +182,10 @@ proof fn marking_keeps_writing(
   decreases max(kept, 0)
 
   if kept <= 0 { return }
+
+  prove every letter in printed { has_initial(after, letter) == has_initial(before, letter) } by {
+    marking_keeps_initial(after, before, letter)
+  }
 
   marking_keeps_writing(after, before, start, end - 1, printed, kept - 1)
   prove every from in 0..kept {

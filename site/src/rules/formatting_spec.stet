@@ -102,12 +102,15 @@ pub spec fn is_middle_name(printed: [Letter], from: Int, to: Int) -> Bool {
   is_word(printed, from, to) and every at in from..to { printed[at].part == :middle }
 }
 
-// It's a word of its own, apart from any title that ends the field.
 pub spec fn has_initial(field: [Letter], initial: Letter) -> Bool {
-  any at, letter in field {
-    has_title = is_word(field, at, field.size) and is_one_of(titles, field, at + 1, field.size)
-    letter.code == initial.code and (is_word(field, at, at + 1) or has_title)
-  }
+  any word: (Size, Size) { is_initial(field, word.0, word.1, initial) }
+}
+
+// It's a word of its own, apart from any title that's joined to it.
+pub spec fn is_initial(field: [Letter], from: Int, to: Int, initial: Letter) -> Bool {
+  is_word(field, from, to)
+    and field[from].code == initial.code
+    and (to == from + 1 or is_one_of(titles, field, from + 1, to))
 }
 
 // A title is only joined to the given names, or to the end of the line.
