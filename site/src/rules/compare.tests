@@ -151,6 +151,7 @@ expect layout("GARCIA/MARIALOPESMRS", "García López/María") == (:regrouped, 1
 expect layout("SMITH/JO LLOYD JONES", "P<GBRSMITH<LLOYD<JONES<<JO") == (:regrouped, 0)
 expect layout("SMITH/JOHN SR", "Smith Jr./John") == (:regrouped, 1)
 expect layout("SMITH/JOHN", "Smith Jr./John") == (:straight, 2)
+expect layout("SMITH/JOHN", "Smith/John Jr.") == (:straight, 2)
 expect layout("SMITH/JOHN JR", "Smith/John") == (:straight, 2)
 expect layout("GARCIA/MARIA", "García López/María") == (:straight, 5)
 expect changes("BJOERNAAKEBJOERNAAKE/LI", "Li Jr./Bjørn-Åke Bjørn-Åke") == 2
