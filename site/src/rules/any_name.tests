@@ -1,7 +1,7 @@
 // Runs made-up names through the model of the booking system.
 import random { Rng }
 import ./booking { Booking }
-import ./booking_system { Habits, Honorific, Person, Title, Word }
+import ./booking_system { Habits, Honorific, Person, Suffix, Title, Word }
 import ./compare { compare }
 import ./helpers
 import ./interview { Answers, Call, Remedy, conduct }
@@ -233,4 +233,24 @@ test "whatever title follows it, a name that stops short of the line's end wasn'
   booked = helpers.booking("{surname}/{long_first_name.first_bytes(size)}{title}")
   found = compare(booked, helpers.passport("{surname}/{long_first_name}"))
   expect found.changes() == long_first_name.size - size
+}
+
+test "a suffix that only the passport has is counted, whichever field it's printed in" (
+  seed: u32,
+  habits: Habits,
+) {
+  var rng = random.new(seed)
+  suffix = Suffix.all[rng.below(Suffix.all.size)].name
+  (first, middle) = (long_first_name.first_bytes(rng.between(3, 6)), each("", "Zygh"))
+  father = Person {
+    first: unaccented(first),
+    middle: if middle == "" { none } else { unaccented(middle) },
+    surname: unaccented("WU"),
+    second_surname: none,
+  }
+
+  // More titles could fill the line, and then a cut would explain the suffix.
+  booked = father.as_booked(Habits { ..habits, leading_titles: [], honorific: none })
+  son = each("Wu {suffix}/{first} {middle}", "Wu/{first} {middle} {suffix}")
+  expect not is_free(booked, son)
 }

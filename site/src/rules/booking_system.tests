@@ -48,6 +48,8 @@ pub type Titles = List<Title> where it.size <= 2
 
 // These are only ever written as words of their own.
 pub type Honorific = capt | lord | lady | mme | mlle | herr | frau | sra | srta | chd | inf
+
+pub type Suffix = jr | sr | jnr | snr | ii | iii | iv
 pub type LastWord = second_surname | middle_name
 pub type SpareField = blank | fnu | lnu | repeat
 
