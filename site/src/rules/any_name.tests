@@ -186,6 +186,8 @@ test "whatever the name, a joined initial with another date of birth is refused"
   var rng = random.new(seed)
   (first, middle) = (any_word(edit rng).plain.first_bytes(10), any_word(edit rng))
 
+  if middle.is_suffix() { return }
+
   // With a middle name such as Amr, JOHNAMR has all of it, and no initial.
   if middle.plain.bytes[1..] == "MR" or middle.plain.bytes[1..] == "MRS" { return }
   booked = "QZ/{first}{middle.plain.first_bytes(1)}{each("", "MR", " MRS")}"

@@ -30,6 +30,8 @@ pub data Traveler {
   second_surname: Familiar?,
 } where surname is not none or (middle is none and second_surname is none)
 
+pub fn Word.is_suffix(self) -> Bool { Suffix.from_name(@plain.lower_ascii()) is not none }
+
 fn Familiar.word(self) -> Word {
   Word { printed: @printed, plain: @plain, expanded: @expanded, scanned: @scanned }
 }
@@ -93,12 +95,15 @@ pub fn Traveler.fair_entries(self) -> List<Text> {
   if surnames == "" { return ["{@first.entered()}/FNU"] }
   line = "{surnames}/{@first.entered()}"
   middle = @middle?.entered() else return [line]
+  if not @has_middle_name() { return ["{line} {middle}"] }
   [line, "{line} {middle.first_bytes(1)}", "{line} {middle}"]
 }
 
 fn Familiar.entered(self) -> Text {
   if self == :bjorn { "BJORN AKE" } else { @plain }
 }
+
+pub fn Traveler.has_middle_name(self) -> Bool { @middle?.word().is_suffix() == false }
 
 pub fn Traveler.is_too_long(self) -> Bool {
   [some(@first), @middle, @surname, @second_surname].count(word => word == some(Familiar.long)) > 2
@@ -138,7 +143,10 @@ pub fn Person.as_booked(self, habits: Habits, joins_initial: Bool = false) -> Te
 
 // Returns the words of each field, some of which may be empty.
 fn Person.fields(self, habits: Habits, joins_initial: Bool) -> (List<Text>, List<Text>) {
-  initial = if joins_initial { written(@middle, habits).first_bytes(1) } else { "" }
+  may_shorten = @middle is some(word) and not word.is_suffix()
+  (has_joined_initial, drops_middle) =
+    (may_shorten and joins_initial, may_shorten and habits.drops_middle_name)
+  initial = if has_joined_initial { written(@middle, habits).first_bytes(1) } else { "" }
   first = written(@first, habits) + initial
   if @surname is none {
     return match habits.spare_field {
@@ -149,7 +157,7 @@ fn Person.fields(self, habits: Habits, joins_initial: Bool) -> (List<Text>, List
     }
   }
 
-  middle = if habits.drops_middle_name or joins_initial { "" } else { written(@middle, habits) }
+  middle = if drops_middle or has_joined_initial { "" } else { written(@middle, habits) }
   (surname, second) = (written(@surname, habits), written(@second_surname, habits))
 
   // A cut would leave nothing of a word that has been moved behind long names.
@@ -160,7 +168,7 @@ fn Person.fields(self, habits: Habits, joins_initial: Bool) -> (List<Text>, List
     some(:middle_name) if fits => ([surname, second, middle], [first])
     _ if habits.moves_first_surname and second != "" and fits =>
       ([second], [first, middle, surname])
-    _ if habits.drops_middle_name and habits.leaves_its_initial and not joins_initial =>
+    _ if drops_middle and habits.leaves_its_initial and not has_joined_initial =>
       ([surname, second], ["{first} {written(@middle, habits).first_bytes(1)}"])
     else => ([surname, second], [first, middle])
   }

@@ -63,6 +63,7 @@ test "a word such as LADY is part of the name if it's joined on, or if the passp
 
 // Only a full field can have been cut off.
 expect changes("FEATHERSTONEHAUGH/ALEXAND", "Featherstonehaugh/Alexandra") == 0
+expect changes("FEATHERSTONEHAUGH/ALEXAND", "Featherstonehaugh/Alexander Jr.") == 0
 expect changes("FEATHERSTONEHAUGH/ALEXAN", "Featherstonehaugh/Alexandra") == 3
 expect changes("FEATHERSTONEHAUGH/ALEXEND", "Featherstonehaugh/Alexandra") == 1
 expect changes("WOLFESCHLEGELSTEINHA/HUBE", "Wolfeschlegelsteinhausen/Hubert") == 0
@@ -196,6 +197,7 @@ test keeps_first {
   "GARCIA/LOPEZ MARIA", "Jones López/María"           => true
   "DEWY/FNU", "Okafor/Dewi Sari"                      => true
   "OKAFOR/SARRI DEWI", "Sari"                         => true
+  "SMITH/JON", "Jones/John III"                       => true
   "SMITH/TOM MICHAEL", "Jones/Ann Michael"            => false
   "SMITH/ANN MARIE", "Jones/Marie"                    => false
   "SMITH/MAY MARIE", "Jones/Marie"                    => false

@@ -68,8 +68,9 @@ pub spec fn is_joined_initial(pairing: Pairing, from: Int, to: Int) -> Bool {
   is_joined and is_alone and (follows_omission or (from > 0 and printed[from - 1].part == :first))
 }
 
-// Once any words at its end are set aside, the booked field is within three letters of the
-// passport's, and has at least half of its first name. No word is set aside after a cut.
+// Once any words at its end are set aside, and any suffix that it lacks, the booked field is within
+// three letters of the passport's, and has at least half of its first name. No word is set aside
+// after a cut.
 pub spec fn has_first_name(booked: Field, passport: Field) -> Bool {
   is_cut = any excuse in passport.excuses { excuse.quirk == :cut_off }
   any shorter: Field {
@@ -91,7 +92,9 @@ pub spec fn may_end_early(shorter: Field, booked: Field) -> Bool {
 }
 
 pub spec fn is_close(booked: Field, passport: Field, steps: [Step]) -> Bool {
+  counted =
+    steps.filter(step => not (step.move == :added and takes_from(passport.letters, step, :suffix)))
   is_lineup(booked, passport, steps)
-    and steps.count(step => step.move is :replaced | :transposed | :removed | :added) <= 3
+    and counted.count(step => step.move is :replaced | :transposed | :removed | :added) <= 3
     and keeps_half(passport.letters, steps, :first)
 }

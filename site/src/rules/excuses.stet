@@ -291,7 +291,7 @@ fn cuts(letters: [Letter]) -> List<Excuse> {
 
 // Returns where the first name or the surname begins, whichever of them comes later.
 fn last_part_start(letters: [Letter]) -> Size {
-  last = letters.last_where(letter => letter.part != :middle) else return 0
+  last = letters.last_where(letter => letter.part is not (:middle | :suffix)) else return 0
   letters.find_where(letter => letter.part == last.part) else 0
 }
 

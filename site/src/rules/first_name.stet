@@ -1,7 +1,7 @@
 // Judges a first name by itself, whatever became of the middle names on either side.
 import ./compare_spec { has_first_name, is_close, may_end_early, takes_from }
-import ./lineup { Excuse, Field, count_changes, is_recognizable, line_up }
-import ./name { word_spans }
+import ./lineup { Excuse, Field, Step, count_changes, is_recognizable, line_up }
+import ./name { Part, word_spans }
 import ./policy { letter_limit }
 
 // Returns how many letters are misspelled, or none if the booking has a different first name.
@@ -12,7 +12,7 @@ pub fn misspelled_letters(booked: Field, passport: Field) -> Int? {
   is_cut = passport.excuses.any(excuse => excuse.quirk == :cut_off)
   shorter = if is_cut { copy booked } else { without_middle_names(booked) }
   steps = line_up(shorter, passport)
-  changes = count_changes(steps)
+  changes = count_changes(steps.filter(step => not adds_suffix(passport, step)))
 
   // A shared middle name doesn't make TOM MICHAEL a misspelling of Ann Michael.
   own_steps = steps.filter(step => {
@@ -35,6 +35,10 @@ pub fn misspelled_letters(booked: Field, passport: Field) -> Int? {
   // This is the line-up that the claim asks for.
   prove may_end_early(shorter, booked) and is_close(shorter, passport, steps)
   changes
+}
+
+fn adds_suffix(passport: Field, step: Step) -> Bool {
+  step.move == :added and passport.letters.get(step.from.passport)?.part == some(Part.suffix)
 }
 
 // Lets the field end after any word of the name.

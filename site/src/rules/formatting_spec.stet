@@ -142,7 +142,7 @@ pub spec fn room_in(booked: Name, slot: Slot) -> Int {
 // A cut comes at least four letters after the start of the first name, and of the surname.
 pub spec fn leaves_enough(printed: [Letter], kept: Int) -> Bool {
   kept >= 4 and every letter in printed {
-    letter.part == :middle
+    letter.part is :middle | :suffix
       or any at, other in printed { other.part == letter.part and at + 4 <= kept }
   }
 }

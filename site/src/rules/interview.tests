@@ -65,7 +65,7 @@ test "a booking that may be PAULA's never goes to Paul Anthony without her date 
 
   // A full booking may have lost the initial, or the rest of its name, to the cut.
   is_short = [booked, original].all(line => line.size <= 20)
-  if traveler.middle is none or not is_short { return }
+  if not traveler.has_middle_name() or not is_short { return }
 
   history = if earlier is none { History.unchanged } else { began_as(original) }
   found = outcome(call(booked, traveler.on_passport(), history: history, answers: answers))

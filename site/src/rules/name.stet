@@ -15,14 +15,18 @@ pub const word_titles: List<Text> = [
   "CAPT", "LORD", "LADY", "MME", "MLLE", "HERR", "FRAU", "SRA", "SRTA", "CHD", "INF",
 ]
 
+// These tell a father from his son, so they aren't middle names that may be left out.
+pub const suffixes: List<Text> = ["JR", "SR", "JNR", "SNR", "II", "III", "IV"]
+
 // Systems that insist on two names fill the spare field with one of these.
 pub const placeholders: List<Text> = ["FNU", "LNU", "NFN", "NLN", "XXX", "UNKNOWN"]
 
 // A passport's machine-readable line writes Å, Ä, Ö, Ü and Ñ with these, among others.
 pub const accent_spellings: List<Text> = ["AA", "AE", "OE", "UE", "XX"]
 
-// A single name counts as a first name, however many words it has.
-pub type Part = surname | first | middle | title
+// A single name counts as a first name, however many words it has. A suffix that's printed with
+// the surname counts as part of that.
+pub type Part = surname | first | middle | suffix | title
 
 // What comes before a letter. A field begins as if after a space.
 pub type Gap = nothing | apostrophe | hyphen | space
@@ -177,7 +181,8 @@ pub fn read_passport(surname: Str, given: Str) -> Name {
   Name { ..name, is_machine_read: surname.has('<') or given.has('<') }
 }
 
-// A middle name is whatever follows a space in the given names. A single name is a first name.
+// What follows a space in the given names is a middle name or a suffix. A single name is a first
+// name.
 spec fn has_true_parts(name: Name) -> Bool {
   own = if name.given.is_empty() { Part.first } else { Part.surname }
   (every letter in name.surname { letter.part == own }) and has_given_parts(name.given)
@@ -186,7 +191,7 @@ spec fn has_true_parts(name: Name) -> Bool {
 spec fn has_given_parts(given: [Letter]) -> Bool {
   every at, letter in given {
     follows_space = any earlier in 1..at + 1 { given[earlier].gap == :space }
-    letter.part == (if follows_space { Part.middle } else { Part.first })
+    if follows_space { letter.part is :middle | :suffix } else { letter.part == :first }
   }
 }
 
@@ -200,7 +205,26 @@ fn without_extras(name: Name) -> Name {
   (family, own) = (without_titles(name.surname), without_titles(name.given))
   if own.is_empty() or (is_filler(own) and not family.is_empty()) { return single(family) }
   if family.is_empty() or is_filler(family) { return single(own) }
-  from_fields(family, own)
+  plain = from_fields(family, own)
+  Name { ..plain, given: with_suffixes_marked(plain.given) }
+}
+
+fn with_suffixes_marked(given: [Letter]) -> List<Letter> {
+  claim result.size == given.size
+  claim every at, letter in given {
+    result[at] == letter
+      or (letter.part == :middle and result[at] == Letter { ..letter, part: :suffix })
+  }
+
+  var letters: List<Letter> = given
+  for (from, to) in word_spans(given) {
+    if not suffixes.has(joined(given[from..to])) { continue }
+    for at in from..to {
+      if given[at].part == :middle { letters[at].part = :suffix }
+    }
+  }
+
+  letters
 }
 
 fn single(letters: [Letter]) -> Name {

@@ -1,7 +1,7 @@
 // The sample policy in full, drawn from the same numbers that the rules use.
 import icons { Icon }
 import widgets/dialog
-import ../rules/name { accent_spellings, titles, word_titles }
+import ../rules/name { accent_spellings, suffixes, titles, word_titles }
 import ../rules/policy { Charge, Reason, letter_limit, line_room, surname_room }
 
 pub view Policy(on.close) {
@@ -51,7 +51,10 @@ view Formatting() {
     <li>
       "The end of a name that didn’t fit. The system keeps {line_room} letters in all, and up to {surname_room} of the surname."
     </li>
-    <li>"A middle name that’s left out, or written as a separate initial."</li>
+    <li class="suffixes">
+      "A middle name that’s left out, or written as a separate initial. These are suffixes, and not middle names: "
+      <b>{suffixes.join(", ")}</b> "."
+    </li>
     <li>
       "One letter joined to the first name, if it’s the initial of the passport’s next given name. PAULA may not be Paul Anthony, so the date of birth has to match."
     </li>

@@ -14,11 +14,13 @@ test "the policy lists its fees, and closes without disturbing the call" {
   expect tab.texts(css("[aria-pressed=true]")) == ["Never changed"]
 }
 
-test "the policy lists every title that's recognized" {
+test "the policy lists every title and suffix that's recognized" {
   tab = open_call("", "")
   tab.click("Policy")
   expect tab.texts(css(".titles b")) == [
     "MRS, MR, MS, MISS, MSTR, MASTER, MX, DR, PROF, REV, SIR",
     "CAPT, LORD, LADY, MME, MLLE, HERR, FRAU, SRA, SRTA, CHD, INF",
   ]
+
+  expect tab.texts(css(".suffixes b")) == ["JR, SR, JNR, SNR, II, III, IV"]
 }
