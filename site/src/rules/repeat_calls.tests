@@ -36,6 +36,12 @@ test "one letter at a time doesn't get a booking to someone else" {
   expect remedies == [:respell, :respell, :respell, :refuse(:name)] and name == "HILL/DANILA"
 }
 
+test "a correction that fills the line doesn't open the booking to every longer name" {
+  passports = ["Featherstonehaugh/Alexand", "Featherstonehaugh/Alexandrina"]
+  (remedies, _) = take_calls(booked_as("FEATHERSTONEHAUGH/ALEX"), passports)
+  expect remedies == [:respell, :refuse(:name)]
+}
+
 test "one move of a word at a time doesn't get a booking to someone else" {
   (was_changed, ending) = each<(Bool?, Remedy?)>((false, :refuse(:name)), (none, none))
   start = booked_as("LEE/MARIANNE", was_changed: was_changed)
