@@ -31,7 +31,8 @@ pub fn replay(start: Form, events: [Event]) -> Form? {
 }
 
 // Whatever the earlier callers typed, answered and got, the booking only takes a name that's within
-// three letters of the one first booked, or else one that's documented.
+// three letters of the one first booked, or else one that's documented. And until it has taken one
+// that's further off, it's only left alone for such a name.
 pub proof fn small_corrections_never_add_up(start: Form, events: [Event]) {
   require not events.any(edits_history)
   claim if start.first_booked()?.as_booking().name() is some(first)
@@ -46,7 +47,10 @@ pub proof fn small_corrections_never_add_up(start: Form, events: [Event]) {
 spec fn is_no_transfer(first: Name, call: Call, remedy: Remedy) -> Bool {
   counted = compare(first, call.passport)
   match remedy {
-    :leave | :refuse(_) => true
+    :refuse(_) => true
+    :leave => counted.is_small()
+      or not (call.booking.name.as_passport() is some(present)
+        and compare(first, present).is_small())
     :rearrange | :restore | :respell => counted.is_small() and counted.changes() <= 3
     :rename(reason) => call.answers.explanation == some(Explanation.documented(reason))
       and call.answers.has_same_birth_date == true

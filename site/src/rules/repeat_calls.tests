@@ -66,3 +66,15 @@ test "a correction doesn't turn the original's hyphen into the end of its first 
   counted = conduct(call).from_original else panic("no original")
   expect reasons_to_offer(counted) == [:legal_change, :other_id]
 }
+
+// The ending that the first call leaves may fill the line, or pass for a title.
+test "with no document, two calls get a booking no further than one would" {
+  surname = each("WU", "FEATHERSTONEHAUGH")
+  endings = ["", "MS", "MSKY", "AND", "ANDRINA", "S", "SOPH", "SOPHIA"]
+  original = booked_as("{surname}/ALEX{each(endings)}")
+  (between, last) = ("{surname}/ALEX{each(endings)}", "{surname}/ALEX{each(endings)}")
+
+  (at_once, _) = take_calls(original, [last])
+  (in_turn, _) = take_calls(original, [between, last])
+  expect (in_turn[1] is some(:refuse(_))) == (at_once[0] is some(:refuse(_)))
+}
