@@ -31,7 +31,11 @@ The policy is made up. The **Policy** button shows all of it, and its numbers ar
 2. **Changed letters are counted from the original booking,** so repeated small corrections can't transfer it. The page relies on the agent for the booking's history.
 3. **A person with a single name can complete the interview.** Either field may be left empty.
 
-Formatting raises no questions, with two exceptions. A joined initial needs the date of birth. And putting names in the right fields is checked against the original, if it would bring back letters that were cut off, or if the booking is known to have been changed. That's still free.
+Formatting raises no questions, with three exceptions. The last two have no fee, but a passport that's too far from the original needs a document.
+
+- A joined initial needs the date of birth.
+- Putting names in the right fields is checked against the original, if it would bring back letters that were cut off, or if the booking is known to have been changed.
+- A booking that's known to be at most a misspelling of its original is only left alone for a passport that is too. Otherwise ALEX could be corrected to ALEXAND, fill the line, and pass for Alexandrina.
 
 **A misspelling** is up to three letters. Each field has to keep as many letters as it changes, and the booking has to have at least half of the passport's first name and half of its surname. So neither SMITH/TOM MICHAEL nor SMITH/MR can become Ann's without a document.
 
@@ -65,11 +69,11 @@ These hold for every pair of names, once the typed text has been read as letters
   - Any of the eleven titles from MR to SIR in front of a field, and another after it. That one may be joined to the given names, or to the end of the line.
   - A cut where the name, with any title in front, fills the field, if that leaves four letters of the first name and of the surname.
   - A filler or a whole repeat in a field that has no name.
-- **Formatting is free.** If no letter is counted between the booking and the passport, the fee is zero, whatever is answered. If the fields are also in order, nothing is asked and the booking is left alone, unless there's a joined initial. Then only the date of birth is asked, and the same date leaves the booking alone.
+- **Formatting is free.** If no letter is counted between the booking and the passport, the fee is zero, whatever is answered. That doesn't rule out a refusal, and so a new fare, after one of the three checks above. If the fields are in order and the third check doesn't apply, nothing is asked and the booking is left alone, unless there's a joined initial. Then only the date of birth is asked, and the same date leaves the booking alone.
 - **A joined initial needs the same date of birth.** If the line-up that an outcome rests on takes one joined letter for the whole of the next given name, the caller is only accepted with the same date. A name that was cut off after its first letter isn't an initial. Which of two equally good line-ups is chosen is only tested.
 - **A pasted line that may hide an accent never costs a fee,** or a refusal over the name. That's exactly a passport typed with a `<`, in which one word has AA, AE, OE, UE or XX. If a letter of the booking is counted against it, there's no outcome, and only the printed name is asked for.
 - **The count is exact.** Every letter of both names is accounted for, and each field is lined up with the fewest changes that its recognized formatting allows. Only the passport's whole words are moved, and its letters are never shuffled. A letter of its first name or surname is only let off if it's an accent's extra letter, or at the end of a full field whose last place isn't set aside as a title after the name. That a misspelled name's cut is found in the right place is only tested.
-- **Small corrections never add up.** This is proved on the page's own form, over any run of passports, answers and next calls, from the point where the original name is known. The booking is only changed for a passport that's at most a misspelling of that name, or else with a document and the same date of birth. It assumes that the agent doesn't retype the booked name or its history. A booking that already matches the passport is left alone, whatever its original was.
+- **Small corrections never add up.** This is proved on the page's own form, over any run of passports, answers and next calls, from the point where the original name is known. The booking is only changed for a passport that's at most a misspelling of that name, or else with a document and the same date of birth. It assumes that the agent doesn't retype the booked name or its history. While the booking is itself at most a misspelling of that name, it's only left alone for such a passport too. That a correction leaves it so close, once the name is entered and read again, is only tested.
 - **A different name needs the same date of birth.** If any letter is counted between the booking and the passport, the caller is only accepted with the same date. That includes undoing an earlier change.
 - **No caller inherits an answer.** A date of birth or a document only counts if it was given after the last next call, and the last edit to the booked name or the passport.
 - **TOM can't be respelled as ANN.** A misspelling is at most three letters, and the booking has at least half of the passport's first name and half of its surname, leaving aside letters that formatting explains. For a marriage or a divorce, the field with the first name is within three letters once any words at its end and a missing suffix are set aside, and has at least half of that name.

@@ -51,9 +51,11 @@ pub fn conduct(call: Call) -> Interview {
   claim result.from_original == call.booking.original().map(it => compare(it, call.passport))
 
   // Formatting never costs anything. If the fields are in order, it's settled on the spot, or by
-  // the date of birth alone if an initial is joined on.
+  // the date of birth alone if an initial is joined on, unless corrections have led up to it.
   claim if is_formatting and result.ruling is some(ruling) { ruling.fee() == 0 }
-  claim if is_formatting and result.now.layout == :straight {
+  claim if is_formatting
+      and result.now.layout == :straight
+      and not is_reached_by_corrections(call) {
     if result.now.has_joined_initial() {
       result.asked == [Question.birth_date] and match call.answers.has_same_birth_date {
         some(true) => result.ruling?.remedy == some(Remedy.leave)
@@ -155,7 +157,7 @@ pub spec fn guards_against_transfer(call: Call, ruling: Ruling) -> Bool {
     call.booking.history == :unknown and ticket.adds_no_letters(ruling.ticket, call.booking.name)
   is_same_person = call.answers.has_same_birth_date == true
   match ruling.remedy {
-    :leave => is_formatting
+    :leave => is_formatting and not is_reached_by_corrections(call)
     :rearrange => is_formatting and (is_near_original or only_moves_words)
     :restore | :respell => is_near_original and is_same_person
     :rename(reason) => is_same_person
@@ -163,6 +165,14 @@ pub spec fn guards_against_transfer(call: Call, ruling: Ruling) -> Bool {
       and could_explain(call, reason)
     :refuse(_) => true
   }
+}
+
+// The booking is at most a misspelling of its original, and the passport is more than that.
+spec fn is_reached_by_corrections(call: Call) -> Bool {
+  call.booking.original() is some(original)
+    and call.booking.name.as_passport() is some(present)
+    and compare(original, present).is_small()
+    and not compare(original, call.passport).is_small()
 }
 
 // The Policy sheet's fees, in dollars.
@@ -204,9 +214,14 @@ spec fn is_open(call: Call, question: Question) -> Bool {
 // Words are moved between fields with no questions. But that's checked against the original if it
 // brings back letters that were cut off, or if the booking is known to have been changed, since
 // enough moves would turn RONALD into ARNOLD.
-fn formatting_remedy(call: Call, now: Comparison) -> Remedy? {
+fn formatting_remedy(call: Call, now: Comparison, from_original: Comparison?) -> Remedy? {
   if now.changes() > 0 { return none }
-  if now.layout == :straight { return :leave }
+  if now.layout == :straight {
+    // Once ALEX has been corrected to ALEXAND, it may fill the line and pass for Alexandrina.
+    is_far = from_original?.is_small() == false
+    return if is_far and change_so_far(call.booking)?.is_small() == true { none } else { :leave }
+  }
+
   if call.booking.history is :changed(_) { return none }
   only_moves = ticket.adds_no_letters(ticket.corrected(call.passport, now), call.booking.name)
   if only_moves { :rearrange } else { none }
@@ -219,7 +234,7 @@ fn inquire(
   from_original: Comparison?,
   edit asked: List<Question>,
 ) -> Remedy? {
-  if formatting_remedy(call, now) is some(remedy) {
+  if formatting_remedy(call, now, from_original) is some(remedy) {
     return confirmed(remedy, [now], call.answers, edit asked)
   }
 
@@ -327,9 +342,14 @@ fn charges_for(
 // Only a booking's formatting was changed if its original needs the same edits as it does, or if
 // the original would match a passport in its present name.
 fn was_respelled(booking: Booking, now: Comparison, from_original: Comparison?) -> Bool {
-  (some(original), some(counted)) = (booking.original(), from_original) else return false
+  counted = from_original else return false
   if counted.edits().sorted() == now.edits().sorted() { return false }
-  booking.name.as_passport() is some(present) and compare(original, present).changes() > 0
+  change_so_far(booking) is some(change) and change.changes() > 0
+}
+
+// Compares the original with a passport in the booking's present name.
+fn change_so_far(booking: Booking) -> Comparison? {
+  compare(try booking.original(), try booking.name.as_passport())
 }
 
 pub fn Remedy.changes_booking(self) -> Bool { self is not (:leave | :refuse(_)) }

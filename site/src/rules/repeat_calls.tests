@@ -78,3 +78,14 @@ test "with no document, two calls get a booking no further than one would" {
   (in_turn, _) = take_calls(original, [between, last])
   expect (in_turn[1] is some(:refuse(_))) == (at_once[0] is some(:refuse(_)))
 }
+
+test "a booking that matches is left alone after a marriage, whatever the system did to it" {
+  booked =
+    each("FEATHERSTONEHAUGH/ALEXANDRA", "FEATHERSTONEHAUGH/ALEXAND", "FEATHERSTONEHAUGH/ALEXANDMRS")
+  married = Form {
+    ..booked_as(booked, was_changed: true),
+    original: Typed { surname: "SMITH/ALEXANDRA" },
+  }
+
+  expect take_calls(married, ["Featherstonehaugh/Alexandra"]).0 == [:leave]
+}
