@@ -64,6 +64,14 @@ test "a new call clears everything, and can be undone" {
   expect tab.value("Booking surname") == "SMYTH" and tab.texts(css(".fee")) == ["$50"]
 }
 
+test "pressing Undo by mistake doesn't lose the new call" {
+  tab = open_call("SMYTH/JOHN", "Smith/John")
+  tab.click("New call")
+  type_name(tab, "Booking", "JONES/ANN")
+  answer(tab, ["Undo", "Undo"])
+  expect tab.value("Booking surname") == "JONES"
+}
+
 test "the next caller doesn't inherit any answers" {
   tab = open_call("SMYTH/JOHN", "Smith/John")
   answer(tab, ["Never changed", "Same date", "Has a partner flight", "New call"])
