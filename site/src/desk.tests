@@ -1,7 +1,13 @@
-import test_tabs { css }
+import test_tabs { BrowserTab, css }
 import ./steps { answer, open_call, type_name }
 
 with test_tabs
+
+fn typed_names(tab: BrowserTab) -> List<Text> {
+  ["Booking surname", "Booking given names", "Passport surname", "Passport given names"].map(
+    field => tab.value(field)
+  )
+}
 
 test "a caller who changes one letter on each call is stopped at the fourth" {
   tab = open_call("HALL/DANIEL", "Hall/Daniela")
@@ -70,6 +76,20 @@ test "pressing Undo by mistake doesn't lose the new call" {
   type_name(tab, "Booking", "JONES/ANN")
   answer(tab, ["Undo", "Undo"])
   expect tab.value("Booking surname") == "JONES"
+}
+
+test "whatever replaces a call that the agent has worked on, it can be brought back" {
+  tab = open_call("SMYTH/JOHN", "Smith/John")
+  answer(tab, ["Never changed", "Same date", "Only our flights"])
+  var earlier = typed_names(tab)
+  tab.click(each("New call", "Next call on this booking"))
+  for name in ["Ann", "Bo", "Cy"] {
+    tab.type("Passport given names", name)
+    latest = typed_names(tab)
+    tab.click("Undo")
+    expect typed_names(tab) == earlier
+    earlier = latest
+  }
 }
 
 test "the next caller doesn't inherit any answers" {
