@@ -18,14 +18,17 @@ pub live advice = if @call is some(call) and @interview is some(interview) {
 
 pub fn enter(input: Input) { @form.enter(input) }
 
-// Puts another call on the desk. One that was in progress can be brought back for a while.
+// Puts another call on the desk. One that was in progress can be brought back for a while, and
+// so can the one that it then replaces.
 pub action start(next: Form, focus: Str) {
   overlap if running
 
-  previous = replace(edit @form, next)
+  var cleared = replace(edit @form, next)
   Window.focus(focus)
-  if previous == Form {} { return }
-  if await toasts.show_with_button("The last call was cleared.", "Undo") { @form = previous }
+  while cleared != Form {} {
+    if not await toasts.show_with_button("The last call was cleared.", "Undo") { return }
+    cleared = replace(edit @form, cleared)
+  }
 }
 
 pub fn take_next_call_on_booking() { start(@form.next_call() else return, "passport") }
