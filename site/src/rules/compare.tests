@@ -169,6 +169,7 @@ test "a single name matches however the spare field was filled" {
 
 expect changes("RAHMAN/ARIF", "Arif Rahman") == 0
 expect changes("WOLFESCHLEGELSTEINHA/WOLF {each("CHD", "MR")}", "Wolfeschlegelsteinhausen") == 0
+expect changes("SARI MS/SARI", "Sari") == 0
 expect changes("SARRI/SARRI", "Sari") == 1
 expect changes("SARI/FNU", "Sari/Dewi") == 4
 expect changes("SARI/DEWI", "Sari") == 4
