@@ -2,7 +2,7 @@
 // An excuse is only an offer. The line-up takes it where that saves a change.
 import ./formatting_spec {
   ends_in_title, field_of, has_initial, is_initial, is_middle_name, is_one_of, is_title_word,
-  leaves_enough, looks_like_title, may_be_left_out, repeats_surname, room_in, spells_at,
+  leaves_enough, looks_like_title, may_be_left_out, other_field, repeats_other, room_in, spells_at,
 }
 import ./lineup_spec { is_excused }
 import ./lineup { Excuse, Field, Quirk, is_recognizable, line_up }
@@ -373,7 +373,7 @@ fn fillers(booked: Name, slot: Slot) -> List<Excuse> {
   if slot == :surname { return found }
 
   surname = joined(booked.surname)
-  prove if repeats_surname(booked, booked.surname.size) { spells_at(letters, surname, 0) }
+  prove if repeats_other(booked, slot, booked.surname.size) { spells_at(letters, surname, 0) }
   found.append(everywhere(letters, surname, :repeat))
 
   // On a full line the repeat is cut short, and a title may still follow it.
@@ -392,8 +392,8 @@ pub spec fn excuses_fillers(found: [Excuse], booked: Name, slot: Slot) -> Bool {
   field = field_of(booked, slot)
   (every word in titles { excuses_each(found, field, word) })
     and (every word in placeholders { excuses_each(found, field, word) })
-    and if slot == :given and repeats_surname(booked, booked.surname.size) {
-      is_excused(found, 0, booked.surname.size)
+    and if repeats_other(booked, slot, other_field(booked, slot).size) {
+      is_excused(found, 0, other_field(booked, slot).size)
     }
 }
 

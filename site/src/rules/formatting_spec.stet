@@ -120,19 +120,22 @@ pub spec fn ends_in_title(booked: Name, slot: Slot, from: Int) -> Bool {
     and (slot == :given or booked.given.size == 0 or field[from].gap == :space)
 }
 
-// A field with no name may have a filler or repeat the surname, and may then have a title.
+// A field with no name may have a filler or repeat the other, and may then have a title.
 spec fn is_spare(booked: Name, slot: Slot, end: Int) -> Bool {
   field = field_of(booked, slot)
-  (end == 0
-      or is_one_of(placeholders, field, 0, end)
-      or (slot == :given and repeats_surname(booked, end)))
+  (end == 0 or is_one_of(placeholders, field, 0, end) or repeats_other(booked, slot, end))
     and (end == field.size or is_one_of(titles, field, end, field.size))
 }
 
-pub spec fn repeats_surname(booked: Name, end: Int) -> Bool {
-  0 < end <= booked.given.size
-    and end == booked.surname.size
-    and every at in 0..end { booked.given[at].code == booked.surname[at].code }
+pub spec fn repeats_other(booked: Name, slot: Slot, end: Int) -> Bool {
+  (field, other) = (field_of(booked, slot), other_field(booked, slot))
+  0 < end <= field.size
+    and end == other.size
+    and every at in 0..end { field[at].code == other[at].code }
+}
+
+pub spec fn other_field(booked: Name, slot: Slot) -> [Letter] {
+  if slot == :surname { booked.given } else { booked.surname }
 }
 
 pub spec fn room_in(booked: Name, slot: Slot) -> Int {
