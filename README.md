@@ -68,7 +68,7 @@ These hold for every pair of names, once the typed text has been read as letters
   - Any spacing, each accent dropped or spelled out, and middle names left out or written as separate initials.
   - Any of the eleven titles from MR to SIR in front of a field, and another after it. That one may be joined to the given names, or to the end of the line.
   - A cut where the name, with any title in front, fills the field, if that leaves four letters of the first name and of the surname.
-  - A filler or a whole repeat in a field that has no name.
+  - A filler, or the whole of the other field, in a field that has no name. There a title can only come last.
 - **Formatting is free.** If no letter is counted between the booking and the passport, the fee is zero, whatever is answered. That doesn't rule out a refusal, and so a new fare, after one of the three checks above. If the fields are in order and the third check doesn't apply, nothing is asked and the booking is left alone, unless there's a joined initial. Then only the date of birth is asked, and the same date leaves the booking alone.
 - **A joined initial needs the same date of birth.** If the line-up that an outcome rests on takes one joined letter for the whole of the next given name, the caller is only accepted with the same date. A name that was cut off after its first letter isn't an initial. Which of two equally good line-ups is chosen is only tested.
 - **A pasted line that may hide an accent never costs a fee,** or a refusal over the name. That's exactly a passport typed with a `<`, in which one word has AA, AE, OE, UE or XX. If a letter of the booking is counted against it, there's no outcome, and only the printed name is asked for.

@@ -370,14 +370,13 @@ fn fillers(booked: Name, slot: Slot) -> List<Excuse> {
   letters = letters_in(booked, slot)
   var found = titles.flat_map(title => everywhere(letters, title, :title))
   found.append(placeholders.flat_map(word => everywhere(letters, word, :placeholder)))
-  if slot == :surname { return found }
 
-  surname = joined(booked.surname)
-  prove if repeats_other(booked, slot, booked.surname.size) { spells_at(letters, surname, 0) }
-  found.append(everywhere(letters, surname, :repeat))
+  other = joined(if slot == :surname { booked.given } else { booked.surname })
+  prove if repeats_other(booked, slot, other.size) { spells_at(letters, other, 0) }
+  found.append(everywhere(letters, other, :repeat))
 
   // On a full line the repeat is cut short, and a title may still follow it.
-  if not is_full(booked, slot) { return found }
+  if slot == :surname or not is_full(booked, slot) { return found }
   room = room_for(booked, slot) - end_of_titles(letters, 0)
   for size in max(room, 1)..=min(letters.size, booked.surname.size) {
     invariant excuses_fillers(found, booked, slot)
