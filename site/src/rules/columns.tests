@@ -54,3 +54,10 @@ test "any two names can be drawn" (booked: Text, printed: Text) {
   changed = comparison.pairings().flat_map(columns_of).count(column => column.mark == :changed)
   expect changed == comparison.changes()
 }
+
+test "a wrong letter on a full line is shown as changed, and the cut comes after it" {
+  at = each(0..7)
+  (before, after) = ("ALEXAND".first_bytes(at), "ALEXAND".bytes[at + 1..].utf8_lossy())
+  expect drawn("FEATHERSTONEHAUGH/{before}Q{after}", "Featherstonehaugh/Alexandra")
+    == "FEATHERSTONEHAUGH/{before}(Q|{Char("ALEXAND"[at])}){after}(|RA)"
+}
