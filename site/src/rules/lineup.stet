@@ -133,7 +133,8 @@ fn trace_back(booked: Field, passport: Field, cells: Map<Point, Cell>, end: Poin
   steps
 }
 
-// A title comes first, so that JOHNMR against Johnny shows a title and two missing letters.
+// A title comes first, so that JOHNMR against Johnny shows a title and two missing letters. A cut
+// comes next, so that every letter of the booking's name is lined up before it.
 fn steps_to(booked: Field, passport: Field, to: Point) -> List<Step> {
   proved require to.booked <= booked.letters.size and to.passport <= passport.letters.size
   claim every step: Step {
@@ -150,7 +151,8 @@ fn steps_to(booked: Field, passport: Field, to: Point) -> List<Step> {
     Step { move: :passport_only(excuse.quirk), from: Point { ..to, passport: excuse.from }, to }
   })
 
-  titles + letter_steps_to(booked.letters, passport.letters, to) + omissions
+  cuts = omissions.filter(step => step.move == :passport_only(:cut_off))
+  titles + cuts + letter_steps_to(booked.letters, passport.letters, to) + omissions
 }
 
 // Gaps come first, which moves them as far to the right as they can go.
