@@ -69,8 +69,10 @@ proof fn spare_is_explained(
     and is_placed(booked, slot, theirs.letters, place)
   claim is_explained(ours, theirs, ours.letters.size, 0)
 
-  // Any filler is excused, and so is any title after it.
+  // Any filler is excused.
   prove place.end == 0 or is_excused(ours.excuses, 0, place.end)
+
+  // So is any title after it.
   prove place.end == ours.letters.size or is_excused(ours.excuses, place.end, ours.letters.size)
 }
 
@@ -133,7 +135,6 @@ pub proof fn marking_keeps_formatting(marked: Name, booked: Name, slot: Slot, pr
     if is_placed(booked, slot, printed, place) { is_placed(marked, slot, printed, place) }
   } by {
     marking_keeps_name(after, before, printed, place)
-    marking_keeps_word(after, before, titles, place.end, before.size)
   }
 }
 
@@ -147,23 +148,6 @@ proof fn marking_keeps_name(
   claim if has_name(before, printed, place) { has_name(after, printed, place) }
 
   marking_keeps_writing(after, before, place.start, place.end, printed, place.kept)
-}
-
-proof fn marking_keeps_word(after: [Letter], before: [Letter], words: [Text], from: Int, to: Int) {
-  require is_marked(after, before)
-  claim is_one_of(words, after, from, to) == is_one_of(words, before, from, to)
-  claim is_word(after, from, to) == is_word(before, from, to)
-}
-
-proof fn marking_keeps_initial(after: [Letter], before: [Letter], initial: Letter) {
-  require is_marked(after, before)
-  claim has_initial(after, initial) == has_initial(before, initial)
-
-  prove every word: (Size, Size) {
-    is_initial(after, word.0, word.1, initial) == is_initial(before, word.0, word.1, initial)
-  } by {
-    marking_keeps_word(after, before, titles, word.0 + 1, word.1)
-  }
 }
 
 proof fn marking_keeps_writing(
@@ -183,9 +167,7 @@ proof fn marking_keeps_writing(
 
   if kept <= 0 { return }
 
-  prove every letter in printed { has_initial(after, letter) == has_initial(before, letter) } by {
-    marking_keeps_initial(after, before, letter)
-  }
+  prove every letter in printed { has_initial(after, letter) == has_initial(before, letter) }
 
   marking_keeps_writing(after, before, start, end - 1, printed, kept - 1)
   prove every from in 0..kept {
