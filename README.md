@@ -18,9 +18,23 @@ Nothing is saved or sent, and the page changes no real booking. It's written in 
 
 The policy is made up. The **Policy** button shows all of it, and its numbers are in site/src/rules/policy.stet. An airline would want to look at these choices.
 
-- **Should every move of a word ask about earlier changes?** On a new call it asks nothing, so the page can't see a run of moves that's spread over several agents. With a made-up passport name on each call, those could turn RONALD into ARNOLD. A move is only checked against the original if the agent has given the booking's history, or pressed **Next call on this booking**.
+The first four can let a booking reach someone else, and should be settled before a release.
+
+- **Should formatting ask about earlier changes?** On a new call it asks nothing, so the page can't see what's spread over several agents. Two moves of a word turn LEE/MARIANNE into LEE/ANNE MARI, with no proof. And once a full line has been corrected to ALEXAND, Alexandrina needs no change. Both are caught if the agent has given the booking's history, or pressed **Next call on this booking**. Always catching them would cost those callers one question.
+- **Should the history be locked after Next call?** The agent can still press **Never changed**, or retype the booked name, and the count then starts again.
 - **Is dropping a short first word a misspelling?** It is today, so SMITH/TOM ANN is corrected to Smith/Ann if the date of birth is the same. The page can't tell that from a title that it doesn't know, as in SGT JOHN.
-- **Should a pasted line wait for Đ too?** Such a line writes it as D, so DJOKOVIC counts one letter against it, though none against the printed Đoković.
+- **Should undoing a change need the passport's photo page?** It takes the same date of birth, but no proof, where any other correction takes both.
+
+The next five can charge a fair caller for formatting, or turn her away.
+
+- **Should a pasted line wait for the printed name more often?** Such a line writes Đ as D, so DJOKOVIC counts one letter against it, though none against the printed Đoković. It also cuts a name at 39 characters, and the page takes what's left for the whole name. And it's misread if the other field isn't empty, or if it starts with PP or the like and has lost its last `<` signs.
+- **Should a joined title in front be recognized before a wrong letter?** MRSKATHERINE counts four letters against Catherine, and so needs a document, though MRS KATHERINE counts one. Otherwise DRAKE would be one letter from Jake, and REVATHI two from Cathy.
+- **Are several initials formatting when they're run together?** JOHN M D is free for John Michael David, but JOHNMD counts one letter and JOHN MD counts two.
+- **What if a cut leaves under four letters of a name?** The rest of the four are counted, so WOLFESCHLEGELSTEINHA/MRHU is two letters from Hubert. Otherwise any Hu… would fit.
+- **Should swapped fields need the certificate again after a marriage?** They do if the agent has given the history, so JANE/JONES, first booked as SMITH/JANE, is refused without it.
+
+The rest are names that can be read in two ways.
+
 - **What if a title could be the traveler's name?** LORD/JOHN is Mr. Lord, unless the passport has a single name. And LADY is also tried as a misspelling, so it's two letters from Leidy.
 - **What if a dropped middle name was joined to the first name?** The page can't tell JANEMARIE for Jane from ALEXANDRA for Alex. Both are different first names, so a marriage isn't offered.
 - **What if the fields are swapped, the first name is misspelled and the surname is new?** The page can't tell JAYNE/SMITH for Okafor/Jane from a Mr. Jayne, so a marriage isn't offered.
@@ -65,14 +79,14 @@ These hold for every pair of names, once the typed text has been read as letters
 
 - **Formatting counts no letters.** That covers any mix of the following, as rules/formatting_spec.stet defines them. It leaves out a name that's also a title, such as Lady, and the kinds that are listed as only tested.
   - Swapped fields, a name that's split before any word, or a last word at the end of the other field.
-  - Any spacing, each accent dropped or spelled out, and middle names left out or written as separate initials.
+  - Any spacing, each accent dropped or spelled out, and middle names left out or written as separate initials. A suffix isn't a middle name.
   - Any of the eleven titles from MR to SIR in front of a field, and another after it. That one may be joined to the given names, or to the end of the line.
   - A cut where the name, with any title in front, fills the field, if that leaves four letters of the first name and of the surname.
   - A filler, or the whole of the other field, in a field that has no name. There a title can only come last.
 - **Formatting is free.** If no letter is counted between the booking and the passport, the fee is zero, whatever is answered. That doesn't rule out a refusal, and so a new fare, after one of the three checks above. If the fields are in order and the third check doesn't apply, nothing is asked and the booking is left alone, unless there's a joined initial. Then only the date of birth is asked, and the same date leaves the booking alone.
 - **A joined initial needs the same date of birth.** If the line-up that an outcome rests on takes one joined letter for the whole of the next given name, the caller is only accepted with the same date. A name that was cut off after its first letter isn't an initial. Which of two equally good line-ups is chosen is only tested.
 - **A pasted line that may hide an accent never costs a fee,** or a refusal over the name. That's exactly a passport typed with a `<`, in which one word has AA, AE, OE, UE or XX. If a letter of the booking is counted against it, there's no outcome, and only the printed name is asked for.
-- **The count is exact.** Every letter of both names is accounted for, and each field is lined up with the fewest changes that its recognized formatting allows. Only the passport's whole words are moved, and its letters are never shuffled. A letter of its first name or surname is only let off if it's an accent's extra letter, or at the end of a full field whose last place isn't set aside as a title after the name. That a misspelled name's cut is found in the right place is only tested.
+- **The count is exact.** Every letter of both names is accounted for, and each field is lined up with the fewest changes that its recognized formatting allows, taking its name as whole or as cut. Taking it as cut never counts more. Only the passport's whole words are moved, and its letters are never shuffled. A letter of its first name or surname is only let off if it's an accent's extra letter, or at the end of a full field whose last place isn't set aside as a title after the name. Whether a misspelled name is taken as cut, and which arrangement of its words is chosen, are only tested.
 - **Small corrections never add up.** This is proved on the page's own form, over any run of passports, answers and next calls, from the point where the original name is known. The booking is only changed for a passport that's at most a misspelling of that name, or else with a document and the same date of birth. It assumes that the agent doesn't retype the booked name or its history. While the booking is itself at most a misspelling of that name, it's only left alone for such a passport too. That a correction leaves it so close, once the name is entered and read again, is only tested.
 - **A different name needs the same date of birth.** If any letter is counted between the booking and the passport, the caller is only accepted with the same date. That includes undoing an earlier change.
 - **No caller inherits an answer.** A date of birth or a document only counts if it was given after the last next call, and the last edit to the booked name or the passport.
@@ -91,7 +105,7 @@ The rules are tested by examples, and against a separate model of the booking sy
 - **That a fair caller is recognized.** It's proved that a misspelling or a marriage is only accepted within the limits above, but only tested that an ordinary one is.
 - **That an earlier fix to the formatting doesn't use up the free correction.** The proof of the fees calls it a repeat if the original needs other edits than the booking does, and wouldn't match a passport in the booking's present name.
 - **The rest of the outcome.** That's the wording, the proof to collect, the spaces in the name to enter, whether it keeps a middle name, and which letters are stressed.
-- **The page itself,** which is what it draws, that each control sends the right input to the form, that the next call shows the new name, and Undo. Page tests read back the tiles, counts, fees and readback, and play every sample call.
+- **The page itself,** which is what it draws, that each control sends the right input to the form, that the next call shows the new name, and Undo, which can itself be undone. Page tests read back the tiles, counts, fees and readback, and play every sample call.
 
 ## The code
 
