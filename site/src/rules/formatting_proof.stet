@@ -1,12 +1,11 @@
 // The steps from what the booking system did to a field, to a line-up that changes nothing.
 import ./excuses { Ending, Slot, excuses_additions, excuses_gaps, excuses_omissions, is_marked }
 import ./formatting_spec {
-  Placement, field_of, has_initial, has_name, is_formatted, is_initial, is_one_of, is_placed,
-  is_written, looks_like_title,
+  Placement, field_of, has_initial, has_name, is_formatted, is_placed, is_written, looks_like_title,
 }
 import ./lineup { Field }
 import ./lineup_spec { is_excused, is_explained }
-import ./name { Letter, Name, is_word, titles }
+import ./name { Letter, Name }
 
 // These are the booked field and the printed letters, with every excuse that's due to them.
 pub spec fn are_ready(
