@@ -69,3 +69,55 @@ test "a document has to be confirmed again for a different original" {
   answer(tab, ["Divorce", "Never changed"])
   expect chosen(tab) == ["Never changed"]
 }
+
+fn outcome(tab: BrowserTab) -> List<Text> { tab.texts(css(".banner h2, .line, .fee")) }
+
+const history_question = "Has the name on this booking been changed before?"
+
+test "a name that's taken as cut off waits for the booking's history" {
+  tab = open_call("FEATHERSTONEHAUGH/ALEXAND", "Featherstonehaugh/Alexandrina")
+  expect tab.texts(css("legend")) == [history_question] and outcome(tab) == []
+  tab.click("Never changed")
+  expect outcome(tab) == ["No change is needed", "FEATHERSTONEHAUGH/ALEXAND", "None"]
+  expect tab.texts(css("legend")) == [history_question] and chosen(tab) == ["Never changed"]
+
+  tab.click("Changed before")
+  expect tab.is_focused("Original surname") and outcome(tab) == []
+  type_name(tab, "Original", "FEATHERSTONEHAUGH/ALEX")
+  tab.click("No document")
+  expect tab.texts(css(".meter strong, .verdict")) == ["7 letters changed", "Another traveler"]
+
+  // After a marriage, nothing is counted from the original.
+  type_name(tab, "Original", "SMITH/ALEXANDRINA")
+  expect outcome(tab) == ["No change is needed", "FEATHERSTONEHAUGH/ALEXAND", "None"]
+  expect tab.texts(css("legend")) == [history_question, "What name was it first booked in?"]
+  expect tab.texts(css(".meter strong, .proof p")) == ["0 letters changed", "None"]
+}
+
+test "a second agent doesn't make the second move from MARIANNE to ANNE MARI" {
+  tab = open_call("LEE ANNE/MARI", "Lee/Anne Mari")
+  expect tab.texts(css("legend")) == [history_question] and outcome(tab) == []
+  tab.click("Changed before")
+  type_name(tab, "Original", "LEE/MARIANNE")
+  tab.click("No document")
+  expect tab.texts(css(".verdict")) == ["Another traveler"]
+}
+
+test "a swap asks only whether the booking was changed" {
+  tab = open_call("WEI/CHEN MR", "Chen/Wei")
+  expect tab.texts(css("legend")) == [history_question] and outcome(tab) == []
+  tab.click("Never changed")
+  expect outcome(tab) == ["Put the names in the right fields", "CHEN/WEI", "None"]
+  expect tab.texts(css("legend")) == [history_question] and chosen(tab) == ["Never changed"]
+}
+
+test "other formatting raises no question, even if a middle name is cut off" {
+  (booked, printed) = each(
+    ("GARCIALOPEZ/MARIAMRS", "García López/María Isabel"),
+    ("GARCIALOPEZ/MARIADELCARME", "García López/María del Carmen"),
+    ("SUKARNO/FNU", "Sukarno"),
+  )
+
+  tab = open_call(booked, printed)
+  expect tab.count(css("legend")) == 0 and outcome(tab) == ["No change is needed", booked, "None"]
+}
