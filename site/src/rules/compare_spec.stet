@@ -1,5 +1,5 @@
 // Says what a comparison's answers mean, without the code that works them out. None of this is run.
-import ./compare { Pairing }
+import ./compare { Comparison, Pairing }
 import ./lineup { Field, Step }
 import ./lineup_spec { is_lineup }
 import ./name { Letter, Name, Part, is_between_words, is_word }
@@ -37,6 +37,20 @@ pub spec fn keeps_half(passport: [Letter], steps: [Step], part: Part) -> Bool {
 pub spec fn takes_from(passport: [Letter], step: Step, part: Part) -> Bool {
   step.from.passport < min(step.to.passport, passport.size)
     and passport[step.from.passport].part == part
+}
+
+// The booking has every letter of the passport's name, apart from middle names and an accent's
+// extra letter.
+pub spec fn has_whole_name(comparison: Comparison) -> Bool {
+  has_own_letters(comparison.surname) and has_own_letters(comparison.given)
+}
+
+spec fn has_own_letters(pairing: Pairing) -> Bool {
+  every step in pairing.steps {
+    step.move == :same or every at in step.from.passport..step.to.passport {
+      pairing.passport[at].part == :middle or pairing.passport[at].is_optional
+    }
+  }
 }
 
 // The booking has the first letter of a middle name and no more of it, with no space before it.

@@ -1,6 +1,7 @@
 // Decides what to ask about a call, and what to do once enough is known.
 import ./booking { Booking }
 import ./compare { Comparison, compare }
+import ./compare_spec { has_whole_name }
 import ./name { Name }
 import ./policy { Charge, Reason }
 import ./ticket
@@ -148,17 +149,17 @@ pub fn conduct(call: Call) -> Interview {
 }
 
 // A booking takes a new name only if that's close to the original, or a document explains it.
-// Until anything is known of its history, its words may also be put in the right fields.
+// Until the original is known, it can only be left alone, for a name that it has in full.
 pub spec fn guards_against_transfer(call: Call, ruling: Ruling) -> Bool {
   is_near_original =
     call.booking.original() is some(original) and compare(original, call.passport).is_small()
-  is_formatting = compare(call.booking.name, call.passport).changes() == 0
-  only_moves_words =
-    call.booking.history == :unknown and ticket.adds_no_letters(ruling.ticket, call.booking.name)
+  now = compare(call.booking.name, call.passport)
   is_same_person = call.answers.has_same_birth_date == true
   match ruling.remedy {
-    :leave => is_formatting and not is_reached_by_corrections(call)
-    :rearrange => is_formatting and (is_near_original or only_moves_words)
+    :leave => now.changes() == 0
+      and not is_reached_by_corrections(call)
+      and (has_whole_name(now) or call.booking.original() is not none)
+    :rearrange => now.changes() == 0 and is_near_original
     :restore | :respell => is_near_original and is_same_person
     :rename(reason) => is_same_person
       and call.answers.explanation == some(Explanation.documented(reason))

@@ -79,6 +79,36 @@ test "with no document, two calls get a booking no further than one would" {
   expect (in_turn[1] is some(:refuse(_))) == (at_once[0] is some(:refuse(_)))
 }
 
+// Each call reaches an agent who has only the booking, and looks up its history when she's asked.
+// Returns what the last caller got.
+fn last_of_new_calls(original: Str, passports: [Str]) -> Remedy? {
+  var booked = Typed { surname: original }, was_changed = false, remedy: Remedy? = none
+  history: List<Event> = [:entered(:original(:surname(original)))]
+  for printed in passports {
+    var form = after(Form { booked }, caller(printed))
+    if conduct(form.call() else panic("unreadable")).asked.has(:earlier_changes) {
+      form = after(form, [:entered(:was_changed(was_changed))] + history + caller(printed))
+    }
+
+    remedy = conduct(form.call() else panic("unreadable")).ruling?.remedy
+    if form.next_call() is some(next) { (booked, was_changed) = (next.booked, true) }
+  }
+
+  remedy
+}
+
+test "with no document, two agents get a booking no further than one would" {
+  names = each<List<Text>>(
+    ["", "AND", "ANDRINA", "S", "SOP", "SOPHIA"].map(ending => "FEATHERSTONEHAUGH/ALEX{ending}"),
+    ["", "STE", "STEIN"].map(ending => "WOLFESCHLEGELHAUS{ending}/"),
+    ["LEE/MARIANNE", "LEE ANNE/MARI", "LEE/ANNE MARI", "MARI/LEE ANNE", "ANNE/MARI LEE"],
+  )
+
+  (original, between, last) = (each(names), each(names), each(names))
+  in_turn = last_of_new_calls(original, [between, last]) else panic("unfinished")
+  if last_of_new_calls(original, [last]) is some(:refuse(_)) { expect in_turn is :refuse(_) }
+}
+
 test "a booking that matches is left alone after a marriage, whatever the system did to it" {
   booked =
     each("FEATHERSTONEHAUGH/ALEXANDRA", "FEATHERSTONEHAUGH/ALEXAND", "FEATHERSTONEHAUGH/ALEXANDMRS")
