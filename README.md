@@ -20,7 +20,6 @@ The policy is made up. The **Policy** button shows all of it, and its numbers ar
 
 The first four can let a booking reach someone else, and should be settled before a release.
 
-- **Should formatting ask about earlier changes?** On a new call it asks nothing, so the page can't see what's spread over several agents. Two moves of a word turn LEE/MARIANNE into LEE/ANNE MARI, with no proof. And once a full line has been corrected to ALEXAND, Alexandrina needs no change. Both are caught if the agent has given the booking's history, or pressed **Next call on this booking**. Always catching them would cost those callers one question.
 - **Should the history be locked after Next call?** The agent can still press **Never changed**, or retype the booked name, and the count then starts again.
 - **Is dropping a short first word a misspelling?** It is today, so SMITH/TOM ANN is corrected to Smith/Ann if the date of birth is the same. The page can't tell that from a title that it doesn't know, as in SGT JOHN.
 - **Should undoing a change need the passport's photo page?** It takes the same date of birth, but no proof, where any other correction takes both.
@@ -45,10 +44,10 @@ The rest are names that can be read in two ways.
 2. **Changed letters are counted from the original booking,** so repeated small corrections can't transfer it. The page relies on the agent for the booking's history.
 3. **A person with a single name can complete the interview.** Either field may be left empty.
 
-Formatting raises no questions, with three exceptions. The last two have no fee, but a passport that's too far from the original needs a document.
+Formatting raises no questions, with three exceptions. None has a fee, but in the last two, a passport that's too far from the original needs a document.
 
 - A joined initial needs the date of birth.
-- Putting names in the right fields is checked against the original, if it would bring back letters that were cut off, or if the booking is known to have been changed.
+- If names would be put in other fields, or anything but middle names is taken as cut off, the outcome waits to hear whether the booking has been changed before. If it has, it waits for the original too. Names are then only moved after a check against that, and a cut gets the next check.
 - A booking that's known to be at most a misspelling of its original is only left alone for a passport that is too. Otherwise ALEX could be corrected to ALEXAND, fill the line, and pass for Alexandrina.
 
 **A misspelling** is up to three letters. Each field has to keep as many letters as it changes, and the booking has to have at least half of the passport's first name and half of its surname. So neither SMITH/TOM MICHAEL nor SMITH/MR can become Ann's without a document.
@@ -83,7 +82,8 @@ These hold for every pair of names, once the typed text has been read as letters
   - Any of the eleven titles from MR to SIR in front of a field, and another after it. That one may be joined to the given names, or to the end of the line.
   - A cut where the name, with any title in front, fills the field, if that leaves four letters of the first name and of the surname.
   - A filler, or the whole of the other field, in a field that has no name. There a title can only come last.
-- **Formatting is free.** If no letter is counted between the booking and the passport, the fee is zero, whatever is answered. That doesn't rule out a refusal, and so a new fare, after one of the three checks above. If the fields are in order and the third check doesn't apply, nothing is asked and the booking is left alone, unless there's a joined initial. Then only the date of birth is asked, and the same date leaves the booking alone.
+- **Formatting is free.** If no letter is counted between the booking and the passport, the fee is zero, whatever is answered. On a booking that was never changed, it's then left alone or has its names moved, unless there's a joined initial and the date of birth differs. On one that was changed, a check against the original can still lead to a refusal, and so to a new fare.
+- **A move or a cut waits for the history.** Until the original is known, no booking is changed, and one is only left alone if it has every letter of the passport's name, apart from middle names and an accent's extra letter. If it has, and the fields are in order, and the third check above doesn't apply, nothing is asked but the date of birth for a joined initial.
 - **A joined initial needs the same date of birth.** If the line-up that an outcome rests on takes one joined letter for the whole of the next given name, the caller is only accepted with the same date. A name that was cut off after its first letter isn't an initial. Which of two equally good line-ups is chosen is only tested.
 - **A pasted line that may hide an accent never costs a fee,** or a refusal over the name. That's exactly a passport typed with a `<`, in which one word has AA, AE, OE, UE or XX. If a letter of the booking is counted against it, there's no outcome, and only the printed name is asked for.
 - **The count is exact.** Every letter of both names is accounted for, and each field is lined up with the fewest changes that its recognized formatting allows, taking its name as whole or as cut. Taking it as cut never counts more. Only the passport's whole words are moved, and its letters are never shuffled. A letter of its first name or surname is only let off if it's an accent's extra letter, or at the end of a full field whose last place isn't set aside as a title after the name. Whether a misspelled name is taken as cut, and which arrangement of its words is chosen, are only tested.

@@ -51,7 +51,10 @@ view Page() {
 }
 
 view Lineups(interview: Interview) {
-  live earlier = if interview.asked.has(:original_name) { interview.from_original } else { none }
+  // A booking that's left alone may be far from its original, as it is after a marriage.
+  live is_original_counted =
+    interview.asked.has(:original_name) and interview.ruling?.remedy is not some(:leave)
+  live earlier = if @is_original_counted { interview.from_original } else { none }
 
   <div class="lineups">
     if @earlier is some(comparison) {

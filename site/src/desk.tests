@@ -32,13 +32,13 @@ test "a caller who changes one letter on each call is stopped at the fourth" {
   expect not tab.is_visible("Next call on this booking")
 }
 
-test "a swap doesn't settle the booking's history for the next call" {
+test "a swap carries its original to the next call" {
   tab = open_call("WEI/CHEN", "Chen/Wei")
-  tab.click("Next call on this booking")
+  answer(tab, ["Never changed", "Next call on this booking"])
   type_name(tab, "Passport", "Cheng/Wei")
   expect tab.texts(css("[aria-pressed=true]")) == ["Changed before"]
-  expect tab.texts(css("[aria-current=step] legend")) == ["What name was it first booked in?"]
-  expect tab.value("Original surname") == "" and tab.count(css(".outcome")) == 0
+  expect tab.texts(css("[aria-current=step] button")) == ["Same date", "Different date"]
+  expect tab.value("Original surname") == "WEI" and tab.count(css(".outcome")) == 0
 }
 
 test "the note has what the next agent needs" {

@@ -1,9 +1,9 @@
 // Compares a booked name with a passport's, trying each way that its words could fill the fields.
 import ./compare_spec {
-  has_first_name, is_arrangement, is_joined_initial, is_regrouping, keeps_half,
-  rests_on_joined_initial,
+  has_first_name, has_own_letters, has_whole_name, is_arrangement, is_joined_initial, is_regrouping,
+  keeps_half, rests_on_joined_initial,
 }
-import ./excuses { Ending, Slot }
+import ./excuses { Ending, Slot, spares_own_letters }
 import ./first_name
 import ./formatting_proof { formatting_is_explained, is_formatted_with, marking_keeps_formatting }
 import ./formatting_spec { field_of, is_booked_from, is_formatted, is_laid_out, is_moved, room_in }
@@ -99,6 +99,13 @@ fn Pairing.leaves_out(self, from: Int, to: Int) -> Bool {
   })
 }
 
+fn Pairing.cuts_more_than_middle_names(self) -> Bool {
+  @steps.any(step => {
+    step.move == :passport_only(:cut_off)
+      and @passport_letters(step).any(letter => letter.part != :middle and not letter.is_optional)
+  })
+}
+
 pub fn Comparison.pairings(self) -> List<Pairing> { [@surname, @given] }
 
 pub fn Comparison.changes(self) -> Int { @surname.changes() + @given.changes() }
@@ -107,6 +114,11 @@ pub fn Comparison.has_joined_initial(self) -> Bool {
   claim result == (rests_on_joined_initial(@surname) or rests_on_joined_initial(@given))
 
   @surname.joined_initial() is not none or @given.joined_initial() is not none
+}
+
+// Whether the booking is taken to have lost the end of a first name, a surname or a suffix.
+pub fn Comparison.cuts_more_than_middle_names(self) -> Bool {
+  @surname.cuts_more_than_middle_names() or @given.cuts_more_than_middle_names()
 }
 
 // Whether the difference is small enough to be a matter of spelling.
@@ -200,6 +212,11 @@ pub fn compare(booked: Name, passport: Name) -> Comparison {
   // Both of the booking's fields are lined up in full.
   claim result.surname == pair_field(as_read, :surname, result.surname.passport)
   claim result.given == pair_field(as_read, :given, result.given.passport)
+
+  // With nothing counted, only a cut can have taken a letter of the name itself.
+  claim if result.changes() == 0 {
+    has_whole_name(result) != result.cuts_more_than_middle_names()
+  }
 
   // If any arrangement of the passport's words needs no change, then none is counted.
   claim if pair_up(as_read, as_printed(passport)).changes() == 0 { result.changes() == 0 }
@@ -421,6 +438,9 @@ fn pair_ending(booked: Name, slot: Slot, passport: [Letter], ending: Ending) -> 
   }
 
   claim if is_formatted_with(booked, slot, passport, ending) { result.changes() == 0 }
+  claim if result.changes() == 0 {
+    has_own_letters(result) != result.cuts_more_than_middle_names()
+  }
 
   (booked_field, passport_field) = fields(booked, slot, passport, ending)
   pair(slot, ending, booked_field, passport_field)
@@ -441,6 +461,8 @@ fn fields(booked: Name, slot: Slot, passport: [Letter], ending: Ending) -> (Fiel
     is_explained(result.0, result.1, result.0.letters.size, result.1.letters.size)
   }
 
+  claim result.1.letters == passport and spares_own_letters(result.1.excuses, passport)
+
   booked_field = Field {
     letters: excuses.with_titles_marked(booked, slot, passport),
     excuses: excuses.for_booking(booked, slot, passport, ending),
@@ -457,6 +479,10 @@ fn fields(booked: Name, slot: Slot, passport: [Letter], ending: Ending) -> (Fiel
 fn with_joined_initial(slot: Slot, ending: Ending, booked: Field, passport: Field) -> Field? {
   claim if result is some(field) {
     field.letters == passport.letters and passport.excuses.is_prefix_of(field.excuses)
+  }
+
+  claim if result is some(field) and spares_own_letters(passport.excuses, passport.letters) {
+    spares_own_letters(field.excuses, passport.letters)
   }
 
   rest = try excuses.after_next_initial(passport.letters)

@@ -45,7 +45,7 @@ pub spec fn has_whole_name(comparison: Comparison) -> Bool {
   has_own_letters(comparison.surname) and has_own_letters(comparison.given)
 }
 
-spec fn has_own_letters(pairing: Pairing) -> Bool {
+pub spec fn has_own_letters(pairing: Pairing) -> Bool {
   every step in pairing.steps {
     step.move == :same or every at in step.from.passport..step.to.passport {
       pairing.passport[at].part == :middle or pairing.passport[at].is_optional

@@ -182,10 +182,20 @@ pub fn for_passport(letters: [Letter], booked: Name, slot: Slot, ending: Ending)
     }
   }
 
+  claim spares_own_letters(result, letters)
   claim excuses_omissions(result, booked, slot, letters, ending)
 
   gaps = accents(letters) + middle_names(letters, booked, slot)
   if ending == :cut { gaps + cuts(letters) } else { gaps }
+}
+
+// Only what's called a cut takes more than middle names and an accent's extra letter.
+pub spec fn spares_own_letters(found: [Excuse], letters: [Letter]) -> Bool {
+  every excuse in found {
+    excuse.quirk == :cut_off or every at in excuse.from..excuse.to {
+      at < letters.size and (letters[at].is_optional or letters[at].part == :middle)
+    }
+  }
 }
 
 fn accents(letters: [Letter]) -> List<Excuse> {

@@ -51,26 +51,30 @@ pub fn conduct(call: Call) -> Interview {
   claim result.now == compare(call.booking.name, call.passport)
   claim result.from_original == call.booking.original().map(it => compare(it, call.passport))
 
-  // Formatting never costs anything. If the fields are in order, it's settled on the spot, or by
-  // the date of birth alone if an initial is joined on, unless corrections have led up to it.
+  // Formatting never costs anything, and on a booking that was never changed, only the date of
+  // birth can lead to a refusal.
   claim if is_formatting and result.ruling is some(ruling) { ruling.fee() == 0 }
+  claim if is_formatting and call.booking.history == :unchanged {
+    remedy_due: Remedy = if result.now.layout == :straight { :leave } else { :rearrange }
+    settles(call, result, remedy_due, history_questions(call, result.now))
+  }
+
+  // A move or a cut waits for the history.
+  claim if is_formatting and needs_history(result.now) and call.booking.original() is none {
+    result.ruling is none and result.asked == history_questions(call, result.now)
+  }
+
+  // If the fields are in order, the booking is left alone, unless corrections have led up to it.
   claim if is_formatting
       and result.now.layout == :straight
+      and (has_whole_name(result.now) or call.booking.original() is not none)
       and not is_reached_by_corrections(call) {
-    if result.now.has_joined_initial() {
-      result.asked == [Question.birth_date] and match call.answers.has_same_birth_date {
-        some(true) => result.ruling?.remedy == some(Remedy.leave)
-        some(false) => result.ruling?.remedy == some(Remedy.refuse(:birth_date))
-        none => result.ruling is none
-      }
-    } else {
-      result.asked.is_empty() and result.ruling?.remedy == some(Remedy.leave)
-    }
+    settles(call, result, :leave, history_questions(call, result.now))
   }
 
   // PAULA's booking never goes to Paul Anthony unless they share a date of birth.
   claim if result.ruling is some(ruling) and ruling.remedy is not :refuse(_) {
-    is_original_counted = result.asked.has(:earlier_changes)
+    is_original_counted = ruling.remedy != :leave
     relies_on_initial = (is_formatting and result.now.has_joined_initial())
       or (is_original_counted and result.from_original?.has_joined_initial() == true)
     if relies_on_initial { call.answers.has_same_birth_date == true }
@@ -131,11 +135,7 @@ pub fn conduct(call: Call) -> Interview {
   from_original = call.booking.original().map(original => compare(original, call.passport))
   var asked = List<Question>()
   remedy = inquire(call, now, from_original, edit asked)
-  prove if remedy is some(:restore | :respell) {
-    from_original is some(counted) and counted.is_small()
-  }
-
-  prove if remedy is some(:rearrange) and call.booking.history != :unknown {
+  prove if remedy is some(:rearrange | :restore | :respell) {
     from_original is some(counted) and counted.is_small()
   }
 
@@ -165,6 +165,34 @@ pub spec fn guards_against_transfer(call: Call, ruling: Ruling) -> Bool {
       and call.answers.explanation == some(Explanation.documented(reason))
       and could_explain(call, reason)
     :refuse(_) => true
+  }
+}
+
+spec fn needs_history(now: Comparison) -> Bool {
+  now.layout != :straight or not has_whole_name(now)
+}
+
+// What formatting asks about the booking's history.
+spec fn history_questions(call: Call, now: Comparison) -> [Question] {
+  if not needs_history(now) { return [] }
+  if call.booking.history is :changed(_) {
+    [:earlier_changes, :original_name]
+  } else {
+    [:earlier_changes]
+  }
+}
+
+// The remedy follows from these questions alone, or with the date of birth if an initial is joined
+// on.
+spec fn settles(call: Call, interview: Interview, remedy: Remedy, questions: [Question]) -> Bool {
+  if not interview.now.has_joined_initial() {
+    return interview.asked == questions and interview.ruling?.remedy == some(remedy)
+  }
+
+  interview.asked == questions + [Question.birth_date] and match call.answers.has_same_birth_date {
+    some(true) => interview.ruling?.remedy == some(remedy)
+    some(false) => interview.ruling?.remedy == some(Remedy.refuse(:birth_date))
+    none => interview.ruling is none
   }
 }
 
@@ -212,20 +240,13 @@ spec fn is_open(call: Call, question: Question) -> Bool {
   }
 }
 
-// Words are moved between fields with no questions. But that's checked against the original if it
-// brings back letters that were cut off, or if the booking is known to have been changed, since
-// enough moves would turn RONALD into ARNOLD.
-fn formatting_remedy(call: Call, now: Comparison, from_original: Comparison?) -> Remedy? {
-  if now.changes() > 0 { return none }
-  if now.layout == :straight {
-    // Once ALEX has been corrected to ALEXAND, it may fill the line and pass for Alexandrina.
-    is_far = from_original?.is_small() == false
-    return if is_far and change_so_far(call.booking)?.is_small() == true { none } else { :leave }
-  }
+// Whether the booking matches as it stands, going by what's known of its history so far.
+fn may_be_left(booking: Booking, now: Comparison, from_original: Comparison?) -> Bool {
+  if now.changes() > 0 or now.layout != :straight { return false }
 
-  if call.booking.history is :changed(_) { return none }
-  only_moves = ticket.adds_no_letters(ticket.corrected(call.passport, now), call.booking.name)
-  if only_moves { :rearrange } else { none }
+  // Once ALEX has been corrected to ALEXAND, it may fill the line and pass for Alexandrina.
+  is_far = from_original?.is_small() == false
+  not (is_far and change_so_far(booking)?.is_small() == true)
 }
 
 // Each `try` stops the interview at a question that has no answer yet.
@@ -235,13 +256,18 @@ fn inquire(
   from_original: Comparison?,
   edit asked: List<Question>,
 ) -> Remedy? {
-  if formatting_remedy(call, now, from_original) is some(remedy) {
-    return confirmed(remedy, [now], call.answers, edit asked)
+  if awaits_printed_name(call.passport, now, edit asked) { return none }
+  may_leave = may_be_left(call.booking, now, from_original)
+
+  // Even a cut or a move needs the history, since an earlier agent may have taken the first step.
+  // Enough moves would turn RONALD into ARNOLD.
+  if not may_leave or now.cuts_more_than_middle_names() {
+    asked.push(:earlier_changes)
+    if call.booking.history is :changed(_) { asked.push(:original_name) }
+    if from_original is none { return none }
   }
 
-  if awaits_printed_name(call.passport, now, edit asked) { return none }
-  asked.push(:earlier_changes)
-  if call.booking.history is :changed(_) { asked.push(:original_name) }
+  if may_leave { return confirmed(:leave, [now], call.answers, edit asked) }
   counted = try from_original
   if awaits_printed_name(call.passport, counted, edit asked) { return none }
   is_formatting = now.changes() == 0

@@ -25,11 +25,26 @@ fn explained_by(reason: Reason) -> Answers {
   Answers { ..routine, explanation: :documented(reason) }
 }
 
-test "formatting is settled without a question" {
-  for (booked, remedy) in [("CHEN/WEIMR", Remedy.leave), ("WEI/CHENMR", :rearrange)] {
-    interview = conduct(call(booked, "Chen/Wei Ming", history: :unknown, answers: Answers {}))
-    expect interview.asked == [] and interview.ruling?.remedy == remedy
-  }
+fn asked_on_new_call(booked: Str, printed: Str) -> List<Question> {
+  conduct(call(booked, printed, history: :unknown, answers: Answers {})).asked
+}
+
+// Formatting only asks about earlier changes for a move, or for a cut of more than middle names.
+test asked_on_new_call {
+  "CHEN/WEIMR", "Chen/Wei Ming"                          => []
+  "FEATHERSTONEHAUGH/JOHN AND", "Featherstonehaugh/John Andrew Bo" => []
+  "LNU/SARI", "Sari"                                     => []
+  "WEI/CHENMR", "Chen/Wei Ming"                          => [:earlier_changes]
+  "PAULA/SMITH", "Smith/Paul Anthony"                    => [:earlier_changes]
+  "FEATHERSTONEHAUGH/JOHN AND", "Featherstonehaugh/John Andrew Jr" => [:earlier_changes]
+  "WOLFESCHLEGELSTEINHA/HUGO", "Wolfeschlegelsteinhausen/Hugo" => [:earlier_changes]
+  "WOLFESCHLEGELSTEINHA/FNU", "Wolfeschlegelsteinhausen" => [:earlier_changes]
+}
+
+test "formatting is settled without any other answer" {
+  left = call("CHEN/WEIMR", "Chen/Wei Ming", history: :unknown, answers: Answers {})
+  expect outcome(left) == (:leave, 0)
+  expect outcome(call("WEI/CHENMR", "Chen/Wei Ming", answers: Answers {})) == (:rearrange, 0)
 }
 
 test "whatever the system did and whatever is answered, formatting is free" (

@@ -43,10 +43,12 @@ test "a correction that fills the line doesn't open the booking to every longer 
 }
 
 test "one move of a word at a time doesn't get a booking to someone else" {
-  (was_changed, ending) = each<(Bool?, Remedy?)>((false, :refuse(:name)), (none, none))
-  start = booked_as("LEE/MARIANNE", was_changed: was_changed)
-  (remedies, name) = take_calls(start, ["Lee Anne/Mari", "Lee/Anne Mari"])
-  expect remedies == [:rearrange, ending] and name == "LEE ANNE/MARI"
+  passports = ["Lee Anne/Mari", "Lee/Anne Mari"]
+  (remedies, name) = take_calls(booked_as("LEE/MARIANNE"), passports)
+  expect remedies == [:rearrange, :refuse(:name)] and name == "LEE ANNE/MARI"
+
+  // Until the history is known, not even the first move is made.
+  expect take_calls(booked_as("LEE/MARIANNE", was_changed: none), passports).0 == [none, none]
 }
 
 test "a single name is counted from its original too, and never from its filler" {

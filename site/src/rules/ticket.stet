@@ -39,21 +39,6 @@ spec fn is_spelling(written: [Letter], printed: [Letter], is_in_full: Bool) -> B
       and is_spelling(written[..written.size - 1], earlier, is_in_full))
 }
 
-// Whether the ticket can be spelled with just the letters that the booking already has.
-pub fn adds_no_letters(ticket: Name, booked: Name) -> Bool {
-  claim if result {
-    every letter in ticket.letters() { booked.letters().any(it => it.code == letter.code) }
-  }
-
-  claim result == every letter in ticket.letters() {
-    ticket.letters().count(it => it.code == letter.code)
-      <= booked.letters().count(it => it.code == letter.code)
-  }
-
-  (wanted, held) = (ticket.letters().map(it => it.code), booked.letters().map(it => it.code))
-  wanted.all(code => wanted.count(it => it == code) <= held.count(it => it == code))
-}
-
 // Whether the booking system will cut this name short.
 pub fn overflows(ticket: Name) -> Bool {
   ticket.surname.size > surname_room or ticket.surname.size + ticket.given.size > line_room

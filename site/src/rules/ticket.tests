@@ -22,9 +22,6 @@ expect overflows(booking("FEATHERSTONEHAUGH/ALEXANDR"))
 
 expect not overflows(booking("WOLFESCHLEGELSTEINHA/HUGO"))
 
-expect adds_no_letters(booking("CHEN/WEI"), booking("WEI/CHENMR"))
-expect not adds_no_letters(booking("CHENN/WEI"), booking("WEI/CHENMR"))
-
 test "the name that's entered needs no further fix" (traveler: Traveler, habits: Habits) {
   if traveler.is_too_long() { return }
   printed = traveler.on_passport()

@@ -105,8 +105,10 @@ test "a last word in the other field is moved back for nothing" {
   )
 
   tab = open_call(booked, printed)
+  tab.click("Never changed")
   expect outcome(tab) == ["Formatting", "Put the names in the right fields", line, "None"]
-  expect tab.texts(css(".meter strong, legend")) == ["0 letters changed"]
+  expect tab.texts(css(".meter strong, legend"))
+    == ["0 letters changed", "Has the name on this booking been changed before?"]
 }
 
 test "a joined initial needs only the same date of birth" {

@@ -71,7 +71,7 @@ view Corrections() {
     "A passport’s machine-readable line may write an accent as one of {accent_spellings.join(", ")}. If a pasted line has one, and any letter is counted against it, there’s no outcome until the name is typed as the passport prints it."
   </p>
   <p>
-    "If a booking is known to have been changed, names are only moved between fields after a check against the original. The same check is made if a booking that was only corrected now matches a name that’s too far from its original. Neither has a fee, but either may need a document."
+    "Before names are put in other fields, or anything but middle names is taken as cut off, ask whether the booking has been changed before. If it has, look up the original. Names are then only moved after a check against it. The same check is made if a booking that was only corrected now matches a name that’s too far from its original. Neither has a fee, but either may need a document."
   </p>
   <p>"A larger change needs a document that shows the name first booked."</p>
   <ul>

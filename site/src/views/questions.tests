@@ -7,8 +7,8 @@ fn open_choices(tab: BrowserTab) -> List<Text> { tab.texts(css("[aria-current=st
 
 fn chosen(tab: BrowserTab) -> List<Text> { tab.texts(css("[aria-pressed=true]")) }
 
-test "formatting raises no questions, and a misspelling raises three in turn" {
-  tab = open_call("JOHN/SMITHMR", "Smith/John")
+test "a title raises no questions, and a misspelling raises three in turn" {
+  tab = open_call("SMITH/JOHNMR", "Smith/John")
   expect tab.count(css("legend")) == 0
   type_name(tab, "Booking", "JON/SMITHMR")
   expect open_choices(tab) == ["Changed before", "Never changed"]

@@ -12,8 +12,9 @@ fn play(complaint: Str, answers: [Str]) -> List<Text> {
 }
 
 test "each sample call shows what it's meant to" {
-  for complaint in ["They’ve run my name together.", "It’s back to front.", "The end is missing."] {
-    expect play(complaint, []) == ["Formatting", "None"]
+  expect play("They’ve run my name together.", []) == ["Formatting", "None"]
+  for complaint in ["It’s back to front.", "The end is missing."] {
+    expect play(complaint, ["Never changed"]) == ["Formatting", "None"]
   }
 
   for complaint in ["I must have mistyped it.", "I only have one name."] {
