@@ -32,6 +32,69 @@ test "a caller who changes one letter on each call is stopped at the fourth" {
   expect not tab.is_visible("Next call on this booking")
 }
 
+// Returns those of the fields on the screen that can't be typed in.
+fn locked_fields(tab: BrowserTab) -> List<Text> {
+  fields = ["Booking", "Passport", "Original"].flat_map(owner => {
+    ["{owner} surname", "{owner} given names"]
+  })
+
+  fields.filter(field => tab.is_visible(field) and tab.attribute(field, "readonly") is not none)
+}
+
+fn open_next_call() -> BrowserTab {
+  tab = open_call("HALL/DANIEL", "Hall/Danila")
+  answer(tab, ["Never changed", "Same date", "Only our flights", "Next call on this booking"])
+  tab
+}
+
+// Each call that was cleared in the last ten seconds has its own Undo, and F8 goes to the newest.
+fn undo_latest(tab: BrowserTab) {
+  tab.press("f8")
+  tab.press("enter")
+}
+
+test "after Next call, the booking and its history are shown but can't be edited" {
+  tab = open_next_call()
+  expect typed_names(tab) == ["HALL", "DANILA", "", ""]
+  expect tab.is_visible("First booked as HALL/DANIEL.")
+  expect locked_fields(tab) == ["Booking surname", "Booking given names"]
+  expect tab.texts(css(".locked")) == [
+    "This booking has been changed before. Its name and history are carried over, and can’t be edited. “New call” starts another booking.",
+  ]
+
+  type_name(tab, "Passport", "Will/Danila")
+  history: List<Text> = [
+    "Booking surname",
+    "Booking given names",
+    "Original surname",
+    "Original given names",
+  ]
+
+  expect locked_fields(tab) == history and tab.is_disabled("Never changed")
+  expect (tab.value("Original surname"), tab.value("Original given names")) == ("HALL", "DANIEL")
+  tab.click("No document")
+  expect tab.texts(css(".meter strong, .verdict")) == ["4 letters changed", "Another traveler"]
+
+  tab.click("New call")
+  expect typed_names(tab) == ["", "", "", ""] and locked_fields(tab) == []
+  expect tab.count(css(".locked")) == 0
+  type_name(tab, "Booking", "JONES/ANN")
+  undo_latest(tab)
+  expect typed_names(tab) == ["HALL", "DANILA", "Will", "Danila"]
+  expect locked_fields(tab) == history and tab.is_disabled("Never changed")
+  expect tab.texts(css(".verdict")) == ["Another traveler"]
+}
+
+test "a sample call isn't locked, and nor is a call that Undo brings back from before the lock" {
+  tab = open_next_call()
+  tab.click(each("It’s just one more letter.", "Undo"))
+  expect locked_fields(tab) == [] and tab.count(css(".locked")) == 0
+  expect not tab.is_disabled("Never changed") and not tab.is_disabled("Changed before")
+  undo_latest(tab)
+  expect typed_names(tab) == ["HALL", "DANILA", "", ""]
+  expect locked_fields(tab) == ["Booking surname", "Booking given names"]
+}
+
 test "a swap carries its original to the next call" {
   tab = open_call("WEI/CHEN", "Chen/Wei")
   answer(tab, ["Never changed", "Next call on this booking"])
