@@ -44,6 +44,18 @@ pub proof fn small_corrections_never_add_up(start: Form, events: [Event]) {
   }
 }
 
+// After a next call, nothing that's typed or pressed makes the count start again.
+pub proof fn next_call_keeps_the_count(earlier: Form, events: [Event]) {
+  claim if earlier.next_call() returns some(start)
+      and earlier.first_booked()?.as_booking().name() is some(first)
+      and replay(start, events) returns some(form)
+      and form.call() is some(call)
+      and conduct(call) returns interview
+      and interview.ruling is some(ruling) {
+    call.booking.history == :changed(first) and is_no_transfer(first, call, ruling.remedy)
+  }
+}
+
 spec fn is_no_transfer(first: Name, call: Call, remedy: Remedy) -> Bool {
   counted = compare(first, call.passport)
   match remedy {

@@ -36,6 +36,12 @@ test "one letter at a time doesn't get a booking to someone else" {
   expect remedies == [:respell, :respell, :respell, :refuse(:name)] and name == "HILL/DANILA"
 }
 
+test "after a next call, no input changes the booking or its history" (inputs: List<Input>) {
+  start = after(booked_as("HALL/DANIEL"), caller("Hall/Danila") + [:next_call])
+  end = after(start, inputs.map(input => Event.entered(input)))
+  expect (end.booked, end.history()) == (start.booked, start.history())
+}
+
 test "a correction that fills the line doesn't open the booking to every longer name" {
   passports = ["Featherstonehaugh/Alexand", "Featherstonehaugh/Alexandrina"]
   (remedies, _) = take_calls(booked_as("FEATHERSTONEHAUGH/ALEX"), passports)
