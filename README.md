@@ -5,7 +5,7 @@ A guide for a call center agent whose caller says that the name on her booking i
 1. Type the name on the booking and the name in the passport, or pick a sample call. You can paste `SURNAME/GIVEN`, or the first machine-readable line of a passport.
 2. The page lines the names up. Green letters are formatting, and underlined amber ones are counted.
 3. Answer whatever it asks. It then gives the remedy, the proof to collect, the fee and a letter-by-letter readback.
-4. Copy the call note. **Next call on this booking** carries the original name forward, so you can watch small corrections add up.
+4. Copy the call note. **Next call on this booking** carries the original name forward, so you can watch small corrections add up. The booked name, the original and the fact that it was changed are then locked. **New call** and the sample calls start afresh, and **Undo** brings a call back just as it was, locked or not.
 
 Nothing is saved or sent, and the page changes no real booking. It's written in Stet, whose pages are experimental and have been tried mostly in Chromium.
 
@@ -20,7 +20,6 @@ The policy is made up. The **Policy** button shows all of it, and its numbers ar
 
 The first four can let a booking reach someone else, and should be settled before a release.
 
-- **Should the history be locked after Next call?** The agent can still press **Never changed**, or retype the booked name, and the count then starts again.
 - **Is dropping a short first word a misspelling?** It is today, so SMITH/TOM ANN is corrected to Smith/Ann if the date of birth is the same. The page can't tell that from a title that it doesn't know, as in SGT JOHN.
 - **Should undoing a change need the passport's photo page?** It takes the same date of birth, but no proof, where any other correction takes both.
 
@@ -87,7 +86,7 @@ These hold for every pair of names, once the typed text has been read as letters
 - **A joined initial needs the same date of birth.** If the line-up that an outcome rests on takes one joined letter for the whole of the next given name, the caller is only accepted with the same date. A name that was cut off after its first letter isn't an initial. Which of two equally good line-ups is chosen is only tested.
 - **A pasted line that may hide an accent never costs a fee,** or a refusal over the name. That's exactly a passport typed with a `<`, in which one word has AA, AE, OE, UE or XX. If a letter of the booking is counted against it, there's no outcome, and only the printed name is asked for.
 - **The count is exact.** Every letter of both names is accounted for, and each field is lined up with the fewest changes that its recognized formatting allows, taking its name as whole or as cut. Taking it as cut never counts more. Only the passport's whole words are moved, and its letters are never shuffled. A letter of its first name or surname is only let off if it's an accent's extra letter, or at the end of a full field whose last place isn't set aside as a title after the name. Whether a misspelled name is taken as cut, and which arrangement of its words is chosen, are only tested.
-- **Small corrections never add up.** This is proved on the page's own form, over any run of passports, answers and next calls, from the point where the original name is known. The booking is only changed for a passport that's at most a misspelling of that name, or else with a document and the same date of birth. It assumes that the agent doesn't retype the booked name or its history. While the booking is itself at most a misspelling of that name, it's only left alone for such a passport too. That a correction leaves it so close, once the name is entered and read again, is only tested.
+- **Small corrections never add up.** This is proved on the page's own form, over any run of passports, answers and next calls, from the point where the original name is known. The booking is only changed for a passport that's at most a misspelling of that name, or else with a document and the same date of birth. After a next call, that holds whatever is typed or pressed. Until then, it assumes that the agent doesn't retype the booked name or its history. While the booking is itself at most a misspelling of that name, it's only left alone for such a passport too. That a correction leaves it so close, once the name is entered and read again, is only tested.
 - **A different name needs the same date of birth.** If any letter is counted between the booking and the passport, the caller is only accepted with the same date. That includes undoing an earlier change.
 - **No caller inherits an answer.** A date of birth or a document only counts if it was given after the last next call, and the last edit to the booked name or the passport.
 - **TOM can't be respelled as ANN.** A misspelling is at most three letters, and the booking has at least half of the passport's first name and half of its surname, leaving aside letters that formatting explains. For a marriage or a divorce, the field with the first name is within three letters once any words at its end and a missing suffix are set aside, and has at least half of that name.
@@ -105,7 +104,7 @@ The rules are tested by examples, and against a separate model of the booking sy
 - **That a fair caller is recognized.** It's proved that a misspelling or a marriage is only accepted within the limits above, but only tested that an ordinary one is.
 - **That an earlier fix to the formatting doesn't use up the free correction.** The proof of the fees calls it a repeat if the original needs other edits than the booking does, and wouldn't match a passport in the booking's present name.
 - **The rest of the outcome.** That's the wording, the proof to collect, the spaces in the name to enter, whether it keeps a middle name, and which letters are stressed.
-- **The page itself,** which is what it draws, that each control sends the right input to the form, that the next call shows the new name, and Undo, which can itself be undone. Page tests read back the tiles, counts, fees and readback, and play every sample call.
+- **The page itself,** which is what it draws, that each control sends the right input to the form, that the next call shows the new name and its lock, and Undo, which can itself be undone. Page tests read back the tiles, counts, fees and readback, and play every sample call.
 
 ## The code
 

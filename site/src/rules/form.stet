@@ -1,7 +1,7 @@
 // What the agent has typed and answered so far in one call.
 import ./booking { Booking, History }
 import ./interview { Answers, Call, Explanation, conduct }
-import ./name { Name, Problem, spaced }
+import ./name { Name, Problem, max_letters, spaced }
 
 pub data Typed { surname: Text = "", given: Text = "" }
 
@@ -35,6 +35,8 @@ pub data Form {
   was_changed: Bool? = none,
   original: Typed = Typed {},
   answers: Answers = Answers {},
+  // The booking and its history came from the last call, and editing them would restart the count.
+  is_locked: Bool = false,
 }
 
 // Everything that the agent can type or answer.
@@ -46,6 +48,8 @@ pub type Input =
   | explanation(Explanation)
   | same_birth_date(Bool)
   | partner_flight(Bool)
+
+pub fn Input.edits_history(self) -> Bool { self is :booked(_) | :was_changed(_) | :original(_) }
 
 // Returns none until both names can be read.
 pub fn Form.call(self) -> Call? {
@@ -70,8 +74,11 @@ pub fn Form.first_booked(self) -> Typed? {
 // An answer is about the names that were on the screen when it was given. So a change to a name
 // forgets the answers that depended on it, and one caller can't inherit another's.
 pub fn Form.enter(edit self, input: Input) {
-  claim if input is :booked(_) { @answers == Answers {} and @first_booked() is none }
+  claim if input is :booked(_) and not @is_locked {
+    @answers == Answers {} and @first_booked() is none
+  }
 
+  if @is_locked and input.edits_history() { return }
   match input {
     :booked(entry) => {
       self = Form { booked: @booked, passport: @passport }
@@ -99,8 +106,9 @@ pub fn Form.enter(edit self, input: Input) {
 // original is kept just as it was typed, since even a hyphen decides where a first name ends.
 pub fn Form.next_call(self) -> Form? {
   claim if result is some(next) {
-    next.was_changed == true
-      and next.original == (@first_booked() else Typed {})
+    next.is_locked
+      and next.was_changed == true
+      and some(next.original) == @first_booked()
       and next.passport == Typed {}
       and next.answers == Answers { has_partner_flight: @answers.has_partner_flight }
   }
@@ -110,11 +118,14 @@ pub fn Form.next_call(self) -> Form? {
   Form {
     booked: typed(ruling.ticket),
     was_changed: true,
-    original: @first_booked() else Typed {},
+    original: @first_booked() else panic("a booking is only changed once its history is known"),
     answers: Answers { has_partner_flight: @answers.has_partner_flight },
+    is_locked: true,
   }
 }
 
+// FNU is left off a single name that it would make too long to read, since nobody can edit it out.
 fn typed(name: Name) -> Typed {
-  Typed { surname: spaced(name.surname), given: spaced(name.given) }
+  has_room = name.letters().size <= max_letters
+  Typed { surname: spaced(name.surname), given: if has_room { spaced(name.given) } else { "" } }
 }

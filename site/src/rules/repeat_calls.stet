@@ -9,11 +9,15 @@ pub type Event = entered(Input) | next_call
 
 // Returns none if there's a `next_call` where the page doesn't offer one.
 pub fn replay(start: Form, events: [Event]) -> Form? {
-  // Only the agent can change what the page takes for the original name.
+  // Only the agent can change what the page takes for the original name, and not once it's locked.
   claim if result is some(end)
       and start.first_booked() is some(first)
       and not events.any(edits_history) {
     end.first_booked() == first
+  }
+
+  claim if result is some(end) and start.is_locked and start.was_changed == true {
+    end.is_locked and end.was_changed == true and end.original == start.original
   }
 
   // No date of birth or document outlasts the caller and the names that it was given for.
@@ -70,14 +74,14 @@ spec fn is_no_transfer(first: Name, call: Call, remedy: Remedy) -> Bool {
   }
 }
 
-fn edits_history(event: Event) -> Bool {
-  event is :entered(:booked(_) | :was_changed(_) | :original(_))
-}
+fn edits_history(event: Event) -> Bool { event is :entered(input) and input.edits_history() }
 
-// An answer about the traveler was given after every change of caller or of name.
+// An answer about the traveler was given after every change of caller or of name. A locked
+// booking's name has only been changed by a next call.
 spec fn is_answered_afresh(form: Form, events: [Event]) -> Bool {
   every at, event in events {
-    if event is :next_call | :entered(:booked(_) | :passport(_)) {
+    is_new_booking = event is :entered(:booked(_)) and not form.is_locked
+    if is_new_booking or event is :next_call | :entered(:passport(_)) {
       (if form.answers.has_same_birth_date is some(is_same) {
         comes_after(events, at, :same_birth_date(is_same))
       })

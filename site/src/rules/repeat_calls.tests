@@ -62,6 +62,12 @@ test "a single name is counted from its original too, and never from its filler"
   expect remedies == [:respell, :refuse(:name), :respell, :refuse(:name)] and name == "DARA/FNU"
 }
 
+test "even the longest single name can be read on the next call" {
+  name = "A".repeat(each(74, 75, 77))
+  (remedies, _) = take_calls(booked_as("{name}/"), ["B{name}", "C{name}"])
+  expect remedies == [:respell, :respell]
+}
+
 test "a swap on one call doesn't use up the free correction on the next" {
   form = after(booked_as("JON/SMITH MR"), caller("Smith/Jon") + [:next_call] + caller("Smith/John"))
   ruling = conduct(form.call() else panic("unreadable")).ruling

@@ -47,6 +47,12 @@
 
 .name-fields input { flex: 0 0 calc(100% - 5.6rem); min-width: 0; font: 1rem var(--letters) }
 
+.name-fields input[readonly] { background: var(--tile) }
+
+.locked { display: flex; gap: 0.5rem; margin: 0; padding: 0 1rem 0.8rem; font-size: 0.8rem }
+
+.locked svg { flex: none; margin-top: 0.15rem }
+
 .hint { margin: 0; overflow-wrap: anywhere; font-size: 0.8rem }
 
 .hint:not(.danger) { color: var(--muted-foreground) }

@@ -25,8 +25,15 @@ pub view Names() {
         typed={desk.form.booked}
         reading={desk.form.booked.as_booking()}
         hint={@booking_hint}
+        is_locked={desk.form.is_locked}
         on.edit={desk.enter(:booked(value))}
       />
+      if desk.form.is_locked {
+        <p class="locked">
+          <Icon name={icons.lock}/>
+          "This booking has been changed before. Its name and history are carried over, and can’t be edited. “New call” starts another booking."
+        </p>
+      }
     </section>
     <section class="document passport" aria-labelledby="passport-heading">
       <h2 id="passport-heading"><Icon name={icons.globe}/>"In the passport"</h2>
@@ -49,6 +56,7 @@ pub view NameFields(
   typed: Typed,
   reading: Reading,
   hint: Str,
+  is_locked: Bool = false,
   on.edit: Entry,
 ) {
   live complaint = if reading is :unread(problem) { explain(problem) } else { none }
@@ -61,6 +69,7 @@ pub view NameFields(
         aria-label="{owner} surname"
         autocomplete="off"
         spellcheck="false"
+        readonly={is_locked}
         value={typed.surname}
         on.input={on.edit(:surname(value))}
       />
@@ -71,6 +80,7 @@ pub view NameFields(
         aria-label="{owner} given names"
         autocomplete="off"
         spellcheck="false"
+        readonly={is_locked}
         value={typed.given}
         on.input={on.edit(:given(value))}
       />

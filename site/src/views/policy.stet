@@ -73,6 +73,9 @@ view Corrections() {
   <p>
     "Before names are put in other fields, or anything but middle names is taken as cut off, ask whether the booking has been changed before. If it has, look up the original. Names are then only moved after a check against it. The same check is made if a booking that was only corrected now matches a name that’s too far from its original. Neither has a fee, but either may need a document."
   </p>
+  <p>
+    "After “Next call on this booking”, the booked name and its history can’t be edited, so the count can’t start again."
+  </p>
   <p>"A larger change needs a document that shows the name first booked."</p>
   <ul>
     for reason in Reason.all {

@@ -32,6 +32,11 @@ pub view Questions(interview: Interview) {
 
 view Reply(question: Question, counted: Comparison?) {
   live answers = desk.form.answers
+  live original_hint: Str = if desk.form.is_locked {
+    "It’s carried over from the last call."
+  } else {
+    "Take it from the booking’s history, and not from the caller."
+  }
 
   fn answer_earlier_changes(was_changed: Bool) {
     desk.enter(:was_changed(was_changed))
@@ -46,6 +51,7 @@ view Reply(question: Question, counted: Comparison?) {
       yes="Changed before"
       no="Never changed"
       answer={desk.form.was_changed}
+      is_locked={desk.form.is_locked}
       on.answer={answer_earlier_changes(value)}
     />
     :original_name => <NameFields
@@ -53,7 +59,8 @@ view Reply(question: Question, counted: Comparison?) {
       owner="Original"
       typed={desk.form.original}
       reading={desk.form.original.as_booking()}
-      hint="Take it from the booking’s history, and not from the caller."
+      hint={@original_hint}
+      is_locked={desk.form.is_locked}
       on.edit={desk.enter(:original(value))}
     />
     :reason => if counted is some(comparison) { <Reasons counted={comparison}/> }
@@ -72,10 +79,18 @@ view Reply(question: Question, counted: Comparison?) {
   }
 }
 
-view YesOrNo(yes: Str, no: Str, answer: Bool?, on.answer: Bool) {
+// Once it's locked, the other answer can't be chosen.
+view YesOrNo(yes: Str, no: Str, answer: Bool?, is_locked: Bool = false, on.answer: Bool) {
   <div class="choices">
-    <button aria-pressed={answer == true} on.click={on.answer(true)}>{yes}</button>
-    <button aria-pressed={answer == false} on.click={on.answer(false)}>{no}</button>
+    for (label, choice) in [(yes, true), (no, false)] key choice {
+      <button
+        aria-pressed={answer == choice}
+        disabled={is_locked and answer != choice}
+        on.click={on.answer(choice)}
+      >
+        {label}
+      </button>
+    }
   </div>
 }
 
