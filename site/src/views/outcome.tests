@@ -172,6 +172,39 @@ test "a pasted line that may hide an accent has no outcome until the printed nam
   expect outcome(tab) == ["Formatting", "No change is needed", "MULLER/HANS", "None"]
 }
 
+test "no letter that's counted against a pasted line costs a fee or a refusal" {
+  (booked, pasted, printed) = each(
+    ("DJOKOVIC/NOVAK", "P<SRBDOKOVIC<<NOVAK<<<<<<<<<<<<<<<<<<<<<<<<<", "Đoković/Novak"),
+    ("SMITH/JOHN", "PPGBRSMITH<<JOHN", "Smith/John"),
+  )
+
+  tab = open_call(booked, pasted)
+  expect tab.texts(css("legend")) == ["Type the name as the passport prints it."]
+  expect outcome(tab) == []
+  type_name(tab, "Passport", printed)
+  expect outcome(tab) == ["Formatting", "No change is needed", booked, "None"]
+}
+
+test "a pasted line that's cut short doesn't have the agent enter HU for Hubert" {
+  tab = open_call("WOLFESCHLEGELSTEINHA/HUBE", "P<UTOWOLFESCHLEGELSTEINHAUSENBERGERDORFF<<HU")
+  expect tab.texts(css("legend")) == ["Type the name as the passport prints it."]
+  expect outcome(tab) == []
+  type_name(tab, "Passport", "Wolfeschlegelsteinhausenbergerdorff/Hubert")
+  tab.click("Never changed")
+  expect outcome(tab) == ["Formatting", "No change is needed", "WOLFESCHLEGELSTEINHA/HUBE", "None"]
+}
+
+test "a pasted line can confirm a name, but can't correct one" {
+  tab = open_call("SMITH/JOHN", "P<GBRSMITH<<JOHN<<<<<<<<<<<<<<<<<<<<<<<<<<<<")
+  expect tab.count(css("legend")) == 0
+  expect outcome(tab) == ["Formatting", "No change is needed", "SMITH/JOHN", "None"]
+  type_name(tab, "Booking", "SMYTH/JOHN")
+  expect outcome(tab) == []
+    and tab.texts(css(".why")) == [
+      "A pasted line can only confirm a name, since it may not spell it as it’s printed. Replace it with the name printed beside the photo.",
+    ]
+}
+
 test "a pasted line that matches the booking needs no change at once" {
   tab = open_call("MUELLER/HANS", "P<D<<MUELLER<<HANS<<<<<<<<<<<<<<<<<<<<<<<<<<")
   expect tab.count(css("legend")) == 0
