@@ -1,7 +1,7 @@
 // Runs made-up names through the model of the booking system.
 import random { Rng }
 import ./booking { Booking }
-import ./booking_system { Habits, Honorific, Person, Suffix, Title, Word }
+import ./booking_system { Habits, Honorific, Pasting, Person, Suffix, Title, Word }
 import ./compare { compare }
 import ./helpers
 import ./interview { Answers, Call, Remedy, conduct }
@@ -129,16 +129,15 @@ test "whatever the name and whatever the system did, formatting is free" (
 test "whatever the name, its pasted line never turns formatting into a fee" (
   seed: u32,
   habits: Habits,
+  pasting: Pasting,
 ) {
   for person in any_people(seed, habits) {
-    // A pasted line writes Đ as D, which the policy doesn't wait for. See README.md's questions.
-    if habits.spells_out_accents and person.on_passport().contains("Đ") { continue }
-    (booked, pasted) = (person.as_booked(habits), person.on_machine_line())
+    (booked, pasted) = (person.as_booked(habits), person.as_pasted(pasting))
     expect outcome(booked, pasted) is none or is_free(booked, pasted)
   }
 }
 
-expect outcome("DJOKOVIC/ANA", "P<SRBDOKOVIC<<ANA<<<") == (:respell, 50)
+expect outcome("DJOKOVIC/ANA", "P<SRBDOKOVIC<<ANA<<<") is none
 expect is_free("DJOKOVIC/ANA", "Đoković/Ana")
 
 // Puts a letter at the start of the first name.

@@ -82,11 +82,29 @@ pub fn Person.on_passport(self) -> Text {
 
 pub fn Traveler.on_machine_line(self) -> Text { @person().on_machine_line() }
 
+// This has the whole of the name, even if that's more than a real line's 39 characters.
 pub fn Person.on_machine_line(self) -> Text {
   surnames = [@surname, @second_surname].filter_map(word => word?.scanned).join("<")
   given = [some(@first), @middle].filter_map(word => word?.scanned).join("<")
   whole = if surnames == "" { "{given}<<" } else { "{surnames}<<{given}" }
   "P<UTO{whole}".pad_end(44, fill: '<')
+}
+
+// How a line may differ from that by the time it's pasted.
+pub data Pasting { is_cut: Bool, has_second_code: Bool, loses_padding: Bool }
+
+pub fn Person.as_pasted(self, pasting: Pasting) -> Text {
+  var line = @on_machine_line()
+
+  // A cut always leaves room for the start of the given names.
+  if pasting.is_cut and line.size > 44 {
+    (surnames, given) = line.cut_text("<<")
+    line = "{surnames.first_bytes(40)}<<{given else ""}".first_bytes(44)
+  }
+
+  if pasting.has_second_code { line = "PP{line.bytes[2..].utf8_lossy()}" }
+  while pasting.loses_padding and line.ends_with("<<<") { line.truncate(line.size - 1) }
+  line
 }
 
 // Returns each line that an agent might rightly enter, with accents dropped.

@@ -80,13 +80,12 @@ pub fn conduct(call: Call) -> Interview {
     if relies_on_initial { call.answers.has_same_birth_date == true }
   }
 
-  // Nobody is charged or turned away over letters that may only be how a pasted line writes
-  // accents.
-  claim if call.passport.may_hide_accents() and result.ruling is some(ruling) {
+  // A pasted line can only confirm a name, so nobody is charged or turned away over its letters.
+  claim if call.passport.is_machine_read and result.ruling is some(ruling) {
     ruling.fee() == 0 and ruling.remedy is :leave | :rearrange | :refuse(:birth_date)
   }
 
-  claim if call.passport.may_hide_accents() and not is_formatting {
+  claim if call.passport.is_machine_read and not is_formatting {
     result.ruling is none and result.asked == [Question.printed_name]
   }
 
