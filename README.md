@@ -25,7 +25,6 @@ The first four can let a booking reach someone else, and should be settled befor
 
 The next five can charge a fair caller for formatting, or turn her away.
 
-- **Should a pasted line wait for the printed name more often?** Such a line writes Đ as D, so DJOKOVIC counts one letter against it, though none against the printed Đoković. It also cuts a name at 39 characters, and the page takes what's left for the whole name. And it's misread if the other field isn't empty, or if it starts with PP or the like and has lost its last `<` signs.
 - **Should a joined title in front be recognized before a wrong letter?** MRSKATHERINE counts four letters against Catherine, and so needs a document, though MRS KATHERINE counts one. Otherwise DRAKE would be one letter from Jake, and REVATHI two from Cathy.
 - **Are several initials formatting when they're run together?** JOHN M D is free for John Michael David, but JOHNMD counts one letter and JOHN MD counts two.
 - **What if a cut leaves under four letters of a name?** The rest of the four are counted, so WOLFESCHLEGELSTEINHA/MRHU is two letters from Hubert. Otherwise any Hu… would fit.
@@ -57,7 +56,7 @@ Formatting raises no questions, with three exceptions. None has a fee, but in th
 
 **Titles.** No list of titles is complete. Only those on the Policy sheet are recognized, and any other is counted as letters. CAPT, LORD, LADY, MME, MLLE, HERR, FRAU, SRA, SRTA, CHD and INF are titles only as separate words on the booking that the passport lacks. In a passport they're part of the name.
 
-**A pasted passport line** can't show whether its UE was Ü. If its name has AA, AE, OE, UE or XX, and any letter is counted against it, there's no outcome and no fee until the agent types the name as the passport prints it. That goes for a name that really has those letters too, such as Michael. The page knows such a line by its `<` signs, so MUELLER that's copied out by hand is taken as printed.
+**A pasted passport line** can only confirm a name, since it may respell an accent, cut the name at 39 characters or be misread. If any letter is counted against it, there's no outcome and no fee until the agent types the name as the passport prints it. That includes letters that are counted from the original. Otherwise it works like the typed name. The page knows such a line by its `<` signs, so MUELLER that's copied out by hand is taken as printed.
 
 **A marriage or a divorce** is offered whenever the first name itself is at most misspelled, whatever became of the middle names. A different first name rules both out.
 
@@ -84,14 +83,14 @@ These hold for every pair of names, once the typed text has been read as letters
 - **Formatting is free.** If no letter is counted between the booking and the passport, the fee is zero, whatever is answered. On a booking that was never changed, it's then left alone or has its names moved, unless there's a joined initial and the date of birth differs. On one that was changed, a check against the original can still lead to a refusal, and so to a new fare.
 - **A move or a cut waits for the history.** Until the original is known, no booking is changed, and one is only left alone if it has every letter of the passport's name, apart from middle names and an accent's extra letter. If it has, and the fields are in order, and the third check above doesn't apply, nothing is asked but the date of birth for a joined initial.
 - **A joined initial needs the same date of birth.** If the line-up that an outcome rests on takes one joined letter for the whole of the next given name, the caller is only accepted with the same date. A name that was cut off after its first letter isn't an initial. Which of two equally good line-ups is chosen is only tested.
-- **A pasted line that may hide an accent never costs a fee,** or a refusal over the name. That's exactly a passport typed with a `<`, in which one word has AA, AE, OE, UE or XX. If a letter of the booking is counted against it, there's no outcome, and only the printed name is asked for.
+- **A pasted line never costs a fee,** or a refusal over the name, and never changes a name's spelling. That's exactly a passport typed with a `<`. If a letter of the booking is counted against it, there's no outcome, and only the printed name is asked for.
 - **The count is exact.** Every letter of both names is accounted for, and each field is lined up with the fewest changes that its recognized formatting allows, taking its name as whole or as cut. Taking it as cut never counts more. Only the passport's whole words are moved, and its letters are never shuffled. A letter of its first name or surname is only let off if it's an accent's extra letter, or at the end of a full field whose last place isn't set aside as a title after the name. Whether a misspelled name is taken as cut, and which arrangement of its words is chosen, are only tested.
 - **Small corrections never add up.** This is proved on the page's own form, over any run of passports, answers and next calls, from the point where the original name is known. The booking is only changed for a passport that's at most a misspelling of that name, or else with a document and the same date of birth. After a next call, that holds whatever is typed or pressed. Until then, it assumes that the agent doesn't retype the booked name or its history. While the booking is itself at most a misspelling of that name, it's only left alone for such a passport too. That a correction leaves it so close, once the name is entered and read again, is only tested.
 - **A different name needs the same date of birth.** If any letter is counted between the booking and the passport, the caller is only accepted with the same date. That includes undoing an earlier change.
 - **No caller inherits an answer.** A date of birth or a document only counts if it was given after the last next call, and the last edit to the booked name or the passport.
 - **TOM can't be respelled as ANN.** A misspelling is at most three letters, and the booking has at least half of the passport's first name and half of its surname, leaving aside letters that formatting explains. For a marriage or a divorce, the field with the first name is within three letters once any words at its end and a missing suffix are set aside, and has at least half of that name.
 - **The name to enter is the passport's,** field by field and in order, with FNU beside a single name. It may lack an accent's extra letter. A correction may also lack letters of a middle name, but a new name or a new booking doesn't. **The readback** says each of those letters once and in order, apart from the FNU, with a word that begins with it.
-- **The fees are the Policy sheet's.** A repeat correction is $25, a documented change is $30, and a partner flight adds $50 to a correction or a documented change. Nothing else is charged, and the advice gives that sum. A booking that was never changed pays no repeat fee. So **a first misspelling is corrected for nothing,** if the date of birth matches, there's no partner flight, and the passport isn't a pasted line that may hide an accent.
+- **The fees are the Policy sheet's.** A repeat correction is $25, a documented change is $30, and a partner flight adds $50 to a correction or a documented change. Nothing else is charged, and the advice gives that sum. A booking that was never changed pays no repeat fee. So **a first misspelling is corrected for nothing,** if the date of birth matches, there's no partner flight, and the passport isn't a pasted line.
 - **The interview can always be finished,** for a single name as for any other. It asks at most five questions, and only ever waits for one that has no usable answer, or for the printed name in place of such a line. Its rules end, and can't panic short of running out of stack.
 
 ## What's only tested

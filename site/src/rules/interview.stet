@@ -109,7 +109,7 @@ pub fn conduct(call: Call) -> Interview {
   claim if call.booking.history == :unchanged
       and not is_formatting
       and result.now.is_small()
-      and not call.passport.may_hide_accents()
+      and not call.passport.is_machine_read
       and call.answers.has_same_birth_date == true
       and call.answers.has_partner_flight == false {
     result.ruling is some(ruling) and ruling.remedy == :respell and ruling.charges.is_empty()
@@ -226,7 +226,7 @@ spec fn could_explain(call: Call, reason: Reason) -> Bool {
 
 spec fn is_open(call: Call, question: Question) -> Bool {
   match question {
-    :printed_name => call.passport.may_hide_accents()
+    :printed_name => call.passport.is_machine_read
     :earlier_changes => call.booking.history == :unknown
     :original_name => call.booking.history == :changed(none)
     :reason => match call.answers.explanation {
@@ -294,9 +294,10 @@ fn inquire(
   remedy
 }
 
-// A letter that's counted against a pasted line may only be that line's spelling of an accent.
+// A letter that's counted against a pasted line may only be that line's spelling of an accent, or
+// be there because the line was cut or misread.
 fn awaits_printed_name(passport: Name, comparison: Comparison, edit asked: List<Question>) -> Bool {
-  is_in_doubt = comparison.changes() > 0 and passport.may_hide_accents()
+  is_in_doubt = comparison.changes() > 0 and passport.is_machine_read
   if is_in_doubt { asked.push(:printed_name) }
   is_in_doubt
 }

@@ -88,8 +88,15 @@ test "a booking that may be PAULA's never goes to Paul Anthony without her date 
   if answers.has_same_birth_date == false { expect found == (:refuse(:birth_date), 0) }
 }
 
-test "other pasted lines are counted as typed names are" {
-  expect outcome(call("SMYTH/JOHN", "P<USASMITH<<JOHN<<<")) == (:respell, 0)
+test "a pasted line against which nothing is counted works like the typed name" (answers: Answers) {
+  booked = each("SMITH/PAUL", "PAUL/SMITH", "SMITH/PAULA")
+  history = each(History.unknown, :unchanged, :changed(none), began_as("PAULMR/SMITH"))
+  (pasted, typed) = (
+    conduct(call(booked, "P<USASMITH<<PAUL<ANTHONY<<<", history: history, answers: answers)),
+    conduct(call(booked, "SMITH/PAUL ANTHONY", history: history, answers: answers)),
+  )
+
+  expect (pasted.asked, pasted.ruling) == (typed.asked, typed.ruling)
 }
 
 test "a pasted line isn't counted against the original either" {

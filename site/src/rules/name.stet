@@ -21,9 +21,6 @@ pub const suffixes: List<Text> = ["JR", "SR", "JNR", "SNR", "II", "III", "IV"]
 // Systems that insist on two names fill the spare field with one of these.
 pub const placeholders: List<Text> = ["FNU", "LNU", "NFN", "NLN", "XXX", "UNKNOWN"]
 
-// A passport's machine-readable line writes Å, Ä, Ö, Ü and Ñ with these, among others.
-pub const accent_spellings: List<Text> = ["AA", "AE", "OE", "UE", "XX"]
-
 // A single name counts as a first name, however many words it has. A suffix that's printed with
 // the surname counts as part of that.
 pub type Part = surname | first | middle | suffix | title
@@ -60,38 +57,6 @@ pub fn Letter.matches(self, other: Letter) -> Bool { @code == other.code and @pa
 pub fn Name.is_single(self) -> Bool { @surname.is_empty() or @given.is_empty() }
 
 pub fn Name.letters(self) -> List<Letter> { @surname + @given }
-
-// A machine-readable line can't show whether its UE is printed as Ü.
-pub fn Name.may_hide_accents(self) -> Bool {
-  claim result == (@is_machine_read and (has_doubtful_pair(@surname) or has_doubtful_pair(@given)))
-
-  @is_machine_read and (has_accent_spelling(@surname) or has_accent_spelling(@given))
-}
-
-// One word has AA, AE, OE, UE or XX, as it was typed.
-spec fn has_doubtful_pair(letters: [Letter]) -> Bool {
-  typed = letters.filter(it => not it.is_optional)
-  any at in 1..typed.size {
-    typed[at].gap is :nothing | :apostrophe
-      and (typed[at - 1].code, typed[at].code) is ('A', 'A') | ('A' | 'O' | 'U', 'E') | ('X', 'X')
-  }
-}
-
-fn has_accent_spelling(letters: [Letter]) -> Bool {
-  claim result == has_doubtful_pair(letters)
-
-  typed = letters.filter(it => not it.is_optional)
-  for at in 1..typed.size {
-    if typed[at].gap is :space | :hyphen { continue }
-    if is_accent_spelling(typed[at - 1].code, typed[at].code) { return true }
-  }
-
-  false
-}
-
-fn is_accent_spelling(first: Capital, second: Capital) -> Bool {
-  accent_spellings.any(pair => Char(pair[0]) == first and Char(pair[1]) == second)
-}
 
 // Whether the word is anywhere in the name, with its accents either dropped or spelled out.
 pub fn Name.spells(self, word: [Letter]) -> Bool {

@@ -26,18 +26,12 @@ test "a whole name can be pasted into one field" {
   }
 }
 
-test "only a pasted line's name may hide an accent" {
-  for surname in ["HAAKON", "BAER", "GOETZ", "MUELLER", "PENXXA"] {
-    expect read_passport("P<UTO{surname}<<JO<<<", "").may_hide_accents()
-    expect read_passport("", "LI<<JO<{surname}").may_hide_accents()
-    expect not read_passport(surname, "JO").may_hide_accents()
-    expect not read_passport("{surname}/JO", "").may_hide_accents()
-  }
-
-  // These have such letters only in the country's code, across two words, or in a filler.
-  for line in ["P<USAADAMS<<JO", "P<XXALI<<JO", "P<UTOLU<<EVA<ANN", "P<IDNXXX<<SARI"] {
-    expect not read_passport(line, "").may_hide_accents()
-  }
+test "a pasted line is known by its < signs, in either field" {
+  expect read_passport("P<UTOMUELLER<<JO<<<", "").is_machine_read
+  expect read_passport("", "LI<<JO").is_machine_read
+  expect read_passport("P<UTOLI<<JO", "Jo").is_machine_read
+  expect not read_passport("MUELLER", "JO").is_machine_read
+  expect not read_passport("MUELLER/JO", "").is_machine_read
 }
 
 test "a single name can be typed in either field, with or without a placeholder" {

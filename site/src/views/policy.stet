@@ -1,7 +1,7 @@
 // The sample policy in full, drawn from the same numbers that the rules use.
 import icons { Icon }
 import widgets/dialog
-import ../rules/name { accent_spellings, suffixes, titles, word_titles }
+import ../rules/name { suffixes, titles, word_titles }
 import ../rules/policy { Charge, Reason, letter_limit, line_room, surname_room }
 
 pub view Policy(on.close) {
@@ -68,7 +68,7 @@ view Corrections() {
     "Up to {letter_limit} letters may differ from the name first booked, if each field keeps at least as many letters as it changes, and the booking has at least half of the passport’s first name and half of its surname. Two neighbors in the wrong order count as one."
   </p>
   <p>
-    "A passport’s machine-readable line may write an accent as one of {accent_spellings.join(", ")}. If a pasted line has one, and any letter is counted against it, there’s no outcome until the name is typed as the passport prints it."
+    "A passport’s machine-readable line can only confirm a name, since it may respell an accent, cut a long name short or be misread. If any letter is counted against a pasted line, there’s no outcome and no fee until the name is typed as the passport prints it."
   </p>
   <p>
     "Before names are put in other fields, or anything but middle names is taken as cut off, ask whether the booking has been changed before. If it has, look up the original. Names are then only moved after a check against it. The same check is made if a booking that was only corrected now matches a name that’s too far from its original. Neither has a fee, but either may need a document."

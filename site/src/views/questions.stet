@@ -45,7 +45,7 @@ view Reply(question: Question, counted: Comparison?) {
 
   match question {
     :printed_name => <p class="why" role="alert">
-      "The pasted line can’t show whether letters such as UE stand for an accent, as in Ü. Replace it with the name printed beside the photo."
+      "A pasted line can only confirm a name, since it may not spell it as it’s printed. Replace it with the name printed beside the photo."
     </p>
     :earlier_changes => <YesOrNo
       yes="Changed before"
