@@ -146,6 +146,40 @@ test "a joined letter is only counted if it isn't the initial" {
   expect outcome(tab) == ["Correction", "Correct the spelling", line, "None"]
 }
 
+test "initials that are run together need only the same date of birth" {
+  booked = each("SMITH/JOHN MD", "SMITH/JOHNMD", "SMITH/JOHNMDMR")
+  tab = open_call(booked, "Smith/John Michael David")
+  only_birth_date: List<Text> = [
+    "0 letters changed",
+    "Is the date of birth the same on booking and passport?",
+  ]
+  expect tab.texts(css(".meter strong, legend")) == only_birth_date and outcome(tab) == []
+  expect tab.is_visible("MD may be the next given names’ initials")
+  tab.click("Same date")
+  expect tab.texts(css(".meter strong, legend")) == only_birth_date
+  expect outcome(tab) == ["Formatting", "No change is needed", booked, "None"]
+  tab.click("Different date")
+  expect tab.texts(css(".verdict")) == ["Another traveler"]
+}
+
+test "letters that are run together are only counted if they aren't the initials in order" {
+  (booked, count, line) = each(
+    ("SMYTH/JOHNMD", "1 letter changed", "SMITH/JOHN M D"),
+    ("SMITH/JOHN DM", "2 letters changed", "SMITH/JOHN"),
+  )
+
+  tab = open_call(booked, "Smith/John Michael David")
+  expect tab.texts(css(".meter strong")) == [count]
+  answer(tab, ["Never changed", "Same date", "Only our flights"])
+  expect outcome(tab) == ["Correction", "Correct the spelling", line, "None"]
+}
+
+test "a title is still a title, even if it spells the initials" {
+  tab = open_call("SMITH/JOHNMR", "Smith/John Michael Robert")
+  expect tab.count(css("legend")) == 0
+  expect outcome(tab) == ["Formatting", "No change is needed", "SMITH/JOHNMR", "None"]
+}
+
 test "a title or a passenger mark needs no change" {
   (booked, printed) = each(
     ("SMITH/JOHN CAPT", "Smith/John"),
