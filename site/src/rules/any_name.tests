@@ -1,7 +1,9 @@
 // Runs made-up names through the model of the booking system.
 import random { Rng }
 import ./booking { Booking }
-import ./booking_system { Habits, Honorific, Pasting, Person, Suffix, Title, Word }
+import ./booking_system {
+  Habits, Honorific, LastWord, Pasting, Person, Suffix, Title, Word, as_initials,
+}
 import ./compare { compare }
 import ./helpers
 import ./interview { Answers, Call, Remedy, conduct }
@@ -192,6 +194,53 @@ test "whatever the name, a joined initial with another date of birth is refused"
   booked = "QZ/{first}{middle.plain.first_bytes(1)}{each("", "MR", " MRS")}"
   found = remedy(booked, "Qz/{first} {middle.printed}", Answers { has_same_birth_date: false })
   expect found == some(Remedy.refuse(:birth_date))
+}
+
+// Some of them are a single letter, as in John M David.
+fn any_middle_names(edit rng: Rng) -> List<Word> {
+  var names = List<Word>()
+  size = rng.between(2, 4)
+  while names.size < size {
+    word = any_word(edit rng)
+    if word.plain.size <= 8 and not word.is_suffix() { names.push(word) }
+  }
+
+  names
+}
+
+test "whatever else the system did, initials that are run together are free" (
+  seed: u32,
+  habits: Habits,
+) {
+  var rng = random.new(seed)
+
+  // The policy only covers initials that follow the first name.
+  if habits.moves_to_other_field == some(LastWord.middle_name) { return }
+  for other in any_people(seed, habits)[1..] {
+    person = Person { ..other, middle: as_initials(any_middle_names(edit rng)) }
+    if person.on_machine_line().size > 78 { continue }
+    expect is_free(person.as_booked(habits), person.on_passport())
+  }
+}
+
+test "whatever the names, initials that are run together need the same date of birth" (seed: u32) {
+  var rng = random.new(seed)
+  first = long_first_name.first_bytes(rng.between(4, 6))
+
+  // These initials spell no title, and none of the names.
+  names = any_middle_names(edit rng).map(name => {
+    unaccented("{Char(long_first_name[rng.below(long_first_name.size)])}Q{name.plain}")
+  })
+
+  middle = as_initials(names)
+
+  // The longer surname makes the initials fill the line, where they might pass for a cut.
+  surname = long_surname.first_bytes(each(2, 24 - first.size - names.size))
+  booked = "{surname}/{first}{each("", " ")}{middle.plain}{each("", " MRS")}"
+  printed = "{surname}/{first} {middle.printed}"
+  expect remedy(booked, printed, Answers { has_same_birth_date: true }) == some(Remedy.leave)
+  expect remedy(booked, printed, Answers { has_same_birth_date: false })
+    == some(Remedy.refuse(:birth_date))
 }
 
 test "whatever the first name, a marriage is accepted if she has kept it" (seed: u32) {

@@ -107,6 +107,17 @@ pub fn Person.as_pasted(self, pasting: Pasting) -> Text {
   line
 }
 
+// Several middle names, which the booking has as one word of initials.
+pub fn as_initials(names: [Word]) -> Word {
+  initials = names.map(name => name.plain.first_bytes(1)).join("")
+  Word {
+    printed: names.map(name => copy name.printed).join(" "),
+    plain: initials,
+    expanded: initials,
+    scanned: names.map(name => copy name.scanned).join("<"),
+  }
+}
+
 // Returns each line that an agent might rightly enter, with accents dropped.
 pub fn Traveler.fair_entries(self) -> List<Text> {
   surnames = [@surname, @second_surname].filter_map(word => word?.entered()).join(" ")
