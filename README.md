@@ -26,7 +26,6 @@ The first four can let a booking reach someone else, and should be settled befor
 The next five can charge a fair caller for formatting, or turn her away.
 
 - **Should a joined title in front be recognized before a wrong letter?** MRSKATHERINE counts four letters against Catherine, and so needs a document, though MRS KATHERINE counts one. Otherwise DRAKE would be one letter from Jake, and REVATHI two from Cathy.
-- **Are several initials formatting when they're run together?** JOHN M D is free for John Michael David, but JOHNMD counts one letter and JOHN MD counts two.
 - **What if a cut leaves under four letters of a name?** The rest of the four are counted, so WOLFESCHLEGELSTEINHA/MRHU is two letters from Hubert. Otherwise any Hu… would fit.
 - **Should swapped fields need the certificate again after a marriage?** They do if the agent has given the history, so JANE/JONES, first booked as SMITH/JANE, is refused without it.
 
@@ -52,7 +51,7 @@ Formatting raises no questions, with three exceptions. None has a fee, but in th
 
 **A word in the other field.** The last word of either field may have moved to the end of the other, as in SMITH/JOHN JR for Smith Jr./John. The names are put in the right fields, free. A hyphen doesn't end a word, and a suffix or surname that only one side has is counted. After the passport's given names, JR, SR, JNR, SNR, II, III and IV are suffixes, and any other word is a middle name.
 
-**A joined initial.** One letter joined to the first name isn't counted if it's the initial of the passport's next given name, as in JOHNAMR for John Andrew. PAULA may be someone other than Paul Anthony, so any outcome that relies on this asks the date of birth, and a different date means another traveler. Nothing is asked if other formatting already explains the letter, as a cut does on a full booking.
+**A joined initial.** One letter joined to the first name isn't counted if it's the initial of the passport's next given name, as in JOHNAMR for John Andrew. PAULA may be someone other than Paul Anthony, so any outcome that relies on this asks the date of birth, and a different date means another traveler. Two or more letters count as joined initials too, as one word after the first name or joined to it, if they're the initials of the next given names in order. So JOHN MD and JOHNMD match John Michael David, but JOHN DM doesn't. Nothing is asked if other formatting already explains the letters, as a title does in JOHNMR, or a cut on a full booking.
 
 **Titles.** No list of titles is complete. Only those on the Policy sheet are recognized, and any other is counted as letters. CAPT, LORD, LADY, MME, MLLE, HERR, FRAU, SRA, SRTA, CHD and INF are titles only as separate words on the booking that the passport lacks. In a passport they're part of the name.
 
@@ -82,7 +81,7 @@ These hold for every pair of names, once the typed text has been read as letters
   - A filler, or the whole of the other field, in a field that has no name. There a title can only come last.
 - **Formatting is free.** If no letter is counted between the booking and the passport, the fee is zero, whatever is answered. On a booking that was never changed, it's then left alone or has its names moved, unless there's a joined initial and the date of birth differs. On one that was changed, a check against the original can still lead to a refusal, and so to a new fare.
 - **A move or a cut waits for the history.** Until the original is known, no booking is changed, and one is only left alone if it has every letter of the passport's name, apart from middle names and an accent's extra letter. If it has, and the fields are in order, and the third check above doesn't apply, nothing is asked but the date of birth for a joined initial.
-- **A joined initial needs the same date of birth.** If the line-up that an outcome rests on takes one joined letter for the whole of the next given name, the caller is only accepted with the same date. A name that was cut off after its first letter isn't an initial. Which of two equally good line-ups is chosen is only tested.
+- **A joined initial needs the same date of birth.** If the line-up that an outcome rests on takes one joined letter for the whole of the next given name, or shortens any middle name to a letter that runs into another name, the caller is only accepted with the same date. A name that was cut off after its first letter isn't an initial. Which of two equally good line-ups is chosen is only tested.
 - **A pasted line never costs a fee,** or a refusal over the name, and never changes a name's spelling. That's exactly a passport typed with a `<`. If a letter of the booking is counted against it, there's no outcome, and only the printed name is asked for.
 - **The count is exact.** Every letter of both names is accounted for, and each field is lined up with the fewest changes that its recognized formatting allows, taking its name as whole or as cut. Taking it as cut never counts more. Only the passport's whole words are moved, and its letters are never shuffled. A letter of its first name or surname is only let off if it's an accent's extra letter, or at the end of a full field whose last place isn't set aside as a title after the name. Whether a misspelled name is taken as cut, and which arrangement of its words is chosen, are only tested.
 - **Small corrections never add up.** This is proved on the page's own form, over any run of passports, answers and next calls, from the point where the original name is known. The booking is only changed for a passport that's at most a misspelling of that name, or else with a document and the same date of birth. After a next call, that holds whatever is typed or pressed. Until then, it assumes that the agent doesn't retype the booked name or its history. While the booking is itself at most a misspelling of that name, it's only left alone for such a passport too. That a correction leaves it so close, once the name is entered and read again, is only tested.
@@ -98,7 +97,7 @@ These hold for every pair of names, once the typed text has been read as letters
 The rules are tested by examples, and against a separate model of the booking system, on both familiar and made-up names.
 
 - **Reading the typed text,** including how each accent is spelled, which titles and fillers are dropped from a passport, and which of its words are suffixes. That every letter comes out from A to Z is also checked at run time.
-- **The rest of formatting.** That's the titles from CAPT to INF, several titles in a row, a title or a repeat that's cut short, a word that's only last because a middle name was left out, and a joined initial counting as no change.
+- **The rest of formatting.** That's the titles from CAPT to INF, several titles in a row, a title or a repeat that's cut short, a word that's only last because a middle name was left out, and joined initials counting as no change.
 - **That nothing else on a booking is let off.** The proofs take it as given that what's set aside there is a title, a filler or an accent.
 - **That a fair caller is recognized.** It's proved that a misspelling or a marriage is only accepted within the limits above, but only tested that an ordinary one is.
 - **That an earlier fix to the formatting doesn't use up the free correction.** The proof of the fees calls it a repeat if the original needs other edits than the booking does, and wouldn't match a passport in the booking's present name.

@@ -202,7 +202,10 @@ fn any_middle_names(edit rng: Rng) -> List<Word> {
   size = rng.between(2, 4)
   while names.size < size {
     word = any_word(edit rng)
-    if word.plain.size <= 8 and not word.is_suffix() { names.push(word) }
+
+    // LADY is only a title on a booking if the passport lacks it.
+    is_honorific = Honorific.from_name(word.plain.lower_ascii()) is not none
+    if word.plain.size <= 8 and not word.is_suffix() and not is_honorific { names.push(word) }
   }
 
   names

@@ -123,11 +123,19 @@ pub fn findings(comparison: Comparison) -> List<Finding> {
   }
 
   for pairing in comparison.pairings() {
-    initial = pairing.joined_initial() else continue
-    found.push(Finding {
-      heading: "Joined initial",
-      detail: "{shown(pairing.booked_letters(initial))} may be the next given name’s initial",
-    })
+    steps = pairing.joined_initials()
+    letters = steps.map(step => shown(pairing.booked_letters(step))).join("")
+    if steps.size == 1 {
+      found.push(Finding {
+        heading: "Joined initial",
+        detail: "{letters} may be the next given name’s initial",
+      })
+    } else if steps.size > 1 {
+      found.push(Finding {
+        heading: "Joined initials",
+        detail: "{letters} may be the next given names’ initials",
+      })
+    }
   }
 
   for mark in Mark.all {

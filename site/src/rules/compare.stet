@@ -60,30 +60,43 @@ fn Pairing.keeps_enough(self) -> Bool {
     and has_half_of(:surname, @passport, @steps)
 }
 
-// Returns the step in which a joined letter stands for the whole of the next given name.
-pub fn Pairing.joined_initial(self) -> Step? {
-  claim (result is not none) == rests_on_joined_initial(self)
+// Returns the steps in which a letter stands for the whole of a given name, and is joined to the
+// first name or to another initial.
+pub fn Pairing.joined_initials(self) -> List<Step> {
+  claim result.is_empty() != rests_on_joined_initial(self)
 
+  var found = List<Step>()
   words = word_spans(@passport)
   for at, (from, to) in words {
-    invariant every word in words[..at] { not is_joined_initial(self, word.0, word.1) }
+    invariant found.is_empty()
+      == every word in words[..at] { not is_joined_initial(self, word.0, word.1) }
 
-    if @passport[from].part != :middle
-        or not @follows_first_name(from)
-        or not @leaves_out(from + 1, to) {
-      continue
-    }
+    if @passport[from].part != :middle or not @leaves_out(from + 1, to) { continue }
+    is_shortened = from + 1 < to and @steps.any(step => {
+      step.move == :passport_only(:middle_name) and step.from.passport == from + 1
+    })
 
     initial = @steps.first_where(step => {
       step.move == :same
         and step.from.passport == from
-        and @booked_letters(step).all(letter => letter.gap != :space)
+        and ((@is_joined_on(step) and (is_shortened or @follows_first_name(from)))
+          or (is_shortened and @runs_into_next_name(step)))
     })
 
-    if initial is not none { return initial }
+    if initial is some(step) { found.push(step) }
   }
 
-  none
+  found
+}
+
+fn Pairing.is_joined_on(self, step: Step) -> Bool {
+  @booked_letters(step).all(letter => letter.gap != :space)
+}
+
+fn Pairing.runs_into_next_name(self, step: Step) -> Bool {
+  @steps.any(
+    next => next.move == :same and next.from.booked == step.to.booked and @is_joined_on(next)
+  )
 }
 
 // A middle name that's left out doesn't come between them on the booking.
@@ -113,7 +126,7 @@ pub fn Comparison.changes(self) -> Int { @surname.changes() + @given.changes() }
 pub fn Comparison.has_joined_initial(self) -> Bool {
   claim result == (rests_on_joined_initial(@surname) or rests_on_joined_initial(@given))
 
-  @surname.joined_initial() is not none or @given.joined_initial() is not none
+  not (@surname.joined_initials().is_empty() and @given.joined_initials().is_empty())
 }
 
 // Whether the booking is taken to have lost the end of a first name, a surname or a suffix.
@@ -419,7 +432,7 @@ fn pair_field(booked: Name, slot: Slot, passport: [Letter]) -> Pairing {
 }
 
 // A joined initial costs the caller a question.
-fn Pairing.cost(self) -> (Int, Bool) { (@changes(), @joined_initial() is not none) }
+fn Pairing.cost(self) -> (Int, Int) { (@changes(), @joined_initials().size) }
 
 // ALEXANDR may be the start of Alexandra, but ALEXMR is no misspelling of it.
 fn takes_title_for_name(booked: Name, cut: Pairing) -> Bool {
@@ -469,63 +482,93 @@ fn fields(booked: Name, slot: Slot, passport: [Letter], ending: Ending) -> (Fiel
   }
 
   plain = Field { letters: passport, excuses: excuses.for_passport(passport, booked, slot, ending) }
-  passport_field = with_joined_initial(slot, ending, booked_field, plain) else plain
+  with_one = with_initials(slot, ending, booked_field, plain, are_several: false) else plain
+  passport_field =
+    with_initials(slot, ending, booked_field, with_one, are_several: true) else with_one
   proof formatting_is_explained(booked_field, passport_field, booked, slot, ending)
   (booked_field, passport_field)
 }
 
-// Lets the next given name be just an initial, if the booking has that joined to the first name.
-// It's only offered where it saves a change, since it costs the caller a question.
-fn with_joined_initial(slot: Slot, ending: Ending, booked: Field, passport: Field) -> Field? {
+// Lets the next given names be just initials, if the booking has one joined to the first name, or
+// several run together after it. That's only offered where it saves a change, since it costs the
+// caller a question.
+fn with_initials(
+  slot: Slot,
+  ending: Ending,
+  booked: Field,
+  passport: Field,
+  are_several: Bool,
+) -> Field? {
   claim if result is some(field) {
-    field.letters == passport.letters and passport.excuses.is_prefix_of(field.excuses)
+    field.letters == passport.letters and every it in passport.excuses { field.excuses.has(it) }
   }
 
   claim if result is some(field) and spares_own_letters(passport.excuses, passport.letters) {
     spares_own_letters(field.excuses, passport.letters)
   }
 
-  rest = try excuses.after_next_initial(passport.letters)
-  places =
-    lone_letters(booked, try passport.letters.get(rest.from - 1), passport.letters[rest.to..])
-  if places.is_empty() { return none }
+  names = excuses.next_given_names(passport.letters)
+  (first_name_end, _) = try names.first()
+  places = places_of_initials(booked, passport.letters, names)
+    .filter(((from, to)) => (to - from > 1) == are_several)
+  count = try places.map(((from, to)) => to - from).max()
 
-  shortened = Field { ..passport, excuses: passport.excuses + [rest] }
+  // Of excuses that cost the same the first wins, so MAL is three initials for Michael Al Lee.
+  rests = excuses.after_initials(passport.letters, count)
+  shortened = Field { ..passport, excuses: rests + passport.excuses }
   pairing = pair(slot, ending, booked, shortened)
-  initial = try pairing.joined_initial()
-
-  // The A of JOHN LISA is joined to another name.
-  end_of_first = try pairing.steps.last_where(step => {
-    step.move is :same | :replaced | :transposed and step.to.passport < rest.from
+  initial = try pairing.joined_initials().first()
+  is_in_place = places.any(((from, to)) => {
+    from <= initial.from.booked < to and pairing.is_next_to_first_name(from, first_name_end)
   })
 
-  is_joined = places.has(initial.from.booked) and pairing.steps.all(step => {
-    is_between = end_of_first.to.booked <= step.from.booked < initial.from.booked
-    not is_between or pairing.booked_letters(step).all(letter => letter.gap != :space)
-  })
-
-  if is_joined and pairing.changes() < pair(slot, ending, booked, passport).changes() {
+  if is_in_place and pairing.changes() < pair(slot, ending, booked, passport).changes() {
     shortened
   } else {
     none
   }
 }
 
-// Finds the initial wherever it's joined to a word, and only a title or a later name follows it.
-// So the E of PAULETTE isn't the initial of Paul Edward.
-fn lone_letters(booked: Field, initial: Letter, later: [Letter]) -> List<Size> {
-  var places = List<Size>()
-  for at, letter in booked.letters {
-    if letter.gap == :space or not letter.matches(initial) { continue }
-    is_lone = match booked.letters.get(at + 1) {
-      some(next) => next.gap == :space
-        or booked.excuses.any(excuse => excuse.from == at + 1 and excuse.quirk == :title)
-        or later.any(it => it.gap == :space and next.matches(it))
-      none => true
-    }
+// Whether no word but a title comes between the first name and this place on the booking. So the A
+// of JOHN LISA isn't next to it. In the passport, the first name stops at `end`.
+fn Pairing.is_next_to_first_name(self, place: Int, end: Int) -> Bool {
+  last = @steps.last_where(step => {
+    step.move is :same | :replaced | :transposed and step.to.passport <= end
+  }) else return false
 
-    if is_lone { places.push(at) }
+  last.to.booked <= place and @steps.all(step => {
+    is_between = last.to.booked <= step.from.booked < place
+    not is_between or step.move == :booked_only(:title) or @is_joined_on(step)
+  })
+}
+
+// Returns the start and the end of each run of booked letters that are the initials of the first so
+// many `names`. One initial has to be joined to a word.
+fn places_of_initials(
+  booked: Field,
+  printed: [Letter],
+  names: [(Size, Size)],
+) -> List<(Size, Size)> {
+  var places = List<(Size, Size)>()
+  for from, first in booked.letters {
+    for at, (start, end) in names {
+      letter = booked.letters.get(from + at) else break
+      if not letter.matches(printed[start]) or (at > 0 and letter.gap == :space) { break }
+      to = from + at + 1
+      if (at > 0 or first.gap != :space) and may_end_initials(booked, to, printed[end..]) {
+        places.push((from, to))
+      }
+    }
   }
 
   places
+}
+
+// Only a title or a later name is joined on after initials. So the E of PAULETTE isn't the initial
+// of Paul Edward.
+fn may_end_initials(booked: Field, at: Size, later: [Letter]) -> Bool {
+  next = booked.letters.get(at) else return true
+  next.gap == :space
+    or booked.excuses.any(excuse => excuse.from == at and excuse.quirk == :title)
+    or later.any(it => it.gap == :space and next.matches(it))
 }

@@ -55,6 +55,7 @@ pub spec fn has_own_letters(pairing: Pairing) -> Bool {
 
 // The booking has the first letter of a middle name and no more of it, with no space before it.
 // What comes before it in the passport is the first name, or a middle name that the booking lacks.
+// If the name is longer than its initial, it's enough that any other name is joined to that letter.
 pub spec fn rests_on_joined_initial(pairing: Pairing) -> Bool {
   any word: (Size, Size) { is_joined_initial(pairing, word.0, word.1) }
 }
@@ -79,7 +80,20 @@ pub spec fn is_joined_initial(pairing: Pairing, from: Int, to: Int) -> Bool {
     step.move == :passport_only(:middle_name) and step.to.passport == from
   }
 
-  is_joined and is_alone and (follows_omission or (from > 0 and printed[from - 1].part == :first))
+  is_shortened = from + 1 < to and any step in steps {
+    step.move == :passport_only(:middle_name) and step.from.passport == from + 1
+  }
+
+  runs_on = any step in steps {
+    step.move == :same and step.from.passport == from and any next in steps {
+      next.move == :same
+        and next.from.booked == step.to.booked
+        and every at in next.from.booked..next.to.booked { pairing.booked[at].gap != :space }
+    }
+  }
+
+  follows_first_name = follows_omission or (from > 0 and printed[from - 1].part == :first)
+  is_alone and ((is_joined and follows_first_name) or (is_shortened and (is_joined or runs_on)))
 }
 
 // Once any words at its end are set aside, and any suffix that it lacks, the booked field is within

@@ -18,7 +18,7 @@ pub view Policy(on.close) {
       <Corrections/>
       <h3 data-verdict="stranger">"Another traveler"</h3>
       <p>
-        "A larger change with no document needs a new booking. So does any change of letters, or a joined initial, along with a different date of birth."
+        "A larger change with no document needs a new booking. So does any change of letters, or initials that are joined or run together, along with a different date of birth."
       </p>
       <h3>"Fees"</h3>
       <ul class="list fees">
@@ -57,6 +57,9 @@ view Formatting() {
     </li>
     <li>
       "One letter joined to the first name, if it’s the initial of the passport’s next given name. PAULA may not be Paul Anthony, so the date of birth has to match."
+    </li>
+    <li>
+      "Two or more letters, as one word after the first name or joined to it, if they’re the initials of the passport’s next given names, in order. The date of birth has to match for these too. A title is still read as a title."
     </li>
     <li>"A filler such as FNU beside a single name, or that name written twice."</li>
   </ul>
