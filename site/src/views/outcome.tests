@@ -80,6 +80,20 @@ test "an earlier change that spoiled the name is undone for nothing" {
   expect tab.texts(css(".corrected b")) == ["I"]
 }
 
+test "undoing a change takes the passport's photo page, and is still free" {
+  tab = open_call("SMITH/MARY", "Smith/Mark")
+  tab.click("Changed before")
+  type_name(tab, "Original", "SMITH/MARK")
+  answer(tab, ["Same date", "Copy call note"])
+  expect outcome(tab) == ["Correction", "Undo the earlier change", "SMITH/MARK", "None"]
+  expect proof(tab) == ["Passport photo page"]
+  expect tab.texts(css(".script")) == [
+    "“Your name was right when you booked, so I can put it back once I’ve seen your passport’s photo page. There’s no charge.”",
+  ]
+
+  expect tab.copied()?.ends_with("Proof: Passport photo page\nFee: None") == true
+}
+
 test "a person with a single name completes the interview, in whichever fields" {
   tab = open_call(each("SUKARNA/FNU", "/SUKARNA"), each("Sukarno/", "/Sukarno"))
   tab.click("Changed before")
