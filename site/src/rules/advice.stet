@@ -42,6 +42,11 @@ pub fn advise(call: Call, ruling: Ruling, now: Comparison) -> Advice {
     if ruling.fee() == 0 { result.fee == "None" } else { result.fee == "${ruling.fee()}" }
   }
 
+  // No letter is changed on the caller's word alone.
+  claim if ruling.remedy is not (:leave | :rearrange | :refuse(_)) {
+    result.proof.has("Passport photo page")
+  }
+
   // The agent enters the ticket's name, and reads the same name back.
   claim ruling.remedy == :leave
     or result.line == "{spaced(ruling.ticket.surname)}/{spaced(ruling.ticket.given)}"
