@@ -21,7 +21,6 @@ The policy is made up. The **Policy** button shows all of it, and its numbers ar
 The first four can let a booking reach someone else, and should be settled before a release.
 
 - **Is dropping a short first word a misspelling?** It is today, so SMITH/TOM ANN is corrected to Smith/Ann if the date of birth is the same. The page can't tell that from a title that it doesn't know, as in SGT JOHN.
-- **Should undoing a change need the passport's photo page?** It takes the same date of birth, but no proof, where any other correction takes both.
 
 The next five can charge a fair caller for formatting, or turn her away.
 
@@ -86,6 +85,7 @@ These hold for every pair of names, once the typed text has been read as letters
 - **The count is exact.** Every letter of both names is accounted for, and each field is lined up with the fewest changes that its recognized formatting allows, taking its name as whole or as cut. Taking it as cut never counts more. Only the passport's whole words are moved, and its letters are never shuffled. A letter of its first name or surname is only let off if it's an accent's extra letter, or at the end of a full field whose last place isn't set aside as a title after the name. Whether a misspelled name is taken as cut, and which arrangement of its words is chosen, are only tested.
 - **Small corrections never add up.** This is proved on the page's own form, over any run of passports, answers and next calls, from the point where the original name is known. The booking is only changed for a passport that's at most a misspelling of that name, or else with a document and the same date of birth. After a next call, that holds whatever is typed or pressed. Until then, it assumes that the agent doesn't retype the booked name or its history. While the booking is itself at most a misspelling of that name, it's only left alone for such a passport too. That a correction leaves it so close, once the name is entered and read again, is only tested.
 - **A different name needs the same date of birth.** If any letter is counted between the booking and the passport, the caller is only accepted with the same date. That includes undoing an earlier change.
+- **Every correction lists the passport's photo page as proof.** That includes undoing an earlier change, which is free.
 - **No caller inherits an answer.** A date of birth or a document only counts if it was given after the last next call, and the last edit to the booked name or the passport.
 - **TOM can't be respelled as ANN.** A misspelling is at most three letters, and the booking has at least half of the passport's first name and half of its surname, leaving aside letters that formatting explains. For a marriage or a divorce, the field with the first name is within three letters once any words at its end and a missing suffix are set aside, and has at least half of that name.
 - **The name to enter is the passport's,** field by field and in order, with FNU beside a single name. It may lack an accent's extra letter. A correction may also lack letters of a middle name, but a new name or a new booking doesn't. **The readback** says each of those letters once and in order, apart from the FNU, with a word that begins with it.
@@ -101,7 +101,7 @@ The rules are tested by examples, and against a separate model of the booking sy
 - **That nothing else on a booking is let off.** The proofs take it as given that what's set aside there is a title, a filler or an accent.
 - **That a fair caller is recognized.** It's proved that a misspelling or a marriage is only accepted within the limits above, but only tested that an ordinary one is.
 - **That an earlier fix to the formatting doesn't use up the free correction.** The proof of the fees calls it a repeat if the original needs other edits than the booking does, and wouldn't match a passport in the booking's present name.
-- **The rest of the outcome.** That's the wording, the proof to collect, the spaces in the name to enter, whether it keeps a middle name, and which letters are stressed.
+- **The rest of the outcome.** That's the wording, the call note, any proof but the photo page, the spaces in the name to enter, whether it keeps a middle name, and which letters are stressed.
 - **The page itself,** which is what it draws, that each control sends the right input to the form, that the next call shows the new name and its lock, and Undo, which can itself be undone. Page tests read back the tiles, counts, fees and readback, and play every sample call.
 
 ## The code

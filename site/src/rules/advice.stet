@@ -92,12 +92,12 @@ fn notes(call: Call, ruling: Ruling) -> List<Text> {
 fn proof_needed(call: Call, remedy: Remedy) -> List<Text> {
   photo_page: Text = "Passport photo page"
   match remedy {
-    :respell => [photo_page]
+    :restore | :respell => [photo_page]
     :rename(reason) => {
       original = call.booking.original() else panic("a name is only changed from a known original")
       [photo_page, "{reason.document} that shows the name first booked, {original.line()}"]
     }
-    else => []
+    :leave | :rearrange | :refuse(_) => []
   }
 }
 
@@ -116,7 +116,7 @@ fn script(ruling: Ruling) -> Text {
   match ruling.remedy {
     :leave => "Your booking matches your passport. Any difference is only how our system writes names, so you can travel as you are."
     :rearrange => "Your names are in the wrong boxes, and I’ll move them now. {price}"
-    :restore => "Your name was right when you booked, so I’ll put it back. {price}"
+    :restore => "Your name was right when you booked, so I can put it back once I’ve seen your passport’s photo page. {price}"
     :respell => "I can correct the spelling once I’ve seen your passport. {price}"
     :rename(_) => "I can change the name once I’ve seen both documents. {price}"
     :refuse(:name) => "That name is too different from the one first booked, and without a document I have to treat it as another traveler’s. I can help with a new booking."

@@ -79,6 +79,7 @@ view Corrections() {
   <p>
     "After “Next call on this booking”, the booked name and its history can’t be edited, so the count can’t start again."
   </p>
+  <p>"Every correction needs the passport’s photo page, even one that undoes an earlier change."</p>
   <p>"A larger change needs a document that shows the name first booked."</p>
   <ul>
     for reason in Reason.all {
