@@ -150,6 +150,7 @@ test with_initial {
   "SMITH/JOHN LEE MD", "Smith/John Michael David"                       => (4, false)
   "SMITH/JOHN MJ", "Smith/John Michael Jr."                             => (2, false)
   "SMITH/ADAMD", "Smith/Adam Michael David"                             => (1, false)
+  "SMITH/PAULDAVIDS", "Smith/Paul David Stephen"                        => (1, false)
   "SMITH MD/JOHN", "Smith/John Michael David"                           => (2, false)
   "SMITH/JOHN M D", "Smith/John Michael David"                          => (0, false)
   "SMITH/JOHN MR", "Smith/John Michael Robert"                          => (0, false)
