@@ -529,8 +529,8 @@ fn with_initials(
   }
 }
 
-// Whether no word but a title comes between the first name and this place on the booking. So the A
-// of JOHN LISA isn't next to it. In the passport, the first name stops at `end`.
+// Whether only a title or stray letters come between the first name and this place on the booking.
+// So the A of JOHN LISA isn't next to it. In the passport, the first name stops at `end`.
 fn Pairing.is_next_to_first_name(self, place: Int, end: Int) -> Bool {
   last = @steps.last_where(step => {
     step.move is :same | :replaced | :transposed and step.to.passport <= end
@@ -538,7 +538,8 @@ fn Pairing.is_next_to_first_name(self, place: Int, end: Int) -> Bool {
 
   last.to.booked <= place and @steps.all(step => {
     is_between = last.to.booked <= step.from.booked < place
-    not is_between or step.move == :booked_only(:title) or @is_joined_on(step)
+    is_stray = step.move != :same and @is_joined_on(step)
+    not is_between or is_stray or step.move == :booked_only(:title)
   })
 }
 
