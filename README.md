@@ -5,7 +5,7 @@ A guide for a call center agent whose caller says that the name on her booking i
 1. Type the name on the booking and the name in the passport, or pick a sample call. You can paste `SURNAME/GIVEN`, or the first machine-readable line of a passport.
 2. The page lines the names up. Green letters are formatting, and underlined amber ones are counted.
 3. Answer whatever it asks. It then gives the remedy, the proof to collect, the fee and a letter-by-letter readback.
-4. Copy the call note. **Next call on this booking** carries the original name forward, so you can watch small corrections add up. The booked name, the original and the fact that it was changed are then locked. **New call** and the sample calls start afresh, and **Undo** brings a call back just as it was, locked or not.
+4. Copy the call note. **Next call on this booking** carries the original name forward, so you can watch small corrections add up. The booked name, the original and the fact that it was changed are then locked. **New call** and the sample calls start afresh, and for ten seconds each call that's replaced has its own **Undo**, which brings it back just as it was, locked or not.
 
 Nothing is saved or sent, and the page changes no real booking. It's written in Stet, whose pages are experimental and have been tried mostly in Chromium.
 
@@ -14,30 +14,36 @@ Nothing is saved or sent, and the page changes no real booking. It's written in 
     stet test --thorough --scripts      # runs the tests, two of them in Chromium
     stet release                        # writes the site to site/dist
 
-## Open questions
+## Limits
 
-The policy is made up. The **Policy** button shows all of it, and its numbers are in site/src/rules/policy.stet. An airline would want to look at these choices.
+The policy is made up. The **Policy** button shows all of it, and its numbers are in site/src/rules/policy.stet.
 
-The first four can let a booking reach someone else, and should be settled before a release.
+These can let a booking reach someone else.
 
-- **Is dropping a short first word a misspelling?** It is today, so SMITH/TOM ANN is corrected to Smith/Ann if the date of birth is the same. The page can't tell that from a title that it doesn't know, as in SGT JOHN.
+- **On a new call, the history is only as good as the agent's answer.** A wrong **Never changed** starts the count again. A wrong or half-typed original passes for a marriage, so a cut name is then left alone.
+- **Formatting that isn't a move or a cut doesn't ask about earlier changes.** So once ANN has been corrected to JOANN, a new call leaves it to Jo Ann, who would have needed a document at first. That's caught after **Next call on this booking**. The same goes for a title, a middle name, and the words of a single name, which have no wrong field to be in.
+- **A booking that's more than a misspelling from its original is taken as renamed,** and is left alone for any name that it's a cut of. A correction can look like that if the system then cuts the name again, as when FEATHERSTONEHAU/ALEXANDRA becomes FEATHERSTONEHAUGH/ALEXAND.
+- **Dropping a short first word is a misspelling.** So SMITH/TOM ANN is corrected to Smith/Ann if the date of birth is the same. The page can't tell that from a title that it doesn't know, as in SGT JOHN.
+- **A pasted line has no hyphens.** So it confirms SMITH/MARY for Mary-Ann, as if Ann were a middle name.
 
-The next five can charge a fair caller for formatting, or turn her away.
+These can charge a fair caller for formatting, or turn her away.
 
-- **Should a joined title in front be recognized before a wrong letter?** MRSKATHERINE counts four letters against Catherine, and so needs a document, though MRS KATHERINE counts one. Otherwise DRAKE would be one letter from Jake, and REVATHI two from Cathy.
-- **What if a cut leaves under four letters of a name?** The rest of the four are counted, so WOLFESCHLEGELSTEINHA/MRHU is two letters from Hubert. Otherwise any Hu… would fit.
-- **Should swapped fields need the certificate again after a marriage?** They do if the agent has given the history, so JANE/JONES, first booked as SMITH/JANE, is refused without it.
+- **A joined title in front isn't recognized before a wrong letter.** MRSKATHERINE counts four letters against Catherine, and so needs a document, though MRS KATHERINE counts one. Otherwise DRAKE would be one letter from Jake, and REVATHI two from Cathy.
+- **A cut has to leave four letters of a name.** The rest of the four are counted, so WOLFESCHLEGELSTEINHA/MRHU is two letters from Hubert. Otherwise any Hu… would fit.
+- **Swapped fields need the certificate again after a marriage.** JANE/JONES, first booked as SMITH/JANE, is refused without it.
+- **Initials that are run together have to come straight after the first name.** JOHN M DP is counted against John Michael David Paul.
 
 The rest are names that can be read in two ways.
 
-- **What if a title could be the traveler's name?** LORD/JOHN is Mr. Lord, unless the passport has a single name. And LADY is also tried as a misspelling, so it's two letters from Leidy.
-- **What if a dropped middle name was joined to the first name?** The page can't tell JANEMARIE for Jane from ALEXANDRA for Alex. Both are different first names, so a marriage isn't offered.
-- **What if the fields are swapped, the first name is misspelled and the surname is new?** The page can't tell JAYNE/SMITH for Okafor/Jane from a Mr. Jayne, so a marriage isn't offered.
+- **A title could be the traveler's name.** LORD/JOHN is Mr. Lord, unless the passport has a single name. And LADY is also tried as a misspelling, so it's two letters from Leidy.
+- **A dropped middle name may have been joined to the first name.** The page can't tell JANEMARIE for Jane from ALEXANDRA for Alex. Both are different first names, so a marriage isn't offered.
+- **The fields may be swapped, with the first name misspelled and the surname new.** The page can't tell JAYNE/SMITH for Okafor/Jane from a Mr. Jayne, so a marriage isn't offered.
+- **Only seven words are suffixes** after the passport's given names. They're JR, SR, JNR, SNR, II, III and IV, and any other word there is a middle name that may be left out.
 
 ## The rules that it keeps
 
-1. **Differences caused only by the booking system's formatting never incur a fee.** Nor does an earlier fix to the formatting use up the free first correction.
-2. **Changed letters are counted from the original booking,** so repeated small corrections can't transfer it. The page relies on the agent for the booking's history.
+1. **Differences caused only by the booking system's formatting never incur a fee.** On a booking that was never changed, they only lead to a refusal over the date of birth. An earlier fix to the formatting doesn't use up the free first correction.
+2. **Changed letters are counted from the original booking,** so repeated small corrections can't transfer it, even when each call reaches a different agent. On a new call, the page relies on the agent for the booking's history.
 3. **A person with a single name can complete the interview.** Either field may be left empty.
 
 Formatting raises no questions, with three exceptions. None has a fee, but in the last two, a passport that's too far from the original needs a document.
@@ -48,13 +54,13 @@ Formatting raises no questions, with three exceptions. None has a fee, but in th
 
 **A misspelling** is up to three letters. Each field has to keep as many letters as it changes, and the booking has to have at least half of the passport's first name and half of its surname. So neither SMITH/TOM MICHAEL nor SMITH/MR can become Ann's without a document.
 
-**A word in the other field.** The last word of either field may have moved to the end of the other, as in SMITH/JOHN JR for Smith Jr./John. The names are put in the right fields, free. A hyphen doesn't end a word, and a suffix or surname that only one side has is counted. After the passport's given names, JR, SR, JNR, SNR, II, III and IV are suffixes, and any other word is a middle name.
+**A word in the other field.** The last word of either field may have moved to the end of the other, as in SMITH/JOHN JR for Smith Jr./John. The names are put in the right fields, free. A hyphen doesn't end a word, and a suffix or surname that only one side has is counted.
 
 **A joined initial.** One letter joined to the first name isn't counted if it's the initial of the passport's next given name, as in JOHNAMR for John Andrew. PAULA may be someone other than Paul Anthony, so any outcome that relies on this asks the date of birth, and a different date means another traveler. Two or more letters count as joined initials too, as one word after the first name or joined to it, if they're the initials of the next given names in order. So JOHN MD and JOHNMD match John Michael David, but JOHN DM doesn't. Nothing is asked if other formatting already explains the letters, as a title does in JOHNMR, or a cut on a full booking.
 
 **Titles.** No list of titles is complete. Only those on the Policy sheet are recognized, and any other is counted as letters. CAPT, LORD, LADY, MME, MLLE, HERR, FRAU, SRA, SRTA, CHD and INF are titles only as separate words on the booking that the passport lacks. In a passport they're part of the name.
 
-**A pasted passport line** can only confirm a name, since it may respell an accent, cut the name at 39 characters or be misread. If any letter is counted against it, there's no outcome and no fee until the agent types the name as the passport prints it. That includes letters that are counted from the original. Otherwise it works like the typed name. The page knows such a line by its `<` signs, so MUELLER that's copied out by hand is taken as printed.
+**A pasted passport line** can only confirm a name, since it may respell an accent, cut the name at 39 characters or be misread. If any letter is counted against it, there's no outcome and no fee until the agent types the name as the passport prints it. That includes letters from the original, unless the booking is left alone without counting them. Otherwise it works like the typed name. The page knows such a line by its `<` signs, so MUELLER that's copied out by hand is taken as printed.
 
 **A marriage or a divorce** is offered whenever the first name itself is at most misspelled, whatever became of the middle names. A different first name rules both out.
 
@@ -63,7 +69,7 @@ Formatting raises no questions, with three exceptions. None has a fee, but in th
 - A name is only cut off when the booking is full, at 24 letters or 20 of the surname. A missing ending is counted, and the page says why, if the booking is shorter or it's a title after the name that fills it. A cut has to leave four letters of the first name and of the surname.
 - A nickname over the limit of three letters, or one of two surnames, takes a second ID in the booked name. Examples are BILL for William and GARCIA for García López.
 - A marriage doesn't start the count again. Later changes still count from the name first booked, so they need the certificate again.
-- If the original name can't be found, the interview waits for it, and changes no letters without it.
+- If the original name can't be found, the interview waits for it. Without it, no letter is changed, no name is moved, and only middle names are taken as cut off.
 - The given name ADAMS is taken for Ada with MS joined on, if the passport says Ada.
 
 Editing the booked name forgets every answer. Editing the passport forgets those about the traveler, and keeps those about the booking. Names are in Latin letters, up to 78 of them, and anything else is refused with a reason.
@@ -79,9 +85,9 @@ These hold for every pair of names, once the typed text has been read as letters
   - A cut where the name, with any title in front, fills the field, if that leaves four letters of the first name and of the surname.
   - A filler, or the whole of the other field, in a field that has no name. There a title can only come last.
 - **Formatting is free.** If no letter is counted between the booking and the passport, the fee is zero, whatever is answered. On a booking that was never changed, it's then left alone or has its names moved, unless there's a joined initial and the date of birth differs. On one that was changed, a check against the original can still lead to a refusal, and so to a new fare.
-- **A move or a cut waits for the history.** Until the original is known, no booking is changed, and one is only left alone if it has every letter of the passport's name, apart from middle names and an accent's extra letter. If it has, and the fields are in order, and the third check above doesn't apply, nothing is asked but the date of birth for a joined initial.
-- **A joined initial needs the same date of birth.** If the line-up that an outcome rests on takes one joined letter for the whole of the next given name, or shortens any middle name to a letter that runs into another name, the caller is only accepted with the same date. A name that was cut off after its first letter isn't an initial. Which of two equally good line-ups is chosen is only tested.
-- **A pasted line never costs a fee,** or a refusal over the name, and never changes a name's spelling. That's exactly a passport typed with a `<`. If a letter of the booking is counted against it, there's no outcome, and only the printed name is asked for.
+- **A move or a cut waits for the history.** Until the original is known, no booking is changed, and one is only left alone if it has every letter of the passport's name, apart from middle names and an accent's extra letter. If it has them all, the fields are in order and the third check above doesn't apply, nothing is asked but the date of birth for a joined initial. On a booking that was never changed, a move or a cut adds just the one question.
+- **A joined initial needs the same date of birth.** If the line-up that an outcome rests on takes one joined letter for the whole of the next given name, or shortens any middle name to a letter that runs into another name, the caller is only accepted with the same date. A name that was cut off after its first letter isn't an initial. Which of two equally good line-ups is chosen is only tested, and so is that initials are only taken in order.
+- **A pasted line never costs a fee,** or a refusal over the name, and never leads to a correction. That's exactly a passport typed with a `<`. If a letter of the booking is counted against it, there's no outcome, and only the printed name is asked for.
 - **The count is exact.** Every letter of both names is accounted for, and each field is lined up with the fewest changes that its recognized formatting allows, taking its name as whole or as cut. Taking it as cut never counts more. Only the passport's whole words are moved, and its letters are never shuffled. A letter of its first name or surname is only let off if it's an accent's extra letter, or at the end of a full field whose last place isn't set aside as a title after the name. Whether a misspelled name is taken as cut, and which arrangement of its words is chosen, are only tested.
 - **Small corrections never add up.** This is proved on the page's own form, over any run of passports, answers and next calls, from the point where the original name is known. The booking is only changed for a passport that's at most a misspelling of that name, or else with a document and the same date of birth. After a next call, that holds whatever is typed or pressed. Until then, it assumes that the agent doesn't retype the booked name or its history. While the booking is itself at most a misspelling of that name, it's only left alone for such a passport too. That a correction leaves it so close, once the name is entered and read again, is only tested.
 - **A different name needs the same date of birth.** If any letter is counted between the booking and the passport, the caller is only accepted with the same date. That includes undoing an earlier change.
@@ -90,7 +96,7 @@ These hold for every pair of names, once the typed text has been read as letters
 - **TOM can't be respelled as ANN.** A misspelling is at most three letters, and the booking has at least half of the passport's first name and half of its surname, leaving aside letters that formatting explains. For a marriage or a divorce, the field with the first name is within three letters once any words at its end and a missing suffix are set aside, and has at least half of that name.
 - **The name to enter is the passport's,** field by field and in order, with FNU beside a single name. It may lack an accent's extra letter. A correction may also lack letters of a middle name, but a new name or a new booking doesn't. **The readback** says each of those letters once and in order, apart from the FNU, with a word that begins with it.
 - **The fees are the Policy sheet's.** A repeat correction is $25, a documented change is $30, and a partner flight adds $50 to a correction or a documented change. Nothing else is charged, and the advice gives that sum. A booking that was never changed pays no repeat fee. So **a first misspelling is corrected for nothing,** if the date of birth matches, there's no partner flight, and the passport isn't a pasted line.
-- **The interview can always be finished,** for a single name as for any other. It asks at most five questions, and only ever waits for one that has no usable answer, or for the printed name in place of such a line. Its rules end, and can't panic short of running out of stack.
+- **The interview can always be finished,** for a single name as for any other. It asks at most five questions, and only ever waits for one that has no usable answer, or for the printed name in place of a pasted line. Its rules end, and can't panic short of running out of stack.
 
 ## What's only tested
 

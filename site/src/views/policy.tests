@@ -24,3 +24,17 @@ test "the policy lists every title and suffix that's recognized" {
 
   expect tab.texts(css(".suffixes b")) == ["JR, SR, JNR, SNR, II, III, IV"]
 }
+
+test "the policy has the rules on history, pasted lines, initials and undoing a change" {
+  tab = open_call("", "")
+  tab.click("Policy")
+  for rule in [
+    "anything but middle names is taken as cut off, ask whether the booking has been changed before",
+    "the booked name and its history can’t be edited",
+    "If any letter is counted against a pasted line, there’s no outcome and no fee",
+    "the initials of the passport’s next given names, in order",
+    "needs the passport’s photo page, even one that undoes an earlier change",
+  ] {
+    expect tab.has_text(css(".policy"), rule)
+  }
+}
