@@ -49,8 +49,6 @@ pub type Input =
   | same_birth_date(Bool)
   | partner_flight(Bool)
 
-pub fn Input.edits_history(self) -> Bool { self is :booked(_) | :was_changed(_) | :original(_) }
-
 // Returns none until both names can be read.
 pub fn Form.call(self) -> Call? {
   claim if result is some(call) {
@@ -78,7 +76,7 @@ pub fn Form.enter(edit self, input: Input) {
     @answers == Answers {} and @first_booked() is none
   }
 
-  if @is_locked and input.edits_history() { return }
+  if @is_locked and input is :booked(_) | :was_changed(_) | :original(_) { return }
   match input {
     :booked(entry) => {
       self = Form { booked: @booked, passport: @passport }

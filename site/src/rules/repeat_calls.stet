@@ -74,7 +74,9 @@ spec fn is_no_transfer(first: Name, call: Call, remedy: Remedy) -> Bool {
   }
 }
 
-fn edits_history(event: Event) -> Bool { event is :entered(input) and input.edits_history() }
+fn edits_history(event: Event) -> Bool {
+  event is :entered(:booked(_) | :was_changed(_) | :original(_))
+}
 
 // An answer about the traveler was given after every change of caller or of name. A locked
 // booking's name has only been changed by a next call.
