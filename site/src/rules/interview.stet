@@ -207,16 +207,19 @@ spec fn is_reached_by_corrections(call: Call) -> Bool {
 spec fn fee_due(remedy: Remedy, call: Call, now: Comparison, from_original: Comparison?) -> Int {
   if now.changes() == 0 { return 0 }
   reissue = if call.answers.has_partner_flight == true { 50 } else { 0 }
-  is_repeat = from_original is some(counted)
-    and not is_permutation(counted.edits(), now.edits())
-    and call.booking.original() is some(original)
-    and call.booking.name.as_passport() is some(present)
-    and compare(original, present).changes() != 0
   match remedy {
-    :respell => reissue + (if is_repeat { 25 } else { 0 })
+    :respell => reissue + (if is_repeat(call.booking, now, from_original) { 25 } else { 0 })
     :rename(_) => reissue + 30
     :leave | :rearrange | :restore | :refuse(_) => 0
   }
+}
+
+spec fn is_repeat(booking: Booking, now: Comparison, from_original: Comparison?) -> Bool {
+  from_original is some(counted)
+    and not is_permutation(counted.edits(), now.edits())
+    and booking.original() is some(original)
+    and booking.name.as_passport() is some(present)
+    and compare(original, present).changes() != 0
 }
 
 spec fn could_explain(call: Call, reason: Reason) -> Bool {
@@ -369,6 +372,8 @@ fn charges_for(
 // Only a booking's formatting was changed if its original needs the same edits as it does, or if
 // the original would match a passport in its present name.
 fn was_respelled(booking: Booking, now: Comparison, from_original: Comparison?) -> Bool {
+  claim result == is_repeat(booking, now, from_original)
+
   counted = from_original else return false
   if counted.edits().sorted() == now.edits().sorted() { return false }
   change_so_far(booking) is some(change) and change.changes() > 0
