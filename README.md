@@ -72,7 +72,32 @@ Formatting raises no questions, with three exceptions. None has a fee, but in th
 - If the original name can't be found, the interview waits for it. Without it, no letter is changed, no name is moved, and only middle names are taken as cut off.
 - The given name ADAMS is taken for Ada with MS joined on, if the passport says Ada.
 
-Editing the booked name forgets every answer. Editing the passport forgets those about the traveler, and keeps those about the booking. Names are in Latin letters, up to 78 of them, and anything else is refused with a reason.
+Editing a booked name forgets every answer about that traveler. Editing the passport forgets the document and the date of birth, and keeps the history. Names are in Latin letters, up to 78 of them, and anything else is refused with a reason.
+
+## Several travelers
+
+4. **A passport never gets a name changed when it already fits another traveler who has its date of birth.**
+5. **One traveler's document, date of birth or history never counts for another.**
+6. **The total is the travelers' own fees plus one reissue at most,** whatever order they're listed or interviewed in.
+
+A booking holds one to nine travelers, and each has their own interview under the rules above. A traveler with no passport typed is **Not checked**. One with neither name typed is ignored everywhere: they don't make it a booking of several, and they're left out of the summary, the note and the next call.
+
+**The partner question** is answered once for everybody. Editing a booked name only forgets it on a booking of one. Pasting a list forgets it too, since that may be another booking.
+
+**A pasted list** replaces the travelers, dropping the numbers and anything in round brackets. Each number such as `2.` starts a name, which may run on to the next line. A list with no numbers has a name on each line. More than nine names, a name that can't be read or a bracket without its pair refuses the whole list, with a reason.
+
+**One passport, one seat.** Once a name can't be left alone, its passport is checked against every other traveler, checked or not. It clashes if it counts no letters against the other's booked name, or against the other's passport read as a booked name.
+
+- Each clash asks whether that traveler is booked with this passport's date of birth, before any further question but the printed name. Any "Yes" ends the interview with **This passport is already on the booking**, and nothing is changed, charged or offered.
+- A booking that matches as it stands may only be ruled out by its history, or by a different date of birth beside a joined initial. The clash is then asked about after those answers, and before a new booking is offered.
+- The answer is forgotten when either traveler's booked name or passport is edited.
+- While any booked name can't be read, an interview stops where it would ask about clashes, so only **No change is needed** can be given.
+
+**The summary** has a total once somebody has an outcome and nobody is waiting, and only then can the call note be copied. Each traveler pays their own fee. The $50 reissue is charged once, on a line of its own, if any of them would pay it alone, and those travelers are never told that there's no charge. New fares are listed apart from the total.
+
+**Next call on this booking** is offered once there's a total and some name changes. It carries every traveler forward in order with the partner answer, and clears the passports and the other answers. Every booked name is locked, and so is as much of each history as is known. So after **Changed before** with no original, only the original can still be typed. An unchanged traveler gains no earlier change. Nobody can be added, removed or pasted over.
+
+**Undo** brings back the whole call as it was before a traveler was removed or the list was replaced, and says which call that is. What was typed since can be had again by undoing the Undo.
 
 ## What's proved
 
