@@ -2,8 +2,8 @@
 import icons { Icon }
 import widgets/toasts
 import ./desk
-import ./rules/form { Form }
 import ./rules/interview { Interview }
+import ./rules/party { Party }
 import ./views/lineup { Lineup }
 import ./views/names { Names }
 import ./views/outcome { Outcome }
@@ -21,7 +21,7 @@ view Page() {
     <header class="top">
       <h1><Icon name={icons.spell_check}/>"Fix the Name on a Booking"</h1>
       <button on.click={@is_policy_open = true}><Icon name={icons.book_open}/>"Policy"</button>
-      <button class="new-call" on.click={desk.start(Form {}, "booked")}>
+      <button class="new-call" on.click={desk.start(Party.blank(), "booked")}>
         <Icon name={icons.phone}/>"New call"
       </button>
     </header>

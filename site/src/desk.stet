@@ -2,13 +2,16 @@
 import widgets/toasts
 import ./rules/advice { advise }
 import ./rules/call_note
-import ./rules/form { Form, Input }
-import ./rules/interview { conduct }
+import ./rules/form { Input }
+import ./rules/party { Party }
 
-pub var form = Form {}
+pub var party = Party.blank()
 
-pub live call = @form.call()
-pub live interview = @call.map(it => conduct(it))
+pub live travelers = @party.travelers()
+pub live chosen = @travelers[0]
+pub live form = @chosen.form
+pub live call = @chosen.call
+pub live interview = @chosen.interview
 
 pub live advice = if @call is some(call) and @interview is some(interview) {
   interview.ruling.map(ruling => advise(call, ruling, interview.now))
@@ -16,22 +19,24 @@ pub live advice = if @call is some(call) and @interview is some(interview) {
   none
 }
 
-pub fn enter(input: Input) { @form.enter(input) }
+pub fn enter(input: Input) { @party.enter(@chosen.id, input) }
+
+pub fn answer_partner_flight(has_one: Bool) { @party.answer_partner_flight(has_one) }
 
 // Puts another call on the desk. One that was in progress can be brought back for a while, and
 // so can the one that it then replaces.
-pub action start(next: Form, focus: Str) {
+pub action start(next: Party, focus: Str) {
   overlap if running
 
-  var cleared = replace(edit @form, next)
+  var cleared = replace(edit @party, next)
   Window.focus(focus)
-  while cleared != Form {} {
+  while not cleared.is_blank() {
     if not await toasts.show_with_button("The last call was cleared.", "Undo") { return }
-    cleared = replace(edit @form, cleared)
+    cleared = replace(edit @party, cleared)
   }
 }
 
-pub fn take_next_call_on_booking() { start(@form.next_call() else return, "passport") }
+pub fn take_next_call_on_booking() { start(@party.next_call() else return, "passport") }
 
 pub action copy_note() {
   skip if running

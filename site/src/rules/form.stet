@@ -1,6 +1,6 @@
-// What the agent has typed and answered so far in one call.
+// What the agent has typed and answered so far about one traveler.
 import ./booking { Booking, History }
-import ./interview { Answers, Call, Explanation, conduct }
+import ./interview { Explanation }
 import ./name { Name, Problem, max_letters, spaced }
 
 pub data Typed { surname: Text = "", given: Text = "" }
@@ -25,21 +25,27 @@ pub fn Typed.as_passport(self) -> Reading {
   :read(name.read_passport(@surname, @given) catch problem { return :unread(problem) })
 }
 
+pub fn Typed.is_blank(self) -> Bool { @as_booking() is :unread(:blank) }
+
 pub fn Reading.name(self) -> Name? {
   if self is :read(name) { name } else { none }
 }
+
+// How much came from the last call, and can't be edited, since that would restart the count. Each
+// of these locks what the one before it does, and more.
+pub type Lock = nothing | booked_name | was_changed | whole_history
 
 pub data Form {
   booked: Typed = Typed {},
   passport: Typed = Typed {},
   was_changed: Bool? = none,
   original: Typed = Typed {},
-  answers: Answers = Answers {},
-  // The booking and its history came from the last call, and editing them would restart the count.
-  is_locked: Bool = false,
+  explanation: Explanation? = none,
+  has_same_birth_date: Bool? = none,
+  lock: Lock = :nothing,
 }
 
-// Everything that the agent can type or answer.
+// Everything that the agent can type or answer about one traveler.
 pub type Input =
   | booked(Entry)
   | passport(Entry)
@@ -47,17 +53,16 @@ pub type Input =
   | original(Entry)
   | explanation(Explanation)
   | same_birth_date(Bool)
-  | partner_flight(Bool)
 
-// Returns none until both names can be read.
-pub fn Form.call(self) -> Call? {
-  claim if result is some(call) {
-    call.booking.original() == @first_booked()?.as_booking().name() and call.answers == @answers
-  }
-
-  booking = Booking { name: try @booked.as_booking().name(), history: @history() }
-  Call { booking, passport: try @passport.as_passport().name(), answers: @answers }
+pub table refuses(lock: Lock, input: Input) -> Bool {
+  :booked_name or :was_changed or :whole_history | :booked(_) => true
+  :was_changed or :whole_history | :was_changed(_)            => true
+  :whole_history                 | :original(_)               => true
+  _                              | _                          => false
 }
+
+// Neither name has been typed, so there's nobody here yet.
+pub fn Form.is_empty(self) -> Bool { @booked.is_blank() and @passport.is_blank() }
 
 pub fn Form.history(self) -> History {
   was_changed = @was_changed else return :unknown
@@ -72,11 +77,11 @@ pub fn Form.first_booked(self) -> Typed? {
 // An answer is about the names that were on the screen when it was given. So a change to a name
 // forgets the answers that depended on it, and one caller can't inherit another's.
 pub fn Form.enter(edit self, input: Input) {
-  claim if input is :booked(_) and not @is_locked {
-    @answers == Answers {} and @first_booked() is none
+  claim if input is :booked(_) and @lock == :nothing {
+    @explanation is none and @has_same_birth_date is none and @first_booked() is none
   }
 
-  if @is_locked and input is :booked(_) | :was_changed(_) | :original(_) { return }
+  if refuses(@lock, input) { return }
   match input {
     :booked(entry) => {
       self = Form { booked: @booked, passport: @passport }
@@ -84,42 +89,56 @@ pub fn Form.enter(edit self, input: Input) {
     }
     :passport(entry) => {
       @passport.enter(entry)
-      @answers = Answers { has_partner_flight: @answers.has_partner_flight }
+      (@explanation, @has_same_birth_date) = (none, none)
     }
     :was_changed(was_changed) => {
-      if @was_changed != was_changed { @answers.explanation = none }
+      if @was_changed != was_changed { @explanation = none }
       @was_changed = was_changed
     }
     :original(entry) => {
       @original.enter(entry)
-      @answers.explanation = none
+      @explanation = none
     }
-    :explanation(explanation) => @answers.explanation = explanation
-    :same_birth_date(is_same) => @answers.has_same_birth_date = is_same
-    :partner_flight(has_one) => @answers.has_partner_flight = has_one
+    :explanation(explanation) => @explanation = explanation
+    :same_birth_date(is_same) => @has_same_birth_date = is_same
   }
 }
 
-// Returns the form for the next call about this booking, if this one's ruling changes it. The
+// Returns this traveler's form for the next call, given any name that this call enters. The
 // original is kept just as it was typed, since even a hyphen decides where a first name ends.
-pub fn Form.next_call(self) -> Form? {
-  claim if result is some(next) {
-    next.is_locked
-      and next.was_changed == true
-      and some(next.original) == @first_booked()
-      and next.passport == Typed {}
-      and next.answers == Answers { has_partner_flight: @answers.has_partner_flight }
+pub fn Form.carried(self, new_name: Name?) -> Form {
+  claim result.lock != :nothing and result.first_booked() == @first_booked()
+  claim if @first_booked()?.as_booking().name() is not none { result.lock == :whole_history }
+  claim result.passport == Typed {}
+    and result.explanation is none
+    and result.has_same_birth_date is none
+
+  // A traveler whose name stays gains no earlier change.
+  claim if new_name is none {
+    result.booked == @booked and result.history() == @history()
+  } else {
+    result.was_changed == true and result.lock == :whole_history
   }
 
-  ruling = try conduct(try @call()).ruling
-  if not ruling.remedy.changes_booking() { return none }
+  name = new_name else return Form {
+    booked: @booked,
+    was_changed: @was_changed,
+    original: @original,
+    lock: lock_for(@history()),
+  }
+
   Form {
-    booked: typed(ruling.ticket),
+    booked: typed(name),
     was_changed: true,
     original: @first_booked() else panic("a booking is only changed once its history is known"),
-    answers: Answers { has_partner_flight: @answers.has_partner_flight },
-    is_locked: true,
+    lock: :whole_history,
   }
+}
+
+table lock_for(history: History) -> Lock {
+  :unknown       => :booked_name
+  :changed(none) => :was_changed
+  else           => :whole_history
 }
 
 // FNU is left off a single name that it would make too long to read, since nobody can edit it out.

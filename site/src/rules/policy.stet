@@ -7,6 +7,9 @@ pub const line_room = 24
 // So even the longest surname leaves room for this much of the given names.
 pub const least_room = line_room - surname_room
 
+// One booking holds up to this many travelers.
+pub const max_travelers = 9
+
 // A spelling correction may differ from the original booking by this many letters.
 pub const letter_limit = 3
 

@@ -4,44 +4,49 @@ import ./compare { compare }
 import ./form { Form, Input }
 import ./interview { Call, Explanation, Remedy, conduct }
 import ./name { Name }
+import ./party { Party }
 
-pub type Event = entered(Input) | next_call
+pub type Event =
+  | entered(id: Int, input: Input)
+  | partner_flight(Bool)
+  | add
+  | remove(id: Int)
+  | next_call
 
 // Returns none if there's a `next_call` where the page doesn't offer one.
-pub fn replay(start: Form, events: [Event]) -> Form? {
-  // Only the agent can change what the page takes for the original name, and not once it's locked.
-  claim if result is some(end)
-      and start.first_booked() is some(first)
-      and not events.any(edits_history) {
-    end.first_booked() == first
+pub fn replay(start: Party, events: [Event]) -> Party? {
+  // Only the agent can change what the page takes for a traveler's original name, by editing that
+  // traveler's own booked name or history, and not once it's locked.
+  claim if result is some(end) { keeps_originals(start, end, events) }
+
+  // No date of birth or document outlasts the caller and the names that it was given for, or counts
+  // for another traveler.
+  claim if result is some(end) {
+    every id, form in end.forms { is_answered_afresh(id, form, events) }
   }
 
-  claim if result is some(end) and start.is_locked and start.was_changed == true {
-    end.is_locked and end.was_changed == true and end.original == start.original
-  }
-
-  // No date of birth or document outlasts the caller and the names that it was given for.
-  claim if result is some(end) { is_answered_afresh(end, events) }
-
-  var form = copy start
+  var party = copy start
   for event in events {
     match event {
-      :entered(input) => form.enter(input)
-      :next_call => form = try form.next_call()
+      :entered(id, input) => party.enter(id, input)
+      :partner_flight(has_one) => party.answer_partner_flight(has_one)
+      :add => party.add()
+      :remove(id) => party.remove(id)
+      :next_call => party = try party.next_call()
     }
   }
 
-  form
+  party
 }
 
-// Whatever the earlier callers typed, answered and got, the booking only takes a name that's within
-// three letters of the one first booked, or else one that's documented. And until it has taken one
-// that's further off, it's only left alone for such a name.
-pub proof fn small_corrections_never_add_up(start: Form, events: [Event]) {
-  require not events.any(edits_history)
-  claim if start.first_booked()?.as_booking().name() is some(first)
-      and replay(start, events) returns some(form)
-      and form.call() is some(call)
+// Whatever the earlier callers typed, answered and got, a traveler only takes a name that's within
+// three letters of the one first booked, or else one that's documented. And until they've taken one
+// that's further off, they're only left alone for such a name.
+pub proof fn small_corrections_never_add_up(start: Party, id: Int, events: [Event]) {
+  require not events.any(event => edits_history(event, id))
+  claim if start.forms.get(id)?.first_booked()?.as_booking().name() is some(first)
+      and replay(start, events) returns some(party)
+      and party.call(id) is some(call)
       and conduct(call) returns interview
       and interview.ruling is some(ruling) {
     is_no_transfer(first, call, ruling.remedy)
@@ -49,14 +54,14 @@ pub proof fn small_corrections_never_add_up(start: Form, events: [Event]) {
 }
 
 // After a next call, nothing that's typed or pressed makes the count start again.
-pub proof fn next_call_keeps_the_count(earlier: Form, events: [Event]) {
+pub proof fn next_call_keeps_the_count(earlier: Party, id: Int, events: [Event]) {
   claim if earlier.next_call() returns some(start)
-      and earlier.first_booked()?.as_booking().name() is some(first)
-      and replay(start, events) returns some(form)
-      and form.call() is some(call)
+      and earlier.forms.get(id)?.first_booked()?.as_booking().name() is some(first)
+      and replay(start, events) returns some(party)
+      and party.call(id) is some(call)
       and conduct(call) returns interview
       and interview.ruling is some(ruling) {
-    call.booking.history == :changed(first) and is_no_transfer(first, call, ruling.remedy)
+    call.booking.original() == first and is_no_transfer(first, call, ruling.remedy)
   }
 }
 
@@ -74,26 +79,43 @@ spec fn is_no_transfer(first: Name, call: Call, remedy: Remedy) -> Bool {
   }
 }
 
-fn edits_history(event: Event) -> Bool {
-  event is :entered(:booked(_) | :was_changed(_) | :original(_))
+spec fn keeps_originals(start: Party, end: Party, events: [Event]) -> Bool {
+  every id, before in start.forms {
+    is_kept = before.lock == :whole_history or not events.any(event => edits_history(event, id))
+    if is_kept and end.forms.get(id) is some(after) {
+      after.first_booked() == before.first_booked()
+    }
+  }
 }
 
-// An answer about the traveler was given after every change of caller or of name. A locked
-// booking's name has only been changed by a next call.
-spec fn is_answered_afresh(form: Form, events: [Event]) -> Bool {
+fn edits_history(event: Event, id: Int) -> Bool {
+  event is :entered(edited, :booked(_) | :was_changed(_) | :original(_)) and edited == id
+}
+
+// An answer was given for this traveler, after every change of caller or of their names. A locked
+// name has only been changed by a next call.
+spec fn is_answered_afresh(id: Int, form: Form, events: [Event]) -> Bool {
   every at, event in events {
-    is_new_booking = event is :entered(:booked(_)) and not form.is_locked
-    if is_new_booking or event is :next_call | :entered(:passport(_)) {
-      (if form.answers.has_same_birth_date is some(is_same) {
-        comes_after(events, at, :same_birth_date(is_same))
+    if renews(event, id, form) {
+      (if form.has_same_birth_date is some(is_same) {
+        comes_after(events, at, id, :same_birth_date(is_same))
       })
-        and (if form.answers.explanation is some(given) {
-          comes_after(events, at, :explanation(given))
+        and (if form.explanation is some(given) {
+          comes_after(events, at, id, :explanation(given))
         })
     }
   }
 }
 
-spec fn comes_after(events: [Event], at: Int, input: Input) -> Bool {
-  any later, event in events { later > at and event == Event.entered(input) }
+spec fn renews(event: Event, id: Int, form: Form) -> Bool {
+  match event {
+    :entered(edited, :booked(_)) => edited == id and form.lock == :nothing
+    :entered(edited, :passport(_)) => edited == id
+    :next_call => true
+    else => false
+  }
+}
+
+spec fn comes_after(events: [Event], at: Int, id: Int, input: Input) -> Bool {
+  any later, event in events { later > at and event == Event.entered(id, input) }
 }

@@ -1,33 +1,34 @@
 import ./form { Typed }
-import ./interview { reasons_to_offer }
+import ./interview { Interview, reasons_to_offer }
 
-fn booked_as(line: Str, was_changed: Bool? = false) -> Form {
-  Form { booked: Typed { surname: line }, was_changed }
+fn booked_as(line: Str, was_changed: Bool? = false) -> Party {
+  Party.of([Form { booked: Typed { surname: line }, was_changed }])
 }
+
+fn entered(inputs: [Input]) -> List<Event> { inputs.map(input => Event.entered(0, input)) }
 
 // A caller who has the same date of birth, and no document but this passport.
 fn caller(printed: Str) -> List<Event> {
-  inputs: List<Input> = [
-    :passport(:surname(printed)),
-    :explanation(:undocumented),
-    :same_birth_date(true),
-    :partner_flight(false),
-  ]
-  inputs.map(input => Event.entered(input))
+  entered([:passport(:surname(printed)), :explanation(:undocumented), :same_birth_date(true)])
+    + [:partner_flight(false)]
 }
 
-fn after(start: Form, events: [Event]) -> Form { replay(start, events) else panic("no next call") }
+fn after(start: Party, events: [Event]) -> Party {
+  replay(start, events) else panic("no next call")
+}
+
+fn interview_of(party: Party) -> Interview { conduct(party.call(0) else panic("unreadable")) }
 
 // Returns what each caller got, and the name that the booking ends up in.
-fn take_calls(start: Form, passports: [Str]) -> (List<Remedy?>, Text) {
-  var form = copy start, remedies = List<Remedy?>()
+fn take_calls(start: Party, passports: [Str]) -> (List<Remedy?>, Text) {
+  var party = copy start, remedies = List<Remedy?>()
   for printed in passports {
-    form = after(form, caller(printed))
-    remedies.push(conduct(form.call() else panic("unreadable")).ruling?.remedy)
-    form = form.next_call() else form
+    party = after(party, caller(printed))
+    remedies.push(interview_of(party).ruling?.remedy)
+    party = party.next_call() else party
   }
 
-  (remedies, "{form.booked.surname}/{form.booked.given}")
+  (remedies, "{party.forms[0].booked.surname}/{party.forms[0].booked.given}")
 }
 
 test "one letter at a time doesn't get a booking to someone else" {
@@ -38,8 +39,8 @@ test "one letter at a time doesn't get a booking to someone else" {
 
 test "after a next call, no input changes the booking or its history" (inputs: List<Input>) {
   start = after(booked_as("HALL/DANIEL"), caller("Hall/Danila") + [:next_call])
-  end = after(start, inputs.map(input => Event.entered(input)))
-  expect (end.booked, end.history()) == (start.booked, start.history())
+  (first, last) = (start.forms[0], after(start, entered(inputs)).forms[0])
+  expect (last.booked, last.history()) == (first.booked, first.history())
 }
 
 test "a correction that fills the line doesn't open the booking to every longer name" {
@@ -69,15 +70,16 @@ test "even the longest single name can be read on the next call" {
 }
 
 test "a swap on one call doesn't use up the free correction on the next" {
-  form = after(booked_as("JON/SMITH MR"), caller("Smith/Jon") + [:next_call] + caller("Smith/John"))
-  ruling = conduct(form.call() else panic("unreadable")).ruling
+  party =
+    after(booked_as("JON/SMITH MR"), caller("Smith/Jon") + [:next_call] + caller("Smith/John"))
+  ruling = interview_of(party).ruling
   expect ruling?.remedy == some(Remedy.respell) and ruling?.fee() == 0
 }
 
 test "a correction doesn't turn the original's hyphen into the end of its first name" {
   events = caller("Smith/Mary-Louise") + [:next_call] + caller("Jones/Mary")
-  call = after(booked_as("SMYTH/MARY-LOUISE"), events).call() else panic("unreadable")
-  counted = conduct(call).from_original else panic("no original")
+  party = after(booked_as("SMYTH/MARY-LOUISE"), events)
+  counted = interview_of(party).from_original else panic("no original")
   expect reasons_to_offer(counted) == [:legal_change, :other_id]
 }
 
@@ -97,15 +99,15 @@ test "with no document, two calls get a booking no further than one would" {
 // Returns what the last caller got.
 fn last_of_new_calls(original: Str, passports: [Str]) -> Remedy? {
   var booked = Typed { surname: original }, was_changed = false, remedy: Remedy? = none
-  history: List<Event> = [:entered(:original(:surname(original)))]
+  history = entered([:original(:surname(original))])
   for printed in passports {
-    var form = after(Form { booked }, caller(printed))
-    if conduct(form.call() else panic("unreadable")).asked.has(:earlier_changes) {
-      form = after(form, [:entered(:was_changed(was_changed))] + history + caller(printed))
+    var party = after(Party.of([Form { booked }]), caller(printed))
+    if interview_of(party).asked.has(:earlier_changes) {
+      party = after(party, entered([:was_changed(was_changed)]) + history + caller(printed))
     }
 
-    remedy = conduct(form.call() else panic("unreadable")).ruling?.remedy
-    if form.next_call() is some(next) { (booked, was_changed) = (next.booked, true) }
+    remedy = interview_of(party).ruling?.remedy
+    if party.next_call() is some(next) { (booked, was_changed) = (next.forms[0].booked, true) }
   }
 
   remedy
@@ -127,9 +129,10 @@ test "a booking that matches is left alone after a marriage, whatever the system
   booked =
     each("FEATHERSTONEHAUGH/ALEXANDRA", "FEATHERSTONEHAUGH/ALEXAND", "FEATHERSTONEHAUGH/ALEXANDMRS")
   married = Form {
-    ..booked_as(booked, was_changed: true),
+    booked: Typed { surname: booked },
+    was_changed: true,
     original: Typed { surname: "SMITH/ALEXANDRA" },
   }
 
-  expect take_calls(married, ["Featherstonehaugh/Alexandra"]).0 == [:leave]
+  expect take_calls(Party.of([married]), ["Featherstonehaugh/Alexandra"]).0 == [:leave]
 }

@@ -1,5 +1,6 @@
 // Made-up calls to practice on.
 import ./form { Form, Typed }
+import ./party { Party }
 
 pub table Sample | complaint: Str                  | booked: Str                 | passport: Str                 | original: Str? {
   joined         | "They’ve run my name together." | "GARCIALOPEZ/MARIAMRS"      | "García López/María Isabel"   | none
@@ -12,7 +13,9 @@ pub table Sample | complaint: Str                  | booked: Str                
   stranger       | "My brother is going instead."  | "NOVAK/TOM"                 | "Novak/Ian"                   | none
 }
 
-pub fn Sample.form(self) -> Form {
+pub fn Sample.party(self) -> Party { Party.of([@form()]) }
+
+fn Sample.form(self) -> Form {
   form = Form { booked: typed(@booked), passport: typed(@passport) }
   original = @original else return form
   Form { ..form, was_changed: true, original: typed(original) }

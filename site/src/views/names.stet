@@ -25,10 +25,10 @@ pub view Names() {
         typed={desk.form.booked}
         reading={desk.form.booked.as_booking()}
         hint={@booking_hint}
-        is_locked={desk.form.is_locked}
+        is_locked={desk.form.lock != :nothing}
         on.edit={desk.enter(:booked(value))}
       />
-      if desk.form.is_locked {
+      if desk.form.lock != :nothing {
         <p class="locked">
           <Icon name={icons.lock}/>
           "This booking has been changed before. Its name and history are carried over, and can’t be edited. “New call” starts another booking."

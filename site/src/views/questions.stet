@@ -31,8 +31,7 @@ pub view Questions(interview: Interview) {
 }
 
 view Reply(question: Question, counted: Comparison?) {
-  live answers = desk.form.answers
-  live original_hint: Str = if desk.form.is_locked {
+  live original_hint: Str = if desk.form.lock == :whole_history {
     "It’s carried over from the last call."
   } else {
     "Take it from the booking’s history, and not from the caller."
@@ -51,7 +50,7 @@ view Reply(question: Question, counted: Comparison?) {
       yes="Changed before"
       no="Never changed"
       answer={desk.form.was_changed}
-      is_locked={desk.form.is_locked}
+      is_locked={desk.form.lock is :was_changed | :whole_history}
       on.answer={answer_earlier_changes(value)}
     />
     :original_name => <NameFields
@@ -60,21 +59,21 @@ view Reply(question: Question, counted: Comparison?) {
       typed={desk.form.original}
       reading={desk.form.original.as_booking()}
       hint={@original_hint}
-      is_locked={desk.form.is_locked}
+      is_locked={desk.form.lock == :whole_history}
       on.edit={desk.enter(:original(value))}
     />
     :reason => if counted is some(comparison) { <Reasons counted={comparison}/> }
     :birth_date => <YesOrNo
       yes="Same date"
       no="Different date"
-      answer={@answers.has_same_birth_date}
+      answer={desk.form.has_same_birth_date}
       on.answer={desk.enter(:same_birth_date(value))}
     />
     :partner_flight => <YesOrNo
       yes="Has a partner flight"
       no="Only our flights"
-      answer={@answers.has_partner_flight}
-      on.answer={desk.enter(:partner_flight(value))}
+      answer={desk.party.has_partner_flight}
+      on.answer={desk.answer_partner_flight(value)}
     />
   }
 }
@@ -105,7 +104,7 @@ view Reasons(counted: Comparison) {
 
 view Choice(label: Str, explanation: Explanation) {
   <button
-    aria-pressed={desk.form.answers.explanation == explanation}
+    aria-pressed={desk.form.explanation == explanation}
     on.click={desk.enter(:explanation(explanation))}
   >
     {label}

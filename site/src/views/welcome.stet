@@ -36,7 +36,7 @@ pub view Samples() {
           <button
             class="plain"
             aria-label={sample.complaint}
-            on.click={desk.start(sample.form(), "call")}
+            on.click={desk.start(sample.party(), "call")}
           >
             <q>{sample.complaint}</q>
             <span class="booked">{sample.booked}</span>

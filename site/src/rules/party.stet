@@ -1,0 +1,129 @@
+// Everybody on one booking, and the answer that they share.
+import ./booking { Booking }
+import ./form { Form, Input, refuses }
+import ./interview { Answers, Call, Interview, Ruling, conduct }
+import ./name { Name }
+import ./policy { max_travelers }
+
+pub type Party {
+  // Each traveler's form by their id, in the booking's order.
+  pub readonly forms: Map<Int, Form>,
+  pub readonly has_partner_flight: Bool? = none,
+  pub readonly next_id: Int,
+}
+  claim 1 <= @forms.size <= max_travelers
+  // No id is used twice, so nobody inherits what was said about a traveler who was removed.
+  claim every id, _ in @forms { id < @next_id }
+
+// How far one traveler has got. There's no call or interview until both names can be read.
+pub data Traveler { key id: Int, number: Int, form: Form, call: Call?, interview: Interview? }
+
+pub fn Party.of(forms: [Form]) -> Party {
+  require 1 <= forms.size <= max_travelers
+
+  var by_id = Map<Int, Form>()
+  for id, form in forms { by_id[id] = form }
+  Party { forms: by_id, next_id: forms.size }
+}
+
+pub fn Party.blank() -> Party { Party.of([Form {}]) }
+
+pub fn Party.is_blank(self) -> Bool { @forms.values() == [Form {}] }
+
+// After a next call, the travelers are the ones that were carried over.
+pub fn Party.is_locked(self) -> Bool { @forms.any((_, form) => form.lock != :nothing) }
+
+pub fn Party.can_add(self) -> Bool { @forms.size < max_travelers and not @is_locked() }
+
+pub fn Party.can_remove(self) -> Bool { @forms.size > 1 and not @is_locked() }
+
+pub fn Party.add(edit self) {
+  claim every id, form in old @forms { @forms.get(id) == form }
+
+  if not @can_add() { return }
+  @forms[@next_id] = Form {}
+  @next_id += 1
+}
+
+pub fn Party.remove(edit self, id: Int) {
+  claim every other, form in @forms { (old @forms).get(other) == form }
+
+  if @can_remove() { @forms.retain((other, _) => other != id) }
+}
+
+pub fn Party.enter(edit self, id: Int, input: Input) {
+  // What's typed or answered about one traveler never reaches another's form.
+  claim every other: Int { other == id or @forms.get(other) == (old @forms).get(other) }
+
+  if not @forms.has(id) or refuses(@forms[id].lock, input) { return }
+  @forms[id].enter(input)
+
+  // With nobody else on it, a new booked name may be another booking.
+  if input is :booked(_) and @forms.all((other, form) => other == id or form.is_empty()) {
+    @has_partner_flight = none
+  }
+}
+
+pub fn Party.answer_partner_flight(edit self, has_one: Bool) { @has_partner_flight = has_one }
+
+// Returns none until both of this traveler's names can be read.
+pub fn Party.call(self, id: Int) -> Call? {
+  // A traveler's history, document and date of birth are their own.
+  claim if result is some(call) {
+    @forms.get(id) is some(form)
+      and call.booking.original() == form.first_booked()?.as_booking().name()
+      and call.answers.explanation == form.explanation
+      and call.answers.has_same_birth_date == form.has_same_birth_date
+  }
+
+  form = try @forms.get(id)
+  Call {
+    booking: Booking { name: try form.booked.as_booking().name(), history: form.history() },
+    passport: try form.passport.as_passport().name(),
+    answers: Answers {
+      explanation: form.explanation,
+      has_same_birth_date: form.has_same_birth_date,
+      has_partner_flight: @has_partner_flight,
+    },
+  }
+}
+
+fn Party.number(self, id: Int) -> Int { (@forms.position(id) else panic("not on the booking")) + 1 }
+
+pub fn Party.travelers(self) -> List<Traveler> {
+  @forms.map((id, form) => {
+    call = @call(id)
+    Traveler { id, number: @number(id), form, call, interview: call.map(it => conduct(it)) }
+  })
+}
+
+pub fn Traveler.ruling(self) -> Ruling? { @interview?.ruling }
+
+pub fn Traveler.is_checked(self) -> Bool { not @form.passport.is_blank() }
+
+pub fn Traveler.is_waiting(self) -> Bool { @is_checked() and @ruling() is none }
+
+// Returns the name to enter, if this call changes it.
+fn Traveler.new_name(self) -> Name? {
+  ruling = try @ruling()
+  if ruling.remedy.changes_booking() { ruling.ticket } else { none }
+}
+
+pub fn offers_next_call(travelers: [Traveler]) -> Bool {
+  not travelers.any(it => it.is_waiting()) and travelers.any(it => it.new_name() is not none)
+}
+
+// Returns the party for the next call about this booking, if this call is over and changes a name.
+pub fn Party.next_call(self) -> Party? {
+  travelers = @travelers()
+  if not offers_next_call(travelers) { return none }
+
+  var forms = Map<Int, Form>()
+  for traveler in travelers {
+    if not traveler.form.is_empty() {
+      forms[traveler.id] = traveler.form.carried(traveler.new_name())
+    }
+  }
+
+  Party { forms, has_partner_flight: @has_partner_flight, next_id: @next_id }
+}
