@@ -66,16 +66,28 @@ html, body { background: var(--paper) }
   outline: none;
   scroll-margin-top: 10rem;
   display: grid;
+  grid-template-columns: minmax(0, 1fr);
+  gap: 1rem;
+  max-width: 82.5rem;
+  margin: 0 auto;
+  padding: 1.25rem;
+}
+
+.desk [role=tabpanel] { margin: 0; padding: 0 }
+
+.interview {
+  display: grid;
   grid-template:
     "documents guide" auto
     "lineups guide" auto
     "readback guide" 1fr / minmax(0, 1fr) 26rem;
   align-items: start;
   gap: 1rem;
-  max-width: 82.5rem;
-  margin: 0 auto;
-  padding: 1.25rem;
 }
+
+.interview:has(> .prompt) { row-gap: 0 }
+
+.prompt { margin: 0; color: var(--muted-foreground) }
 
 .panel {
   min-width: 0;
@@ -108,11 +120,9 @@ html, body { background: var(--paper) }
 }
 
 @media (max-width: 64rem) {
-  .desk > main {
-    grid-template: "documents" "lineups" "guide" "readback" / minmax(0, 1fr);
-    padding: 0.75rem;
-  }
-
+  .desk > main { padding: 0.75rem }
+  .interview { grid-template: "documents" "lineups" "guide" "readback" / minmax(0, 1fr) }
+  .prompt { margin-top: 1rem }
   .panel { padding: 0.9rem }
 }
 

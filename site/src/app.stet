@@ -1,15 +1,17 @@
 // A call center's guide to a booking whose name doesn't match the passport.
 import icons { Icon }
+import widgets/tabs
 import widgets/toasts
 import ./desk
 import ./rules/interview { Interview }
-import ./rules/party { Party }
+import ./rules/party { Party, offers_next_call }
 import ./views/lineup { Lineup }
 import ./views/names { Names }
 import ./views/outcome { Outcome }
 import ./views/policy { Policy }
 import ./views/questions { Questions }
 import ./views/readback { Readback }
+import ./views/travelers { Travelers }
 import ./views/welcome { Introduction, Samples }
 
 view Page() {
@@ -26,27 +28,36 @@ view Page() {
       </button>
     </header>
     <main id="call" tabindex="-1">
-      <Names/>
-      if desk.interview is some(interview) {
-        <Lineups interview={interview}/>
-        <div class="guide">
-          if not interview.asked.is_empty() { <Questions interview={interview}/> }
-          if desk.advice is some(advice) {
-            <Outcome
-              advice={advice}
-              changes_booking={interview.ruling?.remedy.changes_booking() == true}
-            />
-          }
-        </div>
-        if desk.advice is some(advice) { <Readback passages={advice.readback}/> }
-      } else {
-        <Samples/>
-        <Introduction/>
-      }
+      <Travelers/>
+      <tabs.Panel id="travelers"><Chosen key={desk.chosen.id}/></tabs.Panel>
     </main>
     if @is_policy_open { <Policy on.close={@is_policy_open = false}/> }
     <toasts.ToastList/>
     <p class="sr-only" role="status">{desk.advice?.headline else ""}</p>
+  </div>
+}
+
+// The chosen traveler's own names and interview.
+view Chosen() {
+  <div class="interview">
+    <Names/>
+    if desk.interview is some(interview) {
+      <Lineups interview={interview}/>
+      <div class="guide">
+        if not interview.asked.is_empty() { <Questions interview={interview}/> }
+        if desk.advice is some(advice) {
+          <Outcome advice={advice} changes_booking={offers_next_call(desk.travelers)}/>
+        }
+      </div>
+      if desk.advice is some(advice) { <Readback passages={advice.readback}/> }
+    } else if desk.travelers.size == 1 {
+      <Samples/>
+      <Introduction/>
+    } else {
+      <p class="panel guide prompt">
+        "To check traveler {desk.chosen.number}, type both the name on the booking and the name in the passport."
+      </p>
+    }
   </div>
 }
 

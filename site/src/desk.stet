@@ -1,42 +1,79 @@
 // The call that the agent is on. It's never saved or sent, since it holds passport details.
 import widgets/toasts
-import ./rules/advice { advise }
+import ./rules/advice { advice_for }
 import ./rules/call_note
 import ./rules/form { Input }
 import ./rules/party { Party }
 
 pub var party = Party.blank()
+var chosen_id = 0
 
 pub live travelers = @party.travelers()
-pub live chosen = @travelers[0]
+
+pub live chosen =
+  @travelers.first_where(it => it.id == @chosen_id) else panic("the chosen traveler has gone")
+
 pub live form = @chosen.form
 pub live call = @chosen.call
 pub live interview = @chosen.interview
+pub live advice = advice_for(@chosen)
 
-pub live advice = if @call is some(call) and @interview is some(interview) {
-  interview.ruling.map(ruling => advise(call, ruling, interview.now))
-} else {
-  none
-}
-
-pub fn enter(input: Input) { @party.enter(@chosen.id, input) }
+pub fn enter(input: Input) { @party.enter(@chosen_id, input) }
 
 pub fn answer_partner_flight(has_one: Bool) { @party.answer_partner_flight(has_one) }
 
-// Puts another call on the desk. One that was in progress can be brought back for a while, and
-// so can the one that it then replaces.
-pub action start(next: Party, focus: Str) {
+pub fn choose(id: Int) { @chosen_id = id }
+
+pub fn add_traveler() {
+  if not @party.can_add() { return }
+  @chosen_id = @party.next_id
+  @party.add()
+  Window.focus("booked")
+}
+
+// The traveler who moves up is chosen next, or else the last one.
+pub fn remove_traveler() {
+  if not @party.can_remove() { return }
+  var rest = copy @party
+  rest.remove(@chosen_id)
+  neighbor = rest.forms.key_at(min(@chosen.number, rest.forms.size) - 1)
+  notice = "Traveler {@chosen.number} was removed. Undo brings back the call as it was, with {@form.label()}."
+  swap_in(rest, neighbor, notice)
+  Window.focus("booked")
+}
+
+// Puts another call on the desk. `news` says what became of the one in progress.
+pub fn start(next: Party, focus: Str, news: Str = "The last call was cleared.") {
+  swap_in(next, next.first_id(), "{news} Undo brings back {described(@party)}.")
+  Window.focus(focus)
+}
+
+// A call that was in progress can be brought back for a while, and so can the one that it then
+// replaces.
+action swap_in(next: Party, id: Int, notice: Text) {
   overlap if running
 
   var cleared = replace(edit @party, next)
-  Window.focus(focus)
+  var cleared_id = replace(edit @chosen_id, id)
+  var words = notice
   while not cleared.is_blank() {
-    if not await toasts.show_with_button("The last call was cleared.", "Undo") { return }
+    if not await toasts.show_with_button(words, "Undo") { return }
     cleared = replace(edit @party, cleared)
+    cleared_id = replace(edit @chosen_id, cleared_id)
+    words = "That was undone. Undo brings back {described(cleared)}."
   }
 }
 
-pub fn take_next_call_on_booking() { start(@party.next_call() else return, "passport") }
+fn described(party: Party) -> Text {
+  kind = if party.is_locked() { "locked call" } else { "call" }
+  first = party.forms.value_at(0).label()
+  if party.forms.size == 1 { return "the {kind} for {first}" }
+  "the {kind} for {first} and {(party.forms.size - 1).with_noun("other", "others")}"
+}
+
+pub fn take_next_call_on_booking() {
+  start(@party.next_call() else return, "passport", news: "The next call has begun.")
+}
 
 pub action copy_note() {
   skip if running

@@ -1,5 +1,5 @@
 import test_tabs { BrowserTab, css }
-import ./steps { answer, open_call, type_name }
+import ./steps { answer, open_call, type_name, undo_latest }
 
 with test_tabs
 
@@ -45,12 +45,6 @@ fn open_next_call() -> BrowserTab {
   tab = open_call("HALL/DANIEL", "Hall/Danila")
   answer(tab, ["Never changed", "Same date", "Only our flights", "Next call on this booking"])
   tab
-}
-
-// Each call that was cleared in the last ten seconds has its own Undo, and F8 goes to the newest.
-fn undo_latest(tab: BrowserTab) {
-  tab.press("f8")
-  tab.press("enter")
 }
 
 test "after Next call, the booking and its history are shown but can't be edited" {

@@ -1,5 +1,5 @@
 // Steps that the page's tests share.
-import test_tabs { BrowserTab, open_tab }
+import test_tabs { BrowserTab, css, open_tab }
 
 // Types a name that's written as SURNAME/GIVEN into its two fields.
 pub fn type_name(tab: BrowserTab, owner: Str, line: Str) {
@@ -17,4 +17,34 @@ pub fn open_call(booked: Str, passport: Str) -> BrowserTab {
 
 pub fn answer(tab: BrowserTab, choices: [Str]) {
   for choice in choices { tab.click(choice) }
+}
+
+// Types each traveler's booked name by hand, and leaves the last one chosen.
+pub fn open_booking(names: [Str]) -> BrowserTab {
+  tab = open_tab("/")
+  for at, name in names {
+    if at > 0 { tab.click("Add a traveler") }
+    type_name(tab, "Booking", name)
+  }
+
+  tab
+}
+
+pub fn choose(tab: BrowserTab, number: Int) { tab.click(css("[role=tab]:nth-child({number})")) }
+
+// Chooses a traveler, types their passport and answers their questions.
+pub fn check(tab: BrowserTab, number: Int, passport: Str, choices: [Str] = []) {
+  choose(tab, number)
+  type_name(tab, "Passport", passport)
+  answer(tab, choices)
+}
+
+pub fn listed(tab: BrowserTab) -> List<Text> { tab.texts(css("[role=tab]")) }
+
+pub fn open_choices(tab: BrowserTab) -> List<Text> { tab.texts(css("[aria-current=step] button")) }
+
+// Each call that was cleared in the last ten seconds has its own Undo, and F8 goes to the newest.
+pub fn undo_latest(tab: BrowserTab) {
+  tab.press("f8")
+  tab.press("enter")
 }

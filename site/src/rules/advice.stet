@@ -2,6 +2,7 @@
 import ./compare { Comparison }
 import ./interview { Call, Remedy, Ruling }
 import ./name { spaced }
+import ./party { Traveler }
 import ./policy { Charge, line_room, surname_room }
 import ./readback { Passage, read_back, reads_out }
 import ./ticket
@@ -35,7 +36,20 @@ table summary(remedy: Remedy) -> (Verdict, Str, Str) {
   :refuse(_) => (:stranger, "This booking can’t be transferred", "Offer a new booking for")
 }
 
-pub fn advise(call: Call, ruling: Ruling, now: Comparison) -> Advice {
+pub fn advice_for(traveler: Traveler) -> Advice? {
+  interview = try traveler.interview
+  advise(try traveler.call, try interview.ruling, interview.now)
+}
+
+// Says in a few words how far a traveler has got.
+pub fn standing(traveler: Traveler) -> Str {
+  if traveler.ruling() is some(ruling) { return summary(ruling.remedy).1 }
+  if traveler.is_checked() { "Waiting" } else { "Not checked" }
+}
+
+pub fn verdict_for(traveler: Traveler) -> Verdict? { summary(try traveler.ruling()?.remedy).0 }
+
+fn advise(call: Call, ruling: Ruling, now: Comparison) -> Advice {
   // The agent is shown the fee that's due, and nothing else.
   claim result.charges == ruling.charges
   claim if ruling.remedy is not :refuse(_) {

@@ -61,6 +61,16 @@ pub table refuses(lock: Lock, input: Input) -> Bool {
   _                              | _                          => false
 }
 
+// Writes the booked name as the booking shows it, or as it was typed if it can't be read.
+pub fn Form.label(self) -> Text {
+  match @booked.as_booking() {
+    :read(name) => name.line()
+    :unread(:blank) => "No name"
+    :unread(_) if @booked.given.is_blank() => @booked.surname.trim()
+    :unread(_) => "{@booked.surname.trim()}/{@booked.given.trim()}"
+  }
+}
+
 // Neither name has been typed, so there's nobody here yet.
 pub fn Form.is_empty(self) -> Bool { @booked.is_blank() and @passport.is_blank() }
 

@@ -37,6 +37,8 @@ pub fn Party.can_add(self) -> Bool { @forms.size < max_travelers and not @is_loc
 
 pub fn Party.can_remove(self) -> Bool { @forms.size > 1 and not @is_locked() }
 
+pub fn Party.has_several(self) -> Bool { @forms.count((_, form) => not form.is_empty()) > 1 }
+
 pub fn Party.add(edit self) {
   claim every id, form in old @forms { @forms.get(id) == form }
 
@@ -96,6 +98,8 @@ pub fn Party.travelers(self) -> List<Traveler> {
     Traveler { id, number: @number(id), form, call, interview: call.map(it => conduct(it)) }
   })
 }
+
+pub fn Party.first_id(self) -> Int { @forms.key_at(0) }
 
 pub fn Traveler.ruling(self) -> Ruling? { @interview?.ruling }
 

@@ -1,7 +1,7 @@
 // The two documents, whose names the agent types.
 import icons { Icon }
 import ../desk
-import ../rules/form { Entry, Reading, Typed }
+import ../rules/form { Entry, Form, Reading, Typed }
 import ../rules/name { Problem, max_letters }
 
 pub view Names() {
@@ -31,7 +31,7 @@ pub view Names() {
       if desk.form.lock != :nothing {
         <p class="locked">
           <Icon name={icons.lock}/>
-          "This booking has been changed before. Its name and history are carried over, and can’t be edited. “New call” starts another booking."
+          "{what_is_locked(desk.form)} “New call” starts another booking."
         </p>
       }
     </section>
@@ -47,6 +47,16 @@ pub view Names() {
       />
     </section>
   </div>
+}
+
+fn what_is_locked(form: Form) -> Str {
+  if form.lock != :whole_history {
+    "This name is carried over, and can’t be edited. Its history is still to be found."
+  } else if form.was_changed == true {
+    "This booking has been changed before. Its name and history are carried over, and can’t be edited."
+  } else {
+    "This name has never been changed. It’s carried over, and can’t be edited."
+  }
 }
 
 // `id` goes on the first field, so that it can be given the focus.

@@ -4,24 +4,31 @@ import ../rules/compare { Comparison }
 import ../rules/interview { Explanation, Interview, Question, reasons_to_offer }
 import ./names { NameFields }
 
-table prompt(question: Question) -> Str {
-  :printed_name    => "Type the name as the passport prints it."
-  :earlier_changes => "Has the name on this booking been changed before?"
-  :original_name   => "What name was it first booked in?"
-  :reason          => "Is there a document that explains the different name?"
-  :birth_date      => "Is the date of birth the same on booking and passport?"
-  :partner_flight  => "Is any flight run by a partner airline?"
+fn prompt(question: Question, is_one_of_several: Bool) -> Text {
+  match question {
+    :printed_name => "Type the name as the passport prints it."
+    :earlier_changes if is_one_of_several => "Has this traveler’s name been changed before?"
+    :earlier_changes => "Has the name on this booking been changed before?"
+    :original_name => "What name was it first booked in?"
+    :reason => "Is there a document that explains the different name?"
+    :birth_date => "Is the date of birth the same on booking and passport?"
+    :partner_flight => "Is any flight run by a partner airline?"
+  }
 }
 
 pub view Questions(interview: Interview) {
   <section class="panel" aria-labelledby="questions-heading">
-    <header><h2 id="questions-heading">"Questions"</h2></header>
+    <header>
+      <h2 id="questions-heading">
+        "Questions" if desk.party.has_several() { " for traveler {desk.chosen.number}" }
+      </h2>
+    </header>
     <ol class="questions">
       for question in interview.asked {
         is_open = interview.ruling is none and interview.asked.last() == question
         <li aria-current={if is_open { "step" } else { none }}>
           <fieldset>
-            <legend>{prompt(question)}</legend>
+            <legend>{prompt(question, desk.party.has_several())}</legend>
             <Reply question={question} counted={interview.from_original}/>
           </fieldset>
         </li>

@@ -1,9 +1,7 @@
 import test_tabs { BrowserTab, css }
-import ../steps { answer, open_call, type_name }
+import ../steps { answer, open_call, open_choices, type_name }
 
 with test_tabs
-
-fn open_choices(tab: BrowserTab) -> List<Text> { tab.texts(css("[aria-current=step] button")) }
 
 fn chosen(tab: BrowserTab) -> List<Text> { tab.texts(css("[aria-pressed=true]")) }
 
