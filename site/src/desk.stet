@@ -2,7 +2,7 @@
 import widgets/toasts
 import ./rules/advice { advice_for }
 import ./rules/call_note
-import ./rules/form { Input }
+import ./rules/form { Input, Typed }
 import ./rules/party { Party }
 
 pub var party = Party.blank()
@@ -40,6 +40,12 @@ pub fn remove_traveler() {
   notice = "Traveler {@chosen.number} was removed. Undo brings back the call as it was, with {@form.label()}."
   swap_in(rest, neighbor, notice)
   Window.focus("booked")
+}
+
+pub fn replace_travelers(names: [Typed]) {
+  var next = copy @party
+  next.replace_all(names)
+  start(next, "passport", news: "The travelers were replaced.")
 }
 
 // Puts another call on the desk. `news` says what became of the one in progress.

@@ -30,6 +30,12 @@ pub fn open_booking(names: [Str]) -> BrowserTab {
   tab
 }
 
+pub fn paste_list(tab: BrowserTab, list: Str) {
+  tab.click("Paste a list")
+  tab.paste("List of travelers", list)
+  tab.click("Replace the travelers")
+}
+
 pub fn choose(tab: BrowserTab, number: Int) { tab.click(css("[role=tab]:nth-child({number})")) }
 
 // Chooses a traveler, types their passport and answers their questions.

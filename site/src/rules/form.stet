@@ -5,6 +5,12 @@ import ./name { Name, Problem, max_letters, spaced }
 
 pub data Typed { surname: Text = "", given: Text = "" }
 
+// Puts SURNAME/GIVEN into its two fields.
+pub fn Typed.from_line(line: Str) -> Typed {
+  (surname, given) = line.cut('/')
+  Typed { surname: surname.trim(), given: given?.trim() else "" }
+}
+
 // The new text of one field. Two may arrive between draws, as when a browser fills both in.
 pub type Entry = surname(Text) | given(Text)
 

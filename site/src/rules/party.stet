@@ -1,6 +1,6 @@
 // Everybody on one booking, and the answer that they share.
 import ./booking { Booking }
-import ./form { Form, Input, refuses }
+import ./form { Form, Input, Typed, refuses }
 import ./interview { Answers, Call, Interview, Ruling, conduct }
 import ./name { Name }
 import ./policy { max_travelers }
@@ -51,6 +51,13 @@ pub fn Party.remove(edit self, id: Int) {
   claim every other, form in @forms { (old @forms).get(other) == form }
 
   if @can_remove() { @forms.retain((other, _) => other != id) }
+}
+
+// Every answer goes with the travelers, since the list may be another booking's.
+pub fn Party.replace_all(edit self, names: [Typed]) {
+  require 1 <= names.size <= max_travelers
+
+  if not @is_locked() { self = Party.of(names.map(booked => Form { booked })) }
 }
 
 pub fn Party.enter(edit self, id: Int, input: Input) {

@@ -4,6 +4,7 @@ import ./compare { compare }
 import ./form { Form, Input }
 import ./interview { Call, Explanation, Remedy, conduct }
 import ./name { Name }
+import ./name_list
 import ./party { Party }
 
 pub type Event =
@@ -11,6 +12,7 @@ pub type Event =
   | partner_flight(Bool)
   | add
   | remove(id: Int)
+  | paste(Text)
   | next_call
 
 // Returns none if there's a `next_call` where the page doesn't offer one.
@@ -32,6 +34,7 @@ pub fn replay(start: Party, events: [Event]) -> Party? {
       :partner_flight(has_one) => party.answer_partner_flight(has_one)
       :add => party.add()
       :remove(id) => party.remove(id)
+      :paste(text) => party.replace_all(name_list.read(text) catch _ { continue })
       :next_call => party = try party.next_call()
     }
   }
@@ -89,7 +92,8 @@ spec fn keeps_originals(start: Party, end: Party, events: [Event]) -> Bool {
 }
 
 fn edits_history(event: Event, id: Int) -> Bool {
-  event is :entered(edited, :booked(_) | :was_changed(_) | :original(_)) and edited == id
+  event is :paste(_)
+    or (event is :entered(edited, :booked(_) | :was_changed(_) | :original(_)) and edited == id)
 }
 
 // An answer was given for this traveler, after every change of caller or of their names. A locked

@@ -16,12 +16,7 @@ pub table Sample | complaint: Str                  | booked: Str                
 pub fn Sample.party(self) -> Party { Party.of([@form()]) }
 
 fn Sample.form(self) -> Form {
-  form = Form { booked: typed(@booked), passport: typed(@passport) }
+  form = Form { booked: Typed.from_line(@booked), passport: Typed.from_line(@passport) }
   original = @original else return form
-  Form { ..form, was_changed: true, original: typed(original) }
-}
-
-fn typed(line: Str) -> Typed {
-  (surname, given) = line.cut('/')
-  Typed { surname, given: given else "" }
+  Form { ..form, was_changed: true, original: Typed.from_line(original) }
 }

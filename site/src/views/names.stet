@@ -104,7 +104,7 @@ pub view NameFields(
 }
 
 // A name that hasn't been typed yet isn't a mistake.
-fn explain(problem: Problem) -> Text? {
+pub fn explain(problem: Problem) -> Text? {
   match problem {
     :blank => none
     :too_long => "That’s over {max_letters} letters. Type only the name."

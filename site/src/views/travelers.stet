@@ -4,12 +4,18 @@ import widgets/tabs
 import ../desk
 import ../rules/advice { standing, verdict_for }
 import ../rules/party { Traveler }
+import ./paste { PasteList }
 
 pub view Travelers() {
+  var is_pasting = false
+
   <section class="panel travelers" aria-labelledby="travelers-heading">
     <header>
       <h2 id="travelers-heading">"Travelers"</h2>
       <div class="changes">
+        <button disabled={desk.party.is_locked()} on.click={@is_pasting = true}>
+          <Icon name={icons.clipboard_paste}/>"Paste a list"
+        </button>
         <button disabled={not desk.party.can_add()} on.click={desk.add_traveler()}>
           <Icon name={icons.user_plus}/>"Add a traveler"
         </button>
@@ -31,6 +37,7 @@ pub view Travelers() {
         }
       }
     </tabs.Tabs>
+    if @is_pasting { <PasteList on.close={@is_pasting = false}/> }
   </section>
 }
 

@@ -71,6 +71,7 @@ test "after Next call, every traveler is counted from their own original" {
     choose(tab, number)
     expect tab.attribute("Booking surname", "readonly") is not none
     expect tab.is_disabled("Add a traveler") and tab.is_disabled("Remove traveler {number}")
+    expect tab.is_disabled("Paste a list")
   }
 
   expect tab.has_text(css(".locked"), "Its history is still to be found.")
