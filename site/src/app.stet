@@ -49,7 +49,9 @@ view Chosen() {
           <Outcome advice={advice} changes_booking={offers_next_call(desk.travelers)}/>
         }
       </div>
-      if desk.advice is some(advice) { <Readback passages={advice.readback}/> }
+      if desk.advice is some(advice) and not advice.readback.is_empty() {
+        <Readback passages={advice.readback}/>
+      }
     } else if desk.travelers.size == 1 {
       <Samples/>
       <Introduction/>

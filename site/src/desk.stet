@@ -22,6 +22,10 @@ pub fn enter(input: Input) { @party.enter(@chosen_id, input) }
 
 pub fn answer_partner_flight(has_one: Bool) { @party.answer_partner_flight(has_one) }
 
+pub fn answer_clash(other: Int, is_same_date: Bool) {
+  @party.answer_clash(@chosen_id, other, is_same_date)
+}
+
 pub fn choose(id: Int) { @chosen_id = id }
 
 pub fn add_traveler() {

@@ -47,6 +47,8 @@ pub fn check(tab: BrowserTab, number: Int, passport: Str, choices: [Str] = []) {
 
 pub fn listed(tab: BrowserTab) -> List<Text> { tab.texts(css("[role=tab]")) }
 
+pub const usual: List<Str> = ["Never changed", "Same date"]
+
 pub fn open_choices(tab: BrowserTab) -> List<Text> { tab.texts(css("[aria-current=step] button")) }
 
 // Each call that was cleared in the last ten seconds has its own Undo, and F8 goes to the newest.

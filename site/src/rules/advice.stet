@@ -16,9 +16,10 @@ pub table Verdict | label: Str {
 pub data Advice {
   verdict: Verdict,
   headline: Text,
-  // What to do with `line`, which is the name as the booking should have it.
+  // What to do with `line`, which is the name as the booking should have it. There's none for a
+  // passport that's already on the booking.
   instruction: Text,
-  line: Text,
+  line: Text?,
   notes: List<Text>,
   proof: List<Text>,
   fee: Text,
@@ -28,12 +29,13 @@ pub data Advice {
 }
 
 table summary(remedy: Remedy) -> (Verdict, Str, Str) {
-  :leave     => (:formatting, "No change is needed", "Leave the booking as")
-  :rearrange => (:formatting, "Put the names in the right fields", "Enter the name as")
-  :restore   => (:correction, "Undo the earlier change", "Enter the name as")
-  :respell   => (:correction, "Correct the spelling", "Enter the name as")
-  :rename(_) => (:correction, "Change the name, once you have proof", "Enter the name as")
-  :refuse(_) => (:stranger, "This booking can’t be transferred", "Offer a new booking for")
+  :leave             => (:formatting, "No change is needed", "Leave the booking as")
+  :rearrange         => (:formatting, "Put the names in the right fields", "Enter the name as")
+  :restore           => (:correction, "Undo the earlier change", "Enter the name as")
+  :respell           => (:correction, "Correct the spelling", "Enter the name as")
+  :rename(_)         => (:correction, "Change the name, once you have proof", "Enter the name as")
+  :refuse(_)         => (:stranger, "This booking can’t be transferred", "Offer a new booking for")
+  :already_booked(_) => (:stranger, "This passport is already on the booking", "Change nothing")
 }
 
 pub fn advice_for(traveler: Traveler) -> Advice? {
@@ -42,7 +44,7 @@ pub fn advice_for(traveler: Traveler) -> Advice? {
 }
 
 // Says in a few words how far a traveler has got.
-pub fn standing(traveler: Traveler) -> Str {
+pub fn standing(traveler: Traveler) -> Text {
   if traveler.ruling() is some(ruling) { return summary(ruling.remedy).1 }
   if traveler.is_checked() { "Waiting" } else { "Not checked" }
 }
@@ -57,33 +59,43 @@ fn advise(call: Call, ruling: Ruling, now: Comparison) -> Advice {
   }
 
   // No letter is changed on the caller's word alone.
-  claim if ruling.remedy is not (:leave | :rearrange | :refuse(_)) {
+  claim if ruling.remedy is not (:leave | :rearrange | :refuse(_) | :already_booked(_)) {
     result.proof.has("Passport photo page")
   }
 
   // The agent enters the ticket's name, and reads the same name back.
-  claim ruling.remedy == :leave
+  claim ruling.remedy is :leave | :already_booked(_)
     or result.line == "{spaced(ruling.ticket.surname)}/{spaced(ruling.ticket.given)}"
-  claim reads_out(result.readback, ruling.ticket, call.passport.is_single())
+  claim if ruling.remedy is :already_booked(_) {
+    result.line is none and result.readback.is_empty()
+  } else {
+    reads_out(result.readback, ruling.ticket, call.passport.is_single())
+  }
 
   (verdict, headline, instruction) = summary(ruling.remedy)
+  is_already_booked = ruling.remedy is :already_booked(_)
+  name = if ruling.remedy == :leave { call.booking.name } else { ruling.ticket }
   Advice {
     verdict,
     headline,
     instruction,
-    line: if ruling.remedy == :leave { call.booking.name.line() } else { ruling.ticket.line() },
+    line: if is_already_booked { none } else { name.line() },
     notes: notes(call, ruling),
     proof: proof_needed(call, ruling.remedy),
     fee: fee_in_words(ruling),
     charges: ruling.charges,
     script: script(ruling),
-    readback: read_back(call.passport, ruling, now),
+    readback: if is_already_booked { [] } else { read_back(call.passport, ruling, now) },
   }
 }
 
 fn notes(call: Call, ruling: Ruling) -> List<Text> {
   var found = List<Text>()
   if ruling.remedy == :leave { return found }
+  if ruling.remedy is :already_booked(holder) {
+    return ["It belongs to traveler {holder.number}, {holder.label}."]
+  }
+
   if call.passport.is_single() {
     found.push("FNU only fills the spare field. The traveler has one name.")
   }
@@ -111,7 +123,7 @@ fn proof_needed(call: Call, remedy: Remedy) -> List<Text> {
       original = call.booking.original() else panic("a name is only changed from a known original")
       [photo_page, "{reason.document} that shows the name first booked, {original.line()}"]
     }
-    :leave | :rearrange | :refuse(_) => []
+    :leave | :rearrange | :refuse(_) | :already_booked(_) => []
   }
 }
 
@@ -135,5 +147,6 @@ fn script(ruling: Ruling) -> Text {
     :rename(_) => "I can change the name once I’ve seen both documents. {price}"
     :refuse(:name) => "That name is too different from the one first booked, and without a document I have to treat it as another traveler’s. I can help with a new booking."
     :refuse(:birth_date) => "The name and the date of birth both differ, so I have to treat this as another traveler. I can help with a new booking."
+    :already_booked(holder) => "That passport already has a seat on this booking, as {holder.label}, so I can’t use it for another traveler."
   }
 }

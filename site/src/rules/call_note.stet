@@ -16,7 +16,9 @@ pub fn write(call: Call, interview: Interview, advice: Advice) -> Text {
     lines.push("Letters changed from that: {counted.changes()}")
   }
 
-  lines.push("{advice.instruction}: {advice.line}")
+  lines.push(
+    if advice.line is some(line) { "{advice.instruction}: {line}" } else { advice.instruction }
+  )
   lines.extend(advice.notes)
   lines.push("Proof: {if advice.proof.is_empty() { "None" } else { advice.proof.join("; ") }}")
   lines.push("Fee: {advice.fee}")

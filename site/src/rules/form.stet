@@ -80,6 +80,10 @@ pub fn Form.label(self) -> Text {
 // Neither name has been typed, so there's nobody here yet.
 pub fn Form.is_empty(self) -> Bool { @booked.is_blank() and @passport.is_blank() }
 
+pub fn Form.lacks_booked_name(self) -> Bool {
+  @booked.as_booking() is :unread(_) and not @is_empty()
+}
+
 pub fn Form.history(self) -> History {
   was_changed = @was_changed else return :unknown
   if was_changed { :changed(@original.as_booking().name()) } else { :unchanged }

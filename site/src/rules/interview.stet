@@ -6,8 +6,17 @@ import ./name { Name }
 import ./policy { Charge, Reason }
 import ./ticket
 
+// Another traveler on the same booking. `label` is their booked name.
+pub data Companion { id: Int, number: Int, label: Text }
+
+// The passport fits this companion's name too. The answer says whether they're booked with its date
+// of birth.
+pub data Clash { companion: Companion, is_same_date: Bool? = none }
+
 pub type Question =
   | printed_name
+  | companion_name(Companion)
+  | companion_birth_date(Companion)
   | earlier_changes
   | original_name
   | reason
@@ -16,19 +25,33 @@ pub type Question =
 
 pub type Explanation = documented(Reason) | undocumented
 
-// The first question is answered by the passport's name, and the next two by the booking's history.
+// The other questions are answered by the names, the clashes and the booking's history.
 pub data Answers {
   explanation: Explanation? = none,
   has_same_birth_date: Bool? = none,
   has_partner_flight: Bool? = none,
 }
 
-pub data Call { booking: Booking, passport: Name, answers: Answers = Answers {} }
+pub data Call {
+  booking: Booking,
+  passport: Name,
+  answers: Answers = Answers {},
+  clashes: List<Clash> = [],
+  // A companion whose booked name can't be read, and so might be the passport's holder.
+  unread: Companion? = none,
+}
 
 pub type Mismatch = name | birth_date
 
 // `restore` undoes an earlier change to a booking that was right to begin with.
-pub type Remedy = leave | rearrange | restore | respell | rename(Reason) | refuse(Mismatch)
+pub type Remedy =
+  | leave
+  | rearrange
+  | restore
+  | respell
+  | rename(Reason)
+  | refuse(Mismatch)
+  | already_booked(holder: Companion)
 
 // `ticket` is the name to travel under, without its title. After a refusal, it's for a new booking.
 pub data Ruling { remedy: Remedy, ticket: Name, charges: List<Charge> }
@@ -48,32 +71,50 @@ fn total(charges: [Charge]) -> Int { charges.sum(charge => charge.dollars) }
 
 pub fn conduct(call: Call) -> Interview {
   spec is_formatting = compare(call.booking.name, call.passport).changes() == 0
+  spec is_alone = call.clashes.is_empty() and call.unread is none
   claim result.now == compare(call.booking.name, call.passport)
   claim result.from_original == call.booking.original().map(it => compare(it, call.passport))
 
   // Formatting never costs anything, and on a booking that was never changed, only the date of
   // birth can lead to a refusal.
   claim if is_formatting and result.ruling is some(ruling) { ruling.fee() == 0 }
-  claim if is_formatting and call.booking.history == :unchanged {
+  claim if is_alone and is_formatting and call.booking.history == :unchanged {
     remedy_due: Remedy = if result.now.layout == :straight { :leave } else { :rearrange }
     settles(call, result, remedy_due, history_questions(call, result.now))
   }
 
   // A move or a cut waits for the history.
   claim if is_formatting and needs_history(result.now) and call.booking.original() is none {
-    result.ruling is none and result.asked == history_questions(call, result.now)
+    (result.ruling?.remedy is none | some(:already_booked(_)))
+      and if is_alone or result.now.layout == :straight {
+        result.ruling is none and result.asked == history_questions(call, result.now)
+      }
   }
 
   // If the fields are in order, the booking is left alone, unless corrections have led up to it.
   claim if is_formatting
       and result.now.layout == :straight
       and (has_whole_name(result.now) or call.booking.original() is not none)
-      and not is_reached_by_corrections(call) {
+      and not is_reached_by_corrections(call)
+      and (is_alone
+        or not result.now.has_joined_initial()
+        or call.answers.has_same_birth_date != false) {
     settles(call, result, :leave, history_questions(call, result.now))
   }
 
+  // One passport, one seat. No name is changed and no new booking is offered until every booked
+  // name can be read, and each companion whom the passport fits is known to have another date of
+  // birth.
+  claim if result.ruling is some(ruling) and ruling.remedy is not (:leave | :already_booked(_)) {
+    has_no_other_seat(call)
+  }
+
+  claim if result.ruling is some(ruling) and ruling.remedy is :already_booked(holder) {
+    call.unread is none and call.clashes.has(Clash { companion: holder, is_same_date: true })
+  }
+
   // PAULA's booking never goes to Paul Anthony unless they share a date of birth.
-  claim if result.ruling is some(ruling) and ruling.remedy is not :refuse(_) {
+  claim if result.ruling is some(ruling) and ruling.remedy.accepts() {
     is_original_counted = ruling.remedy != :leave
     relies_on_initial = (is_formatting and result.now.has_joined_initial())
       or (is_original_counted and result.from_original?.has_joined_initial() == true)
@@ -82,7 +123,8 @@ pub fn conduct(call: Call) -> Interview {
 
   // A pasted line can only confirm a name, so nobody is charged or turned away over its letters.
   claim if call.passport.is_machine_read and result.ruling is some(ruling) {
-    ruling.fee() == 0 and ruling.remedy is :leave | :rearrange | :refuse(:birth_date)
+    ruling.fee() == 0
+      and ruling.remedy is :leave | :rearrange | :refuse(:birth_date) | :already_booked(_)
   }
 
   claim if call.passport.is_machine_read and not is_formatting {
@@ -92,7 +134,7 @@ pub fn conduct(call: Call) -> Interview {
   claim if result.ruling is some(ruling) { guards_against_transfer(call, ruling) }
 
   // Whatever the remedy, a different name is only accepted with the same date of birth.
-  claim if not is_formatting and result.ruling is some(ruling) and ruling.remedy is not :refuse(_) {
+  claim if not is_formatting and result.ruling is some(ruling) and ruling.remedy.accepts() {
     call.answers.has_same_birth_date == true
   }
 
@@ -101,7 +143,7 @@ pub fn conduct(call: Call) -> Interview {
   }
 
   // The name to enter is the passport's, and a new name or a new booking has all of it.
-  claim if result.ruling is some(ruling) {
+  claim if result.ruling is some(ruling) and ruling.remedy is not :already_booked(_) {
     ticket.is_name_of(ruling.ticket, call.passport, ruling.remedy is :rename(_) | :refuse(_))
   }
 
@@ -110,6 +152,7 @@ pub fn conduct(call: Call) -> Interview {
       and not is_formatting
       and result.now.is_small()
       and not call.passport.is_machine_read
+      and has_no_other_seat(call)
       and call.answers.has_same_birth_date == true
       and call.answers.has_partner_flight == false {
     result.ruling is some(ruling) and ruling.remedy == :respell and ruling.charges.is_empty()
@@ -127,7 +170,7 @@ pub fn conduct(call: Call) -> Interview {
   // Whatever the names are, the interview only ever waits for a question that it has asked.
   claim terminates
   claim never panics except ["deep recursion"]
-  claim result.asked.size <= 5
+  claim result.asked.size <= 5 + call.clashes.size
   claim if result.ruling is none { result.asked.last() is some(last) and is_open(call, last) }
 
   now = compare(call.booking.name, call.passport)
@@ -163,8 +206,12 @@ pub spec fn guards_against_transfer(call: Call, ruling: Ruling) -> Bool {
     :rename(reason) => is_same_person
       and call.answers.explanation == some(Explanation.documented(reason))
       and could_explain(call, reason)
-    :refuse(_) => true
+    :refuse(_) | :already_booked(_) => true
   }
+}
+
+spec fn has_no_other_seat(call: Call) -> Bool {
+  call.unread is none and every clash in call.clashes { clash.is_same_date == false }
 }
 
 spec fn needs_history(now: Comparison) -> Bool {
@@ -210,7 +257,7 @@ spec fn fee_due(remedy: Remedy, call: Call, now: Comparison, from_original: Comp
   match remedy {
     :respell => reissue + (if is_repeat(call.booking, now, from_original) { 25 } else { 0 })
     :rename(_) => reissue + 30
-    :leave | :rearrange | :restore | :refuse(_) => 0
+    :leave | :rearrange | :restore | :refuse(_) | :already_booked(_) => 0
   }
 }
 
@@ -230,6 +277,8 @@ spec fn could_explain(call: Call, reason: Reason) -> Bool {
 spec fn is_open(call: Call, question: Question) -> Bool {
   match question {
     :printed_name => call.passport.is_machine_read
+    :companion_name(companion) => call.unread == companion
+    :companion_birth_date(companion) => call.clashes.has(Clash { companion })
     :earlier_changes => call.booking.history == :unknown
     :original_name => call.booking.history == :changed(none)
     :reason => match call.answers.explanation {
@@ -259,19 +308,32 @@ fn inquire(
   edit asked: List<Question>,
 ) -> Remedy? {
   if awaits_printed_name(call.passport, now, edit asked) { return none }
-  may_leave = may_be_left(call.booking, now, from_original)
+  if may_be_left(call.booking, now, from_original) {
+    if now.cuts_more_than_middle_names() { _ = try ask_history(call, from_original, edit asked) }
+    remedy = try confirmed(:leave, [now], call.answers, edit asked)
+    if remedy != :leave and try find_seat(call, edit asked) is :taken(holder) {
+      return :already_booked(holder)
+    }
 
-  // Even a cut or a move needs the history, since an earlier agent may have taken the first step.
-  // Enough moves would turn RONALD into ARNOLD.
-  if not may_leave or now.cuts_more_than_middle_names() {
-    asked.push(:earlier_changes)
-    if call.booking.history is :changed(_) { asked.push(:original_name) }
-    if from_original is none { return none }
+    return remedy
   }
 
-  if may_leave { return confirmed(:leave, [now], call.answers, edit asked) }
-  counted = try from_original
-  if awaits_printed_name(call.passport, counted, edit asked) { return none }
+  // The companions come before the history, unless it's the history that rules out a booking which
+  // matches, or that calls for the printed name.
+  is_history_first = (now.changes() == 0 and now.layout == :straight)
+    or (call.passport.is_machine_read and from_original is some(it) and it.changes() > 0)
+  if is_history_first {
+    known = try ask_history(call, from_original, edit asked)
+    if awaits_printed_name(call.passport, known, edit asked) { return none }
+  }
+
+  if try find_seat(call, edit asked) is :taken(holder) { return :already_booked(holder) }
+  counted = if is_history_first {
+    try from_original
+  } else {
+    try ask_history(call, from_original, edit asked)
+  }
+
   is_formatting = now.changes() == 0
   if is_formatting and counted.is_small() {
     return confirmed(:rearrange, [now, counted], call.answers, edit asked)
@@ -295,6 +357,34 @@ fn inquire(
   asked.push(:partner_flight)
   _ = try call.answers.has_partner_flight
   remedy
+}
+
+// Even a cut or a move needs the history, since an earlier agent may have taken the first step.
+// Enough moves would turn RONALD into ARNOLD.
+fn ask_history(call: Call, from_original: Comparison?, edit asked: List<Question>) -> Comparison? {
+  asked.push(:earlier_changes)
+  if call.booking.history is :changed(_) { asked.push(:original_name) }
+  from_original
+}
+
+type OtherSeat = not_found | taken(holder: Companion)
+
+// Finds out whether the passport's holder is already on the booking.
+fn find_seat(call: Call, edit asked: List<Question>) -> OtherSeat? {
+  if call.unread is some(companion) {
+    asked.push(:companion_name(companion))
+    return none
+  }
+
+  // One yes settles it, even if a companion who's listed earlier hasn't been asked about.
+  is_settled = call.clashes.any(clash => clash.is_same_date == true)
+  for clash in call.clashes {
+    if is_settled and clash.is_same_date is none { continue }
+    asked.push(:companion_birth_date(clash.companion))
+    if try clash.is_same_date { return :taken(clash.companion) }
+  }
+
+  :not_found
 }
 
 // A letter that's counted against a pasted line may only be that line's spelling of an accent, or
@@ -340,6 +430,7 @@ fn ticket_for(remedy: Remedy, call: Call, now: Comparison) -> Name {
   match remedy {
     :leave | :rearrange | :restore | :respell => ticket.corrected(call.passport, now)
     :rename(_) | :refuse(_) => ticket.afresh(call.passport)
+    :already_booked(_) => call.booking.name
   }
 }
 
@@ -384,4 +475,7 @@ fn change_so_far(booking: Booking) -> Comparison? {
   compare(try booking.original(), try booking.name.as_passport())
 }
 
-pub fn Remedy.changes_booking(self) -> Bool { self is not (:leave | :refuse(_)) }
+// Whether the passport's holder gets this seat.
+pub fn Remedy.accepts(self) -> Bool { self is not (:refuse(_) | :already_booked(_)) }
+
+pub fn Remedy.changes_booking(self) -> Bool { @accepts() and self != :leave }

@@ -1,7 +1,8 @@
-// Everybody on one booking, and the answer that they share.
+// Everybody on one booking, and the answers that are about more than one of them.
 import ./booking { Booking }
+import ./compare { compare }
 import ./form { Form, Input, Typed, refuses }
-import ./interview { Answers, Call, Interview, Ruling, conduct }
+import ./interview { Answers, Call, Clash, Companion, Interview, Ruling, conduct }
 import ./name { Name }
 import ./policy { max_travelers }
 
@@ -9,11 +10,20 @@ pub type Party {
   // Each traveler's form by their id, in the booking's order.
   pub readonly forms: Map<Int, Form>,
   pub readonly has_partner_flight: Bool? = none,
+  // This has (a, b) if a's passport fits b, with the answer to whether b is booked with its date of
+  // birth. Comparing every pair on each keystroke would be too slow.
+  pub readonly clashes: Map<(Int, Int), Bool?> = Map(),
   pub readonly next_id: Int,
 }
   claim 1 <= @forms.size <= max_travelers
   // No id is used twice, so nobody inherits what was said about a traveler who was removed.
   claim every id, _ in @forms { id < @next_id }
+  claim every id, form in @forms {
+    every other_id, other in @forms {
+      id == other_id
+        or @clashes.has((id, other_id)) == fits(form.passport, other.booked, other.passport)
+    }
+  }
 
 // How far one traveler has got. There's no call or interview until both names can be read.
 pub data Traveler { key id: Int, number: Int, form: Form, call: Call?, interview: Interview? }
@@ -21,9 +31,35 @@ pub data Traveler { key id: Int, number: Int, form: Form, call: Call?, interview
 pub fn Party.of(forms: [Form]) -> Party {
   require 1 <= forms.size <= max_travelers
 
-  var by_id = Map<Int, Form>()
-  for id, form in forms { by_id[id] = form }
-  Party { forms: by_id, next_id: forms.size }
+  var by_id = Map<Int, Form>(), clashes = Map<(Int, Int), Bool?>()
+  for id, form in forms {
+    by_id[id] = form
+    find_clashes(by_id, id, edit clashes)
+  }
+
+  Party { forms: by_id, clashes, next_id: forms.size }
+}
+
+// Whether a passport counts no letters against another traveler's booked name, or against their
+// passport written as a booking.
+pub fn fits(passport: Typed, their_booking: Typed, their_passport: Typed) -> Bool {
+  name = passport.as_passport().name() else return false
+  is_match(their_booking, name) or is_match(their_passport, name)
+}
+
+fn is_match(booked: Typed, passport: Name) -> Bool {
+  booked.as_booking() is :read(name) and compare(name, passport).changes() == 0
+}
+
+// Checks one traveler against each of the others, both ways, and forgets those pairs' answers.
+fn find_clashes(forms: Map<Int, Form>, id: Int, edit clashes: Map<(Int, Int), Bool?>) {
+  form = forms[id]
+  clashes.retain((pair, _) => pair.0 != id and pair.1 != id)
+  for other_id, other in forms {
+    if other_id == id { continue }
+    if fits(form.passport, other.booked, other.passport) { clashes[(id, other_id)] = none }
+    if fits(other.passport, form.booked, form.passport) { clashes[(other_id, id)] = none }
+  }
 }
 
 pub fn Party.blank() -> Party { Party.of([Form {}]) }
@@ -44,6 +80,7 @@ pub fn Party.add(edit self) {
 
   if not @can_add() { return }
   @forms[@next_id] = Form {}
+  find_clashes(@forms, @next_id, edit @clashes)
   @next_id += 1
 }
 
@@ -66,6 +103,7 @@ pub fn Party.enter(edit self, id: Int, input: Input) {
 
   if not @forms.has(id) or refuses(@forms[id].lock, input) { return }
   @forms[id].enter(input)
+  if input is :booked(_) | :passport(_) { find_clashes(@forms, id, edit @clashes) }
 
   // With nobody else on it, a new booked name may be another booking.
   if input is :booked(_) and @forms.all((other, form) => other == id or form.is_empty()) {
@@ -74,6 +112,11 @@ pub fn Party.enter(edit self, id: Int, input: Input) {
 }
 
 pub fn Party.answer_partner_flight(edit self, has_one: Bool) { @has_partner_flight = has_one }
+
+// Says whether `other` is booked with the date of birth in the passport that's typed for `id`.
+pub fn Party.answer_clash(edit self, id: Int, other: Int, is_same_date: Bool) {
+  if @clashes.has((id, other)) { @clashes[(id, other)] = is_same_date }
+}
 
 // Returns none until both of this traveler's names can be read.
 pub fn Party.call(self, id: Int) -> Call? {
@@ -86,6 +129,7 @@ pub fn Party.call(self, id: Int) -> Call? {
   }
 
   form = try @forms.get(id)
+  others = @forms.keys().filter(other => other != id)
   Call {
     booking: Booking { name: try form.booked.as_booking().name(), history: form.history() },
     passport: try form.passport.as_passport().name(),
@@ -94,7 +138,18 @@ pub fn Party.call(self, id: Int) -> Call? {
       has_same_birth_date: form.has_same_birth_date,
       has_partner_flight: @has_partner_flight,
     },
+    clashes: others.filter_map(other => {
+      is_same_date = try @clashes.get((id, other))
+      Clash { companion: @companion(other), is_same_date }
+    }),
+    unread: others
+      .first_where(other => @forms[other].lacks_booked_name())
+      .map(it => @companion(it)),
   }
+}
+
+fn Party.companion(self, id: Int) -> Companion {
+  Companion { id, number: @number(id), label: @forms[id].label() }
 }
 
 fn Party.number(self, id: Int) -> Int { (@forms.position(id) else panic("not on the booking")) + 1 }

@@ -1,4 +1,6 @@
-import ./form { Lock, Typed }
+import ./booking_system
+import ./form { Lock }
+import ./interview { Question, Remedy }
 
 fn traveler(booked: Str, passport: Str = "", was_changed: Bool? = none) -> Form {
   Form { booked: Typed { surname: booked }, passport: Typed { surname: passport }, was_changed }
@@ -65,4 +67,70 @@ test "a next call locks as much of each history as is known, and drops an empty 
   expect next.forms.values().map(it => it.first_booked()?.surname)
     == ["HALL/DANIEL", "WILL/IAM", "HALL/PETER", "WILL/IAM", "HALL/BOB"]
   expect next.forms.values().all(it => it.booked.surname.starts_with("HALL"))
+}
+
+fn asked(party: Party) -> List<Question> { party.travelers()[0].interview?.asked else [] }
+
+fn remedy(party: Party) -> Remedy? { party.travelers()[0].ruling()?.remedy }
+
+fn about(party: Party, id: Int) -> Question { :companion_birth_date(party.companion(id)) }
+
+test "a passport clashes with another's booked name or passport, however it's formatted" {
+  other = each(
+    traveler("HANS/MUELLER MR"),
+    traveler("MILLER/HANS", "Müller/Dr. Hans"),
+    traveler("MILLER/HANS", "P<D<<MUELLER<<HANS<<<<<"),
+  )
+
+  party = Party.of([traveler("MUELER/HANS", "Mueller/Hans"), other])
+  expect asked(party) == [about(party, 1)]
+}
+
+test "any passport clashes with itself" (person: booking_system.Traveler) {
+  if person.is_too_long() { return }
+  passport = Typed { surname: each(person.on_passport(), person.on_machine_line()) }
+  if passport.as_passport() is :read(_) { expect fits(passport, Typed {}, passport) }
+}
+
+test "each clash is asked about in turn, and any yes ends the interview" {
+  var party = Party.of([
+    traveler("LI/JONH", "Li/John"), traveler("LI/JOHN"), traveler("LI/BO"), traveler("LI/JOHN MR"),
+  ])
+
+  party.answer_clash(0, 1, false)
+  expect asked(party) == [about(party, 1), about(party, 3)] and remedy(party) is none
+  party.answer_clash(0, 3, true)
+  holder = Remedy.already_booked(party.companion(3))
+  expect remedy(party) == holder
+
+  // Only the edited traveler's answer is forgotten.
+  party.enter(1, :booked(:surname("LI/JOHN MSTR")))
+  expect asked(party) == [about(party, 3)] and remedy(party) == holder
+  party.remove(3)
+  expect asked(party) == [about(party, 1)] and remedy(party) is none
+}
+
+test "only the printed name comes before a clash" {
+  twin = traveler("SMITH/MARIA")
+  pasted = "P<GBRSMITH<<MARIA<<<"
+  expect asked(Party.of([traveler("SMITH/MARIO", pasted), twin])) == [:printed_name]
+  swapped = Party.of([traveler("MARIA/SMITH", pasted), twin])
+  expect asked(swapped) == [about(swapped, 1)]
+
+  changed = Form {
+    ..traveler("MARIA/SMITH", pasted, true),
+    original: Typed { surname: "MARIO/SMITH" },
+  }
+
+  expect asked(Party.of([changed, twin])) == [:earlier_changes, :original_name, :printed_name]
+}
+
+test "Paul isn't offered a new booking over PAULA's seat, if he has his own" {
+  var party = Party.of([traveler("SMITH/PAULA", "Smith/Paul Anthony"), traveler("SMITH/PAUL")])
+  party.enter(0, :same_birth_date(true))
+  expect asked(party) == [:birth_date] and remedy(party) == some(Remedy.leave)
+  party.enter(0, :same_birth_date(false))
+  expect asked(party) == [:birth_date, about(party, 1)] and remedy(party) is none
+  party.answer_clash(0, 1, false)
+  expect remedy(party) == some(Remedy.refuse(:birth_date))
 }

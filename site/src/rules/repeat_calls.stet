@@ -10,6 +10,7 @@ import ./party { Party }
 pub type Event =
   | entered(id: Int, input: Input)
   | partner_flight(Bool)
+  | clash(id: Int, other: Int, is_same_date: Bool)
   | add
   | remove(id: Int)
   | paste(Text)
@@ -32,6 +33,7 @@ pub fn replay(start: Party, events: [Event]) -> Party? {
     match event {
       :entered(id, input) => party.enter(id, input)
       :partner_flight(has_one) => party.answer_partner_flight(has_one)
+      :clash(id, other, is_same_date) => party.answer_clash(id, other, is_same_date)
       :add => party.add()
       :remove(id) => party.remove(id)
       :paste(text) => party.replace_all(name_list.read(text) catch _ { continue })
@@ -71,7 +73,7 @@ pub proof fn next_call_keeps_the_count(earlier: Party, id: Int, events: [Event])
 spec fn is_no_transfer(first: Name, call: Call, remedy: Remedy) -> Bool {
   counted = compare(first, call.passport)
   match remedy {
-    :refuse(_) => true
+    :refuse(_) | :already_booked(_) => true
     :leave => counted.is_small()
       or not (call.booking.name.as_passport() is some(present)
         and compare(first, present).is_small())

@@ -20,6 +20,8 @@ p { margin: 0 }
 
 .instruction, .note, .charge, dt { color: var(--muted-foreground); font-size: 0.8rem }
 
+.note { overflow-wrap: anywhere }
+
 .line { margin-bottom: 0.2rem; font: 700 1.2rem / 1.35 var(--letters); overflow-wrap: anywhere }
 
 dl {

@@ -19,7 +19,7 @@ pub view Outcome(advice: Advice, changes_booking: Bool) {
       </div>
     </div>
     <p class="instruction">{advice.instruction}</p>
-    <p class="line">{advice.line}</p>
+    if advice.line is some(line) { <p class="line">{line}</p> }
     for note in advice.notes { <p class="note">{note}</p> }
     <dl>
       <dt>"Proof"</dt>

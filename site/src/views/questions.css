@@ -9,7 +9,7 @@
 
 fieldset { min-width: 0; margin: 0; padding: 0; border: 0 }
 
-legend { margin: 0 0 0.4rem; padding: 0; font-size: 0.875rem; font-weight: 600 }
+legend { margin: 0 0 0.4rem; padding: 0; font-size: 0.875rem; font-weight: 600; overflow-wrap: anywhere }
 
 .why { margin: 0; font-size: 0.875rem }
 

@@ -7,6 +7,9 @@ import ./names { NameFields }
 fn prompt(question: Question, is_one_of_several: Bool) -> Text {
   match question {
     :printed_name => "Type the name as the passport prints it."
+    :companion_name(other) => "Traveler {other.number}’s booked name can’t be read."
+    :companion_birth_date(other) =>
+      "Is traveler {other.number}, {other.label}, booked with this passport’s date of birth?"
     :earlier_changes if is_one_of_several => "Has this traveler’s name been changed before?"
     :earlier_changes => "Has the name on this booking been changed before?"
     :original_name => "What name was it first booked in?"
@@ -24,7 +27,7 @@ pub view Questions(interview: Interview) {
       </h2>
     </header>
     <ol class="questions">
-      for question in interview.asked {
+      for question in interview.asked key question {
         is_open = interview.ruling is none and interview.asked.last() == question
         <li aria-current={if is_open { "step" } else { none }}>
           <fieldset>
@@ -53,6 +56,15 @@ view Reply(question: Question, counted: Comparison?) {
     :printed_name => <p class="why" role="alert">
       "A pasted line can only confirm a name, since it may not spell it as it’s printed. Replace it with the name printed beside the photo."
     </p>
+    :companion_name(_) => <p class="why" role="alert">
+      "This passport has to be checked against every name on the booking, so there’s no outcome until that one is put right."
+    </p>
+    :companion_birth_date(other) => <YesOrNo
+      yes="Yes"
+      no="No"
+      answer={desk.party.clashes.get((desk.chosen.id, other.id)) else none}
+      on.answer={desk.answer_clash(other.id, value)}
+    />
     :earlier_changes => <YesOrNo
       yes="Changed before"
       no="Never changed"

@@ -1,5 +1,7 @@
 import test_tabs { BrowserTab, css }
-import ../steps { answer, open_call, open_choices, type_name }
+import ../steps {
+  answer, check, choose, listed, open_booking, open_call, open_choices, type_name, usual,
+}
 
 with test_tabs
 
@@ -118,4 +120,90 @@ test "other formatting raises no question, even if a middle name is cut off" {
 
   tab = open_call(booked, printed)
   expect tab.count(css("legend")) == 0 and outcome(tab) == ["No change is needed", booked, "None"]
+}
+
+fn about(number: Int, booked: Str) -> Text {
+  "Is traveler {number}, {booked}, booked with this passport’s date of birth?"
+}
+
+const already_booked = "This passport is already on the booking"
+
+test "a twin's passport doesn't get anybody else's name changed, or a new booking" {
+  tab = open_booking(["SMITH/MARIO", "SMITH/MARIA", "SMITH/TOM"])
+  check(tab, each(1, 3), "Smith/Maria")
+  expect tab.texts(css("legend")) == [about(2, "SMITH/MARIA")] and outcome(tab) == []
+  tab.click("Yes")
+  expect tab.texts(css("legend")) == [about(2, "SMITH/MARIA")] and chosen(tab) == ["Yes"]
+  expect outcome(tab) == [already_booked, "None"]
+  expect tab.texts(css(".instruction, .note"))
+    == ["Change nothing", "It belongs to traveler 2, SMITH/MARIA."]
+  expect tab.count(css(".readback")) == 0 and not tab.is_visible("Next call on this booking")
+  expect not tab.has_text(css("main"), "new booking") and not tab.has_text(css("main"), "new fare")
+}
+
+test "a son with his father's name is corrected, until either passport is edited" {
+  tab = open_booking(["SMITH/JOHN", "SMITH/JONH"])
+  check(tab, 2, "Smith/John")
+  check(tab, 1, "Smith/John")
+  expect tab.count(css("legend")) == 0 and outcome(tab)[0] == "No change is needed"
+  choose(tab, 2)
+  expect tab.texts(css("legend")) == [about(1, "SMITH/JOHN")]
+  answer(tab, ["No", "Never changed", "Same date", "Only our flights"])
+  expect outcome(tab) == ["Correct the spelling", "SMITH/JOHN", "None"]
+
+  check(tab, 1, "Smith/John Paul")
+  choose(tab, 2)
+  expect tab.texts(css("legend")) == [about(1, "SMITH/JOHN")]
+  expect chosen(tab) == [] and outcome(tab) == []
+}
+
+test "one passport that's typed for two travelers changes one of them at most" {
+  tab = open_booking(["SMYTH/JOHN", "SMITH/JONH"])
+  check(tab, 1, "Smith/John")
+  check(tab, 2, "Smith/John")
+  for (number, question) in [(1, about(2, "SMITH/JONH")), (2, about(1, "SMYTH/JOHN"))] {
+    choose(tab, number)
+    expect tab.texts(css("legend")) == [question]
+    tab.click("Yes")
+  }
+
+  expect listed(tab) == ["1 SMYTH/JOHN {already_booked}", "2 SMITH/JONH {already_booked}"]
+  check(tab, 2, "")
+  choose(tab, 1)
+  answer(tab, usual + ["Only our flights"])
+  expect tab.count(css("legend")) == 3 and outcome(tab)[1] == "SMITH/JOHN"
+  tab.click("Next call on this booking")
+  check(tab, 2, "Smith/John")
+  expect tab.texts(css("legend")) == [about(1, "SMITH/JOHN")] and chosen(tab) == []
+}
+
+test "while a booked name can't be read, only a name that needs no change has an outcome" {
+  tab = open_call("SMYTH/JOHN", "Smith/John")
+  answer(tab, usual + ["Only our flights", "Add a traveler"])
+  expect listed(tab)[0] == "1 SMYTH/JOHN Correct the spelling"
+  if each(true, false) {
+    type_name(tab, "Booking", "SM1TH/ANNA")
+  } else {
+    check(tab, 2, "Smith/Anna")
+  }
+
+  choose(tab, 1)
+  expect tab.texts(css("legend")) == ["Traveler 2’s booked name can’t be read."]
+  expect tab.has_text(css(".why"), "no outcome until") and outcome(tab) == []
+  check(tab, 1, "Smyth/John")
+  expect outcome(tab)[0] == "No change is needed"
+
+  check(tab, 1, "Smith/John")
+  choose(tab, 2)
+  type_name(tab, "Booking", "SMITH/ANNA")
+  choose(tab, 1)
+  tab.click("Same date")
+  expect outcome(tab) == ["Correct the spelling", "SMITH/JOHN", "None"]
+}
+
+test "the original stays in view while it's typed, even once it brings up a clash" {
+  tab = open_booking(["FEATHERSTONEHAUGH/ALEXAND", "FEATHERSTONEHAUGH/ALEXANDRINA"])
+  check(tab, 1, "Featherstonehaugh/Alexandrina", ["Changed before"])
+  type_name(tab, "Original", "FEATHERSTONEHAUGH/ALEX")
+  expect tab.is_focused("Original given names") and open_choices(tab) == ["Yes", "No"]
 }

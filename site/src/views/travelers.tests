@@ -1,9 +1,9 @@
 import test_tabs { css }
-import ../steps { answer, check, choose, listed, open_booking, open_call, open_choices, type_name }
+import ../steps {
+  answer, check, choose, listed, open_booking, open_call, open_choices, type_name, usual,
+}
 
 with test_tabs
-
-const usual: List<Str> = ["Never changed", "Same date"]
 
 test "each traveler has their own interview, and the list says how far it has got" {
   tab = open_booking(["SMYTH/JOHN MR", "SMYTH/ANNA", "SMITH/TOM"])
