@@ -4,13 +4,14 @@ import widgets/tabs
 import widgets/toasts
 import ./desk
 import ./rules/interview { Interview }
-import ./rules/party { Party, offers_next_call }
+import ./rules/party { Party }
 import ./views/lineup { Lineup }
 import ./views/names { Names }
 import ./views/outcome { Outcome }
 import ./views/policy { Policy }
 import ./views/questions { Questions }
 import ./views/readback { Readback }
+import ./views/summary { Summary }
 import ./views/travelers { Travelers }
 import ./views/welcome { Introduction, Samples }
 
@@ -30,6 +31,7 @@ view Page() {
     <main id="call" tabindex="-1">
       <Travelers/>
       <tabs.Panel id="travelers"><Chosen key={desk.chosen.id}/></tabs.Panel>
+      if desk.has_several { <Summary/> }
     </main>
     if @is_policy_open { <Policy on.close={@is_policy_open = false}/> }
     <toasts.ToastList/>
@@ -46,7 +48,7 @@ view Chosen() {
       <div class="guide">
         if not interview.asked.is_empty() { <Questions interview={interview}/> }
         if desk.advice is some(advice) {
-          <Outcome advice={advice} changes_booking={offers_next_call(desk.travelers)}/>
+          <Outcome advice={advice}/>
         }
       </div>
       if desk.advice is some(advice) and not advice.readback.is_empty() {

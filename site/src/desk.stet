@@ -10,13 +10,14 @@ var chosen_id = 0
 
 pub live travelers = @party.travelers()
 
+pub live has_several = @party.has_several()
+
 pub live chosen =
   @travelers.first_where(it => it.id == @chosen_id) else panic("the chosen traveler has gone")
 
 pub live form = @chosen.form
-pub live call = @chosen.call
 pub live interview = @chosen.interview
-pub live advice = advice_for(@chosen)
+pub live advice = advice_for(@chosen, @has_several)
 
 pub fn enter(input: Input) { @party.enter(@chosen_id, input) }
 
@@ -27,6 +28,11 @@ pub fn answer_clash(other: Int, is_same_date: Bool) {
 }
 
 pub fn choose(id: Int) { @chosen_id = id }
+
+pub fn choose_next() {
+  @chosen_id = (@travelers.get(@chosen.number) else return).id
+  Window.focus("passport")
+}
 
 pub fn add_traveler() {
   if not @party.can_add() { return }
@@ -88,7 +94,7 @@ pub fn take_next_call_on_booking() {
 pub action copy_note() {
   skip if running
 
-  note = call_note.write(@call else return, @interview else return, @advice else return)
+  note = call_note.write(@travelers, @has_several) else return
   if await Clipboard.write(note) {
     toasts.show("The note is copied.", kind: :success)
   } else {

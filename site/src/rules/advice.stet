@@ -38,9 +38,9 @@ table summary(remedy: Remedy) -> (Verdict, Str, Str) {
   :already_booked(_) => (:stranger, "This passport is already on the booking", "Change nothing")
 }
 
-pub fn advice_for(traveler: Traveler) -> Advice? {
+pub fn advice_for(traveler: Traveler, is_one_of_several: Bool) -> Advice? {
   interview = try traveler.interview
-  advise(try traveler.call, try interview.ruling, interview.now)
+  advise(try traveler.call, try interview.ruling, interview.now, is_one_of_several)
 }
 
 // Says in a few words how far a traveler has got.
@@ -51,11 +51,20 @@ pub fn standing(traveler: Traveler) -> Text {
 
 pub fn verdict_for(traveler: Traveler) -> Verdict? { summary(try traveler.ruling()?.remedy).0 }
 
-fn advise(call: Call, ruling: Ruling, now: Comparison) -> Advice {
-  // The agent is shown the fee that's due, and nothing else.
-  claim result.charges == ruling.charges
-  claim if ruling.remedy is not :refuse(_) {
+fn advise(call: Call, ruling: Ruling, now: Comparison, is_one_of_several: Bool) -> Advice {
+  // The agent is shown the fee that's due, and nothing else. A shared reissue is on the summary.
+  spec is_shared = is_one_of_several and ruling.needs_reissue()
+  claim result.charges == if is_shared { ruling.own_charges() } else { ruling.charges }
+  claim if ruling.remedy is not :refuse(_) and not is_shared {
     if ruling.fee() == 0 { result.fee == "None" } else { result.fee == "${ruling.fee()}" }
+  }
+
+  claim if ruling.remedy is not :refuse(_) and is_shared {
+    if ruling.own_fee() == 0 {
+      result.fee == "Only the booking’s reissue"
+    } else {
+      result.fee == "${ruling.own_fee()}, plus the booking’s reissue"
+    }
   }
 
   // No letter is changed on the caller's word alone.
@@ -73,6 +82,7 @@ fn advise(call: Call, ruling: Ruling, now: Comparison) -> Advice {
   }
 
   (verdict, headline, instruction) = summary(ruling.remedy)
+  shares_reissue = is_one_of_several and ruling.needs_reissue()
   is_already_booked = ruling.remedy is :already_booked(_)
   name = if ruling.remedy == :leave { call.booking.name } else { ruling.ticket }
   Advice {
@@ -82,9 +92,9 @@ fn advise(call: Call, ruling: Ruling, now: Comparison) -> Advice {
     line: if is_already_booked { none } else { name.line() },
     notes: notes(call, ruling),
     proof: proof_needed(call, ruling.remedy),
-    fee: fee_in_words(ruling),
-    charges: ruling.charges,
-    script: script(ruling),
+    fee: fee_in_words(ruling, shares_reissue),
+    charges: if shares_reissue { ruling.own_charges() } else { ruling.charges },
+    script: script(ruling, price_in_words(ruling, shares_reissue)),
     readback: if is_already_booked { [] } else { read_back(call.passport, ruling, now) },
   }
 }
@@ -127,18 +137,27 @@ fn proof_needed(call: Call, remedy: Remedy) -> List<Text> {
   }
 }
 
-fn fee_in_words(ruling: Ruling) -> Text {
+fn fee_in_words(ruling: Ruling, shares_reissue: Bool) -> Text {
   if ruling.remedy is :refuse(_) { return "A new fare" }
-  if ruling.fee() == 0 { "None" } else { "${ruling.fee()}" }
-}
-
-fn script(ruling: Ruling) -> Text {
-  price: Text = if ruling.fee() == 0 {
-    "There’s no charge."
-  } else {
-    "It will cost ${ruling.fee()}."
+  if not shares_reissue {
+    return if ruling.fee() == 0 { "None" } else { "${ruling.fee()}" }
   }
 
+  if ruling.own_fee() == 0 { return "Only the booking’s reissue" }
+  "${ruling.own_fee()}, plus the booking’s reissue"
+}
+
+fn price_in_words(ruling: Ruling, shares_reissue: Bool) -> Text {
+  // Nobody who needs the reissue is told that there's no charge.
+  claim if ruling.needs_reissue() { result != "There’s no charge." }
+
+  if ruling.fee() == 0 { return "There’s no charge." }
+  if not shares_reissue { return "It will cost ${ruling.fee()}." }
+  own: Text = if ruling.own_fee() == 0 { "" } else { "${ruling.own_fee()}, plus " }
+  "It will cost {own}one ${Charge.partner_reissue.dollars} reissue for the whole booking."
+}
+
+fn script(ruling: Ruling, price: Str) -> Text {
   match ruling.remedy {
     :leave => "Your booking matches your passport. Any difference is only how our system writes names, so you can travel as you are."
     :rearrange => "Your names are in the wrong boxes, and I’ll move them now. {price}"

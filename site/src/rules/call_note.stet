@@ -1,10 +1,42 @@
 // The note that the agent pastes into the booking's record, so that the next agent has the
 // original.
-import ./advice { Advice }
+import ./advice { Advice, advice_for }
+import ./bill { Bill, bill_for }
 import ./columns { findings }
 import ./interview { Call, Interview }
+import ./party { Traveler }
+import ./policy { Charge }
 
-pub fn write(call: Call, interview: Interview, advice: Advice) -> Text {
+// Returns none until there's a total.
+pub fn write(travelers: [Traveler], has_several: Bool) -> Text? {
+  bill = try bill_for(travelers)
+  var parts = List<Text>()
+  for traveler in travelers {
+    advice = advice_for(traveler, has_several) else continue
+    note = about_one(try traveler.call, try traveler.interview, advice)
+    if not has_several { return note }
+    parts.push("Traveler {traveler.number}\n{note}")
+  }
+
+  parts.push(about_all(travelers, bill))
+  parts.join("\n\n")
+}
+
+fn about_all(travelers: [Traveler], bill: Bill) -> Text {
+  var lines = travelers
+    .filter(it => not it.is_checked() and not it.form.is_empty())
+    .map(it => "Not checked: traveler {it.number}, {it.form.label()}")
+  reissue = Charge.partner_reissue
+  if bill.has_reissue {
+    lines.push("{reissue.label}, once for the booking: ${reissue.dollars}")
+  }
+
+  lines.push("Total: ${bill.total}")
+  for name in bill.new_fares { lines.push("New fare, apart from the total: {name}") }
+  lines.join("\n")
+}
+
+fn about_one(call: Call, interview: Interview, advice: Advice) -> Text {
   var lines: List<Text> = [
     "{advice.verdict.label}: {advice.headline}",
     "Booked as: {call.booking.name.line()}",

@@ -67,6 +67,13 @@ pub data Interview {
 
 pub fn Ruling.fee(self) -> Int { total(@charges) }
 
+// A booking of several pays for one reissue, however many of its travelers need it.
+pub fn Ruling.needs_reissue(self) -> Bool { @charges.has(:partner_reissue) }
+
+pub fn Ruling.own_charges(self) -> List<Charge> { @charges.filter(it => it != :partner_reissue) }
+
+pub fn Ruling.own_fee(self) -> Int { total(@own_charges()) }
+
 fn total(charges: [Charge]) -> Int { charges.sum(charge => charge.dollars) }
 
 pub fn conduct(call: Call) -> Interview {
@@ -140,6 +147,15 @@ pub fn conduct(call: Call) -> Interview {
 
   claim if result.ruling is some(ruling) {
     ruling.fee() == fee_due(ruling.remedy, call, result.now, result.from_original)
+  }
+
+  // The $50 for a partner flight is all that a traveler can share with the others.
+  claim if result.ruling is some(ruling) {
+    ruling.fee() == ruling.own_fee() + (if ruling.needs_reissue() { 50 } else { 0 })
+      and ruling.needs_reissue()
+        == (not is_formatting
+          and ruling.remedy is :respell | :rename(_)
+          and call.answers.has_partner_flight == true)
   }
 
   // The name to enter is the passport's, and a new name or a new booking has all of it.

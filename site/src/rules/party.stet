@@ -170,13 +170,17 @@ pub fn Traveler.is_checked(self) -> Bool { not @form.passport.is_blank() }
 pub fn Traveler.is_waiting(self) -> Bool { @is_checked() and @ruling() is none }
 
 // Returns the name to enter, if this call changes it.
-fn Traveler.new_name(self) -> Name? {
+pub fn Traveler.new_name(self) -> Name? {
   ruling = try @ruling()
   if ruling.remedy.changes_booking() { ruling.ticket } else { none }
 }
 
+pub fn is_settled(travelers: [Traveler]) -> Bool {
+  travelers.any(it => it.ruling() is not none) and not travelers.any(it => it.is_waiting())
+}
+
 pub fn offers_next_call(travelers: [Traveler]) -> Bool {
-  not travelers.any(it => it.is_waiting()) and travelers.any(it => it.new_name() is not none)
+  is_settled(travelers) and travelers.any(it => it.new_name() is not none)
 }
 
 // Returns the party for the next call about this booking, if this call is over and changes a name.

@@ -2,8 +2,9 @@
 import icons { Icon }
 import ../desk
 import ../rules/advice { Advice }
+import ../rules/party { is_settled, offers_next_call }
 
-pub view Outcome(advice: Advice, changes_booking: Bool) {
+pub view Outcome(advice: Advice) {
   <section class="panel outcome" data-verdict={advice.verdict} aria-label="Outcome">
     <div class="banner">
       <Icon
@@ -35,15 +36,28 @@ pub view Outcome(advice: Advice, changes_booking: Bool) {
       <dt>"Say"</dt>
       <dd class="script">"“{advice.script}”"</dd>
     </dl>
-    <footer>
-      <button on.click={desk.copy_note()}>
-        <Icon name={icons.clipboard_copy}/>"Copy call note"
-      </button>
-      if changes_booking {
-        <button class="ghost" on.click={desk.take_next_call_on_booking()}>
-          <Icon name={icons.phone_incoming}/>"Next call on this booking"
+    if not desk.has_several {
+      <Closing/>
+    } else if desk.chosen.number < desk.travelers.size {
+      <footer>
+        <button on.click={desk.choose_next()}>
+          <Icon name={icons.arrow_right}/>"Next traveler"
         </button>
-      }
-    </footer>
+      </footer>
+    }
   </section>
+}
+
+// The buttons that end a call.
+pub view Closing() {
+  <footer>
+    <button disabled={not is_settled(desk.travelers)} on.click={desk.copy_note()}>
+      <Icon name={icons.clipboard_copy}/>"Copy call note"
+    </button>
+    if offers_next_call(desk.travelers) {
+      <button class="ghost" on.click={desk.take_next_call_on_booking()}>
+        <Icon name={icons.phone_incoming}/>"Next call on this booking"
+      </button>
+    }
+  </footer>
 }

@@ -23,7 +23,7 @@ pub view Questions(interview: Interview) {
   <section class="panel" aria-labelledby="questions-heading">
     <header>
       <h2 id="questions-heading">
-        "Questions" if desk.party.has_several() { " for traveler {desk.chosen.number}" }
+        "Questions" if desk.has_several { " for traveler {desk.chosen.number}" }
       </h2>
     </header>
     <ol class="questions">
@@ -31,7 +31,7 @@ pub view Questions(interview: Interview) {
         is_open = interview.ruling is none and interview.asked.last() == question
         <li aria-current={if is_open { "step" } else { none }}>
           <fieldset>
-            <legend>{prompt(question, desk.party.has_several())}</legend>
+            <legend>{prompt(question, desk.has_several)}</legend>
             <Reply question={question} counted={interview.from_original}/>
           </fieldset>
         </li>

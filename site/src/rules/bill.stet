@@ -1,0 +1,65 @@
+// Adds up what a whole booking pays.
+import ./interview { Ruling }
+import ./party { Traveler, is_settled }
+import ./policy { Charge }
+
+// `new_fares` has the name for each new booking, whose price this page doesn't know.
+pub data Bill { total: Int, has_reissue: Bool, new_fares: List<Text> }
+
+// Returns none until somebody has an outcome, and nobody is waiting.
+pub fn bill_for(travelers: [Traveler]) -> Bill? {
+  claim (result is not none)
+    == ((any it in travelers { it.ruling() is not none })
+      and every it in travelers { it.ruling() is not none or not it.is_checked() })
+  claim if result is some(bill) {
+    bill.total == amount_due(travelers.filter_map(it => it.ruling()))
+  }
+
+  if is_settled(travelers) { add_up(travelers.filter_map(it => it.ruling())) } else { none }
+}
+
+fn add_up(rulings: [Ruling]) -> Bill {
+  claim result.total == amount_due(rulings)
+  claim result.has_reissue == any ruling in rulings { ruling.needs_reissue() }
+
+  // Nobody pays more for traveling together.
+  claim result.total <= rulings.sum(ruling => ruling.fee())
+
+  has_reissue = rulings.any(ruling => ruling.needs_reissue())
+  reissue = if has_reissue { Charge.partner_reissue.dollars } else { 0 }
+  Bill {
+    total: rulings.sum(ruling => ruling.own_fee()) + reissue,
+    has_reissue,
+    new_fares: rulings.filter(it => it.remedy is :refuse(_)).map(it => it.ticket.line()),
+  }
+}
+
+spec fn amount_due(rulings: [Ruling]) -> Int {
+  rulings.sum(ruling => ruling.own_fee())
+    + (if any ruling in rulings { ruling.needs_reissue() } { 50 } else { 0 })
+}
+
+pub proof fn order_doesnt_matter(one: [Ruling], other: [Ruling]) {
+  require is_permutation(one, other)
+  claim amount_due(one) == amount_due(other)
+}
+
+// What the agent says about the total.
+pub fn Bill.script(self) -> Text {
+  fares = if @new_fares.size == 1 { "a new fare" } else { "new fares" }
+  extra = "{fares} for {@new_fares.join(" and ")}"
+  if @total == 0 {
+    return if @new_fares.is_empty() {
+      "There’s nothing to pay."
+    } else {
+      "There’s nothing to pay but {extra}."
+    }
+  }
+
+  var words = "The total is ${@total}"
+  if @has_reissue {
+    words.add(", including one ${Charge.partner_reissue.dollars} reissue for the partner airline")
+  }
+
+  if @new_fares.is_empty() { "{words}." } else { "{words}. That doesn’t include {extra}." }
+}

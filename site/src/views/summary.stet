@@ -1,0 +1,82 @@
+// Every traveler's outcome, and what the booking pays.
+import fields
+import extra/data_table
+import ../desk
+import ../rules/advice { advice_for, standing }
+import ../rules/bill { Bill, bill_for }
+import ../rules/party { Traveler }
+import ../rules/policy { Charge }
+import ./outcome { Closing }
+
+data Row { id: Int, traveler: Text, outcome: Text, name: Text, proof: Text, fee: Text }
+Row is fields.Fields
+
+fn row_for(traveler: Traveler) -> Row {
+  open = Row {
+    id: traveler.id,
+    traveler: "{traveler.number}. {traveler.form.label()}",
+    outcome: standing(traveler),
+    name: "",
+    proof: "",
+    fee: "",
+  }
+
+  advice = advice_for(traveler, true) else return open
+  Row {
+    ..open,
+    name: traveler.new_name()?.line() else "None",
+    proof: if advice.proof.is_empty() { "None" } else { advice.proof.join("; ") },
+    fee: advice.fee,
+  }
+}
+
+pub view Summary() {
+  live rows = desk.travelers.filter(it => not it.form.is_empty()).map(row_for)
+  live columns = [
+    data_table.column("traveler", "Traveler", sortable: false, cell_class: "wrap"),
+    data_table.column("outcome", "Outcome", sortable: false, cell_class: "wrap"),
+    data_table.column("name", "Name to enter", sortable: false, cell_class: "wrap"),
+    data_table.column("proof", "Proof", sortable: false, cell_class: "wrap"),
+    data_table.column("fee", "Fee", sortable: false, cell_class: "wrap"),
+  ]
+  live table = data_table.table(@rows, row => "{row.id}", @columns)
+  live waiting = desk.travelers.filter(it => it.is_waiting()).map(it => "{it.number}")
+
+  <section class="panel summary" aria-labelledby="summary-heading">
+    <header><h2 id="summary-heading">"Summary"</h2></header>
+    <data_table.Table table={@table} label="Outcomes"/>
+    <div class="bill" role="status">
+      if bill_for(desk.travelers) is some(bill) {
+        <Total bill={bill}/>
+      } else if @waiting.is_empty() {
+        <p class="muted">"There’s no total until a traveler has been checked."</p>
+      } else {
+        <p class="muted">
+          "There’s no total while "
+          if @waiting.size == 1 {
+            "traveler {@waiting[0]} is"
+          } else {
+            "travelers {@waiting.join(", ")} are"
+          }
+          " waiting."
+        </p>
+      }
+    </div>
+    <Closing/>
+  </section>
+}
+
+view Total(bill: Bill) {
+  reissue = Charge.partner_reissue
+
+  if bill.has_reissue {
+    <p class="item">
+      <span>"{reissue.label}, once for the booking"</span>" "<b>"${reissue.dollars}"</b>
+    </p>
+  }
+  <p class="item total"><span>"Total"</span>" "<b>"${bill.total}"</b></p>
+  for at, name in bill.new_fares key at {
+    <p class="item"><span>"New fare, apart from the total"</span>" "<b>{name}</b></p>
+  }
+  <p class="words"><span>"Say"</span>" "<q>{bill.script()}</q></p>
+}

@@ -1,0 +1,175 @@
+import test_tabs { BrowserTab, css, open_tab }
+import ../steps { answer, check, choose, listed, open_booking, paste_list, type_name, usual }
+
+with test_tabs
+
+fn bill(tab: BrowserTab) -> List<Text> { tab.texts(css(".bill .item")) }
+
+fn column(tab: BrowserTab, place: Int) -> List<Text> {
+  tab.texts(css(".summary td:nth-child({place})"))
+}
+
+const reissue: Text = "Reissue for a partner airline, once for the booking $50"
+const new_fare: Text = "New fare, apart from the total NOVAK/IAN"
+
+test "a family with two misspelled surnames pays for one reissue" {
+  tab = open_tab("/")
+  paste_list(tab, "1.SMYTH/JOHN MR 2.SMYTH/ANNA MRS 3.SMITH/TOM MSTR(CHD) 4.SUKARNO/FNU")
+  expect column(tab, 2) == List.filled(4, "Not checked") and bill(tab) == []
+  expect tab.is_disabled("Copy call note")
+  for at, passport in ["Smith/John", "Smith/Anna", "Smith/Tom", "Sukarno"] {
+    check(tab, at + 1, passport)
+    expect (tab.count(css("legend")) == 0) == (at >= 2)
+  }
+
+  choose(tab, 1)
+  answer(tab, usual + ["Has a partner flight"])
+  expect column(tab, 2)
+    == ["Correct the spelling", "Waiting", "No change is needed", "No change is needed"]
+  expect tab.texts(css(".bill")) == ["There’s no total while traveler 2 is waiting."]
+  expect tab.is_disabled("Copy call note") and not tab.is_visible("Next call on this booking")
+
+  answer(tab, ["Next traveler", "Never changed", "Same date"])
+  expect column(tab, 3) == ["SMITH/JOHN", "SMITH/ANNA", "None", "None"]
+  expect bill(tab) == [reissue, "Total $50"] and tab.is_visible("Next call on this booking")
+  expect tab.texts(css(".fee, .script, .bill q")) == [
+    "Only the booking’s reissue",
+    "“I can correct the spelling once I’ve seen your passport. It will cost one $50 reissue for the whole booking.”",
+    "The total is $50, including one $50 reissue for the partner airline.",
+  ]
+
+  choose(tab, each(1, 2))
+  tab.click("Only our flights")
+  expect bill(tab) == ["Total $0"] and column(tab, 5) == List.filled(4, "None")
+  expect tab.texts(css(".bill q")) == ["There’s nothing to pay."]
+}
+
+fn open_mixed_booking() -> BrowserTab {
+  tab = open_booking(["SMITH/JANE", "JONES/JONN", "WEI/CHEN", "NOVAK/TOM"])
+  married = ["Never changed", "Marriage or partnership", "Same date", "Has a partner flight"]
+  check(tab, 1, "Jones/Jane", married)
+  check(tab, 2, "Jones/John", ["Changed before"])
+  type_name(tab, "Original", "JONES/JON")
+  tab.click("Same date")
+  check(tab, 3, "Chen/Wei", ["Never changed"])
+  check(tab, 4, "Novak/Ian", ["Never changed", "No document"])
+  tab
+}
+
+test "each traveler pays their own fee, and a new fare is apart from the total" {
+  tab = open_mixed_booking()
+  expect column(tab, 1) == ["1. SMITH/JANE", "2. JONES/JONN", "3. WEI/CHEN", "4. NOVAK/TOM"]
+  expect column(tab, 3) == ["JONES/JANE", "JONES/JOHN", "CHEN/WEI", "None"]
+  expect column(tab, 4) == [
+    "Passport photo page; Marriage or partnership certificate that shows the name first booked, SMITH/JANE",
+    "Passport photo page",
+    "None",
+    "None",
+  ]
+
+  expect column(tab, 5)
+    == ["$30, plus the booking’s reissue", "$25, plus the booking’s reissue", "None", "A new fare"]
+  expect bill(tab) == [reissue, "Total $105", new_fare]
+  expect tab.texts(css(".bill q")) == [
+    "The total is $105, including one $50 reissue for the partner airline. That doesn’t include a new fare for NOVAK/IAN.",
+  ]
+
+  check(tab, 1, "")
+  check(tab, 2, "")
+  expect column(tab, 2)[..2] == ["Not checked", "Not checked"]
+    and bill(tab) == ["Total $0", new_fare]
+  expect tab.texts(css(".bill q")) == ["There’s nothing to pay but a new fare for NOVAK/IAN."]
+}
+
+test "the one note has each checked traveler, the names that weren't checked, and the total" {
+  tab = open_mixed_booking()
+  tab.click("Add a traveler")
+  type_name(tab, "Booking", "JONES/BO")
+  answer(tab, ["Add a traveler", "Copy call note"])
+  expect tab.copied() == """
+    Traveler 1
+    Correction: Change the name, once you have proof
+    Booked as: SMITH/JANE
+    First booked as: SMITH/JANE
+    Letters changed from that: 5
+    Enter the name as: JONES/JANE
+    Reissue the ticket, so that the partner airline gets the new name.
+    Proof: Passport photo page; Marriage or partnership certificate that shows the name first booked, SMITH/JANE
+    Fee: $30, plus the booking’s reissue
+
+    Traveler 2
+    Correction: Correct the spelling
+    Booked as: JONES/JONN
+    First booked as: JONES/JON
+    Letters changed from that: 1
+    Enter the name as: JONES/JOHN
+    Reissue the ticket, so that the partner airline gets the new name.
+    Proof: Passport photo page
+    Fee: $25, plus the booking’s reissue
+
+    Traveler 3
+    Formatting: Put the names in the right fields
+    Booked as: WEI/CHEN
+    Not counted: Swapped fields
+    First booked as: WEI/CHEN
+    Letters changed from that: 0
+    Enter the name as: CHEN/WEI
+    If a partner airline runs a flight, reissue the ticket at no charge.
+    Proof: None
+    Fee: None
+
+    Traveler 4
+    Another traveler: This booking can’t be transferred
+    Booked as: NOVAK/TOM
+    First booked as: NOVAK/TOM
+    Letters changed from that: 3
+    Offer a new booking for: NOVAK/IAN
+    Proof: None
+    Fee: A new fare
+
+    Not checked: traveler 5, JONES/BO
+    Reissue for a partner airline, once for the booking: $50
+    Total: $105
+    New fare, apart from the total: NOVAK/IAN
+    """
+}
+
+test "removing a traveler takes away only her own fee, and Undo brings it back" {
+  tab = open_mixed_booking()
+  before = listed(tab)
+  choose(tab, 1)
+  tab.click("Remove traveler 1")
+  expect listed(tab) == [
+    "1 JONES/JONN Correct the spelling",
+    "2 WEI/CHEN Put the names in the right fields",
+    "3 NOVAK/TOM This booking can’t be transferred",
+  ]
+
+  expect bill(tab) == [reissue, "Total $75", new_fare]
+  tab.click("Undo")
+  expect listed(tab) == before and bill(tab) == [reissue, "Total $105", new_fare]
+}
+
+test "a passport that's already on the booking is noted, and costs nothing" {
+  tab = open_booking(["SMITH/MARIO", "SMITH/MARIA"])
+  check(tab, 1, "Smith/Maria", ["Yes", "Copy call note"])
+  expect bill(tab) == ["Total $0"] and column(tab, 3) == ["None", ""]
+  expect tab.copied() == """
+    Traveler 1
+    Another traveler: This passport is already on the booking
+    Booked as: SMITH/MARIO
+    Change nothing
+    It belongs to traveler 2, SMITH/MARIA.
+    Proof: None
+    Fee: None
+
+    Not checked: traveler 2, SMITH/MARIA
+    Total: $0
+    """
+}
+
+test "an empty traveler doesn't make a booking of several" {
+  tab = open_booking(["SMYTH/JOHN", ""])
+  check(tab, 1, "Smith/John", usual + ["Has a partner flight"])
+  expect tab.count(css(".summary")) == 0 and tab.texts(css(".fee")) == ["$50"]
+}
