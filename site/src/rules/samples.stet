@@ -1,4 +1,4 @@
-// Made-up calls to practice on.
+// Made-up calls to practice on. Semicolons separate the travelers on one booking.
 import ./form { Form, Typed }
 import ./party { Party }
 
@@ -11,12 +11,16 @@ pub table Sample | complaint: Str                  | booked: Str                
   single         | "I only have one name."         | "SUKARMI/FNU"               | "Sukarni/"                    | none
   creeping       | "It’s just one more letter."    | "HILL/DANILA"               | "Will/Danila"                 | "HALL/DANIEL"
   stranger       | "My brother is going instead."  | "NOVAK/TOM"                 | "Novak/Ian"                   | none
+  family | "There are four of us." | "SMYTH/JOHN MR; SMYTH/ANNA MRS; SMITH/MARIO MSTR; SMITH/MARIA MISS" | "Smith/John; Smith/Anna; Smith/Maria" | none
 }
 
-pub fn Sample.party(self) -> Party { Party.of([@form()]) }
+pub fn Sample.party(self) -> Party {
+  passports = @passport.split(';').list()
+  var forms = List<Form>()
+  for at, booked in @booked.split(';').list() {
+    forms.push(Form { booked: Typed.from_line(booked), passport: Typed.from_line(passports.get(at) else "") })
+  }
 
-fn Sample.form(self) -> Form {
-  form = Form { booked: Typed.from_line(@booked), passport: Typed.from_line(@passport) }
-  original = @original else return form
-  Form { ..form, was_changed: true, original: Typed.from_line(original) }
+  if @original is some(original) { (forms[0].was_changed, forms[0].original) = (true, Typed.from_line(original)) }
+  Party.of(forms)
 }

@@ -2,7 +2,7 @@
 import icons { Icon }
 import widgets/dialog
 import ../rules/name { suffixes, titles, word_titles }
-import ../rules/policy { Charge, Reason, letter_limit, line_room, surname_room }
+import ../rules/policy { Charge, Reason, letter_limit, line_room, max_travelers, surname_room }
 
 pub view Policy(on.close) {
   <dialog.Sheet side={:right} aria-label="Sample policy" on.close={on.close()}>
@@ -20,6 +20,7 @@ pub view Policy(on.close) {
       <p>
         "A larger change with no document needs a new booking. So does any change of letters, or initials that are joined or run together, along with a different date of birth."
       </p>
+      <SeveralTravelers/>
       <h3>"Fees"</h3>
       <ul class="list fees">
         <li><span>"Formatting, or undoing our own change"</span>" "<b>"Free"</b></li>
@@ -28,6 +29,9 @@ pub view Policy(on.close) {
           <li><span>{charge.label}</span>" "<b>"${charge.dollars}"</b></li>
         }
       </ul>
+      <p>
+        "Each traveler pays their own fee, but the reissue is charged once for the whole booking, if any of them would pay it alone. New fares are apart from the total."
+      </p>
     </article>
   </dialog.Sheet>
 }
@@ -77,7 +81,7 @@ view Corrections() {
     "Before names are put in other fields, or anything but middle names is taken as cut off, ask whether the booking has been changed before. If it has, look up the original. Names are then only moved after a check against it. The same check is made if a booking that was only corrected now matches a name that’s too far from its original. Neither has a fee, but either may need a document."
   </p>
   <p>
-    "After “Next call on this booking”, the booked name and its history can’t be edited, so the count can’t start again."
+    "After “Next call on this booking”, the booked name and its history can’t be edited, so the count can’t start again. That goes for every traveler, though a history that wasn’t known is still asked for. Nobody can be added, removed or pasted over."
   </p>
   <p>"Every correction needs the passport’s photo page, even one that undoes an earlier change."</p>
   <p>"A larger change needs a document that shows the name first booked."</p>
@@ -90,4 +94,16 @@ view Corrections() {
       </li>
     }
   </ul>
+}
+
+view SeveralTravelers() {
+  <h3>"Several travelers"</h3>
+  <p>
+    "A booking holds up to {max_travelers} travelers. Each has their own passport, history, count from the original, document and date of birth. The partner question is answered once for everybody."
+  </p>
+  <p>
+    <b>"One passport, one seat."</b>
+    " Once a name can’t be left alone, its passport is checked against every other traveler’s booked name and passport. Wherever no letter is counted, ask whether that traveler is booked with this passport’s date of birth. If so, the passport is already on the booking, and nothing is changed, charged or offered."
+  </p>
+  <p>"While any booked name can’t be read, the only outcome is that no change is needed."</p>
 }

@@ -25,7 +25,7 @@ test "the policy lists every title and suffix that's recognized" {
   expect tab.texts(css(".suffixes b")) == ["JR, SR, JNR, SNR, II, III, IV"]
 }
 
-test "the policy has the rules on history, pasted lines, initials and undoing a change" {
+test "the policy has the rules on history, pasted lines, initials, undoing a change and families" {
   tab = open_call("", "")
   tab.click("Policy")
   for rule in [
@@ -34,6 +34,9 @@ test "the policy has the rules on history, pasted lines, initials and undoing a 
     "If any letter is counted against a pasted line, there’s no outcome and no fee",
     "the initials of the passport’s next given names, in order",
     "needs the passport’s photo page, even one that undoes an earlier change",
+    "A booking holds up to 9 travelers",
+    "ask whether that traveler is booked with this passport’s date of birth",
+    "the reissue is charged once for the whole booking",
   ] {
     expect tab.has_text(css(".policy"), rule)
   }

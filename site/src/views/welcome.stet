@@ -39,13 +39,19 @@ pub view Samples() {
             on.click={desk.start(sample.party(), "call")}
           >
             <q>{sample.complaint}</q>
-            <span class="booked">{sample.booked}</span>
-            <span class="printed">{in_order(sample.passport)}</span>
+            <span class="booked">{first_of(sample.booked)}</span>
+            <span class="printed">{in_order(sample.passport.cut(';').0)}</span>
           </button>
         </li>
       }
     </ul>
   </section>
+}
+
+fn first_of(names: Str) -> Text {
+  (first, rest) = names.cut(';')
+  others = rest else return first
+  "{first} and {others.split(';').list().size} more"
 }
 
 fn in_order(line: Str) -> Text {

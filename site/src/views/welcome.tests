@@ -1,5 +1,5 @@
 import test_tabs { css, open_tab }
-import ../steps { answer }
+import ../steps { answer, listed, usual }
 
 with test_tabs
 
@@ -27,6 +27,21 @@ test "each sample call shows what it's meant to" {
   expect play("It’s just one more letter.", ["No document"]) == ["Another traveler", "A new fare"]
   expect play("My brother is going instead.", ["Never changed", "No document"])
     == ["Another traveler", "A new fare"]
+}
+
+test "the family sample has two misspellings, one reissue and a twin's passport" {
+  tab = open_tab("/")
+  expect tab.is_visible("SMYTH/JOHN MR and 3 more")
+  tab.click("There are four of us.")
+  answer(tab, usual + ["Has a partner flight", "Next traveler"] + usual + ["Next traveler", "Yes"])
+  expect listed(tab) == [
+    "1 SMYTH/JOHN MR Correct the spelling",
+    "2 SMYTH/ANNA MRS Correct the spelling",
+    "3 SMITH/MARIO MSTR This passport is already on the booking",
+    "4 SMITH/MARIA MISS Not checked",
+  ]
+
+  expect tab.texts(css(".total")) == ["Total $50"]
 }
 
 test "a sample that replaces a half-typed name can be undone" {
