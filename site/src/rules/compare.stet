@@ -10,7 +10,7 @@ import ./formatting_spec { field_of, is_booked_from, is_formatted, is_laid_out, 
 import ./lineup { Field, Move, Step, count_changes, has_half_of, is_recognizable, line_up }
 import ./lineup_spec { is_explained, is_lineup }
 import ./name { Letter, Name, Part, is_word, joined, word_spans }
-import ./policy { letter_limit }
+import ./policy { least_room, letter_limit }
 
 // `regrouped` means that a word has crossed from one field to the other. A single name has no
 // wrong field to be in, so it's always `straight`.
@@ -237,6 +237,11 @@ pub fn compare(booked: Name, passport: Name) -> Comparison {
     if pair_up(as_read, arrangement).changes() == 0 { result.changes() == 0 }
   }
 
+  claim result == pair_up(as_read, as_printed(passport))
+    or any arrangement in rearrangements(passport, as_read) {
+      result == pair_up(as_read, arrangement)
+    }
+
   // Whatever the name is, none of the formatting that formatting_spec.stet describes is counted.
   claim every it: Arrangement {
     if is_booked_from(booked, passport, it.surname, it.given) { result.changes() == 0 }
@@ -268,6 +273,32 @@ pub fn compare(booked: Name, passport: Name) -> Comparison {
   }
 
   best
+}
+
+// Whether `compare` would count no letters. Nine travelers need many of these on each keystroke, so
+// it drops most arrangements without lining them up.
+pub fn is_match(booked: Name, passport: Name) -> Bool {
+  claim result == (compare(booked, passport).changes() == 0)
+
+  marked = excuses.with_word_titles_marked(booked, passport)
+  fits_as(marked, as_printed(passport))
+    or rearrangements(passport, marked).any(arrangement => fits_as(marked, arrangement))
+}
+
+fn fits_as(booked: Name, arrangement: Arrangement) -> Bool {
+  claim result == (pair_up(booked, arrangement).changes() == 0)
+
+  has_opening(booked.given, arrangement.given)
+    and has_opening(booked.surname, arrangement.surname)
+    and pair_field(booked, :given, arrangement.given).changes() == 0
+    and pair_field(booked, :surname, arrangement.surname).changes() == 0
+}
+
+// Even a cut leaves a name's first letters, so a field that matches has each of them somewhere.
+fn has_opening(booked: [Letter], printed: [Letter]) -> Bool {
+  printed[..min(least_room, printed.size)].all(letter => {
+    letter.is_optional or letter.part == :middle or booked.any(it => it.code == letter.code)
+  })
 }
 
 spec fn is_formatted_as(booked: Name, arrangement: Arrangement) -> Bool {

@@ -190,7 +190,10 @@ pub fn conduct(call: Call) -> Interview {
   claim if result.ruling is none { result.asked.last() is some(last) and is_open(call, last) }
 
   now = compare(call.booking.name, call.passport)
-  from_original = call.booking.original().map(original => compare(original, call.passport))
+  from_original = call.booking.original().map(original => {
+    if original == call.booking.name { now } else { compare(original, call.passport) }
+  })
+
   var asked = List<Question>()
   remedy = inquire(call, now, from_original, edit asked)
   prove if remedy is some(:rearrange | :restore | :respell) {

@@ -1,6 +1,6 @@
 // Everybody on one booking, and the answers that are about more than one of them.
 import ./booking { Booking }
-import ./compare { compare }
+import ./compare { is_match }
 import ./form { Form, Input, Typed, refuses }
 import ./interview { Answers, Call, Clash, Companion, Interview, Ruling, conduct }
 import ./name { Name }
@@ -44,11 +44,8 @@ pub fn Party.of(forms: [Form]) -> Party {
 // passport written as a booking.
 pub fn fits(passport: Typed, their_booking: Typed, their_passport: Typed) -> Bool {
   name = passport.as_passport().name() else return false
-  is_match(their_booking, name) or is_match(their_passport, name)
-}
-
-fn is_match(booked: Typed, passport: Name) -> Bool {
-  booked.as_booking() is :read(name) and compare(name, passport).changes() == 0
+  (their_booking.as_booking() is :read(booked) and is_match(booked, name))
+    or (their_passport.as_booking() is :read(written) and is_match(written, name))
 }
 
 // Checks one traveler against each of the others, both ways, and forgets those pairs' answers.

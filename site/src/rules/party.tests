@@ -1,5 +1,7 @@
 import ./booking_system
+import ./compare { compare }
 import ./form { Lock }
+import ./helpers
 import ./interview { Question, Remedy }
 
 fn traveler(booked: Str, passport: Str = "", was_changed: Bool? = none) -> Form {
@@ -133,4 +135,15 @@ test "Paul isn't offered a new booking over PAULA's seat, if he has his own" {
   expect asked(party) == [:birth_date, about(party, 1)] and remedy(party) is none
   party.answer_clash(0, 1, false)
   expect remedy(party) == some(Remedy.refuse(:birth_date))
+}
+
+test "a passport fits a booked name exactly when the line-up counts no letters" (
+  one: booking_system.Traveler,
+  another: booking_system.Traveler,
+  habits: booking_system.Habits,
+) {
+  if one.is_too_long() or another.is_too_long() { return }
+  (booked, passport) = (one.as_booked(habits), each(one, another).on_passport())
+  counted = compare(helpers.booking(booked), helpers.passport(passport)).changes()
+  expect fits(Typed { surname: passport }, Typed { surname: booked }, Typed {}) == (counted == 0)
 }

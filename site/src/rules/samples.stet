@@ -11,16 +11,22 @@ pub table Sample | complaint: Str                  | booked: Str                
   single         | "I only have one name."         | "SUKARMI/FNU"               | "Sukarni/"                    | none
   creeping       | "It’s just one more letter."    | "HILL/DANILA"               | "Will/Danila"                 | "HALL/DANIEL"
   stranger       | "My brother is going instead."  | "NOVAK/TOM"                 | "Novak/Ian"                   | none
-  family | "There are four of us." | "SMYTH/JOHN MR; SMYTH/ANNA MRS; SMITH/MARIO MSTR; SMITH/MARIA MISS" | "Smith/John; Smith/Anna; Smith/Maria" | none
+  family         | "There are four of us."         | "SMYTH/JOHN MR; SMYTH/ANNA MRS; SMITH/MARIO MSTR; SMITH/MARIA MISS" | "Smith/John; Smith/Anna; Smith/Maria" | none
 }
 
 pub fn Sample.party(self) -> Party {
   passports = @passport.split(';').list()
   var forms = List<Form>()
   for at, booked in @booked.split(';').list() {
-    forms.push(Form { booked: Typed.from_line(booked), passport: Typed.from_line(passports.get(at) else "") })
+    forms.push(Form {
+      booked: Typed.from_line(booked),
+      passport: Typed.from_line(passports.get(at) else ""),
+    })
   }
 
-  if @original is some(original) { (forms[0].was_changed, forms[0].original) = (true, Typed.from_line(original)) }
+  if @original is some(original) {
+    (forms[0].was_changed, forms[0].original) = (true, Typed.from_line(original))
+  }
+
   Party.of(forms)
 }
