@@ -25,6 +25,10 @@ fn add_up(rulings: [Ruling]) -> Bill {
   // Nobody pays more for traveling together.
   claim result.total <= rulings.sum(ruling => ruling.fee())
 
+  prove every ruling in rulings {
+    ruling.fee() >= ruling.own_fee() + (if ruling.needs_reissue() { 50 } else { 0 })
+  }
+
   has_reissue = rulings.any(ruling => ruling.needs_reissue())
   reissue = if has_reissue { Charge.partner_reissue.dollars } else { 0 }
   Bill {

@@ -7,7 +7,10 @@ import ./excuses { Ending, Slot, spares_own_letters }
 import ./first_name
 import ./formatting_proof { formatting_is_explained, is_formatted_with, marking_keeps_formatting }
 import ./formatting_spec { field_of, is_booked_from, is_formatted, is_laid_out, is_moved, room_in }
-import ./lineup { Field, Move, Step, count_changes, has_half_of, is_recognizable, line_up }
+import ./lineup {
+  Field, Move, Point, Step, count_changes, free_steps_find_letters, has_half_of, is_recognizable,
+  line_up,
+}
 import ./lineup_spec { is_explained, is_lineup }
 import ./name { Letter, Name, Part, is_word, joined, word_spans }
 import ./policy { least_room, letter_limit }
@@ -237,10 +240,18 @@ pub fn compare(booked: Name, passport: Name) -> Comparison {
     if pair_up(as_read, arrangement).changes() == 0 { result.changes() == 0 }
   }
 
-  claim result == pair_up(as_read, as_printed(passport))
-    or any arrangement in rearrangements(passport, as_read) {
-      result == pair_up(as_read, arrangement)
-    }
+  claim if result.changes() == 0 {
+    shares_opening(as_read.surname, result.surname.passport)
+      and shares_opening(as_read.given, result.given.passport)
+  }
+
+  // No other arrangement is tried.
+  claim (result.surname.passport == passport.surname and result.given.passport == passport.given)
+    or has_arrangement(
+      rearrangements(passport, as_read),
+      result.surname.passport,
+      result.given.passport,
+    )
 
   // Whatever the name is, none of the formatting that formatting_spec.stet describes is counted.
   claim every it: Arrangement {
@@ -278,16 +289,27 @@ pub fn compare(booked: Name, passport: Name) -> Comparison {
 // Whether `compare` would count no letters. Nine travelers need many of these on each keystroke, so
 // it drops most arrangements without lining them up.
 pub fn is_match(booked: Name, passport: Name) -> Bool {
-  claim result == (compare(booked, passport).changes() == 0)
+  claim if compare(booked, passport) returns full { result == (full.changes() == 0) }
 
   marked = excuses.with_word_titles_marked(booked, passport)
-  fits_as(marked, as_printed(passport))
-    or rearrangements(passport, marked).any(arrangement => fits_as(marked, arrangement))
+  if fits_as(marked, as_printed(passport)) { return true }
+  prove if compare(booked, passport) returns full and full.changes() == 0 {
+    full.surname.passport != passport.surname or full.given.passport != passport.given
+  }
+
+  others = rearrangements(passport, marked)
+  for at, arrangement in others {
+    invariant if compare(booked, passport) returns full and full.changes() == 0 {
+      not has_arrangement(others[..at], full.surname.passport, full.given.passport)
+    }
+
+    if fits_as(marked, arrangement) { return true }
+  }
+
+  false
 }
 
 fn fits_as(booked: Name, arrangement: Arrangement) -> Bool {
-  claim result == (pair_up(booked, arrangement).changes() == 0)
-
   has_opening(booked.given, arrangement.given)
     and has_opening(booked.surname, arrangement.surname)
     and pair_field(booked, :given, arrangement.given).changes() == 0
@@ -296,9 +318,20 @@ fn fits_as(booked: Name, arrangement: Arrangement) -> Bool {
 
 // Even a cut leaves a name's first letters, so a field that matches has each of them somewhere.
 fn has_opening(booked: [Letter], printed: [Letter]) -> Bool {
+  claim if shares_opening(booked, printed) { result }
+
   printed[..min(least_room, printed.size)].all(letter => {
     letter.is_optional or letter.part == :middle or booked.any(it => it.code == letter.code)
   })
+}
+
+spec fn shares_opening(booked: [Letter], printed: [Letter]) -> Bool {
+  every at, letter in printed {
+    at >= 4
+      or letter.is_optional
+      or letter.part == :middle
+      or any it in booked { it.code == letter.code }
+  }
 }
 
 spec fn is_formatted_as(booked: Name, arrangement: Arrangement) -> Bool {
@@ -454,6 +487,7 @@ fn pair_field(booked: Name, slot: Slot, passport: [Letter]) -> Pairing {
   claim result.changes() <= pair_ending(booked, slot, passport, :whole).changes()
   claim if result.ending == :cut { field_of(booked, slot).size >= room_in(booked, slot) }
   claim if is_formatted(booked, slot, passport) { result.changes() == 0 }
+  claim if result.changes() == 0 { shares_opening(field_of(booked, slot), passport) }
 
   whole = pair_ending(booked, slot, passport, :whole)
   if not excuses.is_full(booked, slot) { return whole }
@@ -486,8 +520,16 @@ fn pair_ending(booked: Name, slot: Slot, passport: [Letter], ending: Ending) -> 
     has_own_letters(result) != result.cuts_more_than_middle_names()
   }
 
+  claim if result.changes() == 0 { shares_opening(field_of(booked, slot), passport) }
+
   (booked_field, passport_field) = fields(booked, slot, passport, ending)
-  pair(slot, ending, booked_field, passport_field)
+  pairing = pair(slot, ending, booked_field, passport_field)
+  spec end = Point { booked: booked_field.letters.size, passport: passport.size }
+  prove if pairing.changes() == 0 { shares_opening(booked_field.letters, passport) } by {
+    free_steps_find_letters(booked_field, passport_field, pairing.steps, end)
+  }
+
+  pairing
 }
 
 fn pair(slot: Slot, ending: Ending, booked: Field, passport: Field) -> Pairing {
@@ -506,6 +548,7 @@ fn fields(booked: Name, slot: Slot, passport: [Letter], ending: Ending) -> (Fiel
   }
 
   claim result.1.letters == passport and spares_own_letters(result.1.excuses, passport)
+  claim excuses.is_marked(result.0.letters, field_of(booked, slot))
 
   booked_field = Field {
     letters: excuses.with_titles_marked(booked, slot, passport),

@@ -189,10 +189,11 @@ pub fn for_passport(letters: [Letter], booked: Name, slot: Slot, ending: Ending)
   if ending == :cut { gaps + cuts(letters) } else { gaps }
 }
 
-// Only what's called a cut takes more than middle names and an accent's extra letter.
+// Only what's called a cut takes more than middle names and an accent's extra letter, and it
+// leaves four letters.
 pub spec fn spares_own_letters(found: [Excuse], letters: [Letter]) -> Bool {
   every excuse in found {
-    excuse.quirk == :cut_off or every at in excuse.from..excuse.to {
+    (excuse.quirk == :cut_off and excuse.from >= 4) or every at in excuse.from..excuse.to {
       at < letters.size and (letters[at].is_optional or letters[at].part == :middle)
     }
   }

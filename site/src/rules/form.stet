@@ -127,11 +127,7 @@ pub fn Form.enter(edit self, input: Input) {
 // Returns this traveler's form for the next call, given any name that this call enters. The
 // original is kept just as it was typed, since even a hyphen decides where a first name ends.
 pub fn Form.carried(self, new_name: Name?) -> Form {
-  claim result.lock != :nothing and result.first_booked() == @first_booked()
-  claim if @first_booked()?.as_booking().name() is not none { result.lock == :whole_history }
-  claim result.passport == Typed {}
-    and result.explanation is none
-    and result.has_same_birth_date is none
+  claim is_carried(result, self)
 
   // A traveler whose name stays gains no earlier change.
   claim if new_name is none {
@@ -153,6 +149,17 @@ pub fn Form.carried(self, new_name: Name?) -> Form {
     original: @first_booked() else panic("a booking is only changed once its history is known"),
     lock: :whole_history,
   }
+}
+
+// The name is locked, and so is an original that's known. The passport and its answers are gone.
+pub spec fn is_carried(form: Form, before: Form) -> Bool {
+  form.lock != :nothing
+    and form.first_booked() == before.first_booked()
+    and (if before.first_booked()?.as_booking().name() is not none { form.lock == :whole_history })
+    and (form.was_changed == true or before.was_changed != true)
+    and form.passport == Typed {}
+    and form.explanation is none
+    and form.has_same_birth_date is none
 }
 
 table lock_for(history: History) -> Lock {

@@ -70,9 +70,13 @@ pub fn Ruling.fee(self) -> Int { total(@charges) }
 // A booking of several pays for one reissue, however many of its travelers need it.
 pub fn Ruling.needs_reissue(self) -> Bool { @charges.has(:partner_reissue) }
 
-pub fn Ruling.own_charges(self) -> List<Charge> { @charges.filter(it => it != :partner_reissue) }
+pub fn Ruling.own_charges(self) -> List<Charge> { without_reissue(@charges) }
 
 pub fn Ruling.own_fee(self) -> Int { total(@own_charges()) }
+
+fn without_reissue(charges: [Charge]) -> List<Charge> {
+  charges.filter(it => it != :partner_reissue)
+}
 
 fn total(charges: [Charge]) -> Int { charges.sum(charge => charge.dollars) }
 
@@ -152,10 +156,7 @@ pub fn conduct(call: Call) -> Interview {
   // The $50 for a partner flight is all that a traveler can share with the others.
   claim if result.ruling is some(ruling) {
     ruling.fee() == ruling.own_fee() + (if ruling.needs_reissue() { 50 } else { 0 })
-      and ruling.needs_reissue()
-        == (not is_formatting
-          and ruling.remedy is :respell | :rename(_)
-          and call.answers.has_partner_flight == true)
+      and ruling.needs_reissue() == is_reissue_due(ruling.remedy, call, result.now)
   }
 
   // The name to enter is the passport's, and a new name or a new booking has all of it.
@@ -280,6 +281,10 @@ spec fn fee_due(remedy: Remedy, call: Call, now: Comparison, from_original: Comp
   }
 }
 
+spec fn is_reissue_due(remedy: Remedy, call: Call, now: Comparison) -> Bool {
+  now.changes() != 0 and remedy is :respell | :rename(_) and call.answers.has_partner_flight == true
+}
+
 spec fn is_repeat(booking: Booking, now: Comparison, from_original: Comparison?) -> Bool {
   from_original is some(counted)
     and not is_permutation(counted.edits(), now.edits())
@@ -326,6 +331,9 @@ fn inquire(
   from_original: Comparison?,
   edit asked: List<Question>,
 ) -> Remedy? {
+  proved require from_original == call.booking.original().map(it => compare(it, call.passport))
+  claim if result is none { asked.last() is some(last) and is_open(call, last) }
+
   if awaits_printed_name(call.passport, now, edit asked) { return none }
   if may_be_left(call.booking, now, from_original) {
     if now.cuts_more_than_middle_names() { _ = try ask_history(call, from_original, edit asked) }
@@ -390,6 +398,17 @@ type OtherSeat = not_found | taken(holder: Companion)
 
 // Finds out whether the passport's holder is already on the booking.
 fn find_seat(call: Call, edit asked: List<Question>) -> OtherSeat? {
+  claim (result is some(:not_found)) == has_no_other_seat(call)
+  claim if result is some(:taken(holder)) {
+    call.unread is none and call.clashes.has(Clash { companion: holder, is_same_date: true })
+  }
+
+  claim if result is none { asked.last() is some(last) and is_open(call, last) }
+  claim asked.size <= old asked.size + max(call.clashes.size, if result is none { 1 } else { 0 })
+  claim if call.clashes.is_empty() and call.unread is none { asked == old asked }
+  claim terminates
+  claim never panics
+
   if call.unread is some(companion) {
     asked.push(:companion_name(companion))
     return none
@@ -433,6 +452,10 @@ fn for_same_birth_date(remedy: Remedy, answers: Answers, edit asked: List<Questi
 
 // A marriage or a divorce can't explain a different first name.
 pub fn reasons_to_offer(counted: Comparison) -> List<Reason> {
+  claim every reason: Reason {
+    result.has(reason) == (reason is not (:marriage | :divorce) or counted.keeps_first_name())
+  }
+
   keeps_first_name = counted.keeps_first_name()
   Reason.all.filter(reason => keeps_first_name or not reason.needs_first_name)
 }
@@ -460,6 +483,9 @@ fn charges_for(
   from_original: Comparison?,
 ) -> List<Charge> {
   claim total(result) == fee_due(remedy, call, now, from_original)
+  claim result.has(:partner_reissue) == is_reissue_due(remedy, call, now)
+  claim total(result)
+    == total(without_reissue(result)) + (if result.has(:partner_reissue) { 50 } else { 0 })
   claim if result.has(:repeat_correction) { from_original is some(counted) and counted != now }
   claim if remedy == :respell
       and from_original == some(now)

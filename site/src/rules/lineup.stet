@@ -230,6 +230,19 @@ proof fn none_is_cheaper(
   }
 }
 
+// With nothing counted, each of the passport's letters is on the booking or is excused.
+pub proof fn free_steps_find_letters(booked: Field, passport: Field, steps: [Step], end: Point) {
+  require leads_to(booked, passport, steps, end) and count_changes(steps) == 0
+  claim every at in 0..end.passport {
+    (any letter in booked.letters { letter.code == passport.letters[at].code })
+      or any excuse in passport.excuses { excuse.from <= at < excuse.to }
+  }
+
+  if steps.last() is some(last) {
+    free_steps_find_letters(booked, passport, steps[..steps.size - 1], last.from)
+  }
+}
+
 proof fn explained_is_free(booked: Field, passport: Field, cells: Map<Point, Cell>, to: Point) {
   require are_best(booked, passport, cells) and cells.has(to)
   claim if is_explained(booked, passport, to.booked, to.passport) { cells[to].changes == 0 }

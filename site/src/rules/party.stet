@@ -1,7 +1,7 @@
 // Everybody on one booking, and the answers that are about more than one of them.
 import ./booking { Booking }
 import ./compare { is_match }
-import ./form { Form, Input, Typed, refuses }
+import ./form { Form, Input, Typed, is_carried, refuses }
 import ./interview { Answers, Call, Clash, Companion, Interview, Ruling, conduct }
 import ./name { Name }
 import ./policy { max_travelers }
@@ -18,26 +18,24 @@ pub type Party {
   claim 1 <= @forms.size <= max_travelers
   // No id is used twice, so nobody inherits what was said about a traveler who was removed.
   claim every id, _ in @forms { id < @next_id }
-  claim every id, form in @forms {
-    every other_id, other in @forms {
-      id == other_id
-        or @clashes.has((id, other_id)) == fits(form.passport, other.booked, other.passport)
-    }
-  }
+  claim has_every_clash(@forms, @clashes)
 
 // How far one traveler has got. There's no call or interview until both names can be read.
 pub data Traveler { key id: Int, number: Int, form: Form, call: Call?, interview: Interview? }
 
 pub fn Party.of(forms: [Form]) -> Party {
   require 1 <= forms.size <= max_travelers
+  claim every _, form in result.forms { forms.has(form) }
+  claim is_unanswered(result.clashes)
 
-  var by_id = Map<Int, Form>(), clashes = Map<(Int, Int), Bool?>()
+  var by_id = Map<Int, Form>()
   for id, form in forms {
+    invariant by_id.size == id and every key, it in by_id { 0 <= key < id and it == forms[key] }
+
     by_id[id] = form
-    find_clashes(by_id, id, edit clashes)
   }
 
-  Party { forms: by_id, clashes, next_id: forms.size }
+  Party { clashes: all_clashes(by_id), forms: by_id, next_id: forms.size }
 }
 
 // Whether a passport counts no letters against another traveler's booked name, or against their
@@ -48,15 +46,72 @@ pub fn fits(passport: Typed, their_booking: Typed, their_passport: Typed) -> Boo
     or (their_passport.as_booking() is :read(written) and is_match(written, name))
 }
 
+spec fn has_every_clash(forms: Map<Int, Form>, clashes: Map<(Int, Int), Bool?>) -> Bool {
+  every id, _ in forms {
+    every other, _ in forms { id == other or is_noted(forms, clashes, id, other) }
+  }
+}
+
+spec fn is_noted(
+  forms: Map<Int, Form>,
+  clashes: Map<(Int, Int), Bool?>,
+  id: Int,
+  other: Int,
+) -> Bool {
+  clashes.has((id, other)) == fits(forms[id].passport, forms[other].booked, forms[other].passport)
+}
+
 // Checks one traveler against each of the others, both ways, and forgets those pairs' answers.
 fn find_clashes(forms: Map<Int, Form>, id: Int, edit clashes: Map<(Int, Int), Bool?>) {
+  require forms.has(id)
+  claim every other_id, _ in forms {
+    other_id == id
+      or (is_noted(forms, clashes, id, other_id) and is_noted(forms, clashes, other_id, id))
+  }
+
+  claim every pair: (Int, Int) {
+    if pair.0 == id or pair.1 == id {
+      clashes.get(pair) is none | some(none)
+    } else {
+      clashes.get(pair) == (old clashes).get(pair)
+    }
+  }
+
   form = forms[id]
   clashes.retain((pair, _) => pair.0 != id and pair.1 != id)
   for other_id, other in forms {
+    invariant every done, _ in forms {
+      if done != id and not _rest.has(done) {
+        is_noted(forms, clashes, id, done) and is_noted(forms, clashes, done, id)
+      } else {
+        not clashes.has((id, done)) and not clashes.has((done, id))
+      }
+    }
+
     if other_id == id { continue }
     if fits(form.passport, other.booked, other.passport) { clashes[(id, other_id)] = none }
     if fits(other.passport, form.booked, form.passport) { clashes[(other_id, id)] = none }
   }
+}
+
+fn all_clashes(forms: Map<Int, Form>) -> Map<(Int, Int), Bool?> {
+  claim has_every_clash(forms, result) and is_unanswered(result)
+
+  var clashes = Map<(Int, Int), Bool?>()
+  for id, _ in forms {
+    invariant is_unanswered(clashes) and every done, _ in forms {
+      _rest.has(done)
+        or every other, _ in forms { done == other or is_noted(forms, clashes, done, other) }
+    }
+
+    find_clashes(forms, id, edit clashes)
+  }
+
+  clashes
+}
+
+pub spec fn is_unanswered(clashes: Map<(Int, Int), Bool?>) -> Bool {
+  every _, answer in clashes { answer is none }
 }
 
 pub fn Party.blank() -> Party { Party.of([Form {}]) }
@@ -125,6 +180,17 @@ pub fn Party.call(self, id: Int) -> Call? {
       and call.answers.has_same_birth_date == form.has_same_birth_date
   }
 
+  // Nobody whom the passport fits is missed, and nor is a name that can't be read.
+  claim if result is some(call) {
+    every other_id, other in @forms {
+      other_id == id
+        or ((if other.lacks_booked_name() { call.unread is not none })
+          and if fits(@forms[id].passport, other.booked, other.passport) {
+            any clash in call.clashes { some(clash.is_same_date) == @clashes.get((id, other_id)) }
+          })
+    }
+  }
+
   form = try @forms.get(id)
   others = @forms.keys().filter(other => other != id)
   Call {
@@ -135,14 +201,34 @@ pub fn Party.call(self, id: Int) -> Call? {
       has_same_birth_date: form.has_same_birth_date,
       has_partner_flight: @has_partner_flight,
     },
-    clashes: others.filter_map(other => {
-      is_same_date = try @clashes.get((id, other))
-      Clash { companion: @companion(other), is_same_date }
-    }),
+    clashes: @clashes_of(id),
     unread: others
       .first_where(other => @forms[other].lacks_booked_name())
       .map(it => @companion(it)),
   }
+}
+
+// These are in the booking's order.
+fn Party.clashes_of(self, id: Int) -> List<Clash> {
+  claim every other, _ in @forms {
+    if @clashes.get((id, other)) is some(answer) {
+      any clash in result { clash.is_same_date == answer }
+    }
+  }
+
+  var found = List<Clash>()
+  for other, _ in @forms {
+    invariant every done, _ in @forms {
+      if not _rest.has(done) and @clashes.get((id, done)) is some(answer) {
+        any clash in found { clash.is_same_date == answer }
+      }
+    }
+
+    is_same_date = @clashes.get((id, other)) else continue
+    found.push(Clash { companion: @companion(other), is_same_date })
+  }
+
+  found
 }
 
 fn Party.companion(self, id: Int) -> Companion {
@@ -152,6 +238,16 @@ fn Party.companion(self, id: Int) -> Companion {
 fn Party.number(self, id: Int) -> Int { (@forms.position(id) else panic("not on the booking")) + 1 }
 
 pub fn Party.travelers(self) -> List<Traveler> {
+  claim result.size == @forms.size and every id, _ in @forms {
+    any it in result { it.id == id }
+  }
+
+  claim every it in result {
+    @forms.get(it.id) == it.form
+      and it.call == @call(it.id)
+      and it.interview == it.call.map(call => conduct(call))
+  }
+
   @forms.map((id, form) => {
     call = @call(id)
     Traveler { id, number: @number(id), form, call, interview: call.map(it => conduct(it)) }
@@ -182,15 +278,40 @@ pub fn offers_next_call(travelers: [Traveler]) -> Bool {
 
 // Returns the party for the next call about this booking, if this call is over and changes a name.
 pub fn Party.next_call(self) -> Party? {
+  claim if result is some(next) {
+    next.has_partner_flight == @has_partner_flight
+      and next.next_id == @next_id
+      and is_unanswered(next.clashes)
+      and every id, form in next.forms {
+        @forms.get(id) is some(before) and is_carried(form, before)
+      }
+  }
+
+  claim if result is some(next) {
+    every id, form in @forms { form.is_empty() or next.forms.has(id) }
+  }
+
   travelers = @travelers()
   if not offers_next_call(travelers) { return none }
 
+  prove any it in travelers { not it.form.is_empty() }
   var forms = Map<Int, Form>()
-  for traveler in travelers {
+  for at, traveler in travelers {
+    invariant forms.size <= at
+      and every id, form in forms { @forms.get(id) is some(before) and is_carried(form, before) }
+    invariant every done in travelers[..at] {
+      done.form.is_empty() or (forms.has(done.id) and forms.size > 0)
+    }
+
     if not traveler.form.is_empty() {
       forms[traveler.id] = traveler.form.carried(traveler.new_name())
     }
   }
 
-  Party { forms, has_partner_flight: @has_partner_flight, next_id: @next_id }
+  Party {
+    clashes: all_clashes(forms),
+    forms,
+    has_partner_flight: @has_partner_flight,
+    next_id: @next_id,
+  }
 }

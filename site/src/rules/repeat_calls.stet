@@ -5,7 +5,7 @@ import ./form { Form, Input }
 import ./interview { Call, Explanation, Remedy, conduct }
 import ./name { Name }
 import ./name_list
-import ./party { Party }
+import ./party { Party, fits }
 
 pub type Event =
   | entered(id: Int, input: Input)
@@ -21,6 +21,9 @@ pub fn replay(start: Party, events: [Event]) -> Party? {
   // Only the agent can change what the page takes for a traveler's original name, by editing that
   // traveler's own booked name or history, and not once it's locked.
   claim if result is some(end) { keeps_originals(start, end, events) }
+  claim if result is some(end) and start.is_locked() {
+    every id, _ in end.forms { start.forms.has(id) }
+  }
 
   // No date of birth or document outlasts the caller and the names that it was given for, or counts
   // for another traveler.
@@ -28,17 +31,80 @@ pub fn replay(start: Party, events: [Event]) -> Party? {
     every id, form in end.forms { is_answered_afresh(id, form, events) }
   }
 
+  // Nor does an answer about a clash outlast an edit to either traveler's names.
+  claim if result is some(end) { are_clashes_answered_afresh(end, events) }
+
   var party = copy start
-  for event in events {
-    match event {
-      :entered(id, input) => party.enter(id, input)
-      :partner_flight(has_one) => party.answer_partner_flight(has_one)
-      :clash(id, other, is_same_date) => party.answer_clash(id, other, is_same_date)
-      :add => party.add()
-      :remove(id) => party.remove(id)
-      :paste(text) => party.replace_all(name_list.read(text) catch _ { continue })
-      :next_call => party = try party.next_call()
+  for at, event in events {
+    invariant if start.is_locked() {
+      party.is_locked() and every id, _ in party.forms { start.forms.has(id) }
     }
+
+    invariant party.next_id >= start.next_id
+      or (not start.is_locked() and events[..at].any(is_paste))
+    invariant keeps_originals(start, party, events[..at])
+    invariant every id, form in party.forms { is_answered_afresh(id, form, events[..at]) }
+    invariant are_clashes_answered_afresh(party, events[..at])
+
+    party = try after_event(party, event)
+  }
+
+  party
+}
+
+fn after_event(before: Party, event: Event) -> Party? {
+  claim if result is some(after) and before.is_locked() {
+    after.is_locked() and every id, _ in after.forms { before.forms.has(id) }
+  }
+
+  // A traveler's history is only changed by editing it, and an id is only reused by a pasted list.
+  claim if result is some(after) and (before.is_locked() or not is_paste(event)) {
+    after.next_id >= before.next_id and every id, form in after.forms {
+      id >= before.next_id
+        or (before.forms.get(id) is some(earlier)
+          and keeps_original(earlier, form, edits_history(event, id)))
+    }
+  }
+
+  // Each answer is either this event's, or one that this event gives no cause to forget.
+  claim if result is some(after) {
+    every id, form in after.forms {
+      earlier = if renews(event, id, form) { none } else { before.forms.get(id) }
+      (if form.has_same_birth_date is some(is_same) {
+        event == Event.entered(id, :same_birth_date(is_same))
+          or (earlier is some(it) and it.has_same_birth_date == is_same and it.lock == form.lock)
+      })
+        and if form.explanation is some(given) {
+          event == Event.entered(id, :explanation(given))
+            or (earlier is some(it) and it.explanation == given and it.lock == form.lock)
+        }
+    }
+  }
+
+  claim if result is some(after) {
+    every pair, answer in after.clashes {
+      if answer is some(is_same_date)
+          and after.forms.get(pair.0) is some(form)
+          and after.forms.get(pair.1) is some(other) {
+        event == Event.clash(pair.0, pair.1, is_same_date)
+          or (before.clashes.get(pair) == some(answer)
+            and before.forms.get(pair.0)?.lock == form.lock
+            and not renews(event, pair.0, form)
+            and before.forms.get(pair.1)?.lock == other.lock
+            and not renews(event, pair.1, other))
+      }
+    }
+  }
+
+  var party = copy before
+  match event {
+    :entered(id, input) => party.enter(id, input)
+    :partner_flight(has_one) => party.answer_partner_flight(has_one)
+    :clash(id, other, is_same_date) => party.answer_clash(id, other, is_same_date)
+    :add => party.add()
+    :remove(id) => party.remove(id)
+    :paste(text) => party.replace_all(name_list.read(text) catch _ { return before })
+    :next_call => return before.next_call()
   }
 
   party
@@ -68,6 +134,33 @@ pub proof fn next_call_keeps_the_count(earlier: Party, id: Int, events: [Event])
       and interview.ruling is some(ruling) {
     call.booking.original() == first and is_no_transfer(first, call, ruling.remedy)
   }
+
+  prove if earlier.next_call() returns some(start) { start.is_locked() }
+  prove if earlier.next_call() returns some(start)
+      and earlier.forms.get(id)?.first_booked()?.as_booking().name() is some(first)
+      and replay(start, events) returns some(party)
+      and party.forms.get(id) is some(form) {
+    start.forms.has(id)
+      and start.forms[id].lock == :whole_history
+      and form.first_booked()?.as_booking().name() == first
+  }
+}
+
+// A passport never gets a name changed, or a new booking offered, while it fits another traveler
+// who may have its date of birth.
+pub proof fn one_passport_one_seat(party: Party, id: Int) {
+  claim if party.call(id) returns some(call)
+      and conduct(call) returns interview
+      and interview.ruling is some(ruling)
+      and ruling.remedy is not (:leave | :already_booked(_)) {
+    every other_id, other in party.forms {
+      other_id == id
+        or (not other.lacks_booked_name()
+          and if fits(party.forms[id].passport, other.booked, other.passport) {
+            party.clashes.get((id, other_id)) == some(some(false))
+          })
+    }
+  }
 }
 
 spec fn is_no_transfer(first: Name, call: Call, remedy: Remedy) -> Bool {
@@ -86,15 +179,25 @@ spec fn is_no_transfer(first: Name, call: Call, remedy: Remedy) -> Bool {
 
 spec fn keeps_originals(start: Party, end: Party, events: [Event]) -> Bool {
   every id, before in start.forms {
-    is_kept = before.lock == :whole_history or not events.any(event => edits_history(event, id))
-    if is_kept and end.forms.get(id) is some(after) {
-      after.first_booked() == before.first_booked()
+    if end.forms.get(id) is some(after) {
+      keeps_original(before, after, events.any(event => edits_history(event, id)))
     }
   }
 }
 
+spec fn keeps_original(before: Form, after: Form, is_edited: Bool) -> Bool {
+  is_locked =
+    before.lock == :whole_history and before.first_booked()?.as_booking().name() is not none
+  (if is_locked or not is_edited { after.first_booked() == before.first_booked() })
+    and if is_locked {
+      after.lock == :whole_history and (after.was_changed == true or before.was_changed != true)
+    }
+}
+
+fn is_paste(event: Event) -> Bool { event is :paste(_) }
+
 fn edits_history(event: Event, id: Int) -> Bool {
-  event is :paste(_)
+  is_paste(event)
     or (event is :entered(edited, :booked(_) | :was_changed(_) | :original(_)) and edited == id)
 }
 
@@ -104,11 +207,25 @@ spec fn is_answered_afresh(id: Int, form: Form, events: [Event]) -> Bool {
   every at, event in events {
     if renews(event, id, form) {
       (if form.has_same_birth_date is some(is_same) {
-        comes_after(events, at, id, :same_birth_date(is_same))
+        comes_after(events, at, :entered(id, :same_birth_date(is_same)))
       })
         and (if form.explanation is some(given) {
-          comes_after(events, at, id, :explanation(given))
+          comes_after(events, at, :entered(id, :explanation(given)))
         })
+    }
+  }
+}
+
+spec fn are_clashes_answered_afresh(party: Party, events: [Event]) -> Bool {
+  every pair, answer in party.clashes {
+    if answer is some(is_same_date)
+        and party.forms.get(pair.0) is some(form)
+        and party.forms.get(pair.1) is some(other) {
+      every at, event in events {
+        if renews(event, pair.0, form) or renews(event, pair.1, other) {
+          comes_after(events, at, :clash(pair.0, pair.1, is_same_date))
+        }
+      }
     }
   }
 }
@@ -122,6 +239,6 @@ spec fn renews(event: Event, id: Int, form: Form) -> Bool {
   }
 }
 
-spec fn comes_after(events: [Event], at: Int, id: Int, input: Input) -> Bool {
-  any later, event in events { later > at and event == Event.entered(id, input) }
+spec fn comes_after(events: [Event], at: Int, answer: Event) -> Bool {
+  any later, event in events { later > at and event == answer }
 }
