@@ -114,6 +114,10 @@ html, body { background: var(--paper) }
 
 .guide { grid-area: guide }
 
+.toast { overflow-wrap: anywhere }
+
+.toast button { flex: none }
+
 /* In their usual corner, toasts would cover the outcome. */
 @media (min-width: 64rem) {
   .toasts { --toasts-inset: auto auto 1rem 1rem }

@@ -1,5 +1,5 @@
-import test_tabs { css, open_tab, role }
-import ./steps { open_call, type_name }
+import test_tabs { BrowserTab, css, open_tab, role }
+import ./steps { check, choose, listed, open_call, paste_list, type_name, usual }
 
 with test_tabs
 
@@ -71,9 +71,73 @@ test "nothing runs off a phone's screen, even with the longest name" {
   expect not tab.overflows_horizontally(css("html"))
 }
 
+const nine_names = ["AN", "BO", "CY", "DI", "ED", "FAY", "GUS", "HAL", "IDA"]
+
+// Presses Tab until the target has the focus.
+fn tab_to(tab: BrowserTab, target: Str, key: Str = "tab") {
+  for _ in 0..12 {
+    if not tab.is_focused(target) { tab.press(key) }
+  }
+
+  expect tab.is_focused(target)
+}
+
+test "nine travelers can be corrected with the keyboard alone" {
+  tab = open_tab("/")
+  tab_to(tab, "Paste a list", key: "shift+tab")
+  tab.press("enter")
+  expect tab.is_focused("List of travelers")
+  tab.type("List of travelers", nine_names.map(name => "SMYTH/{name}").join("\n"))
+  tab_to(tab, "Replace the travelers")
+  tab.press("enter")
+  for at, name in nine_names {
+    expect tab.is_focused("Passport surname") and tab.value("Booking given names") == name
+    type_name(tab, "Passport", "Smith/{name}")
+    last = if at == 8 { "Copy call note" } else { "Next traveler" }
+    for choice in usual + ["Has a partner flight", last] {
+      tab_to(tab, choice)
+      tab.press("enter")
+    }
+  }
+
+  expect tab.copied()?.ends_with("Total: $50") == true
+  tab.focus(css("[role=tab][aria-selected=true]"))
+  for (key, name) in [("left", "HAL"), ("home", "AN"), ("right", "BO")] {
+    tab.press(key)
+    expect tab.value("Booking given names") == name
+  }
+}
+
+test "nine travelers fit a phone's screen, even with the longest names" {
+  set_time_limit(120s)
+  tab = open_tab("/")
+  tab.resize(360, 740)
+  longest = "{"A".repeat(75)}/IDA"
+  paste_list(tab, (nine_names[..8].map(name => "SMYTH/{name}") + [longest]).join("\n"))
+  check(tab, 2, "Smith/Bo", usual + ["Has a partner flight"])
+  check(tab, 3, "{"Z".repeat(76)}/Cy", ["Never changed", "No document"])
+  check(tab, 1, longest, ["Yes"])
+  expect tab.texts(css(".total")) == ["Total $50"]
+  for number in [1, 2, 9] {
+    choose(tab, number)
+    expect not tab.overflows_horizontally(css("html"))
+    expect not tab.overflows_horizontally(css(".summary"))
+  }
+
+  tab.click("Remove traveler 9")
+  expect listed(tab).size == 8 and not tab.overflows_horizontally(css(".toast"))
+}
+
 test "no run of clicks and keys breaks the page" {
   set_time_limit(120s)
   tab = open_tab("/")
-  tab.click(each("It’s just one more letter.", "I only have one name.", "The end is missing."))
+  tab.click(
+    each(
+      "It’s just one more letter.",
+      "I only have one name.",
+      "The end is missing.",
+      "There are four of us.",
+    )
+  )
   tab.run_random_steps(60)
 }

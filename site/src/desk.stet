@@ -82,7 +82,8 @@ action swap_in(next: Party, id: Int, notice: Text) {
 
 fn described(party: Party) -> Text {
   kind = if party.is_locked() { "locked call" } else { "call" }
-  first = party.forms.value_at(0).label()
+  leader = party.forms.value_at(0)
+  first: Text = if leader.booked.is_blank() { "an unnamed traveler" } else { leader.label() }
   if party.forms.size == 1 { return "the {kind} for {first}" }
   "the {kind} for {first} and {(party.forms.size - 1).with_noun("other", "others")}"
 }
