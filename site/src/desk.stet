@@ -46,10 +46,10 @@ pub fn remove_traveler() {
   if not @party.can_remove() { return }
   var rest = copy @party
   rest.remove(@chosen_id)
-  neighbor = rest.forms.key_at(min(@chosen.number, rest.forms.size) - 1)
+  place = min(@chosen.number, rest.forms.size) - 1
   notice = "Traveler {@chosen.number} was removed. Undo brings back the call as it was, with {@form.label()}."
-  swap_in(rest, neighbor, notice)
-  Window.focus("booked")
+  swap_in(rest, rest.forms.key_at(place), notice)
+  Window.focus_match("[role=tab]", place)
 }
 
 pub fn replace_travelers(names: [Typed]) {

@@ -1,6 +1,9 @@
 .summary :global(td) { overflow-wrap: anywhere }
 
-.bill { display: grid; gap: 0.3rem; max-width: 34rem; margin-top: 0.75rem; font-size: 0.9rem }
+/* This keeps to the right, clear of the toasts. */
+.ending { max-width: 30rem; margin-inline-start: auto }
+
+.bill { display: grid; gap: 0.3rem; margin-top: 0.75rem; font-size: 0.9rem }
 
 p { margin: 0; overflow-wrap: anywhere }
 

@@ -45,24 +45,26 @@ pub view Summary() {
   <section class="panel summary" aria-labelledby="summary-heading">
     <header><h2 id="summary-heading">"Summary"</h2></header>
     <data_table.Table table={@table} label="Outcomes"/>
-    <div class="bill" role="status">
-      if bill_for(desk.travelers) is some(bill) {
-        <Total bill={bill}/>
-      } else if @waiting.is_empty() {
-        <p class="muted">"There’s no total until a traveler has been checked."</p>
-      } else {
-        <p class="muted">
-          "There’s no total while "
-          if @waiting.size == 1 {
-            "traveler {@waiting[0]} is"
-          } else {
-            "travelers {@waiting.join(", ")} are"
-          }
-          " waiting."
-        </p>
-      }
+    <div class="ending">
+      <div class="bill" role="status">
+        if bill_for(desk.travelers) is some(bill) {
+          <Total bill={bill}/>
+        } else if @waiting.is_empty() {
+          <p class="muted">"There’s no total until a traveler has been checked."</p>
+        } else {
+          <p class="muted">
+            "There’s no total while "
+            if @waiting.size == 1 {
+              "traveler {@waiting[0]} is"
+            } else {
+              "travelers {@waiting.join(", ")} are"
+            }
+            " waiting."
+          </p>
+        }
+      </div>
+      <Closing/>
     </div>
-    <Closing/>
   </section>
 }
 

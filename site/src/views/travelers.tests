@@ -38,7 +38,7 @@ test "a traveler who's removed can be brought back, in the same place" {
   before = listed(tab)
   tab.click("Remove traveler 2")
   expect listed(tab) == ["1 SMITH/ANN Not checked", "2 SMITH/CY Not checked"]
-  expect tab.value("Booking given names") == "CY"
+  expect tab.value("Booking given names") == "CY" and tab.is_focused(css("[aria-selected=true]"))
   expect tab.is_visible(
     "Traveler 2 was removed. Undo brings back the call as it was, with SMYTH/BOB."
   )
