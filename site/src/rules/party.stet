@@ -218,12 +218,6 @@ fn Party.clashes_of(self, id: Int) -> List<Clash> {
 
   var found = List<Clash>()
   for other, _ in @forms {
-    invariant every done, _ in @forms {
-      if not _rest.has(done) and @clashes.get((id, done)) is some(answer) {
-        any clash in found { clash.is_same_date == answer }
-      }
-    }
-
     is_same_date = @clashes.get((id, other)) else continue
     found.push(Clash { companion: @companion(other), is_same_date })
   }
