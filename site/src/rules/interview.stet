@@ -89,6 +89,10 @@ pub fn conduct(call: Call) -> Interview {
   // Formatting never costs anything, and on a booking that was never changed, only the date of
   // birth can lead to a refusal.
   claim if is_formatting and result.ruling is some(ruling) { ruling.fee() == 0 }
+  claim if is_formatting and call.booking.history == :unchanged and result.ruling is some(ruling) {
+    ruling.remedy is :leave | :rearrange | :refuse(:birth_date) | :already_booked(_)
+  }
+
   claim if is_alone and is_formatting and call.booking.history == :unchanged {
     remedy_due: Remedy = if result.now.layout == :straight { :leave } else { :rearrange }
     settles(call, result, remedy_due, history_questions(call, result.now))
@@ -374,6 +378,7 @@ fn inquire(
   var remedy = Remedy.respell
   if not counted.is_small() {
     asked.push(:reason)
+    prove call.booking.original() is some(original) and compare(original, call.passport) == counted
     :documented(reason) = try accepted(call.answers.explanation, counted) else return :refuse(:name)
     remedy = :rename(reason)
   }
@@ -461,6 +466,12 @@ pub fn reasons_to_offer(counted: Comparison) -> List<Reason> {
 }
 
 fn accepted(explanation: Explanation?, counted: Comparison) -> Explanation? {
+  claim result is none or result == explanation
+  claim (result is none)
+    == (explanation is none
+      or (explanation is some(:documented(:marriage | :divorce))
+        and not counted.keeps_first_name()))
+
   if explanation is some(:documented(reason)) and not reasons_to_offer(counted).has(reason) {
     return none
   }

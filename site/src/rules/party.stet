@@ -152,6 +152,9 @@ pub fn Party.replace_all(edit self, names: [Typed]) {
 pub fn Party.enter(edit self, id: Int, input: Input) {
   // What's typed or answered about one traveler never reaches another's form.
   claim every other: Int { other == id or @forms.get(other) == (old @forms).get(other) }
+  claim if input is :booked(_) and @forms.keys() == [id] and not old @is_locked() {
+    @has_partner_flight is none
+  }
 
   if not @forms.has(id) or refuses(@forms[id].lock, input) { return }
   @forms[id].enter(input)
@@ -178,6 +181,7 @@ pub fn Party.call(self, id: Int) -> Call? {
       and call.booking.original() == form.first_booked()?.as_booking().name()
       and call.answers.explanation == form.explanation
       and call.answers.has_same_birth_date == form.has_same_birth_date
+      and call.answers.has_partner_flight == @has_partner_flight
   }
 
   // Nobody whom the passport fits is missed, and nor is a name that can't be read.
