@@ -1,17 +1,17 @@
 # Fix the Name on a Booking
 
-A guide for a call center agent whose caller says that the name on her booking is wrong. It decides whether the difference is **formatting**, a **correction** or **another traveler**.
+A guide for a call center agent whose caller says that the name on her booking is wrong. It decides whether the difference is **formatting**, a **correction** or **another traveler**, for each of up to nine travelers on the booking.
 
-1. Type the name on the booking and the name in the passport, or pick a sample call. You can paste `SURNAME/GIVEN`, or the first machine-readable line of a passport.
+1. Type the name on the booking and the name in the passport, or pick a sample call. You can paste `SURNAME/GIVEN`, or the first machine-readable line of a passport. For a family, use **Add a traveler** or **Paste a list**, and choose each traveler in turn. The arrow keys move through the list.
 2. The page lines the names up. Green letters are formatting, and underlined amber ones are counted.
-3. Answer whatever it asks. It then gives the remedy, the proof to collect, the fee and a letter-by-letter readback.
-4. Copy the call note. **Next call on this booking** carries the original name forward, so you can watch small corrections add up. The booked name, the original and the fact that it was changed are then locked. **New call** and the sample calls start afresh, and for ten seconds each call that's replaced has its own **Undo**, which brings it back just as it was, locked or not.
+3. Answer whatever it asks. It then gives the remedy, the proof to collect, the fee and a letter-by-letter readback. With several travelers, a summary gives the total.
+4. Copy the call note. **Next call on this booking** carries the original name forward, so you can watch small corrections add up. The booked names and their known histories are then locked. **New call** and the sample calls start afresh, and for ten seconds each call that's replaced has its own **Undo**, which names it and brings it back just as it was, locked or not.
 
 Nothing is saved or sent, and the page changes no real booking. It's written in Stet, whose pages are experimental and have been tried mostly in Chromium.
 
     stet run --watch                    # serves it at http://127.0.0.1:8080
     stet prove --thorough               # proves the claims
-    stet test --thorough --scripts      # runs the tests, two of them in Chromium
+    stet test --thorough --scripts      # runs the tests, three of them in Chromium
     stet release                        # writes the site to site/dist
 
 ## Limits
@@ -25,6 +25,7 @@ These can let a booking reach someone else.
 - **A booking that's more than a misspelling from its original is taken as renamed,** and is left alone for any name that it's a cut of. A correction can look like that if the system then cuts the name again, as when FEATHERSTONEHAU/ALEXANDRA becomes FEATHERSTONEHAUGH/ALEXAND.
 - **Dropping a short first word is a misspelling.** So SMITH/TOM ANN is corrected to Smith/Ann if the date of birth is the same. The page can't tell that from a title that it doesn't know, as in SGT JOHN.
 - **A pasted line has no hyphens.** So it confirms SMITH/MARY for Mary-Ann, as if Ann were a middle name.
+- **A passport is only checked against the travelers on the page, and only where no letter is counted.** So Maria's passport can still correct SMITH/MARIO if she's left off the list, or is booked as SMYTH/MARIA with no passport typed.
 
 These can charge a fair caller for formatting, or turn her away.
 
@@ -40,13 +41,15 @@ The rest are names that can be read in two ways.
 - **The fields may be swapped, with the first name misspelled and the surname new.** The page can't tell JAYNE/SMITH for Okafor/Jane from a Mr. Jayne, so a marriage isn't offered.
 - **Only seven words are suffixes** after the passport's given names. They're JR, SR, JNR, SNR, II, III and IV, and any other word there is a middle name that may be left out.
 
+Nine travelers with five-word names take about 0.1 s for each keystroke in Chromium on a desktop. Nine names made up to be slow, each with 78 letters in 38 words, take 13 s.
+
 ## The rules that it keeps
 
 1. **Differences caused only by the booking system's formatting never incur a fee.** On a booking that was never changed, they only lead to a refusal over the date of birth. An earlier fix to the formatting doesn't use up the free first correction.
 2. **Changed letters are counted from the original booking,** so repeated small corrections can't transfer it, even when each call reaches a different agent. On a new call, the page relies on the agent for the booking's history.
 3. **A person with a single name can complete the interview.** Either field may be left empty.
 
-Formatting raises no questions, with three exceptions. None has a fee, but in the last two, a passport that's too far from the original needs a document.
+On a booking of one, formatting raises no questions, with three exceptions. None has a fee, but in the last two, a passport that's too far from the original needs a document.
 
 - A joined initial needs the date of birth.
 - If names would be put in other fields, or anything but middle names is taken as cut off, the outcome waits to hear whether the booking has been changed before. If it has, it waits for the original too. Names are then only moved after a check against that, and a cut gets the next check.
@@ -93,7 +96,7 @@ A booking holds one to nine travelers, and each has their own interview under th
 - The answer is forgotten when either traveler's booked name or passport is edited.
 - While any booked name can't be read, an interview stops where it would ask about clashes, so only **No change is needed** can be given.
 
-**The summary** has a total once somebody has an outcome and nobody is waiting, and only then can the call note be copied. Each traveler pays their own fee. The $50 reissue is charged once, on a line of its own, if any of them would pay it alone, and those travelers are never told that there's no charge. New fares are listed apart from the total.
+**The summary** has a total once somebody has an outcome and nobody is waiting, and only then can the call note be copied. Each traveler pays their own fee. The $50 reissue is charged once, on a line of its own, if any of them would pay it alone, and those travelers are never told that there's no charge. A reissue for formatting or for undoing a change stays free. New fares are listed apart from the total.
 
 **Next call on this booking** is offered once there's a total and some name changes. It carries every traveler forward in order with the partner answer, and clears the passports and the other answers. Every booked name is locked, and so is as much of each history as is known. So after **Changed before** with no original, only the original can still be typed. An unchanged traveler gains no earlier change. Nobody can be added, removed or pasted over.
 
@@ -101,7 +104,7 @@ A booking holds one to nine travelers, and each has their own interview under th
 
 ## What's proved
 
-These hold for every pair of names, once the typed text has been read as letters. Each says where its proof stops.
+These hold for every pair of names, once the typed text has been read as letters. Each says where its proof stops. Where one says what's asked or given, a clash or another traveler's unreadable name comes first, unless the name is left alone.
 
 - **Formatting counts no letters.** That covers any mix of the following, as rules/formatting_spec.stet defines them. It leaves out a name that's also a title, such as Lady, and the kinds that are listed as only tested.
   - Swapped fields, a name that's split before any word, or a last word at the end of the other field.
@@ -114,14 +117,19 @@ These hold for every pair of names, once the typed text has been read as letters
 - **A joined initial needs the same date of birth.** If the line-up that an outcome rests on takes one joined letter for the whole of the next given name, or shortens any middle name to a letter that runs into another name, the caller is only accepted with the same date. A name that was cut off after its first letter isn't an initial. Which of two equally good line-ups is chosen is only tested, and so is that initials are only taken in order.
 - **A pasted line never costs a fee,** or a refusal over the name, and never leads to a correction. That's exactly a passport typed with a `<`. If a letter of the booking is counted against it, there's no outcome, and only the printed name is asked for.
 - **The count is exact.** Every letter of both names is accounted for, and each field is lined up with the fewest changes that its recognized formatting allows, taking its name as whole or as cut. Taking it as cut never counts more. Only the passport's whole words are moved, and its letters are never shuffled. A letter of its first name or surname is only let off if it's an accent's extra letter, or at the end of a full field whose last place isn't set aside as a title after the name. Whether a misspelled name is taken as cut, and which arrangement of its words is chosen, are only tested.
-- **Small corrections never add up.** This is proved on the page's own form, over any run of passports, answers and next calls, from the point where the original name is known. The booking is only changed for a passport that's at most a misspelling of that name, or else with a document and the same date of birth. After a next call, that holds whatever is typed or pressed. Until then, it assumes that the agent doesn't retype the booked name or its history. While the booking is itself at most a misspelling of that name, it's only left alone for such a passport too. That a correction leaves it so close, once the name is entered and read again, is only tested.
+- **Small corrections never add up.** This is proved on the page's own form, for each traveler, over any run of passports, answers, additions, removals and next calls, from the point where their original name is known. The booking is only changed for a passport that's at most a misspelling of that name, or else with a document and the same date of birth. After a next call, that holds whatever is typed or pressed. Until then, it assumes that the agent doesn't retype that traveler's booked name or history, or paste a list. While the booking is itself at most a misspelling of that name, it's only left alone for such a passport too. That a correction leaves it so close, once the name is entered and read again, is only tested.
 - **A different name needs the same date of birth.** If any letter is counted between the booking and the passport, the caller is only accepted with the same date. That includes undoing an earlier change.
 - **Every correction lists the passport's photo page as proof.** That includes undoing an earlier change, which is free.
-- **No caller inherits an answer.** A date of birth or a document only counts if it was given after the last next call, and the last edit to the booked name or the passport.
+- **No caller inherits an answer.** A date of birth or a document only counts if it was given for that traveler after the last next call, and the last edit to their booked name or passport.
+- **One traveler's answers never count for another.** An interview takes its history, document and date of birth from that traveler's form alone, and nothing that's entered for one traveler changes another's form.
+- **One passport, one seat.** No name is changed and no new booking is offered until every other booked name can be read, and there's a "No" for each traveler whom the passport fits. That "No" was given after the last next call, and the last edit to either traveler's names. The quick test of a fit agrees with the line-up's count. "Already on the booking" needs a "Yes", costs nothing and has no name to enter. That it names the right traveler, and the order of the questions, are only tested.
+- **The total is the travelers' own fees, and $50 once if any of them would pay it alone.** It's the same for any order of their outcomes, and there's one exactly when somebody has an outcome and nobody with a passport typed lacks one. That the outcomes themselves don't depend on the order is only tested.
+- **Next call loses nobody,** apart from a wholly empty traveler. It keeps each known original and the partner answer, and clears the passports and the other answers. Nobody can then be added. The order, and that nobody can be removed, are only tested.
+- **A pasted list is only taken with one to nine names that can all be read.** How it's split into names is only tested.
 - **TOM can't be respelled as ANN.** A misspelling is at most three letters, and the booking has at least half of the passport's first name and half of its surname, leaving aside letters that formatting explains. For a marriage or a divorce, the field with the first name is within three letters once any words at its end and a missing suffix are set aside, and has at least half of that name.
 - **The name to enter is the passport's,** field by field and in order, with FNU beside a single name. It may lack an accent's extra letter. A correction may also lack letters of a middle name, but a new name or a new booking doesn't. **The readback** says each of those letters once and in order, apart from the FNU, with a word that begins with it.
-- **The fees are the Policy sheet's.** A repeat correction is $25, a documented change is $30, and a partner flight adds $50 to a correction or a documented change. Nothing else is charged, and the advice gives that sum. A booking that was never changed pays no repeat fee. So **a first misspelling is corrected for nothing,** if the date of birth matches, there's no partner flight, and the passport isn't a pasted line.
-- **The interview can always be finished,** for a single name as for any other. It asks at most five questions, and only ever waits for one that has no usable answer, or for the printed name in place of a pasted line. Its rules end, and can't panic short of running out of stack.
+- **The fees are the Policy sheet's.** A repeat correction is $25, a documented change is $30, and a partner flight adds $50 to a correction or a documented change. Nothing else is charged, and the advice gives that sum, or for one of several travelers, their own part of it. A booking that was never changed pays no repeat fee. So **a first misspelling is corrected for nothing,** if the date of birth matches, there's no partner flight, and the passport isn't a pasted line.
+- **The interview can always be finished,** for a single name as for any other. It asks at most five questions and one for each clash. It only ever waits for one that has no usable answer, for the printed name in place of a pasted line, or for another traveler's booked name that can't be read. Its rules end, and can't panic short of running out of stack.
 
 ## What's only tested
 
@@ -132,8 +140,8 @@ The rules are tested by examples, and against a separate model of the booking sy
 - **That nothing else on a booking is let off.** The proofs take it as given that what's set aside there is a title, a filler or an accent.
 - **That a fair caller is recognized.** It's proved that a misspelling or a marriage is only accepted within the limits above, but only tested that an ordinary one is.
 - **That an earlier fix to the formatting doesn't use up the free correction.** The proof of the fees calls it a repeat if the original needs other edits than the booking does, and wouldn't match a passport in the booking's present name.
-- **The rest of the outcome.** That's the wording, the call note, any proof but the photo page, the spaces in the name to enter, whether it keeps a middle name, and which letters are stressed.
-- **The page itself,** which is what it draws, that each control sends the right input to the form, that the next call shows the new name and its lock, and Undo, which can itself be undone. Page tests read back the tiles, counts, fees and readback, and play every sample call.
+- **The rest of the outcome.** That's the wording, the summary's rows and its list of new fares, the call note, any proof but the photo page, the spaces in the name to enter, whether it keeps a middle name, and which letters are stressed.
+- **The page itself,** which is what it draws, that each control sends the right input to the form, that the next call shows the new name and its lock, and Undo, which can itself be undone. Page tests read back the tiles, counts, fees and readback, play every sample call, and take nine travelers through by keyboard and at a phone's width.
 
 ## The code
 
@@ -146,7 +154,8 @@ The rules are tested by examples, and against a separate model of the booking sy
 | rules/lineup_spec, compare_spec, formatting_spec | The definitions that the claims use |
 | rules/formatting_proof, repeat_calls | Proofs, which the page never runs |
 | rules/columns, advice, readback, call_note | What the page shows and says |
-| rules/form, desk | The call in progress |
+| rules/form, party, desk | The call in progress: one traveler, everybody on the booking with their clashes, and Undo |
+| rules/name_list, bill | The pasted list, and the total |
 | app, views/ | The markup, each view with its own styles |
 
-It uses Stet's look, icons, dialog and toasts. It leaves extra/diff_view, which marks whole lines and words, since a line-up needs single letters and the reason for each. It leaves extra/data_table too, since the only list of figures is five fixed fees.
+It uses Stet's look, icons, dialog, toasts and tabs, and extra/data_table for the summary. It leaves extra/diff_view, which marks whole lines and words, since a line-up needs single letters and the reason for each. The Policy sheet's five fixed fees are a plain list.
