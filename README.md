@@ -4,7 +4,7 @@ A guide for a call center agent whose caller says that the name on her booking i
 
 1. Type the name on the booking and the name in the passport, or pick a sample call. You can paste `SURNAME/GIVEN`, or the first machine-readable line of a passport. For a family, use **Add a traveler** or **Paste a list**, and choose each traveler in turn. The arrow keys move through the list.
 2. The page lines the names up. Green letters are formatting, and underlined amber ones are counted.
-3. Answer whatever it asks. It then gives the remedy, the proof to collect, the fee and a letter-by-letter readback. With several travelers, a summary gives the total.
+3. Answer whatever it asks. It then gives the remedy, the proof to collect, the fee and a letter-by-letter readback. With several travelers, a summary gives the total and each one's share.
 4. Copy the call note. **Next call on this booking** carries the original name forward, so you can watch small corrections add up. The booked names and their known histories are then locked. **New call** and the sample calls start afresh, and for ten seconds each call that's replaced has its own **Undo**, which names it and brings it back just as it was, locked or not.
 
 Nothing is saved or sent, and the page changes no real booking. It's written in Stet, whose pages are experimental and have been tried mostly in Chromium.
@@ -82,6 +82,7 @@ Editing a booked name forgets every answer about that traveler. Editing the pass
 4. **A passport never gets a name changed when it already fits another traveler who has its date of birth.**
 5. **One traveler's document, date of birth or history never counts for another.**
 6. **The total is the travelers' own fees plus one reissue at most,** whatever order they're listed or interviewed in.
+7. **The shares add up to the total exactly,** and the summary and the call note give a traveler the same share.
 
 A booking holds one to nine travelers, and each has their own interview under the rules above. A traveler with no passport typed is **Not checked**. One with neither name typed is ignored everywhere: they don't make it a booking of several, and they're left out of the summary, the note and the next call.
 
@@ -96,7 +97,12 @@ A booking holds one to nine travelers, and each has their own interview under th
 - The answer is forgotten when either traveler's booked name or passport is edited.
 - While any booked name can't be read, an interview stops where it would ask about clashes, so only **No change is needed** can be given.
 
-**The summary** has a total once somebody has an outcome and nobody is waiting, and only then can the call note be copied. Each traveler pays their own fee. The $50 reissue is charged once, on a line of its own, if any of them would pay it alone, and those travelers are never told that there's no charge. A reissue for formatting or for undoing a change stays free. New fares are listed apart from the total.
+**The summary** has a total once somebody has an outcome and nobody is waiting, and only then can the call note be copied. Each traveler pays their own fee. The $50 reissue is charged once, on a line of its own, if any of them would pay it alone, and those travelers are never told that there's no charge. A reissue for formatting or for undoing a change stays free. New fares are listed apart from the total. At 1280 pixels wide and on a phone, a name of up to 24 letters only breaks at a space or after the slash.
+
+**A share** is a traveler's own fee plus their part of the reissue, if that's charged. Once there's a total, everybody with an outcome has one, in the summary and in their part of the call note, even if it's $0. New fares are apart from the shares, and a booking of one has none.
+
+- The reissue is divided evenly, in whole dollars, among the travelers whose names are changed on this call and who would pay it alone. Any dollars left over go one each to the earliest listed of them, so three pay $17, $17 and $16.
+- A name that's only changed for its formatting, or to undo an earlier change, takes no part of it. Those are free, by rule 1 and the Policy sheet, and the caller is told that there's no charge.
 
 **Next call on this booking** is offered once there's a total and some name changes. It carries every traveler forward in order with the partner answer, and clears the passports and the other answers. Every booked name is locked, and so is as much of each history as is known. So after **Changed before** with no original, only the original can still be typed. An unchanged traveler gains no earlier change. Nobody can be added, removed or pasted over.
 
