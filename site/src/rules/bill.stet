@@ -1,10 +1,16 @@
-// Adds up what a whole booking pays.
+// Adds up what a whole booking pays, and each traveler's share of it.
 import ./interview { Ruling }
 import ./party { Traveler, is_settled }
 import ./policy { Charge }
 
-// `new_fares` has the name for each new booking, whose price this page doesn't know.
-pub data Bill { total: Int, has_reissue: Bool, new_fares: List<Text> }
+pub data Bill {
+  total: Int,
+  has_reissue: Bool,
+  // These are in the travelers' order, with none for anybody who wasn't checked.
+  shares: List<Int?>,
+  // The name for each new booking, whose price this page doesn't know.
+  new_fares: List<Text>,
+}
 
 // Returns none until somebody has an outcome, and nobody is waiting.
 pub fn bill_for(travelers: [Traveler]) -> Bill? {
@@ -15,16 +21,18 @@ pub fn bill_for(travelers: [Traveler]) -> Bill? {
     bill.total == amount_due(travelers.filter_map(it => it.ruling()))
   }
 
-  if is_settled(travelers) { add_up(travelers.filter_map(it => it.ruling())) } else { none }
+  if is_settled(travelers) { add_up(travelers) } else { none }
 }
 
-fn add_up(rulings: [Ruling]) -> Bill {
-  claim result.total == amount_due(rulings)
-  claim result.has_reissue == any ruling in rulings { ruling.needs_reissue() }
+fn add_up(travelers: [Traveler]) -> Bill {
+  spec outcomes = travelers.filter_map(it => it.ruling())
+  claim result.total == amount_due(outcomes)
+  claim result.has_reissue == any ruling in outcomes { ruling.needs_reissue() }
 
   // Nobody pays more for traveling together.
-  claim result.total <= rulings.sum(ruling => ruling.fee())
+  claim result.total <= outcomes.sum(ruling => ruling.fee())
 
+  rulings = travelers.filter_map(it => it.ruling())
   prove every ruling in rulings {
     ruling.fee() >= ruling.own_fee() + (if ruling.needs_reissue() { 50 } else { 0 })
   }
@@ -34,8 +42,35 @@ fn add_up(rulings: [Ruling]) -> Bill {
   Bill {
     total: rulings.sum(ruling => ruling.own_fee()) + reissue,
     has_reissue,
+    shares: shares_for(travelers),
     new_fares: rulings.filter(it => it.remedy is :refuse(_)).map(it => it.ticket.line()),
   }
+}
+
+// Only those who would pay the reissue alone take a part of it, so a name that's changed for its
+// formatting, or to undo an earlier change, stays free.
+fn shares_for(travelers: [Traveler]) -> List<Int?> {
+  payers = travelers.count(pays_reissue)
+  var shares = List<Int?>(), earlier = 0
+  for traveler in travelers {
+    var part = 0
+    if pays_reissue(traveler) {
+      part = part_of_reissue(payers, earlier)
+      earlier += 1
+    }
+
+    shares.push(traveler.ruling().map(ruling => ruling.own_fee() + part))
+  }
+
+  shares
+}
+
+fn pays_reissue(traveler: Traveler) -> Bool { traveler.ruling()?.needs_reissue() == true }
+
+// The dollars that are left over go one each to the payers who are listed first.
+fn part_of_reissue(payers: Int, earlier: Int) -> Int {
+  dollars = Charge.partner_reissue.dollars
+  dollars / payers + (if earlier < dollars % payers { 1 } else { 0 })
 }
 
 spec fn amount_due(rulings: [Ruling]) -> Int {

@@ -27,7 +27,15 @@ fn inputs_for(member: Member) -> List<Input> {
   ]
 }
 
-test "the total is the own fees and one reissue at most, in any order" (
+// Deals the reissue out a dollar at a time, going round its payers from the top of the list.
+fn shares_by_hand(members: [Member], paying: [Member], reissue: Int) -> List<Int?> {
+  var owed = Map.of(paying, it => (it, it.fee))
+  payers = paying.filter(it => it.is_reissued)
+  for dollar in 0..reissue { owed[payers[dollar % payers.size]] += 1 }
+  members.map(it => if it == :maria { none } else { some(owed.get(it) else 0) })
+}
+
+test "the total and its shares are the own fees and one reissue at most, in any order" (
   drawn: List<Seat>,
   has_partner: Bool,
 ) {
@@ -53,5 +61,10 @@ test "the total is the own fees and one reissue at most, in any order" (
   due: Int? = if members == [:maria] { none } else { paying.sum(it => it.fee) + reissue }
   found = bill_for(party.travelers())
   expect found?.total == due
+  if found is some(bill) {
+    expect bill.shares == shares_by_hand(members, paying, reissue)
+    expect bill.shares.sum(it => it else 0) == bill.total
+  }
+
   expect (found?.new_fares == ["NOVAK/IAN"]) == members.has(:stranger)
 }
