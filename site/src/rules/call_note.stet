@@ -11,11 +11,12 @@ import ./policy { Charge }
 pub fn write(travelers: [Traveler], has_several: Bool) -> Text? {
   bill = try bill_for(travelers)
   var parts = List<Text>()
-  for traveler in travelers {
+  for at, traveler in travelers {
     advice = advice_for(traveler, has_several) else continue
     note = about_one(try traveler.call, try traveler.interview, advice)
     if not has_several { return note }
-    parts.push("Traveler {traveler.number}\n{note}")
+    share = bill.shares[at] else panic("everybody with an outcome has a share")
+    parts.push("Traveler {traveler.number}\n{note}\nShare: ${share}")
   }
 
   parts.push(about_all(travelers, bill))

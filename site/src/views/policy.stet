@@ -32,6 +32,7 @@ pub view Policy(on.close) {
       <p>
         "Each traveler pays their own fee, but the reissue is charged once for the whole booking, if any of them would pay it alone. New fares are apart from the total."
       </p>
+      <Shares/>
     </article>
   </dialog.Sheet>
 }
@@ -106,4 +107,14 @@ view SeveralTravelers() {
     " Once a name can’t be left alone, its passport is checked against every other traveler’s booked name and passport. Wherever no letter is counted, ask whether that traveler is booked with this passport’s date of birth. If so, the passport is already on the booking, and nothing is changed, charged or offered."
   </p>
   <p>"While any booked name can’t be read, the only outcome is that no change is needed."</p>
+}
+
+view Shares() {
+  <h3>"Shares"</h3>
+  <p>
+    "Once a booking of several has a total, each traveler with an outcome has a share of it. That’s their own fee, plus their part of the reissue if it’s charged. New fares are apart from the shares."
+  </p>
+  <p>
+    "The reissue is divided evenly, in whole dollars, among the travelers whose names are changed on this call. Any dollars left over go one each to the earliest listed of them. A name that’s only changed for its formatting, or to undo our own change, stays free and takes no part of the reissue."
+  </p>
 }

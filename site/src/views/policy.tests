@@ -25,7 +25,7 @@ test "the policy lists every title and suffix that's recognized" {
   expect tab.texts(css(".suffixes b")) == ["JR, SR, JNR, SNR, II, III, IV"]
 }
 
-test "the policy has the rules on history, pasted lines, initials, undoing a change and families" {
+test "the policy has the rules on history, pasted lines, initials, undoing a change, families and shares" {
   tab = open_call("", "")
   tab.click("Policy")
   for rule in [
@@ -37,6 +37,9 @@ test "the policy has the rules on history, pasted lines, initials, undoing a cha
     "A booking holds up to 9 travelers",
     "ask whether that traveler is booked with this passport’s date of birth",
     "the reissue is charged once for the whole booking",
+    "their own fee, plus their part of the reissue",
+    "Any dollars left over go one each to the earliest listed",
+    "stays free and takes no part of the reissue",
   ] {
     expect tab.has_text(css(".policy"), rule)
   }

@@ -1,4 +1,4 @@
-// Every traveler's outcome, and what the booking pays.
+// Every traveler's outcome and share, and what the booking pays.
 import fields
 import extra/data_table
 import ../desk
@@ -8,10 +8,20 @@ import ../rules/party { Traveler }
 import ../rules/policy { Charge }
 import ./outcome { Closing }
 
-data Row { id: Int, traveler: Text, outcome: Text, name: Text, proof: Text, fee: Text }
+data Row { id: Int, traveler: Text, outcome: Text, name: Text, proof: Text, fee: Text, share: Text }
 Row is fields.Fields
 
-fn row_for(traveler: Traveler) -> Row {
+fn rows_for(travelers: [Traveler], bill: Bill?) -> List<Row> {
+  var rows = List<Row>()
+  for at, traveler in travelers {
+    share = if bill is some(it) { it.shares[at] } else { none }
+    if not traveler.form.is_empty() { rows.push(row_for(traveler, share)) }
+  }
+
+  rows
+}
+
+fn row_for(traveler: Traveler, share: Int?) -> Row {
   open = Row {
     id: traveler.id,
     traveler: "{traveler.number}. {traveler.form.label()}",
@@ -19,6 +29,7 @@ fn row_for(traveler: Traveler) -> Row {
     name: "",
     proof: "",
     fee: "",
+    share: if share is some(dollars) { "${dollars}" } else { "" },
   }
 
   advice = advice_for(traveler, true) else return open
@@ -31,13 +42,15 @@ fn row_for(traveler: Traveler) -> Row {
 }
 
 pub view Summary() {
-  live rows = desk.travelers.filter(it => not it.form.is_empty()).map(row_for)
+  live bill = bill_for(desk.travelers)
+  live rows = rows_for(desk.travelers, @bill)
   live columns = [
     data_table.column("traveler", "Traveler", sortable: false, cell_class: "wrap"),
     data_table.column("outcome", "Outcome", sortable: false, cell_class: "wrap"),
     data_table.column("name", "Name to enter", sortable: false, cell_class: "wrap"),
     data_table.column("proof", "Proof", sortable: false, cell_class: "wrap"),
     data_table.column("fee", "Fee", sortable: false, cell_class: "wrap"),
+    data_table.column("share", "Share", sortable: false, numeric: true),
   ]
   live table = data_table.table(@rows, row => "{row.id}", @columns)
   live waiting = desk.travelers.filter(it => it.is_waiting()).map(it => "{it.number}")
@@ -47,7 +60,7 @@ pub view Summary() {
     <data_table.Table table={@table} label="Outcomes"/>
     <div class="ending">
       <div class="bill" role="status">
-        if bill_for(desk.travelers) is some(bill) {
+        if @bill is some(bill) {
           <Total bill={bill}/>
         } else if @waiting.is_empty() {
           <p class="muted">"There’s no total until a traveler has been checked."</p>

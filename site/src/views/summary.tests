@@ -44,9 +44,15 @@ test "a family with two misspelled surnames pays for one reissue" {
   expect tab.texts(css(".bill q")) == ["There’s nothing to pay."]
 }
 
+const married: List<Str> = [
+  "Never changed",
+  "Marriage or partnership",
+  "Same date",
+  "Has a partner flight",
+]
+
 fn open_mixed_booking() -> BrowserTab {
   tab = open_booking(["SMITH/JANE", "JONES/JONN", "WEI/CHEN", "NOVAK/TOM"])
-  married = ["Never changed", "Marriage or partnership", "Same date", "Has a partner flight"]
   check(tab, 1, "Jones/Jane", married)
   check(tab, 2, "Jones/John", ["Changed before"])
   type_name(tab, "Original", "JONES/JON")
@@ -96,6 +102,7 @@ test "the one note has each checked traveler, the names that weren't checked, an
     Reissue the ticket, so that the partner airline gets the new name.
     Proof: Passport photo page; Marriage or partnership certificate that shows the name first booked, SMITH/JANE
     Fee: $30, plus the booking’s reissue
+    Share: $55
 
     Traveler 2
     Correction: Correct the spelling
@@ -106,6 +113,7 @@ test "the one note has each checked traveler, the names that weren't checked, an
     Reissue the ticket, so that the partner airline gets the new name.
     Proof: Passport photo page
     Fee: $25, plus the booking’s reissue
+    Share: $50
 
     Traveler 3
     Formatting: Put the names in the right fields
@@ -117,6 +125,7 @@ test "the one note has each checked traveler, the names that weren't checked, an
     If a partner airline runs a flight, reissue the ticket at no charge.
     Proof: None
     Fee: None
+    Share: $0
 
     Traveler 4
     Another traveler: This booking can’t be transferred
@@ -126,6 +135,7 @@ test "the one note has each checked traveler, the names that weren't checked, an
     Offer a new booking for: NOVAK/IAN
     Proof: None
     Fee: A new fare
+    Share: $0
 
     Not checked: traveler 5, JONES/BO
     Reissue for a partner airline, once for the booking: $50
@@ -162,6 +172,7 @@ test "a passport that's already on the booking is noted, and costs nothing" {
     It belongs to traveler 2, SMITH/MARIA.
     Proof: None
     Fee: None
+    Share: $0
 
     Not checked: traveler 2, SMITH/MARIA
     Total: $0
@@ -172,4 +183,107 @@ test "an empty traveler doesn't make a booking of several" {
   tab = open_booking(["SMYTH/JOHN", ""])
   check(tab, 1, "Smith/John", usual + ["Has a partner flight"])
   expect tab.count(css(".summary")) == 0 and tab.texts(css(".fee")) == ["$50"]
+}
+
+// Reads the shares back from the summary and from the call note. "" is a traveler who has none.
+fn expect_shares(tab: BrowserTab, total: Str, shares: List<Text>) {
+  expect tab.texts(css(".total b")) == [total] and column(tab, 6) == shares
+  tab.click("Copy call note")
+  parts = (tab.copied() else panic("the note wasn't copied")).split_text("\n\n").list()
+  for at, share in shares {
+    part = parts.first_where(it => it.starts_with("Traveler {at + 1}\n"))
+    expect if part is some(it) { it.ends_with("\nShare: {share}") } else { share == "" }
+  }
+}
+
+fn open_smyths() -> BrowserTab {
+  tab = open_booking(["SMYTH/JOHN MR", "SMYTH/ANNA MRS", "SMITH/TOM MSTR"])
+  check(tab, 1, "Smith/John", usual + ["Has a partner flight"])
+  check(tab, 3, "Smith/Tom")
+  check(tab, 2, "Smith/Anna", usual)
+  tab
+}
+
+test "two corrections share the reissue, and a name that's left alone pays nothing" {
+  tab = open_smyths()
+  expect tab.texts(css(".summary th")).last() == "Share"
+  expect_shares(tab, "$50", ["$25", "$25", "$0"])
+  tab.click("Only our flights")
+  expect_shares(tab, "$0", ["$0", "$0", "$0"])
+}
+
+test "a traveler who wasn't checked has no share, and nobody has one while there's no total" {
+  tab = open_smyths()
+  check(tab, 3, "")
+  expect_shares(tab, "$50", ["$25", "$25", ""])
+  check(tab, 2, "Smith/Anne")
+  expect bill(tab) == [] and column(tab, 6) == ["", "", ""]
+}
+
+fn open_friends() -> BrowserTab {
+  tab = open_booking(["SMITH/JANE", "JONES/JONN", "HALL/RUHT", "NOVAK/TOM"])
+  check(tab, 1, "Jones/Jane", married)
+  check(tab, 2, "Jones/John", ["Changed before"])
+  type_name(tab, "Original", "JONES/JON")
+  tab.click("Same date")
+  check(tab, 3, "Hall/Ruth", usual)
+  check(tab, 4, "Novak/Ian", ["Never changed", "No document"])
+  choose(tab, 1)
+  tab
+}
+
+test "a share is the own fee and a part of the reissue, with a new fare apart" {
+  tab = open_friends()
+  expect_shares(tab, "$105", ["$47", "$42", "$16", "$0"])
+  expect bill(tab) == [reissue, "Total $105", new_fare]
+  tab.click("Only our flights")
+  expect_shares(tab, "$55", ["$30", "$25", "$0", "$0"])
+}
+
+test "the shares follow a removal and its Undo" {
+  tab = open_friends()
+  tab.click("Remove traveler 1")
+  expect_shares(tab, "$75", ["$50", "$25", "$0"])
+  tab.click("Undo")
+  expect_shares(tab, "$105", ["$47", "$42", "$16", "$0"])
+}
+
+test "the dollars left over go to the earliest listed, whoever is interviewed first" {
+  names = ["JOHN", "ANNA", "PETER", "RUTH", "OLIVER", "GRACE", "HENRY", "LUCY", "DAVID"]
+  tab = open_tab("/")
+  paste_list(tab, names.map(name => "SMYTH/{name}").join("\n"))
+  first = each(0, 6)
+  for turn in 0..9 {
+    at = (first + turn) % 9
+    check(tab, at + 1, "Smith/{names[at]}", usual + ["Has a partner flight"])
+  }
+
+  expect_shares(tab, "$50", ["$6", "$6", "$6", "$6", "$6", "$5", "$5", "$5", "$5"])
+}
+
+test "a name that's changed for its formatting, or put back, takes no part of the reissue" {
+  tab = open_booking(["WEI/CHEN", "HILL/BO", "SMYTH/JOHN"])
+  check(tab, 1, "Chen/Wei", ["Never changed"])
+  check(tab, 2, "Hall/Bo", ["Changed before"])
+  type_name(tab, "Original", "HALL/BO")
+  tab.click("Same date")
+  check(tab, 3, "Smith/John", usual + ["Has a partner flight"])
+  expect column(tab, 3) == ["CHEN/WEI", "HALL/BO", "SMITH/JOHN"]
+  expect_shares(tab, "$50", ["$0", "$0", "$50"])
+}
+
+test "an empty traveler doesn't move anybody's share to another row" {
+  tab = open_booking(["", "SMITH/JANE", "SMYTH/JOHN"])
+  check(tab, 2, "Jones/Jane", married)
+  check(tab, 3, "Smith/John", usual + ["Copy call note"])
+  expect column(tab, 1) == ["2. SMITH/JANE", "3. SMYTH/JOHN"] and column(tab, 6) == ["$55", "$25"]
+  expect tab.copied()?.contains("Share: $55\n\nTraveler 3") == true
+}
+
+test "a booking of one has no share" {
+  tab = open_booking(if each(true, false) { ["SMYTH/JOHN"] } else { ["SMYTH/JOHN", ""] })
+  check(tab, 1, "Smith/John", usual + ["Has a partner flight", "Copy call note"])
+  expect tab.texts(css(".fee")) == ["$50"] and not tab.screen().contains("Share")
+  note = tab.copied() else panic("the note wasn't copied")
+  expect note.ends_with("Fee: $50") and not note.contains("Share")
 }
