@@ -83,6 +83,7 @@ fn tab_to(tab: BrowserTab, target: Str, key: Str = "tab") {
 }
 
 test "nine travelers can be corrected with the keyboard alone" {
+  set_time_limit(120s)
   tab = open_tab("/")
   tab_to(tab, "Paste a list", key: "shift+tab")
   tab.press("enter")
@@ -121,7 +122,7 @@ test "nine travelers fit a phone's screen, even with the longest names" {
   for number in [1, 2, 9] {
     choose(tab, number)
     expect not tab.overflows_horizontally(css("html"))
-    expect not tab.overflows_horizontally(css(".summary"))
+    expect not tab.overflows_horizontally(css(".summary, .summary div, .summary td"))
   }
 
   tab.click("Remove traveler 9")

@@ -1,15 +1,25 @@
-.summary :global(td) { overflow-wrap: anywhere }
+/* Each column is as wide as its longest word, so six of them fit a tablet. */
+.summary :global(td) { min-width: 0 }
+
+/* On a card, a name that doesn't fit beside its label goes under it. */
+@media (max-width: 30rem) {
+  .summary :global(td:not(:first-child):has(.name-text)) { display: flex; flex-wrap: wrap; padding-inline-start: 0 }
+  .summary :global(td:not(:first-child):has(.name-text))::before { position: static; width: 7.75rem; margin: 0 }
+  .value { flex: 1 }
+}
 
 /* This keeps to the right, clear of the toasts. */
 .ending { max-width: 30rem; margin-inline-start: auto }
 
 .bill { display: grid; gap: 0.3rem; margin-top: 0.75rem; font-size: 0.9rem }
 
-p { margin: 0; overflow-wrap: anywhere }
+p { margin: 0 }
 
-.item { display: flex; justify-content: space-between; gap: 1rem }
+.item { display: flex; flex-wrap: wrap; justify-content: end; gap: 0 1rem }
 
-.item b { min-width: 3rem; text-align: end }
+.item > span { flex: 1 8rem }
+
+.item b { text-align: end }
 
 .total { padding-block: 0.3rem; border-block: 1px solid var(--line); font-size: 1.15rem; font-weight: 700 }
 

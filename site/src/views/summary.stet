@@ -6,9 +6,23 @@ import ../rules/advice { advice_for, standing }
 import ../rules/bill { Bill, bill_for }
 import ../rules/party { Traveler }
 import ../rules/policy { Charge }
+import ./name_text { NameText, TextWithNames }
 import ./outcome { Closing }
 
-data Row { id: Int, traveler: Text, outcome: Text, name: Text, proof: Text, fee: Text, share: Text }
+data Row {
+  id: Int,
+  traveler: Text,
+  outcome: Text,
+  name: Text,
+  proof: Text,
+  fee: Text,
+  share: Text,
+  // The names that the cells mention.
+  booked: Text,
+  to_enter: Text?,
+  original: Text?,
+}
+
 Row is fields.Fields
 
 fn rows_for(travelers: [Traveler], bill: Bill?) -> List<Row> {
@@ -30,14 +44,26 @@ fn row_for(traveler: Traveler, share: Int?) -> Row {
     proof: "",
     fee: "",
     share: if share is some(dollars) { "${dollars}" } else { "" },
+    booked: traveler.form.label(),
+    to_enter: traveler.new_name()?.line(),
+    original: traveler.call?.booking.original()?.line(),
   }
 
   advice = advice_for(traveler, true) else return open
   Row {
     ..open,
-    name: traveler.new_name()?.line() else "None",
+    name: open.to_enter else "None",
     proof: if advice.proof.is_empty() { "None" } else { advice.proof.join("; ") },
     fee: advice.fee,
+  }
+}
+
+fn names_in(row: Row, field: Str) -> List<Text> {
+  match field {
+    "traveler" => [row.booked]
+    "name" if row.to_enter is some(name) => [name]
+    "proof" if row.original is some(name) => [name]
+    else => []
   }
 }
 
@@ -57,7 +83,14 @@ pub view Summary() {
 
   <section class="panel summary" aria-labelledby="summary-heading">
     <header><h2 id="summary-heading">"Summary"</h2></header>
-    <data_table.Table table={@table} label="Outcomes"/>
+    <data_table.Table table={@table} label="Outcomes">
+      view cell(row, field) {
+        text = @table.cell_text(row, field)
+        if text != "" {
+          <span class="value"><TextWithNames text={text} names={names_in(row, field)}/></span>
+        }
+      }
+    </data_table.Table>
     <div class="ending">
       <div class="bill" role="status">
         if @bill is some(bill) {
@@ -91,7 +124,11 @@ view Total(bill: Bill) {
   }
   <p class="item total"><span>"Total"</span>" "<b>"${bill.total}"</b></p>
   for at, name in bill.new_fares key at {
-    <p class="item"><span>"New fare, apart from the total"</span>" "<b>{name}</b></p>
+    <p class="item">
+      <span>"New fare, apart from the total"</span>" "<b><NameText name={name}/></b>
+    </p>
   }
-  <p class="words"><span>"Say"</span>" "<q>{bill.script()}</q></p>
+  <p class="words">
+    <span>"Say"</span>" "<q><TextWithNames text={bill.script()} names={bill.new_fares}/></q>
+  </p>
 }

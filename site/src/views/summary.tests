@@ -287,3 +287,40 @@ test "a booking of one has no share" {
   note = tab.copied() else panic("the note wasn't copied")
   expect note.ends_with("Fee: $50") and not note.contains("Share")
 }
+
+// Checks that these are the words of the summary's names, that none is split over two lines, and
+// that nothing scrolls sideways.
+fn expect_whole_words(tab: BrowserTab, width: Int, words: List<Text>) {
+  tab.resize(width, 800)
+  expect tab.texts(css(".summary .word")) == words
+  for box in tab.bounding_boxes(css(".summary .word")) { expect box.height < 24.0 }
+  expect not tab.overflows_horizontally(css("html, .summary, .summary div, .summary td"))
+}
+
+test "the summary splits no word of a name, on a desktop or a phone" {
+  set_time_limit(120s)
+  tab = open_booking(["BYRNE/SIOBHAN", "FEATHERSTONEHAUGH/ALEXAND"])
+  check(tab, 1, "Okafor/Siobhán", married)
+  expect_shares(tab, "$80", ["$80", ""])
+  for width in [1280, 844, 390] {
+    expect_whole_words(tab, width, [
+      "BYRNE/", "SIOBHAN", "OKAFOR/", "SIOBHAN", "BYRNE/", "SIOBHAN", "FEATHERSTONEHAUGH/",
+      "ALEXAND",
+    ])
+  }
+}
+
+test "24 of the widest letters stay whole in every column, a new fare and the words to say" {
+  set_time_limit(120s)
+  (booked, renamed, stranger) = ("W".repeat(24), "M".repeat(24), "Q".repeat(23))
+  tab = open_booking(["{booked}/FNU", "DE LA CRUZ/TOM"])
+  check(tab, 1, renamed, ["Never changed", "Uses both names", "Same date", "Has a partner flight"])
+  check(tab, 2, "O/{stranger}", ["Never changed", "No document"])
+  expect column(tab, 1) == ["1. {booked}/FNU", "2. DE LA CRUZ/TOM"]
+  for width in [1280, 390, 360, 320] {
+    expect_whole_words(tab, width, [
+      "{booked}/", "FNU", "{renamed}/", "FNU", "{booked}/", "FNU", "DE", "LA", "CRUZ/", "TOM",
+      "O/", stranger, "O/", stranger,
+    ])
+  }
+}
