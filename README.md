@@ -11,7 +11,7 @@ Nothing is saved or sent, and the page changes no real booking. It's written in 
 
     stet run --watch                    # serves it at http://127.0.0.1:8080
     stet prove --thorough               # proves the claims
-    stet test --thorough --scripts      # runs the tests, three of them in Chromium
+    stet test --thorough --scripts      # runs the tests, five of them in Chromium
     stet release                        # writes the site to site/dist
 
 ## Limits
@@ -40,6 +40,8 @@ The rest are names that can be read in two ways.
 - **A dropped middle name may have been joined to the first name.** The page can't tell JANEMARIE for Jane from ALEXANDRA for Alex. Both are different first names, so a marriage isn't offered.
 - **The fields may be swapped, with the first name misspelled and the surname new.** The page can't tell JAYNE/SMITH for Okafor/Jane from a Mr. Jayne, so a marriage isn't offered.
 - **Only seven words are suffixes** after the passport's given names. They're JR, SR, JNR, SNR, II, III and IV, and any other word there is a middle name that may be left out.
+
+In the summary, a word of more than 24 letters may break anywhere. Between a phone's width and about 1000 pixels, several long names can make its table scroll sideways, since they aren't split.
 
 Nine travelers with five-word names take about 0.1 s for each keystroke in Chromium on a desktop. Nine names made up to be slow, each with 78 letters in 38 words, take 13 s.
 
@@ -130,6 +132,7 @@ These hold for every pair of names, once the typed text has been read as letters
 - **One traveler's answers never count for another.** An interview takes its history, document and date of birth from that traveler's form alone, and nothing that's entered for one traveler changes another's form.
 - **One passport, one seat.** No name is changed and no new booking is offered until every other booked name can be read, and there's a "No" for each traveler whom the passport fits. That "No" was given after the last next call, and the last edit to either traveler's names. The quick test of a fit agrees with the line-up's count. "Already on the booking" needs a "Yes", costs nothing and has no name to enter. That it names the right traveler, and the order of the questions, are only tested.
 - **The total is the travelers' own fees, and $50 once if any of them would pay it alone.** It's the same for any order of their outcomes, and there's one exactly when somebody has an outcome and nobody with a passport typed lacks one. That the outcomes themselves don't depend on the order is only tested.
+- **The shares add up to the total exactly.** Everybody with an outcome has one, and nobody else does. It's their own fee, plus an even part of the $50 if they would pay it alone, with the dollars left over going to the earliest listed. No share is negative or more than that traveler would pay alone, so formatting and undoing a change have a share of $0. That the summary and the call note show each traveler's own share, and that a booking of one shows none, is only tested.
 - **Next call loses nobody,** apart from a wholly empty traveler. It keeps each known original and the partner answer, and clears the passports and the other answers. Nobody can then be added. The order, and that nobody can be removed, are only tested.
 - **A pasted list is only taken with one to nine names that can all be read.** How it's split into names is only tested.
 - **TOM can't be respelled as ANN.** A misspelling is at most three letters, and the booking has at least half of the passport's first name and half of its surname, leaving aside letters that formatting explains. For a marriage or a divorce, the field with the first name is within three letters once any words at its end and a missing suffix are set aside, and has at least half of that name.
@@ -147,7 +150,7 @@ The rules are tested by examples, and against a separate model of the booking sy
 - **That a fair caller is recognized.** It's proved that a misspelling or a marriage is only accepted within the limits above, but only tested that an ordinary one is.
 - **That an earlier fix to the formatting doesn't use up the free correction.** The proof of the fees calls it a repeat if the original needs other edits than the booking does, and wouldn't match a passport in the booking's present name.
 - **The rest of the outcome.** That's the wording, the summary's rows and its list of new fares, the call note, any proof but the photo page, the spaces in the name to enter, whether it keeps a middle name, and which letters are stressed.
-- **The page itself,** which is what it draws, that each control sends the right input to the form, that the next call shows the new name and its lock, and Undo, which can itself be undone. Page tests read back the tiles, counts, fees and readback, play every sample call, and take nine travelers through by keyboard and at a phone's width.
+- **The page itself,** which is what it draws, that each control sends the right input to the form, that the next call shows the new name and its lock, and Undo, which can itself be undone. Page tests read back the tiles, counts, fees and readback, play every sample call, and take nine travelers through by keyboard and at a phone's width. They also measure that the summary splits no word of up to 24 letters, at 1280 pixels and on phones down to 320.
 
 ## The code
 
@@ -161,7 +164,7 @@ The rules are tested by examples, and against a separate model of the booking sy
 | rules/formatting_proof, repeat_calls | Proofs, which the page never runs |
 | rules/columns, advice, readback, call_note | What the page shows and says |
 | rules/form, party, desk | The call in progress: one traveler, everybody on the booking with their clashes, and Undo |
-| rules/name_list, bill | The pasted list, and the total |
+| rules/name_list, bill | The pasted list, and the total with its shares |
 | app, views/ | The markup, each view with its own styles |
 
 It uses Stet's look, icons, dialog, toasts and tabs, and extra/data_table for the summary. It leaves extra/diff_view, which marks whole lines and words, since a line-up needs single letters and the reason for each. The Policy sheet's five fixed fees are a plain list.

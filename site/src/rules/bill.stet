@@ -21,6 +21,13 @@ pub fn bill_for(travelers: [Traveler]) -> Bill? {
     bill.total == amount_due(travelers.filter_map(it => it.ruling()))
   }
 
+  // The shares add up to the total exactly.
+  claim if result is some(bill) { bill.shares.sum(share => share else 0) == bill.total }
+  claim if result is some(bill) { are_shares_due(bill.shares, travelers) }
+
+  // Nobody's share is more than they'd pay alone, so what's free stays free.
+  claim if result is some(bill) { costs_nobody_more(bill.shares, travelers) }
+
   if is_settled(travelers) { add_up(travelers) } else { none }
 }
 
@@ -50,15 +57,27 @@ fn add_up(travelers: [Traveler]) -> Bill {
 // Only those who would pay the reissue alone take a part of it, so a name that's changed for its
 // formatting, or to undo an earlier change, stays free.
 fn shares_for(travelers: [Traveler]) -> List<Int?> {
+  claim are_shares_due(result, travelers) and costs_nobody_more(result, travelers)
+  claim result.sum(share => share else 0) == amount_due(travelers.filter_map(it => it.ruling()))
+
   payers = travelers.count(pays_reissue)
   var shares = List<Int?>(), earlier = 0
-  for traveler in travelers {
+  for at, traveler in travelers {
+    invariant costs_nobody_more(shares, travelers[..at])
+    invariant earlier == travelers[..at].count(pays_reissue)
+    invariant shares.size == at
+      and every done in 0..at { shares[done] == share_due(travelers, done) }
+    invariant shares.sum(share => share else 0)
+      == travelers[..at].filter_map(it => it.ruling()).sum(ruling => ruling.own_fee())
+        + (if payers == 0 { 0 } else { earlier * (50 / payers) + min(earlier, 50 % payers) })
+
     var part = 0
     if pays_reissue(traveler) {
       part = part_of_reissue(payers, earlier)
       earlier += 1
     }
 
+    prove if traveler.ruling() is some(ruling) { 0 <= ruling.own_fee() + part <= ruling.fee() }
     shares.push(traveler.ruling().map(ruling => ruling.own_fee() + part))
   }
 
@@ -71,6 +90,28 @@ fn pays_reissue(traveler: Traveler) -> Bool { traveler.ruling()?.needs_reissue()
 fn part_of_reissue(payers: Int, earlier: Int) -> Int {
   dollars = Charge.partner_reissue.dollars
   dollars / payers + (if earlier < dollars % payers { 1 } else { 0 })
+}
+
+// Everybody with an outcome has a share, which is their own fee and their part of the reissue.
+spec fn are_shares_due(shares: [Int?], travelers: [Traveler]) -> Bool {
+  shares.size == travelers.size
+    and every at in 0..shares.size { shares[at] == share_due(travelers, at) }
+}
+
+spec fn costs_nobody_more(shares: [Int?], travelers: [Traveler]) -> Bool {
+  every at, it in travelers {
+    if it.ruling() is some(ruling) {
+      shares.get(at) is some(some(share)) and 0 <= share <= ruling.fee()
+    }
+  }
+}
+
+spec fn share_due(travelers: [Traveler], at: Int) -> Int? {
+  ruling = try travelers[at].ruling()
+  if not ruling.needs_reissue() { return ruling.own_fee() }
+  payers = travelers.count(pays_reissue)
+  gets_spare_dollar = travelers[..at].count(pays_reissue) < 50 % payers
+  ruling.own_fee() + 50 / payers + (if gets_spare_dollar { 1 } else { 0 })
 }
 
 spec fn amount_due(rulings: [Ruling]) -> Int {
