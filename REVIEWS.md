@@ -1,0 +1,58 @@
+# Reviews
+
+## 2027-01-09, at ea9a6ee
+
+I tried about 60 hand-picked pairs of names against the rules, and 3,000 made-up bookings with formatting and at most one slip, each change followed by a next call with the same passport. In Chromium I tried the gaps that README.md names, a pasted list of six with shares and their call note, removal and Undo, eight Undos at once, 150 random steps, and the summary at 1280, 600 and 390 pixels. I found nothing wrong with the totals, the shares, the call note, Undo or the layout.
+
+Each bug was seen on the page. Names are given as booking, then passport. Unless a case says otherwise, the answers are **Never changed**, **Same date** and **Only our flights**.
+
+### Bugs, worst first
+
+1. **The start of a surname is taken for a title, so another traveler gets the booking.**
+   - Input: MASTERSON/DAVID MR, and Son/David.
+   - Right: six letters differ, so it needs a document and the same date of birth. The Policy sheet only allows a joined title on the given names, and ADAMS/JO is rightly counted against Ada/Jo.
+   - Seen: "0 letters changed", "MASTER, MR isn’t part of the name" and **No change is needed**, with no question at all. For Song/David it counts one letter, and enters SONG/DAVID for nothing.
+
+2. **A caller who has paid to get her hyphenated name on the booking is then told to buy a new fare.**
+   - Input: DUPONT/JEAN MR, and Dupont/Jean-Pierre, with **Uses both names**. That costs $30, and enters DUPONT/JEAN PIERRE. Press **Next call on this booking**, and type the same passport.
+   - Right: **No change is needed**, as on a new call with those two names. Only a hyphen differs. The check for a booking that's "at most a misspelling of its original" shouldn't apply, since the page itself counted six letters and took a document.
+   - Seen: it asks for a document again. With **No document**, it says **This booking can’t be transferred**, and offers a new fare for DUPONT/JEAN PIERRE, the very name that's booked.
+
+3. **Two swapped letters count as two changes if the first has an accent such as Ü, Ö or Å.** So a dropped accent can cost a fee or the booking.
+   - Input: ZO/ALI, and Öz/Ali. Or MLULER/JRUGEN, and Müller/Jürgen.
+   - Right: one letter and two letters, and a free correction, just as for Oz/Ali and Muller/Jurgen. The Policy sheet says that two neighbors in the wrong order count as one, and SPEC.md that formatting never incurs a fee.
+   - Seen: two letters and four, and neither is taken as a misspelling. Each costs $30 with a document, and is refused without one.
+   - It can also put a new misspelling on the ticket. AGEURO/SERGIO, for Agüero/Sergio, should become AGUERO/SERGIO. The page enters and reads back AGUEERO/SERGIO.
+
+4. **A single name that's written twice is refused over one wrong letter in one copy.**
+   - Input: SUKARNI/SUKARMI, and the single name Sukarni.
+   - Right: one letter, and a free correction. The Policy sheet takes a single name written twice as formatting, and SUKARMI/SUKARMI, which is further off, is corrected for nothing.
+   - Seen: "7 letters changed". It costs $30 with a document, and is refused without one.
+
+5. **A second correction is free if the first added a hyphenated part of the first name.**
+   - Input: KIM/MIN, and Kim/Min-Ji, which is corrected for nothing. Press **Next call on this booking**, and type Kim/Min-Jin.
+   - Right: $25. The first call counted two letters, so this is a repeat, as it is for Kim/Minji and then Kim/Minjin.
+   - Seen: the fee is "None", and the caller is told that there's no charge.
+
+### For the owner to decide
+
+These look deliberate, and README.md names most of them, but each can hurt somebody.
+
+**A booking can reach someone else.**
+
+- **Should a cut be left alone once a booking has been renamed?** FEATHERSTONEHAUGH/ALEXAND, first booked as SMITH/ALEXANDRA, is left alone for Alexander with no date of birth. It's also left for Alexandros when it was only corrected, from FEATHERSTONEHAU/ALEXANDRA. That goes against SPEC.md's rule on small corrections.
+- **Should all formatting ask about earlier changes?** On a new call, SMITH/JOANN is left alone for Jo Ann with no question, though it may have been corrected from ANN.
+- **Should a title that's joined to the given names need the date of birth,** as a joined initial does? KHAN/NASIR is left alone for Khan/Na, and SMITH/ADAMS for Smith/Ada. So is LORD/JOHN for the single name John.
+- **Is a dropped first word, or a filler, a misspelling?** SMITH/TOM ANN is corrected to Smith/Ann, and WANG/FNU to Wang/Fan, with only the same date of birth.
+- **Should a near match with another traveler be asked about?** Maria's passport corrects SMITH/MARIO, though SMYTH/MARIA is listed, unchecked.
+- **Should a pasted line confirm part of a first name?** SMITH<<MARY<ANN confirms SMITH/MARY, though she may be Mary-Ann.
+
+**A fair caller can be charged, refused or misnamed.**
+
+- **What if a slip happens to spell a title?** WAHYUNI/SIR for Sri is one swap, and VAN DR BERG/ANA for van der Berg/Anna is two letters. They count as three and four, and both are refused without a document. So is SMITH/MRSKATHERINE for Catherine.
+- **What if a passport's name begins with a title's word?** JONSE/SIR MICHAEL, for the given names Sir Michael, is entered as JONES/MICHAEL.
+- **Should swapped fields need the certificate again?** JANE/JONES, first booked as SMITH/JANE, is refused for Jones/Jane without it.
+- **Should these be formatting?** WOLFESCHLEGELSTEINHA/MRHU for Hubert, and JOHN M DP for John Michael David Paul, each count two letters. So with a partner flight they'd cost $50.
+- **Should a marriage be offered here?** It isn't for SMITH/JANEMARIE and Jones/Jane, or for JAYNE/SMITH and Okafor/Jane.
+
+**Who shares the reissue?** The ticket divides it among everybody whose name is changed. The page leaves out a move of fields and an undone change, to keep them free. So one spelling correction and one undone change pay $50 and $0, where the ticket's words give $25 each.
