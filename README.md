@@ -112,33 +112,54 @@ A booking holds one to nine travelers, and each has their own interview under th
 
 ## What's proved
 
-These hold for every pair of names, once the typed text has been read as letters. Each says where its proof stops. Where one says what's asked or given, a clash or another traveler's unreadable name comes first, unless the name is left alone.
+These hold for every pair of names, within three bounds that they all share.
 
-- **Formatting counts no letters.** That covers any mix of the following, as rules/formatting_spec.stet defines them. It leaves out a name that's also a title, such as Lady, and the kinds that are listed as only tested.
+- **They go by the page's own count of letters.** It isn't proved that what the page sets aside on a booking really is a title, a filler or an accent. If it takes real letters for a title, as with the MASTER of MASTERSON, it counts too few, and no rule here stops the wrong traveler. REVIEWS.md lists the known cases.
+- **They start once the typed text has been read as letters,** and any titles have been dropped from the passport. That reading is only tested. So are handing each interview the right two names, and clearing the answers when a list is pasted or a new call begins.
+- **Other travelers come first.** Unless a name is left alone, a clash or another traveler's unreadable name can hold up or replace the outcome that's given here.
+
+### Formatting and the count
+
+- **Formatting counts no letters.** That covers any mix of these kinds, as rules/formatting_spec.stet defines them, but not a name that's also a title, such as Lady.
   - Swapped fields, a name that's split before any word, or a last word at the end of the other field.
   - Any spacing, each accent dropped or spelled out, and middle names left out or written as separate initials. A suffix isn't a middle name.
-  - Any of the eleven titles from MR to SIR in front of a field, and another after it. That one may be joined to the given names, or to the end of the line.
-  - A cut where the name, with any title in front, fills the field, if that leaves four letters of the first name and of the surname.
-  - A filler, or the whole of the other field, in a field that has no name. There a title can only come last.
-- **Formatting is free.** If no letter is counted between the booking and the passport, the fee is zero, whatever is answered. On a booking that was never changed, it's then left alone or has its names moved, unless there's a joined initial and the date of birth differs. On one that was changed, a check against the original can still lead to a refusal, and so to a new fare.
-- **A move or a cut waits for the history.** Until the original is known, no booking is changed, and one is only left alone if it has every letter of the passport's name, apart from middle names and an accent's extra letter. If it has them all, the fields are in order and the third check above doesn't apply, nothing is asked but the date of birth for a joined initial. On a booking that was never changed, a move or a cut adds just the one question.
-- **A joined initial needs the same date of birth.** If the line-up that an outcome rests on takes one joined letter for the whole of the next given name, or shortens any middle name to a letter that runs into another name, the caller is only accepted with the same date. A name that was cut off after its first letter isn't an initial. Which of two equally good line-ups is chosen is only tested, and so is that initials are only taken in order.
-- **A pasted line never costs a fee,** or a refusal over the name, and never leads to a correction. That's exactly a passport typed with a `<`. If a letter of the booking is counted against it, there's no outcome, and only the printed name is asked for.
-- **The count is exact.** Every letter of both names is accounted for, and each field is lined up with the fewest changes that its recognized formatting allows, taking its name as whole or as cut. Taking it as cut never counts more. Only the passport's whole words are moved, and its letters are never shuffled. A letter of its first name or surname is only let off if it's an accent's extra letter, or at the end of a full field whose last place isn't set aside as a title after the name. Whether a misspelled name is taken as cut, and which arrangement of its words is chosen, are only tested.
-- **Small corrections never add up.** This is proved on the page's own form, for each traveler, over any run of passports, answers, additions, removals and next calls, from the point where their original name is known. The booking is only changed for a passport that's at most a misspelling of that name, or else with a document and the same date of birth. After a next call, that holds whatever is typed or pressed. Until then, it assumes that the agent doesn't retype that traveler's booked name or history, or paste a list. While the booking is itself at most a misspelling of that name, it's only left alone for such a passport too. That a correction leaves it so close, once the name is entered and read again, is only tested.
-- **A different name needs the same date of birth.** If any letter is counted between the booking and the passport, the caller is only accepted with the same date. That includes undoing an earlier change.
-- **Every correction lists the passport's photo page as proof.** That includes undoing an earlier change, which is free.
-- **No caller inherits an answer.** A date of birth or a document only counts if it was given for that traveler after the last next call, and the last edit to their booked name or passport.
-- **One traveler's answers never count for another.** An interview takes its history, document and date of birth from that traveler's form alone, and nothing that's entered for one traveler changes another's form.
-- **One passport, one seat.** No name is changed and no new booking is offered until every other booked name can be read, and there's a "No" for each traveler whom the passport fits. That "No" was given after the last next call, and the last edit to either traveler's names. The quick test of a fit agrees with the line-up's count. "Already on the booking" needs a "Yes", costs nothing and has no name to enter. That it names the right traveler, and the order of the questions, are only tested.
-- **The total is the travelers' own fees, and $50 once if any of them would pay it alone.** It's the same for any order of their outcomes, and there's one exactly when somebody has an outcome and nobody with a passport typed lacks one. That the outcomes themselves don't depend on the order is only tested.
+  - One of the eleven titles from MR to SIR in front of a field, and another after it. The one after may be joined to the given names, or to the end of the line.
+  - A cut, if the name and any title in front fill the field, and four letters are left of both the first name and the surname.
+  - A filler, or a copy of the other field, in a field that has no name. A title may follow it.
+- **Formatting is free.** If no letter is counted, there's no fee. A booking that was never changed is then left alone or has its names moved, unless it has a joined initial and the date of birth differs. One that was changed can still be refused after a check against its original, which means a new fare.
+- **A move or a cut waits for the history.** Until the original name is known, no booking is changed. It's only left alone if it has the passport's whole name, apart from middle names and an accent's extra letter, such as the E of MUELLER.
+- **Formatting asks little.** On a booking that was never changed, it only asks about earlier changes for a move or a cut, and about the date of birth for a joined initial.
+- **The count misses no letter.** Every letter of both names is matched, counted or set aside, and only the passport's whole words are moved. A letter of its first name or surname is only set aside if it's an accent's extra letter, or was cut from a full field.
+- **Each field gets the lowest count that the line-up allows.** That can still be too high for a misspelling that's mixed with formatting. BJRON is one swap from Bjorn, but counts as two letters from Björn. Whether a misspelled name is taken as cut, and which order of its words is chosen, are only tested.
+
+### Who gets the booking
+
+- **TOM can't be respelled as ANN.** A misspelling is at most three counted letters from the name first booked. That name has to have at least half of the passport's first name and half of its surname, leaving aside what formatting explains.
+- **A marriage or a divorce keeps the first name.** The name first booked has to have at least half of it. Its field has to be within three letters, once any words at the end and a missing suffix are set aside.
+- **Small corrections never add up.** Once a traveler's original name is known, no run of passports, answers and next calls can change their booking by more than a misspelling of it, without a document and the same date of birth. After **Next call on this booking**, that holds whatever is entered. Before it, retyping the booked name or its history, or pasting a list, starts the count again.
+- **Nor do they add up to a match.** A booking that's at most a misspelling of its original is only left alone for a passport that is too. That a corrected booking is still seen as so close, once it's entered and read again, is only tested.
+- **A letter that's counted between the booking and the passport needs the same date of birth,** even to undo an earlier change.
+- **So does a joined initial,** or initials that are run together, if the outcome relies on them. A name that was cut off after its first letter isn't an initial. Which of two equally good line-ups is chosen, and that initials are only taken in order, are only tested.
+- **Every correction lists the passport's photo page as proof,** even one that undoes an earlier change.
+- **A pasted passport line can only confirm a name.** That's any passport typed with a `<`. It never leads to a fee, a correction or a refusal over the name. If it differs from the booking by a counted letter, the page only asks for the printed name.
+- **No caller inherits a date of birth or a document.** Each is forgotten on a next call, and when that traveler's booked name or passport is edited.
+
+### The outcome
+
+- **The name to enter is the passport's,** field by field and in order, with FNU beside a single name. A correction may leave out some or all of a middle name, but a new name or a new booking doesn't. Whether Ü is entered as U or UE is only tested.
+- **The readback** says each of those letters once and in order, apart from the FNU, with a word that begins with it.
+- **The fees are the Policy sheet's.** A repeat correction is $25, a documented change is $30, and a partner flight adds $50 to a spelling correction or a documented change. Nothing else is charged, so undoing a change is free. The fee that's shown is that sum, less the reissue for one of several travelers. Telling a repeat from a first correction is only tested, except that a booking that was never changed pays no repeat fee.
+- **A first misspelling is corrected for nothing,** if the date of birth matches, there's no partner flight, and the passport isn't a pasted line.
+- **The interview can always be finished,** for a single name as for any other. It asks at most five questions and one for each clash, and only waits for a missing answer, the printed name in place of a pasted line, or another traveler's booked name that can't be read. Its rules always end, and can't crash short of running out of stack.
+
+### Several travelers
+
+- **One traveler's answers never count for another.** An interview takes its history, document and date of birth from that traveler alone. Nothing that's entered for one traveler changes what was entered for another.
+- **One passport, one seat.** No name is changed and no new booking is offered until every other booked name can be read, and there's a "No" for each traveler whom the passport fits with no letter counted. That "No" is forgotten on a next call, and when either traveler's names are edited. "Already on the booking" needs a "Yes", costs nothing and has no name to enter. That it names the right traveler, and the order of the questions, are only tested.
+- **The total is the travelers' own fees, and $50 once if any of them would pay it alone.** There's a total exactly when somebody has an outcome, and so does everybody with a passport typed. It's the same for any order of those outcomes. That the outcomes themselves don't depend on the order is only tested.
 - **The shares add up to the total exactly.** Everybody with an outcome has one, and nobody else does. It's their own fee, plus an even part of the $50 if they would pay it alone, with the dollars left over going to the earliest listed. No share is negative or more than that traveler would pay alone, so formatting and undoing a change have a share of $0. That the summary and the call note show each traveler's own share, and that a booking of one shows none, is only tested.
-- **Next call loses nobody,** apart from a wholly empty traveler. It keeps each known original and the partner answer, and clears the passports and the other answers. Nobody can then be added. The order, and that nobody can be removed, are only tested.
+- **Next call loses nobody,** apart from a traveler with neither name typed. It keeps each known original and the partner answer, and clears the passports and the other answers. Nobody can then be added. The order, and that nobody can be removed, are only tested.
 - **A pasted list is only taken with one to nine names that can all be read.** How it's split into names is only tested.
-- **TOM can't be respelled as ANN.** A misspelling is at most three letters, and the booking has at least half of the passport's first name and half of its surname, leaving aside letters that formatting explains. For a marriage or a divorce, the field with the first name is within three letters once any words at its end and a missing suffix are set aside, and has at least half of that name.
-- **The name to enter is the passport's,** field by field and in order, with FNU beside a single name. It may lack an accent's extra letter. A correction may also lack letters of a middle name, but a new name or a new booking doesn't. **The readback** says each of those letters once and in order, apart from the FNU, with a word that begins with it.
-- **The fees are the Policy sheet's.** A repeat correction is $25, a documented change is $30, and a partner flight adds $50 to a correction or a documented change. Nothing else is charged, and the advice gives that sum, or for one of several travelers, their own part of it. A booking that was never changed pays no repeat fee. So **a first misspelling is corrected for nothing,** if the date of birth matches, there's no partner flight, and the passport isn't a pasted line.
-- **The interview can always be finished,** for a single name as for any other. It asks at most five questions and one for each clash. It only ever waits for one that has no usable answer, for the printed name in place of a pasted line, or for another traveler's booked name that can't be read. Its rules end, and can't panic short of running out of stack.
 
 ## What's only tested
 
@@ -146,9 +167,9 @@ The rules are tested by examples, and against a separate model of the booking sy
 
 - **Reading the typed text,** including how each accent is spelled, which titles and fillers are dropped from a passport, and which of its words are suffixes. That every letter comes out from A to Z is also checked at run time.
 - **The rest of formatting.** That's the titles from CAPT to INF, several titles in a row, a title or a repeat that's cut short, a word that's only last because a middle name was left out, and joined initials counting as no change.
-- **That nothing else on a booking is let off.** The proofs take it as given that what's set aside there is a title, a filler or an accent.
+- **That only titles, fillers and accents are set aside on a booking.**
 - **That a fair caller is recognized.** It's proved that a misspelling or a marriage is only accepted within the limits above, but only tested that an ordinary one is.
-- **That an earlier fix to the formatting doesn't use up the free correction.** The proof of the fees calls it a repeat if the original needs other edits than the booking does, and wouldn't match a passport in the booking's present name.
+- **Which corrections are repeats.** That's both that a second correction is charged, and that an earlier fix to the formatting doesn't use up the free one. The proof of the fees uses the same test for a repeat as the page does.
 - **The rest of the outcome.** That's the wording, the summary's rows and its list of new fares, the call note, any proof but the photo page, the spaces in the name to enter, whether it keeps a middle name, and which letters are stressed.
 - **The page itself,** which is what it draws, that each control sends the right input to the form, that the next call shows the new name and its lock, and Undo, which can itself be undone. Page tests read back the tiles, counts, fees and readback, play every sample call, and take nine travelers through by keyboard and at a phone's width. They also measure that the summary splits no word of up to 24 letters, at 1280 pixels and on phones down to 320.
 
