@@ -56,3 +56,52 @@ These look deliberate, and README.md names most of them, but each can hurt someb
 - **Should a marriage be offered here?** It isn't for SMITH/JANEMARIE and Jones/Jane, or for JAYNE/SMITH and Okafor/Jane.
 
 **Who shares the reissue?** The ticket divides it among everybody whose name is changed. The page leaves out a move of fields and an undone change, to keep them free. So one spelling correction and one undone change pay $50 and $0, where the ticket's words give $25 each.
+
+## 2027-01-09, at c7ed9f2
+
+This review looked where the one above didn't, and repeats none of its findings. Through the page's rules, I ran about 130 hand-picked calls and 37,000 made-up ones: marriages, strangers, two slips at once, second corrections, a second agent after the system has cut the new name, pasted passport lines, and single names with fillers and titles. In Chromium I tried changing earlier answers, twins, two Undos with the same words, Undo while a dialog is open, and dark mode on a phone. Marriages, pasted lines and the second agent's call showed nothing wrong.
+
+Each bug was seen in Chromium. Names and the usual answers are as above.
+
+### Bugs, worst first
+
+1. **A person with a single name is charged or turned away if the system has cut the filler short.**
+   - Input: MUHAMMAD RIZKY PUTRA/UNKNOW, which is UNKNOWN cut at 24 letters, and the single name Muhammad Rizky Putra. Or MUHAMMAD RIZKY PRATAMA/MR FN, and Muhammad Rizky Pratama.
+   - Right: **No change is needed**. The name matches letter for letter, and the filler and the cut are both the system's. SPEC.md says that those never incur a fee. The page does leave …/UNKNOWN alone, and the cut repeat …/MUHAMM.
+   - Seen: six letters and two, and neither is taken as a misspelling. With **No document**, it says **This booking can’t be transferred**, and offers a new fare. With a document, the first costs $30.
+
+2. **The original's fields can vanish at the first key that's typed in them, and the booking goes to another traveler.**
+   - Input: SMITH/JOANN, and Smith/Jo Anne. Answer **Changed before**, with SMITH/ANNE. Mend the passport to Jo Ann, and the page asks for a document. Now select the original's given names, and type ANN over them.
+   - Right: the fields stay, the original is SMITH/ANN, and a document is still needed. That's what happens if the E is deleted instead, and **No document** is then refused.
+   - Seen: after the A, all the questions go, the NN is lost, and the outcome is **No change is needed**. The call note tells the next agent "First booked as: SMITH/A". The original can't be reached again without changing one of the two names. Pressing **Never changed** by mistake at that point hides the questions too, so it can't be taken back.
+
+3. **A title that's joined to the first name is counted if a suffix or a middle name follows.**
+   - Input: SMITH/JOHNMR JR, and Smith/John Jr., with **Has a partner flight**. Or SMITH/JOHNMR A, and Smith/John Andrew.
+   - Right: **No change is needed**, as for JOHN MR JR and JOHNJRMR. The Policy sheet never counts these titles, "even when joined to the given names".
+   - Seen: "Remove M · Remove R", and a fee of $50. With two real slips, SMYTH/JONMR JR counts four letters, and is refused without a document.
+
+4. **A second correction is free if it changes the same letter that the first did, in another place.**
+   - Input: SMYTH/BRIAN, and Smith/Bryan, which is corrected for nothing. Press **Next call on this booking**, and type Smith/Brian. Or on a new call, GONZALES/MARIA, first booked as GONSALEZ/MARIA, and Gonzalez/Maria.
+   - Right: $25, since each booking's spelling has been corrected before. It's charged if the first passport is Smith/Brien.
+   - Seen: the fee is "None", and the caller is told that there's no charge.
+
+5. **The page can say that a pasted list was taken when it was thrown away.**
+   - Input: correct SMYTH/JOHN to Smith/John, and press **Next call on this booking**, **New call** and **Paste a list**. Paste `1.LI/AN 2.LI/BO`. With the dialog open, press the newest **Undo**, and then **Replace the travelers**.
+   - Right: the list is refused with a reason, since the call that came back is locked.
+   - Seen: the dialog closes with "The travelers were replaced", but SMITH/JOHN is still the only traveler, and the list is gone.
+
+### For the owner to decide
+
+**A booking can reach someone else.**
+
+- **Should the last letter of a full line pass for a cut title, with no question?** FEATHERSTONEHAUGH/ANDREAS is left alone for Andrea, since S may begin SIR. Neither the history nor the date of birth is asked.
+- **Can a booking of more than 24 letters have been cut?** RODRIGUEZ HERNANDEZ/CHRISTIAN has 27, and is left alone for Christiana with no date of birth. PAPAKONSTANTINOPOULOS/ANDREAS has 28, and is left alone for Andrea.
+- **May a missing first name borrow its letters from the middle name?** SMITH/MARGARET is a free misspelling of Smith/Mia Margaret, since its M and A are taken as half of Mia.
+
+**A fair caller can be charged, refused or misnamed.**
+
+- **Should a twin be told that his passport is his sister's?** On SMITH/PAULA and SMYTH/PAUL, Smith/Paul Anthony fits both, and the date of birth is truly the same. So his surname can't be corrected, even once Paula's own passport has been checked.
+- **Should Next call carry the name as the system cuts it?** FEATHERSTONEHAUHG/ALEXAND is corrected for Featherstonehaugh/Alexandra, and carried over with all 26 letters. Alexandria then costs $25, though the system would hold the same 24 letters. A new call on the cut name needs no change.
+- **Should these be formatting?** SZUECS for Szűcs spells out an accent, and LNU/FNU SUKARNI for Sukarni has a filler in each field. With a partner flight, each costs $50.
+- **Should undoing a change bring back a middle name?** SMITH/JON, first booked as SMITH/JOHN MICHAEL, is entered as SMITH/JOHN, while the caller is told that the name is being put back.
+- **Should the outcome keep words whole, as the summary does?** On a phone of 360 pixels or less, FEATHERSTONEHAUGH/ALEXANDRA breaks inside ALEXANDRA under "Enter the name as".
