@@ -48,6 +48,24 @@ expect changes("MME/SARI", "Sari") == 0
 expect changes("FEATHERSTONEHAUGH/JOHN CAP", "Featherstonehaugh/John") == 0
 expect changes("STONE/JOHN CAP", "Stone/John") == 3
 
+// Letters joined to the front of the surname are no title, whichever field it's in.
+test changes {
+  "MASTERSON/DAVID MR", "Son/David"        => 6
+  "MASTERSON/DAVID MR", "Song/David"       => 7
+  "MASTERSON/DAVID MR", "Son/David Samuel" => 6
+  "MASTERSON/DAVID MR", "Son/David S."     => 6
+  "MASTERSON/DAVID MR", "Masterson/David"  => 0
+  "DRAKE/JOHN", "Ake/John"                 => 2
+  "MRSMITH/JOHN", "Smith/John"             => 2
+  "JOHN/MRSMITH", "Smith/John"             => 2
+  "MR SMITH/JOHN", "Smith/John"            => 0
+  "MRDR SMITH/JOHN", "Smith/John"          => 0
+  "SMITH/MRJOHN", "Smith/John"             => 0
+  "MRPAUL SMITH/JOHN", "Smith/John Paul"   => 0
+  "MRSAM SON/DAVID", "Son/David Sam"       => 0
+  "MRSUKARNO/FNU", "Sukarno"               => 0
+}
+
 test "a word such as LADY is part of the name if it's joined on, or if the passport has it" {
   word = each(Honorific.all).name.upper_ascii()
   expect changes("SMITH/JOHN{word}", "Smith/John") == word.size

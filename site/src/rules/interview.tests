@@ -283,6 +283,25 @@ test "a slip in each name, or a short word too many, is still a misspelling" {
   expect outcome(call(booked, "Smith/John")) == (:respell, 0)
 }
 
+test "the start of a surname isn't a title, so Mr. Son doesn't get Mr. Masterson's booking" {
+  (booked, printed) = ("MASTERSON/DAVID MR", each("Son/David", "Song/David"))
+  undocumented = Answers { ..routine, explanation: :undocumented }
+  expect outcome(call(booked, printed, answers: undocumented)) == (:refuse(:name), 0)
+  expect outcome(call(booked, printed, answers: explained_by(:legal_change)))
+    == (:rename(:legal_change), 30)
+}
+
+test "two letters in front of a surname are a misspelling, even if they spell a title" {
+  (booked, printed) = each(("DRAKE/JOHN", "Ake/John"), ("MRSMITH/JOHN", "Smith/John"))
+  expect outcome(call(booked, printed)) == (:respell, 0)
+  expect outcome(call(booked, printed, answers: Answers { has_same_birth_date: false }))
+    == (:refuse(:birth_date), 0)
+}
+
+test "a title that's joined to the given names or the end of the line is free in either field" {
+  expect outcome(call(each("MRJOHN/SMITH", "JOHN/SMITHMR"), "Smith/John")) == (:rearrange, 0)
+}
+
 test "an anagram of the booking is counted like any other name" {
   printed = each("Smith/Arnold", "Arnold/Smith", "Smith/Roland", "Ronald/Misth")
   interview = conduct(call("SMITH/RONALD", printed, history: :unknown))
