@@ -265,6 +265,33 @@ const long_surname = "HAWKINGTONBRZEZINSKY"
 // No title has any of these letters.
 const long_first_name = "BJWKZGHNYU"
 
+// With so few letters, a middle name often begins as the surname does, or is the same word.
+fn any_short_word(edit rng: Rng) -> Text {
+  List.filled_by(rng.between(1, 4), _ => if rng.chance(0.5) { "B" } else { "K" }).join("")
+}
+
+test "wherever a surname is, letters that are joined to its front count as any others would" (
+  seed: u32,
+  habits: Habits,
+) {
+  var rng = random.new(seed)
+  surname = any_short_word(edit rng)
+  person = Person {
+    first: unaccented("ZUG"),
+    middle: if rng.chance(0.7) { unaccented(any_short_word(edit rng)) } else { none },
+    surname: unaccented(surname),
+    second_surname: if rng.chance(0.5) { unaccented("WYN") } else { none },
+  }
+
+  title = Title.all[rng.below(Title.all.size)].name.upper_ascii()
+  counts = [title, "Q".repeat(title.size)].map(front => {
+    booked = Person { ..person, surname: unaccented(front + surname) }.as_booked(habits)
+    compare(helpers.booking(booked), helpers.passport(person.on_passport())).changes()
+  })
+
+  expect counts[0] == counts[1] and counts[0] > 0
+}
+
 test "wherever the line is cut, only the stray letters are counted" (seed: u32) {
   var rng = random.new(seed)
   (surname, first) = (long_surname.first_bytes(rng.between(8, 17)), any_word(edit rng).plain)
