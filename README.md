@@ -63,7 +63,7 @@ On a booking of one, formatting raises no questions, with three exceptions. None
 
 **A joined initial.** One letter joined to the first name isn't counted if it's the initial of the passport's next given name, as in JOHNAMR for John Andrew. PAULA may be someone other than Paul Anthony, so any outcome that relies on this asks the date of birth, and a different date means another traveler. Two or more letters count as joined initials too, as one word after the first name or joined to it, if they're the initials of the next given names in order. So JOHN MD and JOHNMD match John Michael David, but JOHN DM doesn't. Nothing is asked if other formatting already explains the letters, as a title does in JOHNMR, or a cut on a full booking.
 
-**Titles.** No list of titles is complete. Only those on the Policy sheet are recognized, and any other is counted as letters. CAPT, LORD, LADY, MME, MLLE, HERR, FRAU, SRA, SRTA, CHD and INF are titles only as separate words on the booking that the passport lacks. In a passport they're part of the name.
+**Titles.** No list of titles is complete. Only those on the Policy sheet are recognized, and any other is counted as letters. One may be joined to the given names, a single name or the end of the line. Letters joined to the front of the passport's surname are always counted, so MRSMITH is two letters from Smith, and MASTERSON six from Son. CAPT, LORD, LADY, MME, MLLE, HERR, FRAU, SRA, SRTA, CHD and INF are titles only as separate words on the booking that the passport lacks. In a passport they're part of the name.
 
 **A pasted passport line** can only confirm a name, since it may respell an accent, cut the name at 39 characters or be misread. If any letter is counted against it, there's no outcome and no fee until the agent types the name as the passport prints it. That includes letters from the original, unless the booking is left alone without counting them. Otherwise it works like the typed name. The page knows such a line by its `<` signs, so MUELLER that's copied out by hand is taken as printed.
 
@@ -114,7 +114,7 @@ A booking holds one to nine travelers, and each has their own interview under th
 
 These hold for every pair of names, within three bounds that they all share.
 
-- **They go by the page's own count of letters.** It isn't proved that what the page sets aside on a booking really is a title, a filler or an accent. If it takes real letters for a title, as with the MASTER of MASTERSON, it counts too few, and no rule here stops the wrong traveler. REVIEWS.md lists the known cases.
+- **They go by the page's own count of letters.** It isn't proved that what the page sets aside on a booking really is a title, a filler or an accent. If it takes real letters for a title, as with the SIR of NASIR, it counts too few, and no rule here stops the wrong traveler. The known cases are under Limits.
 - **They start once the typed text has been read as letters,** and any titles have been dropped from the passport. That reading is only tested. So are handing each interview the right two names, and clearing the answers when a list is pasted or a new call begins.
 - **Other travelers come first.** Unless a name is left alone, a clash or another traveler's unreadable name can hold up or replace the outcome that's given here.
 
@@ -123,7 +123,7 @@ These hold for every pair of names, within three bounds that they all share.
 - **Formatting counts no letters.** That covers any mix of these kinds, as rules/formatting_spec.stet defines them, but not a name that's also a title, such as Lady.
   - Swapped fields, a name that's split before any word, or a last word at the end of the other field.
   - Any spacing, each accent dropped or spelled out, and middle names left out or written as separate initials. A suffix isn't a middle name.
-  - One of the eleven titles from MR to SIR in front of a field, and another after it. The one after may be joined to the given names, or to the end of the line.
+  - One of the eleven titles from MR to SIR in front of a field, and another after it. The one in front may be joined to a first name or a single name, and the one after may be joined to the given names, or to the end of the line.
   - A cut, if the name and any title in front fill the field, and four letters are left of both the first name and the surname.
   - A filler, or a copy of the other field, in a field that has no name. A title may follow it.
 - **Formatting is free.** If no letter is counted, there's no fee. A booking that was never changed is then left alone or has its names moved, unless it has a joined initial and the date of birth differs. One that was changed can still be refused after a check against its original, which means a new fare.
@@ -166,8 +166,8 @@ These hold for every pair of names, within three bounds that they all share.
 The rules are tested by examples, and against a separate model of the booking system, on both familiar and made-up names.
 
 - **Reading the typed text,** including how each accent is spelled, which titles and fillers are dropped from a passport, and which of its words are suffixes. That every letter comes out from A to Z is also checked at run time.
-- **The rest of formatting.** That's the titles from CAPT to INF, several titles in a row, a title or a repeat that's cut short, a word that's only last because a middle name was left out, and joined initials counting as no change.
-- **That only titles, fillers and accents are set aside on a booking.**
+- **The rest of formatting.** That's the titles from CAPT to INF, several titles in a row, a title that's joined to a middle name in front of the surname, a title or a repeat that's cut short, a word that's only last because a middle name was left out, and joined initials counting as no change.
+- **That only titles, fillers and accents are set aside on a booking,** and so that letters on the front of a surname are counted.
 - **That a fair caller is recognized.** It's proved that a misspelling or a marriage is only accepted within the limits above, but only tested that an ordinary one is.
 - **Which corrections are repeats.** That's both that a second correction is charged, and that an earlier fix to the formatting doesn't use up the free one. The proof of the fees uses the same test for a repeat as the page does.
 - **The rest of the outcome.** That's the wording, the summary's rows and its list of new fares, the call note, any proof but the photo page, the spaces in the name to enter, whether it keeps a middle name, and which letters are stressed.

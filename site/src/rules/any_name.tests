@@ -270,26 +270,37 @@ fn any_short_word(edit rng: Rng) -> Text {
   List.filled_by(rng.between(1, 4), _ => if rng.chance(0.5) { "B" } else { "K" }).join("")
 }
 
-test "wherever a surname is, letters that are joined to its front count as any others would" (
+test "wherever a surname is, letters that are joined to its front are no title" (
   seed: u32,
   habits: Habits,
 ) {
   var rng = random.new(seed)
   surname = any_short_word(edit rng)
+
+  // Behind the surname it has to look different, or MRB B is just as well a title and a middle
+  // name.
+  is_behind = habits.moves_to_other_field == some(LastWord.middle_name)
+  middle: Text = if is_behind { "HUY" } else { any_short_word(edit rng) }
   person = Person {
     first: unaccented("ZUG"),
-    middle: if rng.chance(0.7) { unaccented(any_short_word(edit rng)) } else { none },
+    middle: if rng.chance(0.7) { unaccented(middle) } else { none },
     surname: unaccented(surname),
     second_surname: if rng.chance(0.5) { unaccented("WYN") } else { none },
   }
 
   title = Title.all[rng.below(Title.all.size)].name.upper_ascii()
-  counts = [title, "Q".repeat(title.size)].map(front => {
+  found = [title, "Q".repeat(title.size)].map(front => {
     booked = Person { ..person, surname: unaccented(front + surname) }.as_booked(habits)
-    compare(helpers.booking(booked), helpers.passport(person.on_passport())).changes()
+    compare(helpers.booking(booked), helpers.passport(person.on_passport()))
   })
 
-  expect counts[0] == counts[1] and counts[0] > 0
+  // MXB may also be a title and a stray letter, in a field where the surname isn't. That can count
+  // fewer letters, but it never passes for a misspelling.
+  (titled, other) = (found[0], found[1])
+  expect titled.changes() > 0
+  if titled.is_small() {
+    expect titled.changes() == other.changes() and other.is_small()
+  }
 }
 
 test "wherever the line is cut, only the stray letters are counted" (seed: u32) {

@@ -163,6 +163,8 @@ pub fn Person.as_booked(self, habits: Habits, joins_initial: Bool = false) -> Te
     before += "{leading.name.upper_ascii()}{if habits.joins_leading_titles { "" } else { " " }}"
   }
 
+  // Titles are never joined to the front of a surname.
+  if habits.swaps_fields and @surname is not none { before += " " }
   if habits.cuts_title_too {
     return "{surname}/{cut("{before}{given}{title} {after}", room)}"
   }

@@ -52,8 +52,8 @@ expect changes("STONE/JOHN CAP", "Stone/John") == 3
 test changes {
   "MASTERSON/DAVID MR", "Son/David"        => 6
   "MASTERSON/DAVID MR", "Song/David"       => 7
-  "MASTERSON/DAVID MR", "Son/David Samuel" => 6
-  "MASTERSON/DAVID MR", "Son/David S."     => 6
+  "MASTERSON/DAVID MR", "Son/David Samuel" => 4  // MASTER is four letters from Samuel.
+  "MASTERSON/DAVID MR", "Son/David S."     => 5
   "MASTERSON/DAVID MR", "Masterson/David"  => 0
   "DRAKE/JOHN", "Ake/John"                 => 2
   "MRSMITH/JOHN", "Smith/John"             => 2

@@ -2,10 +2,11 @@
 // An excuse is only an offer. The line-up takes it where that saves a change.
 import ./formatting_spec {
   ends_in_title, field_of, has_initial, is_initial, is_middle_name, is_one_of, is_title_word,
-  leaves_enough, looks_like_title, may_be_left_out, other_field, repeats_other, room_in, spells_at,
+  leaves_enough, looks_like_title, may_be_left_out, may_follow_title, other_field, repeats_other,
+  room_in, spells_at,
 }
 import ./lineup_spec { is_excused }
-import ./lineup { Excuse, Field, Quirk, is_recognizable, line_up }
+import ./lineup { Excuse, Field, Quirk, count_changes, is_recognizable, line_up }
 import ./name { Letter, Name, joined, placeholders, spaced, titles, word_spans, word_titles }
 import ./policy { least_room, line_room, surname_room }
 
@@ -161,12 +162,12 @@ fn additions(booked: Name, slot: Slot, facing: [Letter]) -> List<Excuse> {
   may_be_joined =
     slot == :given or booked.given.is_empty() or facing[facing.size - 1].part != :surname
   accents(letters)
-    + leading_titles(letters, 0, facing[0].code)
+    + leading_titles(letters, 0, facing)
     + trailing_titles(letters, letters.size, may_be_joined: may_be_joined)
     + cut_titles(booked, slot)
     + separate.flat_map(title => {
       [title]
-        + leading_titles(letters, title.to, facing[0].code)
+        + leading_titles(letters, title.to, facing)
         + trailing_titles(letters, title.from, may_be_joined: may_be_joined)
     })
 }
@@ -327,10 +328,10 @@ fn separate_titles(letters: [Letter]) -> List<Excuse> {
     .map(((from, to)) => Excuse { from, to, quirk: :title })
 }
 
-// A joined title has to be followed by the name's first letter, so the DR of DRAKE isn't one.
-fn leading_titles(letters: [Letter], from: Size, first_of_name: Char) -> List<Excuse> {
+fn leading_titles(letters: [Letter], from: Size, facing: [Letter]) -> List<Excuse> {
+  require facing.size > 0
   claim every title in titles {
-    if spells_at(letters, title, from) and letters.get(from + title.size)?.code == first_of_name {
+    if spells_at(letters, title, from) and may_follow_title(letters, from + title.size, facing) {
       is_excused(result, from, from + title.size)
     }
   }
@@ -339,8 +340,10 @@ fn leading_titles(letters: [Letter], from: Size, first_of_name: Char) -> List<Ex
   for title in titles {
     to = from + title.size
     if not has_at(letters, title, from) or to == letters.size { continue }
-    later = leading_titles(letters, to, first_of_name)
-    if letters[to].gap == :space or letters[to].code == first_of_name or not later.is_empty() {
+    later = leading_titles(letters, to, facing)
+    if letters[to].gap == :space
+        or not later.is_empty()
+        or begins_given_name(letters[to..], facing) {
       found.push(Excuse { from, to, quirk: :title })
       found.append(later)
     }
@@ -348,6 +351,23 @@ fn leading_titles(letters: [Letter], from: Size, first_of_name: Char) -> List<Ex
 
   found
 }
+
+// A title is only joined to the front of a given name. So the DR of DRAKE isn't one for Jake, and
+// nor is the MASTER of MASTERSON for Mr. Son.
+fn begins_given_name(rest: [Letter], facing: [Letter]) -> Bool {
+  if rest[0].code != facing[0].code or facing[0].part == :surname { return false }
+  surname = facing.filter(letter => letter.part == :surname)
+  if facing[0].part == :first or surname.is_empty() { return true }
+
+  // A middle name may have been left out. So for David Sam Son, what follows the title has to be
+  // nearer to SAM SON than to SON.
+  (_, end) = word_spans(facing)[0]
+  booked = Field { letters: rest, excuses: trailing_titles(rest, rest.size, may_be_joined: true) }
+  count_changes(line_up(booked, spelled_either_way(facing[..end] + surname)))
+    < count_changes(line_up(booked, spelled_either_way(surname)))
+}
+
+fn spelled_either_way(letters: [Letter]) -> Field { Field { letters, excuses: accents(letters) } }
 
 fn trailing_titles(letters: [Letter], to: Size, may_be_joined: Bool = false) -> List<Excuse> {
   claim every excuse in result { excuse.to == to }
@@ -461,7 +481,7 @@ pub spec fn excuses_additions(
     (if ends_in_title(booked, slot, at) and (ending == :whole or at >= room_in(booked, slot)) {
       is_excused(found, at, field.size)
     })
-      and (if is_one_of(titles, field, 0, at) and field[at].code == printed[0].code {
+      and (if is_one_of(titles, field, 0, at) and may_follow_title(field, at, printed) {
         is_excused(found, 0, at)
       })
   }

@@ -49,7 +49,9 @@ pub spec fn is_placed(booked: Name, slot: Slot, printed: [Letter], place: Placem
   if printed.size == 0 { return is_spare(booked, slot, place.end) }
 
   has_name(field, printed, place)
-    and (place.start == 0 or is_one_of(titles, field, 0, place.start))
+    and (place.start == 0
+      or (is_one_of(titles, field, 0, place.start)
+        and may_follow_title(field, place.start, printed)))
     and (place.end == field.size or ends_in_title(booked, slot, place.end))
     and (place.kept == printed.size
       or (place.end >= room_in(booked, slot) and leaves_enough(printed, place.kept)))
@@ -111,6 +113,16 @@ pub spec fn is_initial(field: [Letter], from: Int, to: Int, initial: Letter) -> 
   is_word(field, from, to)
     and field[from].code == initial.code
     and (to == from + 1 or is_one_of(titles, field, from + 1, to))
+}
+
+// A title in front stands apart, or is joined to a given name. One that's joined to a middle name
+// in the surname's field is left to the tests.
+pub spec fn may_follow_title(field: [Letter], at: Int, printed: [Letter]) -> Bool {
+  0 <= at < field.size
+    and printed.size > 0
+    and (field[at].gap == :space
+      or (field[at].code == printed[0].code
+        and (printed[0].part == :first or every letter in printed { letter.part != :surname })))
 }
 
 // A title is only joined to the given names, or to the end of the line.

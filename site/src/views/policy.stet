@@ -46,7 +46,8 @@ view Formatting() {
     </li>
     <li>"Spaces, hyphens, apostrophes and accents. Ü may be U or UE."</li>
     <li class="titles">
-      "These titles, even when joined to the given names: " <b>{titles.join(", ")}</b> "."
+      "These titles, even when joined to the given names: " <b>{titles.join(", ")}</b>
+      ". Letters joined to the front of the passport’s surname are always counted."
     </li>
     <li class="titles">
       "These titles and passenger marks, as separate words on the booking that the passport lacks: "

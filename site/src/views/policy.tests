@@ -29,6 +29,7 @@ test "the policy has the rules on history, pasted lines, initials, undoing a cha
   tab = open_call("", "")
   tab.click("Policy")
   for rule in [
+    "Letters joined to the front of the passport’s surname are always counted",
     "anything but middle names is taken as cut off, ask whether the booking has been changed before",
     "the booked name and its history can’t be edited",
     "If any letter is counted against a pasted line, there’s no outcome and no fee",
