@@ -207,3 +207,33 @@ test "the original stays in view while it's typed, even once it brings up a clas
   type_name(tab, "Original", "FEATHERSTONEHAUGH/ALEX")
   expect tab.is_focused("Original given names") and open_choices(tab) == ["Yes", "No"]
 }
+
+fn original(tab: BrowserTab) -> Text {
+  "{tab.value("Original surname")}/{tab.value("Original given names")}"
+}
+
+test "the original can be retyped a key at a time, though the booking is left alone on the way" {
+  tab = open_call("SMITH/JOANN", "Smith/Jo Anne")
+  tab.click("Changed before")
+  type_name(tab, "Original", "SMITH/ANNE")
+  type_name(tab, "Passport", "Smith/Jo Ann")
+  tab.press_in("Original given names", "ctrl+a")
+  for key in ["A", "N", "N"] {
+    tab.press(key)
+    expect tab.is_focused("Original given names")
+  }
+
+  expect original(tab) == "SMITH/ANN" and open_choices(tab).has("No document")
+
+  tab.click("Never changed")
+  expect outcome(tab) == ["No change is needed", "SMITH/JOANN", "None"]
+  expect tab.texts(css("legend")) == [history_question] and chosen(tab) == ["Never changed"]
+
+  answer(tab, ["Changed before", "No document"])
+  expect original(tab) == "SMITH/ANN" and outcome(tab)[0] == "This booking can’t be transferred"
+
+  tab.click("New call")
+  type_name(tab, "Booking", "SMITH/JOANN")
+  type_name(tab, "Passport", "Smith/Jo Ann")
+  expect tab.count(css("legend")) == 0 and outcome(tab)[0] == "No change is needed"
+}
