@@ -237,3 +237,63 @@ test "the original can be retyped a key at a time, though the booking is left al
   type_name(tab, "Passport", "Smith/Jo Ann")
   expect tab.count(css("legend")) == 0 and outcome(tab)[0] == "No change is needed"
 }
+
+// Between them, these passports and originals reach every outcome and every wait.
+table Printed | line: Str {
+  same        | "Smith/Joann"
+  spaced      | "Smith/Jo Ann"
+  initial     | "Smith/Joan Nina"
+  misspelled  | "Smith/Joanne"
+  swapped     | "Joann/Smith"
+  companion   | "Smith/Tom"
+  stranger    | "Okafor/Eve"
+  pasted      | "SMITH<<JOANNE"
+  unreadable  | "Sm1th/Joann"
+  blank       | "/"
+}
+
+table FirstBooked | line: Str {
+  near            | "SMITH/ANN"
+  far             | "SMITH/A"
+  unreadable      | "SM1TH/ANN"
+  blank           | "/"
+}
+
+type Action = passport(Printed) | history(Bool) | original(FirstBooked) | reply(Bool) | edit_booking
+type Actions = List<Action> where it.size <= 8
+
+test "once the history is answered, it can be edited until the booked name is" (
+  has_companion: Bool,
+  was_changed_at_first: Bool,
+  actions: Actions,
+) {
+  tab = open_booking(if has_companion { ["SMITH/JOANN", "SMITH/TOM"] } else { ["SMITH/JOANN"] })
+  check(tab, 1, "Smith/Joanne")
+  var was_changed: Bool? = none, typed: Text = "/"
+  for action in [Action.history(was_changed_at_first)] + actions {
+    match action {
+      :passport(printed) => type_name(tab, "Passport", printed.line)
+      :history(answer) => if tab.is_visible("Never changed") {
+        tab.click(if answer { "Changed before" } else { "Never changed" })
+        was_changed = answer
+      }
+      :original(first) => if was_changed == true {
+        type_name(tab, "Original", first.line)
+        typed = first.line
+      }
+      :reply(is_first) => if was_changed is not none and open_choices(tab) is [first, .., last] {
+        tab.click(if is_first { first } else { last })
+      }
+      :edit_booking => {
+        tab.type("Booking given names", "JOAN")
+        tab.type("Booking given names", "JOANN")
+        (was_changed, typed) = (none, "/")
+      }
+    }
+
+    expect chosen(tab).has("Changed before") == (was_changed == true)
+    expect chosen(tab).has("Never changed") == (was_changed == false)
+    expect tab.is_visible("Original surname") == (was_changed == true)
+    if was_changed == true { expect original(tab) == typed }
+  }
+}
