@@ -77,6 +77,8 @@ On a booking of one, formatting raises no questions, with three exceptions. None
 - If the original name can't be found, the interview waits for it. Without it, no letter is changed, no name is moved, and only middle names are taken as cut off.
 - The given name ADAMS is taken for Ada with MS joined on, if the passport says Ada.
 
+Once the history has been answered, that answer and the original's fields stay on the page and can be edited, whatever the outcome and even with no passport, until the booked name is edited. A locked history stays locked, and is shown once a passport is typed.
+
 Editing a booked name forgets every answer about that traveler. Editing the passport forgets the document and the date of birth, and keeps the history. Names are in Latin letters, up to 78 of them, and anything else is refused with a reason.
 
 ## Several travelers

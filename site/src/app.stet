@@ -46,7 +46,7 @@ view Chosen() {
     if desk.interview is some(interview) {
       <Lineups interview={interview}/>
       <div class="guide">
-        if not interview.asked.is_empty() { <Questions interview={interview}/> }
+        if not desk.questions.is_empty() { <Questions/> }
         if desk.advice is some(advice) {
           <Outcome advice={advice}/>
         }
@@ -54,6 +54,9 @@ view Chosen() {
       if desk.advice is some(advice) and not advice.readback.is_empty() {
         <Readback passages={advice.readback}/>
       }
+    } else if not desk.questions.is_empty() {
+      if desk.travelers.size == 1 { <Samples/> }
+      <div class="guide"><Questions/></div>
     } else if desk.travelers.size == 1 {
       <Samples/>
       <Introduction/>

@@ -17,6 +17,7 @@ pub live chosen =
 
 pub live form = @chosen.form
 pub live interview = @chosen.interview
+pub live questions = @chosen.questions()
 pub live advice = advice_for(@chosen, @has_several)
 
 pub fn enter(input: Input) { @party.enter(@chosen_id, input) }

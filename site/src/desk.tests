@@ -79,6 +79,13 @@ test "after Next call, the booking and its history are shown but can't be edited
   expect tab.texts(css(".verdict")) == ["Another traveler"]
 }
 
+test "a locked history stays locked beside a booking that's left alone" {
+  tab = open_next_call()
+  type_name(tab, "Passport", "Hall/Danila")
+  expect tab.texts(css(".banner h2")) == ["No change is needed"]
+  expect locked_fields(tab).size == 4 and tab.is_disabled("Never changed")
+}
+
 test "a sample call isn't locked, and nor is a call that Undo brings back from before the lock" {
   tab = open_next_call()
   tab.click(each("It’s just one more letter.", "Undo"))

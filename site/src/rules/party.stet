@@ -2,7 +2,7 @@
 import ./booking { Booking }
 import ./compare { is_match }
 import ./form { Form, Input, Typed, is_carried, refuses }
-import ./interview { Answers, Call, Clash, Companion, Interview, Ruling, conduct }
+import ./interview { Answers, Call, Clash, Companion, Interview, Question, Ruling, conduct }
 import ./name { Name }
 import ./policy { max_travelers }
 
@@ -255,6 +255,31 @@ pub fn Party.travelers(self) -> List<Traveler> {
 pub fn Party.first_id(self) -> Int { @forms.key_at(0) }
 
 pub fn Traveler.ruling(self) -> Ruling? { @interview?.ruling }
+
+// The questions to show. A history that has been answered stays among them even if the outcome
+// doesn't rest on it, so that it can be mended or taken back.
+pub fn Traveler.questions(self) -> List<Question> {
+  claim if @form.was_changed is some(was_changed) and @form.lock != :whole_history {
+    result.has(:earlier_changes) and (result.has(:original_name) or not was_changed)
+  }
+
+  claim if @interview is some(interview) {
+    every question in interview.asked { result.has(question) }
+  }
+
+  if @interview is none and @form.lock == :whole_history { return [] }
+  asked = @interview?.asked else []
+  was_changed = @form.was_changed else return asked
+  history: List<Question> = if was_changed {
+    [:earlier_changes, :original_name]
+  } else {
+    [:earlier_changes]
+  }
+
+  // It keeps its place, which is before the date of birth.
+  at = asked.find(:birth_date) else asked.size
+  asked[..at] + history.filter(question => not asked.has(question)) + asked[at..]
+}
 
 pub fn Traveler.is_checked(self) -> Bool { not @form.passport.is_blank() }
 

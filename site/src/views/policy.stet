@@ -83,6 +83,9 @@ view Corrections() {
     "Before names are put in other fields, or anything but middle names is taken as cut off, ask whether the booking has been changed before. If it has, look up the original. Names are then only moved after a check against it. The same check is made if a booking that was only corrected now matches a name that’s too far from its original. Neither has a fee, but either may need a document."
   </p>
   <p>
+    "Once the history has been answered, that answer and the original stay on the page and can be edited, whatever the outcome, until the booked name is edited."
+  </p>
+  <p>
     "After “Next call on this booking”, the booked name and its history can’t be edited, so the count can’t start again. That goes for every traveler, though a history that wasn’t known is still asked for. Nobody can be added, removed or pasted over."
   </p>
   <p>"Every correction needs the passport’s photo page, even one that undoes an earlier change."</p>

@@ -1,7 +1,7 @@
 // The questions that the line-up leaves open. Earlier answers stay in view, and can be changed.
 import ../desk
 import ../rules/compare { Comparison }
-import ../rules/interview { Explanation, Interview, Question, reasons_to_offer }
+import ../rules/interview { Explanation, Question, reasons_to_offer }
 import ./names { NameFields }
 
 fn prompt(question: Question, is_one_of_several: Bool) -> Text {
@@ -19,7 +19,9 @@ fn prompt(question: Question, is_one_of_several: Bool) -> Text {
   }
 }
 
-pub view Questions(interview: Interview) {
+pub view Questions() {
+  live open = if desk.chosen.ruling() is none { desk.interview?.asked.last() } else { none }
+
   <section class="panel" aria-labelledby="questions-heading">
     <header>
       <h2 id="questions-heading">
@@ -27,12 +29,11 @@ pub view Questions(interview: Interview) {
       </h2>
     </header>
     <ol class="questions">
-      for question in interview.asked key question {
-        is_open = interview.ruling is none and interview.asked.last() == question
-        <li aria-current={if is_open { "step" } else { none }}>
+      for question in desk.questions key question {
+        <li aria-current={if @open == question { "step" } else { none }}>
           <fieldset>
             <legend>{prompt(question, desk.has_several)}</legend>
-            <Reply question={question} counted={interview.from_original}/>
+            <Reply question={question} counted={desk.interview?.from_original}/>
           </fieldset>
         </li>
       }

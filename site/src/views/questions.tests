@@ -126,6 +126,7 @@ fn about(number: Int, booked: Str) -> Text {
   "Is traveler {number}, {booked}, booked with this passport’s date of birth?"
 }
 
+const own_history_question = "Has this traveler’s name been changed before?"
 const already_booked = "This passport is already on the booking"
 
 test "a twin's passport doesn't get anybody else's name changed, or a new booking" {
@@ -153,8 +154,8 @@ test "a son with his father's name is corrected, until either passport is edited
 
   check(tab, 1, "Smith/John Paul")
   choose(tab, 2)
-  expect tab.texts(css("legend")) == [about(1, "SMITH/JOHN")]
-  expect chosen(tab) == [] and outcome(tab) == []
+  expect tab.texts(css("legend")) == [about(1, "SMITH/JOHN"), own_history_question]
+  expect chosen(tab) == ["Never changed"] and outcome(tab) == []
 }
 
 test "one passport that's typed for two travelers changes one of them at most" {
@@ -188,7 +189,8 @@ test "while a booked name can't be read, only a name that needs no change has an
   }
 
   choose(tab, 1)
-  expect tab.texts(css("legend")) == ["Traveler 2’s booked name can’t be read."]
+  expect tab.texts(css("legend"))
+    == ["Traveler 2’s booked name can’t be read.", own_history_question]
   expect tab.has_text(css(".why"), "no outcome until") and outcome(tab) == []
   check(tab, 1, "Smyth/John")
   expect outcome(tab)[0] == "No change is needed"
