@@ -96,6 +96,16 @@ test "a sample call isn't locked, and nor is a call that Undo brings back from b
   expect locked_fields(tab) == ["Booking surname", "Booking given names"]
 }
 
+test "a caller who has paid for a hyphenated name isn't asked for the document again" {
+  tab = open_call("DUPONT/JEAN MR", "Dupont/Jean-Pierre")
+  answer(tab, ["Never changed", "Uses both names", "Same date", "Only our flights"])
+  expect tab.texts(css(".line, .fee")) == ["DUPONT/JEAN PIERRE", "$30"]
+  tab.click("Next call on this booking")
+  type_name(tab, "Passport", "Dupont/Jean-Pierre")
+  expect tab.texts(css(".banner h2, .line, .proof p"))
+    == ["No change is needed", "DUPONT/JEAN PIERRE", "None"]
+}
+
 test "a swap carries its original to the next call" {
   tab = open_call("WEI/CHEN", "Chen/Wei")
   answer(tab, ["Never changed", "Next call on this booking"])

@@ -1,5 +1,6 @@
 import ./form { Typed }
 import ./interview { Interview, reasons_to_offer }
+import ./policy { Reason }
 
 fn booked_as(line: Str, was_changed: Bool? = false) -> Party {
   Party.of([Form { booked: Typed { surname: line }, was_changed }])
@@ -135,4 +136,43 @@ test "a booking that matches is left alone after a marriage, whatever the system
   }
 
   expect take_calls(Party.of([married]), ["Featherstonehaugh/Alexandra"]).0 == [:leave]
+}
+
+// Returns the next call about a booking that was changed for this passport, with a document if
+// that was needed.
+fn changed_for(booked: Str, printed: Str, reason: Reason = :other_id) -> Party {
+  document = entered([:explanation(:documented(reason))])
+  after(booked_as(booked), caller(printed) + document + [:next_call])
+}
+
+test "a hyphenated first name that took a document needs none on the next call" {
+  (booked, printed, reason, line) = each(
+    ("DUPONT/JEAN MR", "Dupont/Jean-Pierre", Reason.other_id, "DUPONT/JEAN PIERRE"),
+    ("SMITH/MARY", "Smith/Mary-Anne", Reason.legal_change, "SMITH/MARY ANNE"),
+  )
+
+  expect take_calls(changed_for(booked, printed, reason: reason), [printed]) == ([:leave], line)
+}
+
+test "a second agent leaves a hyphenated first name alone too, once she has the original" {
+  (booked, original, printed) = each(
+    ("DUPONT/JEAN PIERRE MR", "DUPONT/JEAN MR", "Dupont/Jean-Pierre"),
+    ("FEATHERSTONE/JEAN CHRISTOP", "FEATHERSTONE/JEAN", "Featherstone/Jean-Christophe"),
+  )
+
+  start = after(booked_as(booked, was_changed: true), entered([:original(:surname(original))]))
+  expect take_calls(start, [printed]).0 == [:leave]
+}
+
+test "the next call still refuses anybody else" {
+  expect take_calls(changed_for("DUPONT/JEAN MR", "Dupont/Jean-Pierre"), ["Dupont/Jean-Paul"]).0
+    == [:refuse(:name)]
+  expect take_calls(booked_as("SMITH/ANN"), ["Smith/Joann", "Smith/Jo Ann"]).0
+    == [:respell, :refuse(:name)]
+}
+
+test "corrections to a middle name don't add up to a hyphenated first name" {
+  passports = ["Smith/Mary-Ann", "Smith/Mary Anne", "Smith/Mary-Anne"]
+  expect take_calls(booked_as("SMITH/MARY"), passports)
+    == ([:respell, :restore, :refuse(:name)], "SMITH/MARY ANNE")
 }
