@@ -1,3 +1,4 @@
+import random { Rng }
 import ./form { Typed }
 import ./interview { Interview, reasons_to_offer }
 import ./policy { Reason }
@@ -175,4 +176,30 @@ test "corrections to a middle name don't add up to a hyphenated first name" {
   passports = ["Smith/Mary-Ann", "Smith/Mary Anne", "Smith/Mary-Anne"]
   expect take_calls(booked_as("SMITH/MARY"), passports)
     == ([:respell, :restore, :refuse(:name)], "SMITH/MARY ANNE")
+}
+
+// There are so few words that two names often share most of them.
+fn any_field(edit rng: Rng, first_words: [Str]) -> Text {
+  words = ["Jo", "Ann", "Anne", "Pierre", "Öz", "Jr", "M"]
+  var text = Text(first_words[rng.below(first_words.size)])
+  for _ in 0..rng.between(0, 2) {
+    text += "{["", " ", "-", "'"][rng.below(4)]}{words[rng.below(words.size)]}"
+  }
+
+  text
+}
+
+fn any_line(edit rng: Rng) -> Text {
+  surname = any_field(edit rng, ["Lee", "Lee", "Ann", "Featherstonehaugh"])
+  if rng.chance(0.1) { "{surname}/" } else { "{surname}/{any_field(edit rng, ["Jean", "Jo"])}" }
+}
+
+test "once a name has been changed for a passport, the next call leaves it alone" (seed: u32) {
+  var rng = random.new(seed)
+  for _ in 0..5 {
+    (booked, printed) = (any_line(edit rng), any_line(edit rng))
+    document = entered([:explanation(:documented(:legal_change))])
+    next = after(booked_as(booked), caller(printed) + document).next_call() else continue
+    expect take_calls(next, [printed]).0 == [:leave]
+  }
 }
