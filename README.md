@@ -22,7 +22,7 @@ These can let a booking reach someone else.
 
 - **On a new call, the history is only as good as the agent's answer.** A wrong **Never changed** starts the count again. A wrong or half-typed original passes for a marriage, so a cut name is then left alone.
 - **Formatting that isn't a move or a cut doesn't ask about earlier changes.** So once ANN has been corrected to JOANN, a new call leaves it to Jo Ann, who would have needed a document at first. That's caught after **Next call on this booking**. The same goes for a title, a middle name, and the words of a single name, which have no wrong field to be in.
-- **A booking that's more than a misspelling from its original is taken as renamed,** and is left alone for any name that it's a cut of. A correction can look like that if the system then cuts the name again, as when FEATHERSTONEHAU/ALEXANDRA becomes FEATHERSTONEHAUGH/ALEXAND.
+- **A renamed booking is left alone for any name that it's a cut of.** On a new call, one that's more than a misspelling from its original is taken as renamed. A correction can look like that if the system then cuts the name again, as when FEATHERSTONEHAU/ALEXANDRA becomes FEATHERSTONEHAUGH/ALEXAND. So can two corrections that take MARY to MARY ANNE, if the passport then says Mary-Anne.
 - **Dropping a short first word is a misspelling.** So SMITH/TOM ANN is corrected to Smith/Ann if the date of birth is the same. The page can't tell that from a title that it doesn't know, as in SGT JOHN.
 - **A pasted line has no hyphens.** So it confirms SMITH/MARY for Mary-Ann, as if Ann were a middle name.
 - **A passport is only checked against the travelers on the page, and only where no letter is counted.** So Maria's passport can still correct SMITH/MARIO if she's left off the list, or is booked as SMYTH/MARIA with no passport typed.
@@ -55,7 +55,9 @@ On a booking of one, formatting raises no questions, with three exceptions. None
 
 - A joined initial needs the date of birth.
 - If names would be put in other fields, or anything but middle names is taken as cut off, the outcome waits to hear whether the booking has been changed before. If it has, it waits for the original too. Names are then only moved after a check against that, and a cut gets the next check.
-- A booking that's known to be at most a misspelling of its original is only left alone for a passport that is too. Otherwise ALEX could be corrected to ALEXAND, fill the line, and pass for Alexandrina.
+- A booking that's known to have only been corrected is only left alone for a passport that's at most a misspelling of its original. Otherwise ALEX could be corrected to ALEXAND, fill the line, and pass for Alexandrina. **Next call on this booking** remembers whether the last change took a document. On a new call, a booking is taken as only corrected if it's at most a misspelling of its original, once it's read with the passport's hyphens.
+
+**Once a name has been changed for a passport, the next call leaves it alone for that passport.** So JEAN PIERRE, first booked as JEAN, needs no second document for Jean-Pierre.
 
 **A misspelling** is up to three letters. Each field has to keep as many letters as it changes, and the booking has to have at least half of the passport's first name and half of its surname. So neither SMITH/TOM MICHAEL nor SMITH/MR can become Ann's without a document.
 
@@ -139,7 +141,7 @@ These hold for every pair of names, within three bounds that they all share.
 - **TOM can't be respelled as ANN.** A misspelling is at most three counted letters from the name first booked. That name has to have at least half of the passport's first name and half of its surname, leaving aside what formatting explains.
 - **A marriage or a divorce keeps the first name.** The name first booked has to have at least half of it. Its field has to be within three letters, once any words at the end and a missing suffix are set aside.
 - **Small corrections never add up.** Once a traveler's original name is known, no run of passports, answers and next calls can change their booking by more than a misspelling of it, without a document and the same date of birth. After **Next call on this booking**, that holds whatever is entered. Before it, retyping the booked name or its history, or pasting a list, starts the count again.
-- **Nor do they add up to a match.** A booking that's at most a misspelling of its original is only left alone for a passport that is too. That a corrected booking is still seen as so close, once it's entered and read again, is only tested.
+- **Nor do they add up to a match.** After **Next call on this booking**, a name that was changed with no document is only left alone for a passport that's at most a misspelling of its original. A change is only remembered as documented if that traveler showed a document. On a new call, the same limit holds for a booking that's at most a misspelling of its original, read with the passport's hyphens. That a corrected booking is still seen as so close, once it's entered and read again, is only tested.
 - **A letter that's counted between the booking and the passport needs the same date of birth,** even to undo an earlier change.
 - **So does a joined initial,** or initials that are run together, if the outcome relies on them. A name that was cut off after its first letter isn't an initial. Which of two equally good line-ups is chosen, and that initials are only taken in order, are only tested.
 - **Every correction lists the passport's photo page as proof,** even one that undoes an earlier change.
@@ -152,6 +154,7 @@ These hold for every pair of names, within three bounds that they all share.
 - **The readback** says each of those letters once and in order, apart from the FNU, with a word that begins with it.
 - **The fees are the Policy sheet's.** A repeat correction is $25, a documented change is $30, and a partner flight adds $50 to a spelling correction or a documented change. Nothing else is charged, so undoing a change is free. The fee that's shown is that sum, less the reissue for one of several travelers. Telling a repeat from a first correction is only tested, except that a booking that was never changed pays no repeat fee.
 - **A first misspelling is corrected for nothing,** if the date of birth matches, there's no partner flight, and the passport isn't a pasted line.
+- **An answered history stays among the questions,** with the original after "Changed before", unless it's locked. That the page draws them, and that the field keeps the focus, is only tested.
 - **The interview can always be finished,** for a single name as for any other. It asks at most five questions and one for each clash, and only waits for a missing answer, the printed name in place of a pasted line, or another traveler's booked name that can't be read. Its rules always end, and can't crash short of running out of stack.
 
 ### Several travelers
@@ -171,6 +174,7 @@ The rules are tested by examples, and against a separate model of the booking sy
 - **The rest of formatting.** That's the titles from CAPT to INF, several titles in a row, a title that's joined to a middle name in front of the surname, a title or a repeat that's cut short, a word that's only last because a middle name was left out, and joined initials counting as no change.
 - **That only titles, fillers and accents are set aside on a booking,** and so that letters on the front of a surname are counted.
 - **That a fair caller is recognized.** It's proved that a misspelling or a marriage is only accepted within the limits above, but only tested that an ordinary one is.
+- **That the next call leaves a changed name alone** for the same passport.
 - **Which corrections are repeats.** That's both that a second correction is charged, and that an earlier fix to the formatting doesn't use up the free one. The proof of the fees uses the same test for a repeat as the page does.
 - **The rest of the outcome.** That's the wording, the summary's rows and its list of new fares, the call note, any proof but the photo page, the spaces in the name to enter, whether it keeps a middle name, and which letters are stressed.
 - **The page itself,** which is what it draws, that each control sends the right input to the form, that the next call shows the new name and its lock, and Undo, which can itself be undone. Page tests read back the tiles, counts, fees and readback, play every sample call, and take nine travelers through by keyboard and at a phone's width. They also measure that the summary splits no word of up to 24 letters, at 1280 pixels and on phones down to 320.

@@ -4,7 +4,10 @@ import ./name { Name }
 // `changed` has no name until the agent has looked it up.
 pub type History = unknown | unchanged | changed(original: Name?)
 
-pub data Booking { name: Name, history: History = :unknown }
+pub type Change = undocumented | documented
+
+// `last_change` is only known if that change was made on this page.
+pub data Booking { name: Name, history: History = :unknown, last_change: Change? = none }
 
 pub fn Booking.original(self) -> Name? {
   match @history {

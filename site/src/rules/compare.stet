@@ -216,6 +216,31 @@ pub fn Comparison.move_for(self, letter: Letter) -> Move? {
   none
 }
 
+// A booking has a space for each hyphen. This puts back those that the passport has.
+pub fn Comparison.booked_with_hyphens(self) -> Name {
+  Name { surname: @surname.booked_with_hyphens(), given: @given.booked_with_hyphens() }
+}
+
+fn Pairing.booked_with_hyphens(self) -> List<Letter> {
+  claim result.size == @booked.size and every at, letter in @booked {
+    result[at] == letter
+      or (letter.gap == :space and result[at] == Letter { ..letter, gap: :hyphen })
+  }
+
+  var letters = copy @booked
+  for at, letter in @booked {
+    faces_hyphen = @steps.any(step => {
+      step.move == :same
+        and step.from.booked == at
+        and @passport_letters(step).any(it => it.gap == :hyphen)
+    })
+
+    if letter.gap == :space and faces_hyphen { letters[at].gap = :hyphen }
+  }
+
+  letters
+}
+
 pub fn compare(booked: Name, passport: Name) -> Comparison {
   spec as_read = excuses.with_word_titles_marked(booked, passport)
 

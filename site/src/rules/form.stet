@@ -1,5 +1,5 @@
 // What the agent has typed and answered so far about one traveler.
-import ./booking { Booking, History }
+import ./booking { Booking, Change, History }
 import ./interview { Explanation }
 import ./name { Name, Problem, max_letters, spaced }
 
@@ -46,6 +46,8 @@ pub data Form {
   passport: Typed = Typed {},
   was_changed: Bool? = none,
   original: Typed = Typed {},
+  // How an earlier call on this page changed the name.
+  last_change: Change? = none,
   explanation: Explanation? = none,
   has_same_birth_date: Bool? = none,
   lock: Lock = :nothing,
@@ -126,20 +128,26 @@ pub fn Form.enter(edit self, input: Input) {
 
 // Returns this traveler's form for the next call, given any name that this call enters. The
 // original is kept just as it was typed, since even a hyphen decides where a first name ends.
-pub fn Form.carried(self, new_name: Name?) -> Form {
+pub fn Form.carried(self, new_name: Name?, is_documented: Bool) -> Form {
   claim is_carried(result, self)
 
   // A traveler whose name stays gains no earlier change.
   claim if new_name is none {
-    result.booked == @booked and result.history() == @history()
+    result.booked == @booked
+      and result.history() == @history()
+      and result.last_change == @last_change
   } else {
-    result.was_changed == true and result.lock == :whole_history
+    result.was_changed == true
+      and result.lock == :whole_history
+      and result.last_change
+        == some(if is_documented { Change.documented } else { Change.undocumented })
   }
 
   name = new_name else return Form {
     booked: @booked,
     was_changed: @was_changed,
     original: @original,
+    last_change: @last_change,
     lock: lock_for(@history()),
   }
 
@@ -147,6 +155,7 @@ pub fn Form.carried(self, new_name: Name?) -> Form {
     booked: typed(name),
     was_changed: true,
     original: @first_booked() else panic("a booking is only changed once its history is known"),
+    last_change: if is_documented { :documented } else { :undocumented },
     lock: :whole_history,
   }
 }
@@ -160,6 +169,11 @@ pub spec fn is_carried(form: Form, before: Form) -> Bool {
     and form.passport == Typed {}
     and form.explanation is none
     and form.has_same_birth_date is none
+}
+
+// A document was shown for this traveler, on this call or for the last change.
+pub spec fn has_document(form: Form) -> Bool {
+  form.explanation is some(:documented(_)) or form.last_change == some(Change.documented)
 }
 
 table lock_for(history: History) -> Lock {

@@ -266,12 +266,19 @@ spec fn settles(call: Call, interview: Interview, remedy: Remedy, questions: [Qu
   }
 }
 
-// The booking is at most a misspelling of its original, and the passport is more than that.
+// The booking has only been corrected, and the passport is more than a misspelling of its original.
 spec fn is_reached_by_corrections(call: Call) -> Bool {
   call.booking.original() is some(original)
-    and call.booking.name.as_passport() is some(present)
-    and compare(original, present).is_small()
+    and is_only_corrected(call, original)
     and not compare(original, call.passport).is_small()
+}
+
+// The last change took no document. Or, if that isn't known, the booking is at most a misspelling
+// of its original, when it's read with the passport's hyphens.
+pub spec fn is_only_corrected(call: Call, original: Name) -> Bool {
+  if call.booking.last_change is some(change) { return change == :undocumented }
+  hyphenated = compare(call.booking.name, call.passport).booked_with_hyphens()
+  hyphenated.as_passport() is some(present) and compare(original, present).is_small()
 }
 
 // The Policy sheet's fees, in dollars.
@@ -325,7 +332,11 @@ fn may_be_left(booking: Booking, now: Comparison, from_original: Comparison?) ->
 
   // Once ALEX has been corrected to ALEXAND, it may fill the line and pass for Alexandrina.
   is_far = from_original?.is_small() == false
-  not (is_far and change_so_far(booking)?.is_small() == true)
+  if not is_far { return true }
+  if booking.last_change is some(change) { return change == :documented }
+
+  // JEAN PIERRE has only gained a middle name, unless it stands for Jean-Pierre.
+  change_so_far(Booking { ..booking, name: now.booked_with_hyphens() })?.is_small() != true
 }
 
 // Each `try` stops the interview at a question that has no answer yet.

@@ -1,7 +1,7 @@
 // Everybody on one booking, and the answers that are about more than one of them.
 import ./booking { Booking }
 import ./compare { is_match }
-import ./form { Form, Input, Typed, is_carried, refuses }
+import ./form { Form, Input, Typed, has_document, is_carried, refuses }
 import ./interview { Answers, Call, Clash, Companion, Interview, Question, Ruling, conduct }
 import ./name { Name }
 import ./policy { max_travelers }
@@ -179,6 +179,7 @@ pub fn Party.call(self, id: Int) -> Call? {
   claim if result is some(call) {
     @forms.get(id) is some(form)
       and call.booking.original() == form.first_booked()?.as_booking().name()
+      and call.booking.last_change == form.last_change
       and call.answers.explanation == form.explanation
       and call.answers.has_same_birth_date == form.has_same_birth_date
       and call.answers.has_partner_flight == @has_partner_flight
@@ -198,7 +199,11 @@ pub fn Party.call(self, id: Int) -> Call? {
   form = try @forms.get(id)
   others = @forms.keys().filter(other => other != id)
   Call {
-    booking: Booking { name: try form.booked.as_booking().name(), history: form.history() },
+    booking: Booking {
+      name: try form.booked.as_booking().name(),
+      history: form.history(),
+      last_change: form.last_change,
+    },
     passport: try form.passport.as_passport().name(),
     answers: Answers {
       explanation: form.explanation,
@@ -306,7 +311,9 @@ pub fn Party.next_call(self) -> Party? {
       and next.next_id == @next_id
       and is_unanswered(next.clashes)
       and every id, form in next.forms {
-        @forms.get(id) is some(before) and is_carried(form, before)
+        @forms.get(id) is some(before)
+          and is_carried(form, before)
+          and if has_document(form) { has_document(before) }
       }
   }
 
@@ -320,14 +327,20 @@ pub fn Party.next_call(self) -> Party? {
   prove any it in travelers { not it.form.is_empty() }
   var forms = Map<Int, Form>()
   for at, traveler in travelers {
-    invariant forms.size <= at
-      and every id, form in forms { @forms.get(id) is some(before) and is_carried(form, before) }
+    invariant forms.size <= at and every id, form in forms {
+      @forms.get(id) is some(before)
+        and is_carried(form, before)
+        and if has_document(form) { has_document(before) }
+    }
+
     invariant every done in travelers[..at] {
       done.form.is_empty() or (forms.has(done.id) and forms.size > 0)
     }
 
     if not traveler.form.is_empty() {
-      forms[traveler.id] = traveler.form.carried(traveler.new_name())
+      is_documented = traveler.ruling()?.remedy is some(:rename(_))
+      prove if is_documented { traveler.form.explanation is some(:documented(_)) }
+      forms[traveler.id] = traveler.form.carried(traveler.new_name(), is_documented: is_documented)
     }
   }
 

@@ -1,8 +1,8 @@
 // Proves what holds over any number of calls about one booking, through the same functions that the
 // page calls. Only tests run this.
 import ./compare { compare }
-import ./form { Form, Input }
-import ./interview { Call, Explanation, Remedy, conduct }
+import ./form { Form, Input, has_document }
+import ./interview { Call, Explanation, Remedy, conduct, is_only_corrected }
 import ./name { Name }
 import ./name_list
 import ./party { Party, fits }
@@ -34,6 +34,9 @@ pub fn replay(start: Party, events: [Event]) -> Party? {
   // Nor does an answer about a clash outlast an edit to either traveler's names.
   claim if result is some(end) { are_clashes_answered_afresh(end, events) }
 
+  // A name is only taken as changed with a document if that traveler showed one.
+  claim if result is some(end) { has_own_documents(start, end, events) }
+
   var party = copy start
   for at, event in events {
     invariant if start.is_locked() {
@@ -45,6 +48,7 @@ pub fn replay(start: Party, events: [Event]) -> Party? {
     invariant keeps_originals(start, party, events[..at])
     invariant every id, form in party.forms { is_answered_afresh(id, form, events[..at]) }
     invariant are_clashes_answered_afresh(party, events[..at])
+    invariant has_own_documents(start, party, events[..at])
 
     party = try after_event(party, event)
   }
@@ -96,6 +100,14 @@ fn after_event(before: Party, event: Event) -> Party? {
     }
   }
 
+  claim if result is some(after) {
+    every id, form in after.forms {
+      if has_document(form) {
+        shows_document(event, id) or (before.forms.get(id) is some(it) and has_document(it))
+      }
+    }
+  }
+
   var party = copy before
   match event {
     :entered(id, input) => party.enter(id, input)
@@ -112,7 +124,7 @@ fn after_event(before: Party, event: Event) -> Party? {
 
 // Whatever the earlier callers typed, answered and got, a traveler only takes a name that's within
 // three letters of the one first booked, or else one that's documented. And until they've taken one
-// that's further off, they're only left alone for such a name.
+// that's documented, they're only left alone for such a name.
 pub proof fn small_corrections_never_add_up(start: Party, id: Int, events: [Event]) {
   require not events.any(event => edits_history(event, id))
   claim if start.forms.get(id)?.first_booked()?.as_booking().name() is some(first)
@@ -167,9 +179,7 @@ spec fn is_no_transfer(first: Name, call: Call, remedy: Remedy) -> Bool {
   counted = compare(first, call.passport)
   match remedy {
     :refuse(_) | :already_booked(_) => true
-    :leave => counted.is_small()
-      or not (call.booking.name.as_passport() is some(present)
-        and compare(first, present).is_small())
+    :leave => counted.is_small() or not is_only_corrected(call, first)
     :rearrange | :restore | :respell => counted.is_small() and counted.changes() <= 3
     :rename(reason) => call.answers.explanation == some(Explanation.documented(reason))
       and call.answers.has_same_birth_date == true
@@ -192,6 +202,19 @@ spec fn keeps_original(before: Form, after: Form, is_edited: Bool) -> Bool {
     and if is_locked {
       after.lock == :whole_history and (after.was_changed == true or before.was_changed != true)
     }
+}
+
+spec fn has_own_documents(start: Party, end: Party, events: [Event]) -> Bool {
+  every id, form in end.forms {
+    if has_document(form) {
+      events.any(event => shows_document(event, id))
+        or (start.forms.get(id) is some(it) and has_document(it))
+    }
+  }
+}
+
+fn shows_document(event: Event, id: Int) -> Bool {
+  event is :entered(shown, :explanation(:documented(_))) and shown == id
 }
 
 fn is_paste(event: Event) -> Bool { event is :paste(_) }

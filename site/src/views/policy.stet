@@ -88,6 +88,9 @@ view Corrections() {
   <p>
     "After “Next call on this booking”, the booked name and its history can’t be edited, so the count can’t start again. That goes for every traveler, though a history that wasn’t known is still asked for. Nobody can be added, removed or pasted over."
   </p>
+  <p>
+    "Once a name has been changed for a passport, the next call leaves it alone for that passport, with no document and no fee."
+  </p>
   <p>"Every correction needs the passport’s photo page, even one that undoes an earlier change."</p>
   <p>"A larger change needs a document that shows the name first booked."</p>
   <ul>

@@ -33,6 +33,7 @@ test "the policy has the rules on history, pasted lines, initials, undoing a cha
     "anything but middle names is taken as cut off, ask whether the booking has been changed before",
     "that answer and the original stay on the page and can be edited, whatever the outcome",
     "the booked name and its history can’t be edited",
+    "Once a name has been changed for a passport, the next call leaves it alone",
     "If any letter is counted against a pasted line, there’s no outcome and no fee",
     "the initials of the passport’s next given names, in order",
     "needs the passport’s photo page, even one that undoes an earlier change",
