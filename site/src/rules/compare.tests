@@ -211,6 +211,27 @@ expect not compared("GARCIA/TOM LOPEZ", "García López/Ann").is_small()
 expect not compared("SMITH/JANE ROSE", "Smith Jones/Jane").is_small()
 expect not compared("SMITH PAUL/JOHN GEORGE", "Smith/John Paul George").is_small()
 
+// The last part of a hyphenated surname moves as a last word does, and no other part does.
+test layout {
+  "GARCIA/MARIA LOPEZ", "García-López/María"        => (:regrouped, 0)
+  "GARCIA/MARIA LOPEZ", "García-López/María Isabel" => (:regrouped, 0)
+  "GARCIA/LOPEZ MARIA", "García-López/María"        => (:regrouped, 0)
+  "MARIA LOPEZ/GARCIA", "García-López/María"        => (:regrouped, 0)
+  "GARCIA/MARIA LOPES", "García-López/María"        => (:regrouped, 1)
+  "GARCIA/MARIA", "García-López/María"              => (:straight, 5)
+}
+
+test "no other part of a hyphenated name moves" {
+  (booked, printed) = each(
+    ("LOPEZ/MARIA GARCIA", "García-López/María"),
+    ("GARCIA/MARIA LOPEZ RUIZ", "García-López-Ruiz/María"),
+    ("DUPONT PIERRE/JEAN", "Dupont/Jean-Pierre"),
+    ("SMITH/JANE ROSE", "Smith-Jones/Jane"),
+  )
+
+  expect not compared(booked, printed).is_small()
+}
+
 test "a single name matches however the spare field was filled" {
   booked = each("SARI/", "/SARI", "SARI/FNU", "LNU/SARI MS", "SARI/SARIMS", "SARI/MS", "SARIMS/")
   expect layout(booked, "Sari") == (:straight, 0)

@@ -318,3 +318,10 @@ test "a person with a single name can reach every remedy" {
   expect outcome(call("BUDI/FNU", "Sari", answers: Answers { explanation: :undocumented }))
     == (:refuse(:name), 0)
 }
+
+test "a hyphenated surname's last part is free to move, but takes a document if it's missing" {
+  answers = Answers { has_same_birth_date: true, has_partner_flight: true }
+  expect outcome(call("GARCIA/MARIA LOPEZ", "García-López/María", answers: answers))
+    == (Remedy.rearrange, 0)
+  expect conduct(call("GARCIA/MARIA", "García-López/María")).asked == [:earlier_changes, :reason]
+}

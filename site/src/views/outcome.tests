@@ -275,3 +275,11 @@ test "a marriage explains a new surname, whatever became of the middle name" {
   expect tab.texts(css("[aria-current=step] button"))
     == ["Other legal change", "Uses both names", "No document"]
 }
+
+test "the last part of a hyphenated surname is put back in its field, free" {
+  tab = open_call("GARCIA/MARIA LOPEZ", "García-López/María")
+  expect outcome(tab) == []
+  tab.click("Never changed")
+  expect outcome(tab)
+    == ["Formatting", "Put the names in the right fields", "GARCIA LOPEZ/MARIA", "None"]
+}
