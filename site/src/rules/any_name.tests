@@ -128,6 +128,18 @@ test "whatever the name and whatever the system did, formatting is free" (
   }
 }
 
+test "whatever the system did, a hyphen between two surnames is as free as a space" (
+  seed: u32,
+  habits: Habits,
+) {
+  // Only the last part may move.
+  if habits.moves_first_surname { return }
+  for person in any_people(seed, habits) {
+    (surnames, given) = person.on_passport().cut('/')
+    expect is_free(person.as_booked(habits), "{surnames.replace(" ", "-")}/{given else ""}")
+  }
+}
+
 test "whatever the name, its pasted line never turns formatting into a fee" (
   seed: u32,
   habits: Habits,

@@ -26,6 +26,20 @@ pub spec fn is_laid_out(surname: [Letter], given: [Letter], passport: Name) -> B
     or is_moved(given, surname, passport.surname, passport.given)
     or is_moved(surname, given, passport.given, passport.surname)
     or is_moved(given, surname, passport.given, passport.surname)
+    or is_part_moved(surname, given, passport)
+    or is_part_moved(given, surname, passport)
+}
+
+// `first` is a hyphenated surname without its last part. `second` is the given names, with that
+// part as a word before or after them.
+pub spec fn is_part_moved(first: [Letter], second: [Letter], passport: Name) -> Bool {
+  (at, surname) = (first.size, passport.surname)
+  if not (0 < at < surname.size and first == surname[..at]) { return false }
+  word = [Letter { ..surname[at], gap: :space }] + surname[at + 1..]
+  surname[at].part == :surname
+    and surname[at].gap == :hyphen
+    and (every later in at + 1..surname.size { surname[later].gap is not (:hyphen | :space) })
+    and (second == passport.given + word or second == word + passport.given)
 }
 
 // `first` and `second` are `one` and `other`, split again before any word, or with the last word of
