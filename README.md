@@ -61,7 +61,7 @@ On a booking of one, formatting raises no questions, with three exceptions. None
 
 **A misspelling** is up to three letters. Each field has to keep as many letters as it changes, and the booking has to have at least half of the passport's first name and half of its surname. So neither SMITH/TOM MICHAEL nor SMITH/MR can become Ann's without a document.
 
-**A word in the other field.** The last word of either field may have moved to the end of the other, as in SMITH/JOHN JR for Smith Jr./John. The names are put in the right fields, free. A hyphen doesn't end a word, and a suffix or surname that only one side has is counted.
+**A word in the other field.** The last word of either field may have moved to the end of the other, as in SMITH/JOHN JR for Smith Jr./John. The names are put in the right fields, free. The last part of a hyphenated surname may move as a last word may, as in GARCIA/MARIA LOPEZ or GARCIA/LOPEZ MARIA for García-López/María. No other hyphen ends a word, and a suffix or surname that only one side has is counted.
 
 **A joined initial.** One letter joined to the first name isn't counted if it's the initial of the passport's next given name, as in JOHNAMR for John Andrew. PAULA may be someone other than Paul Anthony, so any outcome that relies on this asks the date of birth, and a different date means another traveler. Two or more letters count as joined initials too, as one word after the first name or joined to it, if they're the initials of the next given names in order. So JOHN MD and JOHNMD match John Michael David, but JOHN DM doesn't. Nothing is asked if other formatting already explains the letters, as a title does in JOHNMR, or a cut on a full booking.
 
@@ -125,7 +125,7 @@ These hold for every pair of names, within three bounds that they all share.
 ### Formatting and the count
 
 - **Formatting counts no letters.** That covers any mix of these kinds, as rules/formatting_spec.stet defines them, but not a name that's also a title, such as Lady.
-  - Swapped fields, a name that's split before any word, or a last word at the end of the other field.
+  - Swapped fields, a name that's split before any word, or a last word at the end of the other field. The last part of a hyphenated surname may be at either end of the given names.
   - Any spacing, each accent dropped or spelled out, and middle names left out or written as separate initials. A suffix isn't a middle name.
   - One of the eleven titles from MR to SIR in front of a field, and another after it. The one in front may be joined to a first name or a single name, and the one after may be joined to the given names, or to the end of the line.
   - A cut, if the name and any title in front fill the field, and four letters are left of both the first name and the surname.
@@ -133,7 +133,7 @@ These hold for every pair of names, within three bounds that they all share.
 - **Formatting is free.** If no letter is counted, there's no fee. A booking that was never changed is then left alone or has its names moved, unless it has a joined initial and the date of birth differs. One that was changed can still be refused after a check against its original, which means a new fare.
 - **A move or a cut waits for the history.** Until the original name is known, no booking is changed. It's only left alone if it has the passport's whole name, apart from middle names and an accent's extra letter, such as the E of MUELLER.
 - **Formatting asks little.** On a booking that was never changed, it only asks about earlier changes for a move or a cut, and about the date of birth for a joined initial.
-- **The count misses no letter.** Every letter of both names is matched, counted or set aside, and only the passport's whole words are moved. A letter of its first name or surname is only set aside if it's an accent's extra letter, or was cut from a full field.
+- **The count misses no letter.** Every letter of both names is matched, counted or set aside, and only the passport's whole words are moved, or the last part of its hyphenated surname. A letter of its first name or surname is only set aside if it's an accent's extra letter, or was cut from a full field.
 - **Each field gets the lowest count that the line-up allows.** That can still be too high for a misspelling that's mixed with formatting. BJRON is one swap from Bjorn, but counts as two letters from Björn. Whether a misspelled name is taken as cut, and which order of its words is chosen, are only tested.
 
 ### Who gets the booking

@@ -1,12 +1,14 @@
 // Compares a booked name with a passport's, trying each way that its words could fill the fields.
 import ./compare_spec {
-  has_first_name, has_own_letters, has_whole_name, is_arrangement, is_joined_initial, is_regrouping,
-  keeps_half, rests_on_joined_initial,
+  has_every_letter, has_first_name, has_own_letters, has_whole_name, is_arrangement,
+  is_joined_initial, is_regrouping, keeps_half, rests_on_joined_initial,
 }
 import ./excuses { Ending, Slot, spares_own_letters }
 import ./first_name
 import ./formatting_proof { formatting_is_explained, is_formatted_with, marking_keeps_formatting }
-import ./formatting_spec { field_of, is_booked_from, is_formatted, is_laid_out, is_moved, room_in }
+import ./formatting_spec {
+  field_of, is_booked_from, is_formatted, is_laid_out, is_moved, is_part_moved, room_in,
+}
 import ./lineup {
   Field, Move, Point, Step, count_changes, free_steps_find_letters, has_half_of, is_recognizable,
   line_up,
@@ -245,9 +247,10 @@ pub fn compare(booked: Name, passport: Name) -> Comparison {
   spec as_read = excuses.with_word_titles_marked(booked, passport)
 
   // No letter of the passport is left out of the comparison.
-  claim is_permutation(result.surname.passport + result.given.passport, passport.letters())
+  claim has_every_letter(result.surname.passport, result.given.passport, passport)
 
-  // Only the passport's whole words are moved, and its letters are never shuffled.
+  // Only the passport's whole words are moved, or its surname's last part, and its letters are
+  // never shuffled.
   claim is_arrangement(result.surname.passport, result.given.passport, passport)
 
   // Both of the booking's fields are lined up in full.
@@ -422,9 +425,22 @@ fn as_printed(passport: Name) -> Arrangement {
 }
 
 fn rearrangements(passport: Name, booked: Name) -> List<Arrangement> {
-  claim every it in result { is_permutation(it.surname + it.given, passport.letters()) }
+  claim every it in result { has_every_letter(it.surname, it.given, passport) }
   claim every it in result { is_arrangement(it.surname, it.given, passport) }
   claim tries_every_layout(result, passport)
+
+  all = word_moves(passport, booked) + last_part_moves(passport)
+  prove every it in all { is_arrangement(it.surname, it.given, passport) }
+  prove tries_every_layout(all, passport)
+  if passport.is_single() { all_straight(all) } else { all }
+}
+
+fn word_moves(passport: Name, booked: Name) -> List<Arrangement> {
+  claim every it in result { is_permutation(it.surname + it.given, passport.letters()) }
+  claim every it in result { is_arrangement(it.surname, it.given, passport) }
+  claim tries_every_move(result, passport.surname, passport.given)
+  claim tries_every_move(result, passport.given, passport.surname)
+  claim has_arrangement(result, passport.given, passport.surname)
 
   swapped = Arrangement { layout: :swapped, surname: passport.given, given: passport.surname }
   all = [swapped]
@@ -435,9 +451,7 @@ fn rearrangements(passport: Name, booked: Name) -> List<Arrangement> {
   prove every it in all { is_arrangement(it.surname, it.given, passport) }
   prove tries_every_move(all, passport.surname, passport.given)
   prove tries_every_move(all, passport.given, passport.surname)
-  prove has_arrangement(all, passport.given, passport.surname)
-  prove tries_every_layout(all, passport)
-  if passport.is_single() { all_straight(all) } else { all }
+  all
 }
 
 fn all_straight(all: [Arrangement]) -> List<Arrangement> {
@@ -493,6 +507,31 @@ fn last_word_moves(
   }
 
   found
+}
+
+// Moves the last part of a hyphenated surname to either end of the given names, and puts either
+// result in either field. It's a word of its own there, so a middle name can still be left out.
+fn last_part_moves(passport: Name) -> List<Arrangement> {
+  claim every it in result {
+    is_part_moved(it.surname, it.given, passport) or is_part_moved(it.given, it.surname, passport)
+  }
+
+  claim every it: Arrangement {
+    if is_part_moved(it.surname, it.given, passport) {
+      has_either_way(result, it.surname, it.given)
+    }
+  }
+
+  surname = passport.surname
+  at = surname.find_last_where(letter => letter.gap is :hyphen | :space) else return []
+  if at == 0 or surname[at].gap != :hyphen or surname[at].part != :surname { return [] }
+  (rest, moved) = (surname[..at], [Letter { ..surname[at], gap: :space }] + surname[at + 1..])
+  [
+    Arrangement { layout: :regrouped, surname: rest, given: moved + passport.given },
+    Arrangement { layout: :regrouped, surname: moved + passport.given, given: rest },
+    Arrangement { layout: :regrouped, surname: rest, given: passport.given + moved, moved },
+    Arrangement { layout: :regrouped, surname: passport.given + moved, given: rest, moved },
+  ]
 }
 
 fn pair_up(booked: Name, arrangement: Arrangement) -> Comparison {

@@ -1,8 +1,16 @@
 // Says what a comparison's answers mean, without the code that works them out. None of this is run.
 import ./compare { Comparison, Pairing }
+import ./formatting_spec { is_part_moved }
 import ./lineup { Field, Step }
 import ./lineup_spec { is_lineup }
 import ./name { Letter, Name, Part, is_between_words, is_word }
+
+// The two fields hold each of the passport's letters once. A part that's moved loses its hyphen.
+pub spec fn has_every_letter(surname: [Letter], given: [Letter], passport: Name) -> Bool {
+  is_permutation(surname + given, passport.letters())
+    or is_part_moved(surname, given, passport)
+    or is_part_moved(given, surname, passport)
+}
 
 // The two fields hold the passport's name with its letters in order, and at most one new break.
 pub spec fn is_arrangement(surname: [Letter], given: [Letter], passport: Name) -> Bool {
@@ -10,6 +18,8 @@ pub spec fn is_arrangement(surname: [Letter], given: [Letter], passport: Name) -
     or is_regrouping(given, surname, passport.surname, passport.given)
     or is_regrouping(surname, given, passport.given, passport.surname)
     or is_regrouping(given, surname, passport.given, passport.surname)
+    or is_part_moved(surname, given, passport)
+    or is_part_moved(given, surname, passport)
 }
 
 // `first` and `second` are `one` and `other`, split before any word, or with the last words of

@@ -42,7 +42,7 @@ view Formatting() {
   <ul>
     <li>"Names that are swapped, or split between the fields in another place."</li>
     <li>
-      "The last word of either field, moved to the end of the other. A suffix or surname that only one side has is counted."
+      "The last word of either field, moved to the end of the other. The last part of a hyphenated surname may move as a last word may. A suffix or surname that only one side has is counted."
     </li>
     <li>"Spaces, hyphens, apostrophes and accents. Ü may be U or UE."</li>
     <li class="titles">
