@@ -23,6 +23,7 @@ fn found(booked: Str, printed: Str) -> List<Text> {
 
 expect drawn("MUELLER/JURGEN", "Müller/Jürgen") == "M(UE|Ü)LLER/J(U|Ü)RGEN"
 expect drawn("STRAUSS/JHON MR", "Strauß/John") == "STRAU(SS|ß)/J(HO|OH)N (MR|)"
+expect drawn("ZO/ALI", "Öz/Ali") == "(ZO|ÖZ)/ALI"
 expect drawn("STRAUS/JO", "Strauß/Jo") == "STRAU(S|ß)(|S)/JO"
 expect drawn("ONEILROY/AL J", "O'Neil Roy/Al Jim") == "O(|’)NEIL(|␣)ROY/AL J(|IM)"
 expect drawn("SARI/FNU", "Sari") == "SARI/(FNU|)"

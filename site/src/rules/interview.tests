@@ -325,3 +325,18 @@ test "a hyphenated surname's last part is free to move, but takes a document if 
     == (Remedy.rearrange, 0)
   expect conduct(call("GARCIA/MARIA", "García-López/María")).asked == [:earlier_changes, :reason]
 }
+
+test "two swapped letters are one change, accent or not" {
+  (booked, printed, count, line) = each(
+    ("ZO/ALI", "Öz/Ali", 1, "OZ/ALI"),
+    ("MLULER/JRUGEN", "Müller/Jürgen", 2, "MULLER/JURGEN"),
+    ("AGEURO/SERGIO", "Agüero/Sergio", 1, "AGUERO/SERGIO"),
+    ("BAERG/JO", "Åberg/Jo", 1, "ABERG/JO"),
+    ("MUELLER/HNAS", "Müller/Hans", 1, "MUELLER/HANS"),
+    ("ÖZ/ALI", "Zo/Ali", 1, "ZO/ALI"),
+  )
+
+  interview = conduct(call(booked, printed))
+  expect (interview.now.changes(), interview.ruling?.ticket.line() else "") == (count, line)
+  expect outcome(call(booked, printed)) == (Remedy.respell, 0)
+}

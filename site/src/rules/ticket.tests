@@ -10,6 +10,7 @@ expect afresh(passport("Müller-O'Neil/Zoë Ann")).line() == "MULLER ONEIL/ZOE A
 expect afresh(passport("/Sari")).line() == "SARI/FNU"
 
 expect fixed("MUELER/JURGENMR", "Müller/Jürgen") == "MUELLER/JURGEN"
+expect fixed("MEULLER/JO", "Müller/Jo") == "MUELLER/JO"  // Either spelling is one change away.
 expect fixed("SMYTH/JOHN", "Smith/John Michael") == "SMITH/JOHN"
 expect fixed("KIM/JI HO", "Kim/Ji Woo") == "KIM/JI WOO"
 expect fixed("SMYTH/JOHN M", "Smith/John Michael") == "SMITH/JOHN M"

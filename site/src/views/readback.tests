@@ -34,3 +34,12 @@ test "a new surname is read back word by word, with nothing stressed" {
   expect tab.count(css(".word")) == 3 and tab.count(css(".corrected")) == 0
   expect tab.texts(css(".readback b")).join("") == "DELUCAJO"
 }
+
+test "a swap beside an accent is entered and read back with no extra letter" {
+  tab = open_call("AGEURO/SERGIO", "Agüero/Sergio")
+  answer(tab, ["Never changed", "Same date", "Only our flights"])
+  expect tab.texts(css(".line, .fee")) == ["AGUERO/SERGIO", "None"]
+  expect tab.texts(css(".readback b")).join("") == "AGUEROSERGIO"
+  expect tab.texts(css(".corrected b")) == ["U", "E"]
+  expect tab.has_text(css("main"), "Change EU to UE")
+}
