@@ -174,6 +174,38 @@ test "whatever the system did, a letter that only one side has is still counted"
   }
 }
 
+// Swaps two neighbors, or drops, doubles or replaces a letter.
+fn with_slip(line: Str, edit rng: Rng) -> Text {
+  var typed = List<u8>()
+  typed.extend(line)
+  at = rng.below(typed.size - 1)
+  if typed[at..at + 2].all(it => 'A' <= it <= 'Z') {
+    match rng.below(6) {
+      0 => typed.remove(at)
+      1 => typed.insert(at, typed[at])
+      2 => typed[at] = 'E'
+      else => (typed[at], typed[at + 1]) = (typed[at + 1], typed[at])
+    }
+  }
+
+  typed.utf8_lossy()
+}
+
+test "whatever the slips, an accent never counts higher than the plain letter" (
+  seed: u32,
+  habits: Habits,
+) {
+  var rng = random.new(seed)
+  for person in any_people(seed, habits) {
+    var line = person.as_booked(habits), plain = person.on_passport()
+    for _ in 0..rng.between(1, 4) { line = with_slip(line, edit rng) }
+    for accented in Accented.all { plain = plain.replace(accented.printed, accented.plain) }
+    booked = helpers.booking(line)
+    expect compare(booked, helpers.passport(person.on_passport())).changes()
+      <= compare(booked, helpers.passport(plain)).changes()
+  }
+}
+
 test "undoing what the system did to a name never adds to a later fee" (seed: u32, habits: Habits) {
   answers = Answers { has_same_birth_date: true, has_partner_flight: false }
   for person in any_people(seed, habits) {

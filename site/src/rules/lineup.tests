@@ -43,3 +43,34 @@ test "with no excuses, the count is the edit distance" (first: Short, second: Sh
   )
   expect count_changes(line_up(field(a), field(b))) == plain_distance(a, b)
 }
+
+// Ö may be spelled as O or as OE.
+type Accented = o | e | z | o_umlaut
+type Word = List<Accented> where it.size <= 4
+
+fn with_accents(word: Word) -> Field {
+  var written = Field { letters: [] }
+  for it in word {
+    written.letters.append(field(it.name.first_bytes(1).upper_ascii()).letters)
+    if it != :o_umlaut { continue }
+    at = written.letters.size
+    written.letters.push(Letter { code: 'E', typed: 'Ö', is_tail: true, is_optional: true })
+    written.excuses.push(Excuse { from: at, to: at + 1, quirk: :accent })
+  }
+
+  written
+}
+
+fn spellings(word: [Accented]) -> List<Text> {
+  first = word.first() else return [""]
+  starts: List<Text> = if first == :o_umlaut { ["O", "OE"] } else { [first.name.upper_ascii()] }
+  spellings(word[1..]).flat_map(rest => starts.map(start => "{start}{rest}"))
+}
+
+test "with accents, the count is the edit distance of the nearest spellings" (
+  first: Word,
+  second: Word,
+) {
+  distances = spellings(first).flat_map(a => spellings(second).map(b => plain_distance(a, b)))
+  expect count_changes(line_up(with_accents(first), with_accents(second))) == distances.min()
+}
