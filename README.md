@@ -61,6 +61,8 @@ On a booking of one, formatting raises no questions, with three exceptions. None
 
 **A misspelling** is up to three letters. Each field has to keep as many letters as it changes, and the booking has to have at least half of the passport's first name and half of its surname. So neither SMITH/TOM MICHAEL nor SMITH/MR can become Ann's without a document.
 
+**An accent in the passport never makes the count higher than the plain letter would.** Two swapped neighbors count as one, accent or not, so ZO is one letter from Öz. Whichever spelling of the accent gives the lower count is entered. If both are as near, either may be: MEULLER becomes MUELLER, and MLLER becomes MULLER.
+
 **A word in the other field.** The last word of either field may have moved to the end of the other, as in SMITH/JOHN JR for Smith Jr./John. The names are put in the right fields, free. The last part of a hyphenated surname may move as a last word may, as in GARCIA/MARIA LOPEZ or GARCIA/LOPEZ MARIA for García-López/María. No other hyphen ends a word, and a suffix or surname that only one side has is counted.
 
 **A joined initial.** One letter joined to the first name isn't counted if it's the initial of the passport's next given name, as in JOHNAMR for John Andrew. PAULA may be someone other than Paul Anthony, so any outcome that relies on this asks the date of birth, and a different date means another traveler. Two or more letters count as joined initials too, as one word after the first name or joined to it, if they're the initials of the next given names in order. So JOHN MD and JOHNMD match John Michael David, but JOHN DM doesn't. Nothing is asked if other formatting already explains the letters, as a title does in JOHNMR, or a cut on a full booking.
@@ -134,7 +136,7 @@ These hold for every pair of names, within three bounds that they all share.
 - **A move or a cut waits for the history.** Until the original name is known, no booking is changed. It's only left alone if it has the passport's whole name, apart from middle names and an accent's extra letter, such as the E of MUELLER.
 - **Formatting asks little.** On a booking that was never changed, it only asks about earlier changes for a move or a cut, and about the date of birth for a joined initial.
 - **The count misses no letter.** Every letter of both names is matched, counted or set aside, and only the passport's whole words are moved, or the last part of its hyphenated surname. A letter of its first name or surname is only set aside if it's an accent's extra letter, or was cut from a full field.
-- **Each field gets the lowest count that the line-up allows.** That can still be too high for a misspelling that's mixed with formatting. BJRON is one swap from Bjorn, but counts as two letters from Björn. Whether a misspelled name is taken as cut, and which order of its words is chosen, are only tested.
+- **Each field gets the lowest count that the line-up allows.** It allows a swap across an accent, so BJRON is one letter from Björn. The count can still be too high for a misspelling that's mixed with other formatting, as under Limits. Whether a misspelled name is taken as cut, and which order of its words is chosen, are only tested.
 
 ### Who gets the booking
 
@@ -174,6 +176,7 @@ The rules are tested by examples, and against a separate model of the booking sy
 - **The rest of formatting.** That's the titles from CAPT to INF, several titles in a row, a title that's joined to a middle name in front of the surname, a title or a repeat that's cut short, a word that's only last because a middle name was left out, and joined initials counting as no change.
 - **That only titles, fillers and accents are set aside on a booking,** and so that letters on the front of a surname are counted.
 - **That a fair caller is recognized.** It's proved that a misspelling or a marriage is only accepted within the limits above, but only tested that an ordinary one is.
+- **That an accent never raises the count,** and that the count is that of the accent's nearest spelling.
 - **That the next call leaves a changed name alone** for the same passport.
 - **Which corrections are repeats.** That's both that a second correction is charged, and that an earlier fix to the formatting doesn't use up the free one. The proof of the fees uses the same test for a repeat as the page does.
 - **The rest of the outcome.** That's the wording, the summary's rows and its list of new fares, the call note, any proof but the photo page, the spaces in the name to enter, whether it keeps a middle name, and which letters are stressed.

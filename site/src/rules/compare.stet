@@ -14,7 +14,7 @@ import ./lineup {
   line_up,
 }
 import ./lineup_spec { is_explained, is_lineup }
-import ./name { Letter, Name, Part, is_word, joined, word_spans }
+import ./name { Letter, Name, Part, is_word, joined, plainly, word_spans }
 import ./policy { least_room, letter_limit }
 
 // `regrouped` means that a word has crossed from one field to the other. A single name has no
@@ -201,17 +201,25 @@ spec fn shows_first_name(booked: Name, pairing: Pairing) -> Bool {
 pub fn Comparison.edits(self) -> List<Edit> {
   @pairings().flat_map(pairing => {
     pairing.steps.filter(step => step.move.changes() > 0).map(step => Edit {
-      booked: joined(pairing.booked_letters(step)),
-      passport: joined(pairing.passport_letters(step)),
+      booked: joined(without_skipped(step, pairing.booked_letters(step))),
+      passport: joined(without_skipped(step, pairing.passport_letters(step))),
     })
   })
+}
+
+// Leaves out an accent's extra letter that comes between two swapped ones.
+fn without_skipped(step: Step, letters: [Letter]) -> List<Letter> {
+  if step.move == :transposed and letters is [first, _, last] { [first, last] } else { letters }
 }
 
 // Returns what the line-up did with one of the passport's letters.
 pub fn Comparison.move_for(self, letter: Letter) -> Move? {
   for pairing in [@surname, @given] {
     for step in pairing.steps {
-      if pairing.passport_letters(step).any(it => it.id == letter.id) { return step.move }
+      letters = pairing.passport_letters(step)
+      if not letters.any(it => it.id == letter.id) { continue }
+      is_skipped = not without_skipped(step, letters).any(it => it.id == letter.id)
+      return if is_skipped { Move.passport_only(:accent) } else { step.move }
     }
   }
 
@@ -294,24 +302,54 @@ pub fn compare(booked: Name, passport: Name) -> Comparison {
     marking_keeps_formatting(marked, booked, :given, it.given)
   }
 
-  var best = pair_up(marked, as_printed(passport))
-  others = rearrangements(passport, marked)
-  for at, arrangement in others {
-    invariant every tried in others[..at] {
-      if pair_up(marked, tried).changes() == 0 { best.changes() == 0 }
-    }
+  tried = [as_printed(passport)] + rearrangements(passport, marked)
+  (best, fewest) = best_of(marked, tried)
 
-    invariant if is_formatted_as(marked, as_printed(passport)) { best.changes() == 0 }
-    invariant every tried in others[..at] {
-      if is_formatted_as(marked, tried) { best.changes() == 0 }
-    }
-
-    if best.changes() == 0 { break }
-    other = pair_up(marked, arrangement)
-    if is_believable(other, arrangement.moved) and rank(other) < rank(best) { best = other }
+  // Two spellings may tie, and the accent's be the less believable. That mustn't raise the count.
+  is_in_doubt = best.changes() > fewest and passport.has_extra_letters()
+  if is_in_doubt and best_if_plain(booked, passport, tried) is some(it) {
+    other = pair_up(marked, it)
+    if other.changes() < best.changes() { return other }
   }
 
   best
+}
+
+// Returns the best of the believable comparisons, and the lowest count of any that it made.
+fn best_of(marked: Name, tried: [Arrangement]) -> (Comparison, Int) {
+  require tried.size > 0
+  claim any it in tried { result.0 == pair_up(marked, it) }
+  claim every it in tried {
+    if pair_up(marked, it).changes() == 0 or is_formatted_as(marked, it) { result.0.changes() == 0 }
+  }
+
+  var best = pair_up(marked, tried[0])
+  var fewest = best.changes()
+  for at in 1..tried.size {
+    invariant any it in tried { best == pair_up(marked, it) }
+    invariant every it in tried[..at] {
+      if pair_up(marked, it).changes() == 0 or is_formatted_as(marked, it) { best.changes() == 0 }
+    }
+
+    if best.changes() == 0 { break }
+    other = pair_up(marked, tried[at])
+    fewest = min(fewest, other.changes())
+    if is_believable(other, tried[at].moved) and rank(other) < rank(best) { best = other }
+  }
+
+  (best, fewest)
+}
+
+// Finds the arrangement that would be chosen if each accent were its plain letter.
+fn best_if_plain(booked: Name, passport: Name, tried: [Arrangement]) -> Arrangement? {
+  claim if result is some(it) { tried.has(it) }
+
+  plain = passport.plain()
+  marked = excuses.with_word_titles_marked(booked, plain)
+  (best, _) = best_of(marked, [as_printed(plain)] + rearrangements(plain, marked))
+  tried.first_where(it => {
+    plainly(it.surname) == best.surname.passport and plainly(it.given) == best.given.passport
+  })
 }
 
 // Whether `compare` would count no letters. Nine travelers need many of these on each keystroke, so
@@ -495,14 +533,16 @@ fn last_word_moves(
   var found = List<Arrangement>()
   for (start, end) in reverse word_spans(from) {
     if start == 0 { break }
-    is_left_out = from[start].part == :middle and not booked.spells(from[start..end])
-    if end == from.size or not is_left_out {
+    (word, is_middle) = (from[start..end], from[start].part == :middle)
+    if end == from.size or not is_middle or booked.spells(word) {
       (rest, moved) = (from[..start], from[start..])
       found.push(Arrangement { layout: :regrouped, surname: rest, given: to + moved, moved })
       found.push(Arrangement { layout: :regrouped, surname: to + moved, given: rest, moved })
     }
 
-    // A machine-readable line writes LLOYD-JONES as two words.
+    // An accent never leaves fewer moves to try than its plain letter would. A machine-readable
+    // line writes LLOYD-JONES as two words.
+    is_left_out = is_middle and not booked.spells(plainly(word))
     if not is_left_out and not hides_hyphens { break }
   }
 
@@ -602,8 +642,25 @@ fn pair(slot: Slot, ending: Ending, booked: Field, passport: Field) -> Pairing {
     ending,
     booked: booked.letters,
     passport: passport.letters,
-    steps: line_up(booked, passport),
+    steps: line_up_for_ticket(booked, passport),
   }
+}
+
+// The line-up decides how an accent is entered. A wide swap only changes that if it saves a change,
+// so SROEEN becomes SOEREN for Sören, though SOREN is as near.
+fn line_up_for_ticket(booked: Field, passport: Field) -> List<Step> {
+  steps = line_up(booked, passport)
+  if not steps.any(step => step.is_wide_swap()) { return steps }
+  narrow = line_up(booked, passport, avoids_wide_swaps: true)
+  is_same_spelling = extra_letters_used(steps, passport) == extra_letters_used(narrow, passport)
+  if is_same_spelling { steps } else { narrow }
+}
+
+fn extra_letters_used(steps: [Step], passport: Field) -> List<Letter> {
+  steps
+    .filter(step => step.move is :same | :replaced | :transposed)
+    .flat_map(step => without_skipped(step, passport.letters[step.from.passport..step.to.passport]))
+    .filter(letter => letter.is_optional)
 }
 
 fn fields(booked: Name, slot: Slot, passport: [Letter], ending: Ending) -> (Field, Field) {

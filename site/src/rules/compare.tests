@@ -244,6 +244,17 @@ expect changes("SARRI/SARRI", "Sari") == 1
 expect changes("SARI/FNU", "Sari/Dewi") == 4
 expect changes("SARI/DEWI", "Sari") == 4
 
+// Random names found these, which were worse off with an accent than with its plain letter.
+test "a tie between two line-ups doesn't go against an accent" {
+  (booked, printed, count) = each(
+    ("HARR/ZO S", "Härr/Öz", 2),
+    ("AAOS/MMA AMY", "Aaos Märy/Måm", 3),
+    ("AGUEERO JR/EUUOA", "Agüero/Üuoa Jr Agüero", 1),
+  )
+
+  expect changes(booked, printed) == count and compared(booked, printed).is_small()
+}
+
 // What counts as small.
 expect compared("SMYTHE/JON", "Smith/John").is_small()
 expect not compared("SMYTHE/JONN", "Smith/Johan").is_small()

@@ -94,9 +94,7 @@ pub spec fn is_marked(marked: [Letter], before: [Letter]) -> Bool {
 fn could_be_name(word: [Letter], passport: Name) -> Bool {
   printed = passport.letters()
   passport.spells(word) or word_spans(printed).any(((from, to)) => {
-    is_recognizable(
-      line_up(Field { letters: copy word }, Field { letters: copy printed[from..to] })
-    )
+    is_recognizable(line_up(Field { letters: copy word }, spelled_either_way(printed[from..to])))
   })
 }
 

@@ -1,6 +1,6 @@
 // Lines up one field of a booking with one of a passport, using the fewest changed letters.
 import ./compare_spec { keeps_half }
-import ./lineup_spec { is_explained, is_legal, is_lineup, leads_to }
+import ./lineup_spec { are_swapped, is_explained, is_legal, is_lineup, leads_to }
 import ./name { Letter, Part }
 
 // The ways in which formatting accounts for letters that only one side has.
@@ -27,6 +27,11 @@ pub data Step { move: Move, from: Point, to: Point }
 
 pub fn Step.is_within(self, booked_size: Int, passport_size: Int) -> Bool {
   @from.booked <= @to.booked <= booked_size and @from.passport <= @to.passport <= passport_size
+}
+
+// Whether it swaps two letters across an accent's extra letter, as ZO does for Öz.
+pub fn Step.is_wide_swap(self) -> Bool {
+  @move == :transposed and (@to.booked - @from.booked > 2 or @to.passport - @from.passport > 2)
 }
 
 // Two neighbors in the wrong order are one slip of the fingers, so they count as one change.
@@ -63,10 +68,12 @@ pub fn has_half_of(part: Part, passport: [Letter], steps: [Step]) -> Bool {
   }))
 }
 
-// The cheapest way to a point: what it costs, and its last step. The start has no step.
-data Cell { changes: Int, last: Step? }
+// The cheapest way to a point: what it costs, how many wide swaps are held against it, and its last
+// step. The start has no step.
+data Cell { changes: Int, wide_swaps: Int = 0, last: Step? }
 
-pub fn line_up(booked: Field, passport: Field) -> List<Step> {
+// `avoids_wide_swaps` only takes one where that saves a change.
+pub fn line_up(booked: Field, passport: Field, avoids_wide_swaps: Bool = false) -> List<Step> {
   // Every letter of both fields is accounted for, and no other way to do that has fewer changes.
   claim is_lineup(booked, passport, result)
   claim every step in result { is_legal(booked, passport, step) }
@@ -89,7 +96,8 @@ pub fn line_up(booked: Field, passport: Field) -> List<Step> {
       invariant are_best(booked, passport, cells)
 
       point = Point { booked: row, passport: column }
-      cells[point] = cheapest(cells, steps_to(booked, passport, point))
+      cells[point] =
+        cheapest(cells, steps_to(booked, passport, point), avoids_wide_swaps: avoids_wide_swaps)
     }
   }
 
@@ -105,15 +113,31 @@ pub fn line_up(booked: Field, passport: Field) -> List<Step> {
 }
 
 // Of steps that cost the same, the first wins.
-fn cheapest(cells: Map<Point, Cell>, steps: [Step]) -> Cell {
+fn cheapest(cells: Map<Point, Cell>, steps: [Step], avoids_wide_swaps: Bool) -> Cell {
   proved require every step in steps {
-    cells.has(step.from) and 0 <= cells[step.from].changes <= step.from.booked + step.from.passport
+    cells.has(step.from)
+      and 0
+        <= cells[step.from].wide_swaps
+        <= cells[step.from].changes
+        <= step.from.booked + step.from.passport
   }
 
   claim never panics
 
-  best = steps.min_by(step => cost_through(cells, step)) else return Cell { changes: 0, last: none }
-  Cell { changes: cost_through(cells, best), last: best }
+  first = steps.min_by(step => cost_through(cells, step))
+    else return Cell { changes: 0, last: none }
+  changes = cost_through(cells, first)
+  if not avoids_wide_swaps { return Cell { changes, last: first } }
+
+  best = steps
+      .filter(step => cost_through(cells, step) == changes)
+      .min_by(step => wide_swaps_through(cells, step))
+    else first
+  Cell { changes, wide_swaps: wide_swaps_through(cells, best), last: best }
+}
+
+fn wide_swaps_through(cells: Map<Point, Cell>, step: Step) -> Int {
+  cells[step.from].wide_swaps + (if step.is_wide_swap() { 1 } else { 0 })
 }
 
 fn cost_through(cells: Map<Point, Cell>, step: Step) -> Int {
@@ -172,19 +196,32 @@ fn letter_steps_to(booked: [Letter], passport: [Letter], to: Point) -> List<Step
     steps.push(Step { move, from: Point { booked: row - 1, passport: column - 1 }, to })
   }
 
-  if row > 1 and column > 1 and are_crossed(booked[row - 2..], passport[column - 2..]) {
-    steps.push(Step {
-      move: :transposed,
-      from: Point { booked: row - 2, passport: column - 2 },
-      to,
-    })
-  }
-
+  if row > 1 and column > 1 { steps.append(swaps_to(booked, passport, to)) }
   steps
 }
 
-fn are_crossed(booked: [Letter], passport: [Letter]) -> Bool {
-  booked[0].matches(passport[1]) and booked[1].matches(passport[0])
+// Two letters are still neighbors with an accent's extra letter between them, as in Öz.
+fn swaps_to(booked: [Letter], passport: [Letter], to: Point) -> List<Step> {
+  proved require 1 < to.booked <= booked.size and 1 < to.passport <= passport.size
+  claim every step: Step {
+    result.has(step)
+      == (step.move == :transposed
+        and step.to == to
+        and are_swapped(booked, passport, step.from, to))
+  }
+
+  (ours, theirs) = (to.booked - 1, to.passport - 1)
+  neighbors_before(booked, ours).flat_map(row => {
+    neighbors_before(passport, theirs)
+      .filter(
+        column => booked[row].matches(passport[theirs]) and booked[ours].matches(passport[column])
+      )
+      .map(column => Step { move: :transposed, from: Point { booked: row, passport: column }, to })
+  })
+}
+
+fn neighbors_before(letters: [Letter], at: Size) -> List<Size> {
+  if at > 1 and letters[at - 1].is_optional { [at - 1, at - 2] } else { [at - 1] }
 }
 
 spec fn is_filled_before(cells: Map<Point, Cell>, row: Int, column: Int, last_column: Int) -> Bool {
@@ -202,8 +239,9 @@ spec fn are_best(booked: Field, passport: Field, cells: Map<Point, Cell>) -> Boo
         and is_legal(booked, passport, last)
         and cells.has(last.from)
         and cell.changes == cost_through(cells, last)
-        and 0 <= cell.changes <= point.booked + point.passport
-      none => point == Point { booked: 0, passport: 0 } and cell.changes == 0
+        and 0 <= cell.wide_swaps <= cell.changes <= point.booked + point.passport
+      none =>
+        point == Point { booked: 0, passport: 0 } and cell.changes == 0 and cell.wide_swaps == 0
     }
   })
     and (every step: Step {

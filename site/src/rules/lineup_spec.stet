@@ -1,5 +1,6 @@
 // Says what it means to line two fields up, for the claims about `line_up`. None of this is run.
 import ./lineup { Excuse, Field, Point, Step }
+import ./name { Letter }
 
 // The step stays within both fields, and what it says about their letters is true.
 pub spec fn is_legal(booked: Field, passport: Field, step: Step) -> Bool {
@@ -11,9 +12,7 @@ pub spec fn is_legal(booked: Field, passport: Field, step: Step) -> Bool {
   match step.move {
     :same => taken == (1, 1) and a[from.booked].matches(b[from.passport])
     :replaced => taken == (1, 1) and not a[from.booked].matches(b[from.passport])
-    :transposed => taken == (2, 2)
-      and a[from.booked].matches(b[from.passport + 1])
-      and a[from.booked + 1].matches(b[from.passport])
+    :transposed => are_swapped(a, b, from, to)
     :removed => taken == (1, 0)
     :added => taken == (0, 1)
     :booked_only(quirk) => taken.0 > 0
@@ -23,6 +22,20 @@ pub spec fn is_legal(booked: Field, passport: Field, step: Step) -> Bool {
       and taken.1 > 0
       and passport.excuses.has(Excuse { from: from.passport, to: to.passport, quirk })
   }
+}
+
+pub spec fn are_swapped(booked: [Letter], passport: [Letter], from: Point, to: Point) -> Bool {
+  to.booked <= booked.size
+    and to.passport <= passport.size
+    and are_neighbors(booked, from.booked, to.booked - 1)
+    and are_neighbors(passport, from.passport, to.passport - 1)
+    and booked[from.booked].matches(passport[to.passport - 1])
+    and booked[to.booked - 1].matches(passport[from.passport])
+}
+
+// Nothing comes between these two letters, or only an accent's extra letter does.
+spec fn are_neighbors(letters: [Letter], first: Int, second: Int) -> Bool {
+  second == first + 1 or (second == first + 2 and letters[first + 1].is_optional)
 }
 
 // The steps are legal, and lead from the start of both fields to `end` without missing a letter.

@@ -61,7 +61,17 @@ pub fn Name.letters(self) -> List<Letter> { @surname + @given }
 // Whether the word is anywhere in the name, with its accents either dropped or spelled out.
 pub fn Name.spells(self, word: [Letter]) -> Bool {
   whole = joined(@letters())
-  whole.contains(joined(word)) or whole.contains(joined(word.filter(it => not it.is_optional)))
+  whole.contains(joined(word)) or whole.contains(joined(plainly(word)))
+}
+
+// Spells each accent as its plain letter.
+pub fn plainly(letters: [Letter]) -> List<Letter> { letters.filter(it => not it.is_optional) }
+
+// Whether any of its accents has a second spelling.
+pub fn Name.has_extra_letters(self) -> Bool { @letters().any(it => it.is_optional) }
+
+pub fn Name.plain(self) -> Name {
+  Name { ..self, surname: plainly(@surname), given: plainly(@given) }
 }
 
 // Writes the name as a booking shows it, as in GARCIA LOPEZ/MARIA.

@@ -11,6 +11,7 @@ expect afresh(passport("/Sari")).line() == "SARI/FNU"
 
 expect fixed("MUELER/JURGENMR", "Müller/Jürgen") == "MUELLER/JURGEN"
 expect fixed("MEULLER/JO", "Müller/Jo") == "MUELLER/JO"  // Either spelling is one change away.
+expect fixed("LI/SROEEN", "Li/Sören") == "LI/SOEREN"
 expect fixed("SMYTH/JOHN", "Smith/John Michael") == "SMITH/JOHN"
 expect fixed("KIM/JI HO", "Kim/Ji Woo") == "KIM/JI WOO"
 expect fixed("SMYTH/JOHN M", "Smith/John Michael") == "SMITH/JOHN M"

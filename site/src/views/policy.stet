@@ -74,7 +74,7 @@ view Formatting() {
 view Corrections() {
   <h3 data-verdict="correction">"Corrections are counted from the original"</h3>
   <p>
-    "Up to {letter_limit} letters may differ from the name first booked, if each field keeps at least as many letters as it changes, and the booking has at least half of the passport’s first name and half of its surname. Two neighbors in the wrong order count as one."
+    "Up to {letter_limit} letters may differ from the name first booked, if each field keeps at least as many letters as it changes, and the booking has at least half of the passport’s first name and half of its surname. Two neighbors in the wrong order count as one, accent or not. Enter whichever spelling of an accent gives the lower count."
   </p>
   <p>
     "A passport’s machine-readable line can only confirm a name, since it may respell an accent, cut a long name short or be misread. If any letter is counted against a pasted line, there’s no outcome and no fee until the name is typed as the passport prints it."

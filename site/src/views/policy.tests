@@ -31,6 +31,7 @@ test "the policy has the rules on history, pasted lines, initials, undoing a cha
   for rule in [
     "Letters joined to the front of the passport’s surname are always counted",
     "The last part of a hyphenated surname may move as a last word may",
+    "count as one, accent or not. Enter whichever spelling of an accent gives the lower count",
     "anything but middle names is taken as cut off, ask whether the booking has been changed before",
     "that answer and the original stay on the page and can be edited, whatever the outcome",
     "the booked name and its history can’t be edited",
