@@ -244,6 +244,22 @@ expect changes("SARRI/SARRI", "Sari") == 1
 expect changes("SARI/FNU", "Sari/Dewi") == 4
 expect changes("SARI/DEWI", "Sari") == 4
 
+// The start of a filler is only one at the end of a full line.
+test changes {
+  "MUHAMMAD RIZKY PUTRA/UNKNOW", "Muhammad Rizky Putra" => 0
+  "MUHAMMAD RIZKY PUTRA/UNKNOW MR", "Muhammad Rizky Putra" => 0
+  "MUHAMMAD RIZKY PUTRO/UNKNOW", "Muhammad Rizky Putra" => 1
+  "MUHAMMAD RIZKY PUTRA/UNK", "Muhammad Rizky Putra"    => 3
+  "MUHAMMAD RIZKY PUTRA/UNK MRS", "Muhammad Rizky Putra" => 3
+  "MUHAMMAD RIZKY PUTRA/HASSAN", "Muhammad Rizky Putra" => 6
+  "MUHAMMAD RIZKY PRATAMA/MR FN", "Muhammad Rizky Pratama" => 0
+  "MUHAMMAD RIZKY PRATAMA/MRFN", "Muhammad Rizky Pratama" => 0
+  "SUKARNO/NOFIRSTNAME", "Sukarno"                      => 0
+  "NOLASTNAME/SUKARNO", "Sukarno"                       => 0
+  "LI/NA", "Li"                                         => 2
+  "LI/NA", "Li/Na"                                      => 0
+}
+
 // Random names found these, which were worse off with an accent than with its plain letter.
 test "a tie between two line-ups doesn't go against an accent" {
   (booked, printed, count) = each(

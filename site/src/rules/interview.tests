@@ -340,3 +340,32 @@ test "two swapped letters are one change, accent or not" {
   expect (interview.now.changes(), interview.ruling?.ticket.line() else "") == (count, line)
   expect outcome(call(booked, printed)) == (Remedy.respell, 0)
 }
+
+test "a single name isn't charged or turned away over its filler" {
+  (booked, printed) = each(
+    ("MUHAMMAD RIZKY PUTRA/UNKNOW", "Muhammad Rizky Putra"),
+    ("MUHAMMAD RIZKY PRATAMA/MR FN", "Muhammad Rizky Pratama"),
+    ("SUKARNO/NOFIRSTNAME", "Sukarno"),
+    ("NOLASTNAME/SUKARNO", "Sukarno"),
+  )
+
+  answers = Answers { has_partner_flight: true }
+  expect outcome(call(booked, printed, history: :unknown, answers: answers)) == (Remedy.leave, 0)
+}
+
+test "a slip beside a cut filler is corrected, and what only looks like a filler is refused" {
+  slip = call("MUHAMMAD RIZKY PUTRO/UNKNOW", "Muhammad Rizky Putra")
+  expect outcome(slip) == (Remedy.respell, 0)
+  expect conduct(slip).ruling?.ticket.line() == "MUHAMMAD RIZKY PUTRA/FNU"
+
+  (booked, printed) = each(("MUHAMMAD RIZKY PUTRA/UNK", "Muhammad Rizky Putra"), ("LI/NA", "Li"))
+  answers = Answers { ..routine, explanation: :undocumented }
+  expect outcome(call(booked, printed, answers: answers)) == (Remedy.refuse(:name), 0)
+}
+
+test "a cut filler doesn't make a corrected single name look renamed" {
+  history = began_as("WOLFESCHLEGELSTEI/FNU")
+  filler = each("UNKNOWN", "UNKN")
+  found = call("WOLFESCHLEGELSTEINHA/{filler}", "Wolfeschlegelsteinhausen", history: history)
+  expect conduct(found).asked == [:earlier_changes, :original_name, :reason]
+}
