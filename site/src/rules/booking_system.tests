@@ -53,7 +53,7 @@ pub type Honorific = capt | lord | lady | mme | mlle | herr | frau | sra | srta 
 
 pub type Suffix = jr | sr | jnr | snr | ii | iii | iv
 pub type LastWord = second_surname | middle_name
-pub type SpareField = blank | fnu | lnu | repeat
+pub type SpareField = blank | repeat | fnu | nfn | xxx | unknown | nofirstname | lnu | nln | nolastname
 
 pub data Habits {
   spells_out_accents: Bool,
@@ -180,10 +180,11 @@ fn Person.fields(self, habits: Habits, joins_initial: Bool) -> (List<Text>, List
   initial = if has_joined_initial { written(@middle, habits).first_bytes(1) } else { "" }
   first = written(@first, habits) + initial
   if @surname is none {
+    filler = habits.spare_field.name.upper_ascii()
     return match habits.spare_field {
       :blank => ([first], [])
-      :fnu => ([first], ["FNU"])
-      :lnu => (["LNU"], [first])
+      :fnu | :nfn | :xxx | :unknown | :nofirstname => ([first], [filler])
+      :lnu | :nln | :nolastname => ([filler], [first])
       :repeat => ([first], [first])
     }
   }
