@@ -69,6 +69,8 @@ On a booking of one, formatting raises no questions, with three exceptions. None
 
 **Titles.** No list of titles is complete. Only those on the Policy sheet are recognized, and any other is counted as letters. One may be joined to the given names, a single name or the end of the line. Letters joined to the front of the passport's surname are always counted, so MRSMITH is two letters from Smith, and MASTERSON six from Son. CAPT, LORD, LADY, MME, MLLE, HERR, FRAU, SRA, SRTA, CHD and INF are titles only as separate words on the booking that the passport lacks. In a passport they're part of the name.
 
+**Fillers** beside a single name are FNU, LNU, NFN, NLN, XXX, UNKNOWN, NOFIRSTNAME and NOLASTNAME. At the end of a full line, the start of a filler is treated as the whole filler would be, so MUHAMMAD RIZKY PUTRA/UNKNOW is left alone with no question. NA is a name, as in Li Na.
+
 **A pasted passport line** can only confirm a name, since it may respell an accent, cut the name at 39 characters or be misread. If any letter is counted against it, there's no outcome and no fee until the agent types the name as the passport prints it. That includes letters from the original, unless the booking is left alone without counting them. Otherwise it works like the typed name. The page knows such a line by its `<` signs, so MUELLER that's copied out by hand is taken as printed.
 
 **A marriage or a divorce** is offered whenever the first name itself is at most misspelled, whatever became of the middle names. A different first name rules both out.
@@ -131,7 +133,7 @@ These hold for every pair of names, within three bounds that they all share.
   - Any spacing, each accent dropped or spelled out, and middle names left out or written as separate initials. A suffix isn't a middle name.
   - One of the eleven titles from MR to SIR in front of a field, and another after it. The one in front may be joined to a first name or a single name, and the one after may be joined to the given names, or to the end of the line.
   - A cut, if the name and any title in front fill the field, and four letters are left of both the first name and the surname.
-  - A filler, or a copy of the other field, in a field that has no name. A title may follow it.
+  - A filler, or a copy of the other field, in a field that has no name. The filler may be cut by the end of the line, and a title may follow either.
 - **Formatting is free.** If no letter is counted, there's no fee. A booking that was never changed is then left alone or has its names moved, unless it has a joined initial and the date of birth differs. One that was changed can still be refused after a check against its original, which means a new fare.
 - **A move or a cut waits for the history.** Until the original name is known, no booking is changed. It's only left alone if it has the passport's whole name, apart from middle names and an accent's extra letter, such as the E of MUELLER.
 - **Formatting asks little.** On a booking that was never changed, it only asks about earlier changes for a move or a cut, and about the date of birth for a joined initial.
@@ -173,7 +175,7 @@ These hold for every pair of names, within three bounds that they all share.
 The rules are tested by examples, and against a separate model of the booking system, on both familiar and made-up names.
 
 - **Reading the typed text,** including how each accent is spelled, which titles and fillers are dropped from a passport, and which of its words are suffixes. That every letter comes out from A to Z is also checked at run time.
-- **The rest of formatting.** That's the titles from CAPT to INF, several titles in a row, a title that's joined to a middle name in front of the surname, a title or a repeat that's cut short, a word that's only last because a middle name was left out, and joined initials counting as no change.
+- **The rest of formatting.** That's the titles from CAPT to INF, several titles in a row, a title that's joined to a middle name in front of the surname, a title or a repeat that's cut short, a filler after a title, a word that's only last because a middle name was left out, and joined initials counting as no change.
 - **That only titles, fillers and accents are set aside on a booking,** and so that letters on the front of a surname are counted.
 - **That a fair caller is recognized.** It's proved that a misspelling or a marriage is only accepted within the limits above, but only tested that an ordinary one is.
 - **That an accent never raises the count,** and that the count is that of the accent's nearest spelling.

@@ -53,7 +53,18 @@ pub type Honorific = capt | lord | lady | mme | mlle | herr | frau | sra | srta 
 
 pub type Suffix = jr | sr | jnr | snr | ii | iii | iv
 pub type LastWord = second_surname | middle_name
-pub type SpareField = blank | repeat | fnu | nfn | xxx | unknown | nofirstname | lnu | nln | nolastname
+
+pub type SpareField =
+  | blank
+  | repeat
+  | fnu
+  | nfn
+  | xxx
+  | unknown
+  | nofirstname
+  | lnu
+  | nln
+  | nolastname
 
 pub data Habits {
   spells_out_accents: Bool,

@@ -1,9 +1,9 @@
 // Finds the letters whose absence from the other side would be explained by formatting.
 // An excuse is only an offer. The line-up takes it where that saves a change.
 import ./formatting_spec {
-  ends_in_title, field_of, has_initial, is_initial, is_middle_name, is_one_of, is_title_word,
-  leaves_enough, looks_like_title, may_be_left_out, may_follow_title, other_field, repeats_other,
-  room_in, spells_at,
+  ends_in_title, field_of, has_initial, is_cut_filler, is_initial, is_middle_name, is_one_of,
+  is_title_word, leaves_enough, looks_like_title, may_be_left_out, may_follow_title, other_field,
+  repeats_other, room_in, spells_at,
 }
 import ./lineup_spec { is_excused }
 import ./lineup { Excuse, Field, Quirk, count_changes, is_recognizable, line_up }
@@ -152,7 +152,7 @@ fn additions(booked: Name, slot: Slot, facing: [Letter]) -> List<Excuse> {
   letters = letters_in(booked, slot)
   separate = separate_titles(letters)
   if facing.is_empty() {
-    return fillers(booked, slot) + cut_titles(booked, slot) + separate
+    return fillers(booked, slot) + cut_fillers(booked, slot) + cut_titles(booked, slot) + separate
   }
 
   // A title is joined to the given names or to the end of the line. So the MS of ADAMS/JO isn't
@@ -430,6 +430,65 @@ fn fillers(booked: Name, slot: Slot) -> List<Excuse> {
   found
 }
 
+// A full line may end partway through a filler, and a title may still follow it.
+fn cut_fillers(booked: Name, slot: Slot) -> List<Excuse> {
+  claim excuses_cut_fillers(result, booked, slot)
+  claim terminates
+  claim never panics
+
+  if slot == :surname { return [] }
+  letters = booked.given
+  var found = List<Excuse>()
+  for to in max(room_for(booked, slot), 1)..letters.size + 1 {
+    invariant every end in 1..to {
+      if is_cut_filler(booked, slot, end) { is_excused(found, 0, end) }
+    }
+
+    if is_at_edge(letters, to) {
+      found.append(placeholders.flat_map(word => starts_ending_at(letters, word, to)))
+    }
+  }
+
+  found
+}
+
+// Finds each start of the word that ends here, unless it's the end of a name, as the N of HASSAN
+// is.
+fn starts_ending_at(letters: [Letter], word: Str, to: Size) -> List<Excuse> {
+  proved require to <= letters.size
+  claim if 0 < to <= word.size and spells_at(letters, word.bytes[..to], 0) {
+    is_excused(result, 0, to)
+  }
+
+  var found = List<Excuse>()
+  for from in max(to - word.size, 0)..to {
+    invariant if from > 0 and to <= word.size and spells_at(letters, word.bytes[..to], 0) {
+      is_excused(found, 0, to)
+    }
+
+    is_start = every at in from..to { Int(letters[at].code) == Int(word[at - from]) }
+    if is_start and is_at_edge(letters, from) {
+      found.push(Excuse { from, to, quirk: :placeholder })
+    }
+  }
+
+  found
+}
+
+// Whether a word or a title begins or ends here.
+fn is_at_edge(letters: [Letter], at: Size) -> Bool {
+  at == 0
+    or at >= letters.size
+    or letters[at].gap == :space
+    or titles.any(title => has_at(letters, title, at) or has_at(letters, title, at - title.size))
+}
+
+spec fn excuses_cut_fillers(found: [Excuse], booked: Name, slot: Slot) -> Bool {
+  every end in 1..field_of(booked, slot).size + 1 {
+    if is_cut_filler(booked, slot, end) { is_excused(found, 0, end) }
+  }
+}
+
 pub spec fn excuses_fillers(found: [Excuse], booked: Name, slot: Slot) -> Bool {
   field = field_of(booked, slot)
   (every word in titles { excuses_each(found, field, word) })
@@ -472,7 +531,8 @@ pub spec fn excuses_additions(
 ) -> Bool {
   field = field_of(booked, slot)
   if printed.size == 0 {
-    return ending == :cut or excuses_fillers(found, booked, slot)
+    return ending == :cut
+      or (excuses_fillers(found, booked, slot) and excuses_cut_fillers(found, booked, slot))
   }
 
   every at in 0..field.size {

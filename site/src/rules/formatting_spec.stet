@@ -146,10 +146,14 @@ pub spec fn ends_in_title(booked: Name, slot: Slot, from: Int) -> Bool {
     and (slot == :given or booked.given.size == 0 or field[from].gap == :space)
 }
 
-// A field with no name may have a filler, whole or cut, or repeat the other. It may then have a title.
+// A field with no name may have a filler, whole or cut, or repeat the other. It may then have a
+// title.
 spec fn is_spare(booked: Name, slot: Slot, end: Int) -> Bool {
   field = field_of(booked, slot)
-  (end == 0 or is_one_of(placeholders, field, 0, end) or is_cut_filler(booked, slot, end) or repeats_other(booked, slot, end))
+  (end == 0
+      or is_one_of(placeholders, field, 0, end)
+      or is_cut_filler(booked, slot, end)
+      or repeats_other(booked, slot, end))
     and (end == field.size or is_one_of(titles, field, end, field.size))
 }
 
@@ -158,7 +162,9 @@ pub spec fn is_cut_filler(booked: Name, slot: Slot, end: Int) -> Bool {
   field = field_of(booked, slot)
   slot == :given
     and end >= room_in(booked, slot)
-    and (any word in placeholders { 0 < end <= word.size and spells_at(field, word.bytes[..end], 0) })
+    and (any word in placeholders {
+      0 < end <= word.size and spells_at(field, word.bytes[..end], 0)
+    })
     and (end == field.size or is_one_of(titles, field, end, field.size))
 }
 

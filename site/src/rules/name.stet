@@ -1,6 +1,7 @@
 // Reads what the agent typed as a name made of the letters A to Z.
 import unicode
 import ./latin
+import ./policy { line_room }
 
 // This is twice what a passport's machine-readable line holds for both fields together.
 pub const max_letters = 78
@@ -19,7 +20,9 @@ pub const word_titles: List<Text> = [
 pub const suffixes: List<Text> = ["JR", "SR", "JNR", "SNR", "II", "III", "IV"]
 
 // Systems that insist on two names fill the spare field with one of these.
-pub const placeholders: List<Text> = ["FNU", "LNU", "NFN", "NLN", "XXX", "UNKNOWN"]
+pub const placeholders: List<Text> = [
+  "FNU", "LNU", "NFN", "NLN", "XXX", "UNKNOWN", "NOFIRSTNAME", "NOLASTNAME",
+]
 
 // A single name counts as a first name, however many words it has. A suffix that's printed with
 // the surname counts as part of that.
@@ -172,7 +175,13 @@ spec fn has_given_parts(given: [Letter]) -> Bool {
 
 // Returns a booked name as a passport would have it.
 pub fn Name.as_passport(self) -> Name? {
-  without_extras(self) catch _ { return none }
+  own = joined(without_titles(@given))
+  has_cut_filler = @letters().size >= line_room
+    and not @surname.is_empty()
+    and placeholders.any(word => word.starts_with(own))
+  without_extras(if has_cut_filler { Name { ..self, given: [] } } else { self }) catch _ {
+    return none
+  }
 }
 
 // Drops titles and fillers. A single name ends up as the surname, whichever field it was typed in.

@@ -1,7 +1,7 @@
 // The sample policy in full, drawn from the same numbers that the rules use.
 import icons { Icon }
 import widgets/dialog
-import ../rules/name { suffixes, titles, word_titles }
+import ../rules/name { placeholders, suffixes, titles, word_titles }
 import ../rules/policy { Charge, Reason, letter_limit, line_room, max_travelers, surname_room }
 
 pub view Policy(on.close) {
@@ -67,7 +67,11 @@ view Formatting() {
     <li>
       "Two or more letters, as one word after the first name or joined to it, if they’re the initials of the passport’s next given names, in order. The date of birth has to match for these too. A title is still read as a title."
     </li>
-    <li>"A filler such as FNU beside a single name, or that name written twice."</li>
+    <li class="fillers">
+      "A single name written twice, or one of these fillers beside it: "
+      <b>{placeholders.join(", ")}</b>
+      ". At the end of a full line, the start of a filler is treated as the whole filler would be. NA is a name, as in Li Na."
+    </li>
   </ul>
 }
 

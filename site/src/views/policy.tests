@@ -14,7 +14,7 @@ test "the policy lists its fees, and closes without disturbing the call" {
   expect tab.texts(css("[aria-pressed=true]")) == ["Never changed"]
 }
 
-test "the policy lists every title and suffix that's recognized" {
+test "the policy lists every title, suffix and filler that's recognized" {
   tab = open_call("", "")
   tab.click("Policy")
   expect tab.texts(css(".titles b")) == [
@@ -23,6 +23,8 @@ test "the policy lists every title and suffix that's recognized" {
   ]
 
   expect tab.texts(css(".suffixes b")) == ["JR, SR, JNR, SNR, II, III, IV"]
+  expect tab.texts(css(".fillers b"))
+    == ["FNU, LNU, NFN, NLN, XXX, UNKNOWN, NOFIRSTNAME, NOLASTNAME"]
 }
 
 test "the policy has the rules on history, pasted lines, initials, undoing a change, families and shares" {
@@ -32,6 +34,7 @@ test "the policy has the rules on history, pasted lines, initials, undoing a cha
     "Letters joined to the front of the passport’s surname are always counted",
     "The last part of a hyphenated surname may move as a last word may",
     "count as one, accent or not. Enter whichever spelling of an accent gives the lower count",
+    "At the end of a full line, the start of a filler is treated as the whole filler would be",
     "anything but middle names is taken as cut off, ask whether the booking has been changed before",
     "that answer and the original stay on the page and can be edited, whatever the outcome",
     "the booked name and its history can’t be edited",
