@@ -23,16 +23,35 @@ These can let a booking reach someone else.
 - **On a new call, the history is only as good as the agent's answer.** A wrong **Never changed** starts the count again. A wrong or half-typed original passes for a marriage, so a cut name is then left alone.
 - **Formatting that isn't a move or a cut doesn't ask about earlier changes.** So once ANN has been corrected to JOANN, a new call leaves it to Jo Ann, who would have needed a document at first. That's caught after **Next call on this booking**. The same goes for a title, a middle name, and the words of a single name, which have no wrong field to be in.
 - **A renamed booking is left alone for any name that it's a cut of.** On a new call, one that's more than a misspelling from its original is taken as renamed. A correction can look like that if the system then cuts the name again, as when FEATHERSTONEHAU/ALEXANDRA becomes FEATHERSTONEHAUGH/ALEXAND. So can two corrections that take MARY to MARY ANNE, if the passport then says Mary-Anne.
-- **Dropping a short first word is a misspelling.** So SMITH/TOM ANN is corrected to Smith/Ann if the date of birth is the same. The page can't tell that from a title that it doesn't know, as in SGT JOHN.
+- **The end or the start of a given name can pass for a joined title,** with no question. KHAN/NASIR is left alone for Khan/Na, SMITH/ADAMS for Smith/Ada, and LORD/JOHN for the single name John.
+- **The end of a full line can pass for a cut title or filler,** with no question. FEATHERSTONEHAUGH/ANDREAS is left alone for Andrea, since S may begin SIR. After a surname of 20 letters, NOLA may begin NOLASTNAME.
+- **A booking of more than 24 letters is still taken as cut.** RODRIGUEZ HERNANDEZ/CHRISTIAN is left alone for Christiana, with no date of birth.
+- **Dropping a short first word is a misspelling.** So SMITH/TOM ANN is corrected to Smith/Ann if the date of birth is the same. The page can't tell that from a title that it doesn't know, as in SGT JOHN. A filler can be a misspelling too, as WANG/FNU is of Wang/Fan.
+- **A missing first name may borrow its letters from the middle name.** SMITH/MARGARET is a misspelling of Smith/Mia Margaret.
 - **A pasted line has no hyphens.** So it confirms SMITH/MARY for Mary-Ann, as if Ann were a middle name.
 - **A passport is only checked against the travelers on the page, and only where no letter is counted.** So Maria's passport can still correct SMITH/MARIO if she's left off the list, or is booked as SMYTH/MARIA with no passport typed.
 
-These can charge a fair caller for formatting, or turn her away.
+These can charge a fair caller for formatting, turn her away or misname her.
 
+- **A name with A/L has to be typed without it,** on the booking and in the passport. The slash is refused, or is taken to part the surname from the given names.
+- **A single name that's written twice has to be the same both times.** SUKARNI/SUKARMI counts seven letters against Sukarni.
+- **A slip that spells a title is taken for one.** WAHYUNI/SIR counts three letters against Sri, and VAN DR BERG/ANA four against van der Berg/Anna. Both need a document.
+- **A title's word is dropped from the front of a passport's name.** The given names Sir Michael are entered as MICHAEL.
+- **A title that's joined to the first name is counted if another word follows.** SMITH/JOHNMR JR is two letters from Smith/John Jr.
 - **A joined title in front isn't recognized before a wrong letter.** MRSKATHERINE counts four letters against Catherine, and so needs a document, though MRS KATHERINE counts one. Otherwise DRAKE would be one letter from Jake, and REVATHI two from Cathy.
 - **A cut has to leave four letters of a name.** The rest of the four are counted, so WOLFESCHLEGELSTEINHA/MRHU is two letters from Hubert. Otherwise any Hu… would fit.
 - **Swapped fields need the certificate again after a marriage.** JANE/JONES, first booked as SMITH/JANE, is refused without it.
 - **Initials that are run together have to come straight after the first name.** JOHN M DP is counted against John Michael David Paul.
+- **Only Ä, Ö, Ü, Ø, Å and Đ have a second spelling, and only one field can have a filler.** SZUECS is a letter from Szűcs, and LNU/FNU SUKARNI three from Sukarni.
+- **Where an accent's two spellings are as near, the one that's chosen may keep too few letters.** Rarely, a short name with several slips then needs a document that the plain letter wouldn't, though the count is the same.
+- **A twin can be told that his passport is his sister's.** On SMITH/PAULA and SMYTH/PAUL, Smith/Paul Anthony fits both, so his surname can't be corrected.
+- **Next call carries the whole name, though the system may cut it.** So after FEATHERSTONEHAUGH/ALEXANDRA is entered, Alexandria costs $25, where a new call on the cut name needs no change.
+- **Undoing a change doesn't bring back a middle name.** SMITH/JON, first booked as SMITH/JOHN MICHAEL, is entered as SMITH/JOHN.
+
+These let a second correction off its $25.
+
+- **The first added a hyphenated part to the first name,** as when KIM/MIN is corrected for Min-Ji and then for Min-Jin.
+- **It changes the same letter as the first did, in another place,** as when SMYTH/BRIAN is corrected for Smith/Bryan and then for Smith/Brian.
 
 The rest are names that can be read in two ways.
 
@@ -41,7 +60,9 @@ The rest are names that can be read in two ways.
 - **The fields may be swapped, with the first name misspelled and the surname new.** The page can't tell JAYNE/SMITH for Okafor/Jane from a Mr. Jayne, so a marriage isn't offered.
 - **Only seven words are suffixes** after the passport's given names. They're JR, SR, JNR, SNR, II, III and IV, and any other word there is a middle name that may be left out.
 
-In the summary, a word of more than 24 letters may break anywhere. Between a phone's width and about 1000 pixels, several long names can make its table scroll sideways, since they aren't split.
+In the summary, a word of more than 24 letters may break anywhere. Between a phone's width and about 1000 pixels, several long names can make its table scroll sideways, since they aren't split. On a phone of 360 pixels or less, the outcome may break a long name inside a word.
+
+If **Undo** brings back a locked call while **Paste a list** is open, the page says that the travelers were replaced, but the list is thrown away.
 
 Nine travelers with five-word names take about 0.1 s for each keystroke in Chromium on a desktop. Nine names made up to be slow, each with 78 letters in 38 words, take 13 s.
 
@@ -81,7 +102,6 @@ On a booking of one, formatting raises no questions, with three exceptions. None
 - A nickname over the limit of three letters, or one of two surnames, takes a second ID in the booked name. Examples are BILL for William and GARCIA for García López.
 - A marriage doesn't start the count again. Later changes still count from the name first booked, so they need the certificate again.
 - If the original name can't be found, the interview waits for it. Without it, no letter is changed, no name is moved, and only middle names are taken as cut off.
-- The given name ADAMS is taken for Ada with MS joined on, if the passport says Ada.
 
 Once the history has been answered, that answer and the original's fields stay on the page and can be edited, whatever the outcome and even with no passport, until the booked name is edited. A locked history stays locked, and is shown once a passport is typed.
 
