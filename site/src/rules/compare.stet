@@ -422,6 +422,12 @@ spec fn tries_every_move(tried: [Arrangement], one: [Letter], other: [Letter]) -
   }
 }
 
+spec fn moves_last_word(tried: [Arrangement], from: [Letter], to: [Letter]) -> Bool {
+  every at in 1..from.size {
+    if is_word(from, at, from.size) { has_either_way(tried, from[..at], to + from[at..]) }
+  }
+}
+
 spec fn has_either_way(tried: [Arrangement], one: [Letter], other: [Letter]) -> Bool {
   has_arrangement(tried, one, other) and has_arrangement(tried, other, one)
 }
@@ -526,12 +532,13 @@ fn last_word_moves(
     is_regrouping(it.surname, it.given, from, to) or is_regrouping(it.given, it.surname, from, to)
   }
 
-  claim every at in 1..from.size {
-    if is_word(from, at, from.size) { has_either_way(result, from[..at], to + from[at..]) }
-  }
+  claim moves_last_word(result, from, to)
 
   var found = List<Arrangement>()
-  for (start, end) in reverse word_spans(from) {
+  spans = word_spans(from)
+  for at, (start, end) in reverse spans {
+    invariant at == spans.size or moves_last_word(found, from, to)
+
     if start == 0 { break }
     (word, is_middle) = (from[start..end], from[start].part == :middle)
     if end == from.size or not is_middle or booked.spells(word) {

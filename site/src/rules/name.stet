@@ -108,6 +108,7 @@ pub spec fn bytes_of(letters: [Letter]) -> [u8] { letters.map(letter => u8(Int(l
 pub fn word_spans(letters: [Letter]) -> List<(Size, Size)> {
   claim every span in result { span.0 < span.1 <= letters.size }
   claim every span in result { is_word(letters, span.0, span.1) }
+  claim letters.is_empty() or result.last()?.1 == letters.size
   claim every span: (Size, Size) {
     if is_word(letters, span.0, span.1) { result.has(span) }
   }
