@@ -1,4 +1,4 @@
-import test_tabs { BrowserTab, css }
+import test_tabs { BrowserTab, css, open_tab }
 import ./steps { answer, open_call, type_name, undo_latest }
 
 with test_tabs
@@ -142,6 +142,15 @@ test "a new call clears everything, and can be undone" {
   // There's nothing to lose by a second press, so it doesn't offer a second Undo.
   answer(tab, ["New call", "Undo"])
   expect tab.value("Booking surname") == "SMYTH" and tab.texts(css(".fee")) == ["$50"]
+}
+
+test "a call with only a passport can be brought back too" {
+  tab = open_tab("/")
+  type_name(tab, "Passport", "Smith/John")
+  tab.click("New call")
+  expect tab.is_visible(
+    "The last call was cleared. Undo brings back the call for an unnamed traveler."
+  )
 }
 
 test "pressing Undo by mistake doesn't lose the new call" {

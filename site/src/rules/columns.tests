@@ -47,6 +47,15 @@ expect found("SMITH/JOHNA", "Smith/John Andrew")[0]
 expect found("SARI/FNU", "Sari") == ["Filler: FNU fills a field that has no name"]
 expect found("SARI/SARI", "Sari") == ["Repeated name: SARI fills a field that has no name"]
 
+expect found("MUHAMMAD RIZKY PUTRA/UNKNOW", "Muhammad Rizky Putra")
+  == ["Filler: UNKNOW fills a field that has no name"]
+
+expect found("MUHAMMAD RIZKY PUTRA/MUHAMM", "Muhammad Rizky Putra")
+  == ["Repeated name: MUHAMM fills a field that has no name"]
+
+expect found("GARCIA/MARIA LOPEZ", "García-López/María")
+  == ["Split differently: A name is in the other field", "Accents: Written Í as I, Ó as O"]
+
 test "any two names can be drawn" (booked: Text, printed: Text) {
   comparison = (compare(name.read_booking(booked, ""), name.read_passport(printed, ""))) catch _ {
     return

@@ -47,6 +47,12 @@ test "formatting is settled without any other answer" {
   expect outcome(call("WEI/CHENMR", "Chen/Wei Ming", answers: Answers {})) == (:rearrange, 0)
 }
 
+test "a last letter is only taken for the start of a title on a full line" {
+  full = call("FEATHERSTONEHAUGH/ANDREAS", "Featherstonehaugh/Andrea", history: :unknown)
+  expect conduct(full).asked == [] and outcome(full) == (:leave, 0)
+  expect conduct(call("SMITH/ANDREAS", "Smith/Andrea")).now.changes() == 1
+}
+
 test "whatever the system did and whatever is answered, formatting is free" (
   traveler: Traveler,
   habits: Habits,
@@ -140,6 +146,15 @@ test "a swap that brings back cut letters is checked against the original, and i
   answers = Answers { ..explained_by(:marriage), has_partner_flight: true }
   expect outcome(call(booked, printed, history: began_as("NG/ALEXANDRA"), answers: answers))
     == (:rename(:marriage), 0)
+}
+
+test "swapped fields need the certificate again after a marriage, but have no fee" {
+  answers = Answers { ..routine, explanation: :undocumented, has_partner_flight: true }
+  var swapped = call("JANE/JONES", "Jones/Jane", history: began_as("SMITH/JANE"), answers: answers)
+  expect conduct(swapped).from_original?.changes() == 5 and outcome(swapped) == (:refuse(:name), 0)
+  swapped.answers.explanation = :documented(:marriage)
+  expect outcome(swapped) == (:rename(:marriage), 0)
+  expect conduct(swapped).ruling?.ticket.line() == "JONES/JANE"
 }
 
 test "questions come one at a time, and stop when the answer is known" {
@@ -302,6 +317,20 @@ test "a title that's joined to the given names or the end of the line is free in
   expect outcome(call(each("MRJOHN/SMITH", "JOHN/SMITHMR"), "Smith/John")) == (:rearrange, 0)
 }
 
+test "a title that's joined to the first name is counted if another word follows" {
+  partner = Answers { ..routine, has_partner_flight: true }
+  found = call("SMITH/JOHNMR JR", "Smith/John Jr.", answers: partner)
+  expect conduct(found).now.changes() == 2 and outcome(found) == (:respell, 50)
+  expect conduct(found).ruling?.ticket.line() == "SMITH/JOHN JR"
+}
+
+test "a slip that spells a title, or is in one copy of a single name, is no misspelling" {
+  (booked, printed, count) =
+    each(("WAHYUNI/SIR", "Wahyuni/Sri", 3), ("SUKARNI/SUKARMI", "Sukarni", 7))
+  found = call(booked, printed, answers: Answers { ..routine, explanation: :undocumented })
+  expect conduct(found).now.changes() == count and outcome(found) == (:refuse(:name), 0)
+}
+
 test "an anagram of the booking is counted like any other name" {
   printed = each("Smith/Arnold", "Arnold/Smith", "Smith/Roland", "Ronald/Misth")
   interview = conduct(call("SMITH/RONALD", printed, history: :unknown))
@@ -326,12 +355,13 @@ test "a hyphenated surname's last part is free to move, but takes a document if 
   expect conduct(call("GARCIA/MARIA", "García-López/María")).asked == [:earlier_changes, :reason]
 }
 
-test "two swapped letters are one change, accent or not" {
+test "a swap or a dropped letter is one change, accent or not" {
   (booked, printed, count, line) = each(
     ("ZO/ALI", "Öz/Ali", 1, "OZ/ALI"),
     ("MLULER/JRUGEN", "Müller/Jürgen", 2, "MULLER/JURGEN"),
     ("AGEURO/SERGIO", "Agüero/Sergio", 1, "AGUERO/SERGIO"),
     ("BAERG/JO", "Åberg/Jo", 1, "ABERG/JO"),
+    ("MLLER/HANS", "Müller/Hans", 1, "MULLER/HANS"),
     ("MUELLER/HNAS", "Müller/Hans", 1, "MUELLER/HANS"),
     ("ÖZ/ALI", "Zo/Ali", 1, "ZO/ALI"),
   )
@@ -361,6 +391,14 @@ test "a slip beside a cut filler is corrected, and what only looks like a filler
   (booked, printed) = each(("MUHAMMAD RIZKY PUTRA/UNK", "Muhammad Rizky Putra"), ("LI/NA", "Li"))
   answers = Answers { ..routine, explanation: :undocumented }
   expect outcome(call(booked, printed, answers: answers)) == (Remedy.refuse(:name), 0)
+}
+
+test "the start of a single name is only a repeat if it fills the line" {
+  printed = "Muhammad Rizky Putra"
+  expect outcome(call("MUHAMMAD RIZKY PUTRA/MUHAMM", printed)) == (:leave, 0)
+  answers = Answers { ..routine, explanation: :undocumented }
+  short = call("MUHAMMAD RIZKY PUTRA/MUHAM", printed, answers: answers)
+  expect conduct(short).now.changes() == 5 and outcome(short) == (:refuse(:name), 0)
 }
 
 test "a cut filler doesn't make a corrected single name look renamed" {

@@ -220,6 +220,23 @@ test "a traveler who wasn't checked has no share, and nobody has one while there
   expect bill(tab) == [] and column(tab, 6) == ["", "", ""]
 }
 
+test "two travelers who are both refused pay nothing but their new fares" {
+  tab = open_booking(["NOVAK/TOM", "NOVAK/ANN"])
+  check(tab, 1, "Novak/Ian")
+  check(tab, 2, "Novak/Eve")
+  expect tab.texts(css(".bill")) == ["There’s no total while travelers 1, 2 are waiting."]
+  for number in [1, 2] {
+    choose(tab, number)
+    answer(tab, ["Never changed", "No document"])
+  }
+
+  expect_shares(tab, "$0", ["$0", "$0"])
+  expect bill(tab) == ["Total $0", new_fare, "New fare, apart from the total NOVAK/EVE"]
+  expect not tab.is_visible("Next call on this booking")
+  expect tab.texts(css(".bill q"))
+    == ["There’s nothing to pay but new fares for NOVAK/IAN and NOVAK/EVE."]
+}
+
 fn open_friends() -> BrowserTab {
   tab = open_booking(["SMITH/JANE", "JONES/JONN", "HALL/RUHT", "NOVAK/TOM"])
   check(tab, 1, "Jones/Jane", married)

@@ -98,3 +98,32 @@ test "a traveler who was never changed stays so after Next call, and is correcte
   tab.click("Same date")
   expect tab.texts(css(".line, .fee")) == ["HALL/RUTH", "None"]
 }
+
+test "a call about somebody else doesn't let a traveler's corrections add up" {
+  tab = open_booking(["SMITH/MARY", "SMYTH/JOHN"])
+  check(tab, 1, "Smith/Mary-Ann", usual + ["Only our flights", "Next call on this booking"])
+  check(tab, 1, "Smith/Mary Anne", ["Same date"])
+  expect tab.texts(css(".line")) == ["SMITH/MARY ANNE"]
+  tab.click("Next call on this booking")
+  check(tab, 2, "Smith/John", usual + ["Next call on this booking"])
+  expect tab.texts(css(".who")) == ["SMITH/MARY ANNE", "SMITH/JOHN"]
+
+  check(tab, 1, "Smith/Mary-Anne", ["No document"])
+  expect tab.texts(css(".meter strong, .banner h2"))
+    == ["4 letters changed", "This booking can’t be transferred"]
+}
+
+test "after Next call, an original that wasn't found can still be typed, even with no passport" {
+  tab = open_booking(["SMYTH/JOHN", "HALL/RUHT"])
+  check(tab, 2, "Hall/Ruth", ["Changed before"])
+  check(tab, 2, "")
+  check(tab, 1, "Smith/John", usual + ["Only our flights", "Next call on this booking"])
+  choose(tab, 2)
+  expect tab.texts(css("legend"))
+    == ["Has this traveler’s name been changed before?", "What name was it first booked in?"]
+  expect tab.is_disabled("Never changed")
+
+  type_name(tab, "Original", "HALL/RUHTE")
+  check(tab, 2, "Hall/Ruth", ["Same date"])
+  expect tab.texts(css(".meter strong, .fee")) == ["2 letters changed", "$25"]
+}
