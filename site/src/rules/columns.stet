@@ -11,7 +11,7 @@ pub table Mark | caption: Str {
   spacing      | ""
   accent       | ""
   title        | "title"
-  placeholder  | "filler"
+  filler       | "filler"
   repeat       | "repeat"
   cut_off      | "cut off"
   middle_name  | "middle"
@@ -53,7 +53,7 @@ fn mark_for(move: Move, letters: [Letter]) -> Mark {
     :replaced | :transposed | :removed | :added => :changed
     :booked_only(quirk) | :passport_only(quirk) => match quirk {
       :title => :title
-      :placeholder => :placeholder
+      :filler => :filler
       :repeat => :repeat
       :accent => :accent
       :cut_off => :cut_off
@@ -155,7 +155,7 @@ fn finding_for(mark: Mark, columns: [Column]) -> Finding? {
     :spacing => ("Joined names", "Only a space, hyphen or apostrophe")
     :accent => ("Accents", "Written {accents}")
     :title => ("Title", "{booked} isn’t part of the name")
-    :placeholder => ("Filler", "{booked} fills a field that has no name")
+    :filler => ("Filler", "{booked} fills a field that has no name")
     :repeat => ("Repeated name", "{booked} fills a field that has no name")
     :cut_off => ("Cut off", "No room for {passport}")
     :middle_name => ("Middle name", "May be left out, or just an initial")

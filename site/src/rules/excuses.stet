@@ -7,7 +7,7 @@ import ./formatting_spec {
 }
 import ./lineup_spec { is_excused }
 import ./lineup { Excuse, Field, Quirk, count_changes, is_recognizable, line_up }
-import ./name { Letter, Name, joined, placeholders, spaced, titles, word_spans, word_titles }
+import ./name { Letter, Name, joined, fillers, spaced, titles, word_spans, word_titles }
 import ./policy { least_room, line_room, surname_room }
 
 pub table Slot | label: Str {
@@ -152,7 +152,10 @@ fn additions(booked: Name, slot: Slot, facing: [Letter]) -> List<Excuse> {
   letters = letters_in(booked, slot)
   separate = separate_titles(letters)
   if facing.is_empty() {
-    return fillers(booked, slot) + cut_fillers(booked, slot) + cut_titles(booked, slot) + separate
+    return spare_field(booked, slot)
+      + cut_fillers(booked, slot)
+      + cut_titles(booked, slot)
+      + separate
   }
 
   // A title is joined to the given names or to the end of the line. So the MS of ADAMS/JO isn't
@@ -407,12 +410,12 @@ fn cut_titles(booked: Name, slot: Slot) -> List<Excuse> {
 }
 
 // Finds what a system may have put in a field for which the passport has no name.
-fn fillers(booked: Name, slot: Slot) -> List<Excuse> {
-  claim excuses_fillers(result, booked, slot)
+fn spare_field(booked: Name, slot: Slot) -> List<Excuse> {
+  claim excuses_spare_field(result, booked, slot)
 
   letters = letters_in(booked, slot)
   var found = titles.flat_map(title => everywhere(letters, title, :title))
-  found.append(placeholders.flat_map(word => everywhere(letters, word, :placeholder)))
+  found.append(fillers.flat_map(word => everywhere(letters, word, :filler)))
 
   other = joined(if slot == :surname { booked.given } else { booked.surname })
   prove if repeats_other(booked, slot, other.size) { spells_at(letters, other, 0) }
@@ -422,7 +425,7 @@ fn fillers(booked: Name, slot: Slot) -> List<Excuse> {
   if slot == :surname or not is_full(booked, slot) { return found }
   room = room_for(booked, slot) - end_of_titles(letters, 0)
   for size in max(room, 1)..=min(letters.size, booked.surname.size) {
-    invariant excuses_fillers(found, booked, slot)
+    invariant excuses_spare_field(found, booked, slot)
 
     found.append(everywhere(letters, joined(booked.surname[..size]), :repeat))
   }
@@ -445,7 +448,7 @@ fn cut_fillers(booked: Name, slot: Slot) -> List<Excuse> {
     }
 
     if is_at_edge(letters, to) {
-      found.append(placeholders.flat_map(word => starts_ending_at(letters, word, to)))
+      found.append(fillers.flat_map(word => starts_ending_at(letters, word, to)))
     }
   }
 
@@ -467,9 +470,7 @@ fn starts_ending_at(letters: [Letter], word: Str, to: Size) -> List<Excuse> {
     }
 
     is_start = every at in from..to { Int(letters[at].code) == Int(word[at - from]) }
-    if is_start and is_at_edge(letters, from) {
-      found.push(Excuse { from, to, quirk: :placeholder })
-    }
+    if is_start and is_at_edge(letters, from) { found.push(Excuse { from, to, quirk: :filler }) }
   }
 
   found
@@ -489,10 +490,10 @@ spec fn excuses_cut_fillers(found: [Excuse], booked: Name, slot: Slot) -> Bool {
   }
 }
 
-pub spec fn excuses_fillers(found: [Excuse], booked: Name, slot: Slot) -> Bool {
+pub spec fn excuses_spare_field(found: [Excuse], booked: Name, slot: Slot) -> Bool {
   field = field_of(booked, slot)
   (every word in titles { excuses_each(found, field, word) })
-    and (every word in placeholders { excuses_each(found, field, word) })
+    and (every word in fillers { excuses_each(found, field, word) })
     and if repeats_other(booked, slot, other_field(booked, slot).size) {
       is_excused(found, 0, other_field(booked, slot).size)
     }
@@ -532,7 +533,7 @@ pub spec fn excuses_additions(
   field = field_of(booked, slot)
   if printed.size == 0 {
     return ending == :cut
-      or (excuses_fillers(found, booked, slot) and excuses_cut_fillers(found, booked, slot))
+      or (excuses_spare_field(found, booked, slot) and excuses_cut_fillers(found, booked, slot))
   }
 
   every at in 0..field.size {

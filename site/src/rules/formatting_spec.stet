@@ -1,7 +1,7 @@
 // Says what the booking system may do to any name, for the claim that none of it is counted. It
 // shares only the policy's lists and numbers with the code. None of this is run.
 import ./excuses { Slot }
-import ./name { Letter, Name, is_word, placeholders, titles, word_titles }
+import ./name { Letter, Name, is_word, fillers, titles, word_titles }
 import ./policy { line_room, surname_room }
 
 // The letters `start..end` of a booked field stand for the first `kept` letters of a name.
@@ -151,7 +151,7 @@ pub spec fn ends_in_title(booked: Name, slot: Slot, from: Int) -> Bool {
 spec fn is_spare(booked: Name, slot: Slot, end: Int) -> Bool {
   field = field_of(booked, slot)
   (end == 0
-      or is_one_of(placeholders, field, 0, end)
+      or is_one_of(fillers, field, 0, end)
       or is_cut_filler(booked, slot, end)
       or repeats_other(booked, slot, end))
     and (end == field.size or is_one_of(titles, field, end, field.size))
@@ -162,7 +162,7 @@ pub spec fn is_cut_filler(booked: Name, slot: Slot, end: Int) -> Bool {
   field = field_of(booked, slot)
   slot == :given
     and end >= room_in(booked, slot)
-    and (any word in placeholders {
+    and (any word in fillers {
       0 < end <= word.size and spells_at(field, word.bytes[..end], 0)
     })
     and (end == field.size or is_one_of(titles, field, end, field.size))

@@ -4,7 +4,7 @@ import ./lineup_spec { are_swapped, is_explained, is_legal, is_lineup, leads_to 
 import ./name { Letter, Part }
 
 // The ways in which formatting accounts for letters that only one side has.
-pub type Quirk = title | placeholder | repeat | accent | cut_off | middle_name
+pub type Quirk = title | filler | repeat | accent | cut_off | middle_name
 
 // The letters in from..to may go unmatched without counting as changes.
 pub data Excuse { from: Size, to: Size, quirk: Quirk } where from < to

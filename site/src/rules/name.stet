@@ -20,7 +20,7 @@ pub const word_titles: List<Text> = [
 pub const suffixes: List<Text> = ["JR", "SR", "JNR", "SNR", "II", "III", "IV"]
 
 // Systems that insist on two names fill the spare field with one of these.
-pub const placeholders: List<Text> = [
+pub const fillers: List<Text> = [
   "FNU", "LNU", "NFN", "NLN", "XXX", "UNKNOWN", "NOFIRSTNAME", "NOLASTNAME",
 ]
 
@@ -142,7 +142,7 @@ pub spec fn is_between_words(letters: [Letter], at: Int) -> Bool {
   at == 0 or at == letters.size or (0 < at < letters.size and letters[at].gap == :space)
 }
 
-// Titles and placeholders stay in a booked name, since only the passport can tell that the MS of
+// Titles and fillers stay in a booked name, since only the passport can tell that the MS of
 // ADAMS isn't a title.
 pub fn read_booking(surname: Str, given: Str) -> Name {
   (first_field, second_field) = fields(surname, given)
@@ -179,7 +179,7 @@ pub fn Name.as_passport(self) -> Name? {
   own = joined(without_titles(@given))
   has_cut_filler = @letters().size >= line_room
     and not @surname.is_empty()
-    and placeholders.any(word => word.starts_with(own))
+    and fillers.any(word => word.starts_with(own))
   without_extras(if has_cut_filler { Name { ..self, given: [] } } else { self }) catch _ {
     return none
   }
@@ -216,7 +216,7 @@ fn single(letters: [Letter]) -> Name {
   Name { surname: letters.map(letter => Letter { ..letter, part: :first }), given: [] }
 }
 
-fn is_filler(letters: [Letter]) -> Bool { placeholders.has(joined(letters)) }
+fn is_filler(letters: [Letter]) -> Bool { fillers.has(joined(letters)) }
 
 // A passport may print a title such as Dr., which isn't part of the name.
 fn without_titles(letters: [Letter]) -> List<Letter> {

@@ -34,14 +34,14 @@ test "a pasted line is known by its < signs, in either field" {
   expect not read_passport("MUELLER/JO", "").is_machine_read
 }
 
-test "a single name can be typed in either field, with or without a placeholder" {
+test "a single name can be typed in either field, with or without a filler" {
   for (surname, given) in [("Sari", ""), ("", "Sari"), ("Sari", "FNU"), ("XXX", "Sari")] {
     name = read_passport(surname, given)
     expect name.is_single() and name.line() == "SARI/"
   }
 }
 
-test "a name that looks like a title or a placeholder is kept if it's all there is" {
+test "a name that looks like a title or a filler is kept if it's all there is" {
   expect read_passport("Master", "Rev").line() == "MASTER/REV"
   expect read_passport("", "Fnu").line() == "FNU/"
 }

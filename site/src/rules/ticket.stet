@@ -46,7 +46,7 @@ pub fn overflows(ticket: Name) -> Bool {
 
 // With no comparison to follow, the name is entered in full.
 fn enter(passport: Name, comparison: read Comparison?) -> Name {
-  given = if passport.is_single() { placeholder() } else { written(passport.given, comparison) }
+  given = if passport.is_single() { filler() } else { written(passport.given, comparison) }
   Name { surname: written(passport.surname, comparison), given }
 }
 
@@ -68,6 +68,6 @@ fn written(printed: [Letter], comparison: read Comparison?) -> List<Letter> {
 }
 
 // FNU stands for "first name unknown". Its letters come from nowhere in the passport.
-fn placeholder() -> List<Letter> {
+fn filler() -> List<Letter> {
   ['F', 'N', 'U'].map(code => Letter { code, typed: code, id: -1 })
 }

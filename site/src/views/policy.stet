@@ -1,7 +1,7 @@
 // The sample policy in full, drawn from the same numbers that the rules use.
 import icons { Icon }
 import widgets/dialog
-import ../rules/name { placeholders, suffixes, titles, word_titles }
+import ../rules/name { fillers, suffixes, titles, word_titles }
 import ../rules/policy { Charge, Reason, letter_limit, line_room, max_travelers, surname_room }
 
 pub view Policy(on.close) {
@@ -69,7 +69,7 @@ view Formatting() {
     </li>
     <li class="fillers">
       "A single name written twice, or one of these fillers beside it: "
-      <b>{placeholders.join(", ")}</b>
+      <b>{fillers.join(", ")}</b>
       ". At the end of a full line, the start of a filler is treated as the whole filler would be. NA is a name, as in Li Na."
     </li>
   </ul>
