@@ -1,25 +1,21 @@
 // Compares a booked name with a passport's, trying each way that its words could fill the fields.
+import ./arrangement { Arrangement, Layout, as_printed, rearrangements }
+import ./arrangement_spec { has_arrangement, has_every_letter, is_arrangement }
 import ./compare_spec {
-  has_every_letter, has_first_name, has_own_letters, has_whole_name, is_arrangement,
-  is_joined_initial, is_regrouping, keeps_half, rests_on_joined_initial,
+  has_first_name, has_own_letters, has_whole_name, is_joined_initial, keeps_half,
+  rests_on_joined_initial,
 }
 import ./excuses { Ending, Slot, spares_own_letters }
 import ./first_name
 import ./formatting_proof { formatting_is_explained, is_formatted_with, marking_keeps_formatting }
-import ./formatting_spec {
-  field_of, is_booked_from, is_formatted, is_laid_out, is_moved, is_part_moved, room_in,
-}
+import ./formatting_spec { field_of, is_booked_from, is_formatted, room_in }
 import ./lineup {
   Field, Move, Point, Step, count_changes, free_steps_find_letters, has_half_of, is_recognizable,
   line_up,
 }
 import ./lineup_spec { is_explained, is_lineup }
-import ./name { Letter, Name, Part, is_word, joined, plainly, word_spans }
+import ./name { Letter, Name, Part, joined, plainly, word_spans }
 import ./policy { least_room, letter_limit }
-
-// `regrouped` means that a word has crossed from one field to the other. A single name has no
-// wrong field to be in, so it's always `straight`.
-pub type Layout = straight | swapped | regrouped
 
 // One field of the booking, lined up with the letters of the passport that belong there.
 pub type Pairing {
@@ -37,15 +33,6 @@ pub data Comparison { booked: Name, layout: Layout, surname: Pairing, given: Pai
 // One counted change. A side is empty if the letter is only on the other.
 pub data Edit { booked: Text, passport: Text }
 pub Edit is Ordered
-
-// The passport's letters, as they might have been entered in the booking's two fields.
-// `moved` is a last word that has gone to the end of the other field.
-data Arrangement {
-  layout: Layout,
-  surname: List<Letter>,
-  given: List<Letter>,
-  moved: List<Letter> = [],
-}
 
 pub fn Pairing.changes(self) -> Int { count_changes(@steps) }
 
@@ -334,7 +321,7 @@ fn best_of(marked: Name, tried: [Arrangement]) -> (Comparison, Int) {
     if best.changes() == 0 { break }
     other = pair_up(marked, tried[at])
     fewest = min(fewest, other.changes())
-    if is_believable(other, tried[at].moved) and rank(other) < rank(best) { best = other }
+    if is_believable(other, tried[at].appended) and rank(other) < rank(best) { best = other }
   }
 
   (best, fewest)
@@ -405,51 +392,20 @@ spec fn is_formatted_as(booked: Name, arrangement: Arrangement) -> Bool {
     and is_formatted(booked, :given, arrangement.given)
 }
 
-spec fn tries_every_layout(tried: [Arrangement], passport: Name) -> Bool {
-  every it: Arrangement {
-    is_as_printed = it.surname == passport.surname and it.given == passport.given
-    if is_laid_out(it.surname, it.given, passport) {
-      is_as_printed or has_arrangement(tried, it.surname, it.given)
-    }
-  }
-}
-
-spec fn tries_every_move(tried: [Arrangement], one: [Letter], other: [Letter]) -> Bool {
-  every it: Arrangement {
-    if is_moved(it.surname, it.given, one, other) or is_moved(it.given, it.surname, one, other) {
-      has_arrangement(tried, it.surname, it.given)
-    }
-  }
-}
-
-spec fn moves_last_word(tried: [Arrangement], from: [Letter], to: [Letter]) -> Bool {
-  every at in 1..from.size {
-    if is_word(from, at, from.size) { has_either_way(tried, from[..at], to + from[at..]) }
-  }
-}
-
-spec fn has_either_way(tried: [Arrangement], one: [Letter], other: [Letter]) -> Bool {
-  has_arrangement(tried, one, other) and has_arrangement(tried, other, one)
-}
-
-spec fn has_arrangement(tried: [Arrangement], surname: [Letter], given: [Letter]) -> Bool {
-  any it in tried { it.surname == surname and it.given == given }
-}
-
 // Two unrelated names may happen to share more letters crosswise, which doesn't make them swapped.
-fn is_believable(comparison: Comparison, moved: [Letter]) -> Bool {
+fn is_believable(comparison: Comparison, appended: [Letter]) -> Bool {
   has_evidence = comparison.is_small()
     or comparison.surname.changes() == 0
     or comparison.given.changes() == 0
     or (comparison.layout != :regrouped and comparison.keeps_first_name())
-  has_evidence and (comparison.changes() == 0 or shows_move(comparison, moved))
+  has_evidence and (comparison.changes() == 0 or shows_move(comparison, appended))
 }
 
-// A moved word and the name before it are each at most misspelled, or JANE ROSE would be three
+// An appended word and the name before it are each at most misspelled, or JANE ROSE would be three
 // letters from Jane Jones. Nor may it make its field fit worse, as Ruiz would for a middle name
 // LUZ.
-fn shows_move(comparison: Comparison, moved: [Letter]) -> Bool {
-  first = moved.first() else return true
+fn shows_move(comparison: Comparison, appended: [Letter]) -> Bool {
+  first = appended.first() else return true
   comparison.pairings().all(pairing => {
     start = pairing.passport.find_where(letter => letter.id == first.id) else return true
     unmoved = pair_field(comparison.booked, pairing.slot, pairing.passport[..start])
@@ -462,123 +418,6 @@ fn shows_move(comparison: Comparison, moved: [Letter]) -> Bool {
 fn rank(comparison: Comparison) -> (Bool, Bool, Int) {
   is_large = not comparison.is_small()
   (is_large, is_large and not comparison.keeps_first_name(), comparison.changes())
-}
-
-fn as_printed(passport: Name) -> Arrangement {
-  Arrangement { layout: :straight, surname: passport.surname, given: passport.given }
-}
-
-fn rearrangements(passport: Name, booked: Name) -> List<Arrangement> {
-  claim every it in result { has_every_letter(it.surname, it.given, passport) }
-  claim every it in result { is_arrangement(it.surname, it.given, passport) }
-  claim tries_every_layout(result, passport)
-
-  all = word_moves(passport, booked) + last_part_moves(passport)
-  prove every it in all { is_arrangement(it.surname, it.given, passport) }
-  prove tries_every_layout(all, passport)
-  if passport.is_single() { all_straight(all) } else { all }
-}
-
-fn word_moves(passport: Name, booked: Name) -> List<Arrangement> {
-  claim every it in result { is_permutation(it.surname + it.given, passport.letters()) }
-  claim every it in result { is_arrangement(it.surname, it.given, passport) }
-  claim tries_every_move(result, passport.surname, passport.given)
-  claim tries_every_move(result, passport.given, passport.surname)
-  claim has_arrangement(result, passport.given, passport.surname)
-
-  swapped = Arrangement { layout: :swapped, surname: passport.given, given: passport.surname }
-  all = [swapped]
-    + splits(passport.given + passport.surname)
-    + splits(passport.letters())
-    + last_word_moves(passport.surname, passport.given, booked, passport.is_machine_read)
-    + last_word_moves(passport.given, passport.surname, booked, passport.is_machine_read)
-  prove every it in all { is_arrangement(it.surname, it.given, passport) }
-  prove tries_every_move(all, passport.surname, passport.given)
-  prove tries_every_move(all, passport.given, passport.surname)
-  all
-}
-
-fn all_straight(all: [Arrangement]) -> List<Arrangement> {
-  claim every it in all { has_arrangement(result, it.surname, it.given) }
-  claim every it in result { has_arrangement(all, it.surname, it.given) }
-
-  all.map(it => Arrangement { ..it, layout: :straight })
-}
-
-// Cuts the whole name in two before each of its words, and puts either piece in either field.
-fn splits(letters: [Letter]) -> List<Arrangement> {
-  claim every word: (Size, Size) {
-    if is_word(letters, word.0, word.1) {
-      has_either_way(result, letters[..word.0], letters[word.0..])
-    }
-  }
-
-  word_spans(letters).flat_map(((at, _)) => [
-    Arrangement { layout: :regrouped, surname: letters[at..], given: letters[..at] },
-    Arrangement { layout: :regrouped, surname: letters[..at], given: letters[at..] },
-  ])
-}
-
-// Moves the last word of `from` to the end of `to`, and puts either result in either field. A word
-// is also the last if the booking leaves out the middle names that follow it.
-fn last_word_moves(
-  from: [Letter],
-  to: [Letter],
-  booked: Name,
-  hides_hyphens: Bool,
-) -> List<Arrangement> {
-  claim every it in result { is_permutation(it.surname + it.given, from + to) }
-  claim every it in result {
-    is_regrouping(it.surname, it.given, from, to) or is_regrouping(it.given, it.surname, from, to)
-  }
-
-  claim moves_last_word(result, from, to)
-
-  var found = List<Arrangement>()
-  spans = word_spans(from)
-  for at, (start, end) in reverse spans {
-    invariant at == spans.size or moves_last_word(found, from, to)
-
-    if start == 0 { break }
-    (word, is_middle) = (from[start..end], from[start].part == :middle)
-    if end == from.size or not is_middle or booked.spells(word) {
-      (rest, moved) = (from[..start], from[start..])
-      found.push(Arrangement { layout: :regrouped, surname: rest, given: to + moved, moved })
-      found.push(Arrangement { layout: :regrouped, surname: to + moved, given: rest, moved })
-    }
-
-    // An accent never leaves fewer moves to try than its plain letter would. A machine-readable
-    // line writes LLOYD-JONES as two words.
-    is_left_out = is_middle and not booked.spells(plainly(word))
-    if not is_left_out and not hides_hyphens { break }
-  }
-
-  found
-}
-
-// Moves the last part of a hyphenated surname to either end of the given names, and puts either
-// result in either field. It's a word of its own there, so a middle name can still be left out.
-fn last_part_moves(passport: Name) -> List<Arrangement> {
-  claim every it in result {
-    is_part_moved(it.surname, it.given, passport) or is_part_moved(it.given, it.surname, passport)
-  }
-
-  claim every it: Arrangement {
-    if is_part_moved(it.surname, it.given, passport) {
-      has_either_way(result, it.surname, it.given)
-    }
-  }
-
-  surname = passport.surname
-  at = surname.find_last_where(letter => letter.gap is :hyphen | :space) else return []
-  if at == 0 or surname[at].gap != :hyphen or surname[at].part != :surname { return [] }
-  (rest, moved) = (surname[..at], [Letter { ..surname[at], gap: :space }] + surname[at + 1..])
-  [
-    Arrangement { layout: :regrouped, surname: rest, given: moved + passport.given },
-    Arrangement { layout: :regrouped, surname: moved + passport.given, given: rest },
-    Arrangement { layout: :regrouped, surname: rest, given: passport.given + moved, moved },
-    Arrangement { layout: :regrouped, surname: passport.given + moved, given: rest, moved },
-  ]
 }
 
 fn pair_up(booked: Name, arrangement: Arrangement) -> Comparison {

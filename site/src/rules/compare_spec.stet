@@ -1,40 +1,8 @@
 // Says what a comparison's answers mean, without the code that works them out. None of this is run.
 import ./compare { Comparison, Pairing }
-import ./formatting_spec { is_part_moved }
 import ./lineup { Field, Step }
 import ./lineup_spec { is_lineup }
-import ./name { Letter, Name, Part, is_between_words, is_word }
-
-// The two fields hold each of the passport's letters once. A part that's moved loses its hyphen.
-pub spec fn has_every_letter(surname: [Letter], given: [Letter], passport: Name) -> Bool {
-  is_permutation(surname + given, passport.letters())
-    or is_part_moved(surname, given, passport)
-    or is_part_moved(given, surname, passport)
-}
-
-// The two fields hold the passport's name with its letters in order, and at most one new break.
-pub spec fn is_arrangement(surname: [Letter], given: [Letter], passport: Name) -> Bool {
-  is_regrouping(surname, given, passport.surname, passport.given)
-    or is_regrouping(given, surname, passport.surname, passport.given)
-    or is_regrouping(surname, given, passport.given, passport.surname)
-    or is_regrouping(given, surname, passport.given, passport.surname)
-    or is_part_moved(surname, given, passport)
-    or is_part_moved(given, surname, passport)
-}
-
-// `first` and `second` are `one` and `other`, split before any word, or with the last words of
-// `one` moved to the end of `other`.
-pub spec fn is_regrouping(
-  first: [Letter],
-  second: [Letter],
-  one: [Letter],
-  other: [Letter],
-) -> Bool {
-  at = first.size
-  (first == one and second == other)
-    or (first + second == one + other and is_between_words(one + other, at))
-    or (is_between_words(one, at) and first == one[..at] and second == other + one[at..])
-}
+import ./name { Letter, Part, is_between_words, is_word }
 
 // Of the letters in this part of the passport's name, the booking has at least as many as it lacks.
 // Two that are in the wrong order count as one that it has.

@@ -1,3 +1,4 @@
+import ./compare { Comparison, compare }
 import ./name { Name }
 
 // Both of these read a name that's written as SURNAME/GIVEN.
@@ -7,4 +8,8 @@ pub fn booking(line: Str) -> Name {
 
 pub fn passport(line: Str) -> Name {
   name.read_passport(line, "") catch _ { panic("bad passport") }
+}
+
+pub fn compared(booked: Str, printed: Str) -> Comparison {
+  compare(booking(booked), passport(printed))
 }
