@@ -1,7 +1,9 @@
 // Turns a line-up into the columns that the page draws, and sums up the formatting in them.
-import ./compare { Comparison, Pairing }
+import ./compare { Comparison }
+import ./joined_initials
 import ./lineup { Move, Step }
 import ./name { Gap, Letter }
+import ./pairing { Pairing }
 
 // `gap` is a break between words that needs no explaining.
 pub table Mark | caption: Str {
@@ -123,7 +125,7 @@ pub fn findings(comparison: Comparison) -> List<Finding> {
   }
 
   for pairing in comparison.pairings() {
-    steps = pairing.joined_initials()
+    steps = joined_initials.relied_on(pairing)
     letters = steps.map(step => shown(pairing.booked_letters(step))).join("")
     if steps.size == 1 {
       found.push(Finding {

@@ -2,30 +2,20 @@
 import ./arrangement { Arrangement, Layout, as_printed, rearrangements }
 import ./arrangement_spec { has_arrangement, has_every_letter, is_arrangement }
 import ./compare_spec {
-  has_first_name, has_own_letters, has_whole_name, is_joined_initial, keeps_half,
-  rests_on_joined_initial,
+  has_first_name, has_own_letters, has_whole_name, keeps_half, rests_on_joined_initial,
 }
 import ./excuses { Ending, Slot, spares_own_letters }
 import ./first_name
 import ./formatting_proof { formatting_is_explained, is_formatted_with, marking_keeps_formatting }
 import ./formatting_spec { field_of, is_booked_from, is_formatted, room_in }
+import ./joined_initials
 import ./lineup {
-  Field, Move, Point, Step, count_changes, free_steps_find_letters, has_half_of, is_recognizable,
-  line_up,
+  Field, Move, Point, Step, count_changes, free_steps_find_letters, is_recognizable,
 }
 import ./lineup_spec { is_explained, is_lineup }
-import ./name { Letter, Name, Part, joined, plainly, word_spans }
+import ./name { Letter, Name, joined, plainly }
+import ./pairing { Pairing, pair, without_skipped }
 import ./policy { least_room, letter_limit }
-
-// One field of the booking, lined up with the letters of the passport that belong there.
-pub type Pairing {
-  pub readonly slot: Slot,
-  pub readonly ending: Ending,
-  pub readonly booked: List<Letter>,
-  pub readonly passport: List<Letter>,
-  pub readonly steps: List<Step>,
-}
-  claim every step in @steps { step.is_within(@booked.size, @passport.size) }
 
 // `booked` has its titles marked.
 pub data Comparison { booked: Name, layout: Layout, surname: Pairing, given: Pairing }
@@ -34,83 +24,6 @@ pub data Comparison { booked: Name, layout: Layout, surname: Pairing, given: Pai
 pub data Edit { booked: Text, passport: Text }
 pub Edit is Ordered
 
-pub fn Pairing.changes(self) -> Int { count_changes(@steps) }
-
-pub fn Pairing.booked_letters(self, step: Step) -> [Letter] {
-  @booked[step.from.booked..step.to.booked]
-}
-
-pub fn Pairing.passport_letters(self, step: Step) -> [Letter] {
-  @passport[step.from.passport..step.to.passport]
-}
-
-// The first name and the surname are each judged alone too, or the letters that they share a field
-// with would turn TOM MICHAEL into Ann Michael.
-fn Pairing.keeps_enough(self) -> Bool {
-  is_recognizable(@steps)
-    and has_half_of(:first, @passport, @steps)
-    and has_half_of(:surname, @passport, @steps)
-}
-
-// Returns the steps in which a letter stands for the whole of a given name, and is joined to the
-// first name or to another initial.
-pub fn Pairing.joined_initials(self) -> List<Step> {
-  claim result.is_empty() != rests_on_joined_initial(self)
-
-  var found = List<Step>()
-  words = word_spans(@passport)
-  for at, (from, to) in words {
-    invariant found.is_empty()
-      == every word in words[..at] { not is_joined_initial(self, word.0, word.1) }
-
-    if @passport[from].part != :middle or not @leaves_out(from + 1, to) { continue }
-    is_shortened = from + 1 < to and @steps.any(step => {
-      step.move == :passport_only(:middle_name) and step.from.passport == from + 1
-    })
-
-    initial = @steps.first_where(step => {
-      step.move == :same
-        and step.from.passport == from
-        and ((@is_joined_on(step) and (is_shortened or @follows_first_name(from)))
-          or (is_shortened and @runs_into_next_name(step)))
-    })
-
-    if initial is some(step) { found.push(step) }
-  }
-
-  found
-}
-
-fn Pairing.is_joined_on(self, step: Step) -> Bool {
-  @booked_letters(step).all(letter => letter.gap != :space)
-}
-
-fn Pairing.runs_into_next_name(self, step: Step) -> Bool {
-  @steps.any(
-    next => next.move == :same and next.from.booked == step.to.booked and @is_joined_on(next)
-  )
-}
-
-// A middle name that's left out doesn't come between them on the booking.
-fn Pairing.follows_first_name(self, at: Int) -> Bool {
-  @passport.get(at - 1)?.part == some(Part.first)
-    or @steps.any(step => step.move == :passport_only(:middle_name) and step.to.passport == at)
-}
-
-fn Pairing.leaves_out(self, from: Int, to: Int) -> Bool {
-  @steps.all(step => {
-    is_inside = from <= step.from.passport < to and step.from.passport < step.to.passport
-    not is_inside or step.move is :passport_only(:middle_name | :accent)
-  })
-}
-
-fn Pairing.cuts_more_than_middle_names(self) -> Bool {
-  @steps.any(step => {
-    step.move == :passport_only(:cut_off)
-      and @passport_letters(step).any(letter => letter.part != :middle and not letter.is_optional)
-  })
-}
-
 pub fn Comparison.pairings(self) -> List<Pairing> { [@surname, @given] }
 
 pub fn Comparison.changes(self) -> Int { @surname.changes() + @given.changes() }
@@ -118,7 +31,8 @@ pub fn Comparison.changes(self) -> Int { @surname.changes() + @given.changes() }
 pub fn Comparison.has_joined_initial(self) -> Bool {
   claim result == (rests_on_joined_initial(@surname) or rests_on_joined_initial(@given))
 
-  not (@surname.joined_initials().is_empty() and @given.joined_initials().is_empty())
+  not (joined_initials.relied_on(@surname).is_empty()
+    and joined_initials.relied_on(@given).is_empty())
 }
 
 // Whether the booking is taken to have lost the end of a first name, a surname or a suffix.
@@ -194,11 +108,6 @@ pub fn Comparison.edits(self) -> List<Edit> {
   })
 }
 
-// Leaves out an accent's extra letter that comes between two swapped ones.
-fn without_skipped(step: Step, letters: [Letter]) -> List<Letter> {
-  if step.move == :transposed and letters is [first, _, last] { [first, last] } else { letters }
-}
-
 // Returns what the line-up did with one of the passport's letters.
 pub fn Comparison.move_for(self, letter: Letter) -> Move? {
   for pairing in [@surname, @given] {
@@ -216,26 +125,6 @@ pub fn Comparison.move_for(self, letter: Letter) -> Move? {
 // A booking has a space for each hyphen. This puts back those that the passport has.
 pub fn Comparison.booked_with_hyphens(self) -> Name {
   Name { surname: @surname.booked_with_hyphens(), given: @given.booked_with_hyphens() }
-}
-
-fn Pairing.booked_with_hyphens(self) -> List<Letter> {
-  claim result.size == @booked.size and every at, letter in @booked {
-    result[at] == letter
-      or (letter.gap == :space and result[at] == Letter { ..letter, gap: :hyphen })
-  }
-
-  var letters = copy @booked
-  for at, letter in @booked {
-    faces_hyphen = @steps.any(step => {
-      step.move == :same
-        and step.from.booked == at
-        and @passport_letters(step).any(it => it.gap == :hyphen)
-    })
-
-    if letter.gap == :space and faces_hyphen { letters[at].gap = :hyphen }
-  }
-
-  letters
 }
 
 pub fn compare(booked: Name, passport: Name) -> Comparison {
@@ -443,11 +332,13 @@ fn pair_field(booked: Name, slot: Slot, passport: [Letter]) -> Pairing {
   if not excuses.is_full(booked, slot) { return whole }
 
   cut = pair_ending(booked, slot, passport, :cut)
-  if cut.cost() < whole.cost() and not takes_title_for_name(booked, cut) { cut } else { whole }
+  if cost(cut) < cost(whole) and not takes_title_for_name(booked, cut) { cut } else { whole }
 }
 
 // A joined initial costs the caller a question.
-fn Pairing.cost(self) -> (Int, Int) { (@changes(), @joined_initials().size) }
+fn cost(pairing: Pairing) -> (Int, Int) {
+  (pairing.changes(), joined_initials.relied_on(pairing).size)
+}
 
 // ALEXANDR may be the start of Alexandra, but ALEXMR is no misspelling of it.
 fn takes_title_for_name(booked: Name, cut: Pairing) -> Bool {
@@ -482,33 +373,6 @@ fn pair_ending(booked: Name, slot: Slot, passport: [Letter], ending: Ending) -> 
   pairing
 }
 
-fn pair(slot: Slot, ending: Ending, booked: Field, passport: Field) -> Pairing {
-  Pairing {
-    slot,
-    ending,
-    booked: booked.letters,
-    passport: passport.letters,
-    steps: line_up_for_ticket(booked, passport),
-  }
-}
-
-// The line-up decides how an accent is entered. A wide swap only changes that if it saves a change,
-// so SROEEN becomes SOEREN for Sören, though SOREN is as near.
-fn line_up_for_ticket(booked: Field, passport: Field) -> List<Step> {
-  steps = line_up(booked, passport)
-  if not steps.any(step => step.is_wide_swap()) { return steps }
-  narrow = line_up(booked, passport, avoids_wide_swaps: true)
-  is_same_spelling = extra_letters_used(steps, passport) == extra_letters_used(narrow, passport)
-  if is_same_spelling { steps } else { narrow }
-}
-
-fn extra_letters_used(steps: [Step], passport: Field) -> List<Letter> {
-  steps
-    .filter(step => step.move is :same | :replaced | :transposed)
-    .flat_map(step => without_skipped(step, passport.letters[step.from.passport..step.to.passport]))
-    .filter(letter => letter.is_optional)
-}
-
 fn fields(booked: Name, slot: Slot, passport: [Letter], ending: Ending) -> (Field, Field) {
   claim if is_formatted_with(booked, slot, passport, ending) {
     is_explained(result.0, result.1, result.0.letters.size, result.1.letters.size)
@@ -523,94 +387,7 @@ fn fields(booked: Name, slot: Slot, passport: [Letter], ending: Ending) -> (Fiel
   }
 
   plain = Field { letters: passport, excuses: excuses.for_passport(passport, booked, slot, ending) }
-  with_one = with_initials(slot, ending, booked_field, plain, are_several: false) else plain
-  passport_field =
-    with_initials(slot, ending, booked_field, with_one, are_several: true) else with_one
+  passport_field = joined_initials.with_excuses(slot, ending, booked_field, plain)
   proof formatting_is_explained(booked_field, passport_field, booked, slot, ending)
   (booked_field, passport_field)
-}
-
-// Lets the next given names be just initials, if the booking has one joined to the first name, or
-// several run together after it. That's only offered where it saves a change, since it costs the
-// caller a question.
-fn with_initials(
-  slot: Slot,
-  ending: Ending,
-  booked: Field,
-  passport: Field,
-  are_several: Bool,
-) -> Field? {
-  claim if result is some(field) {
-    field.letters == passport.letters and every it in passport.excuses { field.excuses.has(it) }
-  }
-
-  claim if result is some(field) and spares_own_letters(passport.excuses, passport.letters) {
-    spares_own_letters(field.excuses, passport.letters)
-  }
-
-  names = excuses.next_given_names(passport.letters)
-  (first_name_end, _) = try names.first()
-  places = places_of_initials(booked, passport.letters, names)
-    .filter(((from, to)) => (to - from > 1) == are_several)
-  count = try places.map(((from, to)) => to - from).max()
-
-  // Of excuses that cost the same the first wins, so MAL is three initials for Michael Al Lee.
-  rests = excuses.after_initials(passport.letters, count)
-  shortened = Field { ..passport, excuses: rests + passport.excuses }
-  pairing = pair(slot, ending, booked, shortened)
-  initial = try pairing.joined_initials().first()
-  is_in_place = places.any(((from, to)) => {
-    from <= initial.from.booked < to and pairing.is_next_to_first_name(from, first_name_end)
-  })
-
-  if is_in_place and pairing.changes() < pair(slot, ending, booked, passport).changes() {
-    shortened
-  } else {
-    none
-  }
-}
-
-// Whether only a title or stray letters come between the first name and this place on the booking.
-// So the A of JOHN LISA isn't next to it. In the passport, the first name stops at `end`.
-fn Pairing.is_next_to_first_name(self, place: Int, end: Int) -> Bool {
-  last = @steps.last_where(step => {
-    step.move is :same | :replaced | :transposed and step.to.passport <= end
-  }) else return false
-
-  last.to.booked <= place and @steps.all(step => {
-    is_between = last.to.booked <= step.from.booked < place
-    is_stray = step.move != :same and @is_joined_on(step)
-    not is_between or is_stray or step.move == :booked_only(:title)
-  })
-}
-
-// Returns the start and the end of each run of booked letters that are the initials of the first so
-// many `names`. One initial has to be joined to a word.
-fn places_of_initials(
-  booked: Field,
-  printed: [Letter],
-  names: [(Size, Size)],
-) -> List<(Size, Size)> {
-  var places = List<(Size, Size)>()
-  for from, first in booked.letters {
-    for at, (start, end) in names {
-      letter = booked.letters.get(from + at) else break
-      if not letter.matches(printed[start]) or (at > 0 and letter.gap == :space) { break }
-      to = from + at + 1
-      if (at > 0 or first.gap != :space) and may_end_initials(booked, to, printed[end..]) {
-        places.push((from, to))
-      }
-    }
-  }
-
-  places
-}
-
-// Only a title or a later name is joined on after initials. So the E of PAULETTE isn't the initial
-// of Paul Edward.
-fn may_end_initials(booked: Field, at: Size, later: [Letter]) -> Bool {
-  next = booked.letters.get(at) else return true
-  next.gap == :space
-    or booked.excuses.any(excuse => excuse.from == at and excuse.quirk == :title)
-    or later.any(it => it.gap == :space and next.matches(it))
 }

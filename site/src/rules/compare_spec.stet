@@ -1,8 +1,9 @@
 // Says what a comparison's answers mean, without the code that works them out. None of this is run.
-import ./compare { Comparison, Pairing }
+import ./compare { Comparison }
 import ./lineup { Field, Step }
 import ./lineup_spec { is_lineup }
 import ./name { Letter, Part, is_between_words, is_word }
+import ./pairing { Pairing }
 
 // Of the letters in this part of the passport's name, the booking has at least as many as it lacks.
 // Two that are in the wrong order count as one that it has.

@@ -218,7 +218,7 @@ fn accents(letters: [Letter]) -> List<Excuse> {
   found
 }
 
-// These initials stand apart on the booking. For those that don't, see `after_initials`.
+// These initials stand apart on the booking. For those that don't, see joined_initials.stet.
 fn middle_names(letters: [Letter], booked: Name, slot: Slot) -> List<Excuse> {
   claim every excuse in result {
     excuse.to <= letters.size and every at in excuse.from..excuse.to { letters[at].part == :middle }
@@ -270,35 +270,6 @@ spec fn excuses_middle_name(
     and if from + 1 < to <= letters.size and has_initial(booked, letters[from]) {
       is_excused(found, from + 1, to)
     }
-}
-
-// Returns the start and the end of each of the middle names that directly follow the first name.
-pub fn next_given_names(letters: [Letter]) -> List<(Size, Size)> {
-  claim every name in result { is_middle_name(letters, name.0, name.1) }
-
-  var names = List<(Size, Size)>()
-  for (from, to) in word_spans(letters) {
-    is_next = from > 0 and (letters[from - 1].part == :first or names.last()?.1 == from)
-    if is_next and letters[from..to].all(it => it.part == :middle) { names.push((from, to)) }
-  }
-
-  names
-}
-
-// Excuses all but the initials of the first `count` of those names.
-pub fn after_initials(letters: [Letter], count: Int) -> List<Excuse> {
-  claim every excuse in result {
-    excuse.to <= letters.size and every at in excuse.from..excuse.to { letters[at].part == :middle }
-  }
-
-  var found = List<Excuse>()
-  for at, (from, to) in next_given_names(letters) {
-    if at < count and from + 1 < to {
-      found.push(Excuse { from: from + 1, to, quirk: :middle_name })
-    }
-  }
-
-  found
 }
 
 // A cut has to leave a few letters of the first name and of the surname, or anyone's would fit.

@@ -1,7 +1,8 @@
 // Draws a booked name above a passport's, letter by letter.
 import icons { Icon }
 import ../rules/columns { Column, columns_of, ends_early, findings }
-import ../rules/compare { Comparison, Edit, Pairing }
+import ../rules/compare { Comparison, Edit }
+import ../rules/pairing { Pairing }
 import ../rules/policy { letter_limit }
 
 // `source` names the upper row. Only one line-up's count is the one that the policy goes by.
