@@ -1,5 +1,5 @@
 // Puts a ruling into words for the agent and the caller.
-import ./compare { Comparison }
+import ./comparison { Comparison }
 import ./interview { Call, Remedy, Ruling }
 import ./name { spaced }
 import ./party { Traveler }

@@ -1,7 +1,7 @@
 // Says which arrangements of a passport's words are allowed, and which have to be tried. None of
 // this is run.
 import ./arrangement { Arrangement }
-import ./formatting_spec { is_laid_out, is_moved, is_part_moved }
+import ./formatting_spec { is_formatted, is_laid_out, is_moved, is_part_moved }
 import ./name { Letter, Name, is_between_words, is_word }
 
 // The two fields hold each of the passport's letters once. A part that's moved loses its hyphen.
@@ -64,4 +64,9 @@ pub spec fn has_either_way(tried: [Arrangement], one: [Letter], other: [Letter])
 
 pub spec fn has_arrangement(tried: [Arrangement], surname: [Letter], given: [Letter]) -> Bool {
   any it in tried { it.surname == surname and it.given == given }
+}
+
+pub spec fn is_formatted_as(booked: Name, arrangement: Arrangement) -> Bool {
+  is_formatted(booked, :surname, arrangement.surname)
+    and is_formatted(booked, :given, arrangement.given)
 }

@@ -1,5 +1,5 @@
 // Turns a line-up into the columns that the page draws, and sums up the formatting in them.
-import ./compare { Comparison }
+import ./comparison { Comparison }
 import ./joined_initials
 import ./lineup { Move, Step }
 import ./name { Gap, Letter }

@@ -1,131 +1,16 @@
-// Compares a booked name with a passport's, trying each way that its words could fill the fields.
-import ./arrangement { Arrangement, Layout, as_printed, rearrangements }
-import ./arrangement_spec { has_arrangement, has_every_letter, is_arrangement }
-import ./compare_spec {
-  has_first_name, has_own_letters, has_whole_name, keeps_half, rests_on_joined_initial,
-}
-import ./excuses { Ending, Slot, spares_own_letters }
-import ./first_name
-import ./formatting_proof { formatting_is_explained, is_formatted_with, marking_keeps_formatting }
-import ./formatting_spec { field_of, is_booked_from, is_formatted, room_in }
-import ./joined_initials
-import ./lineup {
-  Field, Move, Point, Step, count_changes, free_steps_find_letters, is_recognizable,
-}
-import ./lineup_spec { is_explained, is_lineup }
-import ./name { Letter, Name, joined, plainly }
-import ./pairing { Pairing, pair, without_skipped }
-import ./policy { least_room, letter_limit }
-
-// `booked` has its titles marked.
-pub data Comparison { booked: Name, layout: Layout, surname: Pairing, given: Pairing }
-
-// One counted change. A side is empty if the letter is only on the other.
-pub data Edit { booked: Text, passport: Text }
-pub Edit is Ordered
-
-pub fn Comparison.pairings(self) -> List<Pairing> { [@surname, @given] }
-
-pub fn Comparison.changes(self) -> Int { @surname.changes() + @given.changes() }
-
-pub fn Comparison.has_joined_initial(self) -> Bool {
-  claim result == (rests_on_joined_initial(@surname) or rests_on_joined_initial(@given))
-
-  not (joined_initials.relied_on(@surname).is_empty()
-    and joined_initials.relied_on(@given).is_empty())
-}
-
-// Whether the booking is taken to have lost the end of a first name, a surname or a suffix.
-pub fn Comparison.cuts_more_than_middle_names(self) -> Bool {
-  @surname.cuts_more_than_middle_names() or @given.cuts_more_than_middle_names()
-}
-
-// Whether the difference is small enough to be a matter of spelling.
-pub fn Comparison.is_small(self) -> Bool {
-  claim if result { @changes() <= 3 }
-  claim if @changes() == 0 { result }
-
-  // So TOM can't become ANN, nor NG become WU, whatever else is in the field.
-  claim if result {
-    keeps_half(@surname.passport, @surname.steps, :first)
-      and keeps_half(@given.passport, @given.steps, :first)
-  }
-
-  claim if result {
-    keeps_half(@surname.passport, @surname.steps, :surname)
-      and keeps_half(@given.passport, @given.steps, :surname)
-  }
-
-  @changes() <= letter_limit and @surname.keeps_enough() and @given.keeps_enough()
-}
-
-// Whether the first name itself is at most misspelled, as it is after a marriage.
-pub fn Comparison.keeps_first_name(self) -> Bool {
-  claim if result {
-    shows_first_name(@booked, @surname) and shows_first_name(@booked, @given)
-  }
-
-  @keeps_first_name_in(@surname) and @keeps_first_name_in(@given)
-}
-
-fn Comparison.keeps_first_name_in(self, pairing: Pairing) -> Bool {
-  claim if result { shows_first_name(@booked, pairing) }
-
-  if pairing.changes() == 0 or pairing.passport.all(letter => letter.part != :first) { return true }
-
-  misspelled = misspelled_in_first_name(@booked, pairing, :whole)
-    else misspelled_in_first_name(@booked, pairing, pairing.ending)
-    else return false
-
-  // The surname JONES is no misspelling of Jane, if the other field has some other name.
-  misspelled == 0
-    or pairing.slot == :given
-    or @given.changes() == 0
-    or pair_field(@booked, :given, []).changes() == 0
-}
-
-fn misspelled_in_first_name(booked: Name, pairing: Pairing, ending: Ending) -> Int? {
-  (ours, theirs) = fields(booked, pairing.slot, pairing.passport, ending)
-  first_name.misspelled_letters(ours, theirs)
-}
-
-spec fn shows_first_name(booked: Name, pairing: Pairing) -> Bool {
-  if pairing.changes() > 0 and any letter in pairing.passport { letter.part == :first } {
-    whole = fields(booked, pairing.slot, pairing.passport, :whole)
-    chosen = fields(booked, pairing.slot, pairing.passport, pairing.ending)
-    has_first_name(whole.0, whole.1) or has_first_name(chosen.0, chosen.1)
-  } else {
-    true
-  }
-}
-
-pub fn Comparison.edits(self) -> List<Edit> {
-  @pairings().flat_map(pairing => {
-    pairing.steps.filter(step => step.move.changes() > 0).map(step => Edit {
-      booked: joined(without_skipped(step, pairing.booked_letters(step))),
-      passport: joined(without_skipped(step, pairing.passport_letters(step))),
-    })
-  })
-}
-
-// Returns what the line-up did with one of the passport's letters.
-pub fn Comparison.move_for(self, letter: Letter) -> Move? {
-  for pairing in [@surname, @given] {
-    for step in pairing.steps {
-      letters = pairing.passport_letters(step)
-      if not letters.any(it => it.id == letter.id) { continue }
-      is_skipped = not without_skipped(step, letters).any(it => it.id == letter.id)
-      return if is_skipped { Move.passport_only(:accent) } else { step.move }
-    }
-  }
-
-  none
-}
-
-// A booking has a space for each hyphen. This puts back those that the passport has.
-pub fn Comparison.booked_with_hyphens(self) -> Name {
-  Name { surname: @surname.booked_with_hyphens(), given: @given.booked_with_hyphens() }
-}
+// Compares a booked name with a passport's, by choosing the arrangement of words that fits best.
+import ./arrangement { Arrangement, as_printed, rearrangements }
+import ./arrangement_spec { has_arrangement, has_every_letter, is_arrangement, is_formatted_as }
+import ./comparison { Comparison }
+import ./comparison_spec { has_whole_name }
+import ./excuses
+import ./formatting_proof { marking_keeps_formatting }
+import ./formatting_spec { is_booked_from }
+import ./lineup { is_recognizable }
+import ./name { Letter, Name, plainly }
+import ./pair_field { pair_field }
+import ./pairing_spec { shares_opening }
+import ./policy { least_room }
 
 pub fn compare(booked: Name, passport: Name) -> Comparison {
   spec as_read = excuses.with_word_titles_marked(booked, passport)
@@ -267,20 +152,6 @@ fn has_opening(booked: [Letter], printed: [Letter]) -> Bool {
   })
 }
 
-spec fn shares_opening(booked: [Letter], printed: [Letter]) -> Bool {
-  every at, letter in printed {
-    at >= 4
-      or letter.is_optional
-      or letter.part == :middle
-      or any it in booked { it.code == letter.code }
-  }
-}
-
-spec fn is_formatted_as(booked: Name, arrangement: Arrangement) -> Bool {
-  is_formatted(booked, :surname, arrangement.surname)
-    and is_formatted(booked, :given, arrangement.given)
-}
-
 // Two unrelated names may happen to share more letters crosswise, which doesn't make them swapped.
 fn is_believable(comparison: Comparison, appended: [Letter]) -> Bool {
   has_evidence = comparison.is_small()
@@ -319,75 +190,4 @@ fn pair_up(booked: Name, arrangement: Arrangement) -> Comparison {
     surname: pair_field(booked, :surname, arrangement.surname),
     given: pair_field(booked, :given, arrangement.given),
   }
-}
-
-fn pair_field(booked: Name, slot: Slot, passport: [Letter]) -> Pairing {
-  claim result == pair_ending(booked, slot, passport, result.ending)
-  claim result.changes() <= pair_ending(booked, slot, passport, :whole).changes()
-  claim if result.ending == :cut { field_of(booked, slot).size >= room_in(booked, slot) }
-  claim if is_formatted(booked, slot, passport) { result.changes() == 0 }
-  claim if result.changes() == 0 { shares_opening(field_of(booked, slot), passport) }
-
-  whole = pair_ending(booked, slot, passport, :whole)
-  if not excuses.is_full(booked, slot) { return whole }
-
-  cut = pair_ending(booked, slot, passport, :cut)
-  if cost(cut) < cost(whole) and not takes_title_for_name(booked, cut) { cut } else { whole }
-}
-
-// A joined initial costs the caller a question.
-fn cost(pairing: Pairing) -> (Int, Int) {
-  (pairing.changes(), joined_initials.relied_on(pairing).size)
-}
-
-// ALEXANDR may be the start of Alexandra, but ALEXMR is no misspelling of it.
-fn takes_title_for_name(booked: Name, cut: Pairing) -> Bool {
-  cut.changes() > 0 and excuses.titles_at_cut(booked, cut.slot, cut.passport).any(title => {
-    not is_recognizable(cut.steps.filter(step => title.from <= step.from.booked < title.to))
-  })
-}
-
-// The count can't be too low, since every letter is accounted for. Nor can it miss a way for
-// formatting to explain the whole field.
-fn pair_ending(booked: Name, slot: Slot, passport: [Letter], ending: Ending) -> Pairing {
-  spec sides = fields(booked, slot, passport, ending)
-  claim is_lineup(sides.0, sides.1, result.steps)
-  claim every steps: List<Step> {
-    if is_lineup(sides.0, sides.1, steps) and count_changes(steps) == 0 { result.changes() == 0 }
-  }
-
-  claim if is_formatted_with(booked, slot, passport, ending) { result.changes() == 0 }
-  claim if result.changes() == 0 {
-    has_own_letters(result) != result.cuts_more_than_middle_names()
-  }
-
-  claim if result.changes() == 0 { shares_opening(field_of(booked, slot), passport) }
-
-  (booked_field, passport_field) = fields(booked, slot, passport, ending)
-  pairing = pair(slot, ending, booked_field, passport_field)
-  spec end = Point { booked: booked_field.letters.size, passport: passport.size }
-  prove if pairing.changes() == 0 { shares_opening(booked_field.letters, passport) } by {
-    free_steps_find_letters(booked_field, passport_field, pairing.steps, end)
-  }
-
-  pairing
-}
-
-fn fields(booked: Name, slot: Slot, passport: [Letter], ending: Ending) -> (Field, Field) {
-  claim if is_formatted_with(booked, slot, passport, ending) {
-    is_explained(result.0, result.1, result.0.letters.size, result.1.letters.size)
-  }
-
-  claim result.1.letters == passport and spares_own_letters(result.1.excuses, passport)
-  claim excuses.is_marked(result.0.letters, field_of(booked, slot))
-
-  booked_field = Field {
-    letters: excuses.with_titles_marked(booked, slot, passport),
-    excuses: excuses.for_booking(booked, slot, passport, ending),
-  }
-
-  plain = Field { letters: passport, excuses: excuses.for_passport(passport, booked, slot, ending) }
-  passport_field = joined_initials.with_excuses(slot, ending, booked_field, plain)
-  proof formatting_is_explained(booked_field, passport_field, booked, slot, ending)
-  (booked_field, passport_field)
 }

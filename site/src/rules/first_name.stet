@@ -1,6 +1,7 @@
 // Judges a first name by itself, whatever became of the middle names on either side.
-import ./compare_spec { has_first_name, is_close, may_end_early, takes_from }
+import ./comparison_spec { has_first_name, is_close, may_end_early }
 import ./lineup { Excuse, Field, Step, count_changes, is_recognizable, line_up }
+import ./lineup_spec { takes_from }
 import ./name { Part, word_spans }
 import ./policy { letter_limit }
 

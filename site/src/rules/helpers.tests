@@ -1,4 +1,5 @@
-import ./compare { Comparison, compare }
+import ./compare { compare }
+import ./comparison { Comparison }
 import ./name { Name }
 
 // Both of these read a name that's written as SURNAME/GIVEN.

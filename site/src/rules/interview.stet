@@ -1,7 +1,8 @@
 // Decides what to ask about a call, and what to do once enough is known.
 import ./booking { Booking }
-import ./compare { Comparison, compare }
-import ./compare_spec { has_whole_name }
+import ./compare { compare }
+import ./comparison { Comparison }
+import ./comparison_spec { has_whole_name }
 import ./name { Name }
 import ./policy { Charge, Reason }
 import ./ticket

@@ -1,6 +1,5 @@
 // Lines up one field of a booking with one of a passport, using the fewest changed letters.
-import ./compare_spec { keeps_half }
-import ./lineup_spec { are_swapped, is_explained, is_legal, is_lineup, leads_to }
+import ./lineup_spec { are_swapped, is_explained, is_legal, is_lineup, keeps_half, leads_to }
 import ./name { Letter, Part }
 
 // The ways in which formatting accounts for letters that only one side has.

@@ -1,6 +1,6 @@
 // Says what it means to line two fields up, for the claims about `line_up`. None of this is run.
 import ./lineup { Excuse, Field, Point, Step }
-import ./name { Letter }
+import ./name { Letter, Part }
 
 // The step stays within both fields, and what it says about their letters is true.
 pub spec fn is_legal(booked: Field, passport: Field, step: Step) -> Bool {
@@ -70,4 +70,17 @@ pub spec fn is_explained(booked: Field, passport: Field, row: Int, column: Int) 
 
 pub spec fn is_excused(excuses: [Excuse], from: Int, to: Int) -> Bool {
   any excuse in excuses { excuse.from == from and excuse.to == to }
+}
+
+// Of the letters in this part of the passport's name, the booking has at least as many as it lacks.
+// Two that are in the wrong order count as one that it has.
+pub spec fn keeps_half(passport: [Letter], steps: [Step], part: Part) -> Bool {
+  own = steps.filter(step => takes_from(passport, step, part))
+  own.count(step => step.move is :replaced | :added)
+    <= own.count(step => step.move is :same | :transposed)
+}
+
+pub spec fn takes_from(passport: [Letter], step: Step, part: Part) -> Bool {
+  step.from.passport < min(step.to.passport, passport.size)
+    and passport[step.from.passport].part == part
 }

@@ -1,5 +1,5 @@
 // Spells a name out for the telephone.
-import ./compare { Comparison }
+import ./comparison { Comparison }
 import ./interview { Ruling }
 import ./name { Capital, Letter, Name }
 

@@ -1,5 +1,5 @@
 // Works out the name to enter on the booking.
-import ./compare { Comparison }
+import ./comparison { Comparison }
 import ./name { Letter, Name, bytes_of }
 import ./policy { line_room, surname_room }
 

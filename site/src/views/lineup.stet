@@ -1,7 +1,7 @@
 // Draws a booked name above a passport's, letter by letter.
 import icons { Icon }
 import ../rules/columns { Column, columns_of, ends_early, findings }
-import ../rules/compare { Comparison, Edit }
+import ../rules/comparison { Comparison, Edit }
 import ../rules/pairing { Pairing }
 import ../rules/policy { letter_limit }
 

@@ -1,6 +1,6 @@
 // The questions that the line-up leaves open. Earlier answers stay in view, and can be changed.
 import ../desk
-import ../rules/compare { Comparison }
+import ../rules/comparison { Comparison }
 import ../rules/interview { Explanation, Question, reasons_to_offer }
 import ./names { NameFields }
 
