@@ -64,16 +64,31 @@ pub fn compare(booked: Name, passport: Name) -> Comparison {
   }
 
   tried = [as_printed(passport)] + rearrangements(passport, marked)
-  (best, fewest) = best_of(marked, tried)
+  choose(booked, passport, marked, tried)
+}
 
-  // Two spellings may tie, and the accent's be the less believable. That mustn't raise the count.
-  is_in_doubt = best.changes() > fewest and passport.has_extra_letters()
-  if is_in_doubt and best_if_plain(booked, passport, tried) is some(it) {
-    other = pair_up(marked, it)
-    if other.changes() < best.changes() { return other }
+// An accent must never raise the count. But the line-up may settle a tie on the spelling that makes
+// the nearest arrangement look unbelievable, so then the plain letters get to choose too.
+fn choose(booked: Name, passport: Name, marked: Name, tried: [Arrangement]) -> Comparison {
+  require tried.size > 0
+  claim any it in tried { result == pair_up(marked, it) }
+  claim every it in tried {
+    if pair_up(marked, it).changes() == 0 or is_formatted_as(marked, it) { result.changes() == 0 }
   }
 
-  best
+  (best, fewest) = best_of(marked, tried)
+  if best.changes() == fewest or not passport.has_extra_letters() { return best }
+
+  plain = passport.plain()
+  plain_marked = excuses.with_word_titles_marked(booked, plain)
+  (if_plain, _) = best_of(plain_marked, [as_printed(plain)] + rearrangements(plain, plain_marked))
+  arrangement = tried.first_where(it => {
+    plainly(it.surname) == if_plain.surname.passport
+      and plainly(it.given) == if_plain.given.passport
+  }) else return best
+
+  other = pair_up(marked, arrangement)
+  if other.changes() < best.changes() { other } else { best }
 }
 
 // Returns the best of the believable comparisons, and the lowest count of any that it made.
@@ -99,18 +114,6 @@ fn best_of(marked: Name, tried: [Arrangement]) -> (Comparison, Int) {
   }
 
   (best, fewest)
-}
-
-// Finds the arrangement that would be chosen if each accent were its plain letter.
-fn best_if_plain(booked: Name, passport: Name, tried: [Arrangement]) -> Arrangement? {
-  claim if result is some(it) { tried.has(it) }
-
-  plain = passport.plain()
-  marked = excuses.with_word_titles_marked(booked, plain)
-  (best, _) = best_of(marked, [as_printed(plain)] + rearrangements(plain, marked))
-  tried.first_where(it => {
-    plainly(it.surname) == best.surname.passport and plainly(it.given) == best.given.passport
-  })
 }
 
 // Whether `compare` would count no letters. Nine travelers need many of these on each keystroke, so

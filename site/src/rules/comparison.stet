@@ -8,7 +8,7 @@ import ./lineup { Move }
 import ./lineup_spec { keeps_half }
 import ./name { Letter, Name, joined }
 import ./pair_field { fields, pair_field }
-import ./pairing { Pairing, without_skipped }
+import ./pairing { Pairing }
 import ./pairing_spec { rests_on_joined_initial }
 import ./policy { letter_limit }
 
@@ -87,8 +87,8 @@ fn misspelled_in_first_name(booked: Name, pairing: Pairing, ending: Ending) -> I
 pub fn Comparison.edits(self) -> List<Edit> {
   @pairings().flat_map(pairing => {
     pairing.steps.filter(step => step.move.changes() > 0).map(step => Edit {
-      booked: joined(without_skipped(step, pairing.booked_letters(step))),
-      passport: joined(without_skipped(step, pairing.passport_letters(step))),
+      booked: joined(step.without_skipped(pairing.booked_letters(step))),
+      passport: joined(step.without_skipped(pairing.passport_letters(step))),
     })
   })
 }
@@ -99,7 +99,7 @@ pub fn Comparison.move_for(self, letter: Letter) -> Move? {
     for step in pairing.steps {
       letters = pairing.passport_letters(step)
       if not letters.any(it => it.id == letter.id) { continue }
-      is_skipped = not without_skipped(step, letters).any(it => it.id == letter.id)
+      is_skipped = not step.without_skipped(letters).any(it => it.id == letter.id)
       return if is_skipped { Move.passport_only(:accent) } else { step.move }
     }
   }

@@ -33,6 +33,11 @@ pub fn Step.is_wide_swap(self) -> Bool {
   @move == :transposed and (@to.booked - @from.booked > 2 or @to.passport - @from.passport > 2)
 }
 
+// Takes the step's letters from one field, and leaves out any that a wide swap skips.
+pub fn Step.without_skipped(self, letters: [Letter]) -> List<Letter> {
+  if @move == :transposed and letters is [first, _, last] { [first, last] } else { letters }
+}
+
 // Two neighbors in the wrong order are one slip of the fingers, so they count as one change.
 pub fn Move.changes(self) -> Int {
   if self is :replaced | :transposed | :removed | :added { 1 } else { 0 }
@@ -109,6 +114,24 @@ pub fn line_up(booked: Field, passport: Field, avoids_wide_swaps: Bool = false) 
 
   proof explained_is_free(booked, passport, cells, end)
   trace_back(booked, passport, cells, end)
+}
+
+// Settles a tie between an accent's two spellings, for a line-up whose spelling may be entered. A
+// wide swap only changes that if it saves a change, so SROEEN becomes SOEREN for Sören, though
+// SOREN is as near.
+pub fn line_up_keeping_spelling(booked: Field, passport: Field) -> List<Step> {
+  steps = line_up(booked, passport)
+  if not steps.any(step => step.is_wide_swap()) { return steps }
+  narrow = line_up(booked, passport, avoids_wide_swaps: true)
+  is_same_spelling = extra_letters_used(steps, passport) == extra_letters_used(narrow, passport)
+  if is_same_spelling { steps } else { narrow }
+}
+
+fn extra_letters_used(steps: [Step], passport: Field) -> List<Letter> {
+  steps
+    .filter(step => step.move is :same | :replaced | :transposed)
+    .flat_map(step => step.without_skipped(passport.letters[step.from.passport..step.to.passport]))
+    .filter(letter => letter.is_optional)
 }
 
 // Of steps that cost the same, the first wins.

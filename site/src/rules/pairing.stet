@@ -1,6 +1,8 @@
 // One field of the booking, lined up with the letters of the passport that belong there.
 import ./excuses { Ending, Slot }
-import ./lineup { Field, Step, count_changes, has_half_of, is_recognizable, line_up }
+import ./lineup {
+  Field, Step, count_changes, has_half_of, is_recognizable, line_up_keeping_spelling,
+}
 import ./name { Letter }
 
 pub type Pairing {
@@ -18,7 +20,7 @@ pub fn pair(slot: Slot, ending: Ending, booked: Field, passport: Field) -> Pairi
     ending,
     booked: booked.letters,
     passport: passport.letters,
-    steps: line_up_for_ticket(booked, passport),
+    steps: line_up_keeping_spelling(booked, passport),
   }
 }
 
@@ -65,26 +67,4 @@ pub fn Pairing.booked_with_hyphens(self) -> List<Letter> {
   }
 
   letters
-}
-
-// The line-up decides how an accent is entered. A wide swap only changes that if it saves a change,
-// so SROEEN becomes SOEREN for Sören, though SOREN is as near.
-fn line_up_for_ticket(booked: Field, passport: Field) -> List<Step> {
-  steps = line_up(booked, passport)
-  if not steps.any(step => step.is_wide_swap()) { return steps }
-  narrow = line_up(booked, passport, avoids_wide_swaps: true)
-  is_same_spelling = extra_letters_used(steps, passport) == extra_letters_used(narrow, passport)
-  if is_same_spelling { steps } else { narrow }
-}
-
-fn extra_letters_used(steps: [Step], passport: Field) -> List<Letter> {
-  steps
-    .filter(step => step.move is :same | :replaced | :transposed)
-    .flat_map(step => without_skipped(step, passport.letters[step.from.passport..step.to.passport]))
-    .filter(letter => letter.is_optional)
-}
-
-// Leaves out an accent's extra letter that comes between two swapped ones.
-pub fn without_skipped(step: Step, letters: [Letter]) -> List<Letter> {
-  if step.move == :transposed and letters is [first, _, last] { [first, last] } else { letters }
 }
