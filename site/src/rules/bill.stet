@@ -92,6 +92,28 @@ fn part_of_reissue(payers: Int, earlier: Int) -> Int {
   dollars / payers + (if earlier < dollars % payers { 1 } else { 0 })
 }
 
+// What the agent says about the total.
+pub fn Bill.script(self) -> Text {
+  fares = if @new_fares.size == 1 { "a new fare" } else { "new fares" }
+  extra = "{fares} for {@new_fares.join(" and ")}"
+  if @total == 0 {
+    return if @new_fares.is_empty() {
+      "There’s nothing to pay."
+    } else {
+      "There’s nothing to pay but {extra}."
+    }
+  }
+
+  var words = "The total is ${@total}"
+  if @has_reissue {
+    words.add(", including one ${Charge.partner_reissue.dollars} reissue for the partner airline")
+  }
+
+  if @new_fares.is_empty() { "{words}." } else { "{words}. That doesn’t include {extra}." }
+}
+
+// The rest of this file is for the claims, and is never run.
+
 // Everybody with an outcome has a share, which is their own fee and their part of the reissue.
 spec fn are_shares_due(shares: [Int?], travelers: [Traveler]) -> Bool {
   shares.size == travelers.size
@@ -122,24 +144,4 @@ spec fn amount_due(rulings: [Ruling]) -> Int {
 pub proof fn order_doesnt_matter(one: [Ruling], other: [Ruling]) {
   require is_permutation(one, other)
   claim amount_due(one) == amount_due(other)
-}
-
-// What the agent says about the total.
-pub fn Bill.script(self) -> Text {
-  fares = if @new_fares.size == 1 { "a new fare" } else { "new fares" }
-  extra = "{fares} for {@new_fares.join(" and ")}"
-  if @total == 0 {
-    return if @new_fares.is_empty() {
-      "There’s nothing to pay."
-    } else {
-      "There’s nothing to pay but {extra}."
-    }
-  }
-
-  var words = "The total is ${@total}"
-  if @has_reissue {
-    words.add(", including one ${Charge.partner_reissue.dollars} reissue for the partner airline")
-  }
-
-  if @new_fares.is_empty() { "{words}." } else { "{words}. That doesn’t include {extra}." }
 }

@@ -1,13 +1,16 @@
 // Finds the letters whose absence from the other side would be explained by formatting.
 // An excuse is only an offer. The line-up takes it where that saves a change.
-import ./formatting_spec {
-  ends_in_title, field_of, has_initial, is_cut_filler, is_initial, is_middle_name, is_one_of,
-  is_title_word, leaves_enough, looks_like_title, may_be_left_out, may_follow_title, other_field,
-  repeats_other, room_in, spells_at,
+import ./excuses_spec {
+  excuses_additions, excuses_cut_fillers, excuses_each, excuses_middle_name, excuses_omissions,
+  excuses_spare_field, is_marked, spares_own_letters,
 }
-import ./lineup_spec { is_excused }
+import ./formatting_spec {
+  field_of, has_initial, is_cut_filler, is_initial, is_middle_name, is_title_word, leaves_enough,
+  may_follow_title, repeats_other, room_in, spells_at,
+}
 import ./lineup { Excuse, Field, Quirk, count_changes, is_recognizable, line_up }
-import ./name { Letter, Name, joined, fillers, spaced, titles, word_spans, word_titles }
+import ./lineup_spec { is_excused }
+import ./name { Letter, Name, fillers, joined, spaced, titles, word_spans, word_titles }
 import ./policy { least_room, line_room, surname_room }
 
 pub table Slot | label: Str {
@@ -79,15 +82,6 @@ fn mark_word_titles(booked: Name, slot: Slot, passport: Name) -> List<Letter> {
   }
 
   letters
-}
-
-// Marking changes no letter or space, and takes only a word that spells a title for one.
-pub spec fn is_marked(marked: [Letter], before: [Letter]) -> Bool {
-  marked.size == before.size and every at in 0..marked.size {
-    marked[at].code == before[at].code
-      and marked[at].gap == before[at].gap
-      and (marked[at].part != :title or looks_like_title(before, at))
-  }
 }
 
 // HERR MANN may be Herrmann, and LADY may be a misspelling of Leidy.
@@ -191,16 +185,6 @@ pub fn for_passport(letters: [Letter], booked: Name, slot: Slot, ending: Ending)
   if ending == :cut { gaps + cuts(letters) } else { gaps }
 }
 
-// Only what's called a cut takes more than middle names and an accent's extra letter, and it
-// leaves four letters.
-pub spec fn spares_own_letters(found: [Excuse], letters: [Letter]) -> Bool {
-  every excuse in found {
-    (excuse.quirk == :cut_off and excuse.from >= 4) or every at in excuse.from..excuse.to {
-      at < letters.size and (letters[at].is_optional or letters[at].part == :middle)
-    }
-  }
-}
-
 fn accents(letters: [Letter]) -> List<Excuse> {
   claim every excuse in result {
     excuse.to <= letters.size and excuse.to == excuse.from + 1 and letters[excuse.from].is_optional
@@ -257,19 +241,6 @@ fn has_separate_initial(booked: Name, slot: Slot, initial: Letter) -> Bool {
   }
 
   false
-}
-
-spec fn excuses_middle_name(
-  found: [Excuse],
-  letters: [Letter],
-  booked: [Letter],
-  word: (Size, Size),
-) -> Bool {
-  (from, to) = word
-  is_excused(found, from, to)
-    and if from + 1 < to <= letters.size and has_initial(booked, letters[from]) {
-      is_excused(found, from + 1, to)
-    }
 }
 
 // A cut has to leave a few letters of the first name and of the surname, or anyone's would fit.
@@ -455,27 +426,6 @@ fn is_at_edge(letters: [Letter], at: Size) -> Bool {
     or titles.any(title => has_at(letters, title, at) or has_at(letters, title, at - title.size))
 }
 
-spec fn excuses_cut_fillers(found: [Excuse], booked: Name, slot: Slot) -> Bool {
-  every end in 1..field_of(booked, slot).size + 1 {
-    if is_cut_filler(booked, slot, end) { is_excused(found, 0, end) }
-  }
-}
-
-pub spec fn excuses_spare_field(found: [Excuse], booked: Name, slot: Slot) -> Bool {
-  field = field_of(booked, slot)
-  (every word in titles { excuses_each(found, field, word) })
-    and (every word in fillers { excuses_each(found, field, word) })
-    and if repeats_other(booked, slot, other_field(booked, slot).size) {
-      is_excused(found, 0, other_field(booked, slot).size)
-    }
-}
-
-spec fn excuses_each(found: [Excuse], letters: [Letter], word: [u8]) -> Bool {
-  every from in 0..letters.size {
-    if spells_at(letters, word, from) { is_excused(found, from, from + word.size) }
-  }
-}
-
 fn everywhere(letters: [Letter], word: Str, quirk: Quirk) -> List<Excuse> {
   claim excuses_each(result, letters, word)
 
@@ -492,47 +442,4 @@ fn has_at(letters: [Letter], word: Str, from: Int) -> Bool {
 
   to = from + word.size
   0 <= from < to <= letters.size and joined(letters[from..to]) == word
-}
-
-pub spec fn excuses_additions(
-  found: [Excuse],
-  booked: Name,
-  slot: Slot,
-  printed: [Letter],
-  ending: Ending,
-) -> Bool {
-  field = field_of(booked, slot)
-  if printed.size == 0 {
-    return ending == :cut
-      or (excuses_spare_field(found, booked, slot) and excuses_cut_fillers(found, booked, slot))
-  }
-
-  every at in 0..field.size {
-    (if ends_in_title(booked, slot, at) and (ending == :whole or at >= room_in(booked, slot)) {
-      is_excused(found, at, field.size)
-    })
-      and (if is_one_of(titles, field, 0, at) and may_follow_title(field, at, printed) {
-        is_excused(found, 0, at)
-      })
-  }
-}
-
-pub spec fn excuses_omissions(
-  found: [Excuse],
-  booked: Name,
-  slot: Slot,
-  printed: [Letter],
-  ending: Ending,
-) -> Bool {
-  excuses_gaps(found, field_of(booked, slot), printed) and every kept in 0..printed.size {
-    if ending == :cut and leaves_enough(printed, kept) { is_excused(found, kept, printed.size) }
-  }
-}
-
-pub spec fn excuses_gaps(found: [Excuse], field: [Letter], printed: [Letter]) -> Bool {
-  every to in 0..printed.size + 1 {
-    every from in 0..to {
-      if may_be_left_out(field, printed, from, to) { is_excused(found, from, to) }
-    }
-  }
 }

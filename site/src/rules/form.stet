@@ -160,6 +160,20 @@ pub fn Form.carried(self, new_name: Name?, is_documented: Bool) -> Form {
   }
 }
 
+table lock_for(history: History) -> Lock {
+  :unknown       => :booked_name
+  :changed(none) => :was_changed
+  else           => :whole_history
+}
+
+// FNU is left off a single name that it would make too long to read, since nobody can edit it out.
+fn typed(name: Name) -> Typed {
+  has_room = name.letters().size <= max_letters
+  Typed { surname: spaced(name.surname), given: if has_room { spaced(name.given) } else { "" } }
+}
+
+// The rest of this file is for the claims, and is never run.
+
 // The name is locked, and so is an original that's known. The passport and its answers are gone.
 pub spec fn is_carried(form: Form, before: Form) -> Bool {
   form.lock != :nothing
@@ -174,16 +188,4 @@ pub spec fn is_carried(form: Form, before: Form) -> Bool {
 // A document was shown for this traveler, on this call or for the last change.
 pub spec fn has_document(form: Form) -> Bool {
   form.explanation is some(:documented(_)) or form.last_change == some(Change.documented)
-}
-
-table lock_for(history: History) -> Lock {
-  :unknown       => :booked_name
-  :changed(none) => :was_changed
-  else           => :whole_history
-}
-
-// FNU is left off a single name that it would make too long to read, since nobody can edit it out.
-fn typed(name: Name) -> Typed {
-  has_room = name.letters().size <= max_letters
-  Typed { surname: spaced(name.surname), given: if has_room { spaced(name.given) } else { "" } }
 }

@@ -1,5 +1,6 @@
 // The steps from what the booking system did to a field, to a line-up that changes nothing.
-import ./excuses { Ending, Slot, excuses_additions, excuses_gaps, excuses_omissions, is_marked }
+import ./excuses { Ending, Slot }
+import ./excuses_spec { excuses_additions, excuses_gaps, excuses_omissions, is_marked }
 import ./formatting_spec {
   Placement, field_of, has_initial, has_name, is_formatted, is_placed, is_written, looks_like_title,
 }

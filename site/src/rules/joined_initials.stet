@@ -1,6 +1,7 @@
 // Initials that are joined to the first name or run together, as in JOHNA or JOHN MD. This offers
 // the excuses for them, and then finds those that a line-up has relied on.
-import ./excuses { Ending, Slot, spares_own_letters }
+import ./excuses { Ending, Slot }
+import ./excuses_spec { spares_own_letters }
 import ./formatting_spec { is_middle_name }
 import ./lineup { Excuse, Field, Step }
 import ./name { Letter, Part, word_spans }

@@ -246,6 +246,8 @@ fn neighbors_before(letters: [Letter], at: Size) -> List<Size> {
   if at > 1 and letters[at - 1].is_optional { [at - 1, at - 2] } else { [at - 1] }
 }
 
+// The rest of this file is for the claims, and is never run.
+
 spec fn is_filled_before(cells: Map<Point, Cell>, row: Int, column: Int, last_column: Int) -> Bool {
   every point: Point {
     is_in_earlier_row = point.booked < row and point.passport <= last_column

@@ -102,8 +102,6 @@ pub fn joined(letters: [Letter]) -> Text {
   text
 }
 
-pub spec fn bytes_of(letters: [Letter]) -> [u8] { letters.map(letter => u8(Int(letter.code))) }
-
 // Returns the start and the end of each word. A hyphen doesn't end a word.
 pub fn word_spans(letters: [Letter]) -> List<(Size, Size)> {
   claim every span in result { span.0 < span.1 <= letters.size }
@@ -131,17 +129,6 @@ pub fn word_spans(letters: [Letter]) -> List<(Size, Size)> {
   spans
 }
 
-pub spec fn is_word(letters: [Letter], from: Int, to: Int) -> Bool {
-  0 <= from < to <= letters.size
-    and is_between_words(letters, from)
-    and is_between_words(letters, to)
-    and every at in from + 1..to { letters[at].gap != :space }
-}
-
-pub spec fn is_between_words(letters: [Letter], at: Int) -> Bool {
-  at == 0 or at == letters.size or (0 < at < letters.size and letters[at].gap == :space)
-}
-
 // Titles and fillers stay in a booked name, since only the passport can tell that the MS of
 // ADAMS isn't a title.
 pub fn read_booking(surname: Str, given: Str) -> Name {
@@ -158,20 +145,6 @@ pub fn read_passport(surname: Str, given: Str) -> Name {
 
   name = without_extras(read_booking(surname, given))
   Name { ..name, is_machine_read: surname.has('<') or given.has('<') }
-}
-
-// What follows a space in the given names is a middle name or a suffix. A single name is a first
-// name.
-spec fn has_true_parts(name: Name) -> Bool {
-  own = if name.given.is_empty() { Part.first } else { Part.surname }
-  (every letter in name.surname { letter.part == own }) and has_given_parts(name.given)
-}
-
-spec fn has_given_parts(given: [Letter]) -> Bool {
-  every at, letter in given {
-    follows_space = any earlier in 1..at + 1 { given[earlier].gap == :space }
-    if follows_space { letter.part is :middle | :suffix } else { letter.part == :first }
-  }
 }
 
 // Returns a booked name as a passport would have it.
@@ -304,4 +277,33 @@ fn gap_for(typed: Char) -> Gap? {
 
 fn problem_with(typed: Char) -> Problem {
   if unicode.is_letter(typed) { :not_latin(typed) } else { :not_a_letter(typed) }
+}
+
+// The rest of this file is for the claims, and is never run.
+
+pub spec fn bytes_of(letters: [Letter]) -> [u8] { letters.map(letter => u8(Int(letter.code))) }
+
+pub spec fn is_word(letters: [Letter], from: Int, to: Int) -> Bool {
+  0 <= from < to <= letters.size
+    and is_between_words(letters, from)
+    and is_between_words(letters, to)
+    and every at in from + 1..to { letters[at].gap != :space }
+}
+
+pub spec fn is_between_words(letters: [Letter], at: Int) -> Bool {
+  at == 0 or at == letters.size or (0 < at < letters.size and letters[at].gap == :space)
+}
+
+// What follows a space in the given names is a middle name or a suffix. A single name is a first
+// name.
+spec fn has_true_parts(name: Name) -> Bool {
+  own = if name.given.is_empty() { Part.first } else { Part.surname }
+  (every letter in name.surname { letter.part == own }) and has_given_parts(name.given)
+}
+
+spec fn has_given_parts(given: [Letter]) -> Bool {
+  every at, letter in given {
+    follows_space = any earlier in 1..at + 1 { given[earlier].gap == :space }
+    if follows_space { letter.part is :middle | :suffix } else { letter.part == :first }
+  }
 }

@@ -1,5 +1,6 @@
 // Pairs one field of the booking with some of the passport's letters, as a whole name or a cut one.
-import ./excuses { Ending, Slot, spares_own_letters }
+import ./excuses { Ending, Slot }
+import ./excuses_spec { is_marked, spares_own_letters }
 import ./formatting_proof { formatting_is_explained, is_formatted_with }
 import ./formatting_spec { field_of, is_formatted, room_in }
 import ./joined_initials
@@ -68,7 +69,7 @@ pub fn fields(booked: Name, slot: Slot, passport: [Letter], ending: Ending) -> (
   }
 
   claim result.1.letters == passport and spares_own_letters(result.1.excuses, passport)
-  claim excuses.is_marked(result.0.letters, field_of(booked, slot))
+  claim is_marked(result.0.letters, field_of(booked, slot))
 
   booked_field = Field {
     letters: excuses.with_titles_marked(booked, slot, passport),

@@ -46,21 +46,6 @@ pub fn fits(passport: Typed, their_booking: Typed, their_passport: Typed) -> Boo
     or (their_passport.as_booking() is :read(written) and is_match(written, name))
 }
 
-spec fn has_every_clash(forms: Map<Int, Form>, clashes: Map<(Int, Int), Bool?>) -> Bool {
-  every id, _ in forms {
-    every other, _ in forms { id == other or is_noted(forms, clashes, id, other) }
-  }
-}
-
-spec fn is_noted(
-  forms: Map<Int, Form>,
-  clashes: Map<(Int, Int), Bool?>,
-  id: Int,
-  other: Int,
-) -> Bool {
-  clashes.has((id, other)) == fits(forms[id].passport, forms[other].booked, forms[other].passport)
-}
-
 // Checks one traveler against each of the others, both ways, and forgets those pairs' answers.
 fn find_clashes(forms: Map<Int, Form>, id: Int, edit clashes: Map<(Int, Int), Bool?>) {
   require forms.has(id)
@@ -108,10 +93,6 @@ fn all_clashes(forms: Map<Int, Form>) -> Map<(Int, Int), Bool?> {
   }
 
   clashes
-}
-
-pub spec fn is_unanswered(clashes: Map<(Int, Int), Bool?>) -> Bool {
-  every _, answer in clashes { answer is none }
 }
 
 pub fn Party.blank() -> Party { Party.of([Form {}]) }
@@ -349,5 +330,43 @@ pub fn Party.next_call(self) -> Party? {
     forms,
     has_partner_flight: @has_partner_flight,
     next_id: @next_id,
+  }
+}
+
+// The rest of this file is for the claims, and is never run.
+
+spec fn has_every_clash(forms: Map<Int, Form>, clashes: Map<(Int, Int), Bool?>) -> Bool {
+  every id, _ in forms {
+    every other, _ in forms { id == other or is_noted(forms, clashes, id, other) }
+  }
+}
+
+spec fn is_noted(
+  forms: Map<Int, Form>,
+  clashes: Map<(Int, Int), Bool?>,
+  id: Int,
+  other: Int,
+) -> Bool {
+  clashes.has((id, other)) == fits(forms[id].passport, forms[other].booked, forms[other].passport)
+}
+
+pub spec fn is_unanswered(clashes: Map<(Int, Int), Bool?>) -> Bool {
+  every _, answer in clashes { answer is none }
+}
+
+// A passport never gets a name changed, or a new booking offered, while it fits another traveler
+// who may have its date of birth.
+pub proof fn one_passport_one_seat(party: Party, id: Int) {
+  claim if party.call(id) returns some(call)
+      and conduct(call) returns interview
+      and interview.ruling is some(ruling)
+      and ruling.remedy is not (:leave | :already_booked(_)) {
+    every other_id, other in party.forms {
+      other_id == id
+        or (not other.lacks_booked_name()
+          and if fits(party.forms[id].passport, other.booked, other.passport) {
+            party.clashes.get((id, other_id)) == some(some(false))
+          })
+    }
   }
 }

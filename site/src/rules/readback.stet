@@ -26,18 +26,6 @@ pub fn read_back(passport: Name, ruling: Ruling, now: Comparison) -> List<Passag
   [Passage { label: "Surname", words: surname }, Passage { label: "Given names", words: given }]
 }
 
-// Each of the ticket's letters is said once and in order, apart from a single name's filler.
-pub spec fn reads_out(passages: [Passage], ticket: Name, is_single: Bool) -> Bool {
-  passages.size == (if is_single { 1 } else { 2 })
-    and says(passages[0].words, ticket.surname)
-    and (is_single or says(passages[1].words, ticket.given))
-}
-
-spec fn says(words: [List<Spoken>], letters: [Letter]) -> Bool {
-  words.flat_map(word => word).map(spoken => (spoken.code, spoken.word))
-    == letters.filter(it => not it.is_optional).map(it => (it.code, word_for(it.code)))
-}
-
 // Returns a list of letters for each word.
 fn spell_out(letters: [Letter], now: Comparison, stresses_changes: Bool) -> List<List<Spoken>> {
   claim says(result, letters)
@@ -68,4 +56,18 @@ fn word_for(code: Capital) -> Text {
   claim result.size > 1 and Int(result[0]) == Int(code)
 
   alphabet[Int(code) - Int('A')]
+}
+
+// The rest of this file is for the claims, and is never run.
+
+// Each of the ticket's letters is said once and in order, apart from a single name's filler.
+pub spec fn reads_out(passages: [Passage], ticket: Name, is_single: Bool) -> Bool {
+  passages.size == (if is_single { 1 } else { 2 })
+    and says(passages[0].words, ticket.surname)
+    and (is_single or says(passages[1].words, ticket.given))
+}
+
+spec fn says(words: [List<Spoken>], letters: [Letter]) -> Bool {
+  words.flat_map(word => word).map(spoken => (spoken.code, spoken.word))
+    == letters.filter(it => not it.is_optional).map(it => (it.code, word_for(it.code)))
 }

@@ -2,10 +2,11 @@
 // page calls. Only tests run this.
 import ./compare { compare }
 import ./form { Form, Input, has_document }
-import ./interview { Call, Explanation, Remedy, conduct, is_only_corrected }
+import ./interview { Call, Explanation, Remedy, conduct }
+import ./interview_spec { is_only_corrected }
 import ./name { Name }
 import ./name_list
-import ./party { Party, fits }
+import ./party { Party }
 
 pub type Event =
   | entered(id: Int, input: Input)
@@ -155,23 +156,6 @@ pub proof fn next_call_keeps_the_count(earlier: Party, id: Int, events: [Event])
     start.forms.has(id)
       and start.forms[id].lock == :whole_history
       and form.first_booked()?.as_booking().name() == first
-  }
-}
-
-// A passport never gets a name changed, or a new booking offered, while it fits another traveler
-// who may have its date of birth.
-pub proof fn one_passport_one_seat(party: Party, id: Int) {
-  claim if party.call(id) returns some(call)
-      and conduct(call) returns interview
-      and interview.ruling is some(ruling)
-      and ruling.remedy is not (:leave | :already_booked(_)) {
-    every other_id, other in party.forms {
-      other_id == id
-        or (not other.lacks_booked_name()
-          and if fits(party.forms[id].passport, other.booked, other.passport) {
-            party.clashes.get((id, other_id)) == some(some(false))
-          })
-    }
   }
 }
 

@@ -18,27 +18,6 @@ pub fn corrected(passport: Name, comparison: Comparison) -> Name {
   enter(passport, comparison)
 }
 
-// Each field of the ticket spells that field of the passport, and FNU stands beside a single name.
-pub spec fn is_name_of(ticket: Name, passport: Name, is_in_full: Bool) -> Bool {
-  is_spelling(ticket.surname, passport.surname, is_in_full)
-    and if passport.is_single() {
-      bytes_of(ticket.given) == "FNU".bytes
-    } else {
-      is_spelling(ticket.given, passport.given, is_in_full)
-    }
-}
-
-// `written` has the printed letters in order, and no others. It may lack an accent's extra letter,
-// and unless it's in full, letters of a middle name.
-spec fn is_spelling(written: [Letter], printed: [Letter], is_in_full: Bool) -> Bool {
-  last = printed.last() else return written.size == 0
-  earlier = printed[..printed.size - 1]
-  may_lack = last.is_optional or (last.part == :middle and not is_in_full)
-  (may_lack and is_spelling(written, earlier, is_in_full))
-    or (written.last() == some(Letter { ..last, is_optional: false })
-      and is_spelling(written[..written.size - 1], earlier, is_in_full))
-}
-
 // Whether the booking system will cut this name short.
 pub fn overflows(ticket: Name) -> Bool {
   ticket.surname.size > surname_room or ticket.surname.size + ticket.given.size > line_room
@@ -70,4 +49,27 @@ fn written(printed: [Letter], comparison: read Comparison?) -> List<Letter> {
 // FNU stands for "first name unknown". Its letters come from nowhere in the passport.
 fn filler() -> List<Letter> {
   ['F', 'N', 'U'].map(code => Letter { code, typed: code, id: -1 })
+}
+
+// The rest of this file is for the claims, and is never run.
+
+// Each field of the ticket spells that field of the passport, and FNU stands beside a single name.
+pub spec fn is_name_of(ticket: Name, passport: Name, is_in_full: Bool) -> Bool {
+  is_spelling(ticket.surname, passport.surname, is_in_full)
+    and if passport.is_single() {
+      bytes_of(ticket.given) == "FNU".bytes
+    } else {
+      is_spelling(ticket.given, passport.given, is_in_full)
+    }
+}
+
+// `written` has the printed letters in order, and no others. It may lack an accent's extra letter,
+// and unless it's in full, letters of a middle name.
+spec fn is_spelling(written: [Letter], printed: [Letter], is_in_full: Bool) -> Bool {
+  last = printed.last() else return written.size == 0
+  earlier = printed[..printed.size - 1]
+  may_lack = last.is_optional or (last.part == :middle and not is_in_full)
+  (may_lack and is_spelling(written, earlier, is_in_full))
+    or (written.last() == some(Letter { ..last, is_optional: false })
+      and is_spelling(written[..written.size - 1], earlier, is_in_full))
 }
