@@ -3,7 +3,6 @@ import ./arrangement { Arrangement, as_printed, rearrangements }
 import ./arrangement_spec { has_arrangement, has_every_letter, is_arrangement, is_formatted_as }
 import ./comparison { Comparison }
 import ./comparison_spec { has_whole_name }
-import ./excuses
 import ./formatting_proof { marking_keeps_formatting }
 import ./formatting_spec { is_booked_from }
 import ./lineup { is_recognizable }
@@ -11,9 +10,10 @@ import ./name { Letter, Name, plainly }
 import ./pair_field { pair_field }
 import ./pairing_spec { shares_opening }
 import ./policy { least_room }
+import ./title_marks
 
 pub fn compare(booked: Name, passport: Name) -> Comparison {
-  spec as_read = excuses.with_word_titles_marked(booked, passport)
+  spec as_read = title_marks.before_arranging(booked, passport)
 
   // No letter of the passport is left out of the comparison.
   claim has_every_letter(result.surname.passport, result.given.passport, passport)
@@ -55,7 +55,7 @@ pub fn compare(booked: Name, passport: Name) -> Comparison {
     if is_booked_from(booked, passport, it.surname, it.given) { result.changes() == 0 }
   }
 
-  marked = excuses.with_word_titles_marked(booked, passport)
+  marked = title_marks.before_arranging(booked, passport)
   prove every it: Arrangement {
     if is_booked_from(booked, passport, it.surname, it.given) { is_formatted_as(marked, it) }
   } by {
@@ -80,7 +80,7 @@ fn choose(booked: Name, passport: Name, marked: Name, tried: [Arrangement]) -> C
   if best.changes() == fewest or not passport.has_extra_letters() { return best }
 
   plain = passport.plain()
-  plain_marked = excuses.with_word_titles_marked(booked, plain)
+  plain_marked = title_marks.before_arranging(booked, plain)
   (if_plain, _) = best_of(plain_marked, [as_printed(plain)] + rearrangements(plain, plain_marked))
   arrangement = tried.first_where(it => {
     plainly(it.surname) == if_plain.surname.passport
@@ -121,7 +121,7 @@ fn best_of(marked: Name, tried: [Arrangement]) -> (Comparison, Int) {
 pub fn is_match(booked: Name, passport: Name) -> Bool {
   claim if compare(booked, passport) returns full { result == (full.changes() == 0) }
 
-  marked = excuses.with_word_titles_marked(booked, passport)
+  marked = title_marks.before_arranging(booked, passport)
   if fits_as(marked, as_printed(passport)) { return true }
   prove if compare(booked, passport) returns full and full.changes() == 0 {
     full.surname.passport != passport.surname or full.given.passport != passport.given

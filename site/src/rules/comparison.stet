@@ -1,7 +1,6 @@
 // A booked name that has been lined up with a passport's, and what can be said of the difference.
 import ./arrangement { Layout }
 import ./comparison_spec { shows_first_name }
-import ./excuses { Ending }
 import ./first_name
 import ./joined_initials
 import ./lineup { Move }
@@ -11,6 +10,7 @@ import ./pair_field { fields, pair_field }
 import ./pairing { Pairing }
 import ./pairing_spec { rests_on_joined_initial }
 import ./policy { letter_limit }
+import ./slot { Ending }
 
 // `booked` has its titles marked.
 pub data Comparison { booked: Name, layout: Layout, surname: Pairing, given: Pairing }

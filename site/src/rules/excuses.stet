@@ -2,36 +2,17 @@
 // An excuse is only an offer. The line-up takes it where that saves a change.
 import ./excuses_spec {
   excuses_additions, excuses_cut_fillers, excuses_each, excuses_middle_name, excuses_omissions,
-  excuses_spare_field, is_marked, spares_own_letters,
+  excuses_spare_field, spares_own_letters,
 }
 import ./formatting_spec {
-  field_of, has_initial, is_cut_filler, is_initial, is_middle_name, is_title_word, leaves_enough,
-  may_follow_title, repeats_other, room_in, spells_at,
+  field_of, has_initial, is_cut_filler, is_initial, is_middle_name, leaves_enough, may_follow_title,
+  repeats_other, room_in, spells_at,
 }
-import ./lineup { Excuse, Field, Quirk, count_changes, is_recognizable, line_up }
+import ./lineup { Excuse, Field, Quirk, count_changes, line_up }
 import ./lineup_spec { is_excused }
-import ./name { Letter, Name, fillers, joined, spaced, titles, word_spans, word_titles }
-import ./policy { least_room, line_room, surname_room }
-
-pub table Slot | label: Str {
-  surname      | "Surname"
-  given        | "Given names"
-}
-
-// A field either has the whole of its name, or the name ran on past the field's last place.
-pub type Ending = whole | cut
-
-pub fn letters_in(name: Name, slot: Slot) -> List<Letter> {
-  if slot == :surname { name.surname } else { name.given }
-}
-
-fn room_for(booked: Name, slot: Slot) -> Int {
-  if slot == :surname { surname_room } else { line_room - booked.surname.size }
-}
-
-pub fn is_full(booked: Name, slot: Slot) -> Bool {
-  letters_in(booked, slot).size >= room_for(booked, slot)
-}
+import ./name { Letter, Name, fillers, joined, titles, word_spans, word_titles }
+import ./policy { least_room }
+import ./slot { Ending, Slot, is_full, letters_in, room_for }
 
 // Returns where the longest run of titles from here ends, since MSTR also begins with MS.
 fn end_of_titles(letters: [Letter], from: Size) -> Size {
@@ -42,75 +23,6 @@ fn end_of_titles(letters: [Letter], from: Size) -> Size {
   }
 
   end
-}
-
-pub fn with_word_titles_marked(booked: Name, passport: Name) -> Name {
-  Name {
-    ..booked,
-    surname: mark_word_titles(booked, :surname, passport),
-    given: mark_word_titles(booked, :given, passport),
-  }
-}
-
-fn mark_word_titles(booked: Name, slot: Slot, passport: Name) -> List<Letter> {
-  claim is_marked(result, field_of(booked, slot))
-
-  var letters = letters_in(booked, slot)
-  spans = word_spans(letters)
-
-  // LORD/JOHN is Mr. Lord, unless John has no surname.
-  if slot == :surname and spans.size == 1 and not passport.is_single() { return letters }
-
-  printed = spaced(passport.letters()).split(' ').list()
-  lacked = word_titles.filter(title => not printed.has(title))
-  is_full_line = slot == :given and is_full(booked, slot)
-  for (from, to) in spans {
-    word = joined(letters[from..to])
-    is_at_cut = is_full_line and to == letters.size
-    if not lacked.any(title => title == word or (is_at_cut and title.starts_with(word))) {
-      continue
-    }
-
-    is_only_title = lacked.has(word) and not could_be_name(letters[from..to], passport)
-    prove word.size == to - from and spells_at(field_of(booked, slot), word, from)
-    prove if is_only_title { word_titles.has(word) }
-    prove if is_only_title { is_title_word(field_of(booked, slot), from, to) }
-    for at in from..to {
-      letters[at].may_be_title = true
-      if is_only_title { letters[at].part = :title }
-    }
-  }
-
-  letters
-}
-
-// HERR MANN may be Herrmann, and LADY may be a misspelling of Leidy.
-fn could_be_name(word: [Letter], passport: Name) -> Bool {
-  printed = passport.letters()
-  passport.spells(word) or word_spans(printed).any(((from, to)) => {
-    is_recognizable(line_up(Field { letters: copy word }, spelled_either_way(printed[from..to])))
-  })
-}
-
-// Marks each word that can only be a title: the passport lacks it, and it isn't the whole surname.
-pub fn with_titles_marked(booked: Name, slot: Slot, facing: [Letter]) -> List<Letter> {
-  claim is_marked(result, field_of(booked, slot))
-
-  var letters = letters_in(booked, slot)
-  spans = word_spans(letters)
-  is_lone_surname = slot == :surname and spans.size == 1
-  for (from, to) in spans {
-    word = joined(letters[from..to])
-    if not is_lone_surname and titles.has(word) and not is_within(word, facing) {
-      for at in from..to { letters[at].part = :title }
-    }
-  }
-
-  letters
-}
-
-fn is_within(word: Str, letters: [Letter]) -> Bool {
-  joined(letters).contains(word) or joined(letters.filter(it => not it.is_optional)).contains(word)
 }
 
 // `facing` is the part of the passport's name that this field is compared with.
@@ -310,7 +222,9 @@ fn begins_given_name(rest: [Letter], facing: [Letter]) -> Bool {
     < count_changes(line_up(booked, spelled_either_way(surname)))
 }
 
-fn spelled_either_way(letters: [Letter]) -> Field { Field { letters, excuses: accents(letters) } }
+pub fn spelled_either_way(letters: [Letter]) -> Field {
+  Field { letters, excuses: accents(letters) }
+}
 
 fn trailing_titles(letters: [Letter], to: Size, may_be_joined: Bool = false) -> List<Excuse> {
   claim every excuse in result { excuse.to == to }

@@ -1,5 +1,4 @@
 // Says which excuses have to be offered, and which may not be. None of this is run.
-import ./excuses { Ending, Slot }
 import ./formatting_spec {
   ends_in_title, field_of, has_initial, is_cut_filler, is_one_of, leaves_enough, looks_like_title,
   may_be_left_out, may_follow_title, other_field, repeats_other, room_in, spells_at,
@@ -7,6 +6,7 @@ import ./formatting_spec {
 import ./lineup { Excuse }
 import ./lineup_spec { is_excused }
 import ./name { Letter, Name, fillers, titles }
+import ./slot { Ending, Slot }
 
 // Marking changes no letter or space, and takes only a word that spells a title for one.
 pub spec fn is_marked(marked: [Letter], before: [Letter]) -> Bool {

@@ -1,5 +1,4 @@
 // The steps from what the booking system did to a field, to a line-up that changes nothing.
-import ./excuses { Ending, Slot }
 import ./excuses_spec { excuses_additions, excuses_gaps, excuses_omissions, is_marked }
 import ./formatting_spec {
   Placement, field_of, has_initial, has_name, is_formatted, is_placed, is_written, looks_like_title,
@@ -7,6 +6,7 @@ import ./formatting_spec {
 import ./lineup { Field }
 import ./lineup_spec { is_excused, is_explained }
 import ./name { Letter, Name }
+import ./slot { Ending, Slot }
 
 // These are the booked field and the printed letters, with every excuse that's due to them.
 pub spec fn are_ready(

@@ -1,8 +1,8 @@
 // Says what the booking system may do to any name, for the claim that none of it is counted. It
 // shares only the policy's lists and numbers with the code. None of this is run.
-import ./excuses { Slot }
-import ./name { Letter, Name, is_word, fillers, titles, word_titles }
+import ./name { Letter, Name, fillers, is_word, titles, word_titles }
 import ./policy { line_room, surname_room }
+import ./slot { Slot }
 
 // The letters `start..end` of a booked field stand for the first `kept` letters of a name.
 pub data Placement { start: Size, end: Size, kept: Size }

@@ -1,12 +1,12 @@
 // Initials that are joined to the first name or run together, as in JOHNA or JOHN MD. This offers
 // the excuses for them, and then finds those that a line-up has relied on.
-import ./excuses { Ending, Slot }
 import ./excuses_spec { spares_own_letters }
 import ./formatting_spec { is_middle_name }
 import ./lineup { Excuse, Field, Step }
 import ./name { Letter, Part, word_spans }
 import ./pairing { Pairing, pair }
 import ./pairing_spec { is_joined_initial, rests_on_joined_initial }
+import ./slot { Ending, Slot }
 
 // Adds the excuses for one joined initial, and then for several, wherever they save a change.
 pub fn with_excuses(slot: Slot, ending: Ending, booked: Field, take passport: Field) -> Field {

@@ -64,7 +64,12 @@ pub fn Name.letters(self) -> List<Letter> { @surname + @given }
 // Whether the word is anywhere in the name, with its accents either dropped or spelled out.
 pub fn Name.spells(self, word: [Letter]) -> Bool {
   whole = joined(@letters())
-  whole.contains(joined(word)) or whole.contains(joined(plainly(word)))
+  in_either_spelling(word, spelling => whole.contains(spelling))
+}
+
+// Whether the letters pass this check with their accents either spelled out or dropped.
+pub fn in_either_spelling(letters: [Letter], passes: fn(Str) -> Bool) -> Bool {
+  passes(joined(letters)) or passes(joined(plainly(letters)))
 }
 
 // Spells each accent as its plain letter.

@@ -1,5 +1,5 @@
 // Pairs one field of the booking with some of the passport's letters, as a whole name or a cut one.
-import ./excuses { Ending, Slot }
+import ./excuses
 import ./excuses_spec { is_marked, spares_own_letters }
 import ./formatting_proof { formatting_is_explained, is_formatted_with }
 import ./formatting_spec { field_of, is_formatted, room_in }
@@ -9,6 +9,8 @@ import ./lineup_spec { is_explained, is_lineup }
 import ./name { Letter, Name }
 import ./pairing { Pairing, pair }
 import ./pairing_spec { has_own_letters, shares_opening }
+import ./slot { Ending, Slot, is_full }
+import ./title_marks
 
 pub fn pair_field(booked: Name, slot: Slot, passport: [Letter]) -> Pairing {
   claim result == pair_ending(booked, slot, passport, result.ending)
@@ -18,7 +20,7 @@ pub fn pair_field(booked: Name, slot: Slot, passport: [Letter]) -> Pairing {
   claim if result.changes() == 0 { shares_opening(field_of(booked, slot), passport) }
 
   whole = pair_ending(booked, slot, passport, :whole)
-  if not excuses.is_full(booked, slot) { return whole }
+  if not is_full(booked, slot) { return whole }
 
   cut = pair_ending(booked, slot, passport, :cut)
   if cost(cut) < cost(whole) and not takes_title_for_name(booked, cut) { cut } else { whole }
@@ -72,7 +74,7 @@ pub fn fields(booked: Name, slot: Slot, passport: [Letter], ending: Ending) -> (
   claim is_marked(result.0.letters, field_of(booked, slot))
 
   booked_field = Field {
-    letters: excuses.with_titles_marked(booked, slot, passport),
+    letters: title_marks.for_pairing(booked, slot, passport),
     excuses: excuses.for_booking(booked, slot, passport, ending),
   }
 

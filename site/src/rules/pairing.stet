@@ -1,9 +1,9 @@
 // One field of the booking, lined up with the letters of the passport that belong there.
-import ./excuses { Ending, Slot }
 import ./lineup {
   Field, Step, count_changes, has_half_of, is_recognizable, line_up_keeping_spelling,
 }
 import ./name { Letter }
+import ./slot { Ending, Slot }
 
 pub type Pairing {
   pub readonly slot: Slot,
