@@ -1,29 +1,19 @@
 // Finds the letters whose absence from the other side would be explained by formatting.
 // An excuse is only an offer. The line-up takes it where that saves a change.
+import ./cut_words { cut_fillers, cut_repeats, cut_titles }
 import ./excuses_spec {
-  excuses_additions, excuses_cut_fillers, excuses_each, excuses_middle_name, excuses_omissions,
-  excuses_spare_field, spares_own_letters,
+  excuses_additions, excuses_each, excuses_middle_name, excuses_omissions, excuses_spare_field,
+  spares_own_letters,
 }
 import ./formatting_spec {
-  field_of, has_initial, is_cut_filler, is_initial, is_middle_name, leaves_enough, may_follow_title,
-  repeats_other, room_in, spells_at,
+  field_of, has_initial, is_initial, is_middle_name, leaves_enough, may_follow_title, repeats_other,
+  room_in, spells_at,
 }
 import ./lineup { Excuse, Field, Quirk, count_changes, line_up }
 import ./lineup_spec { is_excused }
-import ./name { Letter, Name, fillers, joined, titles, word_spans, word_titles }
+import ./name { Letter, Name, fillers, has_at, joined, titles, word_spans, word_titles }
 import ./policy { least_room }
-import ./slot { Ending, Slot, is_full, letters_in, room_for }
-
-// Returns where the longest run of titles from here ends, since MSTR also begins with MS.
-fn end_of_titles(letters: [Letter], from: Size) -> Size {
-  var end = from
-  known = if letters.get(from)?.may_be_title == true { titles + word_titles } else { titles }
-  for title in known {
-    if has_at(letters, title, from) { end = max(end, end_of_titles(letters, from + title.size)) }
-  }
-
-  end
-}
+import ./slot { Ending, Slot, letters_in, room_for }
 
 // `facing` is the part of the passport's name that this field is compared with.
 pub fn for_booking(booked: Name, slot: Slot, facing: [Letter], ending: Ending) -> List<Excuse> {
@@ -250,21 +240,6 @@ fn trailing_titles(letters: [Letter], to: Size, may_be_joined: Bool = false) -> 
   found
 }
 
-// A full line may end partway through a title.
-fn cut_titles(booked: Name, slot: Slot) -> List<Excuse> {
-  if slot == :surname or not is_full(booked, slot) { return [] }
-  to = booked.given.size
-  var found = List<Excuse>()
-  for from in 0..to {
-    ending = joined(booked.given[from..])
-    if titles.any(title => title.starts_with(ending)) {
-      found.push(Excuse { from, to, quirk: :title })
-    }
-  }
-
-  found
-}
-
 // Finds what a system may have put in a field for which the passport has no name.
 fn spare_field(booked: Name, slot: Slot) -> List<Excuse> {
   claim excuses_spare_field(result, booked, slot)
@@ -276,68 +251,7 @@ fn spare_field(booked: Name, slot: Slot) -> List<Excuse> {
   other = joined(if slot == :surname { booked.given } else { booked.surname })
   prove if repeats_other(booked, slot, other.size) { spells_at(letters, other, 0) }
   found.append(everywhere(letters, other, :repeat))
-
-  // On a full line the repeat is cut short, and a title may still follow it.
-  if slot == :surname or not is_full(booked, slot) { return found }
-  room = room_for(booked, slot) - end_of_titles(letters, 0)
-  for size in max(room, 1)..=min(letters.size, booked.surname.size) {
-    invariant excuses_spare_field(found, booked, slot)
-
-    found.append(everywhere(letters, joined(booked.surname[..size]), :repeat))
-  }
-
-  found
-}
-
-// A full line may end partway through a filler, and a title may still follow it.
-fn cut_fillers(booked: Name, slot: Slot) -> List<Excuse> {
-  claim excuses_cut_fillers(result, booked, slot)
-  claim terminates
-  claim never panics
-
-  if slot == :surname { return [] }
-  letters = booked.given
-  var found = List<Excuse>()
-  for to in max(room_for(booked, slot), 1)..letters.size + 1 {
-    invariant every end in 1..to {
-      if is_cut_filler(booked, slot, end) { is_excused(found, 0, end) }
-    }
-
-    if is_at_edge(letters, to) {
-      found.append(fillers.flat_map(word => starts_ending_at(letters, word, to)))
-    }
-  }
-
-  found
-}
-
-// Finds each start of the word that ends here, unless it's the end of a name, as the N of HASSAN
-// is.
-fn starts_ending_at(letters: [Letter], word: Str, to: Size) -> List<Excuse> {
-  proved require to <= letters.size
-  claim if 0 < to <= word.size and spells_at(letters, word.bytes[..to], 0) {
-    is_excused(result, 0, to)
-  }
-
-  var found = List<Excuse>()
-  for from in max(to - word.size, 0)..to {
-    invariant if from > 0 and to <= word.size and spells_at(letters, word.bytes[..to], 0) {
-      is_excused(found, 0, to)
-    }
-
-    is_start = every at in from..to { Int(letters[at].code) == Int(word[at - from]) }
-    if is_start and is_at_edge(letters, from) { found.push(Excuse { from, to, quirk: :filler }) }
-  }
-
-  found
-}
-
-// Whether a word or a title begins or ends here.
-fn is_at_edge(letters: [Letter], at: Size) -> Bool {
-  at == 0
-    or at >= letters.size
-    or letters[at].gap == :space
-    or titles.any(title => has_at(letters, title, at) or has_at(letters, title, at - title.size))
+  found + cut_repeats(booked, slot).flat_map(start => everywhere(letters, start, :repeat))
 }
 
 fn everywhere(letters: [Letter], word: Str, quirk: Quirk) -> List<Excuse> {
@@ -349,11 +263,4 @@ fn everywhere(letters: [Letter], word: Str, quirk: Quirk) -> List<Excuse> {
   }
 
   found
-}
-
-fn has_at(letters: [Letter], word: Str, from: Int) -> Bool {
-  claim result == spells_at(letters, word, from)
-
-  to = from + word.size
-  0 <= from < to <= letters.size and joined(letters[from..to]) == word
 }

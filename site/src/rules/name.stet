@@ -1,5 +1,6 @@
 // Reads what the agent typed as a name made of the letters A to Z.
 import unicode
+import ./formatting_spec { spells_at }
 import ./latin
 import ./policy { line_room }
 
@@ -67,6 +68,16 @@ pub fn Name.spells(self, word: [Letter]) -> Bool {
   in_either_spelling(word, spelling => whole.contains(spelling))
 }
 
+// Whether the letters `from..to` of the given names reach the end of the line, and are the start of
+// `word`. So they may be all that the system kept of it.
+pub fn Name.has_cut_word(self, word: Str, from: Size, to: Size) -> Bool {
+  proved require from <= to <= @given.size
+
+  @surname.size + to >= line_room
+    and to - from <= word.size
+    and every at in from..to { Int(@given[at].code) == Int(word[at - from]) }
+}
+
 // Whether the letters pass this check with their accents either spelled out or dropped.
 pub fn in_either_spelling(letters: [Letter], passes: fn(Str) -> Bool) -> Bool {
   passes(joined(letters)) or passes(joined(plainly(letters)))
@@ -105,6 +116,13 @@ pub fn joined(letters: [Letter]) -> Text {
   var text = ""
   for letter in letters { text.push_char(letter.code) }
   text
+}
+
+pub fn has_at(letters: [Letter], word: Str, from: Int) -> Bool {
+  claim result == spells_at(letters, word, from)
+
+  to = from + word.size
+  0 <= from < to <= letters.size and joined(letters[from..to]) == word
 }
 
 // Returns the start and the end of each word. A hyphen doesn't end a word.
@@ -152,12 +170,12 @@ pub fn read_passport(surname: Str, given: Str) -> Name {
   Name { ..name, is_machine_read: surname.has('<') or given.has('<') }
 }
 
-// Returns a booked name as a passport would have it.
+// Returns a booked name as a passport would have it, without titles or fillers. A filler that's cut
+// goes too, if it's all that the given names have after their titles.
 pub fn Name.as_passport(self) -> Name? {
-  own = joined(without_titles(@given))
-  has_cut_filler = @letters().size >= line_room
-    and not @surname.is_empty()
-    and fillers.any(word => word.starts_with(own))
+  start = @given.size - without_titles(@given).size
+  has_cut_filler =
+    not @surname.is_empty() and fillers.any(word => @has_cut_word(word, start, @given.size))
   without_extras(if has_cut_filler { Name { ..self, given: [] } } else { self }) catch _ {
     return none
   }

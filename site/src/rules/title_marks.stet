@@ -1,12 +1,13 @@
 // Marks the booked words that are titles, so that their letters match nothing. That takes two
 // stages, since a word such as LADY is judged by the whole passport, and MR only by the letters
 // that its field is paired with.
+import ./cut_words { is_cut_word_title }
 import ./excuses { spelled_either_way }
 import ./excuses_spec { is_marked }
 import ./formatting_spec { field_of, is_title_word, spells_at }
 import ./lineup { Field, is_recognizable, line_up }
 import ./name { Letter, Name, in_either_spelling, joined, spaced, titles, word_spans, word_titles }
-import ./slot { Slot, is_full, letters_in }
+import ./slot { Slot, letters_in }
 
 // The first stage marks the `word_titles`, before any arrangement of the passport is tried.
 pub fn before_arranging(booked: Name, passport: Name) -> Name {
@@ -28,13 +29,11 @@ fn mark_word_titles(booked: Name, slot: Slot, passport: Name) -> List<Letter> {
 
   printed = spaced(passport.letters()).split(' ').list()
   lacked = word_titles.filter(title => not printed.has(title))
-  is_full_line = slot == :given and is_full(booked, slot)
   for (from, to) in spans {
     word = joined(letters[from..to])
-    is_at_cut = is_full_line and to == letters.size
-    if not lacked.any(title => title == word or (is_at_cut and title.starts_with(word))) {
-      continue
-    }
+    may_be_title =
+      lacked.any(title => title == word or is_cut_word_title(booked, slot, title, (from, to)))
+    if not may_be_title { continue }
 
     is_only_title = lacked.has(word) and not could_be_name(letters[from..to], passport)
     prove word.size == to - from and spells_at(field_of(booked, slot), word, from)
