@@ -23,6 +23,9 @@ pub fn Comparison.pairings(self) -> List<Pairing> { [@surname, @given] }
 
 pub fn Comparison.changes(self) -> Int { @surname.changes() + @given.changes() }
 
+// Whether nothing is counted, and no name is in the wrong field.
+pub fn Comparison.matches_in_place(self) -> Bool { @changes() == 0 and @layout == :straight }
+
 pub fn Comparison.has_joined_initial(self) -> Bool {
   claim result == (rests_on_joined_initial(@surname) or rests_on_joined_initial(@given))
 

@@ -219,19 +219,6 @@ pub fn conduct(call: Call) -> Interview {
   Interview { now, from_original, asked, ruling }
 }
 
-// Whether the booking matches as it stands, going by what's known of its history so far.
-fn may_be_left(booking: Booking, now: Comparison, from_original: Comparison?) -> Bool {
-  if now.changes() > 0 or now.layout != :straight { return false }
-
-  // Once ALEX has been corrected to ALEXAND, it may fill the line and pass for Alexandrina.
-  is_far = from_original?.is_small() == false
-  if not is_far { return true }
-  if booking.last_change is some(change) { return change == :documented }
-
-  // JEAN PIERRE has only gained a middle name, unless it stands for Jean-Pierre.
-  change_so_far(Booking { ..booking, name: now.booked_with_hyphens() })?.is_small() != true
-}
-
 // Each `try` stops the interview at a question that has no answer yet.
 fn inquire(
   call: Call,
@@ -243,31 +230,60 @@ fn inquire(
   claim if result is none { asked.last() is some(last) and is_open(call, last) }
 
   if awaits_printed_name(call.passport, now, edit asked) { return none }
-  if may_be_left(call.booking, now, from_original) {
-    if now.cuts_more_than_middle_names() { _ = try ask_history(call, from_original, edit asked) }
-    remedy = try confirmed(:leave, [now], call.answers, edit asked)
-    if remedy != :leave and try find_seat(call, edit asked) is :taken(holder) {
-      return :already_booked(holder)
-    }
 
-    return remedy
-  }
-
-  // The companions come before the history, unless it's the history that rules out a booking which
-  // matches, or that calls for the printed name.
-  is_history_first = (now.changes() == 0 and now.layout == :straight)
-    or (call.passport.is_machine_read and from_original is some(it) and it.changes() > 0)
-  if is_history_first {
-    known = try ask_history(call, from_original, edit asked)
-    if awaits_printed_name(call.passport, known, edit asked) { return none }
-  }
-
-  if try find_seat(call, edit asked) is :taken(holder) { return :already_booked(holder) }
-  counted = if is_history_first {
-    try from_original
+  // The history comes first if it decides whether a match stands, or calls for the printed name.
+  is_left = may_be_left(call.booking, now, from_original)
+  opens_with_history = if is_left {
+    now.cuts_more_than_middle_names()
   } else {
-    try ask_history(call, from_original, edit asked)
+    now.matches_in_place() or (from_original is some(it) and needs_printed_name(call.passport, it))
   }
+
+  if opens_with_history { _ = try ask_history(call, from_original, edit asked) }
+  if is_left { return confirm_match(call, now, edit asked) }
+  if from_original is some(it) and awaits_printed_name(call.passport, it, edit asked) {
+    return none
+  }
+
+  // No name is changed without its history, but the companions may make that needless.
+  if try find_seat(call, edit asked) is :taken(holder) { return :already_booked(holder) }
+  counted = try ask_history(call, from_original, edit asked)
+  choose_change(call, now, counted, edit asked)
+}
+
+// Whether the booking matches as it stands, going by what's known of its history so far.
+fn may_be_left(booking: Booking, now: Comparison, from_original: Comparison?) -> Bool {
+  if not now.matches_in_place() { return false }
+
+  // Once ALEX has been corrected to ALEXAND, it may fill the line and pass for Alexandrina.
+  is_far = from_original?.is_small() == false
+  if not is_far { return true }
+  if booking.last_change is some(change) { return change == :documented }
+
+  // JEAN PIERRE has only gained a middle name, unless it stands for Jean-Pierre.
+  change_between(booking.original(), now.booked_with_hyphens())?.is_small() != true
+}
+
+// Only the date of birth beside a joined initial can still rule out a booking that may be left.
+fn confirm_match(call: Call, now: Comparison, edit asked: List<Question>) -> Remedy? {
+  remedy = try confirmed(:leave, [now], call.answers, edit asked)
+  if remedy != :leave and try find_seat(call, edit asked) is :taken(holder) {
+    return :already_booked(holder)
+  }
+
+  remedy
+}
+
+// `counted` compares the passport with the name first booked.
+fn choose_change(
+  call: Call,
+  now: Comparison,
+  counted: Comparison,
+  edit asked: List<Question>,
+) -> Remedy? {
+  proved require call.booking.original() is some(original)
+    and compare(original, call.passport) == counted
+  claim if result is none { asked.last() is some(last) and is_open(call, last) }
 
   is_formatting = now.changes() == 0
   if is_formatting and counted.is_small() {
@@ -282,7 +298,6 @@ fn inquire(
   var remedy = Remedy.respell
   if not counted.is_small() {
     asked.push(:reason)
-    prove call.booking.original() is some(original) and compare(original, call.passport) == counted
     :documented(reason) = try accepted(call.answers.explanation, counted) else return :refuse(:name)
     remedy = :rename(reason)
   }
@@ -298,9 +313,22 @@ fn inquire(
 // Even a cut or a move needs the history, since an earlier agent may have taken the first step.
 // Enough moves would turn RONALD into ARNOLD.
 fn ask_history(call: Call, from_original: Comparison?, edit asked: List<Question>) -> Comparison? {
-  asked.push(:earlier_changes)
-  if call.booking.history is :changed(_) { asked.push(:original_name) }
+  asked.append(history_still_to_ask(call.booking.history is :changed(_), asked))
   from_original
+}
+
+// Returns the questions about a booking's history, less any that are already among `asked`.
+pub fn history_still_to_ask(was_changed: Bool, asked: [Question]) -> List<Question> {
+  var questions = List<Question>()
+  if not asked.has(:earlier_changes) { questions.push(:earlier_changes) }
+  if was_changed and not asked.has(:original_name) { questions.push(:original_name) }
+  questions
+}
+
+// Returns what was asked, with the history where `inquire` would have put it if it had been needed.
+pub fn Interview.asked_with_history(self, was_changed: Bool) -> List<Question> {
+  history = history_still_to_ask(was_changed, @asked)
+  if @now.matches_in_place() { history + @asked } else { @asked + history }
 }
 
 type OtherSeat = not_found | taken(holder: Companion)
@@ -315,6 +343,8 @@ fn find_seat(call: Call, edit asked: List<Question>) -> OtherSeat? {
   claim if result is none { asked.last() is some(last) and is_open(call, last) }
   claim asked.size <= old asked.size + max(call.clashes.size, if result is none { 1 } else { 0 })
   claim if call.clashes.is_empty() and call.unread is none { asked == old asked }
+  claim asked.has(:earlier_changes) == (old asked).has(:earlier_changes)
+  claim asked.has(:original_name) == (old asked).has(:original_name)
   claim terminates
   claim never panics
 
@@ -336,8 +366,12 @@ fn find_seat(call: Call, edit asked: List<Question>) -> OtherSeat? {
 
 // A letter that's counted against a pasted line may only be that line's spelling of an accent, or
 // be there because the line was cut or misread.
+fn needs_printed_name(passport: Name, comparison: Comparison) -> Bool {
+  comparison.changes() > 0 and passport.is_machine_read
+}
+
 fn awaits_printed_name(passport: Name, comparison: Comparison, edit asked: List<Question>) -> Bool {
-  is_in_doubt = comparison.changes() > 0 and passport.is_machine_read
+  is_in_doubt = needs_printed_name(passport, comparison)
   if is_in_doubt { asked.push(:printed_name) }
   is_in_doubt
 }
@@ -427,12 +461,12 @@ fn was_respelled(booking: Booking, now: Comparison, from_original: Comparison?) 
 
   counted = from_original else return false
   if counted.edits().sorted() == now.edits().sorted() { return false }
-  change_so_far(booking) is some(change) and change.changes() > 0
+  change_between(booking.original(), booking.name) is some(change) and change.changes() > 0
 }
 
 // Compares the original with a passport in the booking's present name.
-fn change_so_far(booking: Booking) -> Comparison? {
-  compare(try booking.original(), try booking.name.as_passport())
+fn change_between(original: Name?, present: Name) -> Comparison? {
+  compare(try original, try present.as_passport())
 }
 
 // Whether the passport's holder gets this seat.

@@ -2,7 +2,9 @@
 import ./booking { Booking }
 import ./compare { is_match }
 import ./form { Form, Input, Typed, has_document, is_carried, refuses }
-import ./interview { Answers, Call, Clash, Companion, Interview, Question, Ruling, conduct }
+import ./interview {
+  Answers, Call, Clash, Companion, Interview, Question, Ruling, conduct, history_still_to_ask,
+}
 import ./name { Name }
 import ./policy { max_travelers }
 
@@ -253,18 +255,9 @@ pub fn Traveler.questions(self) -> List<Question> {
     every question in interview.asked { result.has(question) }
   }
 
-  if @interview is none and @form.lock == :whole_history { return [] }
-  asked = @interview?.asked else []
-  was_changed = @form.was_changed else return asked
-  history: List<Question> = if was_changed {
-    [:earlier_changes, :original_name]
-  } else {
-    [:earlier_changes]
-  }
-
-  // It keeps its place, which is before the date of birth.
-  at = asked.find(:birth_date) else asked.size
-  asked[..at] + history.filter(question => not asked.has(question)) + asked[at..]
+  was_changed = @form.was_changed else return @interview?.asked else []
+  if @interview is some(interview) { return interview.asked_with_history(was_changed) }
+  if @form.lock == :whole_history { [] } else { history_still_to_ask(was_changed, []) }
 }
 
 pub fn Traveler.is_checked(self) -> Bool { not @form.passport.is_blank() }

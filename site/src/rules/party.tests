@@ -2,7 +2,7 @@ import ./booking_system
 import ./compare { compare }
 import ./form { Lock }
 import ./helpers
-import ./interview { Question, Remedy }
+import ./interview { Remedy }
 
 fn traveler(booked: Str, passport: Str = "", was_changed: Bool? = none) -> Form {
   Form { booked: Typed { surname: booked }, passport: Typed { surname: passport }, was_changed }
@@ -135,6 +135,15 @@ test "Paul isn't offered a new booking over PAULA's seat, if he has his own" {
   expect asked(party) == [:birth_date, about(party, 1)] and remedy(party) is none
   party.answer_clash(0, 1, false)
   expect remedy(party) == some(Remedy.refuse(:birth_date))
+}
+
+test "an answered history that isn't needed is shown where it would have been asked" {
+  initial = Party.of([traveler("SMITH/PAULA", "Smith/Paul Anthony", was_changed: true)])
+  expect asked(initial) == [:birth_date]
+  expect initial.travelers()[0].questions() == [:earlier_changes, :original_name, :birth_date]
+
+  twins = Party.of([traveler("SMITH/MARIO", "Smith/Maria", false), traveler("SMITH/MARIA")])
+  expect twins.travelers()[0].questions() == [about(twins, 1), :earlier_changes]
 }
 
 test "a passport fits a booked name exactly when the line-up counts no letters" (
