@@ -1,5 +1,5 @@
 // What the agent has typed and answered so far about one traveler.
-import ./booking { Booking, Change, History }
+import ./booking { Change, History }
 import ./interview { Explanation }
 import ./name { Name, Problem, max_letters, spaced }
 
@@ -126,36 +126,34 @@ pub fn Form.enter(edit self, input: Input) {
   }
 }
 
-// Returns this traveler's form for the next call, given any name that this call enters. The
-// original is kept just as it was typed, since even a hyphen decides where a first name ends.
-pub fn Form.carried(self, new_name: Name?, is_documented: Bool) -> Form {
+// Returns the form for the next call, for a traveler whose name stays. They gain no earlier change.
+pub fn Form.carried(self) -> Form {
   claim is_carried(result, self)
+  claim result.booked == @booked
+    and result.history() == @history()
+    and result.last_change == @last_change
 
-  // A traveler whose name stays gains no earlier change.
-  claim if new_name is none {
-    result.booked == @booked
-      and result.history() == @history()
-      and result.last_change == @last_change
-  } else {
-    result.was_changed == true
-      and result.lock == :whole_history
-      and result.last_change
-        == some(if is_documented { Change.documented } else { Change.undocumented })
-  }
-
-  name = new_name else return Form {
+  Form {
     booked: @booked,
     was_changed: @was_changed,
     original: @original,
     last_change: @last_change,
     lock: lock_for(@history()),
   }
+}
+
+// Returns the form for the next call, once this call has entered `name`. The original is kept just
+// as it was typed, since even a hyphen decides where a first name ends.
+pub fn Form.carried_as(self, name: Name, change: Change) -> Form {
+  claim is_carried(result, self)
+  claim result.was_changed == true and result.lock == :whole_history
+  claim result.last_change == some(change)
 
   Form {
     booked: typed(name),
     was_changed: true,
     original: @first_booked() else panic("a booking is only changed once its history is known"),
-    last_change: if is_documented { :documented } else { :undocumented },
+    last_change: change,
     lock: :whole_history,
   }
 }

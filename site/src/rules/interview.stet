@@ -1,5 +1,5 @@
 // Decides what to ask about a call, and what to do once enough is known.
-import ./booking { Booking }
+import ./booking { Booking, Change }
 import ./compare { compare }
 import ./comparison { Comparison }
 import ./comparison_spec { has_whole_name }
@@ -472,4 +472,11 @@ fn change_between(original: Name?, present: Name) -> Comparison? {
 // Whether the passport's holder gets this seat.
 pub fn Remedy.accepts(self) -> Bool { self is not (:refuse(_) | :already_booked(_)) }
 
-pub fn Remedy.changes_booking(self) -> Bool { @accepts() and self != :leave }
+// Returns none if the booked name stays as it is.
+pub fn Remedy.change(self) -> Change? {
+  match self {
+    :rename(_) => :documented
+    :rearrange | :restore | :respell => :undocumented
+    :leave | :refuse(_) | :already_booked(_) => none
+  }
+}

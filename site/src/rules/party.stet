@@ -267,7 +267,13 @@ pub fn Traveler.is_waiting(self) -> Bool { @is_checked() and @ruling() is none }
 // Returns the name to enter, if this call changes it.
 pub fn Traveler.new_name(self) -> Name? {
   ruling = try @ruling()
-  if ruling.remedy.changes_booking() { ruling.ticket } else { none }
+  if ruling.remedy.change() is none { none } else { ruling.ticket }
+}
+
+fn Traveler.next_form(self) -> Form {
+  ruling = @ruling() else return @form.carried()
+  change = ruling.remedy.change() else return @form.carried()
+  @form.carried_as(ruling.ticket, change)
 }
 
 pub fn is_settled(travelers: [Traveler]) -> Bool {
@@ -312,9 +318,11 @@ pub fn Party.next_call(self) -> Party? {
     }
 
     if not traveler.form.is_empty() {
-      is_documented = traveler.ruling()?.remedy is some(:rename(_))
-      prove if is_documented { traveler.form.explanation is some(:documented(_)) }
-      forms[traveler.id] = traveler.form.carried(traveler.new_name(), is_documented: is_documented)
+      prove if traveler.ruling()?.remedy is some(:rename(_)) {
+        traveler.form.explanation is some(:documented(_))
+      }
+
+      forms[traveler.id] = traveler.next_form()
     }
   }
 
