@@ -41,29 +41,31 @@ view Page() {
 
 // The chosen traveler's own names and interview.
 view Chosen() {
+  live is_alone = desk.travelers.size == 1
+
   <div class="interview">
     <Names/>
     if desk.interview is some(interview) {
       <Lineups interview={interview}/>
+    } else if @is_alone {
+      <Samples/>
+    }
+    if not desk.questions.is_empty() or desk.advice is not none {
       <div class="guide">
         if not desk.questions.is_empty() { <Questions/> }
         if desk.advice is some(advice) {
           <Outcome advice={advice}/>
         }
       </div>
-      if desk.advice is some(advice) and not advice.readback.is_empty() {
-        <Readback passages={advice.readback}/>
-      }
-    } else if not desk.questions.is_empty() {
-      if desk.travelers.size == 1 { <Samples/> }
-      <div class="guide"><Questions/></div>
-    } else if desk.travelers.size == 1 {
-      <Samples/>
+    } else if @is_alone {
       <Introduction/>
     } else {
       <p class="panel guide prompt">
         "To check traveler {desk.chosen.number}, type both the name on the booking and the name in the passport."
       </p>
+    }
+    if desk.advice is some(advice) and not advice.readback.is_empty() {
+      <Readback passages={advice.readback}/>
     }
   </div>
 }
