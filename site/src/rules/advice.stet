@@ -28,6 +28,10 @@ pub data Advice {
   readback: List<Passage>,
 }
 
+pub fn Advice.proof_in_words(self) -> Text {
+  if @proof.is_empty() { "None" } else { @proof.join("; ") }
+}
+
 table summary(remedy: Remedy) -> (Verdict, Str, Str) {
   :leave             => (:formatting, "No change is needed", "Leave the booking as")
   :rearrange         => (:formatting, "Put the names in the right fields", "Enter the name as")

@@ -12,6 +12,10 @@ pub data Bill {
   new_fares: List<Text>,
 }
 
+// The summary and the call note give these two lines in the same words.
+pub const reissue_label: Text = "{Charge.partner_reissue.label}, once for the booking"
+pub const new_fare_label: Text = "New fare, apart from the total"
+
 // Returns none until somebody has an outcome, and nobody is waiting.
 pub fn bill_for(travelers: [Traveler]) -> Bill? {
   claim (result is not none)

@@ -1,7 +1,7 @@
 // The note that the agent pastes into the booking's record, so that the next agent has the
 // original.
 import ./advice { Advice, advice_for }
-import ./bill { Bill, bill_for }
+import ./bill { Bill, bill_for, new_fare_label, reissue_label }
 import ./columns { findings }
 import ./interview { Call, Interview }
 import ./party { Traveler }
@@ -27,13 +27,9 @@ fn about_all(travelers: [Traveler], bill: Bill) -> Text {
   var lines = travelers
     .filter(it => not it.is_checked() and not it.form.is_empty())
     .map(it => "Not checked: traveler {it.number}, {it.form.label()}")
-  reissue = Charge.partner_reissue
-  if bill.has_reissue {
-    lines.push("{reissue.label}, once for the booking: ${reissue.dollars}")
-  }
-
+  if bill.has_reissue { lines.push("{reissue_label}: ${Charge.partner_reissue.dollars}") }
   lines.push("Total: ${bill.total}")
-  for name in bill.new_fares { lines.push("New fare, apart from the total: {name}") }
+  for name in bill.new_fares { lines.push("{new_fare_label}: {name}") }
   lines.join("\n")
 }
 
@@ -53,7 +49,7 @@ fn about_one(call: Call, interview: Interview, advice: Advice) -> Text {
     if advice.line is some(line) { "{advice.instruction}: {line}" } else { advice.instruction }
   )
   lines.extend(advice.notes)
-  lines.push("Proof: {if advice.proof.is_empty() { "None" } else { advice.proof.join("; ") }}")
+  lines.push("Proof: {advice.proof_in_words()}")
   lines.push("Fee: {advice.fee}")
   lines.join("\n")
 }

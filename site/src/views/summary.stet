@@ -2,26 +2,27 @@
 import fields
 import extra/data_table
 import ../desk
-import ../rules/advice { advice_for, standing }
-import ../rules/bill { Bill, bill_for }
+import ../rules/advice { Advice, advice_for, standing }
+import ../rules/bill { Bill, bill_for, new_fare_label, reissue_label }
 import ../rules/party { Traveler }
 import ../rules/policy { Charge }
 import ./name_text { NameText, TextWithNames }
 import ./outcome { Closing }
 
-data Row {
-  id: Int,
-  traveler: Text,
-  outcome: Text,
-  name: Text,
-  proof: Text,
-  fee: Text,
-  share: Text,
-  // The names that the cells mention.
-  booked: Text,
-  to_enter: Text?,
-  original: Text?,
+table Column | label: Str {
+  traveler   | "Traveler"
+  outcome    | "Outcome"
+  name       | "Name to enter"
+  proof      | "Proof"
+  fee        | "Fee"
+  share      | "Share"
 }
+
+// `names` are those that the text mentions, which may only break between words.
+data Cell { text: Text = "", names: List<Text> = [] }
+
+// It has a cell for each column, in order.
+data Row { id: Int, cells: List<Cell> }
 
 Row is fields.Fields
 
@@ -29,55 +30,47 @@ fn rows_for(travelers: [Traveler], bill: Bill?) -> List<Row> {
   var rows = List<Row>()
   for at, traveler in travelers {
     share = if bill is some(it) { it.shares[at] } else { none }
-    if not traveler.form.is_empty() { rows.push(row_for(traveler, share)) }
+    if traveler.form.is_empty() { continue }
+    advice = advice_for(traveler, true)
+    cells = Column.all.map(column => cell_for(column, traveler, advice, share))
+    rows.push(Row { id: traveler.id, cells })
   }
 
   rows
 }
 
-fn row_for(traveler: Traveler, share: Int?) -> Row {
-  open = Row {
-    id: traveler.id,
-    traveler: "{traveler.number}. {traveler.form.label()}",
-    outcome: standing(traveler),
-    name: "",
-    proof: "",
-    fee: "",
-    share: if share is some(dollars) { "${dollars}" } else { "" },
-    booked: traveler.form.label(),
-    to_enter: traveler.new_name()?.line(),
-    original: traveler.call?.booking.original()?.line(),
-  }
-
-  advice = advice_for(traveler, true) else return open
-  Row {
-    ..open,
-    name: open.to_enter else "None",
-    proof: if advice.proof.is_empty() { "None" } else { advice.proof.join("; ") },
-    fee: advice.fee,
-  }
-}
-
-fn names_in(row: Row, field: Str) -> List<Text> {
-  match field {
-    "traveler" => [row.booked]
-    "name" if row.to_enter is some(name) => [name]
-    "proof" if row.original is some(name) => [name]
-    else => []
+fn cell_for(column: Column, traveler: Traveler, advice: Advice?, share: Int?) -> Cell {
+  match column {
+    :traveler => {
+      booked = traveler.form.label()
+      Cell { text: "{traveler.number}. {booked}", names: [booked] }
+    }
+    :outcome => Cell { text: standing(traveler) }
+    :name if traveler.new_name()?.line() is some(name) => Cell { text: name, names: [name] }
+    :name if advice is not none => Cell { text: "None" }
+    :proof if advice is some(it) => {
+      original = traveler.call?.booking.original()?.line()
+      Cell { text: it.proof_in_words(), names: if original is some(name) { [name] } else { [] } }
+    }
+    :fee if advice is some(it) => Cell { text: it.fee }
+    :share if share is some(dollars) => Cell { text: "${dollars}" }
+    :name | :proof | :fee | :share => Cell {}
   }
 }
 
 pub view Summary() {
   live bill = bill_for(desk.travelers)
   live rows = rows_for(desk.travelers, @bill)
-  live columns = [
-    data_table.column("traveler", "Traveler", sortable: false, cell_class: "wrap"),
-    data_table.column("outcome", "Outcome", sortable: false, cell_class: "wrap"),
-    data_table.column("name", "Name to enter", sortable: false, cell_class: "wrap"),
-    data_table.column("proof", "Proof", sortable: false, cell_class: "wrap"),
-    data_table.column("fee", "Fee", sortable: false, cell_class: "wrap"),
-    data_table.column("share", "Share", sortable: false, numeric: true),
-  ]
+  live columns = Column.all.map(
+    column => data_table.column(
+      column.name,
+      column.label,
+      sortable: false,
+      numeric: column == :share,
+      cell_class: if column == :share { none } else { "wrap" },
+      has_data: false,
+    )
+  )
   live table = data_table.table(@rows, row => "{row.id}", @columns)
   live waiting = desk.travelers.filter(it => it.is_waiting()).map(it => "{it.number}")
 
@@ -85,10 +78,7 @@ pub view Summary() {
     <header><h2 id="summary-heading">"Summary"</h2></header>
     <data_table.Table table={@table} label="Outcomes">
       view cell(row, field) {
-        text = @table.cell_text(row, field)
-        if text != "" {
-          <span class="value"><TextWithNames text={text} names={names_in(row, field)}/></span>
-        }
+        if Column.from_name(field) is some(column) { <Value cell={row.cells[Int(column)]}/> }
       }
     </data_table.Table>
     <div class="ending">
@@ -114,18 +104,22 @@ pub view Summary() {
   </section>
 }
 
-view Total(bill: Bill) {
-  reissue = Charge.partner_reissue
+view Value(cell: Cell) {
+  if cell.text != "" {
+    <span class="value"><TextWithNames text={cell.text} names={cell.names}/></span>
+  }
+}
 
+view Total(bill: Bill) {
   if bill.has_reissue {
     <p class="item">
-      <span>"{reissue.label}, once for the booking"</span>" "<b>"${reissue.dollars}"</b>
+      <span>{reissue_label}</span>" "<b>"${Charge.partner_reissue.dollars}"</b>
     </p>
   }
   <p class="item total"><span>"Total"</span>" "<b>"${bill.total}"</b></p>
   for at, name in bill.new_fares key at {
     <p class="item">
-      <span>"New fare, apart from the total"</span>" "<b><NameText name={name}/></b>
+      <span>{new_fare_label}</span>" "<b><NameText name={name}/></b>
     </p>
   }
   <p class="words">
