@@ -1,10 +1,10 @@
 // Lists the ways in which a passport's words may have been put in a booking's two fields.
 import ./arrangement_spec {
-  has_arrangement, has_either_way, has_every_letter, is_arrangement, is_regrouping, moves_last_word,
-  tries_every_layout, tries_every_move,
+  covers_every_move, has_arrangement, has_either_way, has_every_letter, is_arrangement,
+  is_regrouping, moves_last_word, splits_before_every_word, tries_every_layout, tries_every_move,
 }
 import ./formatting_spec { is_part_moved }
-import ./name { Letter, Name, is_word, plainly, word_spans }
+import ./name { Letter, Name, plainly, word_spans }
 
 // `regrouped` means that a word has crossed from one field to the other. A single name has no
 // wrong field to be in, so it's always `straight`.
@@ -45,14 +45,17 @@ fn of_whole_words(passport: Name, booked: Name) -> List<Arrangement> {
   claim has_arrangement(result, passport.given, passport.surname)
 
   swapped = Arrangement { layout: :swapped, surname: passport.given, given: passport.surname }
+  given_first = splits(passport.given + passport.surname)
+  spec those_splits = given_first
   all = [swapped]
-    + splits(passport.given + passport.surname)
+    + given_first
     + splits(passport.letters())
     + last_word_moves(passport.surname, passport.given, booked, passport.is_machine_read)
     + last_word_moves(passport.given, passport.surname, booked, passport.is_machine_read)
+  prove every it in those_splits { all.has(it) }
   prove every it in all { is_arrangement(it.surname, it.given, passport) }
-  prove tries_every_move(all, passport.surname, passport.given)
-  prove tries_every_move(all, passport.given, passport.surname)
+  proof covers_every_move(all, passport.surname, passport.given)
+  proof covers_every_move(all, passport.given, passport.surname)
   all
 }
 
@@ -65,11 +68,7 @@ fn all_straight(all: [Arrangement]) -> List<Arrangement> {
 
 // Cuts the whole name in two before each of its words.
 fn splits(letters: [Letter]) -> List<Arrangement> {
-  claim every word: (Size, Size) {
-    if is_word(letters, word.0, word.1) {
-      has_either_way(result, letters[..word.0], letters[word.0..])
-    }
-  }
+  claim splits_before_every_word(result, letters)
 
   word_spans(letters).flat_map(((at, _)) => either_way(letters[at..], letters[..at]))
 }

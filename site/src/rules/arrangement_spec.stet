@@ -52,6 +52,19 @@ pub spec fn tries_every_move(tried: [Arrangement], one: [Letter], other: [Letter
   }
 }
 
+pub proof fn covers_every_move(tried: [Arrangement], one: [Letter], other: [Letter]) {
+  require splits_before_every_word(tried, one + other) and moves_last_word(tried, one, other)
+  claim tries_every_move(tried, one, other)
+}
+
+pub spec fn splits_before_every_word(tried: [Arrangement], letters: [Letter]) -> Bool {
+  every word: (Size, Size) {
+    if is_word(letters, word.0, word.1) {
+      has_either_way(tried, letters[..word.0], letters[word.0..])
+    }
+  }
+}
+
 pub spec fn moves_last_word(tried: [Arrangement], from: [Letter], to: [Letter]) -> Bool {
   every at in 1..from.size {
     if is_word(from, at, from.size) { has_either_way(tried, from[..at], to + from[at..]) }

@@ -27,7 +27,10 @@ fn about_all(travelers: [Traveler], bill: Bill) -> Text {
   var lines = travelers
     .filter(it => not it.is_checked() and not it.form.is_empty())
     .map(it => "Not checked: traveler {it.number}, {it.form.label()}")
-  if bill.has_reissue { lines.push("{reissue_label}: ${Charge.partner_reissue.dollars}") }
+  if bill.has_reissue {
+    lines.push("{reissue_label}: ${Charge.partner_reissue.dollars}")
+  }
+
   lines.push("Total: ${bill.total}")
   for name in bill.new_fares { lines.push("{new_fare_label}: {name}") }
   lines.join("\n")

@@ -71,7 +71,9 @@ pub fn compare(booked: Name, passport: Name) -> Comparison {
 // the nearest arrangement look unbelievable, so then the plain letters get to choose too.
 fn choose(booked: Name, passport: Name, marked: Name, tried: [Arrangement]) -> Comparison {
   require tried.size > 0
-  claim any it in tried { result == pair_up(marked, it) }
+  claim has_arrangement(tried, result.surname.passport, result.given.passport)
+  claim result.surname == pair_field(marked, :surname, result.surname.passport)
+  claim result.given == pair_field(marked, :given, result.given.passport)
   claim every it in tried {
     if pair_up(marked, it).changes() == 0 or is_formatted_as(marked, it) { result.changes() == 0 }
   }

@@ -152,6 +152,9 @@ pub fn conduct(call: Call) -> Interview {
   }
 
   claim if result.ruling is some(ruling) { guards_against_transfer(call, ruling) }
+  claim if result.ruling?.remedy is some(:rename(_)) {
+    call.answers.explanation is some(:documented(_))
+  }
 
   // Whatever the remedy, a different name is only accepted with the same date of birth.
   claim if not is_formatting and result.ruling is some(ruling) and ruling.remedy.accepts() {
@@ -227,6 +230,7 @@ fn inquire(
   edit asked: List<Question>,
 ) -> Remedy? {
   proved require from_original == call.booking.original().map(it => compare(it, call.passport))
+  proved require asked.is_empty()
   claim if result is none { asked.last() is some(last) and is_open(call, last) }
 
   if awaits_printed_name(call.passport, now, edit asked) { return none }

@@ -234,6 +234,8 @@ pub fn Party.travelers(self) -> List<Traveler> {
       and it.interview == it.call.map(call => conduct(call))
   }
 
+  claim every it in result { is_renamed_on_own_document(it) }
+
   @forms.map((id, form) => {
     call = @call(id)
     Traveler { id, number: @number(id), form, call, interview: call.map(it => conduct(it)) }
@@ -271,6 +273,9 @@ pub fn Traveler.new_name(self) -> Name? {
 }
 
 fn Traveler.next_form(self) -> Form {
+  proved require is_renamed_on_own_document(self)
+  claim is_carried(result, @form) and if has_document(result) { has_document(@form) }
+
   ruling = @ruling() else return @form.carried()
   change = ruling.remedy.change() else return @form.carried()
   @form.carried_as(ruling.ticket, change)
@@ -317,13 +322,7 @@ pub fn Party.next_call(self) -> Party? {
       done.form.is_empty() or (forms.has(done.id) and forms.size > 0)
     }
 
-    if not traveler.form.is_empty() {
-      prove if traveler.ruling()?.remedy is some(:rename(_)) {
-        traveler.form.explanation is some(:documented(_))
-      }
-
-      forms[traveler.id] = traveler.next_form()
-    }
+    if not traveler.form.is_empty() { forms[traveler.id] = traveler.next_form() }
   }
 
   Party {
@@ -353,6 +352,11 @@ spec fn is_noted(
 
 pub spec fn is_unanswered(clashes: Map<(Int, Int), Bool?>) -> Bool {
   every _, answer in clashes { answer is none }
+}
+
+spec fn is_renamed_on_own_document(traveler: Traveler) -> Bool {
+  traveler.ruling()?.remedy is not some(:rename(_))
+    or traveler.form.explanation is some(:documented(_))
 }
 
 // A passport never gets a name changed, or a new booking offered, while it fits another traveler
