@@ -56,3 +56,8 @@ pub fn undo_latest(tab: BrowserTab) {
   tab.press("f8")
   tab.press("enter")
 }
+
+// Returns the verdict, the remedy, the name and the fee.
+pub fn outcome(tab: BrowserTab) -> List<Text> {
+  tab.texts(css(".verdict, .banner h2, .line, .fee"))
+}

@@ -1,12 +1,10 @@
 // Runs made-up names through the model of the booking system.
 import random { Rng }
-import ./booking { Booking }
 import ./booking_system {
   Habits, Honorific, LastWord, Pasting, Person, Suffix, Title, Word, as_initials,
 }
-import ./compare { compare }
-import ./helpers
-import ./interview { Answers, Call, Remedy, conduct }
+import ./helpers { began_as, call, compared, remedy_and_fee }
+import ./interview { Answers, Remedy, conduct }
 
 table Accented | printed: Str | plain: Str | expanded: Str | scanned: Str {
   a_umlaut     | "Ä"          | "A"        | "AE"          | "AE"
@@ -99,21 +97,18 @@ pub fn any_people(seed: u32, habits: Habits) -> List<Person> {
   people
 }
 
-// These answers cost the most.
-fn outcome(booked: Str, printed: Str) -> (Remedy, Int)? {
-  conduct(Call {
-    booking: Booking { name: helpers.booking(booked), history: :unchanged },
-    passport: helpers.passport(printed),
-    answers: Answers {
-      explanation: :documented(:other_id),
-      has_same_birth_date: true,
-      has_partner_flight: true,
-    },
-  }).ruling.map(ruling => (ruling.remedy, ruling.fee()))
+const costliest = Answers {
+  explanation: :documented(:other_id),
+  has_same_birth_date: true,
+  has_partner_flight: true,
 }
 
 fn is_free(booked: Str, printed: Str) -> Bool {
-  outcome(booked, printed) is some((:leave | :rearrange, 0))
+  remedy_and_fee(call(booked, printed, answers: costliest)) is some((:leave | :rearrange, 0))
+}
+
+fn remedy(booked: Str, printed: Str, answers: Answers) -> Remedy? {
+  remedy_and_fee(call(booked, printed, answers: answers))?.0
 }
 
 test "whatever the name and whatever the system did, formatting is free" (
@@ -147,11 +142,11 @@ test "whatever the name, its pasted line never turns formatting into a fee" (
 ) {
   for person in any_people(seed, habits) {
     (booked, pasted) = (person.as_booked(habits), person.as_pasted(pasting))
-    expect outcome(booked, pasted) is none or is_free(booked, pasted)
+    expect remedy(booked, pasted, costliest) is none or is_free(booked, pasted)
   }
 }
 
-expect outcome("DJOKOVIC/ANA", "P<SRBDOKOVIC<<ANA<<<") is none
+expect remedy("DJOKOVIC/ANA", "P<SRBDOKOVIC<<ANA<<<", costliest) is none
 expect is_free("DJOKOVIC/ANA", "Đoković/Ana")
 
 // Puts a letter at the start of the first name.
@@ -200,31 +195,20 @@ test "whatever the slips, an accent never counts higher than the plain letter" (
     var line = person.as_booked(habits), plain = person.on_passport()
     for _ in 0..rng.between(1, 4) { line = with_slip(line, edit rng) }
     for accented in Accented.all { plain = plain.replace(accented.printed, accented.plain) }
-    booked = helpers.booking(line)
-    expect compare(booked, helpers.passport(person.on_passport())).changes()
-      <= compare(booked, helpers.passport(plain)).changes()
+    expect compared(line, person.on_passport()).changes() <= compared(line, plain).changes()
   }
 }
 
 test "undoing what the system did to a name never adds to a later fee" (seed: u32, habits: Habits) {
-  answers = Answers { has_same_birth_date: true, has_partner_flight: false }
   for person in any_people(seed, habits) {
     mistaken = beginning_with("Q", person)
-    original = helpers.booking(mistaken.as_booked(habits))
-    booking = Booking { name: original, history: :unchanged }
-    var call = Call { booking, passport: helpers.passport(mistaken.on_passport()), answers }
-    tidied = conduct(call).ruling?.ticket else panic("unfinished")
+    original = mistaken.as_booked(habits)
+    tidied = conduct(call(original, mistaken.on_passport())).ruling?.ticket else panic("unfinished")
 
-    call.passport = helpers.passport(beginning_with("Z", person).on_passport())
-    fee_if_untouched = conduct(call).ruling?.fee()
-    call.booking = Booking { name: helpers.booking(tidied.line()), history: :changed(original) }
-    expect conduct(call).ruling?.fee() == fee_if_untouched
+    printed = beginning_with("Z", person).on_passport()
+    expect remedy_and_fee(call(tidied.line(), printed, history: began_as(original)))?.1
+      == remedy_and_fee(call(original, printed))?.1
   }
-}
-
-fn remedy(booked: Str, printed: Str, answers: Answers) -> Remedy? {
-  booking = Booking { name: helpers.booking(booked), history: :unchanged }
-  conduct(Call { booking, passport: helpers.passport(printed), answers }).ruling?.remedy
 }
 
 test "whatever the name, a joined initial with another date of birth is refused" (seed: u32) {
@@ -335,7 +319,7 @@ test "wherever a surname is, letters that are joined to its front are no title" 
   title = Title.all[rng.below(Title.all.size)].name.upper_ascii()
   found = [title, "Q".repeat(title.size)].map(front => {
     booked = Person { ..person, surname: unaccented(front + surname) }.as_booked(habits)
-    compare(helpers.booking(booked), helpers.passport(person.on_passport()))
+    compared(booked, person.on_passport())
   })
 
   // MXB may also be a title and a stray letter, in a field where the surname isn't. That can count
@@ -356,8 +340,8 @@ test "wherever the line is cut, only the stray letters are counted" (seed: u32) 
   for _ in 0..strays { typed.insert(rng.between(0, typed.size), 'Q') }
 
   kept = typed[..min(typed.size, 24 - surname.size)]
-  booked = helpers.booking("{surname}/{kept.utf8_lossy()}{each("", " MR")}")
-  found = compare(booked, helpers.passport("{surname}/{first}{long_first_name}"))
+  booked = "{surname}/{kept.utf8_lossy()}{each("", " MR")}"
+  found = compared(booked, "{surname}/{first}{long_first_name}")
   expect found.changes() <= strays
 }
 
@@ -365,8 +349,8 @@ test "whatever title follows it, a name that stops short of the line's end wasn'
   (surname, size) = (long_surname.first_bytes(each(15..=20)), each(2..=8))
   if surname.size + size >= 24 { return }
   title = "{each("", " ")}{each(Title.all).name}"
-  booked = helpers.booking("{surname}/{long_first_name.first_bytes(size)}{title}")
-  found = compare(booked, helpers.passport("{surname}/{long_first_name}"))
+  booked = "{surname}/{long_first_name.first_bytes(size)}{title}"
+  found = compared(booked, "{surname}/{long_first_name}")
   expect found.changes() == long_first_name.size - size
 }
 

@@ -1,25 +1,6 @@
 import ./booking_system { Habits, Traveler }
 import ./booking { History }
-import ./helpers
-
-const routine = Answers { has_same_birth_date: true, has_partner_flight: false }
-
-fn call(
-  booked: Str,
-  printed: Str,
-  history: History = :unchanged,
-  answers: Answers = routine,
-) -> Call {
-  Call {
-    booking: Booking { name: helpers.booking(booked), history },
-    passport: helpers.passport(printed),
-    answers,
-  }
-}
-
-fn began_as(line: Str) -> History { :changed(helpers.booking(line)) }
-
-fn outcome(call: Call) -> (Remedy, Int)? { conduct(call).ruling.map(it => (it.remedy, it.fee())) }
+import ./helpers { began_as, call, remedy_and_fee, routine }
 
 fn explained_by(reason: Reason) -> Answers {
   Answers { ..routine, explanation: :documented(reason) }
@@ -43,13 +24,13 @@ test asked_on_new_call {
 
 test "formatting is settled without any other answer" {
   left = call("CHEN/WEIMR", "Chen/Wei Ming", history: :unknown, answers: Answers {})
-  expect outcome(left) == (:leave, 0)
-  expect outcome(call("WEI/CHENMR", "Chen/Wei Ming", answers: Answers {})) == (:rearrange, 0)
+  expect remedy_and_fee(left) == (:leave, 0)
+  expect remedy_and_fee(call("WEI/CHENMR", "Chen/Wei Ming", answers: Answers {})) == (:rearrange, 0)
 }
 
 test "a last letter is only taken for the start of a title on a full line" {
   full = call("FEATHERSTONEHAUGH/ANDREAS", "Featherstonehaugh/Andrea", history: :unknown)
-  expect conduct(full).asked == [] and outcome(full) == (:leave, 0)
+  expect conduct(full).asked == [] and remedy_and_fee(full) == (:leave, 0)
   expect conduct(call("SMITH/ANDREAS", "Smith/Andrea")).now.changes() == 1
 }
 
@@ -59,7 +40,7 @@ test "whatever the system did and whatever is answered, formatting is free" (
   answers: Answers,
 ) {
   if traveler.is_too_long() { return }
-  found = outcome(call(traveler.as_booked(habits), traveler.on_passport(), answers: answers))
+  found = remedy_and_fee(call(traveler.as_booked(habits), traveler.on_passport(), answers: answers))
   expect found is some((:leave | :rearrange, 0))
 }
 
@@ -71,7 +52,7 @@ test "whatever else the system did, a joined initial is free for the same date o
   if traveler.is_too_long() { return }
   booked = traveler.as_booked(habits, joins_initial: true)
   same_date = Answers { ..answers, has_same_birth_date: true }
-  found = outcome(call(booked, traveler.on_passport(), answers: same_date))
+  found = remedy_and_fee(call(booked, traveler.on_passport(), answers: same_date))
   expect found is some((:leave | :rearrange, 0))
 }
 
@@ -89,7 +70,7 @@ test "a booking that may be PAULA's never goes to Paul Anthony without her date 
   if not traveler.has_middle_name() or not is_short { return }
 
   history = if earlier is none { History.unchanged } else { began_as(original) }
-  found = outcome(call(booked, traveler.on_passport(), history: history, answers: answers))
+  found = remedy_and_fee(call(booked, traveler.on_passport(), history: history, answers: answers))
   if answers.has_same_birth_date is none { expect found is none }
   if answers.has_same_birth_date == false { expect found == (:refuse(:birth_date), 0) }
 }
@@ -107,7 +88,7 @@ test "a pasted line against which nothing is counted works like the typed name" 
 
 test "a pasted line isn't counted against the original either" {
   swapped = call("ALEXANDRA/MUELLERSTONEHAU", "P<D<<MUELLERSTONEHAUGH<<ALEXANDRA<<<")
-  expect outcome(swapped) == (:rearrange, 0)
+  expect remedy_and_fee(swapped) == (:rearrange, 0)
   history = began_as("MULLERSTONEHAUGH/ALEXANDRA")
   interview = conduct(Call { ..swapped, booking: Booking { ..swapped.booking, history } })
   expect interview.asked == [:earlier_changes, :original_name, :printed_name]
@@ -117,9 +98,9 @@ test "a pasted line isn't counted against the original either" {
 test "an earlier change is only undone on a joined initial for the same date of birth" {
   var undone = call("SMITH/PAULE", "Smith/Paul Anthony", history: began_as("SMITH/PAULA"))
   expect conduct(undone).asked == [:earlier_changes, :original_name, :birth_date]
-  expect outcome(undone) == (:restore, 0)
+  expect remedy_and_fee(undone) == (:restore, 0)
   undone.answers.has_same_birth_date = false
-  expect outcome(undone) == (:refuse(:birth_date), 0)
+  expect remedy_and_fee(undone) == (:refuse(:birth_date), 0)
 }
 
 test "pasting the passport's line never turns formatting into a fee or a refusal" (
@@ -128,32 +109,34 @@ test "pasting the passport's line never turns formatting into a fee or a refusal
   answers: Answers,
 ) {
   if traveler.is_too_long() { return }
-  found = outcome(call(traveler.as_booked(habits), traveler.on_machine_line(), answers: answers))
+  found =
+    remedy_and_fee(call(traveler.as_booked(habits), traveler.on_machine_line(), answers: answers))
   expect found is none | some((:leave | :rearrange, 0))
 
   // A line that spells the name as the booking does is as good as the printed name.
   spelled_out = traveler.as_booked(Habits { ..habits, spells_out_accents: true })
   if not traveler.on_machine_line().contains("XX") {
     pasted = call(spelled_out, traveler.on_machine_line(), answers: answers)
-    expect outcome(pasted) is some((:leave | :rearrange, 0))
+    expect remedy_and_fee(pasted) is some((:leave | :rearrange, 0))
   }
 }
 
 test "a swap that brings back cut letters is checked against the original, and is still free" {
   (booked, printed) = ("ALEXANDRA/FEATHERSTONEHAU", "Featherstonehaugh/Alexandra")
   expect conduct(call(booked, printed, history: :unknown)).asked == [:earlier_changes]
-  expect outcome(call(booked, printed)) == (:rearrange, 0)
+  expect remedy_and_fee(call(booked, printed)) == (:rearrange, 0)
   answers = Answers { ..explained_by(:marriage), has_partner_flight: true }
-  expect outcome(call(booked, printed, history: began_as("NG/ALEXANDRA"), answers: answers))
+  expect remedy_and_fee(call(booked, printed, history: began_as("NG/ALEXANDRA"), answers: answers))
     == (:rename(:marriage), 0)
 }
 
 test "swapped fields need the certificate again after a marriage, but have no fee" {
   answers = Answers { ..routine, explanation: :undocumented, has_partner_flight: true }
   var swapped = call("JANE/JONES", "Jones/Jane", history: began_as("SMITH/JANE"), answers: answers)
-  expect conduct(swapped).from_original?.changes() == 5 and outcome(swapped) == (:refuse(:name), 0)
+  expect conduct(swapped).from_original?.changes() == 5
+    and remedy_and_fee(swapped) == (:refuse(:name), 0)
   swapped.answers.explanation = :documented(:marriage)
-  expect outcome(swapped) == (:rename(:marriage), 0)
+  expect remedy_and_fee(swapped) == (:rename(:marriage), 0)
   expect conduct(swapped).ruling?.ticket.line() == "JONES/JANE"
 }
 
@@ -161,50 +144,52 @@ test "questions come one at a time, and stop when the answer is known" {
   var typo = call("SMYTH/JOHN", "Smith/John", history: :unknown, answers: Answers {})
   expect conduct(typo).asked == [:earlier_changes]
   typo.booking.history = :changed(none)
-  expect conduct(typo).asked == [:earlier_changes, :original_name] and outcome(typo) is none
+  expect conduct(typo).asked == [:earlier_changes, :original_name] and remedy_and_fee(typo) is none
   typo.booking.history = :unchanged
   expect conduct(typo).asked == [:earlier_changes, :birth_date]
   typo.answers.has_same_birth_date = true
   expect conduct(typo).asked == [:earlier_changes, :birth_date, :partner_flight]
   typo.answers.has_same_birth_date = false
   expect conduct(typo).asked == [:earlier_changes, :birth_date]
-  expect outcome(typo) == (:refuse(:birth_date), 0)
+  expect remedy_and_fee(typo) == (:refuse(:birth_date), 0)
 }
 
 test "the fees add up" {
   partner = Answers { ..routine, has_partner_flight: true }
   earlier = began_as("SMYTHE/JOHN")
-  expect outcome(call("SMYTH/JOHN", "Smith/John")) == (:respell, 0)
-  expect outcome(call("SMYTH/JOHN", "Smith/John", answers: partner)) == (:respell, 50)
-  expect outcome(call("SMYTH/JOHN", "Smith/John", history: earlier)) == (:respell, 25)
-  expect outcome(call("SMYTH/JOHN", "Smith/John", history: earlier, answers: partner))
+  expect remedy_and_fee(call("SMYTH/JOHN", "Smith/John")) == (:respell, 0)
+  expect remedy_and_fee(call("SMYTH/JOHN", "Smith/John", answers: partner)) == (:respell, 50)
+  expect remedy_and_fee(call("SMYTH/JOHN", "Smith/John", history: earlier)) == (:respell, 25)
+  expect remedy_and_fee(call("SMYTH/JOHN", "Smith/John", history: earlier, answers: partner))
     == (:respell, 75)
-  expect outcome(call("SMITH/JO", "Okafor/Jo", answers: explained_by(:divorce)))
+  expect remedy_and_fee(call("SMITH/JO", "Okafor/Jo", answers: explained_by(:divorce)))
     == (:rename(:divorce), 30)
 }
 
 test "an earlier fix to the formatting doesn't use up the free correction" {
-  expect outcome(call("SMYTH/JON", "Smith/John", history: began_as("JON/SMYTHMR"))) == (:respell, 0)
-  expect outcome(call("SMITH/KARL", "Smith/Carl", history: began_as("SMITH/MRKARL")))
+  expect remedy_and_fee(call("SMYTH/JON", "Smith/John", history: began_as("JON/SMYTHMR")))
+    == (:respell, 0)
+  expect remedy_and_fee(call("SMITH/KARL", "Smith/Carl", history: began_as("SMITH/MRKARL")))
     == (:respell, 0)
 }
 
 test "an earlier change that spoiled a good name is undone for nothing" {
   partner = Answers { ..routine, has_partner_flight: true }
   spoiled = call("SMYTH/JOHN", "Smith/John", history: began_as("SMITH/JOHNMR"), answers: partner)
-  expect outcome(spoiled) == (:restore, 0)
+  expect remedy_and_fee(spoiled) == (:restore, 0)
 }
 
 test "a booking that was corrected to Mary doesn't go back to a Mark with another date of birth" {
   answers = Answers { has_same_birth_date: false }
   brother = call("SMITH/MARY", "Smith/Mark", history: began_as("SMITH/MARK"), answers: answers)
-  expect outcome(brother) == (:refuse(:birth_date), 0)
+  expect remedy_and_fee(brother) == (:refuse(:birth_date), 0)
 }
 
 test "a marriage doesn't explain a new first name" {
-  expect outcome(call("SMITH/JANE", "Smith/Robert", answers: explained_by(:marriage))) is none
+  expect remedy_and_fee(call("SMITH/JANE", "Smith/Robert", answers: explained_by(:marriage)))
+    is none
   changed = call("SMITH/JANE", "Smith/Robert", answers: explained_by(:legal_change))
-  expect outcome(changed) == (:rename(:legal_change), 30)
+  expect remedy_and_fee(changed) == (:rename(:legal_change), 30)
 }
 
 // No two of these are a misspelling of each other.
@@ -236,7 +221,7 @@ test "marriage and divorce are offered for the same first name, and for no other
 
   reason = each(Reason.marriage, :divorce)
   expected = if before.first == after.first { some((Remedy.rename(reason), 30)) } else { none }
-  expect outcome(call(booked, printed, answers: explained_by(reason))) == expected
+  expect remedy_and_fee(call(booked, printed, answers: explained_by(reason))) == expected
 }
 
 test "a first name or a surname that isn't on the booking is never a misspelling" {
@@ -255,8 +240,8 @@ test "a first name or a surname that isn't on the booking is never a misspelling
   )
 
   undocumented = Answers { ..routine, explanation: :undocumented }
-  expect outcome(call(booked, printed, answers: undocumented)) == (:refuse(:name), 0)
-  expect outcome(call(booked, printed, answers: explained_by(:other_id)))
+  expect remedy_and_fee(call(booked, printed, answers: undocumented)) == (:refuse(:name), 0)
+  expect remedy_and_fee(call(booked, printed, answers: explained_by(:other_id)))
     == (:rename(:other_id), 30)
 }
 
@@ -290,37 +275,37 @@ test "however a booking is laid out, a short name may be misspelled but not repl
 
   expected = if before == after { Remedy.respell } else { Remedy.refuse(:name) }
   undocumented = Answers { ..routine, explanation: :undocumented }
-  expect outcome(call(booked, printed, answers: undocumented)) == (expected, 0)
+  expect remedy_and_fee(call(booked, printed, answers: undocumented)) == (expected, 0)
 }
 
 test "a slip in each name, or a short word too many, is still a misspelling" {
   booked = each("JHON/SMYTH", "JON SMYTHE/", "SMITH/SGT JOHN", "SMITH/JOHN LEE")
-  expect outcome(call(booked, "Smith/John")) == (:respell, 0)
+  expect remedy_and_fee(call(booked, "Smith/John")) == (:respell, 0)
 }
 
 test "the start of a surname isn't a title, so Mr. Son doesn't get Mr. Masterson's booking" {
   (booked, printed) = ("MASTERSON/DAVID MR", each("Son/David", "Song/David"))
   undocumented = Answers { ..routine, explanation: :undocumented }
-  expect outcome(call(booked, printed, answers: undocumented)) == (:refuse(:name), 0)
-  expect outcome(call(booked, printed, answers: explained_by(:legal_change)))
+  expect remedy_and_fee(call(booked, printed, answers: undocumented)) == (:refuse(:name), 0)
+  expect remedy_and_fee(call(booked, printed, answers: explained_by(:legal_change)))
     == (:rename(:legal_change), 30)
 }
 
 test "two letters in front of a surname are a misspelling, even if they spell a title" {
   (booked, printed) = each(("DRAKE/JOHN", "Ake/John"), ("MRSMITH/JOHN", "Smith/John"))
-  expect outcome(call(booked, printed)) == (:respell, 0)
-  expect outcome(call(booked, printed, answers: Answers { has_same_birth_date: false }))
+  expect remedy_and_fee(call(booked, printed)) == (:respell, 0)
+  expect remedy_and_fee(call(booked, printed, answers: Answers { has_same_birth_date: false }))
     == (:refuse(:birth_date), 0)
 }
 
 test "a title that's joined to the given names or the end of the line is free in either field" {
-  expect outcome(call(each("MRJOHN/SMITH", "JOHN/SMITHMR"), "Smith/John")) == (:rearrange, 0)
+  expect remedy_and_fee(call(each("MRJOHN/SMITH", "JOHN/SMITHMR"), "Smith/John")) == (:rearrange, 0)
 }
 
 test "a title that's joined to the first name is counted if another word follows" {
   partner = Answers { ..routine, has_partner_flight: true }
   found = call("SMITH/JOHNMR JR", "Smith/John Jr.", answers: partner)
-  expect conduct(found).now.changes() == 2 and outcome(found) == (:respell, 50)
+  expect conduct(found).now.changes() == 2 and remedy_and_fee(found) == (:respell, 50)
   expect conduct(found).ruling?.ticket.line() == "SMITH/JOHN JR"
 }
 
@@ -328,7 +313,7 @@ test "a slip that spells a title, or is in one copy of a single name, is no miss
   (booked, printed, count) =
     each(("WAHYUNI/SIR", "Wahyuni/Sri", 3), ("SUKARNI/SUKARMI", "Sukarni", 7))
   found = call(booked, printed, answers: Answers { ..routine, explanation: :undocumented })
-  expect conduct(found).now.changes() == count and outcome(found) == (:refuse(:name), 0)
+  expect conduct(found).now.changes() == count and remedy_and_fee(found) == (:refuse(:name), 0)
 }
 
 test "an anagram of the booking is counted like any other name" {
@@ -338,19 +323,19 @@ test "an anagram of the booking is counted like any other name" {
 }
 
 test "a person with a single name can reach every remedy" {
-  expect outcome(call("SARI/FNU", "Sari")) == (:leave, 0)
-  expect outcome(call("LNU/SARRI", "/Sari")) == (:respell, 0)
-  expect outcome(call("SARI/FNU", "Okafor/Sari", answers: explained_by(:marriage)))
+  expect remedy_and_fee(call("SARI/FNU", "Sari")) == (:leave, 0)
+  expect remedy_and_fee(call("LNU/SARRI", "/Sari")) == (:respell, 0)
+  expect remedy_and_fee(call("SARI/FNU", "Okafor/Sari", answers: explained_by(:marriage)))
     == (:rename(:marriage), 30)
-  expect outcome(call("OKAFOR/SARI", "Sari", answers: explained_by(:divorce)))
+  expect remedy_and_fee(call("OKAFOR/SARI", "Sari", answers: explained_by(:divorce)))
     == (:rename(:divorce), 30)
-  expect outcome(call("BUDI/FNU", "Sari", answers: Answers { explanation: :undocumented }))
+  expect remedy_and_fee(call("BUDI/FNU", "Sari", answers: Answers { explanation: :undocumented }))
     == (:refuse(:name), 0)
 }
 
 test "a hyphenated surname's last part is free to move, but takes a document if it's missing" {
   answers = Answers { has_same_birth_date: true, has_partner_flight: true }
-  expect outcome(call("GARCIA/MARIA LOPEZ", "García-López/María", answers: answers))
+  expect remedy_and_fee(call("GARCIA/MARIA LOPEZ", "García-López/María", answers: answers))
     == (Remedy.rearrange, 0)
   expect conduct(call("GARCIA/MARIA", "García-López/María")).asked == [:earlier_changes, :reason]
 }
@@ -368,7 +353,7 @@ test "a swap or a dropped letter is one change, accent or not" {
 
   interview = conduct(call(booked, printed))
   expect (interview.now.changes(), interview.ruling?.ticket.line() else "") == (count, line)
-  expect outcome(call(booked, printed)) == (Remedy.respell, 0)
+  expect remedy_and_fee(call(booked, printed)) == (Remedy.respell, 0)
 }
 
 test "a single name isn't charged or turned away over its filler" {
@@ -380,25 +365,26 @@ test "a single name isn't charged or turned away over its filler" {
   )
 
   answers = Answers { has_partner_flight: true }
-  expect outcome(call(booked, printed, history: :unknown, answers: answers)) == (Remedy.leave, 0)
+  expect remedy_and_fee(call(booked, printed, history: :unknown, answers: answers))
+    == (Remedy.leave, 0)
 }
 
 test "a slip beside a cut filler is corrected, and what only looks like a filler is refused" {
   slip = call("MUHAMMAD RIZKY PUTRO/UNKNOW", "Muhammad Rizky Putra")
-  expect outcome(slip) == (Remedy.respell, 0)
+  expect remedy_and_fee(slip) == (Remedy.respell, 0)
   expect conduct(slip).ruling?.ticket.line() == "MUHAMMAD RIZKY PUTRA/FNU"
 
   (booked, printed) = each(("MUHAMMAD RIZKY PUTRA/UNK", "Muhammad Rizky Putra"), ("LI/NA", "Li"))
   answers = Answers { ..routine, explanation: :undocumented }
-  expect outcome(call(booked, printed, answers: answers)) == (Remedy.refuse(:name), 0)
+  expect remedy_and_fee(call(booked, printed, answers: answers)) == (Remedy.refuse(:name), 0)
 }
 
 test "the start of a single name is only a repeat if it fills the line" {
   printed = "Muhammad Rizky Putra"
-  expect outcome(call("MUHAMMAD RIZKY PUTRA/MUHAMM", printed)) == (:leave, 0)
+  expect remedy_and_fee(call("MUHAMMAD RIZKY PUTRA/MUHAMM", printed)) == (:leave, 0)
   answers = Answers { ..routine, explanation: :undocumented }
   short = call("MUHAMMAD RIZKY PUTRA/MUHAM", printed, answers: answers)
-  expect conduct(short).now.changes() == 5 and outcome(short) == (:refuse(:name), 0)
+  expect conduct(short).now.changes() == 5 and remedy_and_fee(short) == (:refuse(:name), 0)
 }
 
 test "a cut filler doesn't make a corrected single name look renamed" {

@@ -1,10 +1,7 @@
 import test_tabs { BrowserTab, css }
-import ../steps { answer, open_call, type_name }
+import ../steps { answer, open_call, outcome, type_name }
 
 with test_tabs
-
-// Returns the verdict, the remedy, the name and the fee.
-fn outcome(tab: BrowserTab) -> List<Text> { tab.texts(css(".verdict, .banner h2, .line, .fee")) }
 
 fn proof(tab: BrowserTab) -> List<Text> { tab.texts(css(".proof p")) }
 

@@ -1,6 +1,6 @@
 import test_tabs { BrowserTab, css }
 import ../steps {
-  answer, check, choose, listed, open_booking, open_call, open_choices, type_name, usual,
+  answer, check, choose, listed, open_booking, open_call, open_choices, outcome, type_name, usual,
 }
 
 with test_tabs
@@ -70,15 +70,13 @@ test "a document has to be confirmed again for a different original" {
   expect chosen(tab) == ["Never changed"]
 }
 
-fn outcome(tab: BrowserTab) -> List<Text> { tab.texts(css(".banner h2, .line, .fee")) }
-
 const history_question = "Has the name on this booking been changed before?"
 
 test "a name that's taken as cut off waits for the booking's history" {
   tab = open_call("FEATHERSTONEHAUGH/ALEXAND", "Featherstonehaugh/Alexandrina")
   expect tab.texts(css("legend")) == [history_question] and outcome(tab) == []
   tab.click("Never changed")
-  expect outcome(tab) == ["No change is needed", "FEATHERSTONEHAUGH/ALEXAND", "None"]
+  expect outcome(tab) == ["Formatting", "No change is needed", "FEATHERSTONEHAUGH/ALEXAND", "None"]
   expect tab.texts(css("legend")) == [history_question] and chosen(tab) == ["Never changed"]
 
   tab.click("Changed before")
@@ -89,7 +87,7 @@ test "a name that's taken as cut off waits for the booking's history" {
 
   // After a marriage, nothing is counted from the original.
   type_name(tab, "Original", "SMITH/ALEXANDRINA")
-  expect outcome(tab) == ["No change is needed", "FEATHERSTONEHAUGH/ALEXAND", "None"]
+  expect outcome(tab) == ["Formatting", "No change is needed", "FEATHERSTONEHAUGH/ALEXAND", "None"]
   expect tab.texts(css("legend")) == [history_question, "What name was it first booked in?"]
   expect tab.texts(css(".meter strong, .proof p")) == ["0 letters changed", "None"]
 }
@@ -107,7 +105,7 @@ test "a swap asks only whether the booking was changed" {
   tab = open_call("WEI/CHEN MR", "Chen/Wei")
   expect tab.texts(css("legend")) == [history_question] and outcome(tab) == []
   tab.click("Never changed")
-  expect outcome(tab) == ["Put the names in the right fields", "CHEN/WEI", "None"]
+  expect outcome(tab) == ["Formatting", "Put the names in the right fields", "CHEN/WEI", "None"]
   expect tab.texts(css("legend")) == [history_question] and chosen(tab) == ["Never changed"]
 }
 
@@ -119,7 +117,8 @@ test "other formatting raises no question, even if a middle name is cut off" {
   )
 
   tab = open_call(booked, printed)
-  expect tab.count(css("legend")) == 0 and outcome(tab) == ["No change is needed", booked, "None"]
+  expect tab.count(css("legend")) == 0
+    and outcome(tab) == ["Formatting", "No change is needed", booked, "None"]
 }
 
 fn about(number: Int, booked: Str) -> Text {
@@ -135,7 +134,7 @@ test "a twin's passport doesn't get anybody else's name changed, or a new bookin
   expect tab.texts(css("legend")) == [about(2, "SMITH/MARIA")] and outcome(tab) == []
   tab.click("Yes")
   expect tab.texts(css("legend")) == [about(2, "SMITH/MARIA")] and chosen(tab) == ["Yes"]
-  expect outcome(tab) == [already_booked, "None"]
+  expect outcome(tab) == ["Another traveler", already_booked, "None"]
   expect tab.texts(css(".instruction, .note"))
     == ["Change nothing", "It belongs to traveler 2, SMITH/MARIA."]
   expect tab.count(css(".readback")) == 0 and not tab.is_visible("Next call on this booking")
@@ -146,11 +145,11 @@ test "a son with his father's name is corrected, until either passport is edited
   tab = open_booking(["SMITH/JOHN", "SMITH/JONH"])
   check(tab, 2, "Smith/John")
   check(tab, 1, "Smith/John")
-  expect tab.count(css("legend")) == 0 and outcome(tab)[0] == "No change is needed"
+  expect tab.count(css("legend")) == 0 and outcome(tab)[1] == "No change is needed"
   choose(tab, 2)
   expect tab.texts(css("legend")) == [about(1, "SMITH/JOHN")]
   answer(tab, ["No", "Never changed", "Same date", "Only our flights"])
-  expect outcome(tab) == ["Correct the spelling", "SMITH/JOHN", "None"]
+  expect outcome(tab) == ["Correction", "Correct the spelling", "SMITH/JOHN", "None"]
 
   check(tab, 1, "Smith/John Paul")
   choose(tab, 2)
@@ -172,7 +171,7 @@ test "one passport that's typed for two travelers changes one of them at most" {
   check(tab, 2, "")
   choose(tab, 1)
   answer(tab, usual + ["Only our flights"])
-  expect tab.count(css("legend")) == 3 and outcome(tab)[1] == "SMITH/JOHN"
+  expect tab.count(css("legend")) == 3 and outcome(tab)[2] == "SMITH/JOHN"
   tab.click("Next call on this booking")
   check(tab, 2, "Smith/John")
   expect tab.texts(css("legend")) == [about(1, "SMITH/JOHN")] and chosen(tab) == []
@@ -193,14 +192,14 @@ test "while a booked name can't be read, only a name that needs no change has an
     == ["Traveler 2’s booked name can’t be read.", own_history_question]
   expect tab.has_text(css(".why"), "no outcome until") and outcome(tab) == []
   check(tab, 1, "Smyth/John")
-  expect outcome(tab)[0] == "No change is needed"
+  expect outcome(tab)[1] == "No change is needed"
 
   check(tab, 1, "Smith/John")
   choose(tab, 2)
   type_name(tab, "Booking", "SMITH/ANNA")
   choose(tab, 1)
   tab.click("Same date")
-  expect outcome(tab) == ["Correct the spelling", "SMITH/JOHN", "None"]
+  expect outcome(tab) == ["Correction", "Correct the spelling", "SMITH/JOHN", "None"]
 }
 
 test "the original stays in view while it's typed, even once it brings up a clash" {
@@ -228,16 +227,16 @@ test "the original can be retyped a key at a time, though the booking is left al
   expect original(tab) == "SMITH/ANN" and open_choices(tab).has("No document")
 
   tab.click("Never changed")
-  expect outcome(tab) == ["No change is needed", "SMITH/JOANN", "None"]
+  expect outcome(tab) == ["Formatting", "No change is needed", "SMITH/JOANN", "None"]
   expect tab.texts(css("legend")) == [history_question] and chosen(tab) == ["Never changed"]
 
   answer(tab, ["Changed before", "No document"])
-  expect original(tab) == "SMITH/ANN" and outcome(tab)[0] == "This booking can’t be transferred"
+  expect original(tab) == "SMITH/ANN" and outcome(tab)[1] == "This booking can’t be transferred"
 
   tab.click("New call")
   type_name(tab, "Booking", "SMITH/JOANN")
   type_name(tab, "Passport", "Smith/Jo Ann")
-  expect tab.count(css("legend")) == 0 and outcome(tab)[0] == "No change is needed"
+  expect tab.count(css("legend")) == 0 and outcome(tab)[1] == "No change is needed"
 }
 
 // Between them, these passports and originals reach every outcome and every wait.

@@ -51,19 +51,21 @@ const married: List<Str> = [
   "Has a partner flight",
 ]
 
-fn open_mixed_booking() -> BrowserTab {
-  tab = open_booking(["SMITH/JANE", "JONES/JONN", "WEI/CHEN", "NOVAK/TOM"])
+// Jane has married, John is corrected for a second time, and Ian is refused. Each test brings its
+// own third traveler.
+fn open_four(booked: Str, passport: Str, choices: [Str]) -> BrowserTab {
+  tab = open_booking(["SMITH/JANE", "JONES/JONN", booked, "NOVAK/TOM"])
   check(tab, 1, "Jones/Jane", married)
   check(tab, 2, "Jones/John", ["Changed before"])
   type_name(tab, "Original", "JONES/JON")
   tab.click("Same date")
-  check(tab, 3, "Chen/Wei", ["Never changed"])
+  check(tab, 3, passport, choices)
   check(tab, 4, "Novak/Ian", ["Never changed", "No document"])
   tab
 }
 
 test "each traveler pays their own fee, and a new fare is apart from the total" {
-  tab = open_mixed_booking()
+  tab = open_four("WEI/CHEN", "Chen/Wei", ["Never changed"])
   expect column(tab, 1) == ["1. SMITH/JANE", "2. JONES/JONN", "3. WEI/CHEN", "4. NOVAK/TOM"]
   expect column(tab, 3) == ["JONES/JANE", "JONES/JOHN", "CHEN/WEI", "None"]
   expect column(tab, 4) == [
@@ -88,7 +90,7 @@ test "each traveler pays their own fee, and a new fare is apart from the total" 
 }
 
 test "the one note has each checked traveler, the names that weren't checked, and the total" {
-  tab = open_mixed_booking()
+  tab = open_four("WEI/CHEN", "Chen/Wei", ["Never changed"])
   tab.click("Add a traveler")
   type_name(tab, "Booking", "JONES/BO")
   answer(tab, ["Add a traveler", "Copy call note"])
@@ -145,7 +147,7 @@ test "the one note has each checked traveler, the names that weren't checked, an
 }
 
 test "removing a traveler takes away only her own fee, and Undo brings it back" {
-  tab = open_mixed_booking()
+  tab = open_four("WEI/CHEN", "Chen/Wei", ["Never changed"])
   before = listed(tab)
   choose(tab, 1)
   tab.click("Remove traveler 1")
@@ -237,20 +239,9 @@ test "two travelers who are both refused pay nothing but their new fares" {
     == ["There’s nothing to pay but new fares for NOVAK/IAN and NOVAK/EVE."]
 }
 
-fn open_friends() -> BrowserTab {
-  tab = open_booking(["SMITH/JANE", "JONES/JONN", "HALL/RUHT", "NOVAK/TOM"])
-  check(tab, 1, "Jones/Jane", married)
-  check(tab, 2, "Jones/John", ["Changed before"])
-  type_name(tab, "Original", "JONES/JON")
-  tab.click("Same date")
-  check(tab, 3, "Hall/Ruth", usual)
-  check(tab, 4, "Novak/Ian", ["Never changed", "No document"])
-  choose(tab, 1)
-  tab
-}
-
 test "a share is the own fee and a part of the reissue, with a new fare apart" {
-  tab = open_friends()
+  tab = open_four("HALL/RUHT", "Hall/Ruth", usual)
+  choose(tab, 1)
   expect_shares(tab, "$105", ["$47", "$42", "$16", "$0"])
   expect bill(tab) == [reissue, "Total $105", new_fare]
   tab.click("Only our flights")
@@ -258,7 +249,8 @@ test "a share is the own fee and a part of the reissue, with a new fare apart" {
 }
 
 test "the shares follow a removal and its Undo" {
-  tab = open_friends()
+  tab = open_four("HALL/RUHT", "Hall/Ruth", usual)
+  choose(tab, 1)
   tab.click("Remove traveler 1")
   expect_shares(tab, "$75", ["$50", "$25", "$0"])
   tab.click("Undo")
