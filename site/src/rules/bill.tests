@@ -1,4 +1,4 @@
-// Checks whole bookings against a model that's worked out by hand from the ticket.
+// Checks whole bookings against a model that's worked out by hand from the Policy sheet.
 import ./form { Form, Input, Typed }
 import ./party { Party }
 

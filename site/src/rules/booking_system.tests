@@ -23,7 +23,7 @@ table Familiar | printed: Str               | plain: Str                 | expan
 pub data Person { first: Word, middle: Word?, surname: Word?, second_surname: Word? }
 
 // A person with familiar words for names, for a test to take as a parameter.
-pub data Traveler {
+pub data FamiliarPerson {
   first: Familiar,
   middle: Familiar?,
   surname: Familiar?,
@@ -36,7 +36,7 @@ fn Familiar.word(self) -> Word {
   Word { printed: @printed, plain: @plain, expanded: @expanded, scanned: @scanned }
 }
 
-fn Traveler.person(self) -> Person {
+fn FamiliarPerson.person(self) -> Person {
   Person {
     first: @first.word(),
     middle: @middle?.word(),
@@ -83,7 +83,7 @@ pub data Habits {
   spare_field: SpareField,
 }
 
-pub fn Traveler.on_passport(self) -> Text { @person().on_passport() }
+pub fn FamiliarPerson.on_passport(self) -> Text { @person().on_passport() }
 
 pub fn Person.on_passport(self) -> Text {
   surnames = [@surname, @second_surname].filter_map(word => word?.printed).join(" ")
@@ -91,7 +91,7 @@ pub fn Person.on_passport(self) -> Text {
   "{surnames}/{given}"
 }
 
-pub fn Traveler.on_machine_line(self) -> Text { @person().on_machine_line() }
+pub fn FamiliarPerson.on_machine_line(self) -> Text { @person().on_machine_line() }
 
 // This has the whole of the name, even if that's more than a real line's 39 characters.
 pub fn Person.on_machine_line(self) -> Text {
@@ -130,7 +130,7 @@ pub fn as_initials(names: [Word]) -> Word {
 }
 
 // Returns each line that an agent might rightly enter, with accents dropped.
-pub fn Traveler.fair_entries(self) -> List<Text> {
+pub fn FamiliarPerson.fair_entries(self) -> List<Text> {
   surnames = [@surname, @second_surname].filter_map(word => word?.entered()).join(" ")
   if surnames == "" { return ["{@first.entered()}/FNU"] }
   line = "{surnames}/{@first.entered()}"
@@ -143,13 +143,13 @@ fn Familiar.entered(self) -> Text {
   if self == :bjorn { "BJORN AKE" } else { @plain }
 }
 
-pub fn Traveler.has_middle_name(self) -> Bool { @middle?.word().is_suffix() == false }
+pub fn FamiliarPerson.has_middle_name(self) -> Bool { @middle?.word().is_suffix() == false }
 
-pub fn Traveler.is_too_long(self) -> Bool {
+pub fn FamiliarPerson.is_too_long(self) -> Bool {
   [some(@first), @middle, @surname, @second_surname].count(word => word == some(Familiar.long)) > 2
 }
 
-pub fn Traveler.as_booked(self, habits: Habits, joins_initial: Bool = false) -> Text {
+pub fn FamiliarPerson.as_booked(self, habits: Habits, joins_initial: Bool = false) -> Text {
   @person().as_booked(habits, joins_initial: joins_initial)
 }
 

@@ -1,14 +1,14 @@
-import ./booking_system { Habits, Honorific, Traveler }
+import ./booking_system { FamiliarPerson, Habits, Honorific }
 import ./helpers { compared }
 
 fn changes(booked: Str, printed: Str) -> Int { compared(booked, printed).changes() }
 
 test "nothing that the booking system does counts as a change" (
-  traveler: Traveler,
+  person: FamiliarPerson,
   habits: Habits,
 ) {
-  if traveler.is_too_long() { return }
-  expect changes(traveler.as_booked(habits), traveler.on_passport()) == 0
+  if person.is_too_long() { return }
+  expect changes(person.as_booked(habits), person.on_passport()) == 0
 }
 
 // Joined names and accents.

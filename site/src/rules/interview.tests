@@ -1,10 +1,12 @@
-import ./booking_system { Habits, Traveler }
 import ./booking { History }
+import ./booking_system { FamiliarPerson, Habits }
 import ./helpers { began_as, call, remedy_and_fee, routine }
 
 fn explained_by(reason: Reason) -> Answers {
   Answers { ..routine, explanation: :documented(reason) }
 }
+
+// Formatting.
 
 fn asked_on_new_call(booked: Str, printed: Str) -> List<Question> {
   conduct(call(booked, printed, history: :unknown, answers: Answers {})).asked
@@ -28,52 +30,65 @@ test "formatting is settled without any other answer" {
   expect remedy_and_fee(call("WEI/CHENMR", "Chen/Wei Ming", answers: Answers {})) == (:rearrange, 0)
 }
 
-test "a last letter is only taken for the start of a title on a full line" {
-  full = call("FEATHERSTONEHAUGH/ANDREAS", "Featherstonehaugh/Andrea", history: :unknown)
-  expect conduct(full).asked == [] and remedy_and_fee(full) == (:leave, 0)
-  expect conduct(call("SMITH/ANDREAS", "Smith/Andrea")).now.changes() == 1
-}
-
 test "whatever the system did and whatever is answered, formatting is free" (
-  traveler: Traveler,
+  person: FamiliarPerson,
   habits: Habits,
   answers: Answers,
 ) {
-  if traveler.is_too_long() { return }
-  found = remedy_and_fee(call(traveler.as_booked(habits), traveler.on_passport(), answers: answers))
+  if person.is_too_long() { return }
+  found = remedy_and_fee(call(person.as_booked(habits), person.on_passport(), answers: answers))
   expect found is some((:leave | :rearrange, 0))
 }
 
+test "a hyphenated surname's last part is free to move, but takes a document if it's missing" {
+  answers = Answers { has_same_birth_date: true, has_partner_flight: true }
+  expect remedy_and_fee(call("GARCIA/MARIA LOPEZ", "García-López/María", answers: answers))
+    == (Remedy.rearrange, 0)
+  expect conduct(call("GARCIA/MARIA", "García-López/María")).asked == [:earlier_changes, :reason]
+}
+
+// Joined initials.
+
 test "whatever else the system did, a joined initial is free for the same date of birth" (
-  traveler: Traveler,
+  person: FamiliarPerson,
   habits: Habits,
   answers: Answers,
 ) {
-  if traveler.is_too_long() { return }
-  booked = traveler.as_booked(habits, joins_initial: true)
+  if person.is_too_long() { return }
+  booked = person.as_booked(habits, joins_initial: true)
   same_date = Answers { ..answers, has_same_birth_date: true }
-  found = remedy_and_fee(call(booked, traveler.on_passport(), answers: same_date))
+  found = remedy_and_fee(call(booked, person.on_passport(), answers: same_date))
   expect found is some((:leave | :rearrange, 0))
 }
 
 test "a booking that may be PAULA's never goes to Paul Anthony without her date of birth" (
-  traveler: Traveler,
+  person: FamiliarPerson,
   habits: Habits,
   answers: Answers,
   earlier: Habits?,
 ) {
-  booked = traveler.as_booked(habits, joins_initial: true)
-  original = traveler.as_booked(earlier else habits, joins_initial: true)
+  booked = person.as_booked(habits, joins_initial: true)
+  original = person.as_booked(earlier else habits, joins_initial: true)
 
   // A full booking may have lost the initial, or the rest of its name, to the cut.
   is_short = [booked, original].all(line => line.size <= 20)
-  if not traveler.has_middle_name() or not is_short { return }
+  if not person.has_middle_name() or not is_short { return }
 
   history = if earlier is none { History.unchanged } else { began_as(original) }
-  found = remedy_and_fee(call(booked, traveler.on_passport(), history: history, answers: answers))
+  found = remedy_and_fee(call(booked, person.on_passport(), history: history, answers: answers))
   if answers.has_same_birth_date is none { expect found is none }
   if answers.has_same_birth_date == false { expect found == (:refuse(:birth_date), 0) }
 }
+
+test "an earlier change is only undone on a joined initial for the same date of birth" {
+  var undone = call("SMITH/PAULE", "Smith/Paul Anthony", history: began_as("SMITH/PAULA"))
+  expect conduct(undone).asked == [:earlier_changes, :original_name, :birth_date]
+  expect remedy_and_fee(undone) == (:restore, 0)
+  undone.answers.has_same_birth_date = false
+  expect remedy_and_fee(undone) == (:refuse(:birth_date), 0)
+}
+
+// Pasted passport lines.
 
 test "a pasted line against which nothing is counted works like the typed name" (answers: Answers) {
   booked = each("SMITH/PAUL", "PAUL/SMITH", "SMITH/PAULA")
@@ -95,31 +110,24 @@ test "a pasted line isn't counted against the original either" {
   expect interview.ruling is none
 }
 
-test "an earlier change is only undone on a joined initial for the same date of birth" {
-  var undone = call("SMITH/PAULE", "Smith/Paul Anthony", history: began_as("SMITH/PAULA"))
-  expect conduct(undone).asked == [:earlier_changes, :original_name, :birth_date]
-  expect remedy_and_fee(undone) == (:restore, 0)
-  undone.answers.has_same_birth_date = false
-  expect remedy_and_fee(undone) == (:refuse(:birth_date), 0)
-}
-
 test "pasting the passport's line never turns formatting into a fee or a refusal" (
-  traveler: Traveler,
+  person: FamiliarPerson,
   habits: Habits,
   answers: Answers,
 ) {
-  if traveler.is_too_long() { return }
-  found =
-    remedy_and_fee(call(traveler.as_booked(habits), traveler.on_machine_line(), answers: answers))
+  if person.is_too_long() { return }
+  found = remedy_and_fee(call(person.as_booked(habits), person.on_machine_line(), answers: answers))
   expect found is none | some((:leave | :rearrange, 0))
 
   // A line that spells the name as the booking does is as good as the printed name.
-  spelled_out = traveler.as_booked(Habits { ..habits, spells_out_accents: true })
-  if not traveler.on_machine_line().contains("XX") {
-    pasted = call(spelled_out, traveler.on_machine_line(), answers: answers)
+  spelled_out = person.as_booked(Habits { ..habits, spells_out_accents: true })
+  if not person.on_machine_line().contains("XX") {
+    pasted = call(spelled_out, person.on_machine_line(), answers: answers)
     expect remedy_and_fee(pasted) is some((:leave | :rearrange, 0))
   }
 }
+
+// The history, the order of the questions, and the fees.
 
 test "a swap that brings back cut letters is checked against the original, and is still free" {
   (booked, printed) = ("ALEXANDRA/FEATHERSTONEHAU", "Featherstonehaugh/Alexandra")
@@ -185,6 +193,8 @@ test "a booking that was corrected to Mary doesn't go back to a Mark with anothe
   expect remedy_and_fee(brother) == (:refuse(:birth_date), 0)
 }
 
+// Marriage and divorce.
+
 test "a marriage doesn't explain a new first name" {
   expect remedy_and_fee(call("SMITH/JANE", "Smith/Robert", answers: explained_by(:marriage)))
     is none
@@ -223,6 +233,8 @@ test "marriage and divorce are offered for the same first name, and for no other
   expected = if before.first == after.first { some((Remedy.rename(reason), 30)) } else { none }
   expect remedy_and_fee(call(booked, printed, answers: explained_by(reason))) == expected
 }
+
+// What is a misspelling.
 
 test "a first name or a surname that isn't on the booking is never a misspelling" {
   (booked, printed) = each(
@@ -283,6 +295,30 @@ test "a slip in each name, or a short word too many, is still a misspelling" {
   expect remedy_and_fee(call(booked, "Smith/John")) == (:respell, 0)
 }
 
+test "an anagram of the booking is counted like any other name" {
+  printed = each("Smith/Arnold", "Arnold/Smith", "Smith/Roland", "Ronald/Misth")
+  interview = conduct(call("SMITH/RONALD", printed, history: :unknown))
+  expect interview.now.changes() > 0 and interview.ruling is none
+}
+
+test "a swap or a dropped letter is one change, accent or not" {
+  (booked, printed, count, line) = each(
+    ("ZO/ALI", "Öz/Ali", 1, "OZ/ALI"),
+    ("MLULER/JRUGEN", "Müller/Jürgen", 2, "MULLER/JURGEN"),
+    ("AGEURO/SERGIO", "Agüero/Sergio", 1, "AGUERO/SERGIO"),
+    ("BAERG/JO", "Åberg/Jo", 1, "ABERG/JO"),
+    ("MLLER/HANS", "Müller/Hans", 1, "MULLER/HANS"),
+    ("MUELLER/HNAS", "Müller/Hans", 1, "MUELLER/HANS"),
+    ("ÖZ/ALI", "Zo/Ali", 1, "ZO/ALI"),
+  )
+
+  interview = conduct(call(booked, printed))
+  expect (interview.now.changes(), interview.ruling?.ticket.line() else "") == (count, line)
+  expect remedy_and_fee(call(booked, printed)) == (Remedy.respell, 0)
+}
+
+// Letters that spell a title.
+
 test "the start of a surname isn't a title, so Mr. Son doesn't get Mr. Masterson's booking" {
   (booked, printed) = ("MASTERSON/DAVID MR", each("Son/David", "Song/David"))
   undocumented = Answers { ..routine, explanation: :undocumented }
@@ -309,6 +345,12 @@ test "a title that's joined to the first name is counted if another word follows
   expect conduct(found).ruling?.ticket.line() == "SMITH/JOHN JR"
 }
 
+test "a last letter is only taken for the start of a title on a full line" {
+  full = call("FEATHERSTONEHAUGH/ANDREAS", "Featherstonehaugh/Andrea", history: :unknown)
+  expect conduct(full).asked == [] and remedy_and_fee(full) == (:leave, 0)
+  expect conduct(call("SMITH/ANDREAS", "Smith/Andrea")).now.changes() == 1
+}
+
 test "a slip that spells a title, or is in one copy of a single name, is no misspelling" {
   (booked, printed, count) =
     each(("WAHYUNI/SIR", "Wahyuni/Sri", 3), ("SUKARNI/SUKARMI", "Sukarni", 7))
@@ -316,11 +358,7 @@ test "a slip that spells a title, or is in one copy of a single name, is no miss
   expect conduct(found).now.changes() == count and remedy_and_fee(found) == (:refuse(:name), 0)
 }
 
-test "an anagram of the booking is counted like any other name" {
-  printed = each("Smith/Arnold", "Arnold/Smith", "Smith/Roland", "Ronald/Misth")
-  interview = conduct(call("SMITH/RONALD", printed, history: :unknown))
-  expect interview.now.changes() > 0 and interview.ruling is none
-}
+// Single names.
 
 test "a person with a single name can reach every remedy" {
   expect remedy_and_fee(call("SARI/FNU", "Sari")) == (:leave, 0)
@@ -331,29 +369,6 @@ test "a person with a single name can reach every remedy" {
     == (:rename(:divorce), 30)
   expect remedy_and_fee(call("BUDI/FNU", "Sari", answers: Answers { explanation: :undocumented }))
     == (:refuse(:name), 0)
-}
-
-test "a hyphenated surname's last part is free to move, but takes a document if it's missing" {
-  answers = Answers { has_same_birth_date: true, has_partner_flight: true }
-  expect remedy_and_fee(call("GARCIA/MARIA LOPEZ", "García-López/María", answers: answers))
-    == (Remedy.rearrange, 0)
-  expect conduct(call("GARCIA/MARIA", "García-López/María")).asked == [:earlier_changes, :reason]
-}
-
-test "a swap or a dropped letter is one change, accent or not" {
-  (booked, printed, count, line) = each(
-    ("ZO/ALI", "Öz/Ali", 1, "OZ/ALI"),
-    ("MLULER/JRUGEN", "Müller/Jürgen", 2, "MULLER/JURGEN"),
-    ("AGEURO/SERGIO", "Agüero/Sergio", 1, "AGUERO/SERGIO"),
-    ("BAERG/JO", "Åberg/Jo", 1, "ABERG/JO"),
-    ("MLLER/HANS", "Müller/Hans", 1, "MULLER/HANS"),
-    ("MUELLER/HNAS", "Müller/Hans", 1, "MUELLER/HANS"),
-    ("ÖZ/ALI", "Zo/Ali", 1, "ZO/ALI"),
-  )
-
-  interview = conduct(call(booked, printed))
-  expect (interview.now.changes(), interview.ruling?.ticket.line() else "") == (count, line)
-  expect remedy_and_fee(call(booked, printed)) == (Remedy.respell, 0)
 }
 
 test "a single name isn't charged or turned away over its filler" {

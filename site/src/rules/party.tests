@@ -1,4 +1,4 @@
-import ./booking_system
+import ./booking_system { FamiliarPerson, Habits }
 import ./compare { compare }
 import ./form { Lock }
 import ./helpers
@@ -88,7 +88,7 @@ test "a passport clashes with another's booked name or passport, however it's fo
   expect asked(party) == [about(party, 1)]
 }
 
-test "any passport clashes with itself" (person: booking_system.Traveler) {
+test "any passport clashes with itself" (person: FamiliarPerson) {
   if person.is_too_long() { return }
   passport = Typed { surname: each(person.on_passport(), person.on_machine_line()) }
   if passport.as_passport() is :read(_) { expect fits(passport, Typed {}, passport) }
@@ -147,9 +147,9 @@ test "an answered history that isn't needed is shown where it would have been as
 }
 
 test "a passport fits a booked name exactly when the line-up counts no letters" (
-  one: booking_system.Traveler,
-  another: booking_system.Traveler,
-  habits: booking_system.Habits,
+  one: FamiliarPerson,
+  another: FamiliarPerson,
+  habits: Habits,
 ) {
   if one.is_too_long() or another.is_too_long() { return }
   (booked, passport) = (one.as_booked(habits), each(one, another).on_passport())

@@ -1,4 +1,4 @@
-import ./booking_system { Habits, Traveler }
+import ./booking_system { FamiliarPerson, Habits }
 import ./compare { compare }
 import ./helpers { booking, passport }
 
@@ -24,22 +24,22 @@ expect overflows(booking("FEATHERSTONEHAUGH/ALEXANDR"))
 
 expect not overflows(booking("WOLFESCHLEGELSTEINHA/HUGO"))
 
-test "the name that's entered needs no further fix" (traveler: Traveler, habits: Habits) {
-  if traveler.is_too_long() { return }
-  printed = traveler.on_passport()
-  for line in [afresh(passport(printed)).line(), fixed(traveler.as_booked(habits), printed)] {
+test "the name that's entered needs no further fix" (person: FamiliarPerson, habits: Habits) {
+  if person.is_too_long() { return }
+  printed = person.on_passport()
+  for line in [afresh(passport(printed)).line(), fixed(person.as_booked(habits), printed)] {
     again = compare(booking(line), passport(printed))
     expect (again.layout, again.changes()) == (:straight, 0)
   }
 }
 
 test "the name that's entered has the passport's words, and a middle name whole or as an initial" (
-  traveler: Traveler,
+  person: FamiliarPerson,
   habits: Habits,
   joins_initial: Bool,
 ) {
-  if traveler.is_too_long() { return }
+  if person.is_too_long() { return }
   booked =
-    traveler.as_booked(Habits { ..habits, spells_out_accents: false }, joins_initial: joins_initial)
-  expect traveler.fair_entries().has(fixed(booked, traveler.on_passport()))
+    person.as_booked(Habits { ..habits, spells_out_accents: false }, joins_initial: joins_initial)
+  expect person.fair_entries().has(fixed(booked, person.on_passport()))
 }

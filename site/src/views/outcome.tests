@@ -53,6 +53,23 @@ test "a marriage certificate has to show the name first booked" {
   ]
 }
 
+test "a marriage explains a new surname, whatever became of the middle name" {
+  (printed, line) = each(("Jones/Jane Smith", "JONES/JANE SMITH"), ("Jones/Jane", "JONES/JANE"))
+  tab = open_call("SMITH/JANE MARIE", printed)
+  tab.click("Never changed")
+  expect tab.is_visible("Divorce")
+  answer(tab, ["Marriage or partnership", "Same date", "Only our flights"])
+  expect outcome(tab) == ["Correction", "Change the name, once you have proof", line, "$30"]
+  expect proof(tab) == [
+    "Passport photo page",
+    "Marriage or partnership certificate that shows the name first booked, SMITH/JANE MARIE",
+  ]
+
+  type_name(tab, "Passport", "Jones/Robert Smith")
+  expect tab.texts(css("[aria-current=step] button"))
+    == ["Other legal change", "Uses both names", "No document"]
+}
+
 test "a new name is entered in full" {
   tab = open_call("SMITH/JANE", "Okafor/Jane Marie")
   answer(tab, ["Never changed", "Other legal change", "Same date", "Only our flights"])
@@ -120,6 +137,14 @@ test "a last word in the other field is moved back for nothing" {
   expect outcome(tab) == ["Formatting", "Put the names in the right fields", line, "None"]
   expect tab.texts(css(".meter strong, legend"))
     == ["0 letters changed", "Has the name on this booking been changed before?"]
+}
+
+test "the last part of a hyphenated surname is put back in its field, free" {
+  tab = open_call("GARCIA/MARIA LOPEZ", "García-López/María")
+  expect outcome(tab) == []
+  tab.click("Never changed")
+  expect outcome(tab)
+    == ["Formatting", "Put the names in the right fields", "GARCIA LOPEZ/MARIA", "None"]
 }
 
 test "a joined initial needs only the same date of birth" {
@@ -254,29 +279,4 @@ test "a pasted line that matches the booking needs no change at once" {
   tab = open_call("MUELLER/HANS", "P<D<<MUELLER<<HANS<<<<<<<<<<<<<<<<<<<<<<<<<<")
   expect tab.count(css("legend")) == 0
   expect outcome(tab) == ["Formatting", "No change is needed", "MUELLER/HANS", "None"]
-}
-
-test "a marriage explains a new surname, whatever became of the middle name" {
-  (printed, line) = each(("Jones/Jane Smith", "JONES/JANE SMITH"), ("Jones/Jane", "JONES/JANE"))
-  tab = open_call("SMITH/JANE MARIE", printed)
-  tab.click("Never changed")
-  expect tab.is_visible("Divorce")
-  answer(tab, ["Marriage or partnership", "Same date", "Only our flights"])
-  expect outcome(tab) == ["Correction", "Change the name, once you have proof", line, "$30"]
-  expect proof(tab) == [
-    "Passport photo page",
-    "Marriage or partnership certificate that shows the name first booked, SMITH/JANE MARIE",
-  ]
-
-  type_name(tab, "Passport", "Jones/Robert Smith")
-  expect tab.texts(css("[aria-current=step] button"))
-    == ["Other legal change", "Uses both names", "No document"]
-}
-
-test "the last part of a hyphenated surname is put back in its field, free" {
-  tab = open_call("GARCIA/MARIA LOPEZ", "García-López/María")
-  expect outcome(tab) == []
-  tab.click("Never changed")
-  expect outcome(tab)
-    == ["Formatting", "Put the names in the right fields", "GARCIA LOPEZ/MARIA", "None"]
 }
