@@ -331,6 +331,23 @@ test "wherever a surname is, letters that are joined to its front are no title" 
   }
 }
 
+test "whatever the names, a title that's joined to a middle name in front of the surname is free" (
+  seed: u32,
+  title: Title,
+  habits: Habits,
+) {
+  var rng = random.new(seed)
+  for other in any_people(seed, habits)[1..] {
+    person = Person { ..other, middle: any_word(edit rng) }
+    if person.on_machine_line().size > 78 { continue }
+
+    // MRA ABERG is also MR joined to Åberg, and letters on the front of a surname always count.
+    if person.middle?.plain == "A" and person.on_passport().contains("Å") { continue }
+    booked = person.with_title_on_middle_name(title, habits) else continue
+    expect is_free(booked, person.on_passport())
+  }
+}
+
 test "wherever the line is cut, only the stray letters are counted" (seed: u32) {
   var rng = random.new(seed)
   (surname, first) = (long_surname.first_bytes(rng.between(8, 17)), any_word(edit rng).plain)

@@ -183,6 +183,18 @@ pub fn Person.as_booked(self, habits: Habits, joins_initial: Bool = false) -> Te
   "{surname}/{cut("{before}{given}", room)} {title} {after}"
 }
 
+// Splits the name before its middle name and joins a title to that, as in MRPAUL SMITH/JOHN.
+// Returns none if the surname would be cut, since the title may then be counted (see README.md).
+pub fn Person.with_title_on_middle_name(self, title: Title, habits: Habits) -> Text? {
+  (first, middle) = (written(@first, habits), title.name.upper_ascii() + written(@middle, habits))
+  moved = in_field([middle, written(@surname, habits), written(@second_surname, habits)], habits)
+  (family, given) = if habits.swaps_fields { (first, moved) } else { (moved, first) }
+  surname = cut(family, 20)
+  room = 24 - letter_count(surname)
+  if letter_count(moved) > (if habits.swaps_fields { room } else { 20 }) { return none }
+  "{surname}/{cut(given, room)} {habits.title?.name.upper_ascii() else ""}"
+}
+
 // Returns the words of each field, some of which may be empty.
 fn Person.fields(self, habits: Habits, joins_initial: Bool) -> (List<Text>, List<Text>) {
   may_shorten = @middle is some(word) and not word.is_suffix()

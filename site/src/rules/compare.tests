@@ -64,6 +64,13 @@ test changes {
   "MRSUKARNO/FNU", "Sukarno"               => 0
 }
 
+// Nor is a title on a middle name, if what follows it is as near to the whole surname without it.
+test changes {
+  "MRP SMITH/JOHN", "Smith/John Paul" => 3
+  "MRA ABERG/JO", "Åberg/Jo A."       => 2
+  "MRSBERNADETTE GARCIAF/ANA", "García Fernández de Córdoba/Ana Bernadette" => 3
+}
+
 test "a word such as LADY is part of the name if it's joined on, or if the passport has it" {
   word = each(Honorific.all).name.upper_ascii()
   expect changes("SMITH/JOHN{word}", "Smith/John") == word.size
