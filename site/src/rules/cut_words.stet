@@ -1,6 +1,6 @@
 // A full line may end partway through a title, a filler or a repeat. `Name.has_cut_word` says what
-// that looks like. Each kind here only adds where it may stand, which is where the whole of it
-// could.
+// that looks like, and each kind here says where it may stand. `Name.as_passport` makes the same
+// test, since it has no line-up to offer an excuse to.
 import ./excuses_spec { excuses_cut_fillers }
 import ./formatting_spec { is_cut_filler, room_in, spells_at }
 import ./lineup { Excuse }
@@ -78,9 +78,8 @@ fn is_at_edge(letters: [Letter], at: Size) -> Bool {
     or titles.any(title => has_at(letters, title, at) or has_at(letters, title, at - title.size))
 }
 
-// Returns each start of the surname that would fill the line after any titles in front. A repeat
-// goes by that length and not by its place, since a name such as Drew begins with a title's
-// letters.
+// Returns each start of the surname that would fill the line after any titles in front. Unlike the
+// others, a repeat only has to be that long, and is then excused wherever it stands.
 pub fn cut_repeats(booked: Name, slot: Slot) -> List<Text> {
   if slot == :surname or not is_full(booked, slot) { return [] }
   room = room_for(booked, slot) - end_of_titles(booked.given, 0)
