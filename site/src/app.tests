@@ -1,7 +1,25 @@
 import test_tabs { BrowserTab, css, open_tab, role }
-import ./steps { check, choose, listed, open_call, paste_list, type_name, usual }
+import ./steps { answer, check, choose, listed, open_call, outcome, paste_list, type_name, usual }
 
 with test_tabs
+
+test "the call in README.md goes as it says" {
+  tab = open_call("SMYTH/JOHN MR", "Smith/John")
+  expect tab.texts(css("[data-mark=changed] .above, [data-mark=title] .above, .meter strong"))
+    == ["1 letter changed", "Y", "MR"]
+  answer(tab, ["Never changed", "Same date", "Only our flights"])
+  expect tab.count(css("legend")) == 3
+  expect outcome(tab) == ["Correction", "Correct the spelling", "SMITH/JOHN", "None"]
+  expect tab.texts(css(".proof p, .corrected b")) == ["Passport photo page", "I"]
+  expect tab.texts(css(".readback li")).first() == "S as in Sierra"
+  tab.click("Copy call note")
+  expect tab.copied()?.contains("First booked as: SMYTH/JOHN MR") == true
+
+  tab.click("Next call on this booking")
+  type_name(tab, "Passport", "Smith/Joan")
+  tab.click("Same date")
+  expect tab.texts(css(".meter strong, .fee")) == ["2 letters changed", "$25"]
+}
 
 test "the names are lined up, and only the spelling is counted" {
   tab = open_call("MUELER/JHONMR", "Müller/John")
