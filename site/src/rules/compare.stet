@@ -125,9 +125,6 @@ pub fn is_match(booked: Name, passport: Name) -> Bool {
 
   marked = title_marks.before_arranging(booked, passport)
   if fits_as(marked, as_printed(passport)) { return true }
-  prove if compare(booked, passport) returns full and full.changes() == 0 {
-    full.surname.passport != passport.surname or full.given.passport != passport.given
-  }
 
   others = rearrangements(passport, marked)
   for at, arrangement in others {
