@@ -64,6 +64,7 @@ pub fn compare(booked: Name, passport: Name) -> Comparison {
   }
 
   tried = [as_printed(passport)] + rearrangements(passport, marked)
+  prove every it in tried { has_every_letter(it.surname, it.given, passport) }
   choose(booked, passport, marked, tried)
 }
 
@@ -74,6 +75,12 @@ fn choose(booked: Name, passport: Name, marked: Name, tried: [Arrangement]) -> C
   claim has_arrangement(tried, result.surname.passport, result.given.passport)
   claim result.surname == pair_field(marked, :surname, result.surname.passport)
   claim result.given == pair_field(marked, :given, result.given.passport)
+  claim if result.changes() == 0 {
+    has_whole_name(result) != result.cuts_more_than_middle_names()
+      and shares_opening(marked.surname, result.surname.passport)
+      and shares_opening(marked.given, result.given.passport)
+  }
+
   claim every it in tried {
     if pair_up(marked, it).changes() == 0 or is_formatted_as(marked, it) { result.changes() == 0 }
   }
@@ -97,6 +104,8 @@ fn choose(booked: Name, passport: Name, marked: Name, tried: [Arrangement]) -> C
 fn best_of(marked: Name, tried: [Arrangement]) -> (Comparison, Int) {
   require tried.size > 0
   claim any it in tried { result.0 == pair_up(marked, it) }
+  claim result.0.surname == pair_field(marked, :surname, result.0.surname.passport)
+  claim result.0.given == pair_field(marked, :given, result.0.given.passport)
   claim every it in tried {
     if pair_up(marked, it).changes() == 0 or is_formatted_as(marked, it) { result.0.changes() == 0 }
   }
@@ -185,6 +194,8 @@ fn rank(comparison: Comparison) -> (Bool, Bool, Int) {
 fn pair_up(booked: Name, arrangement: Arrangement) -> Comparison {
   claim result.surname.passport == arrangement.surname
     and result.given.passport == arrangement.given
+  claim result.surname == pair_field(booked, :surname, result.surname.passport)
+  claim result.given == pair_field(booked, :given, result.given.passport)
 
   Comparison {
     booked,

@@ -151,7 +151,7 @@ pub fn conduct(call: Call) -> Interview {
     result.ruling is none and result.asked == [Question.printed_name]
   }
 
-  claim if result.ruling is some(ruling) { guards_against_transfer(call, ruling) }
+  claim if result.ruling is some(ruling) { guards_against_transfer(call, ruling.remedy) }
   claim if result.ruling?.remedy is some(:rename(_)) {
     call.answers.explanation is some(:documented(_))
   }
@@ -230,13 +230,17 @@ fn inquire(
   edit asked: List<Question>,
 ) -> Remedy? {
   proved require from_original == call.booking.original().map(it => compare(it, call.passport))
-  proved require asked.is_empty()
+  proved require now == compare(call.booking.name, call.passport) and asked.is_empty()
+  proved require if now.changes() == 0 { has_whole_name(now) != now.cuts_more_than_middle_names() }
   claim if result is none { asked.last() is some(last) and is_open(call, last) }
+  claim if result is some(remedy) { guards_against_transfer(call, remedy) }
+  claim if result is some(:respell | :rename(_)) { call.answers.has_partner_flight is not none }
+  claim asked.size <= 5 + call.clashes.size
 
   if awaits_printed_name(call.passport, now, edit asked) { return none }
 
   // The history comes first if it decides whether a match stands, or calls for the printed name.
-  is_left = may_be_left(call.booking, now, from_original)
+  is_left = may_be_left(call, now, from_original)
   opens_with_history = if is_left {
     now.cuts_more_than_middle_names()
   } else {
@@ -256,16 +260,20 @@ fn inquire(
 }
 
 // Whether the booking matches as it stands, going by what's known of its history so far.
-fn may_be_left(booking: Booking, now: Comparison, from_original: Comparison?) -> Bool {
+fn may_be_left(call: Call, now: Comparison, from_original: Comparison?) -> Bool {
+  proved require now == compare(call.booking.name, call.passport)
+  proved require from_original == call.booking.original().map(it => compare(it, call.passport))
+  claim result == (now.matches_in_place() and not is_reached_by_corrections(call))
+
   if not now.matches_in_place() { return false }
 
   // Once ALEX has been corrected to ALEXAND, it may fill the line and pass for Alexandrina.
   is_far = from_original?.is_small() == false
   if not is_far { return true }
-  if booking.last_change is some(change) { return change == :documented }
+  if call.booking.last_change is some(change) { return change == :documented }
 
   // JEAN PIERRE has only gained a middle name, unless it stands for Jean-Pierre.
-  change_between(booking.original(), now.booked_with_hyphens())?.is_small() != true
+  change_between(call.booking.original(), now.booked_with_hyphens())?.is_small() != true
 }
 
 // Only the date of birth beside a joined initial can still rule out a booking that may be left.
@@ -287,7 +295,12 @@ fn choose_change(
 ) -> Remedy? {
   proved require call.booking.original() is some(original)
     and compare(original, call.passport) == counted
+  proved require now == compare(call.booking.name, call.passport)
   claim if result is none { asked.last() is some(last) and is_open(call, last) }
+  claim result is not some(:leave | :already_booked(_))
+  claim if result is some(remedy) { guards_against_transfer(call, remedy) }
+  claim if result is some(:respell | :rename(_)) { call.answers.has_partner_flight is not none }
+  claim asked.size <= old asked.size + 3
 
   is_formatting = now.changes() == 0
   if is_formatting and counted.is_small() {
@@ -323,6 +336,12 @@ fn ask_history(call: Call, from_original: Comparison?, edit asked: List<Question
 
 // Returns the questions about a booking's history, less any that are already among `asked`.
 pub fn history_still_to_ask(was_changed: Bool, asked: [Question]) -> List<Question> {
+  claim if asked.is_empty() and was_changed {
+    result == [Question.earlier_changes, Question.original_name]
+  }
+
+  claim if asked.is_empty() and not was_changed { result == [Question.earlier_changes] }
+
   var questions = List<Question>()
   if not asked.has(:earlier_changes) { questions.push(:earlier_changes) }
   if was_changed and not asked.has(:original_name) { questions.push(:original_name) }

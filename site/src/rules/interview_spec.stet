@@ -3,18 +3,18 @@ import ./booking { Booking }
 import ./compare { compare }
 import ./comparison { Comparison }
 import ./comparison_spec { has_whole_name }
-import ./interview { Call, Clash, Explanation, Interview, Question, Remedy, Ruling }
+import ./interview { Call, Clash, Explanation, Interview, Question, Remedy }
 import ./name { Name }
 import ./policy { Reason }
 
 // A booking takes a new name only if that's close to the original, or a document explains it.
 // Until the original is known, it can only be left alone, for a name that it has in full.
-pub spec fn guards_against_transfer(call: Call, ruling: Ruling) -> Bool {
+pub spec fn guards_against_transfer(call: Call, remedy: Remedy) -> Bool {
   is_near_original =
     call.booking.original() is some(original) and compare(original, call.passport).is_small()
   now = compare(call.booking.name, call.passport)
   is_same_person = call.answers.has_same_birth_date == true
-  match ruling.remedy {
+  match remedy {
     :leave => now.changes() == 0
       and not is_reached_by_corrections(call)
       and (has_whole_name(now) or call.booking.original() is not none)

@@ -18,6 +18,9 @@ pub fn pair_field(booked: Name, slot: Slot, passport: [Letter]) -> Pairing {
   claim if result.ending == :cut { field_of(booked, slot).size >= room_in(booked, slot) }
   claim if is_formatted(booked, slot, passport) { result.changes() == 0 }
   claim if result.changes() == 0 { shares_opening(field_of(booked, slot), passport) }
+  claim if result.changes() == 0 {
+    has_own_letters(result) != result.cuts_more_than_middle_names()
+  }
 
   whole = pair_ending(booked, slot, passport, :whole)
   if not is_full(booked, slot) { return whole }
