@@ -127,7 +127,7 @@ A booking holds one to nine travelers. One with no passport typed is **Not check
 
 - In the summary, a word of over 24 letters may break anywhere, and long names can make the table scroll sideways between a phone's width and about 1000 pixels. At 360 pixels or less, the outcome may break a name inside a word.
 - If **Undo** brings back a locked call while **Paste a list** is open, the page says that the travelers were replaced, but throws the list away.
-- In Chromium on a four-core machine, a keystroke takes about 0.08 s with nine five-word names. It takes 12 s with nine made-up names of 78 letters in 38 words.
+- In Chromium on a four-core machine, a keystroke takes about 0.1 s with nine five-word names. It takes about 12 s with nine made-up names of 78 letters in 38 words.
 
 ## What's proved
 
